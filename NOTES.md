@@ -1,0 +1,44 @@
+# Notes
+
+## Open questions about the spec
+- **Does a direct graft that's out of stock beat a bridge that's in stock?** We say no. The app only
+  weighs trees that can be made today, so it offers the bridge when every direct root is taken.
+- **What if a direct graft becomes possible after a bridged tree was ordered?** The bench list says
+  so, and the grower switches it with one press. It doesn't switch by itself, since the grower may
+  be working from a printed list.
+- **Does a pair join both ways up?** We say no. "Williams on Comice" doesn't approve "Comice on
+  Williams".
+- **Is there a limit on orders, or a price?** The brief has neither, so there's neither. A grower can
+  cancel the orders of someone who hoards wood, and disable their account.
+
+## Rules that must always hold
+### Trees
+1. Every joint in a tree that's offered, or is waiting to be grafted, is a pair that a grower has
+   approved.
+2. Its root gives the height that the gardener asked for, and tolerates their soil.
+3. A tree is never given a bridge when a direct graft could be made from the free wood.
+4. A bridge is one piece of a variety other than the one that was ordered.
+5. Nobody is told that a tree can't be made when it can.
+
+### Wood
+6. An order reserves all of its pieces, or none of them.
+7. No piece is promised twice: the orders never reserve more of a wood than the nursery has.
+8. Canceling an order frees its pieces. Grafting uses them up.
+9. A wood that an order names is never removed, and a root never turns into a variety.
+
+### People
+10. A **gardener** is anyone who joins. They see what can be made, order trees in their own name, and
+    read their own orders. They can cancel one until it's grafted.
+11. A gardener never sees another's order, or what's written on it, and can't cancel it.
+12. Only a **grower** sees the stock, changes it, approves pairs, and marks work off. Growers see
+    every order, and may order trees too.
+13. An **admin** is a grower who also gives out roles.
+14. An order is never removed, and who it's for and what they asked for never change.
+
+## Other rules that a user would notice
+- An order is for one tree. Heights come in four bands, and a root gives exactly one of them.
+- Among equally good trees, the app takes the root that has the most to spare, and then the bridge.
+- A gardener gets the tree that they were shown. If that can no longer be made, or no longer needs
+  its bridge, nothing is reserved and they're shown what can be made now.
+- A variety that's kept for bridging only can't be ordered. Orders that it already has still stand.
+- No two woods have the same name, whatever the capitals or spaces.
