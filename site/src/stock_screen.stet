@@ -1,0 +1,112 @@
+// The grower's roots and varieties, and how many pieces there are of each.
+import fields
+import icons { Icon }
+import extra/data_table { Column }
+import ../../share/garden { Fruit, Height, Soil }
+import ../../src/stock { Stocked }
+import ../../src/wood { Kind, Root, Variety, Wood }
+import ./layout { Shell }
+import ./wood_form { NewWoodDialog }
+
+view StockScreen() at "/stock" in Shell {
+  live woods = await Server.stock.list()
+  var adding: Kind? = none
+
+  <title>"Stock"</title>
+  <header>
+    <hgroup>
+      <h1>"Stock"</h1>
+      <p>"The roots and the fruit wood that you have to graft with."</p>
+    </hgroup>
+    <button on.click={@adding = :root(Root { height: :bush, soils: [:loam] })}>
+      <Icon name={icons.plus}/>
+      "Add a root"
+    </button>
+    <button on.click={@adding = :variety(Variety {})}>
+      <Icon name={icons.plus}/>"Add a variety"
+    </button>
+  </header>
+  <WoodTable
+    title="Roots"
+    columns={root_columns()}
+    woods={@woods.filter(it => it.wood.kind is :root(_))}
+  />
+  <WoodTable
+    title="Varieties"
+    columns={variety_columns()}
+    woods={@woods.filter(it => it.wood.kind is :variety(_))}
+  />
+  if @adding is some(kind) { <NewWoodDialog kind={kind} on.close={@adding = none}/> }
+}
+
+// One line of either table. A variety has no height or soils.
+data WoodLine {
+  id: Text,
+  name: Text,
+  fruit: Text,
+  about: Text,
+  height: Height? = none,
+  soils: Text = "",
+  is_bridge_only: Bool = false,
+  on_hand: Int,
+}
+
+WoodLine is fields.Fields
+
+fn WoodLine.new(stocked: Stocked) -> WoodLine {
+  Wood { name, fruit, about, on_hand, kind } = stocked.wood
+  line = WoodLine { id: stocked.id, name, fruit: fruit.label, about, on_hand }
+  match kind {
+    :root(root) => WoodLine { ..line, height: root.height, soils: soil_list(root.soils) }
+    :variety(variety) => WoodLine { ..line, is_bridge_only: not variety.is_offered }
+  }
+}
+
+fn soil_list(soils: [Soil]) -> Text {
+  Soil.all.filter(soil => soils.has(soil)).map(soil => Text(soil.label)).join(", ")
+}
+
+fn root_columns() -> List<Column> {
+  columns_around([data_table.column("height", "Height"), data_table.column("soils", "Soils")])
+}
+
+fn variety_columns() -> List<Column> {
+  columns_around([data_table.column("about", "Description", sortable: false, cell_class: "wrap")])
+}
+
+fn columns_around(middle: List<Column>) -> List<Column> {
+  first: List<Column> = [data_table.column("name", "Name"), data_table.column("fruit", "Fruit")]
+  last: List<Column> = [data_table.column("on_hand", "On hand")]
+  first + middle + last
+}
+
+view WoodTable(title: Str, columns: List<Column>, woods: List<Stocked>) {
+  live table = data_table.table(
+    woods.map(it => WoodLine(it)),
+    line => line.id,
+    columns,
+    default_sort: "fruit,name",
+  )
+
+  <section aria-label={title}>
+    <header>
+      <h2>{title}</h2>
+      <data_table.Search table={@table} label="Search {title.lower_ascii()}"/>
+    </header>
+    <data_table.Table table={@table} label={title} empty="There are none yet.">
+      view cell(line, field) {
+        match field {
+          "name" => {
+            <strong>{line.name}</strong>
+            if line.is_bridge_only { " " <span class="badge">"Bridge only"</span> }
+          }
+          "height" => if line.height is some(height) { "{height.label}, {height.span}" }
+          else => "{@table.cell_text(line, field)}"
+        }
+      }
+    </data_table.Table>
+    if @table.page_count > 1 {
+      <data_table.Footer table={@table} label="Pages of {title}"/>
+    }
+  </section>
+}

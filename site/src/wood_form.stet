@@ -1,0 +1,79 @@
+// The dialogs in which a grower describes a root or a variety.
+import editing { Draft }
+import widgets/dialog
+import ../../share/garden { Fruit, Height, Soil }
+import ../../src/stock
+import ../../src/wood { Kind, Root, Wood }
+import ./layout { Field }
+
+pub view NewWoodDialog(kind: Kind, on.close) {
+  var draft = Draft<Wood>.blank().preset((edit new) => {
+    new.fruit.set(:apple)
+    new.kind.set(kind)
+  })
+
+  live title = if kind is :root(_) { "New root" } else { "New variety" }
+
+  <dialog.Dialog aria-label={@title} on.close={on.close()}>
+    <h2>{@title}</h2>
+    <form
+      edits={edit @draft}
+      key={@title}
+      on.submit={
+        _ = await Server.stock.add(form)
+        on.close()
+      }
+    >
+      <WoodFields wood={edit @draft}/>
+      <footer>
+        <button type="button" on.click={on.close()}>"Cancel"</button>
+        <button class="primary">"Add to stock"</button>
+      </footer>
+    </form>
+  </dialog.Dialog>
+}
+
+view WoodFields(edit wood: Draft<Wood>) {
+  <Field label="Name" value={edit @wood.name} required autocomplete="off" autofocus/>
+  <div class="field-pair">
+    <label>
+      "Fruit"
+      <select value={edit @wood.fruit}>
+        for fruit in Fruit.all { <option value={fruit.name}>{fruit.label}</option> }
+      </select>
+    </label>
+    <Field label="Pieces on hand" inputmode="numeric" value={edit @wood.on_hand} required/>
+  </div>
+  <div>
+    <label>"Description for gardeners" <textarea value={edit @wood.about}></textarea></label>
+  </div>
+  if @wood.kind.root.is_on() {
+    <RootFields root={edit @wood.kind.root}/>
+  } else {
+    <label>
+      <input type="checkbox" role="switch" checked={edit @wood.kind.variety.is_offered}/>
+      "Gardeners can order it"
+    </label>
+  }
+}
+
+view RootFields(edit root: Draft<Root>) {
+  <label>
+    "Height of the tree"
+    <select value={edit @root.height}>
+      for height in Height.all {
+        <option value={height.name}>"{height.label}, {height.span}"</option>
+      }
+    </select>
+  </label>
+  <fieldset>
+    <legend>"Soils that it tolerates"</legend>
+    <div class="row">
+      for soil in Soil.all {
+        <label>
+          <input type="checkbox" value={soil.name} checked={edit @root.soils}/>{soil.label}
+        </label>
+      }
+    </div>
+  </fieldset>
+}
