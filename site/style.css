@@ -17,3 +17,4 @@
 .sign-in-again > .row { order: -1 }
 .sign-in-again::backdrop { background: var(--background) }
 fieldset[name=code] { display: contents }
+.apart { margin-inline-end: auto }

@@ -55,5 +55,11 @@ pub State is saved_state.Stored {
 
     stock_is_unchanged = woods.all_changes(before.woods, (_, _, _) => false)
     tx.guard_rule("only a grower changes the stock", is_grower or stock_is_unchanged)
+
+    keeps_kind = woods.all_changes(before.woods, (_, was, now) => {
+      was is none or now is none or was?.is_root() == now?.is_root()
+    })
+
+    tx.guard_rule("a root stays a root, and a variety a variety", keeps_kind)
   }
 }

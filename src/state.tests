@@ -1,6 +1,6 @@
 // These tests break each rule in `State.rules` on purpose. The mutations never do, so nothing else
 // would notice if a rule were weakened or removed.
-import ./wood { Root }
+import ./wood { Root, Variety }
 
 const quince = Wood {
   name: "Quince",
@@ -36,4 +36,11 @@ test "only a grower changes the stock" {
   more = Wood { ..quince, on_hand: 9 }
   expect broken_rule("gus", db => db.woods.put("quince", more)) == ""
   expect broken_rule("ann", db => db.woods.put("quince", more)) == "only a grower changes the stock"
+}
+
+test "a root stays a root, and a variety a variety" {
+  expect broken_rule("gus", db => db.woods.put("quince", Wood {
+    ..quince,
+    kind: :variety(Variety {}),
+  })) == "a root stays a root, and a variety a variety"
 }

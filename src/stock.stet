@@ -1,5 +1,5 @@
 // The grower's list of the wood in stock.
-import calls
+import calls { Edit, Seen }
 import unicode
 import server/backend { Staff, Tx }
 import ./state { State }
@@ -16,6 +16,29 @@ export mutation add(_: Staff, edit db: State, edit tx: Tx, wood: Wood) -> Text {
   id = tx.new_id()
   db.woods.insert(id, checked(db, id, wood))
   id
+}
+
+// allow(mass-assignment): A grower sets every field of a wood.
+export mutation update(_: Staff, edit db: State, id: Text, change: Edit<Wood>) -> Wood {
+  saved = find(db, id)
+  wood = checked(db, id, change.over(saved))
+  if wood.is_root() != saved.is_root() {
+    fail calls.invalid("A root can't become a variety, or a variety a root.")
+  }
+
+  db.woods.put(id, wood)
+  wood
+}
+
+// allow(mass-assignment): What the grower saw is only compared.
+export mutation remove(_: Staff, edit db: State, seen: Seen<Stocked>) {
+  id = seen.value.id
+  seen.check_unchanged(Stocked { id, wood: find(db, id) })
+  db.woods.remove(id)
+}
+
+pub fn find(db: State, id: Str) -> Wood {
+  db.woods.get(id) else fail calls.not_found("That wood is no longer in the stock list.")
 }
 
 // Returns the wood as it's to be saved under `id`, or refuses it if another has its name.

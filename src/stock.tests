@@ -2,7 +2,7 @@ import test_tabs { css }
 import server/scenarios
 import ./account { joined, signed_in }
 import ./main { play }
-import ./wood { Variety }
+import ./wood { Root, Variety }
 
 with scenarios, test_tabs
 
@@ -28,9 +28,9 @@ test "a grower adds a root and a variety, and each is listed in its own table" {
     tab.click("Add to stock")
 
     expect tab.texts(css("section[aria-label=Roots] td"))
-      == ["Quince A", "Pear", "Half-standard, 3.5 to 5 m", "Loam, Clay", "3"]
+      == ["Quince A", "Pear", "Half-standard, 3.5 to 5 m", "Loam, Clay", "3", "Edit"]
     expect tab.texts(css("section[aria-label=Varieties] td"))
-      == ["Old Home Bridge only", "Pear", "Joins almost anything.", "7"]
+      == ["Old Home Bridge only", "Pear", "Joins almost anything.", "7", "Edit"]
   })
 }
 
@@ -56,9 +56,56 @@ test "no two woods have the same name, whatever the capitals or spaces" {
   })
 }
 
-test "a gardener can't see the stock or add to it" {
+test "a grower recounts a wood, and then removes it" {
   play(() => {
-    ann = joined("ann")
+    grower = signed_in("admin")
+    _ = grower.send(Server.stock.add(comice))
+    tab = grower.open_tab("/stock")
+    tab.click("Edit Comice")
+    tab.type("Pieces on hand", "9")
+    tab.click("Save")
+    expect grower.send(Server.stock.list())[0].wood == Wood { ..comice, on_hand: 9 }
+
+    tab.click("Edit Comice")
+    tab.click("Remove")
+    tab.click("Remove it")
+    expect grower.send(Server.stock.list()).is_empty() and not tab.is_visible("Save")
+  })
+}
+
+test "a screen that's out of date can't overwrite a count, or remove the wood" {
+  play(() => {
+    grower = signed_in("admin")
+    id = grower.send(Server.stock.add(comice))
+    seen = copy grower.send(Server.stock.list())[0]
+    _ = grower.send(Server.stock.update(id, Edit.of(comice, Wood { ..comice, on_hand: 2 })))
+    expect grower.send(Server.stock.update(id, Edit.of(comice, Wood {
+      ..comice,
+      on_hand: 5,
+    }))) fails e and e.code == "changed_elsewhere"
+
+    expect grower.send(Server.stock.remove(Seen.of(seen))) fails e and e.code == "changed_elsewhere"
+  })
+}
+
+test "a variety can't be turned into a root" {
+  play(() => {
+    grower = signed_in("admin")
+    id = grower.send(Server.stock.add(comice))
+    as_root = Wood { ..comice, kind: :root(Root { height: :bush, soils: [:loam] }) }
+    expect grower.send(Server.stock.update(id, Edit.of(comice, as_root))) fails e
+      and e.message == "A root can't become a variety, or a variety a root."
+  })
+}
+
+test "a gardener can't see the stock or change it" {
+  play(() => {
+    (grower, ann) = (signed_in("admin"), joined("ann"))
+    id = grower.send(Server.stock.add(comice))
+    seen = Seen.of(grower.send(Server.stock.list())[0])
+    expect ann.send(Server.stock.update(id, Edit.of(comice, comice))) fails e
+      and e.kind is :forbidden
+    expect ann.send(Server.stock.remove(seen)) fails e and e.kind is :forbidden
     expect not ann.open_tab("/").is_visible("Stock")
     expect ann.send(Server.stock.list()) fails e and e.kind is :forbidden
     expect ann.send(Server.stock.add(comice)) fails e and e.kind is :forbidden

@@ -6,7 +6,7 @@ import ../../share/garden { Fruit, Height, Soil }
 import ../../src/stock { Stocked }
 import ../../src/wood { Kind, Root, Variety, Wood }
 import ./layout { Shell }
-import ./wood_form { NewWoodDialog }
+import ./wood_form { EditWoodDialog, NewWoodDialog }
 
 view StockScreen() at "/stock" in Shell {
   live woods = await Server.stock.list()
@@ -76,7 +76,10 @@ fn variety_columns() -> List<Column> {
 
 fn columns_around(middle: List<Column>) -> List<Column> {
   first: List<Column> = [data_table.column("name", "Name"), data_table.column("fruit", "Fruit")]
-  last: List<Column> = [data_table.column("on_hand", "On hand")]
+  last: List<Column> = [
+    data_table.column("on_hand", "On hand"),
+    data_table.actions_column("Actions", width: 80),
+  ]
   first + middle + last
 }
 
@@ -88,6 +91,11 @@ view WoodTable(title: Str, columns: List<Column>, woods: List<Stocked>) {
     default_sort: "fruit,name",
   )
 
+  var edited_id: Text? = none
+
+  if woods.first_where(it => it.id == @edited_id) is some(stocked) {
+    <EditWoodDialog stocked={stocked} on.close={@edited_id = none}/>
+  }
   <section aria-label={title}>
     <header>
       <h2>{title}</h2>
@@ -100,6 +108,13 @@ view WoodTable(title: Str, columns: List<Column>, woods: List<Stocked>) {
             <strong>{line.name}</strong>
             if line.is_bridge_only { " " <span class="badge">"Bridge only"</span> }
           }
+          "actions" => <button
+            class="small"
+            aria-label="Edit {line.name}"
+            on.click={@edited_id = line.id}
+          >
+            "Edit"
+          </button>
           "height" => if line.height is some(height) { "{height.label}, {height.span}" }
           else => "{@table.cell_text(line, field)}"
         }

@@ -1,8 +1,9 @@
 // The dialogs in which a grower describes a root or a variety.
+import calls
 import editing { Draft }
 import widgets/dialog
 import ../../share/garden { Fruit, Height, Soil }
-import ../../src/stock
+import ../../src/stock { Stocked }
 import ../../src/wood { Kind, Root, Wood }
 import ./layout { Field }
 
@@ -28,6 +29,39 @@ pub view NewWoodDialog(kind: Kind, on.close) {
       <footer>
         <button type="button" on.click={on.close()}>"Cancel"</button>
         <button class="primary">"Add to stock"</button>
+      </footer>
+    </form>
+  </dialog.Dialog>
+}
+
+pub view EditWoodDialog(stocked: Stocked, on.close) {
+  var draft = Draft.of(stocked.wood)
+  live decision = calls.deciding_on(stocked)
+
+  action remove() {
+    skip if running
+
+    question = "Remove {stocked.wood.name} from the stock list?"
+    if await dialog.confirm(question, accept: "Remove it", is_destructive: true) {
+      await Server.stock.remove(@decision.seen)
+    }
+  }
+
+  <dialog.Dialog aria-label="Edit {stocked.wood.name}" on.close={on.close()}>
+    <h2>{stocked.wood.name}</h2>
+    <form
+      edits={edit @draft}
+      key={stocked.id}
+      on.submit={
+        await Server.stock.update(stocked.id, form)
+        on.close()
+      }
+    >
+      <WoodFields wood={edit @draft}/>
+      <footer>
+        <button type="button" class="ghost danger apart" on.click={remove()}>"Remove"</button>
+        <button type="button" on.click={on.close()}>"Cancel"</button>
+        <button class="primary">"Save"</button>
       </footer>
     </form>
   </dialog.Dialog>
