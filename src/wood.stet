@@ -24,3 +24,8 @@ pub data Root { height: Height, soils: Soils }
 pub data Variety { is_offered: Bool = true }
 
 pub fn Wood.is_root(self) -> Bool { @kind is :root(_) }
+
+// Whether this is a root that gives that height in that soil.
+pub fn Wood.suits(self, height: Height, soil: Soil) -> Bool {
+  @kind is :root(root) and root.height == height and root.soils.has(soil)
+}

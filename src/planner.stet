@@ -1,0 +1,127 @@
+// Finds a root for a variety, and a bridge if the two won't join. It works on a plain copy of the
+// stock, and changes nothing.
+import ../share/garden { Height, Soil }
+import ./wood { Wood }
+
+// What a gardener asks for. Here and below, a wood goes by its id.
+pub data Request { variety: Text, height: Height, soil: Soil }
+
+// What goes under the variety.
+pub data Plan { root: Text, bridge: Text? = none }
+
+// A joint, as (upper, lower).
+pub type Pair = (Text, Text)
+
+// `free` is how many pieces of each wood no order has reserved.
+pub data Catalog { woods: Map<Text, Wood>, free: Map<Text, Int>, pairs: Set<Pair> }
+
+// ## What a good tree is
+// The claims below are in these terms, which share no code with the search.
+
+pub spec fn Catalog.is_sound(self, request: Request, plan: Plan) -> Bool {
+  @woods.get(request.variety)?.kind is some(:variety(_))
+    and @woods.get(plan.root)?.kind is some(:root(root))
+    and root.height == request.height
+    and root.soils.has(request.soil)
+    and match plan.bridge {
+      none => @pairs.has((request.variety, plan.root))
+      some(bridge) => bridge != request.variety
+        and @woods.get(bridge)?.kind is some(:variety(_))
+        and @pairs.has((request.variety, bridge))
+        and @pairs.has((bridge, plan.root))
+    }
+}
+
+pub spec fn Catalog.is_possible(self, request: Request, plan: Plan) -> Bool {
+  @is_sound(request, plan)
+    and (@free.get(request.variety) else 0) >= 1
+    and (@free.get(plan.root) else 0) >= 1
+    and (if plan.bridge is some(bridge) { (@free.get(bridge) else 0) >= 1 })
+}
+
+// A bridge is only good enough when no direct graft is possible.
+pub spec fn Catalog.is_good(self, request: Request, plan: Plan) -> Bool {
+  @is_possible(request, plan)
+    and (plan.bridge is none or every root: Text { not @is_possible(request, Plan { root }) })
+}
+
+// ## The search
+
+// Among good trees, this takes the wood that has the most to spare, which leaves scarce pieces for
+// the gardeners who have no other choice.
+pub fn Catalog.plan(self, request: Request) -> Plan? {
+  claim if result is some(plan) { @is_good(request, plan) }
+
+  // Nobody is turned away while some tree would do.
+  claim if result is none {
+    every plan: Plan { not @is_possible(request, plan) }
+  }
+
+  if not @has_variety(request.variety) { return none }
+  roots = @roots_for(request)
+  if roots.first_where(id => @joins(request.variety, id)) is some(root) { return Plan { root } }
+
+  prove every id: Text { not (@has_root(id, request) and @joins(request.variety, id)) }
+  prove every root: Text { not @is_possible(request, Plan { root }) }
+  bridges = @bridges_for(request.variety)
+  for tried, root in roots {
+    invariant every earlier in roots[..tried] {
+      every id in bridges { not @joins(id, earlier) }
+    }
+
+    if bridges.first_where(id => @joins(id, root)) is some(bridge) { return Plan { root, bridge } }
+  }
+
+  prove every root: Text {
+    every id: Text {
+      not (@has_root(root, request) and @can_bridge(id, request.variety) and @joins(id, root))
+    }
+  }
+
+  none
+}
+
+// Says whether a plan that a gardener was shown a while ago is still a good one.
+pub fn Catalog.allows(self, request: Request, plan: Plan) -> Bool {
+  claim result == @is_good(request, plan)
+
+  if not @has_variety(request.variety) or not @has_root(plan.root, request) { return false }
+  bridge = plan.bridge else return @joins(request.variety, plan.root)
+  @can_bridge(bridge, request.variety)
+    and @joins(bridge, plan.root)
+    and not @woods.any((id, _) => @has_root(id, request) and @joins(request.variety, id))
+}
+
+fn Catalog.roots_for(self, request: Request) -> List<Text> {
+  claim every id: Text { result.has(id) == @has_root(id, request) }
+
+  @most_plentiful(@woods.keys().filter(id => @has_root(id, request)))
+}
+
+fn Catalog.bridges_for(self, variety: Text) -> List<Text> {
+  claim every id: Text { result.has(id) == @can_bridge(id, variety) }
+
+  @most_plentiful(@woods.keys().filter(id => @can_bridge(id, variety)))
+}
+
+fn Catalog.most_plentiful(self, ids: [Text]) -> List<Text> {
+  claim every id: Text { result.has(id) == ids.has(id) }
+
+  ids.sorted_by(id => @spare(id)).reversed()
+}
+
+pub fn Catalog.spare(self, id: Str) -> Int { @free.get(id) else 0 }
+
+fn Catalog.joins(self, upper: Text, lower: Text) -> Bool { @pairs.has((upper, lower)) }
+
+fn Catalog.has_variety(self, id: Str) -> Bool {
+  @spare(id) > 0 and @woods.get(id) is some(wood) and not wood.is_root()
+}
+
+fn Catalog.has_root(self, id: Str, request: Request) -> Bool {
+  @spare(id) > 0 and @woods.get(id) is some(wood) and wood.suits(request.height, request.soil)
+}
+
+fn Catalog.can_bridge(self, id: Text, variety: Text) -> Bool {
+  id != variety and @has_variety(id) and @joins(variety, id)
+}

@@ -1,0 +1,64 @@
+import ./wood { Kind, Root, Variety }
+
+fn Catalog.stock(edit self, id: Text, free: Int, kind: Kind) {
+  @woods[id] = Wood { name: "Any", fruit: :pear, on_hand: 9, kind }
+  @free[id] = free
+}
+
+// Williams won't join quince, but Comice and Hardy join both. It does join Pyrodwarf, of which
+// there's one, and which doesn't like clay.
+fn pears() -> Catalog {
+  var catalog = Catalog { woods: Map(), free: Map(), pairs: Set() }
+  catalog.stock("williams", 3, :variety(Variety {}))
+  catalog.stock("comice", 2, :variety(Variety {}))
+  catalog.stock("hardy", 1, :variety(Variety {}))
+  catalog.stock("quince", 5, :root(Root { height: :bush, soils: [:loam, :clay] }))
+  catalog.stock("pyrodwarf", 1, :root(Root { height: :bush, soils: [:loam] }))
+  catalog.pairs.add(("williams", "pyrodwarf"))
+  for bridge in ["comice", "hardy"] {
+    catalog.pairs.add(("williams", Text(bridge)))
+    catalog.pairs.add((Text(bridge), "quince"))
+  }
+
+  catalog
+}
+
+const on_loam = Request { variety: "williams", height: :bush, soil: :loam }
+const on_clay = Request { ..on_loam, soil: :clay }
+
+test "a direct graft on the last root beats a bridge to a plentiful one" {
+  expect pears().plan(on_loam) == Plan { root: "pyrodwarf" }
+  expect not pears().allows(on_loam, Plan { root: "quince", bridge: "comice" })
+}
+
+test "a bridge is used when the direct root doesn't suit the soil, or has run out" {
+  var catalog = pears()
+  expect catalog.plan(on_clay) == Plan { root: "quince", bridge: "comice" }
+  catalog.free["pyrodwarf"] = 0
+  expect catalog.plan(on_loam) == Plan { root: "quince", bridge: "comice" }
+}
+
+test "the most plentiful root and bridge are taken, though another would be allowed" {
+  var catalog = pears()
+  catalog.free["hardy"] = 8
+  expect catalog.plan(on_clay) == Plan { root: "quince", bridge: "hardy" }
+  expect catalog.allows(on_clay, Plan { root: "quince", bridge: "comice" })
+  catalog.pairs.add(("williams", "quince"))
+  expect catalog.plan(on_loam) == Plan { root: "quince" }
+  catalog.free["pyrodwarf"] = 6
+  expect catalog.plan(on_loam) == Plan { root: "pyrodwarf" }
+}
+
+test "a pair only counts the way up that it was approved" {
+  var catalog = pears()
+  catalog.pairs = Set.of([(Text("comice"), Text("williams")), (Text("comice"), Text("quince"))])
+  expect catalog.plan(on_clay) is none
+}
+
+test "there's no tree without the variety's own wood, or at a height that no root gives" {
+  var catalog = pears()
+  expect catalog.plan(Request { ..on_loam, height: :dwarf }) is none
+  expect catalog.plan(Request { ..on_loam, variety: each("quince", "unknown", "") }) is none
+  catalog.free["williams"] = 0
+  expect catalog.plan(on_loam) is none
+}
