@@ -4,6 +4,7 @@ import unicode
 import server/members
 import server/saved_state
 import server/store
+import ./planner { Pair }
 import ./roles { Role }
 import ./wood { Wood }
 
@@ -17,10 +18,13 @@ pub WoodIndexes is store.Indexes<Text, Wood> {
   fn add_keys(edit self, _id: Text, wood: Wood) { @name.add_unique(unicode.name_key(wood.name)) }
 }
 
+pub data Approval { grower_id: Text, at: Moment }
+
 pub type State {
   // By user id. Show these to others, and not email addresses.
   pub names: store.Table<Text, UserName> = store.Table(),
   pub woods: store.Table<Text, Wood, store.InMemory, WoodIndexes> = store.Table(),  // by id
+  pub pairs: store.Table<Pair, Approval> = store.Table(),
 }
 
 pub State is store.Tables
@@ -47,7 +51,7 @@ pub State is saved_state.Stored {
   // nothing is saved. To add a rule, copy one of these, and test it in state.tests.
   fn rules(before: State, after: State, edit tx: saved_state.Tx) {
     // A new table won't compile until it's listed here. Give it a rule, or write `name: _`.
-    State { names, woods } = after
+    State { names, woods, pairs } = after
     is_grower = tx.role >= Role.grower.rank()
 
     only_own_name = names.all_changes(before.names, (member_id, _, _) => member_id == tx.user_id)
@@ -55,6 +59,9 @@ pub State is saved_state.Stored {
 
     stock_is_unchanged = woods.all_changes(before.woods, (_, _, _) => false)
     tx.guard_rule("only a grower changes the stock", is_grower or stock_is_unchanged)
+
+    pairs_are_unchanged = pairs.all_changes(before.pairs, (_, _, _) => false)
+    tx.guard_rule("only a grower approves or withdraws a pair", is_grower or pairs_are_unchanged)
 
     keeps_kind = woods.all_changes(before.woods, (_, was, now) => {
       was is none or now is none or was?.is_root() == now?.is_root()

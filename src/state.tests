@@ -44,3 +44,10 @@ test "a root stays a root, and a variety a variety" {
     kind: :variety(Variety {}),
   })) == "a root stays a root, and a variety a variety"
 }
+
+test "only a grower approves or withdraws a pair" {
+  approval = Approval { grower_id: "gus", at: Moment.epoch() }
+  expect broken_rule("gus", db => db.pairs.put(("hardy", "quince"), approval)) == ""
+  expect broken_rule("ann", db => db.pairs.put(("hardy", "quince"), approval))
+    == "only a grower approves or withdraws a pair"
+}

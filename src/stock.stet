@@ -35,6 +35,9 @@ export mutation remove(_: Staff, edit db: State, seen: Seen<Stocked>) {
   id = seen.value.id
   seen.check_unchanged(Stocked { id, wood: find(db, id) })
   db.woods.remove(id)
+  for pair in db.pairs.all().keys() {
+    if pair.0 == id or pair.1 == id { db.pairs.remove(pair) }
+  }
 }
 
 pub fn find(db: State, id: Str) -> Wood {

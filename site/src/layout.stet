@@ -45,6 +45,7 @@ pub view Shell(children: view()) in Layout {
       <nav>
         if @is_grower {
           <NavLink section="stock"><Icon name={icons.warehouse}/>"Stock"</NavLink>
+          <NavLink section="pairs"><Icon name={icons.link}/>"Pairs"</NavLink>
         }
       </nav>
       <AccountMenu name={@name} is_grower={@is_grower}/>
