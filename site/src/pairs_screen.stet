@@ -117,7 +117,9 @@ view Chart(
         }
       }
     </data_table.Table>
-    if @table.page_count > 1 { <data_table.Footer table={@table} label="Pages of {title}"/> }
+    if @table.page_count > 1 {
+      <data_table.Footer table={@table} label="Pages of {title}"/>
+    }
   </section>
 }
 

@@ -3,6 +3,7 @@ import fields
 import icons { Icon }
 import extra/data_table { Column }
 import ../../share/garden { Fruit, Height, Soil }
+import ../../src/sample
 import ../../src/stock { Stocked }
 import ../../src/wood { Kind, Root, Variety, Wood }
 import ./layout { Shell }
@@ -26,6 +27,7 @@ view StockScreen() at "/stock" in Shell {
       <Icon name={icons.plus}/>"Add a variety"
     </button>
   </header>
+  if @woods.is_empty() { <FirstSteps/> }
   <WoodTable
     title="Roots"
     columns={root_columns()}
@@ -37,6 +39,21 @@ view StockScreen() at "/stock" in Shell {
     woods={@woods.filter(it => it.wood.kind is :variety(_))}
   />
   if @adding is some(kind) { <NewWoodDialog kind={kind} on.close={@adding = none}/> }
+}
+
+view FirstSteps() {
+  <div class="card stack">
+    <h2>"Set up your nursery"</h2>
+    <p>
+      "Add your roots and varieties here, and then tick the pairs that join. Gardeners can order as soon as one pair is ticked."
+    </p>
+    <div class="row">
+      <button class="primary" on.click={await Server.sample.load()}>"Load a sample nursery"</button>
+      <span class="muted">
+        "Its pairs are only an illustration, so check them before you graft."
+      </span>
+    </div>
+  </div>
 }
 
 // One line of either table. A variety has no height or soils.

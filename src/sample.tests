@@ -1,0 +1,25 @@
+import test_tabs { css }
+import server/scenarios { TestClient }
+import ./account { joined, signed_in }
+import ./main { play }
+import ./pairs
+
+// Loads the sample, and returns the grower who did. Most scenes start with this.
+pub fn open_nursery() -> TestClient {
+  grower = signed_in("admin")
+  grower.send(Server.sample.load())
+  grower
+}
+
+test "a grower can load the sample, but only into an empty stock list" with scenarios, test_tabs {
+  play(() => {
+    expect joined("ann").send(Server.sample.load()) fails e and e.kind is :forbidden
+    grower = signed_in("admin")
+    tab = grower.open_tab("/stock")
+    tab.click("Load a sample nursery")
+    expect tab.count(css("tbody tr")) == 24 and not tab.is_visible("Load a sample nursery")
+    expect grower.send(Server.pairs.list()).size == 34
+    expect grower.send(Server.sample.load()) fails e
+      and e.message == "The sample only goes into an empty stock list."
+  })
+}
