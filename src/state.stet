@@ -1,10 +1,14 @@
-// What the server saves, and the rules that it follows. Rows are held in memory, and each change is
-// synced to a log on disk before the reply is sent.
+// What the server saves. Rows are held in memory, and each change is synced to a log on disk before
+// the reply is sent.
+part rules
+
 import unicode
 import server/members
 import server/saved_state
 import server/store
-import ./planner { Pair }
+import ../share/stages { Stage }
+import ./order { Order, OrderIndexes }
+import ./planner { Catalog, Pair, Plan, Request }
 import ./roles { Role }
 import ./wood { Wood }
 
@@ -25,6 +29,7 @@ pub type State {
   pub names: store.Table<Text, UserName> = store.Table(),
   pub woods: store.Table<Text, Wood, store.InMemory, WoodIndexes> = store.Table(),  // by id
   pub pairs: store.Table<Pair, Approval> = store.Table(),
+  pub orders: store.Table<Int, Order, store.InMemory, OrderIndexes> = store.Table(),  // by number
 }
 
 pub State is store.Tables
@@ -42,31 +47,33 @@ pub const store_options: saved_state.Options = saved_state.Options {
   },
 }
 
-pub State is saved_state.Stored {
-  keeps_members = true
-  keeps_jobs = true
-  staff_role = Role.grower.rank()  // The lowest rank for an export that takes `Staff`.
+pub fn State.on_hand(self, id: Text) -> Int { @woods.get(id)?.on_hand else 0 }
 
-  // This runs after every change, whichever mutation, job or sign-up made it. If a rule is broken,
-  // nothing is saved. To add a rule, copy one of these, and test it in state.tests.
-  fn rules(before: State, after: State, edit tx: saved_state.Tx) {
-    // A new table won't compile until it's listed here. Give it a rule, or write `name: _`.
-    State { names, woods, pairs } = after
-    is_grower = tx.role >= Role.grower.rank()
+pub fn State.reserved(self, id: Text) -> Int { @orders.count_by(it => it.piece, id) }
 
-    only_own_name = names.all_changes(before.names, (member_id, _, _) => member_id == tx.user_id)
-    tx.guard_rule("only a grower sets someone else's name", is_grower or only_own_name)
+pub fn State.is_short(self, id: Text) -> Bool { @reserved(id) > @on_hand(id) }
 
-    stock_is_unchanged = woods.all_changes(before.woods, (_, _, _) => false)
-    tx.guard_rule("only a grower changes the stock", is_grower or stock_is_unchanged)
-
-    pairs_are_unchanged = pairs.all_changes(before.pairs, (_, _, _) => false)
-    tx.guard_rule("only a grower approves or withdraws a pair", is_grower or pairs_are_unchanged)
-
-    keeps_kind = woods.all_changes(before.woods, (_, was, now) => {
-      was is none or now is none or was?.is_root() == now?.is_root()
-    })
-
-    tx.guard_rule("a root stays a root, and a variety a variety", keeps_kind)
+// Whether each of the order's joints is an approved pair.
+pub fn State.approves(self, order: Order) -> Bool {
+  plan = order.plan else return false
+  match plan.bridge {
+    none => @pairs.has((order.request.variety, plan.root))
+    some(bridge) => @pairs.has((order.request.variety, bridge)) and @pairs.has((bridge, plan.root))
   }
+}
+
+pub fn State.root_suits(self, order: Order) -> Bool {
+  plan = order.plan else return false
+  @woods.get(plan.root) is some(root) and root.suits(order.request.height, order.request.soil)
+}
+
+pub fn State.is_named_by_an_order(self, id: Text) -> Bool {
+  @orders.all().values().any(order => order.request.variety == id or order.pieces().has(id))
+}
+
+// The stock as the planner needs it.
+pub fn State.catalog(self) -> Catalog {
+  woods = @woods.all().to_map()
+  free = Map.of(woods.keys(), id => (id, @on_hand(id) - @reserved(id)))
+  Catalog { woods, free, pairs: Set.of(@pairs.all().keys()) }
 }

@@ -1,18 +1,42 @@
 // These tests break each rule in `State.rules` on purpose. The mutations never do, so nothing else
 // would notice if a rule were weakened or removed.
-import ./wood { Root, Variety }
+import ../share/garden { Soil }
+import ./wood { Kind, Root, Variety }
 
-const quince = Wood {
-  name: "Quince",
-  fruit: :pear,
-  on_hand: 1,
-  kind: :root(Root { height: :bush, soils: [:loam] }),
-}
+const bush_root = Kind.root(Root { height: :bush, soils: [:loam] })
+const quince = Wood { name: "Quince", fruit: :pear, on_hand: 2, kind: bush_root }
+const hardy = Wood { name: "Hardy", fruit: :pear, on_hand: 2, kind: :variety(Variety {}) }
+const approval = Approval { grower_id: "gus", at: Moment.epoch() }
 
+const direct = Plan { root: "pyrodwarf" }
+const bridged = Plan { root: "quince", bridge: "hardy" }
+
+// Williams joins Pyrodwarf, or quince by a bridge of Hardy. Ann's order has the only Pyrodwarf.
 fn sample_state() -> State {
   var sample = State {}
   sample.woods.insert("quince", quince)
+  sample.woods.insert("pyrodwarf", Wood { ..quince, name: "Pyrodwarf", on_hand: 1 })
+  sample.woods.insert("hardy", hardy)
+  sample.woods.insert("williams", Wood { ..hardy, name: "Williams", on_hand: 9 })
+  sample.pairs.insert(("williams", "pyrodwarf"), approval)
+  sample.pairs.insert(("williams", "hardy"), approval)
+  sample.pairs.insert(("hardy", "quince"), approval)
+  sample.orders.insert(1, williams_for("ann", direct))
   sample
+}
+
+fn williams_for(
+  gardener_id: Str,
+  plan: Plan?,
+  stage: Stage = :waiting,
+  soil: Soil = :loam,
+) -> Order {
+  request = Request { variety: "williams", height: :bush, soil }
+  Order { gardener_id, request, placed: Moment.epoch(), stage, plan }
+}
+
+fn recount(edit db: State, id: Text, on_hand: Int) {
+  _ = db.woods.update(id, wood => { wood.on_hand = on_hand })
 }
 
 // Returns the name of the rule that this edit breaks, or "" if it's allowed. Gus is a grower, and
@@ -46,8 +70,84 @@ test "a root stays a root, and a variety a variety" {
 }
 
 test "only a grower approves or withdraws a pair" {
-  approval = Approval { grower_id: "gus", at: Moment.epoch() }
-  expect broken_rule("gus", db => db.pairs.put(("hardy", "quince"), approval)) == ""
-  expect broken_rule("ann", db => db.pairs.put(("hardy", "quince"), approval))
+  expect broken_rule("gus", db => db.pairs.put(("hardy", "pyrodwarf"), approval)) == ""
+  expect broken_rule("ann", db => db.pairs.put(("hardy", "pyrodwarf"), approval))
     == "only a grower approves or withdraws a pair"
+}
+
+test "an order stays as its gardener placed it" {
+  rule = "an order stays as its gardener placed it"
+  expect broken_rule("bo", db => db.orders.put(2, williams_for("bo", bridged))) == ""
+  expect broken_rule(each("ann", "gus"), db => db.orders.put(2, williams_for("bo", bridged)))
+    == rule
+  expect broken_rule("bo", db => db.orders.put(2, williams_for("bo", direct, :ready))) == rule
+  expect broken_rule("gus", db => db.orders.put(1, williams_for("bo", direct))) == rule
+  expect broken_rule("gus", db => db.orders.put(1, williams_for("ann", none, :on_hold, :wet)))
+    == rule
+  expect broken_rule("gus", db => db.orders.remove(1)) == rule
+}
+
+test "a gardener only cancels their own order, before it's grafted" {
+  rule = "a gardener only cancels their own order, before it's grafted"
+  canceled = williams_for("ann", none, :canceled)
+  expect broken_rule(each("ann", "gus"), db => db.orders.put(1, canceled)) == ""
+  expect broken_rule("bo", db => db.orders.put(1, canceled)) == rule
+  expect broken_rule("ann", db => db.orders.put(1, williams_for("ann", direct, :ready))) == rule
+  expect not gardener_may_move(each(:grafted, :ready, :collected), :canceled, is_own: true)
+}
+
+test "a direct graft is preferred to a bridge" {
+  rule = "a direct graft is preferred to a bridge"
+  expect broken_rule("gus", db => db.orders.put(1, williams_for("ann", bridged))) == rule
+
+  // Here the bridged order itself takes the last root that Williams could have gone straight onto.
+  expect broken_rule("gus", db => {
+    recount(edit db, "quince", 1)
+    db.pairs.put(("williams", "quince"), approval)
+    db.orders.put(2, williams_for("gus", bridged))
+  }) == rule
+}
+
+test "grafting uses up an order's pieces" {
+  expect broken_rule("gus", db => {
+    db.orders.put(1, williams_for("ann", direct, :grafted))
+    recount(edit db, "williams", 8)
+  }) == "grafting uses up an order's pieces"
+}
+
+test "no piece is promised twice" {
+  rule = "no piece is promised twice"
+  expect broken_rule("bo", db => db.orders.put(2, williams_for("bo", direct))) == rule
+  expect broken_rule("gus", db => recount(edit db, "williams", 0)) == rule
+  expect broken_rule("gus", db => {
+    recount(edit db, "hardy", 0)
+    db.orders.put(2, williams_for("gus", bridged))
+  }) == rule
+}
+
+test "every joint on the bench list is approved" {
+  rule = "every joint on the bench list is approved"
+  expect broken_rule("bo", db => db.orders.put(2, williams_for("bo", Plan { root: "quince" })))
+    == rule
+  expect broken_rule("gus", db => db.pairs.remove(("williams", "pyrodwarf"))) == rule
+  (upper, lower) = each(("williams", "hardy"), ("hardy", "quince"))
+  expect broken_rule("gus", db => {
+    db.pairs.remove((Text(upper), Text(lower)))
+    db.orders.put(2, williams_for("gus", bridged))
+  }) == rule
+}
+
+test "every root on the bench list suits its garden" {
+  rule = "every root on the bench list suits its garden"
+  expect broken_rule("bo", db => db.orders.put(2, williams_for("bo", bridged, soil: :clay))) == rule
+  taller = Wood { ..quince, name: "Pyrodwarf", kind: :root(Root { height: :half, soils: [:loam] }) }
+  expect broken_rule("gus", db => db.woods.put("pyrodwarf", taller)) == rule
+}
+
+test "a wood that an order names isn't removed" {
+  expect broken_rule("gus", db => db.woods.remove("hardy")) == ""
+  expect broken_rule("gus", db => {
+    db.orders.put(1, williams_for("ann", none, :canceled))
+    db.woods.remove("williams")
+  }) == "a wood that an order names isn't removed"
 }

@@ -1,0 +1,52 @@
+// An order for one tree, as it's saved.
+import server/store
+import ../share/stages { Stage }
+import ./planner { Pair, Plan, Request }
+
+// `revision` goes up with each change, so that a decision on an older screen can be refused.
+pub data Order {
+  gardener_id: Text,
+  request: Request,
+  placed: Moment,
+  stage: Stage,
+  plan: Plan?,
+  revision: Int = 1,
+} where (plan is none) == (stage is :on_hold | :canceled)
+
+// The woods that the tree is made of, from the top down.
+pub fn Order.pieces(self) -> List<Text> {
+  plan = @plan else return []
+  match plan.bridge {
+    none => [@request.variety, plan.root]
+    some(bridge) => [@request.variety, bridge, plan.root]
+  }
+}
+
+pub data OrderIndexes {
+  gardener: store.Index<Text>,
+  stage: store.Index<Text>,  // by the stage's name
+
+  // The pieces and the joints of the orders that are waiting. This is the only record of what's
+  // reserved, so an order's pieces can only come and go together.
+  piece: store.Index<Text>,
+  joint: store.Index<Pair>,
+}
+
+pub OrderIndexes is store.Indexes<Int, Order> {
+  fn add_keys(edit self, _number: Int, order: Order) {
+    @gardener.add(order.gardener_id)
+    @stage.add(order.stage.name)
+    if order.stage is not :waiting { return }
+    plan = order.plan else return
+    @piece.add(order.request.variety)
+    @piece.add(plan.root)
+    match plan.bridge {
+      none => @joint.add((order.request.variety, plan.root))
+      some(bridge) => {
+        @piece.add(bridge)
+        @joint.add((order.request.variety, bridge))
+        @joint.add((bridge, plan.root))
+      }
+    }
+  }
+}
