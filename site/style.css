@@ -18,3 +18,9 @@
 .sign-in-again::backdrop { background: var(--background) }
 fieldset[name=code] { display: contents }
 .apart { margin-inline-end: auto }
+.fruit-icon { flex: none; width: 2.5rem; height: 2.5rem }
+
+/* Each part of a tree has the same color in the drawing and on the bench list. */
+.top-wood { --wood: #8f6a3d }
+.bridge-wood { --wood: #e08a1e }
+.root-wood { --wood: light-dark(#46332a, #c4ab98) }

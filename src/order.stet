@@ -13,13 +13,9 @@ pub data Order {
   revision: Int = 1,
 } where (plan is none) == (stage is :on_hold | :canceled)
 
-// The woods that the tree is made of, from the top down.
 pub fn Order.pieces(self) -> List<Text> {
   plan = @plan else return []
-  match plan.bridge {
-    none => [@request.variety, plan.root]
-    some(bridge) => [@request.variety, bridge, plan.root]
-  }
+  plan.pieces(@request)
 }
 
 pub data OrderIndexes {

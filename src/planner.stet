@@ -9,6 +9,14 @@ pub data Request { variety: Text, height: Height, soil: Soil }
 // What goes under the variety.
 pub data Plan { root: Text, bridge: Text? = none }
 
+// The woods that the tree is made of, from the top down.
+pub fn Plan.pieces(self, request: Request) -> List<Text> {
+  match @bridge {
+    none => [request.variety, @root]
+    some(bridge) => [request.variety, bridge, @root]
+  }
+}
+
 // A joint, as (upper, lower).
 pub type Pair = (Text, Text)
 

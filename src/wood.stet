@@ -29,3 +29,5 @@ pub fn Wood.is_root(self) -> Bool { @kind is :root(_) }
 pub fn Wood.suits(self, height: Height, soil: Soil) -> Bool {
   @kind is :root(root) and root.height == height and root.soils.has(soil)
 }
+
+pub fn Wood.is_offered(self) -> Bool { @kind is :variety(variety) and variety.is_offered }

@@ -1,17 +1,16 @@
 // The page. Each screen is a view with an address, in one of the files that's imported here.
 import calls { CallError }
 import site
-import ./layout { Layout, Shell }
+import ./layout { Layout }
 import ./account_screen
 import ./pairs_screen
 import ./people_screen
 import ./reset_screens
+import ./shop_screen
 import ./sign_in { SignInForm }
 import ./stock_screen
 
 const config = site.Config {}
-
-view Home() at "/" in Shell { <h1>"Fruit trees, grafted to order"</h1> }
 
 // This takes a screen's place if there's no such address, or if a query that the screen awaits is
 // refused.

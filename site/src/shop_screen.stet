@@ -1,0 +1,83 @@
+// A gardener describes their garden, and sees which varieties can be made for it.
+import locale
+import ../../share/garden { Fruit, Height, Soil }
+import ../../src/shop { Offer, Reason }
+import ./fruit_art { FruitIcon }
+import ./garden_picker { HeightPicker, SoilPicker }
+import ./layout { Shell }
+
+view ShopScreen(edit soil: Soil = :loam, edit height: Height = :bush) at "/" in Shell {
+  live offers = await Server.shop.offers(@height, @soil)
+  live possible = @offers.count(offer => offer.answer is :yes(_))
+
+  <title>"Order a tree"</title>
+  <header>
+    <hgroup>
+      <h1>"A fruit tree made for your garden"</h1>
+      <p>"Tell us where it will grow, and pick a variety. We'll find the root."</p>
+    </hgroup>
+  </header>
+  <SoilPicker soil={edit @soil}/>
+  <HeightPicker height={edit @height}/>
+  <section aria-label="Varieties">
+    <hgroup>
+      <h2>"Which fruit?"</h2>
+      if not @offers.is_empty() {
+        <p role="status">
+          "{@possible} of {@offers.size.with_noun("variety", "varieties")} can be made for this garden."
+        </p>
+      }
+    </hgroup>
+    if @offers.is_empty() {
+      <p class="empty">"The nursery hasn't listed any varieties yet."</p>
+    }
+    <ul class="offers">
+      for offer in in_order(@offers) { <OfferCard offer={offer} on.height={@height = value}/> }
+    </ul>
+  </section>
+}
+
+// Those that can be made come first. Otherwise they go by fruit, and then by name.
+fn in_order(take offers: List<Offer>) -> List<Offer> {
+  var sorted = offers
+  locale.sort_by(edit sorted, offer => offer.name)
+  sorted.sort_by(offer => (offer.answer is :no(_), Int(offer.fruit)))
+  sorted
+}
+
+table explain(reason: Reason) -> Str {
+  :sold_out    => "We have no more of this wood."
+  :roots_taken => "The root or bridge that it needs has run out."
+  :no_match    => "None of our roots for this garden will carry it."
+}
+
+view OfferCard(offer: Offer, on.height: Height) {
+  <li class="card offer" class.unavailable={offer.answer is :no(_)} aria-label="{offer.name} offer">
+    <div class="heading">
+      <FruitIcon fruit={offer.fruit}/>
+      <div><h3>{offer.name}</h3><small class="muted">{offer.fruit.label}</small></div>
+    </div>
+    <p class="about">{offer.about}</p>
+    <div class="answer">
+      match offer.answer {
+        :yes(proposal) => <p>
+          "On {proposal.tree.root else ""}"
+          if proposal.tree.bridge is not none { " " <span class="badge warning">"Bridged"</span> }
+          if proposal.is_last { " " <span class="badge">"Last one"</span> }
+        </p>
+        :no(refusal) => {
+          <p>{explain(refusal.reason)}</p>
+          for height in refusal.other_heights {
+            <button
+              class="small"
+              aria-label="Try {offer.name} as a {height.label}"
+              on.click={on.height(height)}
+            >
+              "Try {height.label}"
+            </button>
+          }
+        }
+      }
+    </div>
+  </li>
+}

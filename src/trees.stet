@@ -1,0 +1,31 @@
+// A tree as the page shows it, with names in place of ids.
+import ../share/garden { Fruit, Height, Soil }
+import ./planner { Plan, Request }
+import ./state { State }
+import ./wood { Wood }
+
+// `root` is none for an order that has no wood.
+pub data Tree {
+  fruit: Fruit,
+  variety: Text,
+  bridge: Text? = none,
+  root: Text?,
+  height: Height,
+  soil: Soil,
+}
+
+pub fn describe(db: State, request: Request, plan: Plan?) -> Tree {
+  variety = wood_of(db, request.variety)
+  Tree {
+    fruit: variety.fruit,
+    variety: variety.name,
+    bridge: plan?.bridge.map(id => wood_of(db, id).name),
+    root: plan.map(found => wood_of(db, found.root).name),
+    height: request.height,
+    soil: request.soil,
+  }
+}
+
+pub fn wood_of(db: State, id: Text) -> Wood {
+  db.woods.get(id) else panic("a wood that an order names isn't removed")
+}
