@@ -23,4 +23,11 @@ fieldset[name=code] { display: contents }
 /* Each part of a tree has the same color in the drawing and on the bench list. */
 .top-wood { --wood: #8f6a3d }
 .bridge-wood { --wood: #e08a1e }
-.root-wood { --wood: light-dark(#46332a, #c4ab98) }
+.root-wood { --wood: color-mix(in srgb, #6b4a3a 55%, var(--foreground)) }
+
+dialog.roomy { width: 50rem }
+.stack > p { margin-block: 0 }
+.why-not { flex-basis: 100%; margin: 0 }
+
+/* A drawing, with words next to it where there's room. */
+.beside { display: grid; grid-template-columns: repeat(auto-fit, minmax(min(18rem, 100%), 1fr)); gap: 1.5rem; align-items: start }

@@ -1,6 +1,9 @@
 // What the scenes share. They go by the names of the woods in the sample nursery.
-import calls { Edit }
+import calls { Edit, ExportCall, Seen }
 import server/scenarios { TestClient }
+import ../share/garden { Height, Soil }
+import ./orders { Summary }
+import ./shop
 import ./stock { Stocked }
 import ./wood { Wood }
 
@@ -13,3 +16,28 @@ pub fn recount(grower: TestClient, name: Str, on_hand: Int) {
   Stocked { id, wood, .. } = stocked(grower, name)
   _ = grower.send(Server.stock.update(id, Edit.of(wood, Wood { ..wood, on_hand })))
 }
+
+// Returns how many pieces there are on hand, and how many of those are reserved.
+pub fn counts(grower: TestClient, name: Str) -> (Int, Int) {
+  found = stocked(grower, name)
+  (Int(found.wood.on_hand), found.reserved)
+}
+
+// The call that would order the tree that the gardener is offered now.
+pub fn ordering(
+  gardener: TestClient,
+  variety: Str,
+  soil: Soil,
+  height: Height = :bush,
+) -> ExportCall<Int> {
+  offers = gardener.send(Server.shop.offers(height, soil))
+  some(:yes(proposal)) =
+    offers.first_where(it => it.name == variety)?.answer else panic("{variety} isn't on offer")
+  Server.orders.place(proposal.request, Seen.of(proposal.plan))
+}
+
+pub fn order_tree(gardener: TestClient, variety: Str, soil: Soil, height: Height = :bush) -> Int {
+  gardener.send(ordering(gardener, variety, soil, height: height))
+}
+
+pub fn newest_order(gardener: TestClient) -> Summary { copy gardener.send(Server.orders.mine())[0] }

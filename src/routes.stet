@@ -4,6 +4,7 @@ import server/http
 import ./account
 import ./account_mail
 import ./stock
+import ./orders
 import ./pairs
 import ./people
 import ./reset
@@ -22,6 +23,7 @@ pub fn config() -> http.Config {
 pub fn add(edit router: backend.Router) {
   account.add_routes(edit router)
   stock.add_routes(edit router)
+  orders.add_routes(edit router)
   pairs.add_routes(edit router)
   people.add_routes(edit router)
   reset.add_routes(edit router)

@@ -5,10 +5,11 @@ import server/backend { Staff, Tx }
 import ./state { State }
 import ./wood { Wood, WoodName }
 
-pub data Stocked { key id: Text, wood: Wood }
+pub data Stocked { key id: Text, wood: Wood, reserved: Int }
 
 export query list(_: Staff, db: State) -> List<Stocked> {
-  db.woods.all().map(row => Stocked { id: row.key(), wood: row.value() })
+  db.woods.all()
+    .map(row => Stocked { id: row.key(), wood: row.value(), reserved: db.reserved(row.key()) })
 }
 
 // allow(mass-assignment): A grower sets every field of a wood.
@@ -33,7 +34,14 @@ export mutation update(_: Staff, edit db: State, id: Text, change: Edit<Wood>) -
 // allow(mass-assignment): What the grower saw is only compared.
 export mutation remove(_: Staff, edit db: State, seen: Seen<Stocked>) {
   id = seen.value.id
-  seen.check_unchanged(Stocked { id, wood: find(db, id) })
+  wood = find(db, id)
+  if db.is_named_by_an_order(id) {
+    fail calls.invalid(
+      "{wood.name} is part of an order, so it stays listed. Set its count to 0 instead."
+    )
+  }
+
+  seen.check_unchanged(Stocked { id, wood, reserved: db.reserved(id) })
   db.woods.remove(id)
   for pair in db.pairs.all().keys() {
     if pair.0 == id or pair.1 == id { db.pairs.remove(pair) }

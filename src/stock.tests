@@ -28,9 +28,9 @@ test "a grower adds a root and a variety, and each is listed in its own table" {
     tab.click("Add to stock")
 
     expect tab.texts(css("section[aria-label=Roots] td"))
-      == ["Quince A", "Pear", "Half-standard, 3.5 to 5 m", "Loam, Clay", "3", "Edit"]
+      == ["Quince A", "Pear", "Half-standard, 3.5 to 5 m", "Loam, Clay", "3", "0", "3", "Edit"]
     expect tab.texts(css("section[aria-label=Varieties] td"))
-      == ["Old Home Bridge only", "Pear", "Joins almost anything.", "7", "Edit"]
+      == ["Old Home Bridge only", "Pear", "Joins almost anything.", "7", "0", "7", "Edit"]
   })
 }
 

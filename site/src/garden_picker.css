@@ -1,4 +1,4 @@
-fieldset { min-width: 0 }
+fieldset { min-width: 0; max-width: none; margin-block-start: 1.5rem }
 legend { font-size: 1rem; font-weight: 600 }
 .choices { display: grid; grid-template-columns: repeat(auto-fit, minmax(9.5rem, 1fr)); gap: 0.625rem }
 

@@ -44,6 +44,7 @@ pub view Shell(children: view()) in Layout {
       <a class="brand" href="/"><Icon name={icons.sprout}/>{app_name}</a>
       <nav>
         <NavLink section=""><Icon name={icons.apple}/>"Order"</NavLink>
+        <NavLink section="trees"><Icon name={icons.tree_deciduous}/>"My trees"</NavLink>
         if @is_grower {
           <NavLink section="stock"><Icon name={icons.warehouse}/>"Stock"</NavLink>
           <NavLink section="pairs"><Icon name={icons.link}/>"Pairs"</NavLink>

@@ -21,6 +21,6 @@ h3 { font-family: var(--font-heading); font-size: 1.2rem; overflow-wrap: anywher
 }
 
 .answer p { flex: 1 }
+h3, p { margin: 0 }
 .unavailable { border-style: dashed; background: none; box-shadow: none }
 .unavailable .heading { filter: grayscale(0.9); opacity: 0.8 }
-.unavailable .answer p { flex-basis: 100% }

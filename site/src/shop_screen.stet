@@ -1,14 +1,16 @@
 // A gardener describes their garden, and sees which varieties can be made for it.
 import locale
 import ../../share/garden { Fruit, Height, Soil }
-import ../../src/shop { Offer, Reason }
+import ../../src/shop { Offer }
 import ./fruit_art { FruitIcon }
 import ./garden_picker { HeightPicker, SoilPicker }
 import ./layout { Shell }
+import ./order_dialog { OrderDialog, WhyNot }
 
 view ShopScreen(edit soil: Soil = :loam, edit height: Height = :bush) at "/" in Shell {
   live offers = await Server.shop.offers(@height, @soil)
   live possible = @offers.count(offer => offer.answer is :yes(_))
+  var chosen_id: Text? = none
 
   <title>"Order a tree"</title>
   <header>
@@ -32,9 +34,14 @@ view ShopScreen(edit soil: Soil = :loam, edit height: Height = :bush) at "/" in 
       <p class="empty">"The nursery hasn't listed any varieties yet."</p>
     }
     <ul class="offers">
-      for offer in in_order(@offers) { <OfferCard offer={offer} on.height={@height = value}/> }
+      for offer in in_order(@offers) {
+        <OfferCard offer={offer} on.height={@height = value} on.choose={@chosen_id = offer.id}/>
+      }
     </ul>
   </section>
+  if @offers.first_where(offer => offer.id == @chosen_id) is some(offer) {
+    <OrderDialog offer={offer} on.height={@height = value} on.close={@chosen_id = none}/>
+  }
 }
 
 // Those that can be made come first. Otherwise they go by fruit, and then by name.
@@ -45,13 +52,7 @@ fn in_order(take offers: List<Offer>) -> List<Offer> {
   sorted
 }
 
-table explain(reason: Reason) -> Str {
-  :sold_out    => "We have no more of this wood."
-  :roots_taken => "The root or bridge that it needs has run out."
-  :no_match    => "None of our roots for this garden will carry it."
-}
-
-view OfferCard(offer: Offer, on.height: Height) {
+view OfferCard(offer: Offer, on.height: Height, on.choose) {
   <li class="card offer" class.unavailable={offer.answer is :no(_)} aria-label="{offer.name} offer">
     <div class="heading">
       <FruitIcon fruit={offer.fruit}/>
@@ -60,23 +61,15 @@ view OfferCard(offer: Offer, on.height: Height) {
     <p class="about">{offer.about}</p>
     <div class="answer">
       match offer.answer {
-        :yes(proposal) => <p>
-          "On {proposal.tree.root else ""}"
-          if proposal.tree.bridge is not none { " " <span class="badge warning">"Bridged"</span> }
-          if proposal.is_last { " " <span class="badge">"Last one"</span> }
-        </p>
-        :no(refusal) => {
-          <p>{explain(refusal.reason)}</p>
-          for height in refusal.other_heights {
-            <button
-              class="small"
-              aria-label="Try {offer.name} as a {height.label}"
-              on.click={on.height(height)}
-            >
-              "Try {height.label}"
-            </button>
-          }
+        :yes(proposal) => {
+          <p>
+            "On {proposal.tree.root else ""}"
+            if proposal.tree.bridge is not none { " " <span class="badge warning">"Bridged"</span> }
+            if proposal.is_last { " " <span class="badge">"Last one"</span> }
+          </p>
+          <button aria-label="Choose {offer.name}" on.click={on.choose()}>"Choose"</button>
         }
+        :no(refusal) => <WhyNot name={offer.name} refusal={refusal} on.height={on.height(value)}/>
       }
     </div>
   </li>

@@ -66,13 +66,24 @@ data WoodLine {
   soils: Text = "",
   is_bridge_only: Bool = false,
   on_hand: Int,
+  reserved: Int,
+  free: Int,
 }
 
 WoodLine is fields.Fields
 
 fn WoodLine.new(stocked: Stocked) -> WoodLine {
   Wood { name, fruit, about, on_hand, kind } = stocked.wood
-  line = WoodLine { id: stocked.id, name, fruit: fruit.label, about, on_hand }
+  line = WoodLine {
+    id: stocked.id,
+    name,
+    fruit: fruit.label,
+    about,
+    on_hand,
+    reserved: stocked.reserved,
+    free: on_hand - stocked.reserved,
+  }
+
   match kind {
     :root(root) => WoodLine { ..line, height: root.height, soils: soil_list(root.soils) }
     :variety(variety) => WoodLine { ..line, is_bridge_only: not variety.is_offered }
@@ -95,6 +106,8 @@ fn columns_around(middle: List<Column>) -> List<Column> {
   first: List<Column> = [data_table.column("name", "Name"), data_table.column("fruit", "Fruit")]
   last: List<Column> = [
     data_table.column("on_hand", "On hand"),
+    data_table.column("reserved", "Reserved"),
+    data_table.column("free", "Free"),
     data_table.actions_column("Actions", width: 80),
   ]
   first + middle + last
@@ -132,6 +145,7 @@ view WoodTable(title: Str, columns: List<Column>, woods: List<Stocked>) {
           >
             "Edit"
           </button>
+          "free" => <strong class.danger={line.free == 0}>"{@table.cell_text(line, field)}"</strong>
           "height" => if line.height is some(height) { "{height.label}, {height.span}" }
           else => "{@table.cell_text(line, field)}"
         }

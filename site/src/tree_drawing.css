@@ -7,7 +7,7 @@
   margin: 0;
   padding: 1.25rem;
   border-radius: var(--radius);
-  background: light-dark(#edf3e4, #1e261a);
+  background: color-mix(in srgb, #7fae5a 14%, var(--card));
 }
 
 svg { width: 100%; height: auto }

@@ -1,0 +1,88 @@
+// Shows a gardener the tree that would be made for them, and takes their order.
+import calls
+import router
+import widgets/dialog
+import widgets/toasts
+import ../../share/garden { Height }
+import ../../src/orders
+import ../../src/shop { Offer, Proposal, Reason, Refusal }
+import ../../src/trees { Tree }
+import ./tree_drawing { TreeDrawing }
+
+// The offer follows the stock, so it can turn into a refusal while this is open.
+pub view OrderDialog(offer: Offer, on.height: Height, on.close) {
+  <dialog.Dialog class="roomy" aria-label="Order {offer.name}" on.close={on.close()}>
+    <h2>"Your {offer.name} tree"</h2>
+    match offer.answer {
+      :yes(proposal) => <OrderForm proposal={proposal} on.close={on.close()}/>
+      :no(refusal) => {
+        <p class="alert warning" role="alert">"This tree can no longer be made."</p>
+        <div class="row">
+          <WhyNot name={offer.name} refusal={refusal} on.height={on.height(value)}/>
+        </div>
+        <footer><button on.click={on.close()}>"Close"</button></footer>
+      }
+    }
+  </dialog.Dialog>
+}
+
+view OrderForm(proposal: Proposal, on.close) {
+  live tree = proposal.tree
+  live decision = calls.deciding_on(proposal.plan)
+
+  <form
+    on.submit={
+      number = await Server.orders.place(proposal.request, @decision.seen)
+      toasts.show("The wood for order {number} is reserved for you.", kind: :success)
+      router.push("/trees")
+    }
+  >
+    <div class="beside">
+      <TreeDrawing tree={@tree}/>
+      <div class="stack">
+        <Explanation tree={@tree}/>
+        if not proposal.about_root.is_blank() { <p class="muted">{proposal.about_root}</p> }
+        if proposal.is_last {
+          <p class="alert">"This takes our last piece of one of these woods."</p>
+        }
+      </div>
+    </div>
+    <footer>
+      <button type="button" on.click={on.close()}>"Not now"</button>
+      <button class="primary">"Order this tree"</button>
+    </footer>
+  </form>
+}
+
+pub view Explanation(tree: Tree) {
+  root = tree.root else return
+
+  <p class="why-root">
+    <strong>{root}</strong>
+    " makes a {tree.height.label.lower_ascii()} tree, {tree.height.span} tall, and is happy in {tree.soil.label.lower_ascii()} soil."
+  </p>
+  <p class="why-joint">
+    if tree.bridge is some(bridge) {
+      "It takes two grafts. A short piece of "
+      <strong>{bridge}</strong>
+      " goes in between, because it joins both. The fruit will be all {tree.variety}."
+    } else {
+      "{tree.variety} joins it directly, with a single graft."
+    }
+  </p>
+}
+
+table explain(reason: Reason) -> Str {
+  :sold_out    => "We have no more of this wood."
+  :roots_taken => "The root or bridge that it needs has run out."
+  :no_match    => "None of our roots for this garden will carry it."
+}
+
+pub view WhyNot(name: Str, refusal: Refusal, on.height: Height) {
+  <p class="why-not">{explain(refusal.reason)}</p>
+  for height in refusal.other_heights {
+    <button class="small" aria-label="Try {name} as a {height.label}" on.click={on.height(height)}>
+      "Try {height.label}"
+    </button>
+  }
+}

@@ -1,0 +1,160 @@
+import calls { Edit }
+import tasks
+import test_tabs { css }
+import server/scenarios { becomes_true, kill, start, wait }
+import ./account { joined }
+import ./helpers { counts, newest_order, order_tree, ordering, recount, stocked }
+import ./main { play }
+import ./sample { open_nursery }
+import ./stock
+
+with scenarios, test_tabs
+
+test "a gardener sees the bridge that their tree needs, and ordering reserves all three pieces" {
+  play(() => {
+    grower = open_nursery()
+    tab = joined("ann").open_tab("/?soil=clay")
+    tab.click("Choose Williams")
+    expect tab.texts(css("figure dd")) == ["Williams", "Beurré Hardy", "Quince A"]
+    expect tab.count(css("figure .binding")) == 2
+    expect tab.is_visible(
+      "Quince A makes a bush tree, 2.5 to 3.5 m tall, and is happy in clay soil."
+    )
+    tab.click("Order this tree")
+    expect tab.is_visible("Williams on Quince A, bridged with Beurré Hardy")
+
+    stock = grower.open_tab("/stock")
+    expect counts(grower, "Williams") == (6, 1) and counts(grower, "Beurré Hardy") == (15, 1)
+    expect counts(grower, "Quince A") == (10, 1) and counts(grower, "Comice") == (11, 0)
+    stock.type("Search roots", "quince a")
+    expect stock.texts(css("section[aria-label=Roots] td"))[4..7] == ["10", "1", "9"]
+  })
+}
+
+test "a direct graft is drawn with one joint, and each gardener's list has only their own trees" {
+  play(() => {
+    _ = open_nursery()
+    (ann, bo) = (joined("ann"), joined("bo"))
+    tab = ann.open_tab("/trees")
+    expect tab.is_visible("You haven't ordered a tree yet.")
+    _ = order_tree(ann, "Bramley", :wet, height: :standard)
+    _ = order_tree(bo, "Stella", :loam)
+    tab.click("Order a tree")
+    tab.click("Choose Williams")
+    expect tab.texts(css("figure dd")) == ["Williams", "Pyrodwarf"]
+    expect tab.count(css("figure .binding")) == 1
+    tab.click("Order this tree")
+    tab.visit("/trees")
+    expect tab.texts(css("main li strong")) == ["Williams on Pyrodwarf", "Bramley on M25"]
+    expect tab.texts(css("main li small")) == [
+      "Order 3 · Bush, for loam soil · Mar 1, 2027",
+      "Order 1 · Standard, for wet soil · Mar 1, 2027",
+    ]
+  })
+}
+
+test "five gardeners race for the last root, and the four who lose reserve nothing" {
+  play(() => {
+    simulate(only: [], () => {
+      grower = open_nursery()
+      gardeners = ["ann", "bo", "cy", "di", "ed"].map(name => joined(name))
+      call = ordering(gardeners[0], "Williams", :chalk)
+      replies = tasks.map_index(gardeners.size, i => gardeners[i].post_call(call))
+      expect replies.count(reply => reply.status() == 200) == 1
+      expect replies.count(reply => reply.contains("can no longer be made")) == 4
+      expect counts(grower, "Pyrodwarf") == (1, 1) and counts(grower, "Williams") == (6, 1)
+    })
+  })
+}
+
+test "a gardener whose direct root is taken isn't given a bridge that they haven't seen" {
+  play(() => {
+    _ = open_nursery()
+    (ann, bo) = (joined("ann"), joined("bo"))
+    tab = bo.open_tab("/")
+    tab.click("Choose Williams")
+    tab.set_network(:late_request(2s))
+    tab.click("Order this tree")
+    _ = order_tree(ann, "Williams", :loam)
+    expect becomes_true(20s, () => tab.has_text(css("dialog"), "Our stock has just changed"))
+    expect bo.send(Server.orders.mine()).is_empty()
+
+    tab.set_network(:ok)
+    expect becomes_true(20s, () => tab.count(css("figure .binding")) == 2)
+
+    // The drawing changed while it was open, so the page stops one press to point that out.
+    tab.click("Order this tree")
+    expect tab.has_text(css("dialog"), "has changed since")
+    tab.click("Order this tree")
+    expect newest_order(bo).tree.bridge == "Beurré Hardy"
+  })
+}
+
+test "an open offer says so when someone else takes its last piece" {
+  play(() => {
+    _ = open_nursery()
+    tab = joined("bo").open_tab("/?soil=chalk")
+    tab.click("Choose Williams")
+    _ = order_tree(joined("ann"), "Conference", :sand)
+    expect becomes_true(15s, () => tab.is_visible("This tree can no longer be made."))
+    expect not tab.is_visible("Order this tree")
+  })
+}
+
+test "a plan that a caller makes up is refused" {
+  play(() => {
+    (grower, mal) = (open_nursery(), joined("mal"))
+    request = Request { variety: stocked(grower, "Williams").id, height: :bush, soil: :loam }
+    (quince, comice) = (stocked(grower, "Quince A").id, stocked(grower, "Comice").id)
+    plans = [
+      Plan { root: quince },                           // The two don't join.
+      Plan { root: stocked(grower, "Wild pear").id },  // It's too tall.
+      Plan { root: quince, bridge: comice },           // Pyrodwarf needs no bridge.
+      Plan { root: comice },
+      Plan { root: "unknown" },
+    ]
+
+    for plan in plans {
+      expect mal.send(Server.orders.place(request, Seen.of(plan))) fails e and e.kind is :invalid
+    }
+
+    hardy = Request { ..request, variety: stocked(grower, "Beurré Hardy").id }
+    expect mal.send(Server.orders.place(hardy, Seen.of(Plan { root: quince }))) fails e
+      and e.message == "The nursery no longer offers that variety."
+  })
+}
+
+test "a tree is ordered once, whatever the network does" {
+  play(() => {
+    (grower, ann) = (open_nursery(), joined("ann"))
+    tab = ann.open_tab("/")
+    tab.click("Choose Bramley")
+    tab.set_network(each(:lost_request(1), :lost_reply(1), :repeat(5s)))
+    tab.click("Order this tree")
+    wait(45s)
+    expect ann.send(Server.orders.mine()).size == 1 and counts(grower, "M26") == (18, 1)
+  })
+}
+
+test "an order has all of its pieces once, even if the server crashes or its disk fails" {
+  play(() => {
+    (grower, ann) = (open_nursery(), joined("ann"))
+    call = ordering(ann, "Williams", :clay)
+    same_call = ann.with_header("idempotency-key", "first-order")
+    _ = simulate(() => same_call.post_call(call))
+    expect same_call.send(call) == 1
+    kill()
+    start([])
+    for name in ["Williams", "Beurré Hardy", "Quince A"] { expect counts(grower, name).1 == 1 }
+  })
+}
+
+test "a wood that an order names can't be removed" {
+  play(() => {
+    grower = open_nursery()
+    _ = order_tree(joined("ann"), "Williams", :clay)
+    name = each("Williams", "Beurré Hardy", "Quince A")
+    expect grower.send(Server.stock.remove(Seen.of(stocked(grower, name)))) fails e
+      and e.message == "{name} is part of an order, so it stays listed. Set its count to 0 instead."
+  })
+}
