@@ -42,3 +42,7 @@
   its bridge, nothing is reserved and they're shown what can be made now.
 - A variety that's kept for bridging only can't be ordered. Orders that it already has still stand.
 - No two woods have the same name, whatever the capitals or spaces.
+- A grower is never stopped from recording a loss. If a recount, a change to a root or a withdrawn pair
+  spoils a waiting order, it gets other wood, or goes **on hold** with nothing reserved. A shortage
+  falls on the newest orders.
+- Orders that are on hold get wood as soon as there is some, oldest first, ahead of any new order.

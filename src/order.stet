@@ -18,6 +18,10 @@ pub fn Order.pieces(self) -> List<Text> {
   plan.pieces(@request)
 }
 
+pub fn Order.moved_to(self, stage: Stage, plan: Plan?) -> Order {
+  Order { ..self, stage, plan, revision: @revision + 1 }
+}
+
 pub data OrderIndexes {
   gardener: store.Index<Text>,
   stage: store.Index<Text>,  // by the stage's name

@@ -1,14 +1,21 @@
 // The pairs that a grower has approved. The upper wood is always a variety, and the lower one is a
 // root, or another variety that then serves as a bridge.
-import calls
+import calls { Seen }
 import server/backend { Staff, Tx }
+import ./planner { Pair }
+import ./reserving
 import ./state { Approval, State }
 import ./stock
 
-pub data ApprovedPair { upper: Text, lower: Text }
+// `waiting` is how many trees on the bench list have this joint.
+pub data ApprovedPair { upper: Text, lower: Text, waiting: Int = 0 }
+
+fn shown(db: State, pair: Pair) -> ApprovedPair {
+  ApprovedPair { upper: pair.0, lower: pair.1, waiting: db.orders.count_by(it => it.joint, pair) }
+}
 
 export query list(_: Staff, db: State) -> List<ApprovedPair> {
-  db.pairs.all().keys().map(((upper, lower)) => ApprovedPair { upper, lower })
+  db.pairs.all().keys().map(pair => shown(db, pair))
 }
 
 export mutation approve(_: Staff, edit db: State, edit tx: Tx, upper: Text, lower: Text) {
@@ -17,8 +24,16 @@ export mutation approve(_: Staff, edit db: State, edit tx: Tx, upper: Text, lowe
   if upper == lower { fail calls.invalid("A variety can't be its own bridge.") }
   if db.pairs.has((upper, lower)) { return }
   db.pairs.insert((upper, lower), Approval { grower_id: tx.user_id, at: tx.now })
+  reserving.settle(edit db)
 }
 
-export mutation withdraw(_: Staff, edit db: State, upper: Text, lower: Text) {
-  db.pairs.remove((upper, lower))
+export mutation withdraw(_: Staff, edit db: State, seen: Seen<ApprovedPair>) {
+  pair = (seen.value.upper, seen.value.lower)
+  if not db.pairs.has(pair) { return }
+  seen.check_unchanged(
+    shown(db, pair),
+    message: "The orders that use this pair have just changed. Look again before you withdraw it.",
+  )
+  db.pairs.remove(pair)
+  reserving.settle(edit db)
 }

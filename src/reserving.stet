@@ -23,3 +23,31 @@ pub fn place(edit db: State, tx: Tx, request: Request, plan: Plan) -> Int {
   db.orders.insert(number, order)
   number
 }
+
+// Call this after anything that changes the stock or frees some of it. It takes the wood from each
+// order that can no longer be grafted as planned, and then finds wood for the orders that have
+// none.
+pub fn settle(edit db: State) {
+  hold_broken_orders(edit db)
+  plan_held_orders(edit db)
+}
+
+// This goes from the newest, so that a shortage falls on those who ordered last.
+fn hold_broken_orders(edit db: State) {
+  for (number, order) in db.orders_at(:waiting).reversed() {
+    is_short = order.pieces().any(id => db.is_short(id))
+    if is_short or not db.approves(order) or not db.root_suits(order) {
+      db.orders.put(number, order.moved_to(:on_hold, none))
+    }
+  }
+}
+
+// This goes from the oldest.
+fn plan_held_orders(edit db: State) {
+  var catalog = db.catalog()
+  for (number, order) in db.orders_at(:on_hold) {
+    plan = catalog.plan(order.request) else continue
+    db.orders.put(number, order.moved_to(:waiting, plan))
+    catalog = db.catalog()
+  }
+}

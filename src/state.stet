@@ -47,6 +47,11 @@ pub const store_options: saved_state.Options = saved_state.Options {
   },
 }
 
+// The orders at a stage, with their numbers, oldest first.
+pub fn State.orders_at(self, stage: Stage) -> List<(Int, Order)> {
+  @orders.all_with_key(it => it.stage, stage.name).to_list()
+}
+
 pub fn State.on_hand(self, id: Text) -> Int { @woods.get(id)?.on_hand else 0 }
 
 pub fn State.reserved(self, id: Text) -> Int { @orders.count_by(it => it.piece, id) }

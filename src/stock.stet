@@ -2,6 +2,7 @@
 import calls { Edit, Seen }
 import unicode
 import server/backend { Staff, Tx }
+import ./reserving
 import ./state { State }
 import ./wood { Wood, WoodName }
 
@@ -28,6 +29,7 @@ export mutation update(_: Staff, edit db: State, id: Text, change: Edit<Wood>) -
   }
 
   db.woods.put(id, wood)
+  reserving.settle(edit db)
   wood
 }
 

@@ -1,8 +1,10 @@
 // The chart on which a grower ticks the pairs that are known to join, one fruit at a time.
+import calls
 import fields
 import icons { Icon }
 import locale
 import extra/data_table { Column }
+import widgets/dialog
 import widgets/tabs
 import ../../share/garden { Fruit }
 import ../../src/pairs { ApprovedPair }
@@ -107,11 +109,10 @@ view Chart(
         match lowers.first_where(it => it.id == field) {
           none => <strong>{row.name}</strong>
           some(lower) => if lower.id != row.id {
-            pair = ApprovedPair { upper: row.id, lower: lower.id }
             <Tick
               name="{row.name} on {lower.wood.name}"
-              pair={pair}
-              is_approved={approved.has(pair)}
+              approved={approved.first_where(it => it.upper == row.id and it.lower == lower.id)}
+              on.approve={await Server.pairs.approve(row.id, lower.id)}
             />
           }
         }
@@ -123,19 +124,36 @@ view Chart(
   </section>
 }
 
-view Tick(name: Str, pair: ApprovedPair, is_approved: Bool) {
-  <button
-    class="plain tick"
-    aria-label={name}
-    aria-pressed={is_approved}
-    on.click={
-      if is_approved {
-        await Server.pairs.withdraw(pair.upper, pair.lower)
-      } else {
-        await Server.pairs.approve(pair.upper, pair.lower)
-      }
+view Tick(name: Str, approved: ApprovedPair?, on.approve) {
+  live waiting = approved?.waiting else 0
+
+  action toggle() {
+    skip if running
+
+    pair = copy (approved else return await on.approve())
+    if pair.waiting == 0 or await confirm_withdrawal(name, pair.waiting) {
+      await Server.pairs.withdraw(calls.Seen.of(pair))
     }
-  >
-    <Icon name={icons.check}/>
-  </button>
+  }
+
+  <div class="row">
+    <button
+      class="plain tick"
+      aria-label={name}
+      aria-pressed={approved is not none}
+      on.click={toggle()}
+    >
+      <Icon name={icons.check}/>
+    </button>
+    if @waiting > 0 { <small class="muted">"{@waiting} to graft"</small> }
+  </div>
+}
+
+fn confirm_withdrawal(name: Str, waiting: Int) -> Bool {
+  await dialog.confirm(
+    "Withdraw {name}?",
+    detail: "This joint is in {waiting.with_noun("order", "orders")} on the bench list. Each will get other wood, or go on hold if there's none.",
+    accept: "Withdraw it",
+    is_destructive: true,
+  )
 }

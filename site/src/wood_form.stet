@@ -58,6 +58,13 @@ pub view EditWoodDialog(stocked: Stocked, on.close) {
       }
     >
       <WoodFields wood={edit @draft}/>
+      if stocked.reserved > 0 {
+        <ReservedNotice
+          reserved={stocked.reserved}
+          on_hand={@draft.on_hand.value()}
+          is_root={stocked.wood.kind is :root(_)}
+        />
+      }
       <footer>
         <button type="button" class="ghost danger apart" on.click={remove()}>"Remove"</button>
         <button type="button" on.click={on.close()}>"Cancel"</button>
@@ -65,6 +72,19 @@ pub view EditWoodDialog(stocked: Stocked, on.close) {
       </footer>
     </form>
   </dialog.Dialog>
+}
+
+view ReservedNotice(reserved: Int, on_hand: Int?, is_root: Bool) {
+  live missing = reserved - (on_hand else reserved)
+
+  <p class="alert" class.warning={@missing > 0} role="status">
+    "Orders have reserved {reserved.with_noun("piece", "pieces")}. "
+    if @missing > 0 {
+      "With this count, {@missing} of them will get other wood or go on hold, starting with the newest."
+    } else if is_root {
+      "If it stops suiting their gardens, they'll get other wood or go on hold."
+    }
+  </p>
 }
 
 view WoodFields(edit wood: Draft<Wood>) {
