@@ -1,6 +1,8 @@
 // Who may see and do what. An export that takes `Staff` is for growers alone, and the server
 // refuses anyone else before it runs. Every other export asks these functions.
+import calls
 import server/backend { User }
+import ../share/stages { Stage }
 import ./order { Order }
 import ./roles { Role }
 import ./state { State }
@@ -10,4 +12,31 @@ pub fn is_grower(user: User) -> Bool { user.role >= Role.grower.rank() }
 // The user's own orders, with their numbers, oldest first.
 pub fn own_orders(db: State, user: User) -> List<(Int, Order)> {
   db.orders.all_with_key(it => it.gardener, user.id).to_list()
+}
+
+// A gardener gets the same answer for someone else's order as for one that doesn't exist.
+pub fn order(db: State, user: User, number: Int) -> Order {
+  claim if succeeds {
+    result.gardener_id == user.id or user.role >= Role.grower.rank()
+  }
+
+  if db.orders.get(number) is some(found) and (found.gardener_id == user.id or is_grower(user)) {
+    return found
+  }
+
+  fail calls.not_found("You have no order with that number.")
+}
+
+// Returns why someone who may see this order can't cancel it, or none if they can.
+pub fn cancel_refusal(user: User, saved: Order) -> Str? {
+  cancel_rules(saved.stage, is_grower: is_grower(user))
+}
+
+// The first row that matches wins.
+table cancel_rules(stage: Stage, is_grower: Bool) -> Str? {
+  :on_hold or :waiting | _     => none
+  :canceled            | _     => "This order is already canceled."
+  :collected           | _     => "This tree has been collected, so it can't be canceled."
+  _                    | true  => none
+  _                    | false => "This tree has been grafted, so only the nursery can cancel it."
 }

@@ -41,3 +41,5 @@ pub fn order_tree(gardener: TestClient, variety: Str, soil: Soil, height: Height
 }
 
 pub fn newest_order(gardener: TestClient) -> Summary { copy gardener.send(Server.orders.mine())[0] }
+
+pub fn canceling(order: Summary) -> ExportCall<()> { Server.orders.cancel(Seen.of(order.version)) }

@@ -38,6 +38,17 @@ export query mine(user: User, db: State) -> List<Summary> {
   access.own_orders(db, user).reversed().map(((number, order)) => summarize(db, number, order))
 }
 
+pub data Details { summary: Summary, is_own: Bool, may_cancel: Bool }
+
+export query one(user: User, db: State, number: Int) -> Details {
+  order = access.order(db, user, number)
+  Details {
+    summary: summarize(db, number, order),
+    is_own: order.gardener_id == user.id,
+    may_cancel: access.cancel_refusal(user, order) is none,
+  }
+}
+
 // `shown` comes from the browser, so it's judged against the stock as it is now. It needn't be the
 // planner's first choice any more, or each order would spoil other people's open screens.
 export mutation place(
@@ -52,4 +63,13 @@ export mutation place(
   }
 
   reserving.place(edit db, tx, request, shown.value)
+}
+
+export mutation cancel(user: User, edit db: State, seen: Seen<Version>) {
+  number = seen.value.number
+  order = access.order(db, user, number)
+  if access.cancel_refusal(user, order) is some(reason) { fail calls.forbidden(reason) }
+  seen.check_unchanged(Version { number, revision: order.revision })
+  db.orders.put(number, order.moved_to(:canceled, none))
+  reserving.settle(edit db)
 }

@@ -3,7 +3,7 @@ import tasks
 import test_tabs { css }
 import server/scenarios { becomes_true, kill, start, wait }
 import ./account { joined }
-import ./helpers { counts, newest_order, order_tree, ordering, recount, stocked }
+import ./helpers { canceling, counts, newest_order, order_tree, ordering, recount, stocked }
 import ./main { play }
 import ./sample { open_nursery }
 import ./stock
@@ -21,7 +21,9 @@ test "a gardener sees the bridge that their tree needs, and ordering reserves al
       "Quince A makes a bush tree, 2.5 to 3.5 m tall, and is happy in clay soil."
     )
     tab.click("Order this tree")
-    expect tab.is_visible("Williams on Quince A, bridged with Beurré Hardy")
+    expect tab.address() == "/trees/1"
+    expect tab.attribute(css("figure svg"), "aria-label")
+      == "Williams on Quince A, bridged with Beurré Hardy"
 
     stock = grower.open_tab("/stock")
     expect counts(grower, "Williams") == (6, 1) and counts(grower, "Beurré Hardy") == (15, 1)
@@ -156,5 +158,45 @@ test "a wood that an order names can't be removed" {
     name = each("Williams", "Beurré Hardy", "Quince A")
     expect grower.send(Server.stock.remove(Seen.of(stocked(grower, name)))) fails e
       and e.message == "{name} is part of an order, so it stays listed. Set its count to 0 instead."
+  })
+}
+
+// ## Canceling
+
+test "a gardener cancels their order, which frees all of its pieces" {
+  play(() => {
+    (grower, ann) = (open_nursery(), joined("ann"))
+    tab = ann.open_tab("/trees/{order_tree(ann, "Williams", :clay)}")
+    expect tab.texts(css("[aria-current=step]")) == ["Wood reserved"]
+    tab.click("Cancel this order")
+    tab.click("Yes, cancel it")
+    expect tab.is_visible("This order was canceled.") and not tab.is_visible("Cancel this order")
+    expect counts(grower, "Williams") == (6, 0) and counts(grower, "Beurré Hardy") == (15, 0)
+    expect counts(grower, "Quince A") == (10, 0)
+    expect ann.send(canceling(newest_order(ann))) fails e
+      and e.message == "This order is already canceled."
+  })
+}
+
+test "the wood that a gardener frees goes to an order that's on hold" {
+  play(() => {
+    (grower, ann, bo) = (open_nursery(), joined("ann"), joined("bo"))
+    (_, number) = (order_tree(ann, "Stella", :loam), order_tree(bo, "Stella", :loam))
+    recount(grower, "Gisela 5", 1)
+    tab = bo.open_tab("/trees/{number}")
+    expect tab.texts(css("figure dd")) == ["Stella", "None reserved"]
+    ann.send(canceling(newest_order(ann)))
+    expect becomes_true(15s, () => tab.texts(css("figure dd")) == ["Stella", "Gisela 5"])
+  })
+}
+
+test "a gardener can't open or cancel someone else's order, or tell that it exists" {
+  play(() => {
+    (grower, ann, mal) = (open_nursery(), joined("ann"), joined("mal"))
+    number = order_tree(ann, "Stella", :loam)
+    expect mal.open_tab("/trees/{each(number, 99)}")
+      .is_visible("You have no order with that number.")
+    expect mal.send(canceling(newest_order(ann))) fails e and e.kind is :not_found
+    expect grower.send(Server.orders.one(number)).summary.gardener == "ann"
   })
 }

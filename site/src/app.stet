@@ -4,6 +4,7 @@ import site
 import ./layout { Layout }
 import ./account_screen
 import ./my_trees_screen
+import ./order_screen
 import ./pairs_screen
 import ./people_screen
 import ./reset_screens

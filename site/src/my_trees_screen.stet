@@ -24,7 +24,7 @@ view TreeRow(order: Summary) {
   <li>
     <FruitIcon fruit={order.tree.fruit}/>
     <div>
-      <strong>{tree_drawing.summary(order.tree)}</strong>
+      <a href="/trees/{order.number}"><strong>{tree_drawing.summary(order.tree)}</strong></a>
       <small>
         "Order {order.number} · {garden_of(order.tree)} · {locale.moment_date(order.placed)}"
       </small>

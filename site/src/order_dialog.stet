@@ -6,7 +6,7 @@ import widgets/toasts
 import ../../share/garden { Height }
 import ../../src/orders
 import ../../src/shop { Offer, Proposal, Reason, Refusal }
-import ../../src/trees { Tree }
+import ./order_parts { Explanation }
 import ./tree_drawing { TreeDrawing }
 
 // The offer follows the stock, so it can turn into a refusal while this is open.
@@ -33,8 +33,8 @@ view OrderForm(proposal: Proposal, on.close) {
   <form
     on.submit={
       number = await Server.orders.place(proposal.request, @decision.seen)
-      toasts.show("The wood for order {number} is reserved for you.", kind: :success)
-      router.push("/trees")
+      toasts.show("Thank you. Your order is on the bench list.", kind: :success)
+      router.push("/trees/{number}")
     }
   >
     <div class="beside">
@@ -52,24 +52,6 @@ view OrderForm(proposal: Proposal, on.close) {
       <button class="primary">"Order this tree"</button>
     </footer>
   </form>
-}
-
-pub view Explanation(tree: Tree) {
-  root = tree.root else return
-
-  <p class="why-root">
-    <strong>{root}</strong>
-    " makes a {tree.height.label.lower_ascii()} tree, {tree.height.span} tall, and is happy in {tree.soil.label.lower_ascii()} soil."
-  </p>
-  <p class="why-joint">
-    if tree.bridge is some(bridge) {
-      "It takes two grafts. A short piece of "
-      <strong>{bridge}</strong>
-      " goes in between, because it joins both. The fruit will be all {tree.variety}."
-    } else {
-      "{tree.variety} joins it directly, with a single graft."
-    }
-  </p>
 }
 
 table explain(reason: Reason) -> Str {

@@ -7,3 +7,21 @@ pub view StageBadge(stage: Stage) { <span class="badge {stage.tone}">{stage.labe
 pub fn garden_of(tree: Tree) -> Text {
   "{tree.height.label}, for {tree.soil.label.lower_ascii()} soil"
 }
+
+pub view Explanation(tree: Tree) {
+  root = tree.root else return
+
+  <p class="why-root">
+    <strong>{root}</strong>
+    " makes a {tree.height.label.lower_ascii()} tree, {tree.height.span} tall, and is happy in {tree.soil.label.lower_ascii()} soil."
+  </p>
+  <p class="why-joint">
+    if tree.bridge is some(bridge) {
+      "It takes two grafts. A short piece of "
+      <strong>{bridge}</strong>
+      " goes in between, because it joins both. The fruit will be all {tree.variety}."
+    } else {
+      "{tree.variety} joins it directly, with a single graft."
+    }
+  </p>
+}

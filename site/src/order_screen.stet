@@ -1,0 +1,81 @@
+// One order, for its gardener or for a grower.
+import calls
+import icons { Icon }
+import widgets/dialog
+import ../../share/stages { Stage }
+import ../../src/orders { Summary }
+import ./layout { Shell }
+import ./order_parts { Explanation, garden_of }
+import ./tree_drawing { TreeDrawing }
+
+view OrderScreen(number: Int) at "/trees/{number}" in Shell {
+  live details = await Server.orders.one(number)
+  live order = @details.summary
+
+  <title>"Order {number}"</title>
+  <header>
+    <hgroup>
+      <h1>"{@order.tree.variety}"</h1>
+      <p>
+        "Order {number} · {garden_of(@order.tree)}"
+        if not @details.is_own { " · {@order.gardener}" }
+      </p>
+    </hgroup>
+    if @details.may_cancel { <CancelButton order={@order}/> }
+  </header>
+  if @order.stage is not :on_hold | :canceled { <Progress stage={@order.stage}/> }
+  <div class="beside">
+    <TreeDrawing tree={@order.tree}/>
+    <div class="stack">
+      <p class="alert {news_tone(@order.stage)}" role="status">{news(@order.stage)}</p>
+      <Explanation tree={@order.tree}/>
+    </div>
+  </div>
+}
+
+table news(stage: Stage) -> Str {
+  :on_hold   => "Some wood for this tree has been lost. It's in line for the next that will do."
+  :waiting   => "Every piece is set aside, and the tree is on the grower's bench list."
+  :grafted   => "The graft is made. Now it needs time to heal and grow."
+  :ready     => "The graft has taken. The tree can be collected from the nursery."
+  :collected => "Plant it with every joint above the soil, and water it well in its first summer."
+  :canceled  => "This order was canceled."
+}
+
+table news_tone(stage: Stage) -> Literal {
+  :on_hold => "warning"
+  :ready   => "success"
+  else     => ""
+}
+
+const steps: [Stage] = [:waiting, :grafted, :ready, :collected]
+
+view Progress(stage: Stage) {
+  <ol class="progress" aria-label="Progress">
+    for step in steps {
+      <li class.done={Int(step) <= Int(stage)} aria-current={if step == stage { "step" }}>
+        <span class="dot"><Icon name={icons.check}/></span>
+        {step.label}
+      </li>
+    }
+  </ol>
+}
+
+view CancelButton(order: Summary) {
+  live decision = calls.deciding_on(order.version)
+  var is_asking = false
+
+  <button class="ghost danger" on.click={@is_asking = true}>"Cancel this order"</button>
+  if @is_asking {
+    <dialog.AlertDialog aria-label="Cancel order {order.number}?" on.close={@is_asking = false}>
+      <h2>"Cancel order {order.number}?"</h2>
+      <form on.submit={await Server.orders.cancel(@decision.seen)}>
+        <p>"Any wood that's reserved for it goes to whoever is next. This can't be undone."</p>
+        <footer>
+          <button type="button" on.click={@is_asking = false}>"Keep it"</button>
+          <button class="danger">"Yes, cancel it"</button>
+        </footer>
+      </form>
+    </dialog.AlertDialog>
+  }
+}
