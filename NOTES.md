@@ -46,3 +46,7 @@
   spoils a waiting order, it gets other wood, or goes **on hold** with nothing reserved. A shortage
   falls on the newest orders.
 - Orders that are on hold get wood as soon as there is some, oldest first, ahead of any new order.
+- An order goes from wood reserved to grafted, ready and collected. A grower can take back each of
+  those marks, and taking back "grafted" returns the pieces to the stock.
+- A graft that fails loses all its pieces. The order gets fresh wood, or goes on hold.
+- A grower can cancel an order until it's collected. Wood that was already grafted doesn't come back.

@@ -31,3 +31,7 @@ dialog.roomy { width: 50rem }
 
 /* A drawing, with words next to it where there's room. */
 .beside { display: grid; grid-template-columns: repeat(auto-fit, minmax(min(18rem, 100%), 1fr)); gap: 1.5rem; align-items: start }
+
+.steps { justify-content: end }
+
+@media print { .screen-only { display: none } }

@@ -2,6 +2,8 @@
 import calls { Edit, ExportCall, Seen }
 import server/scenarios { TestClient }
 import ../share/garden { Height, Soil }
+import ../share/stages { Step }
+import ./bench
 import ./orders { Summary }
 import ./shop
 import ./stock { Stocked }
@@ -43,3 +45,8 @@ pub fn order_tree(gardener: TestClient, variety: Str, soil: Soil, height: Height
 pub fn newest_order(gardener: TestClient) -> Summary { copy gardener.send(Server.orders.mine())[0] }
 
 pub fn canceling(order: Summary) -> ExportCall<()> { Server.orders.cancel(Seen.of(order.version)) }
+
+pub fn mark_off(grower: TestClient, number: Int, step: Step) {
+  version = grower.send(Server.orders.one(number)).summary.version
+  _ = grower.send(Server.bench.mark(Seen.of(version), step))
+}

@@ -4,6 +4,7 @@ import server/http
 import ./account
 import ./account_mail
 import ./stock
+import ./bench
 import ./orders
 import ./pairs
 import ./people
@@ -23,6 +24,7 @@ pub fn config() -> http.Config {
 pub fn add(edit router: backend.Router) {
   account.add_routes(edit router)
   stock.add_routes(edit router)
+  bench.add_routes(edit router)
   orders.add_routes(edit router)
   pairs.add_routes(edit router)
   people.add_routes(edit router)

@@ -3,6 +3,7 @@ import calls { CallError }
 import site
 import ./layout { Layout }
 import ./account_screen
+import ./bench_screen
 import ./my_trees_screen
 import ./order_screen
 import ./pairs_screen

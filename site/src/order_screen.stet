@@ -3,13 +3,16 @@ import calls
 import icons { Icon }
 import widgets/dialog
 import ../../share/stages { Stage }
+import ../../src/account
 import ../../src/orders { Summary }
 import ./layout { Shell }
+import ./marking { StepButtons }
 import ./order_parts { Explanation, garden_of }
 import ./tree_drawing { TreeDrawing }
 
 view OrderScreen(number: Int) at "/trees/{number}" in Shell {
   live details = await Server.orders.one(number)
+  live is_grower = await Server.account.is_grower()
   live order = @details.summary
 
   <title>"Order {number}"</title>
@@ -22,6 +25,7 @@ view OrderScreen(number: Int) at "/trees/{number}" in Shell {
       </p>
     </hgroup>
     if @details.may_cancel { <CancelButton order={@order}/> }
+    if @is_grower { <StepButtons order={@order} can_go_back={true}/> }
   </header>
   if @order.stage is not :on_hold | :canceled { <Progress stage={@order.stage}/> }
   <div class="beside">

@@ -1,0 +1,77 @@
+// The orders at one stage of the bench list.
+import fields
+import extra/data_table { Column, Query }
+import ../../share/stages { Stage }
+import ../../src/bench { Job }
+import ./marking { StepButtons }
+import ./order_parts { garden_of }
+
+data JobLine { number: Int, variety: Text, bridge: Text, root: Text, garden: Text, gardener: Text }
+
+JobLine is fields.Fields
+
+fn JobLine.new(job: Job) -> JobLine {
+  tree = job.summary.tree
+  JobLine {
+    number: job.number,
+    variety: tree.variety,
+    bridge: tree.bridge else "",
+    root: tree.root else "",
+    garden: garden_of(tree),
+    gardener: job.summary.gardener,
+  }
+}
+
+// An order that's on hold has no root to show, so its garden says what it needs.
+fn columns(stage: Stage) -> List<Column> {
+  var all: List<Column> = [
+    data_table.column("number", "Order", width: 88),
+    data_table.column("variety", "Variety"),
+  ]
+
+  if stage is :on_hold {
+    all.push(data_table.column("garden", "Needs"))
+  } else {
+    all.push(data_table.column("bridge", "Bridge"))
+    all.push(data_table.column("root", "Root"))
+  }
+
+  all.push(data_table.column("gardener", "For"))
+  all.push(data_table.actions_column("Mark off", width: if stage is :grafted { 180 } else { 110 }))
+  all
+}
+
+// A printout has only the page that's shown, so that holds a long day's work.
+const page_size = 100
+
+pub view JobTable(title: Str, stage: Stage, jobs: List<Job>) {
+  var query = Query { page_size }
+  live table = data_table.table(
+    jobs.map(job => JobLine(job)),
+    line => "{line.number}",
+    columns(stage),
+    @query,
+    default_sort: "number",
+    on.query: @query = value,
+  )
+
+  <data_table.Table table={@table} label={title}>
+    view cell(line, field) {
+      job = jobs.first_where(it => it.number == line.number) else return
+      match field {
+        "number" => <a href="/trees/{line.number}" aria-label="Open order {line.number}">
+          "No. {line.number}"
+        </a>
+        "variety" => <strong>{line.variety}</strong>
+        "bridge" => if line.bridge.is_empty() {
+          <span class="muted">"Direct"</span>
+        } else {
+          <span class="badge warning">{line.bridge}</span>
+        }
+        "actions" => <StepButtons order={job.summary}/>
+        else => "{@table.cell_text(line, field)}"
+      }
+    }
+  </data_table.Table>
+  if jobs.size > page_size { <data_table.Footer table={@table} label="Pages"/> }
+}

@@ -1,0 +1,63 @@
+// The buttons with which a grower marks an order off.
+import calls
+import widgets/dialog
+import widgets/toasts
+import ../../share/stages { Stage, Step }
+import ../../src/bench
+import ../../src/orders { Summary, Version }
+
+table steps_forward(stage: Stage) -> List<Step> {
+  :waiting => [:graft]
+  :grafted => [:fail_to_take, :take_well]
+  :ready   => [:collect]
+  else     => []
+}
+
+fn steps_back(stage: Stage) -> List<Step> {
+  Step.all.filter_map(step => step.undo()).filter(step => step.from == stage)
+}
+
+pub view StepButtons(order: Summary, can_go_back: Bool = false) {
+  live decision = calls.deciding_on(order.version)
+  live back = if can_go_back { steps_back(order.stage) } else { [] }
+
+  <div class="row steps">
+    for step in @back + steps_forward(order.stage) {
+      <button
+        class.primary={step.undo() is not none}
+        aria-label="{step.label}: order {order.number}"
+        on.click={
+          if step is not :fail_to_take or await confirm_failure(order.number) {
+            offer_undo(await Server.bench.mark(@decision.seen, step), step)
+          }
+        }
+      >
+        {step.label}
+      </button>
+    }
+  </div>
+}
+
+fn confirm_failure(number: Int) -> Bool {
+  await dialog.confirm(
+    "Did the graft for order {number} fail?",
+    detail: "It goes back on the bench list with fresh wood, or on hold if there's none. This can't be undone.",
+    accept: "Yes, it failed",
+    is_destructive: true,
+  )
+}
+
+// This is at the top of the file so that it outlasts the row, which leaves the list once it's
+// marked.
+action offer_undo(version: Version, step: Step) {
+  restart if running
+
+  undo = step.undo() else return
+  if await toasts.show_with_button(
+    "Order {version.number}: {step.to.label}",
+    "Undo",
+    kind: :success,
+  ) {
+    _ = await Server.bench.mark(calls.Seen.of(version), undo)
+  }
+}

@@ -1,0 +1,57 @@
+// The grower's bench list, and marking it off.
+import calls { Seen }
+import server/backend { Staff }
+import ../share/stages { Stage, Step }
+import ./order { Order }
+import ./orders { Summary, Version }
+import ./reserving
+import ./state { State }
+import ./trees
+import ./wood { Count }
+
+pub data Job { key number: Int, summary: Summary }
+
+const open_stages: [Stage] = [:on_hold, :waiting, :grafted, :ready]
+
+// Every order that's still in the nursery's hands.
+export query jobs(_: Staff, db: State) -> List<Job> {
+  open_stages
+    .flat_map(stage => db.orders_at(stage))
+    .map(((number, order)) => Job { number, summary: orders.summarize(db, number, order) })
+}
+
+// Returns the order's new version, with which the step can be undone.
+export mutation mark(_: Staff, edit db: State, seen: Seen<Version>, step: Step) -> Version {
+  number = seen.value.number
+  order = unchanged_order(db, seen)
+  if order.stage != step.from {
+    fail calls.invalid("That step doesn't fit order {number}, which is at “{order.stage.label}”.")
+  }
+
+  if step is :graft { add_to_counts(edit db, order, -1) }
+  if step is :undo_graft { add_to_counts(edit db, order, 1) }
+  moved = order.moved_to(step.to, if step.to is :on_hold { none } else { order.plan })
+  db.orders.put(number, moved)
+  reserving.settle(edit db)
+  Version { number, revision: moved.revision }
+}
+
+fn unchanged_order(db: State, seen: Seen<Version>) -> Order {
+  number = seen.value.number
+  order = db.orders.get(number) else fail calls.not_found("There's no order {number}.")
+  seen.check_unchanged(
+    Version { number, revision: order.revision },
+    message: "Order {number} has changed since you saw it, and is now at “{order.stage.label}”. Nothing was marked.",
+  )
+
+  order
+}
+
+fn add_to_counts(edit db: State, order: Order, change: Int) {
+  for id in order.pieces() {
+    var wood = trees.wood_of(db, id)
+    wood.on_hand = Count.of(wood.on_hand + change)
+      else fail calls.invalid("The count of {wood.name} can't go any higher.")
+    db.woods.put(id, wood)
+  }
+}

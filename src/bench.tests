@@ -1,0 +1,141 @@
+import tasks
+import test_tabs { BrowserTab, css }
+import server/scenarios
+import ./account { joined }
+import ./helpers { canceling, counts, mark_off, newest_order, order_tree }
+import ./main { play }
+import ./people { invited }
+import ./sample { open_nursery }
+
+with scenarios, test_tabs
+
+fn pile(tab: BrowserTab, title: Str) -> List<Text> { tab.texts(css("[aria-label='{title}'] li")) }
+
+fn tab_counts(tab: BrowserTab) -> List<Text> { tab.texts(css("[role=tab] .badge")) }
+
+test "the bench list has each waiting tree, and adds up the wood to fetch" {
+  play(() => {
+    (grower, ann, bo) = (open_nursery(), joined("ann"), joined("bo"))
+    tab = grower.open_tab("/bench")
+    expect tab.is_visible("The bench is clear.")
+    _ = order_tree(ann, "Williams", :clay)
+    _ = order_tree(bo, "Comice", :clay)
+    _ = order_tree(bo, "Williams", :loam)
+    mark_off(grower, order_tree(ann, "Bramley", :loam), :graft)
+    _ = order_tree(ann, "Stella", :loam)
+    ann.send(canceling(newest_order(ann)))
+
+    tab.reload()
+    expect tab_counts(tab) == ["3", "1", "0", "0"]
+    expect pile(tab, "Roots to lift") == ["1 × Pyrodwarf", "2 × Quince A"]
+    expect pile(tab, "Bridges to cut") == ["1 × Beurré Hardy"]
+    expect pile(tab, "Varieties to cut") == ["1 × Comice", "2 × Williams"]
+    expect tab.texts(css("td")).chunks(6).map(row => row[..5].join(", ")) == [
+      "No. 1, Williams, Beurré Hardy, Quince A, ann",
+      "No. 2, Comice, Direct, Quince A, bo",
+      "No. 3, Williams, Direct, Pyrodwarf, bo",
+    ]
+  })
+}
+
+test "a tree goes from the bench to its gardener, and its pieces leave the stock once" {
+  play(() => {
+    (grower, ann) = (open_nursery(), joined("ann"))
+    _ = order_tree(ann, "Williams", :clay)
+    tab = grower.open_tab("/bench")
+    tab.click("Grafted: order 1")
+    expect ann.open_tab("/trees/1").texts(css(".progress .done")) == ["Wood reserved", "Grafted"]
+    tab.click("Healing 1")
+    tab.click("It took: order 1")
+    expect ann.open_tab("/trees").texts(css("main .badge")) == ["Ready to collect"]
+    tab.click("To collect 1")
+    tab.click("Collected: order 1")
+    expect tab_counts(tab) == ["0", "0", "0", "0"] and newest_order(ann).stage is :collected
+    expect counts(grower, "Williams") == (5, 0) and counts(grower, "Beurré Hardy") == (14, 0)
+    expect counts(grower, "Quince A") == (9, 0)
+  })
+}
+
+test "a mark that was a slip can be undone at once, or later from the order's screen" {
+  play(() => {
+    (grower, ann) = (open_nursery(), joined("ann"))
+    _ = order_tree(ann, "Williams", :loam)
+    tab = grower.open_tab("/bench")
+    tab.click("Grafted: order 1")
+    tab.click("Undo")
+    expect counts(grower, "Pyrodwarf") == (1, 1) and counts(grower, "Williams") == (6, 1)
+
+    tab.visit("/trees/1")
+    for label in [
+      "Grafted", "It took", "Collected", "Not collected yet", "Not ready yet", "Not grafted yet",
+    ] {
+      tab.click("{label}: order 1")
+    }
+
+    expect newest_order(ann).stage is :waiting and counts(grower, "Pyrodwarf") == (1, 1)
+  })
+}
+
+test "a graft that fails gets fresh wood, or goes on hold if there's none" {
+  play(() => {
+    (grower, ann) = (open_nursery(), joined("ann"))
+    mark_off(grower, order_tree(ann, "Bramley", :loam), :graft)
+    mark_off(grower, order_tree(ann, "Williams", :chalk), :graft)
+    tab = grower.open_tab("/bench?tab=healing")
+    for number in 1..=2 {
+      tab.click("It failed: order {number}")
+      tab.click("Yes, it failed")
+    }
+
+    expect tab_counts(tab) == ["1", "0", "0", "1"] and counts(grower, "M26") == (17, 1)
+    tab.click("On hold 1")
+    expect tab.texts(css("td"))[..4] == ["No. 2", "Williams", "Bush, for chalk soil", "ann"]
+  })
+}
+
+test "two growers mark the same tree at once, and its wood is used up once" {
+  play(() => {
+    simulate(only: [], () => {
+      (growers, ann) = ([open_nursery(), invited("gus", :grower).0], joined("ann"))
+      _ = order_tree(ann, "Bramley", :loam)
+      call = Server.bench.mark(Seen.of(newest_order(ann).version), :graft)
+      replies = tasks.map_index(2, i => growers[i].post_call(call))
+      expect replies.count(reply => reply.contains("Nothing was marked.")) == 1
+      expect counts(growers[0], "M26") == (17, 0)
+    })
+  })
+}
+
+test "whichever of a cancel and a graft comes second is told what happened" {
+  play(() => {
+    (grower, ann) = (open_nursery(), joined("ann"))
+    _ = order_tree(ann, "Bramley", :loam)
+    first = newest_order(ann)
+    ann.send(canceling(first))
+    expect grower.send(Server.bench.mark(Seen.of(first.version), :graft)) fails e
+      and e.message.contains("is now at “Canceled”")
+
+    number = order_tree(ann, "Bramley", :loam)
+    second = newest_order(ann)
+    mark_off(grower, number, :graft)
+    expect not ann.open_tab("/trees/{number}").is_visible("Cancel this order")
+    expect ann.send(canceling(second)) fails e
+      and e.message == "This tree has been grafted, so only the nursery can cancel it."
+    grower.send(canceling(newest_order(ann)))
+    expect counts(grower, "M26") == (17, 0)
+  })
+}
+
+test "no step can be skipped, and a gardener can't mark their own tree off" {
+  play(() => {
+    (grower, ann) = (open_nursery(), joined("ann"))
+    number = order_tree(ann, "Bramley", :loam)
+    for step in Step.all.filter(it => it is not :graft) {
+      expect mark_off(grower, number, step) fails e and e.message.contains("doesn't fit order 1")
+    }
+
+    expect not ann.open_tab("/trees/1").is_visible("Grafted: order 1")
+    expect mark_off(ann, number, :graft) fails e and e.kind is :forbidden
+    expect ann.send(Server.bench.jobs()) fails e and e.kind is :forbidden
+  })
+}
