@@ -4,20 +4,37 @@ import server/backend { Staff }
 import ../share/stages { Stage, Step }
 import ./order { Order }
 import ./orders { Summary, Version }
+import ./planner { Catalog, Plan }
 import ./reserving
 import ./state { State }
 import ./trees
 import ./wood { Count }
 
-pub data Job { key number: Int, summary: Summary }
+// `direct_root` names a root that would now let a bridged tree do without its bridge.
+pub data Job { key number: Int, summary: Summary, direct_root: Text? }
 
 const open_stages: [Stage] = [:on_hold, :waiting, :grafted, :ready]
 
 // Every order that's still in the nursery's hands.
 export query jobs(_: Staff, db: State) -> List<Job> {
-  open_stages
-    .flat_map(stage => db.orders_at(stage))
-    .map(((number, order)) => Job { number, summary: orders.summarize(db, number, order) })
+  catalog = db.catalog()
+  open_stages.flat_map(stage => db.orders_at(stage)).map(((number, order)) => Job {
+    number,
+    summary: orders.summarize(db, number, order),
+    direct_root: shortcut(catalog, order).map(plan => trees.wood_of(db, plan.root).name),
+  })
+}
+
+fn shortcut(catalog: Catalog, order: Order) -> Plan? {
+  if order.stage is :waiting { catalog.shortcut(order.request, try order.plan) } else { none }
+}
+
+export mutation drop_bridge(_: Staff, edit db: State, seen: Seen<Version>) {
+  order = unchanged_order(db, seen)
+  plan = shortcut(db.catalog(), order)
+    else fail calls.invalid("There's no free root that this tree could go straight onto.")
+  db.orders.put(seen.value.number, order.moved_to(:waiting, plan))
+  reserving.settle(edit db)
 }
 
 // Returns the order's new version, with which the step can be undone.

@@ -93,6 +93,26 @@ test "a graft that fails gets fresh wood, or goes on hold if there's none" {
   })
 }
 
+test "a bridged tree can be switched to a direct root once one is free" {
+  play(() => {
+    (grower, ann, bo) = (open_nursery(), joined("ann"), joined("bo"))
+    for gardener in [copy ann, copy bo] { _ = order_tree(gardener, "Williams", :loam) }
+    expect grower.send(Server.bench.jobs()).all(job => job.direct_root is none)
+    expect grower.send(Server.bench.drop_bridge(Seen.of(newest_order(bo).version))) fails e
+      and e.message == "There's no free root that this tree could go straight onto."
+
+    ann.send(canceling(newest_order(ann)))
+    tab = grower.open_tab("/bench")
+    expect tab.is_visible(
+      "Order 2 no longer needs its bridge. Williams can go straight onto Pyrodwarf."
+    )
+    tab.click("Graft order 2 directly")
+    expect pile(tab, "Roots to lift") == ["1 × Pyrodwarf"]
+      and pile(tab, "Bridges to cut").is_empty()
+    expect counts(grower, "Beurré Hardy") == (15, 0) and counts(grower, "Quince A") == (10, 0)
+  })
+}
+
 test "two growers mark the same tree at once, and its wood is used up once" {
   play(() => {
     simulate(only: [], () => {

@@ -100,6 +100,15 @@ pub fn Catalog.allows(self, request: Request, plan: Plan) -> Bool {
     and not @woods.any((id, _) => @has_root(id, request) and @joins(request.variety, id))
 }
 
+// Returns a direct graft that could replace a bridged plan, whose own pieces are reserved.
+pub fn Catalog.shortcut(self, request: Request, reserved: Plan) -> Plan? {
+  if reserved.bridge is none { return none }
+  var freed = copy self
+  for id in reserved.pieces(request) { freed.free.get_or_insert(id, 0) += 1 }
+  plan = try freed.plan(request)
+  if plan.bridge is none { plan } else { none }
+}
+
 fn Catalog.roots_for(self, request: Request) -> List<Text> {
   claim every id: Text { result.has(id) == @has_root(id, request) }
 

@@ -62,3 +62,13 @@ test "there's no tree without the variety's own wood, or at a height that no roo
   catalog.free["williams"] = 0
   expect catalog.plan(on_loam) is none
 }
+
+test "a bridged tree's own pieces count toward a shortcut, even if they're the last" {
+  var catalog = pears()
+  bridged = Plan { root: "quince", bridge: "comice" }
+  (catalog.free["williams"], catalog.free["quince"]) = (0, 0)
+  expect catalog.shortcut(on_clay, bridged) is none
+  catalog.pairs.add(("williams", "quince"))
+  expect catalog.shortcut(on_clay, bridged) == Plan { root: "quince" }
+  expect catalog.shortcut(on_loam, Plan { root: "quince" }) is none
+}

@@ -1,8 +1,10 @@
 // The grower's work, one stage at a time.
+import calls
 import icons { Icon }
 import widgets/tabs
 import ../../share/stages { Stage }
 import ../../src/bench { Job }
+import ../../src/orders { Summary }
 import ./cutting_list { CuttingList }
 import ./job_table { JobTable }
 import ./layout { Shell }
@@ -43,6 +45,9 @@ view BenchScreen(edit tab: Tab = :to_graft) at "/bench" in Shell {
       <p class="empty">{@tab.empty}</p>
     } else {
       if @tab is :to_graft { <CuttingList trees={@shown.map(job => job.summary.tree)}/> }
+      for job in @shown {
+        if job.direct_root is some(root) { <DirectGraftNotice order={job.summary} root={root}/> }
+      }
       if @tab is :on_hold {
         <p class="alert warning">
           "These get wood by themselves, oldest first, as soon as you add stock or approve a pair that will do."
@@ -51,6 +56,23 @@ view BenchScreen(edit tab: Tab = :to_graft) at "/bench" in Shell {
       <JobTable key={@tab} title={@tab.title} stage={@tab.stage} jobs={@shown}/>
     }
   </tabs.Panel>
+}
+
+view DirectGraftNotice(order: Summary, root: Str) {
+  live decision = calls.deciding_on(order.version)
+
+  <div class="alert success row screen-only">
+    <span>
+      "Order {order.number} no longer needs its bridge. {order.tree.variety} can go straight onto {root}."
+    </span>
+    <button
+      class="small end"
+      aria-label="Graft order {order.number} directly"
+      on.click={await Server.bench.drop_bridge(@decision.seen)}
+    >
+      "Graft it directly"
+    </button>
+  </div>
 }
 
 fn at_stage(jobs: [Job], stage: Stage) -> List<Job> {
