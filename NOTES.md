@@ -50,3 +50,5 @@
   those marks, and taking back "grafted" returns the pieces to the stock.
 - A graft that fails loses all its pieces. The order gets fresh wood, or goes on hold.
 - A grower can cancel an order until it's collected. Wood that was already grafted doesn't come back.
+- Each order has a diary of what has happened, in which its gardener and the growers can write.
+  Nothing in it can be edited or removed.

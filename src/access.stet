@@ -2,7 +2,9 @@
 // refuses anyone else before it runs. Every other export asks these functions.
 import calls
 import server/backend { User }
+import server/private_rows { Private }
 import ../share/stages { Stage }
+import ./diary { Entry }
 import ./order { Order }
 import ./roles { Role }
 import ./state { State }
@@ -25,6 +27,18 @@ pub fn order(db: State, user: User, number: Int) -> Order {
   }
 
   fail calls.not_found("You have no order with that number.")
+}
+
+// The entries of an order's diary that the user may read, oldest first.
+pub fn entries(db: State, user: User, number: Int) -> List<Entry> {
+  db.diaries.all().under(number).values().filter_map(stored => entry(user, stored))
+}
+
+pub fn entry(user: User, stored: Private<Entry>) -> Entry? {
+  claim (result is not none) == (stored.owner == user.id or user.role >= Role.grower.rank())
+
+  reader = private_rows.read_as(if is_grower(user) { stored.owner } else { user.id })
+  copy try stored.read(reader)
 }
 
 // Returns why someone who may see this order can't cancel it, or none if they can.

@@ -2,10 +2,11 @@ import server/access_test { Customer }
 import server/scenarios { anonymous }
 import server/two_worlds
 import ./account { joined, signed_in }
-import ./helpers { order_tree }
+import ./helpers { order_tree, ordering }
 import ./main { play }
 import ./people { invited }
 import ./sample { open_nursery }
+import ./orders
 
 // This fails if a user can see or change what's another's, or use what's only for staff. It finds
 // each export by itself. If the app is meant to share
@@ -31,6 +32,21 @@ test "only staff can tell what a member's email address is" with scenarios {
       outsiders: [bo, anonymous()],
       () => admin.post_call(Server.people.invite("Ann", "ann@example.com", :gardener)),
       () => admin.post_call(Server.people.invite("Ann", "amy@example.com", :gardener)),
+    )
+  })
+}
+
+test "a gardener can't tell what's written on another's order, or whose it is" with scenarios {
+  set_time_limit(5m)
+  two_worlds.run(play_with_stock, worlds => {
+    (ann, bo, cy) = (joined("ann"), joined("bo"), joined("cy"))
+    call = ordering(ann, "Bramley", :loam)
+    _ = order_tree(bo, "Stella", :loam)
+    _ = worlds.secretly_either(
+      owner: signed_in("admin"),
+      outsiders: [bo, anonymous()],
+      () => ann.post_call(Server.orders.write(ann.send(call), "Ring 0100")),
+      () => cy.post_call(Server.orders.write(cy.send(call), "Ring 0199")),
     )
   })
 }

@@ -1,7 +1,9 @@
 // The grower's bench list, and marking it off.
 import calls { Seen }
-import server/backend { Staff }
+import server/backend { Staff, Tx, User }
 import ../share/stages { Stage, Step }
+import ./access
+import ./diary
 import ./order { Order }
 import ./orders { Summary, Version }
 import ./planner { Catalog, Plan }
@@ -10,35 +12,48 @@ import ./state { State }
 import ./trees
 import ./wood { Count }
 
-// `direct_root` names a root that would now let a bridged tree do without its bridge.
-pub data Job { key number: Int, summary: Summary, direct_root: Text? }
+// `direct_root` names a root that would now let a bridged tree do without its bridge. `note` is
+// the last thing that the gardener wrote.
+pub data Job { key number: Int, summary: Summary, direct_root: Text?, note: Text }
 
 const open_stages: [Stage] = [:on_hold, :waiting, :grafted, :ready]
 
 // Every order that's still in the nursery's hands.
-export query jobs(_: Staff, db: State) -> List<Job> {
+export query jobs(staff: Staff, db: State) -> List<Job> {
   catalog = db.catalog()
   open_stages.flat_map(stage => db.orders_at(stage)).map(((number, order)) => Job {
     number,
     summary: orders.summarize(db, number, order),
     direct_root: shortcut(catalog, order).map(plan => trees.wood_of(db, plan.root).name),
+    note: last_note(access.entries(db, User.of_staff(staff), number), order.gardener_id),
   })
+}
+
+fn last_note(entries: [diary.Entry], gardener_id: Str) -> Text {
+  entries.last_where(it => it.author_id == gardener_id and not it.remark.is_blank())?.remark else ""
 }
 
 fn shortcut(catalog: Catalog, order: Order) -> Plan? {
   if order.stage is :waiting { catalog.shortcut(order.request, try order.plan) } else { none }
 }
 
-export mutation drop_bridge(_: Staff, edit db: State, seen: Seen<Version>) {
+export mutation drop_bridge(_: Staff, edit db: State, edit tx: Tx, seen: Seen<Version>) {
   order = unchanged_order(db, seen)
   plan = shortcut(db.catalog(), order)
     else fail calls.invalid("There's no free root that this tree could go straight onto.")
   db.orders.put(seen.value.number, order.moved_to(:waiting, plan))
-  reserving.settle(edit db)
+  diary.record(edit db, edit tx, seen.value.number, :replanned)
+  reserving.settle(edit db, edit tx)
 }
 
 // Returns the order's new version, with which the step can be undone.
-export mutation mark(_: Staff, edit db: State, seen: Seen<Version>, step: Step) -> Version {
+export mutation mark(
+  _: Staff,
+  edit db: State,
+  edit tx: Tx,
+  seen: Seen<Version>,
+  step: Step,
+) -> Version {
   number = seen.value.number
   order = unchanged_order(db, seen)
   if order.stage != step.from {
@@ -49,7 +64,8 @@ export mutation mark(_: Staff, edit db: State, seen: Seen<Version>, step: Step) 
   if step is :undo_graft { add_to_counts(edit db, order, 1) }
   moved = order.moved_to(step.to, if step.to is :on_hold { none } else { order.plan })
   db.orders.put(number, moved)
-  reserving.settle(edit db)
+  diary.record(edit db, edit tx, number, :marked(step))
+  reserving.settle(edit db, edit tx)
   Version { number, revision: moved.revision }
 }
 

@@ -4,6 +4,7 @@ import server/backend { Tx, User }
 import ../share/stages { Stage }
 import ./access
 import ./account
+import ./diary { Entry, Event, Remark }
 import ./order { Order }
 import ./planner { Plan, Request }
 import ./reserving
@@ -38,12 +39,22 @@ export query mine(user: User, db: State) -> List<Summary> {
   access.own_orders(db, user).reversed().map(((number, order)) => summarize(db, number, order))
 }
 
-pub data Details { summary: Summary, is_own: Bool, may_cancel: Bool }
+pub data Details { summary: Summary, diary: List<Line>, is_own: Bool, may_cancel: Bool }
+
+pub data Line { at: Moment, event: Event, author: Text?, remark: Text }
+
+// An order may be replanned because another gardener canceled theirs, so that line names nobody.
+fn line_for(db: State, entry: Entry) -> Line {
+  is_automatic = entry.event is :replanned | :held
+  author = if is_automatic { none } else { some(account.name_of(db, entry.author_id)) }
+  Line { at: entry.at, event: entry.event, author, remark: entry.remark }
+}
 
 export query one(user: User, db: State, number: Int) -> Details {
   order = access.order(db, user, number)
   Details {
     summary: summarize(db, number, order),
+    diary: access.entries(db, user, number).map(entry => line_for(db, entry)),
     is_own: order.gardener_id == user.id,
     may_cancel: access.cancel_refusal(user, order) is none,
   }
@@ -57,19 +68,38 @@ export mutation place(
   edit tx: Tx,
   request: Request,
   shown: Seen<Plan>,
+  remark: Remark = "",
 ) -> Int {
   if not (db.woods.get(request.variety) is some(wood) and wood.is_offered()) {
     fail calls.not_found("The nursery no longer offers that variety.")
   }
 
-  reserving.place(edit db, tx, request, shown.value)
+  number = reserving.place(edit db, tx, request, shown.value)
+  diary.record(edit db, edit tx, number, :ordered, remark: remark)
+  number
 }
 
-export mutation cancel(user: User, edit db: State, seen: Seen<Version>) {
+export mutation cancel(
+  user: User,
+  edit db: State,
+  edit tx: Tx,
+  seen: Seen<Version>,
+  remark: Remark = "",
+) {
   number = seen.value.number
   order = access.order(db, user, number)
   if access.cancel_refusal(user, order) is some(reason) { fail calls.forbidden(reason) }
   seen.check_unchanged(Version { number, revision: order.revision })
   db.orders.put(number, order.moved_to(:canceled, none))
-  reserving.settle(edit db)
+  diary.record(edit db, edit tx, number, :canceled, remark: remark)
+  reserving.settle(edit db, edit tx)
+}
+
+export mutation write(user: User, edit db: State, edit tx: Tx, number: Int, remark: Remark) {
+  _ = access.order(db, user, number)
+  if remark.is_blank() {
+    fail calls.invalid("Write a message first.", field: "remark")
+  }
+
+  diary.record(edit db, edit tx, number, :message, remark: remark)
 }

@@ -24,10 +24,10 @@ export mutation approve(_: Staff, edit db: State, edit tx: Tx, upper: Text, lowe
   if upper == lower { fail calls.invalid("A variety can't be its own bridge.") }
   if db.pairs.has((upper, lower)) { return }
   db.pairs.insert((upper, lower), Approval { grower_id: tx.user_id, at: tx.now })
-  reserving.settle(edit db)
+  reserving.settle(edit db, edit tx)
 }
 
-export mutation withdraw(_: Staff, edit db: State, seen: Seen<ApprovedPair>) {
+export mutation withdraw(_: Staff, edit db: State, edit tx: Tx, seen: Seen<ApprovedPair>) {
   pair = (seen.value.upper, seen.value.lower)
   if not db.pairs.has(pair) { return }
   seen.check_unchanged(
@@ -35,5 +35,5 @@ export mutation withdraw(_: Staff, edit db: State, seen: Seen<ApprovedPair>) {
     message: "The orders that use this pair have just changed. Look again before you withdraw it.",
   )
   db.pairs.remove(pair)
-  reserving.settle(edit db)
+  reserving.settle(edit db, edit tx)
 }

@@ -9,7 +9,7 @@ pub State is saved_state.Stored {
 
   fn rules(before: State, after: State, edit tx: saved_state.Tx) {
     // A new table won't compile until it's listed here.
-    State { names, woods, pairs, orders } = after
+    State { names, woods, pairs, orders, diaries } = after
     is_grower = tx.role >= Role.grower.rank()
 
     only_own_name = names.all_changes(before.names, (member_id, _, _) => member_id == tx.user_id)
@@ -61,6 +61,12 @@ pub State is saved_state.Stored {
     })
 
     tx.guard_rule("grafting uses up an order's pieces", uses_up_wood)
+
+    only_grows = diaries.all_changes(before.diaries, ((number, _), was, now) => {
+      was is none and now?.owner == orders.get(number)?.gardener_id
+    })
+
+    tx.guard_rule("a diary belongs to its order's gardener, and only grows", only_grows)
   }
 
   // Each of these can be broken from either side, by saving an order or by changing the stock.

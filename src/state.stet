@@ -4,9 +4,11 @@ part rules
 
 import unicode
 import server/members
+import server/private_rows { Private }
 import server/saved_state
 import server/store
 import ../share/stages { Stage }
+import ./diary { Entry }
 import ./order { Order, OrderIndexes }
 import ./planner { Catalog, Pair, Plan, Request }
 import ./roles { Role }
@@ -30,6 +32,9 @@ pub type State {
   pub woods: store.Table<Text, Wood, store.InMemory, WoodIndexes> = store.Table(),  // by id
   pub pairs: store.Table<Pair, Approval> = store.Table(),
   pub orders: store.Table<Int, Order, store.InMemory, OrderIndexes> = store.Table(),  // by number
+
+  // By the order's number, and then in the order that they were written.
+  pub diaries: store.Table<(Int, Text), Private<Entry>> = store.Table(),
 }
 
 pub State is store.Tables

@@ -7,6 +7,7 @@ const bush_root = Kind.root(Root { height: :bush, soils: [:loam] })
 const quince = Wood { name: "Quince", fruit: :pear, on_hand: 2, kind: bush_root }
 const hardy = Wood { name: "Hardy", fruit: :pear, on_hand: 2, kind: :variety(Variety {}) }
 const approval = Approval { grower_id: "gus", at: Moment.epoch() }
+const greeting = Entry { at: Moment.epoch(), author_id: "ann", event: :message, remark: "Hello" }
 
 const direct = Plan { root: "pyrodwarf" }
 const bridged = Plan { root: "quince", bridge: "hardy" }
@@ -22,6 +23,7 @@ fn sample_state() -> State {
   sample.pairs.insert(("williams", "hardy"), approval)
   sample.pairs.insert(("hardy", "quince"), approval)
   sample.orders.insert(1, williams_for("ann", direct))
+  sample.diaries.insert((1, "a"), Private("ann", greeting))
   sample
 }
 
@@ -150,4 +152,11 @@ test "a wood that an order names isn't removed" {
     db.orders.put(1, williams_for("ann", none, :canceled))
     db.woods.remove("williams")
   }) == "a wood that an order names isn't removed"
+}
+
+test "a diary belongs to its order's gardener, and only grows" {
+  rule = "a diary belongs to its order's gardener, and only grows"
+  expect broken_rule("gus", db => db.diaries.put((1, "b"), Private("ann", greeting))) == ""
+  expect broken_rule("gus", db => db.diaries.put((1, "b"), Private("bo", greeting))) == rule
+  expect broken_rule("gus", db => db.diaries.remove((1, "a"))) == rule
 }

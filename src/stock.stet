@@ -21,7 +21,13 @@ export mutation add(_: Staff, edit db: State, edit tx: Tx, wood: Wood) -> Text {
 }
 
 // allow(mass-assignment): A grower sets every field of a wood.
-export mutation update(_: Staff, edit db: State, id: Text, change: Edit<Wood>) -> Wood {
+export mutation update(
+  _: Staff,
+  edit db: State,
+  edit tx: Tx,
+  id: Text,
+  change: Edit<Wood>,
+) -> Wood {
   saved = find(db, id)
   wood = checked(db, id, change.over(saved))
   if wood.is_root() != saved.is_root() {
@@ -29,7 +35,7 @@ export mutation update(_: Staff, edit db: State, id: Text, change: Edit<Wood>) -
   }
 
   db.woods.put(id, wood)
-  reserving.settle(edit db)
+  reserving.settle(edit db, edit tx)
   wood
 }
 

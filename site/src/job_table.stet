@@ -36,7 +36,7 @@ fn columns(stage: Stage) -> List<Column> {
     all.push(data_table.column("root", "Root"))
   }
 
-  all.push(data_table.column("gardener", "For"))
+  all.push(data_table.column("gardener", "For", cell_class: "wrap"))
   all.push(data_table.actions_column("Mark off", width: if stage is :grafted { 180 } else { 110 }))
   all
 }
@@ -67,6 +67,10 @@ pub view JobTable(title: Str, stage: Stage, jobs: List<Job>) {
           <span class="muted">"Direct"</span>
         } else {
           <span class="badge warning">{line.bridge}</span>
+        }
+        "gardener" => {
+          {line.gardener}
+          if not job.note.is_empty() { <q class="note">{job.note}</q> }
         }
         "actions" => <StepButtons order={job.summary}/>
         else => "{@table.cell_text(line, field)}"

@@ -32,7 +32,7 @@ view OrderForm(proposal: Proposal, on.close) {
 
   <form
     on.submit={
-      number = await Server.orders.place(proposal.request, @decision.seen)
+      number = await Server.orders.place(proposal.request, @decision.seen, form)
       toasts.show("Thank you. Your order is on the bench list.", kind: :success)
       router.push("/trees/{number}")
     }
@@ -45,6 +45,11 @@ view OrderForm(proposal: Proposal, on.close) {
         if proposal.is_last {
           <p class="alert">"This takes our last piece of one of these woods."</p>
         }
+        <div>
+          <label>
+            "A note for the grower (optional)" <textarea name="remark" rows="3"></textarea>
+          </label>
+        </div>
       </div>
     </div>
     <footer>

@@ -5,6 +5,7 @@ import widgets/dialog
 import ../../share/stages { Stage }
 import ../../src/account
 import ../../src/orders { Summary }
+import ./diary_view { Diary }
 import ./layout { Shell }
 import ./marking { StepButtons }
 import ./order_parts { Explanation, garden_of }
@@ -33,6 +34,7 @@ view OrderScreen(number: Int) at "/trees/{number}" in Shell {
     <div class="stack">
       <p class="alert {news_tone(@order.stage)}" role="status">{news(@order.stage)}</p>
       <Explanation tree={@order.tree}/>
+      <Diary number={number} lines={@details.diary}/>
     </div>
   </div>
 }
@@ -73,8 +75,9 @@ view CancelButton(order: Summary) {
   if @is_asking {
     <dialog.AlertDialog aria-label="Cancel order {order.number}?" on.close={@is_asking = false}>
       <h2>"Cancel order {order.number}?"</h2>
-      <form on.submit={await Server.orders.cancel(@decision.seen)}>
+      <form on.submit={await Server.orders.cancel(@decision.seen, form)}>
         <p>"Any wood that's reserved for it goes to whoever is next. This can't be undone."</p>
+        <div><label>"Reason (optional)" <textarea name="remark"></textarea></label></div>
         <footer>
           <button type="button" on.click={@is_asking = false}>"Keep it"</button>
           <button class="danger">"Yes, cancel it"</button>

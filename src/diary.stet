@@ -1,0 +1,19 @@
+// Each order's diary says what has happened to it, and has the messages between its gardener and
+// the nursery. People put phone numbers and addresses in those, so the entries are private.
+import server/backend { Tx }
+import server/private_rows { Private }
+import ../share/stages { Step }
+import ./state { State }
+
+pub type Remark = Text where it.char_count() <= 1_000, "Keep this to 1,000 characters."
+
+pub type Event = ordered | replanned | held | marked(Step) | canceled | message
+
+// `author_id` made the change, which for `replanned` and `held` may have been to something else.
+pub data Entry { at: Moment, author_id: Text, event: Event, remark: Remark }
+
+pub fn record(edit db: State, edit tx: Tx, number: Int, event: Event, remark: Remark = "") {
+  order = db.orders.get(number) else panic("only a saved order has a diary")
+  entry = Entry { at: tx.now, author_id: tx.user_id, event, remark }
+  db.diaries.insert((number, tx.new_id()), Private(order.gardener_id, entry))
+}

@@ -1,0 +1,72 @@
+import test_tabs { BrowserTab, css }
+import server/scenarios
+import ./account { joined }
+import ./helpers { canceling, mark_off, newest_order, order_tree, recount }
+import ./main { play }
+import ./sample { open_nursery }
+import ./orders
+
+with scenarios, test_tabs
+
+fn headlines(tab: BrowserTab) -> List<Text> { tab.texts(css(".diary strong")) }
+
+test "a gardener's note reaches the bench, and the grower's answer and reason reach them" {
+  play(() => {
+    (grower, ann) = (open_nursery(), joined("ann"))
+    tab = ann.open_tab("/")
+    tab.click("Choose Stella")
+    tab.type("A note for the grower (optional)", "It's for a north wall.")
+    tab.click("Order this tree")
+
+    bench = grower.open_tab("/bench")
+    bench.click("Open order 1")
+    bench.click("Send")
+    expect bench.is_visible("Write a message first.")
+    bench.type("Add a message", "Stella needs sun.")
+    bench.click("Send")
+    bench.click("Bench")
+    expect bench.texts(css("td q")) == ["It's for a north wall."]
+
+    bench.click("Open order 1")
+    bench.click("Cancel this order")
+    bench.type("Reason (optional)", "Try a Morello.")
+    bench.click("Yes, cancel it")
+    tab.reload()
+    expect headlines(tab) == ["Ordered, and the wood reserved", "Message", "Canceled"]
+    expect tab.texts(css(".diary p"))
+      == ["It's for a north wall.", "Stella needs sun.", "Try a Morello."]
+    expect tab.texts(css(".diary small")).map(line => Text(line.cut_text(" · ").1 else ""))
+      == ["ann", "Admin", "Admin"]
+  })
+}
+
+test "the diary follows a tree through a shortage, and doesn't say whose wood it got" {
+  play(() => {
+    (grower, ann, bo) = (open_nursery(), joined("ann"), joined("bo"))
+    (_, number) = (order_tree(ann, "Williams", :clay), order_tree(bo, "Williams", :clay))
+    recount(grower, "Beurré Hardy", 1)
+    recount(grower, "Quince A", 1)
+    ann.send(canceling(newest_order(ann)))
+    mark_off(grower, number, :graft)
+    mark_off(grower, number, :fail_to_take)
+
+    expect headlines(bo.open_tab("/trees/{number}")) == [
+      "Ordered, and the wood reserved",
+      "Other wood reserved",
+      "Put on hold, for want of wood",
+      "Other wood reserved",
+      "Grafted",
+      "The graft didn't take",
+    ]
+    expect bo.send(Server.orders.one(number)).diary.filter_map(line => line.author)
+      == ["bo", "Admin", "Admin"]
+  })
+}
+
+test "a gardener can't write on someone else's order" {
+  play(() => {
+    _ = open_nursery()
+    number = order_tree(joined("ann"), "Stella", :loam)
+    expect joined("mal").send(Server.orders.write(number, "Hello")) fails e and e.kind is :not_found
+  })
+}
