@@ -52,3 +52,5 @@
 - A grower can cancel an order until it's collected. Wood that was already grafted doesn't come back.
 - Each order has a diary of what has happened, in which its gardener and the growers can write.
   Nothing in it can be edited or removed.
+- A gardener is emailed when their tree is ready or goes on hold, and when the nursery cancels it or
+  writes to them. The email waits two minutes, and isn't sent if it's no longer true.

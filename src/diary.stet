@@ -3,6 +3,7 @@
 import server/backend { Tx }
 import server/private_rows { Private }
 import ../share/stages { Step }
+import ./news
 import ./state { State }
 
 pub type Remark = Text where it.char_count() <= 1_000, "Keep this to 1,000 characters."
@@ -16,4 +17,5 @@ pub fn record(edit db: State, edit tx: Tx, number: Int, event: Event, remark: Re
   order = db.orders.get(number) else panic("only a saved order has a diary")
   entry = Entry { at: tx.now, author_id: tx.user_id, event, remark }
   db.diaries.insert((number, tx.new_id()), Private(order.gardener_id, entry))
+  news.queue(edit tx, number, event, is_by_gardener: tx.user_id == order.gardener_id)
 }

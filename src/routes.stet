@@ -5,6 +5,7 @@ import ./account
 import ./account_mail
 import ./stock
 import ./bench
+import ./news
 import ./orders
 import ./pairs
 import ./people
@@ -34,6 +35,7 @@ pub fn add(edit router: backend.Router) {
   backend.add_sign_out(edit router, database)
   router.background(() => account_mail.send_codes(database))
   router.background(() => account_mail.send_links(database))
+  router.background(() => news.send_all())
 }
 
 // Says who sent each request.
