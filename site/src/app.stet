@@ -4,6 +4,7 @@ import site
 import ./layout { Layout }
 import ./account_screen
 import ./bench_screen
+import ./ledger_screen
 import ./my_trees_screen
 import ./order_screen
 import ./pairs_screen

@@ -47,6 +47,7 @@ pub view Shell(children: view()) in Layout {
         <NavLink section="trees"><Icon name={icons.tree_deciduous}/>"My trees"</NavLink>
         if @is_grower {
           <NavLink section="bench"><Icon name={icons.clipboard_check}/>"Bench"</NavLink>
+          <NavLink section="orders"><Icon name={icons.book_open}/>"Orders"</NavLink>
           <NavLink section="stock"><Icon name={icons.warehouse}/>"Stock"</NavLink>
           <NavLink section="pairs"><Icon name={icons.link}/>"Pairs"</NavLink>
         }
