@@ -58,6 +58,7 @@ action offer_undo(version: Version, step: Step) {
     "Undo",
     kind: :success,
   ) {
+    // allow(unchecked-edit): This is the version that their own mark made.
     _ = await Server.bench.mark(calls.Seen.of(version), undo)
   }
 }

@@ -132,6 +132,7 @@ view Tick(name: Str, approved: ApprovedPair?, on.approve) {
 
     pair = copy (approved else return await on.approve())
     if pair.waiting == 0 or await confirm_withdrawal(name, pair.waiting) {
+      // allow(unchecked-edit): The question has just told them this copy's count.
       await Server.pairs.withdraw(calls.Seen.of(pair))
     }
   }
