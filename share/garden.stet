@@ -22,7 +22,7 @@ pub table Height | label: Str      | span: Str      | hint: Str {
 
 pub table Soil | label: Str | hint: Str {
   loam         | "Loam"     | "Dark and crumbly"
-  clay         | "Clay"     | "Sticky in winter, cracked in summer"
+  clay         | "Clay"     | "Sticky, and bakes hard"
   sand         | "Sand"     | "Gritty, and quick to dry"
   chalk        | "Chalk"    | "Pale, thin and stony"
   wet          | "Wet"      | "Puddles stand after rain"

@@ -12,10 +12,10 @@ pub table Stage | label: Str         | tone: Literal {
 
 // What a grower can mark off. The last three take back a mark that was made by mistake.
 pub table Step | from: Stage | to: Stage  | label: Str {
-  graft        | :waiting    | :grafted   | "Grafted"
+  graft        | :waiting    | :grafted   | "Mark grafted"
   take_well    | :grafted    | :ready     | "It took"
   fail_to_take | :grafted    | :on_hold   | "It failed"
-  collect      | :ready      | :collected | "Collected"
+  collect      | :ready      | :collected | "Mark collected"
   undo_graft   | :grafted    | :waiting   | "Not grafted yet"
   undo_ready   | :ready      | :grafted   | "Not ready yet"
   undo_collect | :collected  | :ready     | "Not collected yet"

@@ -17,6 +17,7 @@
 .sign-in-again > .row { order: -1 }
 .sign-in-again::backdrop { background: var(--background) }
 fieldset[name=code] { display: contents }
+.soils { --gap: 1.125rem }
 .apart { margin-inline-end: auto }
 .fruit-icon { flex: none; width: 2.5rem; height: 2.5rem }
 
@@ -26,6 +27,7 @@ fieldset[name=code] { display: contents }
 .root-wood { --wood: color-mix(in srgb, #6b4a3a 55%, var(--foreground)) }
 
 dialog.roomy { width: 50rem }
+dialog h2:focus { outline: none }
 .stack > p { margin-block: 0 }
 .why-not { flex-basis: 100%; margin: 0 }
 

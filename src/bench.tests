@@ -43,13 +43,13 @@ test "a tree goes from the bench to its gardener, and its pieces leave the stock
     (grower, ann) = (open_nursery(), joined("ann"))
     _ = order_tree(ann, "Williams", :clay)
     tab = grower.open_tab("/bench")
-    tab.click("Grafted: order 1")
+    tab.click("Mark grafted: order 1")
     expect ann.open_tab("/trees/1").texts(css(".progress .done")) == ["Wood reserved", "Grafted"]
     tab.click("Healing 1")
     tab.click("It took: order 1")
     expect ann.open_tab("/trees").texts(css("main .badge")) == ["Ready to collect"]
-    tab.click("To collect 1")
-    tab.click("Collected: order 1")
+    tab.click("Ready 1")
+    tab.click("Mark collected: order 1")
     expect tab_counts(tab) == ["0", "0", "0", "0"] and newest_order(ann).stage is :collected
     expect counts(grower, "Williams") == (5, 0) and counts(grower, "Beurré Hardy") == (14, 0)
     expect counts(grower, "Quince A") == (9, 0)
@@ -61,13 +61,14 @@ test "a mark that was a slip can be undone at once, or later from the order's sc
     (grower, ann) = (open_nursery(), joined("ann"))
     _ = order_tree(ann, "Williams", :loam)
     tab = grower.open_tab("/bench")
-    tab.click("Grafted: order 1")
+    tab.click("Mark grafted: order 1")
     tab.click("Undo")
     expect counts(grower, "Pyrodwarf") == (1, 1) and counts(grower, "Williams") == (6, 1)
 
     tab.visit("/trees/1")
     for label in [
-      "Grafted", "It took", "Collected", "Not collected yet", "Not ready yet", "Not grafted yet",
+      "Mark grafted", "It took", "Mark collected", "Not collected yet", "Not ready yet",
+      "Not grafted yet",
     ] {
       tab.click("{label}: order 1")
     }
@@ -154,7 +155,7 @@ test "no step can be skipped, and a gardener can't mark their own tree off" {
       expect mark_off(grower, number, step) fails e and e.message.contains("doesn't fit order 1")
     }
 
-    expect not ann.open_tab("/trees/1").is_visible("Grafted: order 1")
+    expect not ann.open_tab("/trees/1").is_visible("Mark grafted: order 1")
     expect mark_off(ann, number, :graft) fails e and e.kind is :forbidden
     expect ann.send(Server.bench.jobs()) fails e and e.kind is :forbidden
   })

@@ -9,11 +9,11 @@ import ./cutting_list { CuttingList }
 import ./job_table { JobTable }
 import ./layout { Shell }
 
-table Tab    | stage: Stage | title: Str   | empty: Str {
-  to_graft   | :waiting     | "To graft"   | "The bench is clear."
-  healing    | :grafted     | "Healing"    | "No grafts are healing."
-  to_collect | :ready       | "To collect" | "No trees are waiting to be collected."
-  on_hold    | :on_hold     | "On hold"    | "No orders are short of wood."
+table Tab    | stage: Stage | title: Str | empty: Str {
+  to_graft   | :waiting     | "To graft" | "The bench is clear."
+  healing    | :grafted     | "Healing"  | "No grafts are healing."
+  to_collect | :ready       | "Ready"    | "No trees are waiting to be collected."
+  on_hold    | :on_hold     | "On hold"  | "No orders are short of wood."
 }
 
 view BenchScreen(edit tab: Tab = :to_graft) at "/bench" in Shell {
@@ -61,12 +61,12 @@ view BenchScreen(edit tab: Tab = :to_graft) at "/bench" in Shell {
 view DirectGraftNotice(order: Summary, root: Str) {
   live decision = calls.deciding_on(order.version)
 
-  <div class="alert success row screen-only">
+  <div class="alert success row">
     <span>
       "Order {order.number} no longer needs its bridge. {order.tree.variety} can go straight onto {root}."
     </span>
     <button
-      class="small end"
+      class="small end screen-only"
       aria-label="Graft order {order.number} directly"
       on.click={await Server.bench.drop_bridge(@decision.seen)}
     >

@@ -37,7 +37,7 @@ fn columns(stage: Stage) -> List<Column> {
   }
 
   all.push(data_table.column("gardener", "For", cell_class: "wrap"))
-  all.push(data_table.actions_column("Mark off", width: if stage is :grafted { 180 } else { 110 }))
+  all.push(data_table.actions_column("Mark off", width: if stage is :grafted { 200 } else { 170 }))
   all
 }
 
@@ -72,7 +72,7 @@ pub view JobTable(title: Str, stage: Stage, jobs: List<Job>) {
           {line.gardener}
           if not job.note.is_empty() { <q class="note">{job.note}</q> }
         }
-        "actions" => <StepButtons order={job.summary}/>
+        "actions" => <div class="mark"><StepButtons order={job.summary}/></div>
         else => "{@table.cell_text(line, field)}"
       }
     }

@@ -42,20 +42,28 @@ pub view Shell(children: view()) in Layout {
   <div class="shell">
     <header>
       <a class="brand" href="/"><Icon name={icons.sprout}/>{app_name}</a>
-      <nav>
-        <NavLink section=""><Icon name={icons.apple}/>"Order"</NavLink>
-        <NavLink section="trees"><Icon name={icons.tree_deciduous}/>"My trees"</NavLink>
-        if @is_grower {
-          <NavLink section="bench"><Icon name={icons.clipboard_check}/>"Bench"</NavLink>
-          <NavLink section="orders"><Icon name={icons.book_open}/>"Orders"</NavLink>
-          <NavLink section="stock"><Icon name={icons.warehouse}/>"Stock"</NavLink>
-          <NavLink section="pairs"><Icon name={icons.link}/>"Pairs"</NavLink>
-        }
-      </nav>
+      if @is_grower { <GrowerNav/> } else { <GardenerNav/> }
       <AccountMenu name={@name} is_grower={@is_grower}/>
     </header>
     <main class="flow">children()</main>
   </div>
+}
+
+view GardenerNav() {
+  <nav>
+    <NavLink section=""><Icon name={icons.apple}/>"Shop"</NavLink>
+    <NavLink section="trees"><Icon name={icons.tree_deciduous}/>"My trees"</NavLink>
+  </nav>
+}
+
+view GrowerNav() {
+  <nav>
+    <NavLink section="bench"><Icon name={icons.clipboard_check}/>"Bench"</NavLink>
+    <NavLink section="orders"><Icon name={icons.book_open}/>"Orders"</NavLink>
+    <NavLink section="stock"><Icon name={icons.warehouse}/>"Stock"</NavLink>
+    <NavLink section="pairs"><Icon name={icons.link}/>"Pairs"</NavLink>
+    <NavLink section=""><Icon name={icons.apple}/>"Shop"</NavLink>
+  </nav>
 }
 
 view NavLink(section: Str, children: view()) {
@@ -73,7 +81,10 @@ view AccountMenu(name: Str, is_grower: Bool) {
         <Avatar name={name}/> <span class="wide-only">{name}</span>
       }
       <menus.MenuLink href="/account">"Your account"</menus.MenuLink>
-      if is_grower { <menus.MenuLink href="/people">"People"</menus.MenuLink> }
+      if is_grower {
+        <menus.MenuLink href="/trees">"My trees"</menus.MenuLink>
+        <menus.MenuLink href="/people">"People"</menus.MenuLink>
+      }
       // This waits for unfinished saves itself, and holds even if the tab is closed meanwhile.
       <menus.MenuItem on.click={Server.sign_out("/")}>"Sign out"</menus.MenuItem>
     </menus.Menu>

@@ -1,5 +1,6 @@
 // The buttons with which a grower marks an order off.
 import calls
+import icons { Icon }
 import widgets/dialog
 import widgets/toasts
 import ../../share/stages { Stage, Step }
@@ -17,14 +18,15 @@ fn steps_back(stage: Stage) -> List<Step> {
   Step.all.filter_map(step => step.undo()).filter(step => step.from == stage)
 }
 
-pub view StepButtons(order: Summary, can_go_back: Bool = false) {
+// `is_alone` is for an order's own screen, which has room for the steps back too.
+pub view StepButtons(order: Summary, is_alone: Bool = false) {
   live decision = calls.deciding_on(order.version)
-  live back = if can_go_back { steps_back(order.stage) } else { [] }
+  live back = if is_alone { steps_back(order.stage) } else { [] }
 
-  <div class="row steps">
+  <div class="row steps screen-only">
     for step in @back + steps_forward(order.stage) {
       <button
-        class.primary={step.undo() is not none}
+        class.primary={is_alone and step.undo() is not none}
         aria-label="{step.label}: order {order.number}"
         on.click={
           if step is not :fail_to_take or await confirm_failure(order.number) {
@@ -32,6 +34,7 @@ pub view StepButtons(order: Summary, can_go_back: Bool = false) {
           }
         }
       >
+        if step.undo() is not none { <Icon name={icons.check}/> }
         {step.label}
       </button>
     }

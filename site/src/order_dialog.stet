@@ -12,7 +12,8 @@ import ./tree_drawing { TreeDrawing }
 // The offer follows the stock, so it can turn into a refusal while this is open.
 pub view OrderDialog(offer: Offer, on.height: Height, on.close) {
   <dialog.Dialog class="roomy" aria-label="Order {offer.name}" on.close={on.close()}>
-    <h2>"Your {offer.name} tree"</h2>
+    // Otherwise the note would get the focus, and a phone's keyboard would hide the tree.
+    <h2 tabindex="-1" autofocus>"Your {offer.name} tree"</h2>
     match offer.answer {
       :yes(proposal) => <OrderForm proposal={proposal} on.close={on.close()}/>
       :no(refusal) => {

@@ -1,4 +1,4 @@
-.progress { display: grid; grid-template-columns: repeat(4, 1fr); max-width: none; padding: 0; list-style: none }
+.progress { display: grid; grid-template-columns: repeat(4, 1fr); max-width: none; margin-block: 1.5rem; padding: 0; list-style: none }
 
 .progress li {
   position: relative;

@@ -25,8 +25,7 @@ view OrderScreen(number: Int) at "/trees/{number}" in Shell {
         if not @details.is_own { " · {@order.gardener}" }
       </p>
     </hgroup>
-    if @details.may_cancel { <CancelButton order={@order}/> }
-    if @is_grower { <StepButtons order={@order} can_go_back={true}/> }
+    if @is_grower { <StepButtons order={@order} is_alone={true}/> }
   </header>
   if @order.stage is not :on_hold | :canceled { <Progress stage={@order.stage}/> }
   <div class="beside">
@@ -34,6 +33,7 @@ view OrderScreen(number: Int) at "/trees/{number}" in Shell {
     <div class="stack">
       <p class="alert {news_tone(@order.stage)}" role="status">{news(@order.stage)}</p>
       <Explanation tree={@order.tree}/>
+      if @details.may_cancel { <div><CancelButton order={@order}/></div> }
       <Diary number={number} lines={@details.diary}/>
     </div>
   </div>
@@ -71,7 +71,7 @@ view CancelButton(order: Summary) {
   live decision = calls.deciding_on(order.version)
   var is_asking = false
 
-  <button class="ghost danger" on.click={@is_asking = true}>"Cancel this order"</button>
+  <button class="small" on.click={@is_asking = true}>"Cancel this order"</button>
   if @is_asking {
     <dialog.AlertDialog aria-label="Cancel order {order.number}?" on.close={@is_asking = false}>
       <h2>"Cancel order {order.number}?"</h2>

@@ -18,3 +18,6 @@
   background: var(--primary);
   color: var(--primary-foreground);
 }
+
+/* The names stay in view while a wide chart is scrolled. */
+.chart :global(tr > :first-child) { position: sticky; inset-inline-start: 0; background: var(--background) }

@@ -2,7 +2,6 @@
 import calls
 import fields
 import icons { Icon }
-import locale
 import extra/data_table { Column }
 import widgets/dialog
 import widgets/tabs
@@ -10,6 +9,7 @@ import ../../share/garden { Fruit }
 import ../../src/pairs { ApprovedPair }
 import ../../src/stock { Stocked }
 import ./layout { Shell }
+import ./wood_order { by_name }
 
 view PairsScreen(edit fruit: Fruit? = none, edit all_wood: Bool = false) at "/pairs" in Shell {
   live woods = await Server.stock.list()
@@ -74,12 +74,6 @@ view PairsScreen(edit fruit: Fruit? = none, edit all_wood: Bool = false) at "/pa
       "The variety in each row can sit on top of those that are ticked. The bridge needs its own tick on a root."
     </Chart>
   </tabs.Panel>
-}
-
-fn by_name(take woods: List<Stocked>) -> List<Stocked> {
-  var sorted = woods
-  locale.sort_by(edit sorted, it => it.wood.name)
-  sorted
 }
 
 data ChartRow { id: Text, name: Text }

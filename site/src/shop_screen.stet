@@ -1,6 +1,7 @@
 // A gardener describes their garden, and sees which varieties can be made for it.
 import locale
 import ../../share/garden { Fruit, Height, Soil }
+import ../../src/account
 import ../../src/shop { Offer }
 import ./fruit_art { FruitIcon }
 import ./garden_picker { HeightPicker, SoilPicker }
@@ -9,6 +10,7 @@ import ./order_dialog { OrderDialog, WhyNot }
 
 view ShopScreen(edit soil: Soil = :loam, edit height: Height = :bush) at "/" in Shell {
   live offers = await Server.shop.offers(@height, @soil)
+  live is_grower = await Server.account.is_grower()
   live possible = @offers.count(offer => offer.answer is :yes(_))
   var chosen_id: Text? = none
 
@@ -31,7 +33,12 @@ view ShopScreen(edit soil: Soil = :loam, edit height: Height = :bush) at "/" in 
       }
     </hgroup>
     if @offers.is_empty() {
-      <p class="empty">"The nursery hasn't listed any varieties yet."</p>
+      <div class="empty">
+        <p>"The nursery hasn't listed any varieties yet."</p>
+        if @is_grower {
+          <a class="button primary" href="/stock">"Set up the stock"</a>
+        }
+      </div>
     }
     <ul class="offers">
       for offer in in_order(@offers) {

@@ -7,6 +7,7 @@ import ../../src/sample
 import ../../src/stock { Stocked }
 import ../../src/wood { Kind, Root, Variety, Wood }
 import ./layout { Shell }
+import ./wood_order { by_name }
 import ./wood_form { EditWoodDialog, NewWoodDialog }
 
 view StockScreen() at "/stock" in Shell {
@@ -115,10 +116,10 @@ fn columns_around(middle: List<Column>) -> List<Column> {
 
 view WoodTable(title: Str, columns: List<Column>, woods: List<Stocked>) {
   live table = data_table.table(
-    woods.map(it => WoodLine(it)),
+    by_name(woods).map(it => WoodLine(it)),
     line => line.id,
     columns,
-    default_sort: "fruit,name",
+    default_sort: "fruit",
   )
 
   var edited_id: Text? = none
@@ -129,7 +130,9 @@ view WoodTable(title: Str, columns: List<Column>, woods: List<Stocked>) {
   <section aria-label={title}>
     <header>
       <h2>{title}</h2>
-      <data_table.Search table={@table} label="Search {title.lower_ascii()}"/>
+      <div class="search">
+        <data_table.Search table={@table} label="Search {title.lower_ascii()}"/>
+      </div>
     </header>
     <data_table.Table table={@table} label={title} empty="There are none yet.">
       view cell(line, field) {

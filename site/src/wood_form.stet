@@ -122,7 +122,7 @@ view RootFields(edit root: Draft<Root>) {
   </label>
   <fieldset>
     <legend>"Soils that it tolerates"</legend>
-    <div class="row">
+    <div class="row soils">
       for soil in Soil.all {
         <label>
           <input type="checkbox" value={soil.name} checked={edit @root.soils}/>{soil.label}
