@@ -2,12 +2,15 @@
 import calls
 import server/backend { Tx }
 import ./diary
+import ./graftable { is_graftable, is_in_order, is_settled, promised }
 import ./order { Order }
 import ./planner { Plan, Request }
 import ./state { State }
 
 // Saves a new order with the plan that its gardener was shown, and returns its number.
 pub fn place(edit db: State, tx: Tx, request: Request, plan: Plan) -> Int {
+  claim if succeeds and is_settled(old db) { is_settled(db) }
+
   catalog = db.catalog()
   if not catalog.allows(request, plan) {
     fail calls.invalid(
@@ -21,7 +24,8 @@ pub fn place(edit db: State, tx: Tx, request: Request, plan: Plan) -> Int {
 
   number = db.orders.size() + 1  // No order is ever removed.
   order = Order { gardener_id: tx.user_id, request, placed: tx.now, stage: :waiting, plan }
-  db.orders.insert(number, order)
+  proof graftable.possible_is_graftable(catalog, db, request, plan)
+  reserve(edit db, number, order)
   number
 }
 
@@ -29,6 +33,8 @@ pub fn place(edit db: State, tx: Tx, request: Request, plan: Plan) -> Int {
 // order that can no longer be grafted as planned, and then finds wood for the orders that have
 // none.
 pub fn settle(edit db: State, edit tx: Tx) {
+  claim is_settled(db)
+
   held = hold_broken_orders(edit db)
   planned = plan_held_orders(edit db)
   for number in planned { diary.record(edit db, edit tx, number, :replanned) }
@@ -39,11 +45,15 @@ pub fn settle(edit db: State, edit tx: Tx) {
 
 // This goes from the newest, so that a shortage falls on those who ordered last.
 fn hold_broken_orders(edit db: State) -> List<Int> {
+  claim is_settled(db)
+
   var held = List<Int>()
-  for (number, order) in db.orders_at(:waiting).reversed() {
-    is_short = order.pieces().any(id => db.is_short(id))
-    if is_short or not db.approves(order) or not db.root_suits(order) {
-      db.orders.put(number, order.moved_to(:on_hold, none))
+  waiting = db.numbers_at(:waiting).reversed()
+  for at, number in waiting {
+    invariant every other: Int { is_in_order(db, other) or waiting[at..].has(other) }
+
+    if not db.can_graft(db.order(number)) {
+      hold(edit db, number)
       held.push(number)
     }
   }
@@ -51,15 +61,56 @@ fn hold_broken_orders(edit db: State) -> List<Int> {
   held
 }
 
+fn hold(edit db: State, number: Int) {
+  claim is_in_order(db, number)
+  claim every other: Int {
+    if is_in_order(old db, other) { is_in_order(db, other) }
+  }
+
+  spec before = db
+  db.orders.put(number, db.order(number).moved_to(:on_hold, none))
+  prove every id: Text { promised(db, id) <= promised(before, id) }
+}
+
 // This goes from the oldest.
 fn plan_held_orders(edit db: State) -> List<Int> {
+  proved require is_settled(db)
+  claim is_settled(db)
+
   var catalog = db.catalog(), planned = List<Int>()
-  for (number, order) in db.orders_at(:on_hold) {
+  for number in db.numbers_at(:on_hold) {
+    invariant is_settled(db) and graftable.mirrors(catalog, db)
+
+    order = db.order(number)
     plan = catalog.plan(order.request) else continue
-    db.orders.put(number, order.moved_to(:waiting, plan))
+    proof graftable.possible_is_graftable(catalog, db, order.request, plan)
+    reserve(edit db, number, order.moved_to(:waiting, plan))
     planned.push(number)
     catalog = db.catalog()
   }
 
   planned
+}
+
+// Saves an order that takes free pieces. It never takes one that another order is counting on.
+fn reserve(edit db: State, number: Int, order: Order) {
+  proved require order.plan is some(plan) and is_graftable(db, order.request, plan, 1)
+  claim is_in_order(db, number)
+  claim every other: Int {
+    if is_in_order(old db, other) { is_in_order(db, other) }
+  }
+
+  spec before = db
+  db.orders.put(number, order)
+  prove every id: Text { promised(db, id) <= promised(before, id) + 1 }
+  prove every id: Text {
+    promised(db, id) <= promised(before, id)
+      or id == order.request.variety
+      or id == order.plan?.root
+      or id == order.plan?.bridge
+  }
+
+  prove every id: Text {
+    promised(db, id) <= promised(before, id) or graftable.surplus(db, id) >= 0
+  }
 }

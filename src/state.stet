@@ -9,6 +9,7 @@ import server/saved_state
 import server/store
 import ../share/stages { Stage }
 import ./diary { Entry }
+import ./graftable
 import ./order { Order, OrderIndexes }
 import ./planner { Catalog, Pair, Plan, Request }
 import ./roles { Role }
@@ -52,9 +53,15 @@ pub const store_options: saved_state.Options = saved_state.Options {
   },
 }
 
-// The orders at a stage, with their numbers, oldest first.
-pub fn State.orders_at(self, stage: Stage) -> List<(Int, Order)> {
-  @orders.all_with_key(it => it.stage, stage.name).to_list()
+// The numbers of the orders at a stage, oldest first.
+pub fn State.numbers_at(self, stage: Stage) -> List<Int> {
+  claim every number: Int { result.has(number) == (@orders.row(number)?.stage == stage) }
+
+  @orders.all_with_key(it => it.stage, stage.name).keys()
+}
+
+pub fn State.order(self, number: Int) -> Order {
+  @orders.get(number) else panic("an order is never removed")
 }
 
 pub fn State.on_hand(self, id: Text) -> Int { @woods.get(id)?.on_hand else 0 }
@@ -62,6 +69,13 @@ pub fn State.on_hand(self, id: Text) -> Int { @woods.get(id)?.on_hand else 0 }
 pub fn State.reserved(self, id: Text) -> Int { @orders.count_by(it => it.piece, id) }
 
 pub fn State.is_short(self, id: Text) -> Bool { @reserved(id) > @on_hand(id) }
+
+pub fn State.has_pieces(self, order: Order) -> Bool {
+  plan = order.plan else return false
+  not @is_short(order.request.variety)
+    and not @is_short(plan.root)
+    and not (plan.bridge is some(bridge) and @is_short(bridge))
+}
 
 // Whether each of the order's joints is an approved pair.
 pub fn State.approves(self, order: Order) -> Bool {
@@ -77,13 +91,27 @@ pub fn State.root_suits(self, order: Order) -> Bool {
   @woods.get(plan.root) is some(root) and root.suits(order.request.height, order.request.soil)
 }
 
+pub fn State.can_graft(self, order: Order) -> Bool {
+  @has_pieces(order) and @approves(order) and @root_suits(order)
+}
+
 pub fn State.is_named_by_an_order(self, id: Text) -> Bool {
   @orders.all().values().any(order => order.request.variety == id or order.pieces().has(id))
 }
 
 // The stock as the planner needs it.
 pub fn State.catalog(self) -> Catalog {
+  claim graftable.mirrors(result, self)
+
   woods = @woods.all().to_map()
-  free = Map.of(woods.keys(), id => (id, @on_hand(id) - @reserved(id)))
+  var free = Map<Text, Int>()
+  for id, wood in woods {
+    invariant every done: Text {
+      ((free.get(done) else 0) >= 1) == (not _rest.has(done) and graftable.surplus(self, done) >= 1)
+    }
+
+    free[id] = wood.on_hand - @reserved(id)
+  }
+
   Catalog { woods, free, pairs: Set.of(@pairs.all().keys()) }
 }

@@ -1,0 +1,51 @@
+// What it means for the bench list to be in order. These definitions are only for proofs, and share
+// no code with the functions that they judge.
+import ./planner { Catalog, Pair, Plan, Request }
+import ./state { State }
+
+// How many waiting orders have a piece of this wood.
+pub spec fn promised(db: State, id: Text) -> Int { db.orders.rows_with(it => it.piece, id).size() }
+
+// How many pieces are left over. It's negative if some piece has been promised twice.
+pub spec fn surplus(db: State, id: Text) -> Int {
+  (db.woods.row(id)?.on_hand else 0) - promised(db, id)
+}
+
+// The root suits the garden, every joint is approved, and each wood has `least` pieces left over.
+pub spec fn is_graftable(db: State, request: Request, plan: Plan, least: Int) -> Bool {
+  surplus(db, request.variety) >= least
+    and surplus(db, plan.root) >= least
+    and db.woods.row(plan.root)?.kind is some(:root(root))
+    and root.height == request.height
+    and root.soils.has(request.soil)
+    and match plan.bridge {
+      none => db.pairs.row((request.variety, plan.root)) is not none
+      some(bridge) => surplus(db, bridge) >= least
+        and db.pairs.row((request.variety, bridge)) is not none
+        and db.pairs.row((bridge, plan.root)) is not none
+    }
+}
+
+pub spec fn is_in_order(db: State, number: Int) -> Bool {
+  if db.orders.row(number) is some(order) and order.stage is :waiting {
+    order.plan is some(plan) and is_graftable(db, order.request, plan, 0)
+  }
+}
+
+pub spec fn is_settled(db: State) -> Bool {
+  every number: Int { is_in_order(db, number) }
+}
+
+// The planner's copy of the stock agrees with what's saved.
+pub spec fn mirrors(catalog: Catalog, db: State) -> Bool {
+  (every id: Text { catalog.woods.get(id) == db.woods.row(id) })
+    and (every id: Text {
+      ((catalog.free.get(id) else 0) >= 1) == (surplus(db, id) >= 1)
+    })
+    and (every pair: Pair { catalog.pairs.has(pair) == (db.pairs.row(pair) is not none) })
+}
+
+pub proof fn possible_is_graftable(catalog: Catalog, db: State, request: Request, plan: Plan) {
+  require mirrors(catalog, db) and catalog.is_possible(request, plan)
+  claim is_graftable(db, request, plan, 1)
+}
