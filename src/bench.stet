@@ -73,6 +73,8 @@ export mutation mark(
 }
 
 fn unchanged_order(db: State, seen: Seen<Version>) -> Order {
+  claim if succeeds { db.orders.row(seen.value.number) == result }
+
   number = seen.value.number
   order = db.orders.get(number) else fail calls.not_found("There's no order {number}.")
   seen.check_unchanged(

@@ -6,6 +6,11 @@ import ./state { State }
 // How many waiting orders have a piece of this wood.
 pub spec fn promised(db: State, id: Text) -> Int { db.orders.rows_with(it => it.piece, id).size() }
 
+// No waiting order has this joint.
+pub spec fn is_unused(db: State, pair: Pair) -> Bool {
+  db.orders.rows_with(it => it.joint, pair).size() == 0
+}
+
 // How many pieces are left over. It's negative if some piece has been promised twice.
 pub spec fn surplus(db: State, id: Text) -> Int {
   (db.woods.row(id)?.on_hand else 0) - promised(db, id)
@@ -48,4 +53,25 @@ pub spec fn mirrors(catalog: Catalog, db: State) -> Bool {
 pub proof fn possible_is_graftable(catalog: Catalog, db: State, request: Request, plan: Plan) {
   require mirrors(catalog, db) and catalog.is_possible(request, plan)
   claim is_graftable(db, request, plan, 1)
+}
+
+// A wood that's short has been promised to some order, and that one wouldn't be in order.
+pub proof fn nothing_is_short(db: State, id: Text) {
+  require is_settled(db)
+  claim surplus(db, id) >= 0
+
+  spec rows = db.orders.rows_with(it => it.piece, id)
+  prove every number: Int {
+    if rows.has(number) { is_in_order(db, number) and surplus(db, id) >= 0 }
+  }
+}
+
+// The same for a joint that isn't approved.
+pub proof fn nothing_uses(db: State, pair: Pair) {
+  require is_settled(db) and db.pairs.row(pair) is none
+  claim is_unused(db, pair)
+
+  prove every number: Int {
+    is_in_order(db, number) and not db.orders.rows_with(it => it.joint, pair).has(number)
+  }
 }

@@ -18,6 +18,10 @@ pub fn Order.pieces(self) -> List<Text> {
   plan.pieces(@request)
 }
 
+pub fn Order.names(self, id: Text) -> Bool {
+  @request.variety == id or @plan?.root == id or @plan?.bridge == id
+}
+
 pub fn Order.moved_to(self, stage: Stage, plan: Plan?) -> Order {
   Order { ..self, stage, plan, revision: @revision + 1 }
 }
@@ -34,6 +38,10 @@ pub data OrderIndexes {
 
 pub OrderIndexes is store.Indexes<Int, Order> {
   fn add_keys(edit self, _number: Int, order: Order) {
+    claim every id: Text {
+      @piece.has(id) == ((old @piece).has(id) or (order.stage is :waiting and order.names(id)))
+    }
+
     @gardener.add(order.gardener_id)
     @stage.add(order.stage.name)
     if order.stage is not :waiting { return }

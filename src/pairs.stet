@@ -2,6 +2,7 @@
 // root, or another variety that then serves as a bridge.
 import calls { Seen }
 import server/backend { Staff, Tx }
+import ./graftable
 import ./planner { Pair }
 import ./reserving
 import ./state { Approval, State }
@@ -36,4 +37,5 @@ export mutation withdraw(_: Staff, edit db: State, edit tx: Tx, seen: Seen<Appro
   )
   db.pairs.remove(pair)
   reserving.settle(edit db, edit tx)
+  proof graftable.nothing_uses(db, pair)
 }

@@ -22,7 +22,11 @@ pub fn place(edit db: State, tx: Tx, request: Request, plan: Plan) -> Int {
     )
   }
 
-  number = db.orders.size() + 1  // No order is ever removed.
+  number = db.orders.size() + 1
+  if db.orders.has(number) {
+    panic("no order is ever removed, so the next number is free")
+  }
+
   order = Order { gardener_id: tx.user_id, request, placed: tx.now, stage: :waiting, plan }
   proof graftable.possible_is_graftable(catalog, db, request, plan)
   reserve(edit db, number, order)
@@ -34,6 +38,7 @@ pub fn place(edit db: State, tx: Tx, request: Request, plan: Plan) -> Int {
 // none.
 pub fn settle(edit db: State, edit tx: Tx) {
   claim is_settled(db)
+  claim every id: Text { graftable.surplus(db, id) >= 0 }
 
   held = hold_broken_orders(edit db)
   planned = plan_held_orders(edit db)
@@ -41,6 +46,8 @@ pub fn settle(edit db: State, edit tx: Tx) {
   for number in held {
     if not planned.has(number) { diary.record(edit db, edit tx, number, :held) }
   }
+
+  prove every id: Text { graftable.surplus(db, id) >= 0 } by { graftable.nothing_is_short(db, id) }
 }
 
 // This goes from the newest, so that a shortage falls on those who ordered last.

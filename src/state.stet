@@ -96,7 +96,9 @@ pub fn State.can_graft(self, order: Order) -> Bool {
 }
 
 pub fn State.is_named_by_an_order(self, id: Text) -> Bool {
-  @orders.all().values().any(order => order.request.variety == id or order.pieces().has(id))
+  claim result == any number: Int { @orders.row(number) is some(order) and order.names(id) }
+
+  @orders.all().values().any(order => order.names(id))
 }
 
 // The stock as the planner needs it.

@@ -2,6 +2,8 @@
 import calls { Edit, Seen }
 import unicode
 import server/backend { Staff, Tx }
+import ./graftable { is_unused }
+import ./planner { Pair }
 import ./reserving
 import ./state { State }
 import ./wood { Wood, WoodName }
@@ -51,8 +53,29 @@ export mutation remove(_: Staff, edit db: State, seen: Seen<Stocked>) {
 
   seen.check_unchanged(Stocked { id, wood, reserved: db.reserved(id) })
   db.woods.remove(id)
+  remove_pairs(edit db, id)
+}
+
+fn remove_pairs(edit db: State, id: Text) {
+  proved require every number: Int {
+    if db.orders.row(number) is some(order) { not order.names(id) }
+  }
+
+  claim identical(db, State { ..old db, pairs: db.pairs })
+
+  // No waiting order loses a joint.
+  claim every pair: Pair {
+    db.pairs.row(pair) == (old db).pairs.row(pair) or is_unused(db, pair)
+  }
+
   for pair in db.pairs.all().keys() {
-    if pair.0 == id or pair.1 == id { db.pairs.remove(pair) }
+    invariant every other: Pair {
+      db.pairs.row(other) == (old db).pairs.row(other) or is_unused(db, other)
+    }
+
+    if pair.0 != id and pair.1 != id { continue }
+    prove every number: Int { not db.orders.rows_with(it => it.joint, pair).has(number) }
+    db.pairs.remove(pair)
   }
 }
 
