@@ -149,11 +149,26 @@ fn keeps_joints(before: State, after: State) -> Bool {
 }
 
 fn keeps_roots(before: State, after: State) -> Bool {
-  each_new_job(before, after, order => after.root_suits(order))
-    and after.woods.all_changes(before.woods, (id, was, now) => {
-      if was is none or was?.kind == now?.kind { return true }
-      after.orders.all_with_key(it => it.piece, id).values().all(order => after.root_suits(order))
-    })
+  same_roots = after.woods.all_changes(before.woods, (_, was, now) => {
+    was is none or now is none or was?.kind == now?.kind
+  })
+
+  if same_roots {
+    each_new_job(before, after, order => after.root_suits(order))
+  } else {
+    all_roots_suit(after)
+  }
+}
+
+fn all_roots_suit(db: State) -> Bool {
+  claim if graftable.is_settled(db) { result }
+
+  for number in db.numbers_at(:waiting) {
+    prove if graftable.is_settled(db) { graftable.is_in_order(db, number) }
+    if not db.root_suits(db.order(number)) { return false }
+  }
+
+  true
 }
 
 fn keeps_named_wood(before: State, after: State) -> Bool {
