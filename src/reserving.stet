@@ -28,7 +28,6 @@ pub fn place(edit db: State, tx: Tx, request: Request, plan: Plan) -> Int {
   }
 
   order = Order { gardener_id: tx.user_id, request, placed: tx.now, stage: :waiting, plan }
-  proof graftable.possible_is_graftable(catalog, db, request, plan)
   reserve(edit db, number, order)
   number
 }

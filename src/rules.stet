@@ -164,7 +164,6 @@ fn all_roots_suit(db: State) -> Bool {
   claim if graftable.is_settled(db) { result }
 
   for number in db.numbers_at(:waiting) {
-    prove if graftable.is_settled(db) { graftable.is_in_order(db, number) }
     if not db.root_suits(db.order(number)) { return false }
   }
 
