@@ -55,6 +55,17 @@ test "a direct graft is drawn with one joint, and each gardener's list has only 
   })
 }
 
+// The tree is 236 units tall, and a person of 1.7 m is 100 units at a scale of 1.
+test "the drawing's person is to scale with the height that was chosen" {
+  play(() => {
+    _ = open_nursery()
+    (height, scale) = each(("dwarf", "1.74"), ("standard", "0.62"))
+    tab = joined("ann").open_tab("/?height={height}")
+    tab.click("Choose Comice")
+    expect tab.attribute(css(".person"), "transform") == "translate(32 253) scale({scale})"
+  })
+}
+
 test "five gardeners race for the last root, and the four who lose reserve nothing" {
   play(() => {
     simulate(only: [], () => {
