@@ -21,15 +21,18 @@ const open_stages: [Stage] = [:on_hold, :waiting, :grafted, :ready]
 // Every order that's still in the nursery's hands.
 export query jobs(staff: Staff, db: State) -> List<Job> {
   catalog = db.catalog()
-  open_stages
-    .flat_map(stage => db.numbers_at(stage))
-    .map(number => (number, db.order(number)))
-    .map(((number, order)) => Job {
-      number,
-      summary: orders.summarize(db, number, order),
-      direct_root: shortcut(catalog, order).map(plan => trees.wood_of(db, plan.root).name),
-      note: last_note(access.entries(db, User.of_staff(staff), number), order.gardener_id),
-    })
+  numbers = open_stages.flat_map(stage => db.numbers_at(stage))
+  numbers.map(number => job(db, User.of_staff(staff), catalog, number))
+}
+
+fn job(db: State, grower: User, catalog: Catalog, number: Int) -> Job {
+  order = db.order(number)
+  Job {
+    number,
+    summary: orders.summarize(db, number, order),
+    direct_root: shortcut(catalog, order).map(plan => trees.wood_of(db, plan.root).name),
+    note: last_note(access.entries(db, grower, number), order.gardener_id),
+  }
 }
 
 fn last_note(entries: [diary.Entry], gardener_id: Str) -> Text {

@@ -14,7 +14,7 @@ pub type Event = ordered | replanned | held | marked(Step) | canceled | message
 pub data Entry { at: Moment, author_id: Text, event: Event, remark: Remark }
 
 pub fn record(edit db: State, edit tx: Tx, number: Int, event: Event, remark: Remark = "") {
-  order = db.orders.get(number) else panic("only a saved order has a diary")
+  order = db.order(number)
   entry = Entry { at: tx.now, author_id: tx.user_id, event, remark }
   db.diaries.insert((number, tx.new_id()), Private(order.gardener_id, entry))
   news.queue(edit tx, number, event, is_by_gardener: tx.user_id == order.gardener_id)

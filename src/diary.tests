@@ -36,7 +36,7 @@ test "a gardener's note reaches the bench, and the grower's answer and reason re
     expect tab.texts(css(".diary p"))
       == ["It's for a north wall.", "Stella needs sun.", "Try a Morello."]
     expect tab.texts(css(".diary small")).map(line => Text(line.cut_text(" · ").1 else ""))
-      == ["ann", "Admin", "Admin"]
+      == ["ann", "Head grower", "Head grower"]
   })
 }
 
@@ -59,7 +59,7 @@ test "the diary follows a tree through a shortage, and doesn't say whose wood it
       "The graft didn't take",
     ]
     expect bo.send(Server.orders.one(number)).diary.filter_map(line => line.author)
-      == ["bo", "Admin", "Admin"]
+      == ["bo", "Head grower", "Head grower"]
   })
 }
 

@@ -67,7 +67,7 @@ fn send(mailer: Mailer, site_url: Href, job: jobs.Job<News>) {
   if early_by > 0s { fail jobs.again_in(early_by) }
 
   News { number, topic } = job.value
-  order = database.state().orders.get(number) else panic("an order is never removed")
+  order = database.state().order(number)
   if not is_still_true(topic, order.stage) { return }
   gardener = database.members().get(order.gardener_id) else return
   address = smtp.Address.parse_international(gardener.name)

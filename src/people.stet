@@ -1,4 +1,4 @@
-// What staff and admins do to other people's accounts. Each can change those of a lower rank, and
+// What growers and admins do to other people's accounts. Each can change those of a lower rank, and
 // admins can also demote or disable each other. Nobody can change their own, so an admin is always
 // left.
 //
@@ -22,7 +22,7 @@ pub fn add_first_admin() {
     "ADMIN_PASSWORD",
     database,
     Role.admin.rank(),
-    (draft, admin) => { draft.state.names.insert(admin.id, "Admin") },
+    (draft, admin) => { draft.state.names.insert(admin.id, "Head grower") },
   )
 }
 

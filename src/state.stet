@@ -48,7 +48,7 @@ pub const store_options: saved_state.Options = saved_state.Options {
     token_transport: :cookie,
     names: :confirmed_emails,
     // So that an admin who leaves can be removed by another. Any admin can then demote or disable
-    // the rest, so say that in your README.
+    // the rest.
     top_role: Role.admin.rank(),
   },
 }
@@ -70,6 +70,7 @@ pub fn State.reserved(self, id: Text) -> Int { @orders.count_by(it => it.piece, 
 
 pub fn State.is_short(self, id: Text) -> Bool { @reserved(id) > @on_hand(id) }
 
+// Whether there's enough of each of a waiting order's woods for all who have reserved it.
 pub fn State.has_pieces(self, order: Order) -> Bool {
   plan = order.plan else return false
   not @is_short(order.request.variety)

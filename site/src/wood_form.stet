@@ -108,6 +108,7 @@ view WoodFields(edit wood: Draft<Wood>) {
       <input type="checkbox" role="switch" checked={edit @wood.kind.variety.is_offered}/>
       "Gardeners can order it"
     </label>
+    <small class="muted">"Turn this off to keep it for bridging only."</small>
   }
 }
 
