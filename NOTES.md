@@ -30,7 +30,7 @@
 10. A **gardener** is anyone who joins. They see what can be made, order trees in their own name, and
     read their own orders. They can cancel one until it's grafted.
 11. A gardener never sees another's order, or what's written on it, and can't cancel it.
-12. Only a **grower** sees the stock, changes it, approves pairs, and marks work off. Growers see
+12. Only a **grower** sees the stock list, changes it, approves pairs, and marks work off. Growers see
     every order, and may order trees too.
 13. An **admin** is a grower who also gives out roles.
 14. An order is never removed, and who it's for and what they asked for never change.
