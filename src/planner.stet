@@ -53,6 +53,27 @@ pub spec fn Catalog.is_good(self, request: Request, plan: Plan) -> Bool {
     and (plan.bridge is none or every root: Text { not @is_possible(request, Plan { root }) })
 }
 
+spec fn Catalog.has_more_to_spare(self, plan: Plan, other: Plan) -> Bool {
+  if plan.root == other.root and plan.bridge is some(bridge) and other.bridge is some(rival) {
+    (@free.get(bridge) else 0) > (@free.get(rival) else 0)
+  } else {
+    (@free.get(plan.root) else 0) > (@free.get(other.root) else 0)
+  }
+}
+
+spec fn Catalog.is_ranked(self, ids: [Text]) -> Bool {
+  every i in 0..ids.size {
+    every j in i..ids.size { (@free.get(ids[i]) else 0) >= (@free.get(ids[j]) else 0) }
+  }
+}
+
+// Whether a tree that holds the pieces of `reserved` could go straight onto this root instead.
+pub spec fn Catalog.could_skip_bridge(self, request: Request, reserved: Plan, root: Text) -> Bool {
+  @is_sound(request, Plan { root })
+    and (@free.get(request.variety) else 0) >= 0
+    and (@free.get(root) else 0) >= (if root == reserved.root { 0 } else { 1 })
+}
+
 // ## The search
 
 // Among good trees, this takes the wood that has the most to spare, which leaves scarce pieces for
@@ -63,6 +84,13 @@ pub fn Catalog.plan(self, request: Request) -> Plan? {
   // Nobody is turned away while some tree would do.
   claim if result is none {
     every plan: Plan { not @is_possible(request, plan) }
+  }
+
+  // No good tree has a root with more to spare, or the same root and a bridge with more.
+  claim if result is some(plan) {
+    every other: Plan {
+      if @is_good(request, other) { not @has_more_to_spare(other, plan) }
+    }
   }
 
   if not @has_variety(request.variety) { return none }
@@ -102,27 +130,44 @@ pub fn Catalog.allows(self, request: Request, plan: Plan) -> Bool {
 
 // Returns a direct graft that could replace a bridged plan, whose own pieces are reserved.
 pub fn Catalog.shortcut(self, request: Request, reserved: Plan) -> Plan? {
+  claim if result is some(plan) {
+    reserved.bridge is not none
+      and plan.bridge is none
+      and @could_skip_bridge(request, reserved, plan.root)
+  }
+
+  // No chance to drop a bridge is missed.
+  claim if result is none and reserved.bridge is not none {
+    every root: Text { not @could_skip_bridge(request, reserved, root) }
+  }
+
   if reserved.bridge is none { return none }
+
+  // The bridge's own piece is of no use to a direct graft.
   var freed = copy self
-  for id in reserved.pieces(request) { freed.free.get_or_insert(id, 0) += 1 }
+  freed.free[request.variety] = @spare(request.variety) + 1
+  freed.free[reserved.root] = @spare(reserved.root) + 1
   plan = try freed.plan(request)
   if plan.bridge is none { plan } else { none }
 }
 
 fn Catalog.roots_for(self, request: Request) -> List<Text> {
   claim every id: Text { result.has(id) == @has_root(id, request) }
+  claim @is_ranked(result)
 
   @most_plentiful(@woods.keys().filter(id => @has_root(id, request)))
 }
 
 fn Catalog.bridges_for(self, variety: Text) -> List<Text> {
   claim every id: Text { result.has(id) == @can_bridge(id, variety) }
+  claim @is_ranked(result)
 
   @most_plentiful(@woods.keys().filter(id => @can_bridge(id, variety)))
 }
 
 fn Catalog.most_plentiful(self, ids: [Text]) -> List<Text> {
   claim every id: Text { result.has(id) == ids.has(id) }
+  claim @is_ranked(result)
 
   ids.sorted_by(id => @spare(id)).reversed()
 }
