@@ -41,6 +41,36 @@ pub spec fn is_settled(db: State) -> Bool {
   every number: Int { is_in_order(db, number) }
 }
 
+// ## What can be made from the free wood
+
+pub spec fn is_variety(db: State, id: Text) -> Bool { db.woods.row(id)?.kind is some(:variety(_)) }
+
+pub spec fn is_offered(db: State, id: Text) -> Bool {
+  db.woods.row(id)?.kind is some(:variety(variety)) and variety.is_offered
+}
+
+// The top is a variety, and any bridge is another.
+pub spec fn is_well_formed(db: State, request: Request, plan: Plan) -> Bool {
+  is_variety(db, request.variety)
+    and (if plan.bridge is some(bridge) { bridge != request.variety and is_variety(db, bridge) })
+}
+
+pub spec fn can_make(db: State, request: Request, plan: Plan) -> Bool {
+  is_well_formed(db, request, plan) and is_graftable(db, request, plan, 1)
+}
+
+pub spec fn cannot_be_made(db: State, request: Request) -> Bool {
+  every plan: Plan { not can_make(db, request, plan) }
+}
+
+// A bridge is only good enough when no direct graft can be made.
+pub spec fn is_good(db: State, request: Request, plan: Plan) -> Bool {
+  can_make(db, request, plan)
+    and (plan.bridge is none or every root: Text { not can_make(db, request, Plan { root }) })
+}
+
+// ## Lemmas
+
 // The planner's copy of the stock agrees with what's saved.
 pub spec fn mirrors(catalog: Catalog, db: State) -> Bool {
   (every id: Text { catalog.woods.get(id) == db.woods.row(id) })
@@ -53,6 +83,20 @@ pub spec fn mirrors(catalog: Catalog, db: State) -> Bool {
 pub proof fn possible_is_graftable(catalog: Catalog, db: State, request: Request, plan: Plan) {
   require mirrors(catalog, db) and catalog.is_possible(request, plan)
   claim is_graftable(db, request, plan, 1)
+}
+
+// So what's proved of the planner is true of the saved stock.
+pub proof fn planner_agrees(catalog: Catalog, db: State) {
+  require mirrors(catalog, db)
+  claim every request: Request {
+    every plan: Plan {
+      catalog.is_possible(request, plan) == can_make(db, request, plan)
+    }
+  }
+
+  claim every request: Request {
+    every plan: Plan { catalog.is_good(request, plan) == is_good(db, request, plan) }
+  }
 }
 
 // A wood that's short has been promised to some order, and that one wouldn't be in order.

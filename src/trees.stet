@@ -14,7 +14,24 @@ pub data Tree {
   soil: Soil,
 }
 
+// Each part is shown under the name of the wood that the plan has in that place.
+pub spec fn Tree.shows(self, db: State, request: Request, plan: Plan?) -> Bool {
+  db.woods.row(request.variety) is some(top)
+    and @variety == top.name
+    and @height == request.height
+    and @soil == request.soil
+    and is_name_of(db, plan?.root, @root)
+    and is_name_of(db, plan?.bridge, @bridge)
+}
+
+spec fn is_name_of(db: State, part: Text?, name: Text?) -> Bool {
+  id = part else return name is none
+  db.woods.row(id) is some(wood) and name == wood.name
+}
+
 pub fn describe(db: State, request: Request, plan: Plan?) -> Tree {
+  claim result.shows(db, request, plan)
+
   variety = wood_of(db, request.variety)
   Tree {
     fruit: variety.fruit,
