@@ -16,19 +16,37 @@ pub spec fn surplus(db: State, id: Text) -> Int {
   (db.woods.row(id)?.on_hand else 0) - promised(db, id)
 }
 
-// The root suits the garden, every joint is approved, and each wood has `least` pieces left over.
-pub spec fn is_graftable(db: State, request: Request, plan: Plan, least: Int) -> Bool {
-  surplus(db, request.variety) >= least
-    and surplus(db, plan.root) >= least
-    and db.woods.row(plan.root)?.kind is some(:root(root))
+pub spec fn suits(db: State, request: Request, id: Text) -> Bool {
+  db.woods.row(id)?.kind is some(:root(root))
     and root.height == request.height
     and root.soils.has(request.soil)
-    and match plan.bridge {
-      none => db.pairs.row((request.variety, plan.root)) is not none
-      some(bridge) => surplus(db, bridge) >= least
-        and db.pairs.row((request.variety, bridge)) is not none
-        and db.pairs.row((bridge, plan.root)) is not none
-    }
+}
+
+// The root suits the garden, and every joint is approved.
+pub spec fn is_sound(db: State, request: Request, plan: Plan) -> Bool {
+  suits(db, request, plan.root) and match plan.bridge {
+    none => db.pairs.row((request.variety, plan.root)) is not none
+    some(bridge) => db.pairs.row((request.variety, bridge)) is not none
+      and db.pairs.row((bridge, plan.root)) is not none
+  }
+}
+
+// The tree is sound, and each of its woods has `least` pieces left over.
+pub spec fn is_graftable(db: State, request: Request, plan: Plan, least: Int) -> Bool {
+  is_sound(db, request, plan)
+    and surplus(db, request.variety) >= least
+    and surplus(db, plan.root) >= least
+    and (if plan.bridge is some(bridge) { surplus(db, bridge) >= least })
+}
+
+pub spec fn is_sound_job(db: State, number: Int) -> Bool {
+  if db.orders.row(number) is some(order) and order.stage is :waiting {
+    order.plan is some(plan) and is_sound(db, order.request, plan)
+  }
+}
+
+pub spec fn all_are_sound(db: State) -> Bool {
+  every number: Int { is_sound_job(db, number) }
 }
 
 pub spec fn is_in_order(db: State, number: Int) -> Bool {

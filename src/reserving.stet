@@ -2,7 +2,7 @@
 import calls
 import server/backend { Tx }
 import ./diary
-import ./graftable { is_graftable, is_in_order, is_settled, promised }
+import ./graftable { all_are_sound, is_graftable, is_in_order, is_settled, is_sound_job, promised }
 import ./order { Order }
 import ./planner { Plan, Request }
 import ./state { State }
@@ -49,16 +49,44 @@ pub fn settle(edit db: State, edit tx: Tx) {
   prove every id: Text { graftable.surplus(db, id) >= 0 } by { graftable.nothing_is_short(db, id) }
 }
 
-// This goes from the newest, so that a shortage falls on those who ordered last.
+// The unsound orders go first, since the pieces that they give up may be enough to end a shortage.
 fn hold_broken_orders(edit db: State) -> List<Int> {
+  claim is_settled(db)
+
+  unsound = hold_unsound_orders(edit db)
+  unsound + hold_short_orders(edit db)
+}
+
+// Holds each order that has lost a joint, or whose root no longer suits its garden.
+fn hold_unsound_orders(edit db: State) -> List<Int> {
+  claim all_are_sound(db)
+
+  var held = List<Int>()
+  waiting = db.numbers_at(:waiting)
+  for at, number in waiting {
+    invariant every other: Int { is_sound_job(db, other) or waiting[at..].has(other) }
+
+    if not db.is_sound(db.order(number)) {
+      hold(edit db, number)
+      held.push(number)
+    }
+  }
+
+  held
+}
+
+// This goes from the newest, so that a shortage falls on those who ordered last.
+fn hold_short_orders(edit db: State) -> List<Int> {
+  proved require all_are_sound(db)
   claim is_settled(db)
 
   var held = List<Int>()
   waiting = db.numbers_at(:waiting).reversed()
   for at, number in waiting {
+    invariant all_are_sound(db)
     invariant every other: Int { is_in_order(db, other) or waiting[at..].has(other) }
 
-    if not db.can_graft(db.order(number)) {
+    if not db.has_pieces(db.order(number)) {
       hold(edit db, number)
       held.push(number)
     }

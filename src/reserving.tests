@@ -60,6 +60,26 @@ test "an order leaves a root that no longer suits its soil, and its neighbor sta
   })
 }
 
+test "a newer order keeps its root when an older one has to give up that root anyway" {
+  play(() => {
+    (grower, ann) = (open_nursery(), joined("ann"))
+    (_, _) = (order_tree(ann, "Conference", :clay), order_tree(ann, "Williams", :wet))
+    recount(grower, "Comice", 99)  // A new plan for the Williams would have this as its bridge.
+    quince = stocked(grower, "Quince A")
+    kept = newest_order(ann)
+
+    // Two orders have one root between them, but it's now no use to the older one.
+    wet_only = Wood {
+      ..quince.wood,
+      on_hand: 1,
+      kind: :root(Root { height: :bush, soils: [:wet] }),
+    }
+
+    _ = grower.send(Server.stock.update(quince.id, Edit.of(quince.wood, wet_only)))
+    expect roots(ann) == ["on_hold", "Quince A"] and newest_order(ann) == kept
+  })
+}
+
 test "withdrawing a pair asks first, and moves its orders off the joint until it's approved again" {
   play(() => {
     (grower, ann) = (open_nursery(), joined("ann"))

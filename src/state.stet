@@ -92,9 +92,7 @@ pub fn State.root_suits(self, order: Order) -> Bool {
   @woods.get(plan.root) is some(root) and root.suits(order.request.height, order.request.soil)
 }
 
-pub fn State.can_graft(self, order: Order) -> Bool {
-  @has_pieces(order) and @approves(order) and @root_suits(order)
-}
+pub fn State.is_sound(self, order: Order) -> Bool { @approves(order) and @root_suits(order) }
 
 pub fn State.is_named_by_an_order(self, id: Text) -> Bool {
   claim result == any number: Int { @orders.row(number) is some(order) and order.names(id) }
