@@ -87,6 +87,15 @@ pub spec fn is_good(db: State, request: Request, plan: Plan) -> Bool {
     and (plan.bridge is none or every root: Text { not can_make(db, request, Plan { root }) })
 }
 
+// The same for a tree that has its pieces already. It couldn't have gone straight onto its own
+// root, or onto a free one.
+pub spec fn is_well_chosen(db: State, request: Request, plan: Plan) -> Bool {
+  is_well_formed(db, request, plan)
+    and (plan.bridge is none or every root: Text {
+      if is_sound(db, request, Plan { root }) { root != plan.root and surplus(db, root) <= 0 }
+    })
+}
+
 // ## Lemmas
 
 // The planner's copy of the stock agrees with what's saved.
@@ -96,11 +105,6 @@ pub spec fn mirrors(catalog: Catalog, db: State) -> Bool {
       ((catalog.free.get(id) else 0) >= 1) == (surplus(db, id) >= 1)
     })
     and (every pair: Pair { catalog.pairs.has(pair) == (db.pairs.row(pair) is not none) })
-}
-
-pub proof fn possible_is_graftable(catalog: Catalog, db: State, request: Request, plan: Plan) {
-  require mirrors(catalog, db) and catalog.is_possible(request, plan)
-  claim is_graftable(db, request, plan, 1)
 }
 
 // So what's proved of the planner is true of the saved stock.

@@ -2,7 +2,12 @@
 import calls
 import server/backend { Tx }
 import ./diary
-import ./graftable { all_are_sound, is_graftable, is_in_order, is_settled, is_sound_job, promised }
+import ./fairness {
+  chose_well, had_its_turn, is_covered, is_out_of_reach, is_served, only_holds, only_plans,
+}
+import ./graftable {
+  all_are_sound, is_good, is_in_order, is_settled, is_sound_job, is_well_chosen, promised, surplus,
+}
 import ./order { Order }
 import ./planner { Plan, Request }
 import ./state { State }
@@ -12,6 +17,7 @@ pub fn place(edit db: State, tx: Tx, request: Request, plan: Plan) -> Int {
   claim if succeeds and is_settled(old db) { is_settled(db) }
 
   catalog = db.catalog()
+  proof graftable.planner_agrees(catalog, db)
   if not catalog.allows(request, plan) {
     fail calls.invalid(
       if catalog.plan(request) is none {
@@ -37,7 +43,18 @@ pub fn place(edit db: State, tx: Tx, request: Request, plan: Plan) -> Int {
 // none.
 pub fn settle(edit db: State, edit tx: Tx) {
   claim is_settled(db)
-  claim every id: Text { graftable.surplus(db, id) >= 0 }
+  claim every id: Text { surplus(db, id) >= 0 }
+
+  // An order only loses its tree if that's unsound, or if older orders need all of some wood.
+  claim every number: Int {
+    if is_covered(old db, number) { db.orders.row(number) == (old db).orders.row(number) }
+  }
+
+  // An order stays on hold only if no tree can be made for it, even from what newer ones were
+  // given.
+  claim is_served(db)
+  claim every number: Int { had_its_turn(old db, db, number) }
+  claim chose_well(old db, db)
 
   held = hold_broken_orders(edit db)
   planned = plan_held_orders(edit db)
@@ -46,25 +63,63 @@ pub fn settle(edit db: State, edit tx: Tx) {
     if not planned.has(number) { diary.record(edit db, edit tx, number, :held) }
   }
 
-  prove every id: Text { graftable.surplus(db, id) >= 0 } by { graftable.nothing_is_short(db, id) }
+  prove every id: Text { surplus(db, id) >= 0 } by { graftable.nothing_is_short(db, id) }
 }
 
 // The unsound orders go first, since the pieces that they give up may be enough to end a shortage.
 fn hold_broken_orders(edit db: State) -> List<Int> {
-  claim is_settled(db)
+  claim is_settled(db) and only_holds(old db, db)
+  claim every number: Int {
+    if is_covered(old db, number) { db.orders.row(number) == (old db).orders.row(number) }
+  }
 
-  unsound = hold_unsound_orders(edit db)
-  unsound + hold_short_orders(edit db)
+  spec before = db
+  var held = hold_unsound_orders(edit db)
+
+  // This goes from the newest, so that a shortage falls on those who ordered last.
+  waiting = db.numbers_at(:waiting).reversed()
+  for at, number in waiting {
+    invariant all_are_sound(db) and only_holds(before, db)
+    invariant every other: Int { is_in_order(db, other) or waiting[at..].has(other) }
+    invariant every other in waiting[at..] { db.orders.row(other)?.stage == :waiting }
+    invariant every other: Int {
+      if is_covered(before, other) { db.orders.row(other) == before.orders.row(other) }
+    }
+
+    prove every newer: Int {
+      if newer > number { not waiting[at..].has(newer) }
+    }
+
+    prove if is_covered(before, number) { is_in_order(db, number) } by {
+      fairness.covered_is_in_order(before, db, number)
+    }
+
+    if not db.has_pieces(db.order(number)) {
+      prove not is_in_order(db, number)
+      prove not is_covered(before, number)
+      hold(edit db, number)
+      held.push(number)
+    }
+  }
+
+  held
 }
 
 // Holds each order that has lost a joint, or whose root no longer suits its garden.
 fn hold_unsound_orders(edit db: State) -> List<Int> {
-  claim all_are_sound(db)
+  claim all_are_sound(db) and only_holds(old db, db)
+  claim every number: Int {
+    if is_sound_job(old db, number) { db.orders.row(number) == (old db).orders.row(number) }
+  }
 
   var held = List<Int>()
   waiting = db.numbers_at(:waiting)
   for at, number in waiting {
+    invariant only_holds(old db, db)
     invariant every other: Int { is_sound_job(db, other) or waiting[at..].has(other) }
+    invariant every other: Int {
+      if is_sound_job(old db, other) { db.orders.row(other) == (old db).orders.row(other) }
+    }
 
     if not db.is_sound(db.order(number)) {
       hold(edit db, number)
@@ -75,27 +130,8 @@ fn hold_unsound_orders(edit db: State) -> List<Int> {
   held
 }
 
-// This goes from the newest, so that a shortage falls on those who ordered last.
-fn hold_short_orders(edit db: State) -> List<Int> {
-  proved require all_are_sound(db)
-  claim is_settled(db)
-
-  var held = List<Int>()
-  waiting = db.numbers_at(:waiting).reversed()
-  for at, number in waiting {
-    invariant all_are_sound(db)
-    invariant every other: Int { is_in_order(db, other) or waiting[at..].has(other) }
-
-    if not db.has_pieces(db.order(number)) {
-      hold(edit db, number)
-      held.push(number)
-    }
-  }
-
-  held
-}
-
 fn hold(edit db: State, number: Int) {
+  claim db.orders.differs_only_at(old db.orders, number)
   claim is_in_order(db, number)
   claim every other: Int {
     if is_in_order(old db, other) { is_in_order(db, other) }
@@ -109,16 +145,45 @@ fn hold(edit db: State, number: Int) {
 // This goes from the oldest.
 fn plan_held_orders(edit db: State) -> List<Int> {
   proved require is_settled(db)
-  claim is_settled(db)
+  claim is_settled(db) and only_plans(old db, db)
+  claim chose_well(old db, db)
+  claim every number: Int { had_its_turn(old db, db, number) }
 
   var catalog = db.catalog(), planned = List<Int>()
-  for number in db.numbers_at(:on_hold) {
-    invariant is_settled(db) and graftable.mirrors(catalog, db)
+  held = db.numbers_at(:on_hold)
+  for at, number in held {
+    invariant is_settled(db) and graftable.mirrors(catalog, db) and only_plans(old db, db)
+    invariant every other: Int {
+      if at < held.size and other >= held[at] { db.orders.row(other) == (old db).orders.row(other) }
+    }
+
+    invariant chose_well(old db, db)
+    invariant every other: Int { had_its_turn(old db, db, other) or held[at..].has(other) }
 
     order = db.order(number)
-    plan = catalog.plan(order.request) else continue
-    proof graftable.possible_is_graftable(catalog, db, order.request, plan)
+    proof graftable.planner_agrees(catalog, db)
+    plan = catalog.plan(order.request) else {
+      prove graftable.cannot_be_made(db, order.request)
+      prove every id: Text {
+        if surplus(db, id) <= 0 { is_out_of_reach(old db, db, id, number) }
+      }
+
+      prove had_its_turn(old db, db, number)
+      continue
+    }
+
+    spec before = db
     reserve(edit db, number, order.moved_to(:waiting, plan))
+    prove every id: Text {
+      every other: Int {
+        if is_out_of_reach(old db, before, id, other) { is_out_of_reach(old db, db, id, other) }
+      }
+    }
+
+    prove every other: Int {
+      if had_its_turn(old db, before, other) { had_its_turn(old db, db, other) }
+    }
+
     planned.push(number)
     catalog = db.catalog()
   }
@@ -128,7 +193,15 @@ fn plan_held_orders(edit db: State) -> List<Int> {
 
 // Saves an order that takes free pieces. It never takes one that another order is counting on.
 fn reserve(edit db: State, number: Int, order: Order) {
-  proved require order.plan is some(plan) and is_graftable(db, order.request, plan, 1)
+  proved require order.plan is some(plan) and is_good(db, order.request, plan)
+  proved require db.orders.row(number)?.stage != :waiting
+  claim db.orders.row(number) == order and db.orders.differs_only_at(old db.orders, number)
+  claim order.plan is some(plan) and is_well_chosen(db, order.request, plan)
+  claim every id: Text { surplus(db, id) <= surplus(old db, id) }
+  claim every id: Text {
+    if db.orders.rows_with(it => it.piece, id).has(number) { surplus(old db, id) >= 1 }
+  }
+
   claim is_in_order(db, number)
   claim every other: Int {
     if is_in_order(old db, other) { is_in_order(db, other) }
@@ -145,6 +218,6 @@ fn reserve(edit db: State, number: Int, order: Order) {
   }
 
   prove every id: Text {
-    promised(db, id) <= promised(before, id) or graftable.surplus(db, id) >= 0
+    promised(db, id) <= promised(before, id) or surplus(db, id) >= 0
   }
 }

@@ -56,6 +56,9 @@ pub const store_options: saved_state.Options = saved_state.Options {
 // The numbers of the orders at a stage, oldest first.
 pub fn State.numbers_at(self, stage: Stage) -> List<Int> {
   claim every number: Int { result.has(number) == (@orders.row(number)?.stage == stage) }
+  claim every i in 0..result.size {
+    every j in i + 1..result.size { result[i] < result[j] }
+  }
 
   @orders.all_with_key(it => it.stage, stage.name).keys()
 }

@@ -1,0 +1,143 @@
+// Who keeps their wood when there's too little, and who gets it when there's more. These
+// definitions are only for proofs, and share no code with the functions that they judge.
+import ./graftable {
+  all_are_sound, cannot_be_made, is_in_order, is_sound, is_sound_job, is_well_chosen,
+  is_well_formed, surplus,
+}
+import ./planner { Plan }
+import ./state { State }
+
+// ## Keeping a tree
+
+// The sound orders that have a piece of this wood, as far as the one with this number.
+pub spec fn queue(db: State, id: Text, number: Int) -> [Int] {
+  holders(db, id).filter(other => other <= number and is_sound_job(db, other))
+}
+
+spec fn holders(db: State, id: Text) -> [Int] { db.orders.rows_with(it => it.piece, id).keys() }
+
+spec fn reaches(db: State, id: Text, number: Int) -> Bool {
+  opaque
+
+  queue(db, id, number).size <= (db.woods.row(id)?.on_hand else 0)
+}
+
+// The order's tree is sound, and each of its woods is enough for it and for the older sound orders.
+pub spec fn is_covered(db: State, number: Int) -> Bool {
+  db.orders.row(number) is some(order)
+    and order.stage is :waiting
+    and order.plan is some(plan)
+    and is_sound_job(db, number)
+    and reaches(db, order.request.variety, number)
+    and reaches(db, plan.root, number)
+    and (if plan.bridge is some(bridge) { reaches(db, bridge, number) })
+}
+
+// Some waiting orders may have gone on hold, and no other order or wood has changed.
+pub spec fn only_holds(before: State, after: State) -> Bool {
+  identical(after.woods, before.woods)
+    and identical(after.pairs, before.pairs)
+    and every number: Int {
+      after.orders.row(number) == before.orders.row(number)
+        or (before.orders.row(number)?.stage == :waiting
+          and after.orders.row(number)?.stage == :on_hold)
+    }
+}
+
+// Once the newer orders are in order, any shortage that's left isn't of a covered order's wood.
+pub proof fn covered_is_in_order(before: State, db: State, number: Int) {
+  require only_holds(before, db) and all_are_sound(db)
+  require every newer: Int {
+    if newer > number { is_in_order(db, newer) }
+  }
+
+  require is_covered(before, number)
+  claim is_in_order(db, number)
+
+  prove every id: Text {
+    if reaches(before, id, number) { surplus(db, id) >= 0 }
+  } by {
+    is_not_short(before, db, id, number)
+  }
+}
+
+proof fn is_not_short(before: State, db: State, id: Text, number: Int) {
+  require only_holds(before, db) and all_are_sound(db)
+  require every newer: Int {
+    if newer > number { is_in_order(db, newer) }
+  }
+
+  require reaches(before, id, number)
+  claim surplus(db, id) >= 0
+
+  if surplus(db, id) < 0 {
+    prove every other in holders(db, id) { is_in_order(db, other) == false }
+    prove every other in holders(db, id) { other <= number and is_sound_job(db, other) }
+    prove every other in holders(db, id) {
+      holders(before, id).has(other) and is_sound_job(before, other)
+    }
+
+    pigeonhole(holders(db, id), other => other, queue(before, id, number))
+  }
+}
+
+// ## Getting a tree
+
+// The order is waiting, with wood that it has been given since `before`.
+pub spec fn was_given_wood(before: State, after: State, number: Int) -> Bool {
+  after.orders.row(number)?.stage == :waiting
+    and after.orders.row(number) != before.orders.row(number)
+}
+
+// Each order that was given wood has a bridge only if it needs one.
+pub spec fn chose_well(before: State, after: State) -> Bool {
+  every number: Int {
+    if was_given_wood(before, after, number) {
+      after.orders.row(number) is some(order)
+        and order.plan is some(plan)
+        and is_well_chosen(after, order.request, plan)
+    }
+  }
+}
+
+// Some orders that were on hold may now be waiting, and no other order or wood has changed.
+pub spec fn only_plans(before: State, after: State) -> Bool {
+  identical(after.woods, before.woods)
+    and identical(after.pairs, before.pairs)
+    and every number: Int {
+      after.orders.row(number) == before.orders.row(number)
+        or (before.orders.row(number)?.stage == :on_hold
+          and after.orders.row(number)?.stage == :waiting)
+    }
+}
+
+// No order is on hold while a tree could be made for it.
+pub spec fn is_served(db: State) -> Bool {
+  every number: Int {
+    if db.orders.row(number) is some(order) and order.stage is :on_hold {
+      cannot_be_made(db, order.request)
+    }
+  }
+}
+
+// None of this wood is free, and none has just gone to an order that's newer than this one.
+pub spec fn is_out_of_reach(before: State, after: State, id: Text, number: Int) -> Bool {
+  surplus(after, id) <= 0 and every newer: Int {
+    if newer > number and was_given_wood(before, after, newer) {
+      not after.orders.rows_with(it => it.piece, id).has(newer)
+    }
+  }
+}
+
+// If the order is on hold, each tree that would do for it has a piece that's out of its reach.
+pub spec fn had_its_turn(before: State, after: State, number: Int) -> Bool {
+  if after.orders.row(number) is some(order) and order.stage is :on_hold {
+    every plan: Plan {
+      if is_well_formed(after, order.request, plan) and is_sound(after, order.request, plan) {
+        is_out_of_reach(before, after, order.request.variety, number)
+          or is_out_of_reach(before, after, plan.root, number)
+          or (plan.bridge is some(bridge) and is_out_of_reach(before, after, bridge, number))
+      }
+    }
+  }
+}
