@@ -38,6 +38,15 @@ pub State is saved_state.Stored {
     )
     proved require kept_terms
 
+    kept_steps = tx.keeps_rule("an order moves one step at a time", keeps_steps(before, after))
+    proved require kept_steps
+
+    kept_trees = tx.keeps_rule(
+      "a tree is grafted as planned, and then stays as it is",
+      keeps_trees(before, after),
+    )
+    proved require kept_trees
+
     tx.guard_rule(
       "a gardener only cancels their own order, before it's grafted",
       is_grower or is_fair_for_a_gardener(before, after, tx.user_id),
@@ -62,6 +71,12 @@ pub State is saved_state.Stored {
       checks.keeps_rule("every root on the bench list suits its garden", keeps_roots(before, after))
     proved require kept_roots
 
+    kept_bridges = checks.keeps_rule(
+      "a bridge is a variety other than the one on top",
+      keeps_bridges(before, after),
+    )
+    proved require kept_bridges
+
     kept_names =
       checks.keeps_rule("a wood that an order names isn't removed", keeps_named_wood(before, after))
     proved require kept_names
@@ -80,6 +95,33 @@ fn keeps_terms(before: State, after: State, user_id: Str) -> Bool {
   after.orders.all_changes(before.orders, (_, was, now) => match was {
     some(earlier) => now?.gardener_id == earlier.gardener_id and now?.request == earlier.request
     none => now?.gardener_id == user_id and now?.stage == :waiting
+  })
+}
+
+// The revision has to go up too, or a screen that's out of date could decide on the order.
+fn keeps_steps(before: State, after: State) -> Bool {
+  after.orders.all_changes(before.orders, (_, was, now) => {
+    earlier = was else return true
+    order = now else return true
+    may_move(earlier.stage, order.stage) and order.revision > earlier.revision
+  })
+}
+
+// A waiting order may be given other wood. A grafted one goes back if its graft failed, or if the
+// mark was a slip.
+table may_move(from: Stage, to: Stage) -> Bool {
+  :on_hold   | :waiting or :canceled               => true
+  :waiting   | :on_hold or :waiting or :grafted or :canceled => true
+  :grafted   | :on_hold or :waiting or :ready or :canceled => true
+  :ready     | :grafted or :collected or :canceled => true
+  :collected | :ready                              => true
+  _          | _                                   => false
+}
+
+fn keeps_trees(before: State, after: State) -> Bool {
+  after.orders.all_changes(before.orders, (_, was, now) => {
+    earlier = was else return true
+    now?.stage is not some(:grafted | :ready | :collected) or now?.plan == earlier.plan
   })
 }
 
@@ -169,6 +211,20 @@ fn all_roots_suit(db: State) -> Bool {
 
   true
 }
+
+// Other rules keep those woods listed, and keep them varieties.
+fn keeps_bridges(before: State, after: State) -> Bool {
+  after.orders.all_new_values(
+    before.orders,
+    order => (order.request.variety, order.plan?.bridge),
+    ((top, given)) => {
+      bridge = given else return true
+      bridge != top and after.is_variety(top) and after.is_variety(bridge)
+    },
+  )
+}
+
+fn State.is_variety(self, id: Text) -> Bool { @woods.get(id)?.kind is some(:variety(_)) }
 
 fn keeps_named_wood(before: State, after: State) -> Bool {
   after.woods.all_changes(

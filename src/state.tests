@@ -41,11 +41,15 @@ fn recount(edit db: State, id: Text, on_hand: Int) {
   _ = db.woods.update(id, wood => { wood.on_hand = on_hand })
 }
 
+// Moves Ann's order.
+fn move(edit db: State, stage: Stage, plan: Plan?) {
+  db.orders.put(1, db.order(1).moved_to(stage, plan))
+}
+
 // Returns the name of the rule that this edit breaks, or "" if it's allowed. Gus is a grower, and
 // everyone else is a gardener.
-fn broken_rule(user_id: Str, make_edit: fn(edit State)) -> Text {
+fn broken_rule(user_id: Str, make_edit: fn(edit State), before: State = sample_state()) -> Text {
   role = if user_id == "gus" { Role.grower } else { Role.gardener }
-  before = sample_state()
   var after = copy before, tx = saved_state.fake_tx(user_id, Moment.epoch(), role.rank())
   make_edit(edit after)
   saved_state.run_rules(before, after, edit tx)
@@ -89,18 +93,56 @@ test "an order stays as its gardener placed it" {
   expect broken_rule("gus", db => db.orders.remove(1)) == rule
 }
 
+// Saves Ann's order at one stage, and returns the rule that Gus breaks by moving it to another.
+fn rule_for_move(from: Stage, to: Stage) -> Text {
+  var before = sample_state()
+  before.orders.put(1, williams_for("ann", plan_at(from), from))
+  broken_rule("gus", before: before, db => move(edit db, to, plan_at(to)))
+}
+
+fn plan_at(stage: Stage) -> Plan? {
+  if stage is :on_hold | :canceled { none } else { direct }
+}
+
+test "an order moves one step at a time" {
+  rule = "an order moves one step at a time"
+  steps = [
+    "on_hold: waiting canceled",
+    "waiting: on_hold waiting grafted canceled",
+    "grafted: on_hold waiting ready canceled",
+    "ready: grafted collected canceled",
+    "collected: ready",
+    "canceled: ",
+  ]
+
+  for i, from in Stage.all {
+    allowed = Stage.all.filter(to => rule_for_move(from, to) != rule)
+    expect "{from.name}: {allowed.map(to => Text(to.name)).join(" ")}" == steps[i]
+  }
+
+  // This one's revision stays as it was.
+  expect broken_rule("gus", db => db.orders.put(1, williams_for("ann", none, :canceled))) == rule
+}
+
+test "a tree is grafted as planned, and then stays as it is" {
+  (from, to) = each((Stage.waiting, Stage.grafted), (:grafted, :ready), (:ready, :collected))
+  var before = sample_state()
+  before.orders.put(1, williams_for("ann", direct, from))
+  expect broken_rule("gus", before: before, db => move(edit db, to, bridged))
+    == "a tree is grafted as planned, and then stays as it is"
+}
+
 test "a gardener only cancels their own order, before it's grafted" {
   rule = "a gardener only cancels their own order, before it's grafted"
-  canceled = williams_for("ann", none, :canceled)
-  expect broken_rule(each("ann", "gus"), db => db.orders.put(1, canceled)) == ""
-  expect broken_rule("bo", db => db.orders.put(1, canceled)) == rule
-  expect broken_rule("ann", db => db.orders.put(1, williams_for("ann", direct, :ready))) == rule
+  expect broken_rule(each("ann", "gus"), db => move(edit db, :canceled, none)) == ""
+  expect broken_rule("bo", db => move(edit db, :canceled, none)) == rule
+  expect broken_rule("ann", db => move(edit db, :grafted, direct)) == rule
   expect not gardener_may_move(each(:grafted, :ready, :collected), :canceled, is_own: true)
 }
 
 test "a direct graft is preferred to a bridge" {
   rule = "a direct graft is preferred to a bridge"
-  expect broken_rule("gus", db => db.orders.put(1, williams_for("ann", bridged))) == rule
+  expect broken_rule("gus", db => move(edit db, :waiting, bridged)) == rule
 
   // Here the bridged order itself takes the last root that Williams could have gone straight onto.
   expect broken_rule("gus", db => {
@@ -112,7 +154,7 @@ test "a direct graft is preferred to a bridge" {
 
 test "grafting uses up an order's pieces" {
   expect broken_rule("gus", db => {
-    db.orders.put(1, williams_for("ann", direct, :grafted))
+    move(edit db, :grafted, direct)
     recount(edit db, "williams", 8)
   }) == "grafting uses up an order's pieces"
 }
@@ -146,10 +188,29 @@ test "every root on the bench list suits its garden" {
   expect broken_rule("gus", db => db.woods.put("pyrodwarf", taller)) == rule
 }
 
+test "a bridge is a variety other than the one on top" {
+  expect broken_rule("gus", db => {
+    db.woods.put("wild", Wood {
+      ..quince,
+      name: "Wild",
+      kind: :root(Root { height: :half, soils: [:wet] }),
+    })
+
+    db.pairs.put(("williams", "wild"), approval)
+    db.pairs.put(("wild", "quince"), approval)
+    db.orders.put(2, williams_for("gus", Plan { root: "quince", bridge: "wild" }))
+  }) == "a bridge is a variety other than the one on top"
+
+  // A tree that bridges itself breaks some earlier rule too, so this asks just the one.
+  var after = sample_state()
+  move(edit after, :waiting, Plan { root: "quince", bridge: "williams" })
+  expect not keeps_bridges(sample_state(), after)
+}
+
 test "a wood that an order names isn't removed" {
   expect broken_rule("gus", db => db.woods.remove("hardy")) == ""
   expect broken_rule("gus", db => {
-    db.orders.put(1, williams_for("ann", none, :canceled))
+    move(edit db, :canceled, none)
     db.woods.remove("williams")
   }) == "a wood that an order names isn't removed"
 }
