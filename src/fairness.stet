@@ -1,11 +1,55 @@
 // Who keeps their wood when there's too little, and who gets it when there's more. These
 // definitions are only for proofs, and share no code with the functions that they judge.
+import ../share/stages { Stage }
 import ./graftable {
   all_are_sound, cannot_be_made, is_in_order, is_sound, is_sound_job, is_well_chosen,
   is_well_formed, surplus,
 }
 import ./planner { Plan }
 import ./state { State }
+
+// ## What settling may touch
+
+spec fn has_same_stock(before: State, after: State) -> Bool {
+  identical(after.woods, before.woods) and identical(after.pairs, before.pairs)
+}
+
+// The order has gone from one stage to the other, and is still for the same person and tree.
+spec fn moved(before: State, after: State, number: Int, from: Stage, to: Stage) -> Bool {
+  before.orders.row(number) is some(was)
+    and after.orders.row(number) is some(now)
+    and was.stage == from
+    and now.stage == to
+    and now.revision > was.revision
+    and now.gardener_id == was.gardener_id
+    and now.request == was.request
+}
+
+pub spec fn is_untouched(before: State, after: State, number: Int) -> Bool {
+  after.orders.row(number) == before.orders.row(number)
+}
+
+pub spec fn only_holds(before: State, after: State) -> Bool {
+  has_same_stock(before, after) and every number: Int {
+    is_untouched(before, after, number) or moved(before, after, number, :waiting, :on_hold)
+  }
+}
+
+pub spec fn only_plans(before: State, after: State) -> Bool {
+  has_same_stock(before, after) and every number: Int {
+    is_untouched(before, after, number) or moved(before, after, number, :on_hold, :waiting)
+  }
+}
+
+// An order that was in order is left alone, and so is any that's been grafted or canceled.
+pub spec fn only_moves_wood(before: State, after: State) -> Bool {
+  has_same_stock(before, after) and every number: Int {
+    is_untouched(before, after, number)
+      or moved(before, after, number, :on_hold, :waiting)
+      or (not is_in_order(before, number) and moved(before, after, number, :waiting, :on_hold))
+      or (not is_in_order(before, number) and moved(before, after, number, :waiting, :waiting))
+  }
+}
 
 // ## Keeping a tree
 
@@ -31,17 +75,6 @@ pub spec fn is_covered(db: State, number: Int) -> Bool {
     and reaches(db, order.request.variety, number)
     and reaches(db, plan.root, number)
     and (if plan.bridge is some(bridge) { reaches(db, bridge, number) })
-}
-
-// Some waiting orders may have gone on hold, and no other order or wood has changed.
-pub spec fn only_holds(before: State, after: State) -> Bool {
-  identical(after.woods, before.woods)
-    and identical(after.pairs, before.pairs)
-    and every number: Int {
-      after.orders.row(number) == before.orders.row(number)
-        or (before.orders.row(number)?.stage == :waiting
-          and after.orders.row(number)?.stage == :on_hold)
-    }
 }
 
 // Once the newer orders are in order, any shortage that's left isn't of a covered order's wood.
@@ -85,8 +118,7 @@ proof fn is_not_short(before: State, db: State, id: Text, number: Int) {
 
 // The order is waiting, with wood that it has been given since `before`.
 pub spec fn was_given_wood(before: State, after: State, number: Int) -> Bool {
-  after.orders.row(number)?.stage == :waiting
-    and after.orders.row(number) != before.orders.row(number)
+  after.orders.row(number)?.stage == :waiting and not is_untouched(before, after, number)
 }
 
 // Each order that was given wood has a bridge only if it needs one.
@@ -98,17 +130,6 @@ pub spec fn chose_well(before: State, after: State) -> Bool {
         and is_well_chosen(after, order.request, plan)
     }
   }
-}
-
-// Some orders that were on hold may now be waiting, and no other order or wood has changed.
-pub spec fn only_plans(before: State, after: State) -> Bool {
-  identical(after.woods, before.woods)
-    and identical(after.pairs, before.pairs)
-    and every number: Int {
-      after.orders.row(number) == before.orders.row(number)
-        or (before.orders.row(number)?.stage == :on_hold
-          and after.orders.row(number)?.stage == :waiting)
-    }
 }
 
 // No order is on hold while a tree could be made for it.

@@ -87,13 +87,17 @@ pub spec fn is_good(db: State, request: Request, plan: Plan) -> Bool {
     and (plan.bridge is none or every root: Text { not can_make(db, request, Plan { root }) })
 }
 
-// The same for a tree that has its pieces already. It couldn't have gone straight onto its own
-// root, or onto a free one.
+// The same for a tree that has its pieces already.
 pub spec fn is_well_chosen(db: State, request: Request, plan: Plan) -> Bool {
   is_well_formed(db, request, plan)
-    and (plan.bridge is none or every root: Text {
-      if is_sound(db, request, Plan { root }) { root != plan.root and surplus(db, root) <= 0 }
-    })
+    and (plan.bridge is none or needs_bridge(db, request, plan.root))
+}
+
+// The variety couldn't have gone straight onto the root that it took, or onto a free one.
+pub spec fn needs_bridge(db: State, request: Request, taken_root: Text) -> Bool {
+  every root: Text {
+    if is_sound(db, request, Plan { root }) { root != taken_root and surplus(db, root) <= 0 }
+  }
 }
 
 // ## Lemmas

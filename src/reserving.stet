@@ -3,7 +3,8 @@ import calls
 import server/backend { Tx }
 import ./diary
 import ./fairness {
-  chose_well, had_its_turn, is_covered, is_out_of_reach, is_served, only_holds, only_plans,
+  chose_well, had_its_turn, is_covered, is_out_of_reach, is_served, is_untouched, only_holds,
+  only_moves_wood, only_plans,
 }
 import ./graftable {
   all_are_sound, is_good, is_in_order, is_settled, is_sound_job, is_well_chosen, promised, surplus,
@@ -15,6 +16,7 @@ import ./state { State }
 // Saves a new order with the plan that its gardener was shown, and returns its number.
 pub fn place(edit db: State, tx: Tx, request: Request, plan: Plan) -> Int {
   claim if succeeds and is_settled(old db) { is_settled(db) }
+  claim if succeeds { is_well_chosen(db, request, plan) }
 
   catalog = db.catalog()
   proof graftable.planner_agrees(catalog, db)
@@ -42,12 +44,12 @@ pub fn place(edit db: State, tx: Tx, request: Request, plan: Plan) -> Int {
 // order that can no longer be grafted as planned, and then finds wood for the orders that have
 // none.
 pub fn settle(edit db: State, edit tx: Tx) {
-  claim is_settled(db)
+  claim is_settled(db) and only_moves_wood(old db, db)
   claim every id: Text { surplus(db, id) >= 0 }
 
   // An order only loses its tree if that's unsound, or if older orders need all of some wood.
   claim every number: Int {
-    if is_covered(old db, number) { db.orders.row(number) == (old db).orders.row(number) }
+    if is_covered(old db, number) { is_untouched(old db, db, number) }
   }
 
   // An order stays on hold only if no tree can be made for it, even from what newer ones were
@@ -70,7 +72,9 @@ pub fn settle(edit db: State, edit tx: Tx) {
 fn hold_broken_orders(edit db: State) -> List<Int> {
   claim is_settled(db) and only_holds(old db, db)
   claim every number: Int {
-    if is_covered(old db, number) { db.orders.row(number) == (old db).orders.row(number) }
+    if is_covered(old db, number) or is_in_order(old db, number) {
+      is_untouched(old db, db, number)
+    }
   }
 
   spec before = db
@@ -83,7 +87,11 @@ fn hold_broken_orders(edit db: State) -> List<Int> {
     invariant every other: Int { is_in_order(db, other) or waiting[at..].has(other) }
     invariant every other in waiting[at..] { db.orders.row(other)?.stage == :waiting }
     invariant every other: Int {
-      if is_covered(before, other) { db.orders.row(other) == before.orders.row(other) }
+      if is_in_order(before, other) { is_in_order(db, other) and is_untouched(before, db, other) }
+    }
+
+    invariant every other: Int {
+      if is_covered(before, other) { is_untouched(before, db, other) }
     }
 
     prove every newer: Int {
@@ -109,7 +117,11 @@ fn hold_broken_orders(edit db: State) -> List<Int> {
 fn hold_unsound_orders(edit db: State) -> List<Int> {
   claim all_are_sound(db) and only_holds(old db, db)
   claim every number: Int {
-    if is_sound_job(old db, number) { db.orders.row(number) == (old db).orders.row(number) }
+    if is_sound_job(old db, number) { is_untouched(old db, db, number) }
+  }
+
+  claim every number: Int {
+    if is_in_order(old db, number) { is_in_order(db, number) }
   }
 
   var held = List<Int>()
@@ -118,7 +130,7 @@ fn hold_unsound_orders(edit db: State) -> List<Int> {
     invariant only_holds(old db, db)
     invariant every other: Int { is_sound_job(db, other) or waiting[at..].has(other) }
     invariant every other: Int {
-      if is_sound_job(old db, other) { db.orders.row(other) == (old db).orders.row(other) }
+      if is_sound_job(old db, other) { is_untouched(old db, db, other) }
     }
 
     if not db.is_sound(db.order(number)) {
@@ -154,7 +166,7 @@ fn plan_held_orders(edit db: State) -> List<Int> {
   for at, number in held {
     invariant is_settled(db) and graftable.mirrors(catalog, db) and only_plans(old db, db)
     invariant every other: Int {
-      if at < held.size and other >= held[at] { db.orders.row(other) == (old db).orders.row(other) }
+      if at < held.size and other >= held[at] { is_untouched(old db, db, other) }
     }
 
     invariant chose_well(old db, db)

@@ -51,7 +51,11 @@ pub State is saved_state.Stored {
       "a gardener only cancels their own order, before it's grafted",
       is_grower or is_fair_for_a_gardener(before, after, tx.user_id),
     )
-    tx.guard_rule("a direct graft is preferred to a bridge", prefers_direct(before, after))
+
+    kept_direct =
+      tx.keeps_rule("a direct graft is preferred to a bridge", prefers_direct(before, after))
+    proved require kept_direct
+
     tx.guard_rule("grafting uses up an order's pieces", uses_up_wood(before, after))
     tx.guard_rule(
       "a diary belongs to its order's gardener, and only grows",
@@ -152,6 +156,8 @@ fn prefers_direct(before: State, after: State) -> Bool {
 
 // Whether the variety could have gone straight onto a free root, or onto the one that it took.
 fn State.missed_direct_graft(self, request: Request, taken_root: Text) -> Bool {
+  claim result != graftable.needs_bridge(self, request, taken_root)
+
   @pairs.all().under(request.variety).keys().any(((_, lower)) => {
     @woods.get(lower) is some(wood)
       and wood.suits(request.height, request.soil)
