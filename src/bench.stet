@@ -10,6 +10,7 @@ import ./planner { Catalog, Plan }
 import ./reserving
 import ./state { State }
 import ./trees
+import ./valid { is_valid }
 import ./wood { Count }
 
 // `direct_root` names a root that would now let a bridged tree do without its bridge. `note` is
@@ -44,6 +45,8 @@ fn shortcut(catalog: Catalog, order: Order) -> Plan? {
 }
 
 export mutation drop_bridge(_: Staff, edit db: State, edit tx: Tx, seen: Seen<Version>) {
+  claim if succeeds and is_valid(old db) { is_valid(db) }
+
   order = unchanged_order(db, seen)
   plan = shortcut(db.catalog(), order)
     else fail calls.invalid("There's no free root that this tree could go straight onto.")
@@ -60,6 +63,8 @@ export mutation mark(
   seen: Seen<Version>,
   step: Step,
 ) -> Version {
+  claim if succeeds and is_valid(old db) { is_valid(db) }
+
   number = seen.value.number
   order = unchanged_order(db, seen)
   if order.stage != step.from {
@@ -89,7 +94,11 @@ fn unchanged_order(db: State, seen: Seen<Version>) -> Order {
 }
 
 fn add_to_counts(edit db: State, order: Order, change: Int) {
+  claim every id: Text { db.woods.row(id)?.kind == (old db).woods.row(id)?.kind }
+
   for id in order.pieces() {
+    invariant every other: Text { db.woods.row(other)?.kind == (old db).woods.row(other)?.kind }
+
     var wood = trees.wood_of(db, id)
     wood.on_hand = Count.of(wood.on_hand + change)
       else fail calls.invalid("The count of {wood.name} can't go any higher.")

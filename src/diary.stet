@@ -13,7 +13,18 @@ pub type Event = ordered | replanned | held | marked(Step) | canceled | message
 // `author_id` made the change, which for `replanned` and `held` may have been to something else.
 pub data Entry { at: Moment, author_id: Text, event: Event, remark: Remark }
 
+// No entry has been edited or removed, and each new one belongs to its order's gardener.
+pub spec fn only_grows(before: State, after: State) -> Bool {
+  every key: (Int, Text) {
+    after.diaries.row(key) == before.diaries.row(key)
+      or (before.diaries.row(key) is none
+        and after.diaries.row(key)?.owner == after.orders.row(key.0)?.gardener_id)
+  }
+}
+
 pub fn record(edit db: State, edit tx: Tx, number: Int, event: Event, remark: Remark = "") {
+  claim only_grows(old db, db)
+
   order = db.order(number)
   entry = Entry { at: tx.now, author_id: tx.user_id, event, remark }
   db.diaries.insert((number, tx.new_id()), Private(order.gardener_id, entry))

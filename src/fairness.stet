@@ -2,7 +2,7 @@
 // definitions are only for proofs, and share no code with the functions that they judge.
 import ../share/stages { Stage }
 import ./graftable {
-  all_are_sound, cannot_be_made, is_in_order, is_sound, is_sound_job, is_well_chosen,
+  all_are_sound, cannot_be_made, holders, is_in_order, is_sound, is_sound_job, is_well_chosen,
   is_well_formed, surplus,
 }
 import ./planner { Plan }
@@ -15,7 +15,7 @@ spec fn has_same_stock(before: State, after: State) -> Bool {
 }
 
 // The order has gone from one stage to the other, and is still for the same person and tree.
-spec fn moved(before: State, after: State, number: Int, from: Stage, to: Stage) -> Bool {
+pub spec fn moved(before: State, after: State, number: Int, from: Stage, to: Stage) -> Bool {
   before.orders.row(number) is some(was)
     and after.orders.row(number) is some(now)
     and was.stage == from
@@ -55,10 +55,8 @@ pub spec fn only_moves_wood(before: State, after: State) -> Bool {
 
 // The sound orders that have a piece of this wood, as far as the one with this number.
 pub spec fn queue(db: State, id: Text, number: Int) -> [Int] {
-  holders(db, id).filter(other => other <= number and is_sound_job(db, other))
+  holders(db, id).keys().filter(other => other <= number and is_sound_job(db, other))
 }
-
-spec fn holders(db: State, id: Text) -> [Int] { db.orders.rows_with(it => it.piece, id).keys() }
 
 spec fn reaches(db: State, id: Text, number: Int) -> Bool {
   opaque
@@ -104,13 +102,13 @@ proof fn is_not_short(before: State, db: State, id: Text, number: Int) {
   claim surplus(db, id) >= 0
 
   if surplus(db, id) < 0 {
-    prove every other in holders(db, id) { is_in_order(db, other) == false }
-    prove every other in holders(db, id) { other <= number and is_sound_job(db, other) }
-    prove every other in holders(db, id) {
+    prove every other in holders(db, id).keys() { is_in_order(db, other) == false }
+    prove every other in holders(db, id).keys() { other <= number and is_sound_job(db, other) }
+    prove every other in holders(db, id).keys() {
       holders(before, id).has(other) and is_sound_job(before, other)
     }
 
-    pigeonhole(holders(db, id), other => other, queue(before, id, number))
+    pigeonhole(holders(db, id).keys(), other => other, queue(before, id, number))
   }
 }
 
@@ -144,9 +142,7 @@ pub spec fn is_served(db: State) -> Bool {
 // None of this wood is free, and none has just gone to an order that's newer than this one.
 pub spec fn is_out_of_reach(before: State, after: State, id: Text, number: Int) -> Bool {
   surplus(after, id) <= 0 and every newer: Int {
-    if newer > number and was_given_wood(before, after, newer) {
-      not after.orders.rows_with(it => it.piece, id).has(newer)
-    }
+    if newer > number and was_given_wood(before, after, newer) { not holders(after, id).has(newer) }
   }
 }
 

@@ -1,10 +1,21 @@
 // What it means for the bench list to be in order. These definitions are only for proofs, and share
 // no code with the functions that they judge.
+import ./order { Order }
 import ./planner { Catalog, Pair, Plan, Request }
 import ./state { State }
 
-// How many waiting orders have a piece of this wood.
-pub spec fn promised(db: State, id: Text) -> Int { db.orders.rows_with(it => it.piece, id).size() }
+// The waiting orders that have a piece of this wood. This doesn't use the table's index, since a
+// proof in `State.rules` can't mention one.
+pub spec fn holders(db: State, id: Text) -> SpecMap<Int, Order> {
+  db.orders.contents().filter((_, order) => holds(order, id))
+}
+
+pub spec fn holds(order: Order, id: Text) -> Bool {
+  order.stage is :waiting
+    and (order.request.variety == id or order.plan?.root == id or order.plan?.bridge == id)
+}
+
+pub spec fn promised(db: State, id: Text) -> Int { holders(db, id).size() }
 
 // No waiting order has this joint.
 pub spec fn is_unused(db: State, pair: Pair) -> Bool {
@@ -125,12 +136,41 @@ pub proof fn planner_agrees(catalog: Catalog, db: State) {
   }
 }
 
+// If the index of pieces has just the holders, it counts them too.
+pub proof fn index_agrees(db: State, id: Text) {
+  require every number: Int {
+    db.orders.rows_with(it => it.piece, id).has(number) == holders(db, id).has(number)
+  }
+
+  claim db.orders.rows_with(it => it.piece, id).size() == promised(db, id)
+
+  indexed = db.orders.rows_with(it => it.piece, id)
+  pigeonhole(indexed.keys(), number => number, holders(db, id).keys())
+  pigeonhole(holders(db, id).keys(), number => number, indexed.keys())
+}
+
+// Saving one order takes at most one piece of a wood, and only if it holds that wood.
+pub proof fn one_order_changed(before: State, db: State, number: Int, id: Text) {
+  require every other: Int {
+    other == number or db.orders.row(other) == before.orders.row(other)
+  }
+
+  claim promised(db, id) <= promised(before, id) + (if holders(db, id).has(number) { 1 } else { 0 })
+
+  (was, now) = (holders(before, id), holders(db, id))
+  pigeonhole(
+    now.keys(),
+    other => other,
+    if now.has(number) { was.keys() + [number] } else { was.keys() },
+  )
+}
+
 // A wood that's short has been promised to some order, and that one wouldn't be in order.
 pub proof fn nothing_is_short(db: State, id: Text) {
   require is_settled(db)
   claim surplus(db, id) >= 0
 
-  spec rows = db.orders.rows_with(it => it.piece, id)
+  spec rows = holders(db, id)
   prove every number: Int {
     if rows.has(number) { is_in_order(db, number) and surplus(db, id) >= 0 }
   }

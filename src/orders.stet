@@ -5,11 +5,15 @@ import ../share/stages { Stage }
 import ./access
 import ./account
 import ./diary { Entry, Event, Remark }
+import ./fairness { is_untouched, moved }
+import ./graftable { is_settled, promised }
 import ./order { Order }
 import ./planner { Plan, Request }
 import ./reserving
+import ./roles { Role }
 import ./state { State }
 import ./trees { Tree }
+import ./valid { is_valid }
 
 // An order as someone saw it. A decision passes this back, and is refused if it's out of date.
 pub data Version { number: Int, revision: Int }
@@ -70,6 +74,8 @@ export mutation place(
   shown: Seen<Plan>,
   remark: Remark = "",
 ) -> Int {
+  claim if succeeds and is_valid(old db) { is_valid(db) }
+
   if not (db.woods.get(request.variety) is some(wood) and wood.is_offered()) {
     fail calls.not_found("The nursery no longer offers that variety.")
   }
@@ -79,6 +85,15 @@ export mutation place(
   number
 }
 
+// A gardener may cancel their own order until it's grafted, and a grower any until it's collected.
+spec fn may_cancel(user: User, order: Order) -> Bool {
+  if user.role >= Role.grower.rank() {
+    order.stage is :on_hold | :waiting | :grafted | :ready
+  } else {
+    order.gardener_id == user.id and order.stage is :on_hold | :waiting
+  }
+}
+
 export mutation cancel(
   user: User,
   edit db: State,
@@ -86,11 +101,30 @@ export mutation cancel(
   seen: Seen<Version>,
   remark: Remark = "",
 ) {
+  claim if succeeds and is_valid(old db) { is_valid(db) }
+  claim succeeds
+    == ((old db).orders.row(seen.value.number) is some(was)
+      and was.revision == seen.value.revision
+      and may_cancel(user, was))
+  claim if succeeds { db.orders.row(seen.value.number)?.stage == :canceled }
+
+  // Nobody else loses their tree, though an order that's on hold may get the wood.
+  claim if succeeds and is_valid(old db) {
+    every other: Int {
+      other == seen.value.number
+        or is_untouched(old db, db, other)
+        or moved(old db, db, other, :on_hold, :waiting)
+    }
+  }
+
+  spec before = db
   number = seen.value.number
   order = access.order(db, user, number)
   if access.cancel_refusal(user, order) is some(reason) { fail calls.forbidden(reason) }
   seen.check_unchanged(Version { number, revision: order.revision })
   db.orders.put(number, order.moved_to(:canceled, none))
+  prove every id: Text { promised(db, id) <= promised(before, id) }
+  prove if is_settled(before) { is_settled(db) }
   diary.record(edit db, edit tx, number, :canceled, remark: remark)
   reserving.settle(edit db, edit tx)
 }

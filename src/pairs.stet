@@ -7,6 +7,7 @@ import ./planner { Pair }
 import ./reserving
 import ./state { Approval, State }
 import ./stock
+import ./valid { is_valid }
 
 // `waiting` is how many trees on the bench list have this joint.
 pub data ApprovedPair { upper: Text, lower: Text, waiting: Int = 0 }
@@ -20,6 +21,8 @@ export query list(_: Staff, db: State) -> List<ApprovedPair> {
 }
 
 export mutation approve(_: Staff, edit db: State, edit tx: Tx, upper: Text, lower: Text) {
+  claim if succeeds and is_valid(old db) { is_valid(db) }
+
   _ = stock.find(db, lower)
   if stock.find(db, upper).is_root() { fail calls.invalid("A root can't go on top of other wood.") }
   if upper == lower { fail calls.invalid("A variety can't be its own bridge.") }
@@ -29,6 +32,8 @@ export mutation approve(_: Staff, edit db: State, edit tx: Tx, upper: Text, lowe
 }
 
 export mutation withdraw(_: Staff, edit db: State, edit tx: Tx, seen: Seen<ApprovedPair>) {
+  claim if succeeds and is_valid(old db) { is_valid(db) }
+
   pair = (seen.value.upper, seen.value.lower)
   if not db.pairs.has(pair) { return }
   seen.check_unchanged(

@@ -12,11 +12,26 @@ import ./graftable {
 import ./order { Order }
 import ./planner { Plan, Request }
 import ./state { State }
+import ./valid { is_valid, orders_are_well_formed }
 
 // Saves a new order with the plan that its gardener was shown, and returns its number.
 pub fn place(edit db: State, tx: Tx, request: Request, plan: Plan) -> Int {
-  claim if succeeds and is_settled(old db) { is_settled(db) }
-  claim if succeeds { is_well_chosen(db, request, plan) }
+  claim succeeds == is_good(old db, request, plan)
+  claim if succeeds {
+    (old db).orders.row(result) is none
+      and db.orders.differs_only_at(old db.orders, result)
+      and db.orders.row(result) is some(order)
+      and order.gardener_id == tx.user_id
+      and order.request == request
+      and order.stage is :waiting
+      and order.plan == plan
+  }
+
+  claim if succeeds {
+    is_in_order(db, result) and is_well_chosen(db, request, plan)
+  }
+
+  claim if succeeds and is_valid(old db) { is_valid(db) }
 
   catalog = db.catalog()
   proof graftable.planner_agrees(catalog, db)
@@ -57,11 +72,20 @@ pub fn settle(edit db: State, edit tx: Tx) {
   claim is_served(db)
   claim every number: Int { had_its_turn(old db, db, number) }
   claim chose_well(old db, db)
+  claim if orders_are_well_formed(old db) { orders_are_well_formed(db) }
+  claim diary.only_grows(old db, db)
 
   held = hold_broken_orders(edit db)
   planned = plan_held_orders(edit db)
-  for number in planned { diary.record(edit db, edit tx, number, :replanned) }
+  for number in planned {
+    invariant diary.only_grows(old db, db)
+
+    diary.record(edit db, edit tx, number, :replanned)
+  }
+
   for number in held {
+    invariant diary.only_grows(old db, db)
+
     if not planned.has(number) { diary.record(edit db, edit tx, number, :held) }
   }
 
@@ -211,7 +235,7 @@ fn reserve(edit db: State, number: Int, order: Order) {
   claim order.plan is some(plan) and is_well_chosen(db, order.request, plan)
   claim every id: Text { surplus(db, id) <= surplus(old db, id) }
   claim every id: Text {
-    if db.orders.rows_with(it => it.piece, id).has(number) { surplus(old db, id) >= 1 }
+    if graftable.holders(db, id).has(number) { surplus(old db, id) >= 1 }
   }
 
   claim is_in_order(db, number)
@@ -221,15 +245,17 @@ fn reserve(edit db: State, number: Int, order: Order) {
 
   spec before = db
   db.orders.put(number, order)
-  prove every id: Text { promised(db, id) <= promised(before, id) + 1 }
   prove every id: Text {
-    promised(db, id) <= promised(before, id)
-      or id == order.request.variety
-      or id == order.plan?.root
-      or id == order.plan?.bridge
+    promised(db, id) <= promised(before, id) + (if graftable.holds(order, id) { 1 } else { 0 })
+  } by {
+    graftable.one_order_changed(before, db, number, id)
   }
 
   prove every id: Text {
     promised(db, id) <= promised(before, id) or surplus(db, id) >= 0
+  }
+
+  prove every id: Text { promised(before, id) <= promised(db, id) } by {
+    graftable.one_order_changed(db, before, number, id)
   }
 }

@@ -47,20 +47,26 @@ pub State is saved_state.Stored {
     )
     proved require kept_trees
 
-    tx.guard_rule(
-      "a gardener only cancels their own order, before it's grafted",
-      is_grower or is_fair_for_a_gardener(before, after, tx.user_id),
-    )
+    is_fair = is_grower or is_fair_for_a_gardener(before, after, tx.user_id)
+    tx.guard_rule("a gardener only cancels their own order, before it's grafted", is_fair)
 
     kept_direct =
       tx.keeps_rule("a direct graft is preferred to a bridge", prefers_direct(before, after))
     proved require kept_direct
 
     tx.guard_rule("grafting uses up an order's pieces", uses_up_wood(before, after))
-    tx.guard_rule(
+
+    kept_diaries = tx.keeps_rule(
       "a diary belongs to its order's gardener, and only grows",
       only_adds_entries(before, after),
     )
+    proved require kept_diaries
+
+    // Only the tests that break a rule on purpose skip the proof.
+    if not tx.skips_proof {
+      proved require if valid.is_valid(before) { valid.is_valid(after) }
+      proved require if valid.is_valid(before) { is_fair }
+    }
   }
 
   fn invariants(before: State, after: State, edit checks: saved_state.Checks) {

@@ -4,22 +4,31 @@ import calls
 import server/backend { Staff, Tx }
 import ../share/garden { Fruit, Height }
 import ./state { Approval, State }
+import ./valid { is_valid }
 import ./wood { Root, Soils, Variety, Wood }
 
 export mutation load(_: Staff, edit db: State, edit tx: Tx) {
+  claim if succeeds and is_valid(old db) { is_valid(db) }
+
   if db.woods.size() > 0 {
     fail calls.invalid("The sample only goes into an empty stock list.")
   }
 
   var ids = Map<Text, Text>()
   for wood in roots + varieties {
+    invariant every _, listed in ids { db.woods.row(listed) is not none }
+
     id = tx.new_id()
     db.woods.insert(id, wood)
     ids[wood.name] = id
   }
 
   for (upper, lowers) in joints {
+    invariant if is_valid(old db) { valid.pairs_are_listed(db) }
+
     for lower in lowers {
+      invariant if is_valid(old db) { valid.pairs_are_listed(db) }
+
       db.pairs.put((id_of(ids, upper), id_of(ids, lower)), Approval {
         grower_id: tx.user_id,
         at: tx.now,

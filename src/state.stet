@@ -13,6 +13,7 @@ import ./graftable
 import ./order { Order, OrderIndexes }
 import ./planner { Catalog, Pair, Plan, Request }
 import ./roles { Role }
+import ./valid
 import ./wood { Wood }
 
 // A form shows the message that follows each `where`.
@@ -69,7 +70,13 @@ pub fn State.order(self, number: Int) -> Order {
 
 pub fn State.on_hand(self, id: Text) -> Int { @woods.get(id)?.on_hand else 0 }
 
-pub fn State.reserved(self, id: Text) -> Int { @orders.count_by(it => it.piece, id) }
+pub fn State.reserved(self, id: Text) -> Int {
+  claim result == min(graftable.promised(self, id), 1 << 50)
+
+  count = @orders.count_by(it => it.piece, id)
+  proof graftable.index_agrees(self, id)
+  count
+}
 
 pub fn State.is_short(self, id: Text) -> Bool { @reserved(id) > @on_hand(id) }
 

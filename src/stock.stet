@@ -6,6 +6,7 @@ import ./graftable { is_unused }
 import ./planner { Pair }
 import ./reserving
 import ./state { State }
+import ./valid { is_valid }
 import ./wood { Wood, WoodName }
 
 pub data Stocked { key id: Text, wood: Wood, reserved: Int }
@@ -17,6 +18,8 @@ export query list(_: Staff, db: State) -> List<Stocked> {
 
 // allow(mass-assignment): A grower sets every field of a wood.
 export mutation add(_: Staff, edit db: State, edit tx: Tx, wood: Wood) -> Text {
+  claim if succeeds and is_valid(old db) { is_valid(db) }
+
   id = tx.new_id()
   db.woods.insert(id, checked(db, id, wood))
   id
@@ -30,6 +33,8 @@ export mutation update(
   id: Text,
   change: Edit<Wood>,
 ) -> Wood {
+  claim if succeeds and is_valid(old db) { is_valid(db) }
+
   saved = find(db, id)
   wood = checked(db, id, change.over(saved))
   if wood.is_root() != saved.is_root() {
@@ -43,6 +48,8 @@ export mutation update(
 
 // allow(mass-assignment): What the grower saw is only compared.
 export mutation remove(_: Staff, edit db: State, seen: Seen<Stocked>) {
+  claim if succeeds and is_valid(old db) { is_valid(db) }
+
   id = seen.value.id
   wood = find(db, id)
   if db.is_named_by_an_order(id) {
@@ -62,6 +69,11 @@ fn remove_pairs(edit db: State, id: Text) {
   }
 
   claim identical(db, State { ..old db, pairs: db.pairs })
+
+  claim every pair: Pair {
+    (db.pairs.row(pair) is not none)
+      == ((old db).pairs.row(pair) is not none and pair.0 != id and pair.1 != id)
+  }
 
   // No waiting order loses a joint.
   claim every pair: Pair {
