@@ -11,7 +11,7 @@ import ./reserving
 import ./state { State }
 import ./trees
 import ./valid { is_valid }
-import ./wood { Count }
+import ./wood { Count, Wood }
 
 // `direct_root` names a root that would now let a bridged tree do without its bridge. `note` is
 // the last thing that the gardener wrote.
@@ -55,6 +55,29 @@ export mutation drop_bridge(_: Staff, edit db: State, edit tx: Tx, seen: Seen<Ve
   reserving.settle(edit db, edit tx)
 }
 
+spec fn pieces_returned(step: Step) -> Int {
+  match step {
+    :graft => -1
+    :undo_graft => 1
+    else => 0
+  }
+}
+
+// The count of each of the order's pieces has moved by `change`, and nothing else in the stock has.
+spec fn is_recounted(before: State, after: State, order: Order, change: Int) -> Bool {
+  every id: Text {
+    is_piece = id == order.request.variety or id == order.plan?.root or id == order.plan?.bridge
+    has_moved(before, after, id, if is_piece { change } else { 0 })
+  }
+}
+
+spec fn has_moved(before: State, after: State, id: Text, change: Int) -> Bool {
+  was = before.woods.row(id) else return after.woods.row(id) is none and change == 0
+  after.woods.row(id) is some(now)
+    and now.on_hand == was.on_hand + change
+    and now == Wood { ..was, on_hand: now.on_hand }
+}
+
 // Returns the order's new version, with which the step can be undone.
 export mutation mark(
   _: Staff,
@@ -64,6 +87,27 @@ export mutation mark(
   step: Step,
 ) -> Version {
   claim if succeeds and is_valid(old db) { is_valid(db) }
+
+  // Grafting takes one of each of the tree's pieces, and taking the mark back returns them. No
+  // other count moves.
+  claim if succeeds and is_valid(old db) {
+    (old db).orders.row(seen.value.number) is some(was)
+      and is_recounted(old db, db, was, pieces_returned(step))
+  }
+
+  // Only a step that fits is taken, from a screen that's up to date. An order that goes back to the
+  // bench is then settled like any other.
+  claim if succeeds {
+    (old db).orders.row(seen.value.number) is some(was)
+      and was.stage == step.from
+      and was.revision == seen.value.revision
+      and db.orders.row(seen.value.number) is some(now)
+      and if step is :undo_graft | :fail_to_take {
+        now.stage is :waiting | :on_hold
+      } else {
+        now.stage == step.to and now.plan == was.plan
+      }
+  }
 
   number = seen.value.number
   order = unchanged_order(db, seen)
@@ -94,10 +138,17 @@ fn unchanged_order(db: State, seen: Seen<Version>) -> Order {
 }
 
 fn add_to_counts(edit db: State, order: Order, change: Int) {
-  claim every id: Text { db.woods.row(id)?.kind == (old db).woods.row(id)?.kind }
+  claim if succeeds {
+    every id: Text {
+      has_moved(old db, db, id, change * order.pieces().count(piece => piece == id))
+    }
+  }
 
-  for id in order.pieces() {
-    invariant every other: Text { db.woods.row(other)?.kind == (old db).woods.row(other)?.kind }
+  pieces = order.pieces()
+  for at, id in pieces {
+    invariant every other: Text {
+      has_moved(old db, db, other, change * pieces[..at].count(piece => piece == other))
+    }
 
     var wood = trees.wood_of(db, id)
     wood.on_hand = Count.of(wood.on_hand + change)

@@ -107,6 +107,7 @@ export mutation cancel(
       and was.revision == seen.value.revision
       and may_cancel(user, was))
   claim if succeeds { db.orders.row(seen.value.number)?.stage == :canceled }
+  claim identical(db.woods, old db.woods)
 
   // Nobody else loses their tree, though an order that's on hold may get the wood.
   claim if succeeds and is_valid(old db) {

@@ -12,14 +12,14 @@ pub State is saved_state.Stored {
 
   fn rules(before: State, after: State, edit tx: saved_state.Tx) {
     // A new table won't compile until it's listed here.
-    State { names, woods, pairs, orders: _, diaries: _ } = after
+    State { names, woods: _, pairs, orders: _, diaries: _ } = after
     is_grower = tx.role >= Role.grower.rank()
 
     only_own_name = names.all_changes(before.names, (member_id, _, _) => member_id == tx.user_id)
     kept_names = tx.keeps_rule("only a grower sets someone else's name", is_grower or only_own_name)
     proved require kept_names
 
-    same_stock = woods.all_changes(before.woods, (_, _, _) => false)
+    same_stock = has_same_stock(before, after)
     kept_stock = tx.keeps_rule("only a grower changes the stock", is_grower or same_stock)
     proved require kept_stock
 
@@ -54,7 +54,8 @@ pub State is saved_state.Stored {
       tx.keeps_rule("a direct graft is preferred to a bridge", prefers_direct(before, after))
     proved require kept_direct
 
-    tx.guard_rule("grafting uses up an order's pieces", uses_up_wood(before, after))
+    is_counted = counts_follow_orders(before, after)
+    tx.guard_rule("grafting uses up exactly an order's pieces", is_counted)
 
     kept_diaries = tx.keeps_rule(
       "a diary belongs to its order's gardener, and only grows",
@@ -66,6 +67,7 @@ pub State is saved_state.Stored {
     if not tx.skips_proof {
       proved require if valid.is_valid(before) { valid.is_valid(after) }
       proved require if valid.is_valid(before) { is_fair }
+      proved require if valid.is_valid(before) { is_counted }
     }
   }
 
@@ -171,12 +173,28 @@ fn State.missed_direct_graft(self, request: Request, taken_root: Text) -> Bool {
   })
 }
 
-fn uses_up_wood(before: State, after: State) -> Bool {
+// A grafted tree that goes back either returns all of its pieces, since the mark was a slip, or
+// none, since it failed. A change to the stock may give a waiting order other wood, or hold it.
+fn counts_follow_orders(before: State, after: State) -> Bool {
   after.orders.all_changes(before.orders, (_, was, now) => {
-    order = now else return true
-    is_new_graft = was?.stage == :waiting and order.stage is :grafted
-    not is_new_graft or order.pieces().all(id => after.on_hand(id) < before.on_hand(id))
+    order = was else return has_same_stock(before, after)
+    match (order.stage, now?.stage) {
+      (:waiting, some(:grafted)) => counts_move_by(before, after, order, -1)
+      (:grafted, some(:waiting | :on_hold)) =>
+        counts_move_by(before, after, order, 1) or has_same_stock(before, after)
+      (:waiting | :on_hold, some(:waiting | :on_hold)) => true
+      else => has_same_stock(before, after)
+    }
   })
+}
+
+fn has_same_stock(before: State, after: State) -> Bool {
+  after.woods.all_changes(before.woods, (_, _, _) => false)
+}
+
+fn counts_move_by(before: State, after: State, order: Order, change: Int) -> Bool {
+  order.pieces().all(id => after.on_hand(id) - before.on_hand(id) == change)
+    and after.woods.all_changes(before.woods, (id, _, _) => order.names(id))
 }
 
 fn only_adds_entries(before: State, after: State) -> Bool {

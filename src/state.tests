@@ -145,28 +145,70 @@ test "a direct graft is preferred to a bridge" {
   expect broken_rule("gus", db => move(edit db, :waiting, bridged)) == rule
 
   // Here the bridged order itself takes the last root that Williams could have gone straight onto.
-  expect broken_rule("gus", db => {
-    recount(edit db, "quince", 1)
+  var before = sample_state()
+  recount(edit before, "quince", 1)
+  expect broken_rule("gus", before: before, db => {
     db.pairs.put(("williams", "quince"), approval)
     db.orders.put(2, williams_for("gus", bridged))
   }) == rule
 }
 
-test "grafting uses up an order's pieces" {
+const exact_counts = "grafting uses up exactly an order's pieces"
+
+// Moves Ann's order from one stage to another, and adds to the counts of Williams, which is on top,
+// Pyrodwarf, which is its root, and Hardy, which it doesn't have.
+fn rule_for_counts(from: Stage, to: Stage, changes: [Int; 3]) -> Text {
+  var before = sample_state()
+  before.orders.put(1, williams_for("ann", plan_at(from), from))
+  broken_rule("gus", before: before, db => {
+    move(edit db, to, plan_at(to))
+    for i, id in ["williams", "pyrodwarf", "hardy"] {
+      recount(edit db, id, before.on_hand(id) + changes[i])
+    }
+  })
+}
+
+test "grafting takes one of each of the order's pieces, and nothing else" {
+  expect rule_for_counts(:waiting, :grafted, [-1, -1, 0]) == ""
+  wrong = each([0, 0, 0], [-1, 0, 0], [0, -1, 0], [-2, -1, 0], [-1, -1, -1], [1, 1, 0])
+  expect rule_for_counts(:waiting, :grafted, wrong) == exact_counts
+}
+
+test "a graft that's taken back returns all of its pieces, and one that fails returns none" {
+  to = each(Stage.waiting, Stage.on_hold)
+  expect rule_for_counts(:grafted, to, each([1, 1, 0], [0, 0, 0])) == ""
+  expect rule_for_counts(:grafted, to, each([1, 0, 0], [2, 1, 0], [1, 1, 1], [-1, 0, 0]))
+    == exact_counts
+}
+
+test "the other marks, a cancel and a new order leave the counts alone" {
+  (from, to) = each(
+    (Stage.grafted, Stage.ready),
+    (:ready, :grafted),
+    (:ready, :collected),
+    (:collected, :ready),
+    (:on_hold, :canceled),
+    (:waiting, :canceled),
+    (:grafted, :canceled),
+    (:ready, :canceled),
+  )
+  expect rule_for_counts(from, to, [0, 0, 0]) == ""
+  expect rule_for_counts(from, to, each([1, 1, 0], [-1, -1, 0])) == exact_counts
   expect broken_rule("gus", db => {
-    move(edit db, :grafted, direct)
-    recount(edit db, "williams", 8)
-  }) == "grafting uses up an order's pieces"
+    db.orders.put(2, williams_for("gus", bridged))
+    recount(edit db, "hardy", 1)
+  }) == exact_counts
 }
 
 test "no piece is promised twice" {
   rule = "no piece is promised twice"
   expect broken_rule("bo", db => db.orders.put(2, williams_for("bo", direct))) == rule
   expect broken_rule("gus", db => recount(edit db, "williams", 0)) == rule
-  expect broken_rule("gus", db => {
-    recount(edit db, "hardy", 0)
-    db.orders.put(2, williams_for("gus", bridged))
-  }) == rule
+
+  var before = sample_state()
+  recount(edit before, "hardy", 0)
+  expect broken_rule("gus", before: before, db => db.orders.put(2, williams_for("gus", bridged)))
+    == rule
 }
 
 test "every joint on the bench list is approved" {
@@ -189,13 +231,10 @@ test "every root on the bench list suits its garden" {
 }
 
 test "a bridge is a variety other than the one on top" {
-  expect broken_rule("gus", db => {
-    db.woods.put("wild", Wood {
-      ..quince,
-      name: "Wild",
-      kind: :root(Root { height: :half, soils: [:wet] }),
-    })
-
+  var before = sample_state()
+  tall_root = Kind.root(Root { height: :standard, soils: [:loam] })
+  before.woods.put("wild", Wood { ..quince, name: "Wild", kind: tall_root })
+  expect broken_rule("gus", before: before, db => {
     db.pairs.put(("williams", "wild"), approval)
     db.pairs.put(("wild", "quince"), approval)
     db.orders.put(2, williams_for("gus", Plan { root: "quince", bridge: "wild" }))
@@ -209,10 +248,11 @@ test "a bridge is a variety other than the one on top" {
 
 test "a wood that an order names isn't removed" {
   expect broken_rule("gus", db => db.woods.remove("hardy")) == ""
-  expect broken_rule("gus", db => {
-    move(edit db, :canceled, none)
-    db.woods.remove("williams")
-  }) == "a wood that an order names isn't removed"
+
+  var before = sample_state()
+  move(edit before, :canceled, none)
+  expect broken_rule("gus", before: before, db => db.woods.remove("williams"))
+    == "a wood that an order names isn't removed"
 }
 
 test "a diary belongs to its order's gardener, and only grows" {
