@@ -4,8 +4,9 @@ import server/backend { Staff, Tx, User }
 import ../share/stages { Stage, Step }
 import ./access
 import ./diary
+import ./graftable { has_needless_bridge, mirrors }
 import ./order { Order }
-import ./orders { Summary, Version }
+import ./orders { is_current, Summary, Version }
 import ./planner { Catalog, Plan }
 import ./reserving
 import ./state { State }
@@ -17,17 +18,35 @@ import ./wood { Count, Wood }
 // the last thing that the gardener wrote.
 pub data Job { key number: Int, summary: Summary, direct_root: Text?, note: Text }
 
+// The job shows the saved order, and names a direct root just when the bridge could be dropped.
+spec fn Job.is_true(self, db: State) -> Bool {
+  db.orders.row(@number) is some(order)
+    and @summary.shows(db, @number, order)
+    and (if is_valid(db) { (@direct_root is not none) == has_needless_bridge(db, order) })
+}
+
 const open_stages: [Stage] = [:on_hold, :waiting, :grafted, :ready]
 
 // Every order that's still in the nursery's hands.
 export query jobs(staff: Staff, db: State) -> List<Job> {
+  claim succeeds and every number: Int {
+    result.any(job => job.number == number)
+      == (db.orders.row(number)?.stage is some(:on_hold | :waiting | :grafted | :ready))
+  }
+
+  claim succeeds and every job in result { job.is_true(db) }
+
   catalog = db.catalog()
   numbers = open_stages.flat_map(stage => db.numbers_at(stage))
   numbers.map(number => job(db, User.of_staff(staff), catalog, number))
 }
 
 fn job(db: State, grower: User, catalog: Catalog, number: Int) -> Job {
+  proved require mirrors(catalog, db)
+  claim result.number == number and result.is_true(db)
+
   order = db.order(number)
+  proof shortcut_agrees(catalog, db, number)
   Job {
     number,
     summary: orders.summarize(db, number, order),
@@ -44,13 +63,48 @@ fn shortcut(catalog: Catalog, order: Order) -> Plan? {
   if order.stage is :waiting { catalog.shortcut(order.request, try order.plan) } else { none }
 }
 
+// On valid rows, what's proved of the planner's shortcut is true of the saved stock.
+proof fn shortcut_agrees(catalog: Catalog, db: State, number: Int) {
+  require mirrors(catalog, db)
+  claim if is_valid(db)
+      and db.orders.row(number) is some(order)
+      and order.stage is :waiting
+      and order.plan is some(plan) {
+    every root: Text {
+      catalog.could_skip_bridge(order.request, plan, root)
+        == (graftable.is_sound(db, order.request, Plan { root })
+          and (root == plan.root or graftable.surplus(db, root) >= 1))
+    }
+  }
+}
+
 export mutation drop_bridge(_: Staff, edit db: State, edit tx: Tx, seen: Seen<Version>) {
   claim if succeeds and is_valid(old db) { is_valid(db) }
+  claim if is_valid(old db) {
+    succeeds
+      == (is_current(old db, seen.value)
+        and (old db).orders.row(seen.value.number) is some(was)
+        and has_needless_bridge(old db, was))
+  }
 
-  order = unchanged_order(db, seen)
-  plan = shortcut(db.catalog(), order)
+  claim if succeeds and is_valid(old db) {
+    db.orders.row(seen.value.number) is some(now)
+      and now.stage is :waiting
+      and now.plan?.bridge is none
+  }
+
+  spec before = db
+  (order, catalog) = (unchanged_order(db, seen), db.catalog())
+  proof shortcut_agrees(catalog, db, seen.value.number)
+  plan = shortcut(catalog, order)
     else fail calls.invalid("There's no free root that this tree could go straight onto.")
+  spec root = plan.root
   db.orders.put(seen.value.number, order.moved_to(:waiting, plan))
+  prove if is_valid(before) { graftable.is_in_order(db, seen.value.number) } by {
+    graftable.one_order_changed(before, db, seen.value.number, order.request.variety)
+    graftable.one_order_changed(before, db, seen.value.number, root)
+  }
+
   diary.record(edit db, edit tx, seen.value.number, :replanned)
   reserving.settle(edit db, edit tx)
 }
@@ -95,17 +149,19 @@ export mutation mark(
       and is_recounted(old db, db, was, pieces_returned(step))
   }
 
-  // Only a step that fits is taken, from a screen that's up to date. An order that goes back to the
-  // bench is then settled like any other.
+  // A step is taken just when it fits and the screen is up to date, unless a count would overflow.
+  spec fits =
+    is_current(old db, seen.value) and (old db).orders.row(seen.value.number)?.stage == step.from
+  claim if succeeds { fits }
+  claim if fits and is_valid(old db) and step is not :undo_graft { succeeds }
+
+  // An order that goes back to the bench is then settled like any other.
   claim if succeeds {
-    (old db).orders.row(seen.value.number) is some(was)
-      and was.stage == step.from
-      and was.revision == seen.value.revision
-      and db.orders.row(seen.value.number) is some(now)
+    db.orders.row(seen.value.number) is some(now)
       and if step is :undo_graft | :fail_to_take {
         now.stage is :waiting | :on_hold
       } else {
-        now.stage == step.to and now.plan == was.plan
+        now.stage == step.to
       }
   }
 
@@ -125,6 +181,7 @@ export mutation mark(
 }
 
 fn unchanged_order(db: State, seen: Seen<Version>) -> Order {
+  claim succeeds == is_current(db, seen.value)
   claim if succeeds { db.orders.row(seen.value.number) == result }
 
   number = seen.value.number
@@ -138,6 +195,12 @@ fn unchanged_order(db: State, seen: Seen<Version>) -> Order {
 }
 
 fn add_to_counts(edit db: State, order: Order, change: Int) {
+  claim if change == -1
+      and order.pieces().all_distinct(id => id)
+      and order.pieces().all(id => (old db).on_hand(id) >= 1) {
+    succeeds
+  }
+
   claim if succeeds {
     every id: Text {
       has_moved(old db, db, id, change * order.pieces().count(piece => piece == id))

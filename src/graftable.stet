@@ -111,6 +111,14 @@ pub spec fn needs_bridge(db: State, request: Request, taken_root: Text) -> Bool 
   }
 }
 
+// The order is waiting with a bridge that it could now do without.
+pub spec fn has_needless_bridge(db: State, order: Order) -> Bool {
+  order.stage is :waiting
+    and order.plan is some(plan)
+    and plan.bridge is not none
+    and not needs_bridge(db, order.request, plan.root)
+}
+
 // ## Lemmas
 
 // The planner's copy of the stock agrees with what's saved.
@@ -118,6 +126,11 @@ pub spec fn mirrors(catalog: Catalog, db: State) -> Bool {
   (every id: Text { catalog.woods.get(id) == db.woods.row(id) })
     and (every id: Text {
       ((catalog.free.get(id) else 0) >= 1) == (surplus(db, id) >= 1)
+    })
+    and (every id: Text {
+      if db.woods.row(id) is not none {
+        ((catalog.free.get(id) else 0) >= 0) == (surplus(db, id) >= 0)
+      }
     })
     and (every pair: Pair { catalog.pairs.has(pair) == (db.pairs.row(pair) is not none) })
 }
@@ -149,20 +162,17 @@ pub proof fn index_agrees(db: State, id: Text) {
   pigeonhole(holders(db, id).keys(), number => number, indexed.keys())
 }
 
-// Saving one order takes at most one piece of a wood, and only if it holds that wood.
+// Saving one order takes at most one piece of a wood, and only if it didn't hold one already.
 pub proof fn one_order_changed(before: State, db: State, number: Int, id: Text) {
   require every other: Int {
     other == number or db.orders.row(other) == before.orders.row(other)
   }
 
-  claim promised(db, id) <= promised(before, id) + (if holders(db, id).has(number) { 1 } else { 0 })
+  spec is_taken = holders(db, id).has(number) and not holders(before, id).has(number)
+  claim promised(db, id) <= promised(before, id) + (if is_taken { 1 } else { 0 })
 
-  (was, now) = (holders(before, id), holders(db, id))
-  pigeonhole(
-    now.keys(),
-    other => other,
-    if now.has(number) { was.keys() + [number] } else { was.keys() },
-  )
+  was = holders(before, id).keys()
+  pigeonhole(holders(db, id).keys(), other => other, if is_taken { was + [number] } else { was })
 }
 
 // A wood that's short has been promised to some order, and that one wouldn't be in order.

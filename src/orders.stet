@@ -6,7 +6,7 @@ import ./access
 import ./account
 import ./diary { Entry, Event, Remark }
 import ./fairness { is_untouched, moved }
-import ./graftable { is_settled, promised }
+import ./graftable { is_good, is_offered, is_settled, promised }
 import ./order { Order }
 import ./planner { Plan, Request }
 import ./reserving
@@ -18,6 +18,10 @@ import ./valid { is_valid }
 // An order as someone saw it. A decision passes this back, and is refused if it's out of date.
 pub data Version { number: Int, revision: Int }
 
+pub spec fn is_current(db: State, version: Version) -> Bool {
+  db.orders.row(version.number)?.revision == version.revision
+}
+
 pub data Summary {
   key number: Int,
   version: Version,
@@ -27,7 +31,16 @@ pub data Summary {
   placed: Moment,
 }
 
+pub spec fn Summary.shows(self, db: State, number: Int, order: Order) -> Bool {
+  @number == number
+    and @version == Version { number, revision: order.revision }
+    and @stage == order.stage
+    and @tree.shows(db, order.request, order.plan)
+}
+
 pub fn summarize(db: State, number: Int, order: Order) -> Summary {
+  claim result.shows(db, number, order)
+
   Summary {
     number,
     version: Version { number, revision: order.revision },
@@ -75,6 +88,12 @@ export mutation place(
   remark: Remark = "",
 ) -> Int {
   claim if succeeds and is_valid(old db) { is_valid(db) }
+  claim succeeds == (is_offered(old db, request.variety) and is_good(old db, request, shown.value))
+
+  // The gardener gets the tree that they were shown.
+  claim if succeeds {
+    db.orders.row(result) is some(order) and order.request == request and order.plan == shown.value
+  }
 
   if not (db.woods.get(request.variety) is some(wood) and wood.is_offered()) {
     fail calls.not_found("The nursery no longer offers that variety.")

@@ -16,12 +16,23 @@ fn shown(db: State, pair: Pair) -> ApprovedPair {
   ApprovedPair { upper: pair.0, lower: pair.1, waiting: db.orders.count_by(it => it.joint, pair) }
 }
 
+spec fn is_approved(db: State, pair: Pair) -> Bool { db.pairs.row(pair) is not none }
+
 export query list(_: Staff, db: State) -> List<ApprovedPair> {
   db.pairs.all().keys().map(pair => shown(db, pair))
 }
 
 export mutation approve(_: Staff, edit db: State, edit tx: Tx, upper: Text, lower: Text) {
   claim if succeeds and is_valid(old db) { is_valid(db) }
+  claim succeeds
+    == (graftable.is_variety(old db, upper)
+      and (old db).woods.row(lower) is not none
+      and upper != lower)
+  claim if succeeds {
+    every pair: Pair {
+      is_approved(db, pair) == (is_approved(old db, pair) or pair == (upper, lower))
+    }
+  }
 
   _ = stock.find(db, lower)
   if stock.find(db, upper).is_root() { fail calls.invalid("A root can't go on top of other wood.") }
@@ -33,6 +44,12 @@ export mutation approve(_: Staff, edit db: State, edit tx: Tx, upper: Text, lowe
 
 export mutation withdraw(_: Staff, edit db: State, edit tx: Tx, seen: Seen<ApprovedPair>) {
   claim if succeeds and is_valid(old db) { is_valid(db) }
+  claim if succeeds {
+    every pair: Pair {
+      is_approved(db, pair)
+        == (is_approved(old db, pair) and pair != (seen.value.upper, seen.value.lower))
+    }
+  }
 
   pair = (seen.value.upper, seen.value.lower)
   if not db.pairs.has(pair) { return }

@@ -121,6 +121,12 @@ pub fn State.catalog(self) -> Catalog {
       ((free.get(done) else 0) >= 1) == (not _rest.has(done) and graftable.surplus(self, done) >= 1)
     }
 
+    invariant every done: Text {
+      if woods.has(done) and not _rest.has(done) {
+        ((free.get(done) else 0) >= 0) == (graftable.surplus(self, done) >= 0)
+      }
+    }
+
     free[id] = wood.on_hand - @reserved(id)
   }
 
