@@ -53,6 +53,16 @@ pub fn summarize(db: State, number: Int, order: Order) -> Summary {
 
 // Gives the newest first.
 export query mine(user: User, db: State) -> List<Summary> {
+  claim succeeds and every summary in result {
+    db.orders.row(summary.number) is some(order)
+      and order.gardener_id == user.id
+      and summary.shows(db, summary.number, order)
+  }
+
+  claim succeeds and every number: Int {
+    if db.orders.row(number)?.gardener_id == user.id { result.any(it => it.number == number) }
+  }
+
   access.own_orders(db, user).reversed().map(((number, order)) => summarize(db, number, order))
 }
 
@@ -68,6 +78,13 @@ fn line_for(db: State, entry: Entry) -> Line {
 }
 
 export query one(user: User, db: State, number: Int) -> Details {
+  claim succeeds
+    == (db.orders.row(number) is some(order)
+      and (order.gardener_id == user.id or user.role >= Role.grower.rank()))
+  claim if succeeds {
+    db.orders.row(number) is some(order) and result.summary.shows(db, number, order)
+  }
+
   order = access.order(db, user, number)
   Details {
     summary: summarize(db, number, order),
