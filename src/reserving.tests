@@ -106,121 +106,3 @@ test "a pair isn't withdrawn from a screen that doesn't know of its new order" {
     expect roots(ann) == ["Gisela 5"]
   })
 }
-
-// ## A random season
-// Pears are scarce here, so orders keep running into each other, and into the grower's changes.
-
-table Pear   | title: Str {
-  williams   | "Williams"
-  comice     | "Comice"
-  conference | "Conference"
-  hardy      | "Beurré Hardy"
-  quince     | "Quince A"
-  pyrodwarf  | "Pyrodwarf"
-}
-
-type Few = Int where 0 <= it <= 3
-
-type Action =
-  | order(is_williams: Bool, is_clay: Bool)
-  | cancel(Few)
-  | mark(Few, Step)
-  | drop_bridge(Few)
-  | recount(Pear, Few)
-  | toggle(upper: Pear, lower: Pear)
-
-test "whatever happens, the counts add up and nobody waits for wood that's free" (
-  actions: [Action; 30],
-) {
-  set_time_limit(5m)
-  play(() => {
-    (grower, ann) = (open_nursery(), joined("ann"))
-    var on_hand = Map<Text, Int>()
-    for pear in Pear.all {
-      set_count(grower, edit on_hand, pear, if pear is :pyrodwarf { 1 } else { 3 })
-    }
-
-    for _ in 0..2 { _ = order_tree(ann, "Williams", :loam) }
-
-    for action in actions {
-      // A refusal is fair, but a broken rule would come back as :failed.
-      act(grower, ann, edit on_hand, action) catch refusal {
-        expect refusal.kind is :invalid | :forbidden
-      }
-
-      check_books(grower, ann, on_hand)
-    }
-  })
-}
-
-fn set_count(grower: TestClient, edit on_hand: Map<Text, Int>, pear: Pear, count: Int) {
-  recount(grower, pear.title, count)
-  on_hand[pear.title] = count
-}
-
-// `on_hand` is the test's own count of each wood.
-fn act(grower: TestClient, ann: TestClient, edit on_hand: Map<Text, Int>, action: Action) {
-  mine = ann.send(Server.orders.mine())
-  match action {
-    :order(is_williams, is_clay) => {
-      variety = if is_williams { "Williams" } else { "Comice" }
-      soil: Soil = if is_clay { :clay } else { :loam }
-      if can_order(ann, variety, soil) { _ = order_tree(ann, variety, soil) }
-    }
-    :cancel(which) => ann.send(canceling(mine[which % mine.size]))
-    :mark(which, step) => {
-      order = mine[which % mine.size]
-      mark_off(grower, order.number, step)
-      change = match step {
-        :graft => -1
-        :undo_graft => 1
-        else => 0
-      }
-
-      for name in names_in(order) { on_hand.get_or_insert(name, 0) += change }
-    }
-    :drop_bridge(which) =>
-      grower.send(Server.bench.drop_bridge(Seen.of(mine[which % mine.size].version)))
-    :recount(pear, count) => set_count(grower, edit on_hand, pear, count)
-    :toggle(upper, lower) => match approval(grower, upper.title, lower.title) {
-      some(pair) => grower.send(Server.pairs.withdraw(Seen.of(pair)))
-      none => grower.send(
-        Server.pairs.approve(stocked(grower, upper.title).id, stocked(grower, lower.title).id)
-      )
-    }
-  }
-}
-
-fn check_books(grower: TestClient, ann: TestClient, on_hand: Map<Text, Int>) {
-  mine = ann.send(Server.orders.mine())
-  waiting = mine.filter(order => order.stage is :waiting).map(order => names_in(order))
-  for line in grower.send(Server.stock.list()) {
-    count = on_hand.get(line.wood.name) else continue
-    expect line.wood.on_hand == count and line.reserved <= count
-    expect line.reserved == waiting.count(names => names.has(line.wood.name))
-  }
-
-  for names in waiting {
-    for i in 1..names.size { expect approval(grower, names[i - 1], names[i]) is not none }
-  }
-
-  for order in mine.filter(it => it.stage is :on_hold) {
-    expect not can_order(ann, order.tree.variety, order.tree.soil)
-  }
-}
-
-// From the top of the tree down.
-fn names_in(order: orders.Summary) -> List<Text> {
-  [some(order.tree.variety), order.tree.bridge, order.tree.root].filter_map(name => name)
-}
-
-fn can_order(gardener: TestClient, variety: Str, soil: Soil) -> Bool {
-  gardener.send(Server.shop.offers(:bush, soil))
-    .any(it => it.name == variety and it.answer is :yes(_))
-}
-
-fn approval(grower: TestClient, upper: Str, lower: Str) -> pairs.ApprovedPair? {
-  (upper_id, lower_id) = (stocked(grower, upper).id, stocked(grower, lower).id)
-  copy try grower.send(Server.pairs.list())
-    .first_where(it => it.upper == upper_id and it.lower == lower_id)
-}

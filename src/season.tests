@@ -1,0 +1,352 @@
+// Random seasons, in which three gardeners and a grower share a few scarce pears. After each action
+// the server has to agree with the test's own books, which follow NOTES.md and share no code with
+// it.
+import calls { Edit, Seen }
+import server/scenarios { TestClient }
+import ../share/garden { Soil }
+import ../share/stages { Stage, Step }
+import ./account { joined, signed_in }
+import ./bench
+import ./helpers { canceling }
+import ./main { play }
+import ./orders { Summary }
+import ./pairs { ApprovedPair }
+import ./shop
+import ./stock
+import ./trees { Tree }
+import ./wood { Kind, Root, Variety, Wood }
+
+type Pear = williams | comice | hardy | quince | pyrodwarf
+type Person = ann | bo | cy | grower
+type Few = Int where 0 <= it <= 4
+type Pick = Int where 0 <= it <= 11
+
+const varieties: List<Pear> = [:williams, :comice, :hardy]
+const roots: List<Pear> = [:quince, :pyrodwarf]
+const soils: List<Soil> = [:loam, :clay]
+
+table Tolerance | soils: List<Soil> {
+  loam          | [:loam]
+  clay          | [:clay]
+  both          | [:loam, :clay]
+}
+
+// A Pick is an index, which wraps around. `advance` takes some step that fits the order, which a
+// random `mark` seldom does.
+type Action =
+  | order(by: Person, variety: Pick, soil: Pick)
+  | cancel(by: Person, order: Pick)
+  | mark(order: Pick, Step)
+  | advance(order: Pick, step: Pick)
+  | drop_bridge(order: Pick)
+  | recount(Pear, Few)
+  | change_root(root: Pick, Tolerance, Few)
+  | toggle(upper: Pear, lower: Pear)
+
+test "whatever happens in a season, the nursery agrees with the test's own books" (
+  actions: [Action; 50],
+) with scenarios {
+  set_time_limit(5m)
+  play(() => {
+    var season = open_season()
+    for i in 0..5 { season.step(:order(Person.all[i % 3], i / 3, i)) }
+    for action in actions { season.step(action) }
+  })
+}
+
+// ## The books
+
+// From the top of the tree down, or empty for an order that has no wood.
+type Pieces = List<Pear>
+
+data Booked { by: Person, variety: Pear, soil: Soil, stage: Stage, pieces: Pieces }
+
+data Books {
+  on_hand: Map<Pear, Int> = Map(),
+  tolerates: Map<Pear, List<Soil>> = Map(),
+  pairs: Set<(Pear, Pear)> = Set(),
+  orders: List<Booked> = [],
+}
+
+fn Books.count(self, pear: Pear) -> Int { @on_hand.get(pear) else 0 }
+
+fn Books.free(self, pear: Pear) -> Int {
+  @count(pear) - @orders.count(order => order.stage is :waiting and order.pieces.has(pear))
+}
+
+fn Books.is_sound(self, pieces: [Pear], soil: Soil) -> Bool {
+  for i in 1..pieces.size {
+    if not @pairs.has((pieces[i - 1], pieces[i])) { return false }
+  }
+
+  @tolerates.get(pieces[pieces.size - 1]) is some(tolerated) and tolerated.has(soil)
+}
+
+// Tries every tree. Of those that can be made, it keeps the direct ones if there are any, then
+// those whose root has the most to spare, and then those whose bridge has the most for that root.
+fn Books.best_trees(self, variety: Pear, soil: Soil) -> List<Pieces> {
+  var trees = List<Pieces>()
+  for root in roots {
+    trees.push([variety, root])
+    for bridge in varieties.filter(it => it != variety) { trees.push([variety, bridge, root]) }
+  }
+
+  trees.retain(tree => @is_sound(tree, soil) and tree.all(pear => @free(pear) > 0))
+  trees.filter(tree => not trees.any(other => @beats(other, tree)))
+}
+
+fn Books.beats(self, tree: [Pear], other: [Pear]) -> Bool {
+  if tree.size != other.size { return tree.size < other.size }
+  (root, other_root) = (tree[tree.size - 1], other[other.size - 1])
+  if root != other_root {
+    @free(root) > @free(other_root)
+  } else {
+    @free(tree[1]) > @free(other[1])
+  }
+}
+
+// The direct trees that a waiting order could have in place of its bridged one.
+fn Books.shortcuts(self, at: Int) -> List<Pieces> {
+  order = @orders[at]
+  if order.stage is not :waiting or order.pieces.size == 2 { return [] }
+  var freed = copy self
+  freed.move(at, :on_hold, [])
+  freed.best_trees(order.variety, order.soil).filter(tree => tree.size == 2)
+}
+
+fn Books.move(edit self, at: Int, stage: Stage, pieces: Pieces) {
+  @orders[at].stage = stage
+  @orders[at].pieces = pieces
+}
+
+// Deals the wood out afresh, oldest first, to the orders whose trees are still sound. Then the
+// oldest on hold has first choice of the rest. `shown` only picks among equally good trees.
+fn Books.settle(edit self, shown: [Summary]) {
+  var left = copy @on_hand
+  for at, order in copy @orders {
+    if order.stage is not :waiting { continue }
+    if @is_sound(order.pieces, order.soil) and order.pieces.all(pear => left.get(pear) != 0) {
+      for pear in order.pieces { left.get_or_insert(pear, 0) -= 1 }
+    } else {
+      @move(at, :on_hold, [])
+    }
+  }
+
+  for at, order in copy @orders {
+    if order.stage is not :on_hold { continue }
+    trees = @best_trees(order.variety, order.soil)
+    if not trees.is_empty() { @move(at, :waiting, choice(trees, shown[at].tree)) }
+  }
+}
+
+fn choice(best: [Pieces], tree: Tree) -> Pieces {
+  expect best.has(pieces_of(tree))
+  pieces_of(tree)
+}
+
+fn pieces_of(tree: Tree) -> Pieces {
+  if tree.root is none { return [] }
+  [some(tree.variety), tree.bridge, tree.root].filter_map(name => Pear.from_name(try name))
+}
+
+// Where a step leads, and what it adds to the count of each piece.
+table outcome(stage: Stage, step: Step) -> (Stage, Int)? {
+  :waiting   | :graft        => (:grafted, -1)
+  :grafted   | :undo_graft   => (:waiting, 1)
+  :grafted   | :fail_to_take => (:on_hold, 0)
+  :grafted   | :take_well    => (:ready, 0)
+  :ready     | :undo_ready   => (:grafted, 0)
+  :ready     | :collect      => (:collected, 0)
+  :collected | :undo_collect => (:ready, 0)
+  _          | _             => none
+}
+
+// ## Driving the server
+
+// `clients` is by Person, `ids` by Pear, and `shown` has each order as its gardener last saw it.
+data Season { clients: List<TestClient>, ids: List<Text>, books: Books, shown: List<Summary> = [] }
+
+// Williams joins only Pyrodwarf, which is scarce and dislikes clay, but it has two bridges to
+// quince.
+fn open_season() -> Season {
+  clients: List<TestClient> = [joined("ann"), joined("bo"), joined("cy"), signed_in("admin")]
+  var books = Books {}
+  for pear in Pear.all {
+    books.on_hand[pear] = if pear is :pyrodwarf { 1 } else { 5 }
+  }
+
+  books.tolerates[:quince] = [:loam, :clay]
+  books.tolerates[:pyrodwarf] = [:loam]
+  ids = Pear.all.map(pear => clients[Int(Person.grower)].send(Server.stock.add(books.wood(pear))))
+  var season = Season { clients, ids, books }
+  season.toggle(:williams, :pyrodwarf)
+  for bridge in [Pear.comice, :hardy] {
+    season.toggle(:williams, bridge)
+    season.toggle(bridge, :quince)
+  }
+
+  season
+}
+
+fn Books.wood(self, pear: Pear) -> Wood {
+  kind: Kind = match @tolerates.get(pear) {
+    some(tolerated) => :root(Root { height: :bush, soils: tolerated })
+    none => :variety(Variety {})
+  }
+
+  Wood { name: pear.name, fruit: :pear, on_hand: @count(pear), kind }
+}
+
+fn Season.grower(self) -> read TestClient { @clients[Int(Person.grower)] }
+
+fn Season.step(edit self, action: Action) {
+  count = @shown.size
+  match action {
+    :order(by, variety, soil) => @order(by, varieties[variety % 3], soils[soil % 2])
+    :cancel(by, order) => @cancel(by, order % count)
+    :mark(order, step) => @mark(order % count, step)
+    :advance(order, step) => {
+      steps = Step.all.filter(it => outcome(@books.orders[order % count].stage, it) is not none)
+      if not steps.is_empty() { @mark(order % count, steps[step % steps.size]) }
+    }
+    :drop_bridge(order) => @drop_bridge(order % count)
+    :recount(pear, on_hand) => @update(pear, on_hand, none)
+    :change_root(root, tolerance, on_hand) => @update(roots[root % 2], on_hand, tolerance)
+    :toggle(upper, lower) => @toggle(upper, lower)
+  }
+
+  @look()
+  @books.settle(@shown)
+  @check()
+}
+
+fn Season.order(edit self, by: Person, variety: Pear, soil: Soil) {
+  offers = @clients[Int(by)].send(Server.shop.offers(:bush, soil))
+  for offer in offers {
+    trees = @books.best_trees(Pear.from_name(offer.name) else panic("it isn't a pear"), soil)
+    expect if offer.answer is :yes(proposal) {
+      trees.has(pieces_of(proposal.tree))
+    } else {
+      trees.is_empty()
+    }
+  }
+
+  expect offers.size == varieties.size
+  some(:yes(proposal)) = offers.first_where(it => it.name == variety.name)?.answer else return
+  number = @clients[Int(by)].send(Server.orders.place(proposal.request, Seen.of(proposal.plan)))
+  @books.orders.push(Booked {
+    by,
+    variety,
+    soil,
+    stage: :waiting,
+    pieces: pieces_of(proposal.tree),
+  })
+
+  expect number == @books.orders.size
+}
+
+fn Season.cancel(edit self, by: Person, at: Int) {
+  (client, call, order) = (@clients[Int(by)], canceling(@shown[at]), copy @books.orders[at])
+  if by is not :grower and by != order.by {
+    expect client.send(call) fails e and e.kind is :not_found
+  } else if order.stage is :on_hold | :waiting
+      or (by is :grower and order.stage is :grafted | :ready) {
+    client.send(call)
+    @books.move(at, :canceled, [])
+  } else {
+    expect client.send(call) fails e and e.kind is :forbidden
+  }
+}
+
+fn Season.mark(edit self, at: Int, step: Step) {
+  (call, order) = (Server.bench.mark(Seen.of(@shown[at].version), step), copy @books.orders[at])
+  (stage, change) = outcome(order.stage, step) else {
+    expect @grower().send(call) fails e and e.kind is :invalid
+    return
+  }
+
+  _ = @grower().send(call)
+  for pear in order.pieces { @books.on_hand.get_or_insert(pear, 0) += change }
+  @books.move(at, stage, if stage is :on_hold { [] } else { order.pieces })
+}
+
+fn Season.drop_bridge(edit self, at: Int) {
+  (call, trees) = (Server.bench.drop_bridge(Seen.of(@shown[at].version)), @books.shortcuts(at))
+  if trees.is_empty() {
+    expect @grower().send(call) fails e and e.kind is :invalid
+    return
+  }
+
+  @grower().send(call)
+  @look()
+  @books.move(at, :waiting, choice(trees, @shown[at].tree))
+}
+
+// A grower is never stopped from recording a loss.
+fn Season.update(edit self, pear: Pear, on_hand: Int, tolerance: Tolerance?) {
+  was = @books.wood(pear)
+  @books.on_hand[pear] = on_hand
+  if tolerance is some(given) { @books.tolerates[pear] = given.soils }
+  _ = @grower().send(Server.stock.update(@ids[Int(pear)], Edit.of(was, @books.wood(pear))))
+}
+
+fn Season.toggle(edit self, upper: Pear, lower: Pear) {
+  (upper_id, lower_id) = (@ids[Int(upper)], @ids[Int(lower)])
+  if @books.pairs.has((upper, lower)) {
+    waiting = @books.orders.count(
+      order => order.stage is :waiting and has_joint(order.pieces, upper, lower)
+    )
+    @grower().send(Server.pairs.withdraw(Seen.of(ApprovedPair {
+      upper: upper_id,
+      lower: lower_id,
+      waiting,
+    })))
+
+    @books.pairs.swap_remove((upper, lower))
+  } else if upper == lower or roots.has(upper) {
+    expect @grower().send(Server.pairs.approve(upper_id, lower_id)) fails e and e.kind is :invalid
+  } else {
+    @grower().send(Server.pairs.approve(upper_id, lower_id))
+    @books.pairs.add((upper, lower))
+  }
+}
+
+fn has_joint(pieces: [Pear], upper: Pear, lower: Pear) -> Bool {
+  pieces.find(upper) is some(at) and pieces.get(at + 1) == lower
+}
+
+// Each person has to see all of their own orders, and no others.
+fn Season.look(edit self) {
+  @shown.clear()
+  for person in Person.all {
+    mine = @clients[Int(person)].send(Server.orders.mine())
+    expect mine.all(order => @books.orders[order.number - 1].by == person)
+    @shown.append(mine)
+  }
+
+  @shown.sort_by(order => order.number)
+  expect @shown.size == @books.orders.size
+}
+
+fn Season.check(self) {
+  expect @shown.map(order => (order.stage, pieces_of(order.tree)))
+    == @books.orders.map(order => (order.stage, copy order.pieces))
+
+  for line in @grower().send(Server.stock.list()) {
+    pear = Pear.from_name(line.wood.name) else panic("it isn't a pear")
+    expect line.wood == @books.wood(pear) and line.reserved <= line.wood.on_hand
+    expect line.wood.on_hand - line.reserved == @books.free(pear)
+  }
+
+  jobs = @grower().send(Server.bench.jobs())
+  expect jobs.size == @books.orders.count(order => order.stage is not :collected | :canceled)
+  for job in jobs {
+    direct_roots = @books.shortcuts(job.number - 1).map(tree => Text(tree[1].name))
+    expect job.summary == @shown[job.number - 1]
+    expect if job.direct_root is some(root) {
+      direct_roots.has(root)
+    } else {
+      direct_roots.is_empty()
+    }
+  }
+}
