@@ -2,16 +2,13 @@ import calls { Edit, Seen }
 import test_tabs { css }
 import server/scenarios { TestClient }
 import ./account { joined }
-import ../share/garden { Soil }
-import ../share/stages { Step }
-import ./helpers { canceling, counts, mark_off, newest_order, order_tree, recount, stocked }
+import ./helpers { counts, newest_order, order_tree, recount, stocked }
 import ./main { play }
 import ./sample { open_nursery }
 import ./wood { Root, Wood }
 import ./orders
 import ./stock
 import ./pairs
-import ./bench
 import ./shop
 
 with scenarios, test_tabs

@@ -2,7 +2,8 @@
 // broken, nothing is saved. They don't call the planner, so they'd catch a mistake in it too.
 //
 // Each is checked on every change. For those that say `keeps_rule`, it's also proved that no
-// mutation breaks them.
+// mutation breaks them. The two that say `guard_rule` are proved of any mutation that starts from
+// valid rows (valid.stet), at the end of `rules`.
 part of state
 
 pub State is saved_state.Stored {
