@@ -18,12 +18,12 @@
 2. Its root gives the height that the gardener asked for, and tolerates their soil.
 3. A tree is never given a bridge when a direct graft could be made from the free wood.
 4. A bridge is one piece of a variety other than the one that was ordered.
-5. Nobody is told that a tree can't be made when it can.
+5. Nobody is told that a tree can't be made when it can, and no order stays on hold when it can.
 
 ### Wood
 6. An order reserves all of its pieces, or none of them.
 7. No piece is promised twice: the orders never reserve more of a wood than the nursery has.
-8. Canceling an order frees its pieces. Grafting uses them up.
+8. Canceling an order frees its pieces, and changes no count. Grafting uses up exactly one of each.
 9. A wood that an order names is never removed, and a root never turns into a variety.
 
 ### People
@@ -38,16 +38,20 @@
 ## Other rules that a user would notice
 - An order is for one tree. Heights come in four bands, and a root gives exactly one of them.
 - Among equally good trees, the app takes the root that has the most to spare, and then the bridge.
+- Orders are numbered from 1, across all gardeners.
 - A gardener gets the tree that they were shown. If that can no longer be made, or no longer needs
   its bridge, nothing is reserved and they're shown what can be made now.
 - A variety that's kept for bridging only can't be ordered. Orders that it already has still stand.
 - No two woods have the same name, whatever the capitals or spaces.
 - A grower is never stopped from recording a loss. If a recount, a change to a root or a withdrawn pair
   spoils a waiting order, it gets other wood, or goes **on hold** with nothing reserved. A shortage
-  falls on the newest orders.
+  falls on the newest orders. It's counted after the orders that have lost a joint or a suitable
+  root have given up their wood, so nobody loses a tree to one of those.
 - Orders that are on hold get wood as soon as there is some, oldest first, ahead of any new order.
 - An order goes from wood reserved to grafted, ready and collected. A grower can take back each of
-  those marks, and taking back "grafted" returns the pieces to the stock.
+  those marks, and taking back "grafted" returns the pieces to the stock. The order then waits with
+  the same tree, bridge and all, unless that has been spoiled meanwhile. No step can be skipped, and
+  a canceled order stays canceled.
 - A graft that fails loses all its pieces. The order gets fresh wood, or goes on hold.
 - A grower can cancel an order until it's collected. Wood that was already grafted doesn't come back.
 - Each order has a diary of what has happened, in which its gardener and the growers can write.

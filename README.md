@@ -17,28 +17,52 @@ Open http://127.0.0.1:8081 and sign in with those. Under Stock, add your wood or
 To check a change, run `stet prove --thorough` and then `stet test --thorough --scripts`. After changing a saved type, run `stet accept`.
 
 ## What's proved, and what's only tested
-**Proved of the planner** (src/planner.stet), for any stock:
-- Its tree has only approved joints and free pieces, on a root that gives the height and tolerates the soil. A bridge is a different variety from the one on top.
-- It uses a bridge only if no direct graft can be made from the free wood.
-- It finds a tree whenever one can be made.
-- The copy of the stock that it works from agrees with what's saved.
-
-**Proved for every mutation** (src/rules.stet), and also checked on every save:
+### Proved of every change
+These are in src/rules.stet, so they cover any mutation that's added later. Each is also checked on every save.
 - The waiting orders never reserve more of a wood than there is, and each has all of its pieces.
 - Every joint of a waiting order is approved, and its root suits its garden.
-- Only a grower changes the stock or the pairs.
+- A bridge is a variety other than the one on top. No order is given one while the variety could go straight onto a free root, or onto the root that it took.
+- An order moves only by the steps in NOTES.md. It's grafted with the wood that it had reserved.
+- Only a grower changes the stock or the pairs. A wood that an order names isn't removed, and a root never turns into a variety.
 - An order is placed in its own gardener's name. It's never removed, and who it's for and what they asked for never change.
+- A diary belongs to its order's gardener, and only grows.
 
-**Proved of access** (src/access.stet): an order's diary can only be opened by one function, which opens it for its owner and for growers, and nobody else. That each query passes it the real caller is only tested.
+### Proved of every change to valid rows
+Rows are *valid* (src/valid.stet) when each waiting order is sound and has its pieces, every order and pair names listed woods, and **no order is on hold while a tree could be made for it**. It's proved that a new nursery is valid, and that every change keeps it so. From there:
+- A gardener can only cancel their own order, and only before it's grafted. All that they can do to another's is to free wood that it then gets.
+- Grafting lowers the count of each of the tree's pieces by exactly one. A graft that goes back returns all of them or none. A new order, a cancel and the other marks leave the counts alone.
 
-The proofs take the store's word for its tables and indexes, and say nothing of a call that panics.
+Those two are also checked on every save.
 
-**Checked on every save, but not proved:** a saved order isn't given a bridge while a direct root is free, a gardener cancels only their own order and only before it's grafted, grafting lowers the count of each piece, and a diary only grows.
+### Proved of particular calls
+A † marks what also needs valid rows.
+- **The planner** finds a tree whenever one can be made, and uses a bridge only if no direct graft can be. It takes the root that has the most to spare, and then the bridge.
+- **The shop** answers for exactly the varieties that are on offer. Each tree that it offers has approved joints, free pieces, a root that suits the garden and no needless bridge, and is shown under the names of its woods. It says no only when there's no such tree, and then lists exactly the heights at which there is one.
+- **Ordering** succeeds exactly when the variety is on offer and the tree that was shown is still such a tree. The order gets that tree.
+- **Canceling** succeeds exactly when the user may cancel, from a screen that's up to date. Nobody else loses their tree.†
+- **A mark** is taken only when it fits the order and the screen is up to date. It's then always taken†, though for "Not grafted yet" that's only tested. That mark returns exactly the tree's pieces, and a failed graft returns none.†
+- **The bench list** has exactly the open orders, each with its saved stage and tree. It flags a bridge, and lets the grower drop it, exactly when a direct graft has become possible.†
+- **Approving a pair** succeeds exactly when it has a variety on top and another listed wood below. Approving or withdrawing one changes no other pair.
+- **Settling,** which shares out the wood after a loss or a gain (src/fairness.stet), leaves an order alone if its tree is sound and there's enough of each wood for it and the older sound orders. So a shortage falls on the newest. An order stays on hold only if no tree can be made for it, even from the wood that newer orders have just been given.
+- **Privacy** (src/privacy.stet): a gardener's list has exactly their own orders. Trying to open, cancel or write on another's order is refused just as if it didn't exist. Adding, changing or removing another's order makes no difference to the screen of their own. Only one function can open a diary, and it does so for its owner and for growers, and nobody else.
 
-**Only tested:** everything on the page, turning a plan into the names that are shown, the emails, that no query shows a gardener another's order, who bears a shortage and who gets new wood first, the switch from a bridge to a direct graft, and that fair requests are accepted. The tests include gardeners racing for the last root, stale screens, lost replies, crashes, and random seasons that are compared with the test's own books.
+### Where the proofs stop
+- They take the store's word for its tables and indexes, and for who is signed in. They say nothing of a call that panics.
+- A start doesn't test all of "valid". Rows that an older release saved, or that were edited by hand, might not be, and what rests on it then says nothing.
+- The rule on steps sees only the start and end of a change, so it can't tell a failed graft from a mark that's taken back. Only the claims on `bench.mark` can.
+- Who bears a shortage and who gets wood first are proved of settling. A later mutation that moved wood between orders by itself wouldn't be held to them.
+- The privacy proof covers those four calls. It leaves out another's diary changing while a gardener looks at their own order. A gardener can also tell how many orders there are from their own order's number, and from the shop that wood has been taken.
+
+### Only tested
+- Everything on the page, signing in, roles and the emails.
+- The reason that the shop gives for a no, and its warning of a last piece. Which direct root the bench list names, the counts on the stock list, and the list of all orders.
+- That a fair change to the stock is accepted and saved as it was given, and that a pair can be withdrawn.
+- What each diary line says, that each query opens it as the real caller, and that no other route shows a gardener what's another's.
+
+The tests include gardeners racing for the last root, stale screens, lost replies and crashes. src/state.tests breaks each rule on purpose. In src/season.tests, three gardeners and a grower act at random, and after each action the offers, orders, counts and bench list have to agree with the test's own books.
 
 ## The code
-- src/ is the server. Start with planner.stet, rules.stet and reserving.stet. graftable.stet has definitions for the proofs.
+- src/ is the server. Start with planner.stet, rules.stet and reserving.stet. graftable.stet, fairness.stet, valid.stet and privacy.stet are only for the proofs.
 - site/src/ is the page, with a file for each screen, and share/ has what both sides use.
 - The page uses Stet's look, data tables, dialogs, tabs, menus, toasts and icons. It doesn't use the combobox or MultiSelect, since a root has only five soils to tick, and gardeners choose a variety from cards that show which can be made.
 
