@@ -5,6 +5,7 @@ import ./helpers { canceling, mark_off, newest_order, order_tree, recount }
 import ./main { play }
 import ./sample { open_nursery }
 import ./orders
+import ./bench
 
 with scenarios, test_tabs
 
@@ -68,5 +69,21 @@ test "a gardener can't write on someone else's order" {
     _ = open_nursery()
     number = order_tree(joined("ann"), "Stella", :loam)
     expect joined("mal").send(Server.orders.write(number, "Hello")) fails e and e.kind is :not_found
+  })
+}
+
+test "a gardener who floods an order with messages is stopped, and a grower can still cancel it" {
+  set_time_limit(2m)
+  play(() => {
+    (grower, mal) = (open_nursery(), joined("mal"))
+    number = order_tree(mal, "Stella", :loam)
+    for line in 2..=200 { mal.send(Server.orders.write(number, "Line {line}")) }
+    expect mal.send(Server.orders.write(number, "Line 201")) fails e
+      and e.message == "This order's diary is full, so please contact the nursery another way."
+
+    grower.send(Server.orders.write(number, "That's enough."))
+    expect grower.send(Server.bench.jobs())[0].note == "Line 200"
+    grower.send(canceling(newest_order(mal)))
+    expect grower.send(Server.orders.one(number)).diary.size == 202
   })
 }
