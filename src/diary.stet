@@ -8,6 +8,9 @@ import ./state { State }
 
 pub type Remark = Text where it.char_count() <= 1_000, "Keep this to 1,000 characters."
 
+// An order's screen shows all of its diary, so a gardener can't write in one that's this long.
+pub const max_lines = 200
+
 pub type Event = ordered | replanned | held | marked(Step) | canceled | message
 
 // `author_id` made the change, which for `replanned` and `held` may have been to something else.

@@ -64,6 +64,10 @@ pub State is saved_state.Stored {
     )
     proved require kept_diaries
 
+    has_room = is_grower or diaries_have_room(before, after)
+    kept_room = tx.keeps_rule("a gardener doesn't write in a diary that's full", has_room)
+    proved require kept_room
+
     // Only the tests that break a rule on purpose skip the proof.
     if not tx.skips_proof {
       proved require if valid.is_valid(before) { valid.is_valid(after) }
@@ -202,6 +206,17 @@ fn only_adds_entries(before: State, after: State) -> Bool {
   after.diaries.all_changes(before.diaries, ((number, _), was, now) => {
     was is none and now?.owner == after.orders.get(number)?.gardener_id
   })
+}
+
+// A line that records a move is always taken, so that a full diary can't stop a cancel.
+fn diaries_have_room(before: State, after: State) -> Bool {
+  after.diaries.all_changes(before.diaries, ((number, _), _, _) => {
+    after.diaries.count_under(number) <= diary.max_lines or has_moved(before, after, number)
+  })
+}
+
+fn has_moved(before: State, after: State, number: Int) -> Bool {
+  after.orders.get(number)?.revision != before.orders.get(number)?.revision
 }
 
 // ## How rows agree

@@ -261,3 +261,24 @@ test "a diary belongs to its order's gardener, and only grows" {
   expect broken_rule("gus", db => db.diaries.put((1, "b"), Private("bo", greeting))) == rule
   expect broken_rule("gus", db => db.diaries.remove((1, "a"))) == rule
 }
+
+test "a gardener doesn't write in a diary that's full" {
+  var before = sample_state()
+  for line in 2..=199 {
+    before.diaries.insert((1, "{line}"), Private("ann", greeting))
+  }
+
+  expect broken_rule("ann", before: before, db => greet(edit db)) == ""
+
+  before.diaries.insert((1, "200"), Private("ann", greeting))
+  expect broken_rule("ann", before: before, db => greet(edit db))
+    == "a gardener doesn't write in a diary that's full"
+  expect broken_rule("gus", before: before, db => greet(edit db)) == ""
+  expect broken_rule("ann", before: before, db => {
+    move(edit db, :canceled, none)
+    greet(edit db)
+  }) == ""
+}
+
+// Adds a line to the diary of Ann's order.
+fn greet(edit db: State) { db.diaries.insert((1, "b"), Private("ann", greeting)) }
