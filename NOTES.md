@@ -55,6 +55,7 @@
 - A graft that fails loses all its pieces. The order gets fresh wood, or goes on hold.
 - A grower can cancel an order until it's collected. Wood that was already grafted doesn't come back.
 - Each order has a diary of what has happened, in which its gardener and the growers can write.
-  Nothing in it can be edited or removed.
+  Nothing in it can be edited or removed. Once it has 200 lines its gardener can't write any more,
+  though they can still cancel.
 - A gardener is emailed when their tree is ready or goes on hold, and when the nursery cancels it or
   writes to them. The email waits two minutes, and isn't sent if it's no longer true.

@@ -41,6 +41,12 @@ pub fn entry(user: User, stored: Private<Entry>) -> Entry? {
   copy try stored.read(reader)
 }
 
+pub fn check_diary_has_room(db: State, user: User, number: Int) {
+  if not is_grower(user) and db.diaries.count_under(number) >= diary.max_lines {
+    fail calls.invalid("This order's diary is full, so please contact the nursery another way.")
+  }
+}
+
 // Returns why someone who may see this order can't cancel it, or none if they can.
 pub fn cancel_refusal(user: User, saved: Order) -> Str? {
   cancel_rules(saved.stage, is_grower: is_grower(user))

@@ -51,12 +51,18 @@ fn job(db: State, grower: User, catalog: Catalog, number: Int) -> Job {
     number,
     summary: orders.summarize(db, number, order),
     direct_root: shortcut(catalog, order).map(plan => trees.wood_of(db, plan.root).name),
-    note: last_note(access.entries(db, grower, number), order.gardener_id),
+    note: last_note(db, grower, number, order.gardener_id),
   }
 }
 
-fn last_note(entries: [diary.Entry], gardener_id: Str) -> Text {
-  entries.last_where(it => it.author_id == gardener_id and not it.remark.is_blank())?.remark else ""
+// This reads from the end, so that the bench list doesn't copy every diary.
+fn last_note(db: State, grower: User, number: Int, gardener_id: Str) -> Text {
+  for row in db.diaries.all().under(number).reversed() {
+    entry = access.entry(grower, row.value()) else panic("a grower can read every diary")
+    if entry.author_id == gardener_id and not entry.remark.is_blank() { return entry.remark }
+  }
+
+  ""
 }
 
 fn shortcut(catalog: Catalog, order: Order) -> Plan? {

@@ -3,6 +3,7 @@
 import server/backend { Tx }
 import server/private_rows { Private }
 import ../share/stages { Step }
+import ./fairness { is_untouched }
 import ./news
 import ./state { State }
 
@@ -25,8 +26,19 @@ pub spec fn only_grows(before: State, after: State) -> Bool {
   }
 }
 
+// Each new entry is on an order that has moved.
+pub spec fn only_tells_of_moves(before: State, after: State) -> Bool {
+  every key: (Int, Text) {
+    after.diaries.row(key) == before.diaries.row(key) or not is_untouched(before, after, key.0)
+  }
+}
+
 pub fn record(edit db: State, edit tx: Tx, number: Int, event: Event, remark: Remark = "") {
   claim only_grows(old db, db)
+  claim db.diaries.count_under(number) <= (old db).diaries.count_under(number) + 1
+  claim every key: (Int, Text) {
+    key.0 == number or db.diaries.row(key) == (old db).diaries.row(key)
+  }
 
   order = db.order(number)
   entry = Entry { at: tx.now, author_id: tx.user_id, event, remark }

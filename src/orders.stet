@@ -172,5 +172,6 @@ export mutation write(user: User, edit db: State, edit tx: Tx, number: Int, rema
     fail calls.invalid("Write a message first.", field: "remark")
   }
 
+  access.check_diary_has_room(db, user, number)
   diary.record(edit db, edit tx, number, :message, remark: remark)
 }

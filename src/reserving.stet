@@ -73,18 +73,18 @@ pub fn settle(edit db: State, edit tx: Tx) {
   claim every number: Int { had_its_turn(old db, db, number) }
   claim chose_well(old db, db)
   claim if orders_are_well_formed(old db) { orders_are_well_formed(db) }
-  claim diary.only_grows(old db, db)
+  claim diary.only_grows(old db, db) and diary.only_tells_of_moves(old db, db)
 
   held = hold_broken_orders(edit db)
   planned = plan_held_orders(edit db)
   for number in planned {
-    invariant diary.only_grows(old db, db)
+    invariant diary.only_grows(old db, db) and diary.only_tells_of_moves(old db, db)
 
     diary.record(edit db, edit tx, number, :replanned)
   }
 
   for number in held {
-    invariant diary.only_grows(old db, db)
+    invariant diary.only_grows(old db, db) and diary.only_tells_of_moves(old db, db)
 
     if not planned.has(number) { diary.record(edit db, edit tx, number, :held) }
   }
@@ -95,6 +95,7 @@ pub fn settle(edit db: State, edit tx: Tx) {
 // The unsound orders go first, since the pieces that they give up may be enough to end a shortage.
 fn hold_broken_orders(edit db: State) -> List<Int> {
   claim is_settled(db) and only_holds(old db, db)
+  claim every number in result { not is_untouched(old db, db, number) }
   claim every number: Int {
     if is_covered(old db, number) or is_in_order(old db, number) {
       is_untouched(old db, db, number)
@@ -108,6 +109,7 @@ fn hold_broken_orders(edit db: State) -> List<Int> {
   waiting = db.numbers_at(:waiting).reversed()
   for at, number in waiting {
     invariant all_are_sound(db) and only_holds(before, db)
+    invariant every other in held { not is_untouched(before, db, other) }
     invariant every other: Int { is_in_order(db, other) or waiting[at..].has(other) }
     invariant every other in waiting[at..] { db.orders.row(other)?.stage == :waiting }
     invariant every other: Int {
@@ -140,6 +142,7 @@ fn hold_broken_orders(edit db: State) -> List<Int> {
 // Holds each order that has lost a joint, or whose root no longer suits its garden.
 fn hold_unsound_orders(edit db: State) -> List<Int> {
   claim all_are_sound(db) and only_holds(old db, db)
+  claim every number in result { not is_untouched(old db, db, number) }
   claim every number: Int {
     if is_sound_job(old db, number) { is_untouched(old db, db, number) }
   }
@@ -152,6 +155,7 @@ fn hold_unsound_orders(edit db: State) -> List<Int> {
   waiting = db.numbers_at(:waiting)
   for at, number in waiting {
     invariant only_holds(old db, db)
+    invariant every other in held { not is_untouched(old db, db, other) }
     invariant every other: Int { is_sound_job(db, other) or waiting[at..].has(other) }
     invariant every other: Int {
       if is_sound_job(old db, other) { is_untouched(old db, db, other) }
@@ -182,6 +186,7 @@ fn hold(edit db: State, number: Int) {
 fn plan_held_orders(edit db: State) -> List<Int> {
   proved require is_settled(db)
   claim is_settled(db) and only_plans(old db, db)
+  claim every number in result { not is_untouched(old db, db, number) }
   claim chose_well(old db, db)
   claim every number: Int { had_its_turn(old db, db, number) }
 
@@ -193,6 +198,7 @@ fn plan_held_orders(edit db: State) -> List<Int> {
       if at < held.size and other >= held[at] { is_untouched(old db, db, other) }
     }
 
+    invariant every other in planned { not is_untouched(old db, db, other) }
     invariant chose_well(old db, db)
     invariant every other: Int { had_its_turn(old db, db, other) or held[at..].has(other) }
 
