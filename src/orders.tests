@@ -172,6 +172,29 @@ test "a wood that an order names can't be removed" {
   })
 }
 
+test "a gardener can order an orchard in a day, but can't go on filling the server" {
+  set_time_limit(2m)
+  play(() => {
+    (grower, ann, bo) = (open_nursery(), joined("ann"), joined("bo"))
+    for name in ["Bramley", "M26"] { recount(grower, name, 1_000) }
+    call = ordering(ann, "Bramley", :loam)
+    for _ in 0..400 { _ = ann.send(call) }
+    for number in 1..=100 { ann.send(Server.orders.write(number, "For the top field.")) }
+
+    // Canceling still works, but neither that nor a restart earns more.
+    ann.send(canceling(newest_order(ann)))
+    kill()
+    start([])
+    refusal = "You've sent 500 orders and messages today. Please go on tomorrow."
+    expect ann.send(call) fails e and e.message == refusal
+    expect ann.send(Server.orders.write(1, "One more")) fails e and e.message == refusal
+    expect bo.send(call) == 401
+
+    wait(24h)
+    expect ann.send(call) == 402
+  })
+}
+
 // ## Canceling
 
 test "a gardener cancels their order, which frees all of its pieces" {
