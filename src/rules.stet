@@ -13,7 +13,7 @@ pub State is saved_state.Stored {
 
   fn rules(before: State, after: State, edit tx: saved_state.Tx) {
     // A new table won't compile until it's listed here.
-    State { names, woods: _, pairs, orders: _, diaries: _ } = after
+    State { names, woods: _, pairs, orders: _, diaries: _, tallies: _ } = after
     is_grower = tx.role >= Role.grower.rank()
 
     only_own_name = names.all_changes(before.names, (member_id, _, _) => member_id == tx.user_id)
@@ -67,6 +67,10 @@ pub State is saved_state.Stored {
     has_room = is_grower or diaries_have_room(before, after)
     kept_room = tx.keeps_rule("a gardener doesn't write in a diary that's full", has_room)
     proved require kept_room
+
+    is_allowed = is_grower or keeps_allowance(before, after, tx.user_id, tx.now)
+    kept_allowance = tx.keeps_rule("a gardener keeps to their day's allowance", is_allowed)
+    proved require kept_allowance
 
     // Only the tests that break a rule on purpose skip the proof.
     if not tx.skips_proof {
@@ -213,6 +217,21 @@ fn diaries_have_room(before: State, after: State) -> Bool {
   after.diaries.all_changes(before.diaries, ((number, _), _, _) => {
     after.diaries.count_under(number) <= diary.max_lines or has_moved(before, after, number)
   })
+}
+
+// A change that adds an order or a message has to be counted, and no change gives any back.
+fn keeps_allowance(before: State, after: State, user_id: Text, now: Moment) -> Bool {
+  only_moves_orders = after.orders.all_changes(before.orders, (_, was, _) => was is not none)
+    and after.diaries.all_changes(
+      before.diaries,
+      ((number, _), _, _) => has_moved(before, after, number),
+    )
+  is_counted = allowance.spent(before, user_id, now)
+    < allowance.spent(after, user_id, now)
+    <= allowance.per_day
+
+  (only_moves_orders or is_counted)
+    and after.tallies.all_changes(before.tallies, (id, _, _) => id == user_id and is_counted)
 }
 
 fn has_moved(before: State, after: State, number: Int) -> Bool {

@@ -8,6 +8,7 @@ import server/private_rows { Private }
 import server/saved_state
 import server/store
 import ../share/stages { Stage }
+import ./allowance { Tally }
 import ./diary { Entry }
 import ./graftable
 import ./order { Order, OrderIndexes }
@@ -37,6 +38,7 @@ pub type State {
 
   // By the order's number, and then in the order that they were written.
   pub diaries: store.Table<(Int, Text), Private<Entry>> = store.Table(),
+  pub tallies: store.Table<Text, Tally> = store.Table(),  // by user id
 }
 
 pub State is store.Tables

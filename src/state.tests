@@ -1,5 +1,6 @@
 // These tests break each rule in `State.rules` on purpose. The mutations never do, so nothing else
 // would notice if a rule were weakened or removed.
+import time
 import ../share/garden { Soil }
 import ./wood { Kind, Root, Variety }
 
@@ -39,6 +40,16 @@ fn williams_for(
 
 fn recount(edit db: State, id: Text, on_hand: Int) {
   _ = db.woods.update(id, wood => { wood.on_hand = on_hand })
+}
+
+// Adds a second order, and counts it against its gardener's allowance.
+fn place(edit db: State, order: Order) {
+  set_tally(edit db, order.gardener_id, 1)
+  db.orders.put(2, order)
+}
+
+fn set_tally(edit db: State, user_id: Str, count: Int) {
+  db.tallies.put(user_id, Tally { day: time.date(Moment.epoch()), count })
 }
 
 // Moves Ann's order.
@@ -83,10 +94,10 @@ test "only a grower approves or withdraws a pair" {
 
 test "an order stays as its gardener placed it" {
   rule = "an order stays as its gardener placed it"
-  expect broken_rule("bo", db => db.orders.put(2, williams_for("bo", bridged))) == ""
+  expect broken_rule("bo", db => place(edit db, williams_for("bo", bridged))) == ""
   expect broken_rule(each("ann", "gus"), db => db.orders.put(2, williams_for("bo", bridged)))
     == rule
-  expect broken_rule("bo", db => db.orders.put(2, williams_for("bo", direct, :ready))) == rule
+  expect broken_rule("bo", db => place(edit db, williams_for("bo", direct, :ready))) == rule
   expect broken_rule("gus", db => db.orders.put(1, williams_for("bo", direct))) == rule
   expect broken_rule("gus", db => db.orders.put(1, williams_for("ann", none, :on_hold, :wet)))
     == rule
@@ -202,7 +213,7 @@ test "the other marks, a cancel and a new order leave the counts alone" {
 
 test "no piece is promised twice" {
   rule = "no piece is promised twice"
-  expect broken_rule("bo", db => db.orders.put(2, williams_for("bo", direct))) == rule
+  expect broken_rule("bo", db => place(edit db, williams_for("bo", direct))) == rule
   expect broken_rule("gus", db => recount(edit db, "williams", 0)) == rule
 
   var before = sample_state()
@@ -213,7 +224,7 @@ test "no piece is promised twice" {
 
 test "every joint on the bench list is approved" {
   rule = "every joint on the bench list is approved"
-  expect broken_rule("bo", db => db.orders.put(2, williams_for("bo", Plan { root: "quince" })))
+  expect broken_rule("bo", db => place(edit db, williams_for("bo", Plan { root: "quince" })))
     == rule
   expect broken_rule("gus", db => db.pairs.remove(("williams", "pyrodwarf"))) == rule
   (upper, lower) = each(("williams", "hardy"), ("hardy", "quince"))
@@ -225,7 +236,7 @@ test "every joint on the bench list is approved" {
 
 test "every root on the bench list suits its garden" {
   rule = "every root on the bench list suits its garden"
-  expect broken_rule("bo", db => db.orders.put(2, williams_for("bo", bridged, soil: :clay))) == rule
+  expect broken_rule("bo", db => place(edit db, williams_for("bo", bridged, soil: :clay))) == rule
   taller = Wood { ..quince, name: "Pyrodwarf", kind: :root(Root { height: :half, soils: [:loam] }) }
   expect broken_rule("gus", db => db.woods.put("pyrodwarf", taller)) == rule
 }
@@ -280,5 +291,22 @@ test "a gardener doesn't write in a diary that's full" {
   }) == ""
 }
 
-// Adds a line to the diary of Ann's order.
-fn greet(edit db: State) { db.diaries.insert((1, "b"), Private("ann", greeting)) }
+// Adds a line to the diary of Ann's order, and sets how many she has sent today.
+fn greet(edit db: State, count: Int = 1) {
+  db.diaries.insert((1, "b"), Private("ann", greeting))
+  set_tally(edit db, "ann", count)
+}
+
+test "a gardener keeps to their day's allowance" {
+  rule = "a gardener keeps to their day's allowance"
+  expect broken_rule("bo", db => db.orders.put(2, williams_for("bo", bridged))) == rule
+
+  var before = sample_state()
+  set_tally(edit before, "ann", 499)
+  expect broken_rule("ann", before: before, db => greet(edit db, count: 500)) == ""
+  expect broken_rule("ann", before: before, db => move(edit db, :canceled, none)) == ""
+  wrong = each(1, 499, 501)
+  expect broken_rule("ann", before: before, db => greet(edit db, count: wrong)) == rule
+  expect broken_rule("ann", before: before, db => db.tallies.remove("ann")) == rule
+  expect broken_rule("bo", before: before, db => set_tally(edit db, "ann", 500)) == rule
+}
