@@ -8,8 +8,9 @@
   be working from a printed list.
 - **Does a pair join both ways up?** We say no. "Williams on Comice" doesn't approve "Comice on
   Williams".
-- **Is there a limit on orders, or a price?** The brief has neither, so there's neither. A grower can
-  cancel the orders of someone who hoards wood, and disable their account.
+- **Is there a limit on orders, or a price?** The brief has neither. Rule 15 only protects the
+  server, so anyone who joins can still reserve all of a small nursery's wood. A grower can disable
+  them, but then has to cancel their orders one at a time. The alternative is a cap on open orders.
 
 ## Rules that must always hold
 ### Trees
@@ -34,6 +35,8 @@
     every order, and may order trees too.
 13. An **admin** is a grower who also gives out roles.
 14. An order is never removed, and who it's for and what they asked for never change.
+15. A gardener sends at most 500 orders and messages in a day (UTC), and can't write in a diary that
+    has 200 lines. Neither limit stops a cancel, or applies to a grower.
 
 ## Other rules that a user would notice
 - An order is for one tree. Heights come in four bands, and a root gives exactly one of them.
@@ -55,7 +58,6 @@
 - A graft that fails loses all its pieces. The order gets fresh wood, or goes on hold.
 - A grower can cancel an order until it's collected. Wood that was already grafted doesn't come back.
 - Each order has a diary of what has happened, in which its gardener and the growers can write.
-  Nothing in it can be edited or removed. Once it has 200 lines its gardener can't write any more,
-  though they can still cancel.
+  Nothing in it can be edited or removed.
 - A gardener is emailed when their tree is ready or goes on hold, and when the nursery cancels it or
   writes to them. The email waits two minutes, and isn't sent if it's no longer true.

@@ -4,6 +4,7 @@ import calls
 import server/backend { User }
 import server/private_rows { Private }
 import ../share/stages { Stage }
+import ./allowance
 import ./diary { Entry }
 import ./order { Order }
 import ./roles { Role }
@@ -39,6 +40,11 @@ pub fn entry(user: User, stored: Private<Entry>) -> Entry? {
 
   reader = private_rows.read_as(if is_grower(user) { stored.owner } else { user.id })
   copy try stored.read(reader)
+}
+
+// Call this for each new order or message. Growers have no limit.
+pub fn spend_allowance(edit db: State, user: User, now: Moment) {
+  if not is_grower(user) { allowance.spend(edit db, user.id, now) }
 }
 
 pub fn check_diary_has_room(db: State, user: User, number: Int) {

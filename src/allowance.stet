@@ -1,5 +1,6 @@
 // Anyone can join, and their orders and messages are kept for good. So that one account can't fill
 // the server, a gardener may only send so many of those in a day.
+import calls
 import time
 import ./state { State }
 
@@ -10,5 +11,18 @@ pub const per_day = 500
 pub data Tally { day: time.Date, count: Int }
 
 pub fn spent(db: State, user_id: Text, now: Moment) -> Int {
-  if db.tallies.get(user_id) is some(tally) and tally.day == time.date(now) { tally.count } else { 0 }
+  if db.tallies.get(user_id) is some(tally) and tally.day == time.date(now) {
+    tally.count
+  } else {
+    0
+  }
+}
+
+pub fn spend(edit db: State, user_id: Text, now: Moment) {
+  count = spent(db, user_id, now)
+  if count >= per_day {
+    fail calls.invalid("You've sent {per_day} orders and messages today. Please go on tomorrow.")
+  }
+
+  db.tallies.put(user_id, Tally { day: time.date(now), count: count + 1 })
 }

@@ -4,6 +4,7 @@ import server/backend { Tx, User }
 import ../share/stages { Stage }
 import ./access
 import ./account
+import ./allowance
 import ./diary { Entry, Event, Remark }
 import ./fairness { is_untouched, moved }
 import ./graftable { is_good, is_offered, is_settled, promised }
@@ -97,7 +98,7 @@ export query one(user: User, db: State, number: Int) -> Details {
 // `shown` comes from the browser, so it's judged against the stock as it is now. It needn't be the
 // planner's first choice any more, or each order would spoil other people's open screens.
 export mutation place(
-  _: User,
+  user: User,
   edit db: State,
   edit tx: Tx,
   request: Request,
@@ -105,7 +106,10 @@ export mutation place(
   remark: Remark = "",
 ) -> Int {
   claim if succeeds and is_valid(old db) { is_valid(db) }
-  claim succeeds == (is_offered(old db, request.variety) and is_good(old db, request, shown.value))
+  spec may_order = user.role >= Role.grower.rank()
+    or allowance.spent(old db, user.id, old tx.now) < allowance.per_day
+  claim succeeds
+    == (may_order and is_offered(old db, request.variety) and is_good(old db, request, shown.value))
 
   // The gardener gets the tree that they were shown.
   claim if succeeds {
@@ -116,6 +120,7 @@ export mutation place(
     fail calls.not_found("The nursery no longer offers that variety.")
   }
 
+  access.spend_allowance(edit db, user, tx.now)
   number = reserving.place(edit db, tx, request, shown.value)
   diary.record(edit db, edit tx, number, :ordered, remark: remark)
   number
@@ -173,5 +178,6 @@ export mutation write(user: User, edit db: State, edit tx: Tx, number: Int, rema
   }
 
   access.check_diary_has_room(db, user, number)
+  access.spend_allowance(edit db, user, tx.now)
   diary.record(edit db, edit tx, number, :message, remark: remark)
 }

@@ -9,7 +9,6 @@ import ./wood { Root, Wood }
 import ./orders
 import ./stock
 import ./pairs
-import ./shop
 
 with scenarios, test_tabs
 
