@@ -1,11 +1,14 @@
 import calls { Edit, Seen }
 import test_tabs { css }
+import server/saved_state
 import server/scenarios { TestClient }
 import ./account { joined }
 import ./helpers { counts, newest_order, order_tree, recount, stocked }
 import ./main { play }
 import ./sample { open_nursery }
-import ./wood { Root, Wood }
+import ./roles { Role }
+import ./state { Approval }
+import ./wood { Root, Variety, Wood }
 import ./orders
 import ./stock
 import ./pairs
@@ -101,4 +104,46 @@ test "a pair isn't withdrawn from a screen that doesn't know of its new order" {
     expect ann.send(withdrawing) fails e and e.kind is :forbidden
     expect roots(ann) == ["Gisela 5"]
   })
+}
+
+// A thousand varieties each join a dozen roots, and 15,000 orders are waiting on the first root.
+fn large_nursery() -> State {
+  var db = State {}
+  root = Wood {
+    name: "Root",
+    fruit: :apple,
+    on_hand: 15_000,
+    kind: :root(Root { height: :bush, soils: [:loam] }),
+  }
+
+  for r in 0..12 { db.woods.insert("r{r}", Wood { ..root, name: "Root {r}" }) }
+  for v in 0..1_000 {
+    db.woods.insert("v{v}", Wood { ..root, name: "Variety {v}", kind: :variety(Variety {}) })
+    for r in 0..12 {
+      db.pairs.insert(("v{v}", "r{r}"), Approval { grower_id: "gus", at: Moment.epoch() })
+    }
+  }
+
+  for number in 1..=15_000 {
+    request = Request { variety: "v{number % 1_000}", height: :bush, soil: :loam }
+    plan = Plan { root: "r0" }
+    db.orders.insert(number, Order {
+      gardener_id: "ann",
+      request,
+      placed: Moment.epoch(),
+      stage: :waiting,
+      plan,
+    })
+  }
+
+  db
+}
+
+// The server gives up on a change that has computed for ten seconds, and other changes wait for it.
+test "a large nursery can lose a root that thousands of orders were waiting on" {
+  var db = large_nursery(), tx = saved_state.fake_tx("gus", Moment.epoch(), Role.grower.rank())
+  _ = db.woods.update("r0", wood => { wood.on_hand = 0 })
+  settle(edit db, edit tx)
+  expect db.numbers_at(:waiting).size == 15_000 and db.reserved("r0") == 0
+  for r in 1..12 { expect db.reserved("r{r}") is 1_363 | 1_364 }
 }
