@@ -75,6 +75,9 @@ pub fn settle(edit db: State, edit tx: Tx) {
   claim if orders_are_well_formed(old db) { orders_are_well_formed(db) }
   claim diary.only_grows(old db, db) and diary.only_tells_of_moves(old db, db)
 
+  // However many orders move, the stock and its pairs are copied only once.
+  claim State.catalog.calls.size <= 1
+
   held = hold_broken_orders(edit db)
   planned = plan_held_orders(edit db)
   for number in planned {
