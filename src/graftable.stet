@@ -132,6 +132,9 @@ pub spec fn mirrors(catalog: Catalog, db: State) -> Bool {
         ((catalog.free.get(id) else 0) >= 0) == (surplus(db, id) >= 0)
       }
     })
+    and (every id: Text {
+      if surplus(db, id) >= 0 { (catalog.free.get(id) else 0) == surplus(db, id) }
+    })
     and (every pair: Pair { catalog.pairs.has(pair) == (db.pairs.row(pair) is not none) })
 }
 
@@ -170,9 +173,11 @@ pub proof fn one_order_changed(before: State, db: State, number: Int, id: Text) 
 
   spec is_taken = holders(db, id).has(number) and not holders(before, id).has(number)
   claim promised(db, id) <= promised(before, id) + (if is_taken { 1 } else { 0 })
+  claim if is_taken { promised(db, id) > promised(before, id) }
 
   was = holders(before, id).keys()
   pigeonhole(holders(db, id).keys(), other => other, if is_taken { was + [number] } else { was })
+  if is_taken { pigeonhole(was + [number], other => other, holders(db, id).keys()) }
 }
 
 // A wood that's short has been promised to some order, and that one wouldn't be in order.

@@ -151,6 +151,12 @@ pub fn Catalog.shortcut(self, request: Request, reserved: Plan) -> Plan? {
   if plan.bridge is none { plan } else { none }
 }
 
+pub fn Catalog.set_aside(edit self, request: Request, plan: Plan) {
+  @free[request.variety] = @spare(request.variety) - 1
+  @free[plan.root] = @spare(plan.root) - 1
+  if plan.bridge is some(bridge) { @free[bridge] = @spare(bridge) - 1 }
+}
+
 fn Catalog.roots_for(self, request: Request) -> List<Text> {
   claim every id: Text { result.has(id) == @has_root(id, request) }
   claim @is_ranked(result)

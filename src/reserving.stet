@@ -230,7 +230,8 @@ fn plan_held_orders(edit db: State) -> List<Int> {
     }
 
     planned.push(number)
-    catalog = db.catalog()
+    catalog.set_aside(order.request, plan)
+    prove every id: Text { surplus(db, id) >= 0 } by { graftable.nothing_is_short(db, id) }
   }
 
   planned
@@ -242,7 +243,10 @@ fn reserve(edit db: State, number: Int, order: Order) {
   proved require db.orders.row(number)?.stage != :waiting
   claim db.orders.row(number) == order and db.orders.differs_only_at(old db.orders, number)
   claim order.plan is some(plan) and is_well_chosen(db, order.request, plan)
-  claim every id: Text { surplus(db, id) <= surplus(old db, id) }
+  claim every id: Text {
+    surplus(db, id) == surplus(old db, id) - (if graftable.holds(order, id) { 1 } else { 0 })
+  }
+
   claim every id: Text {
     if graftable.holders(db, id).has(number) { surplus(old db, id) >= 1 }
   }
@@ -255,16 +259,13 @@ fn reserve(edit db: State, number: Int, order: Order) {
   spec before = db
   db.orders.put(number, order)
   prove every id: Text {
-    promised(db, id) <= promised(before, id) + (if graftable.holds(order, id) { 1 } else { 0 })
+    promised(db, id) == promised(before, id) + (if graftable.holds(order, id) { 1 } else { 0 })
   } by {
     graftable.one_order_changed(before, db, number, id)
+    graftable.one_order_changed(db, before, number, id)
   }
 
   prove every id: Text {
     promised(db, id) <= promised(before, id) or surplus(db, id) >= 0
-  }
-
-  prove every id: Text { promised(before, id) <= promised(db, id) } by {
-    graftable.one_order_changed(db, before, number, id)
   }
 }
