@@ -1,9 +1,10 @@
 import tasks
 import test_tabs { BrowserTab, css }
-import server/scenarios
+import server/scenarios { wait }
 import ./account { joined }
-import ./helpers { canceling, counts, mark_off, newest_order, order_tree }
+import ./helpers { canceling, counts, mark_off, newest_order, order_tree, recount, stocked }
 import ./main { play }
+import ./pairs
 import ./people { invited }
 import ./sample { open_nursery }
 
@@ -111,6 +112,29 @@ test "a bridged tree can be switched to a direct root once one is free" {
     expect pile(tab, "Roots to lift") == ["1 × Pyrodwarf"]
       and pile(tab, "Bridges to cut").is_empty()
     expect counts(grower, "Beurré Hardy") == (15, 0) and counts(grower, "Quince A") == (10, 0)
+  })
+}
+
+test "a tree that loses its bridge goes onto the root that the grower was shown, or stays as it is" {
+  play(() => {
+    (grower, ann) = (open_nursery(), joined("ann"))
+    recount(grower, "Pyrodwarf", 0)
+    _ = order_tree(ann, "Williams", :loam)
+    recount(grower, "Pyrodwarf", 1)
+    tab = grower.open_tab("/bench")
+    expect tab.has_text(css(".alert.success"), "can go straight onto Pyrodwarf.")
+
+    // While the press is on its way, a more plentiful root becomes possible.
+    tab.set_network(:late_request(5s))
+    tab.click("Graft order 1 directly")
+    grower.send(
+      Server.pairs.approve(stocked(grower, "Williams").id, stocked(grower, "Quince A").id)
+    )
+    is_lost = each(false, true)
+    if is_lost { recount(grower, "Pyrodwarf", 0) }
+    wait(20s)
+    tree = newest_order(ann).tree
+    expect if is_lost { tree.bridge == "Beurré Hardy" } else { tree.root == "Pyrodwarf" }
   })
 }
 
