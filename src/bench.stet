@@ -4,7 +4,7 @@ import server/backend { Staff, Tx, User }
 import ../share/stages { Stage, Step }
 import ./access
 import ./diary
-import ./graftable { has_needless_bridge, mirrors }
+import ./graftable { could_go_straight_onto, has_needless_bridge, mirrors }
 import ./order { Order }
 import ./orders { is_current, Summary, Version }
 import ./planner { Catalog, Plan }
@@ -16,13 +16,18 @@ import ./wood { Count, Wood }
 
 // `direct_root` names a root that would now let a bridged tree do without its bridge. `note` is
 // the last thing that the gardener wrote.
-pub data Job { key number: Int, summary: Summary, direct_root: Text?, note: Text }
+pub data Job { key number: Int, summary: Summary, direct_root: DirectRoot?, note: Text }
+
+pub data DirectRoot { id: Text, name: Text }
 
 // The job shows the saved order, and names a direct root just when the bridge could be dropped.
 spec fn Job.is_true(self, db: State) -> Bool {
   db.orders.row(@number) is some(order)
     and @summary.shows(db, @number, order)
     and (if is_valid(db) { (@direct_root is not none) == has_needless_bridge(db, order) })
+    and (if is_valid(db) and @direct_root is some(root) {
+      could_go_straight_onto(db, order, root.id) and root.name == db.woods.row(root.id)?.name
+    })
 }
 
 const open_stages: [Stage] = [:on_hold, :waiting, :grafted, :ready]
@@ -50,7 +55,8 @@ fn job(db: State, grower: User, catalog: Catalog, number: Int) -> Job {
   Job {
     number,
     summary: orders.summarize(db, number, order),
-    direct_root: shortcut(catalog, order).map(plan => trees.wood_of(db, plan.root).name),
+    direct_root: shortcut(catalog, order)
+      .map(plan => DirectRoot { id: plan.root, name: trees.wood_of(db, plan.root).name }),
     note: last_note(db, grower, number, order.gardener_id),
   }
 }
@@ -84,19 +90,26 @@ proof fn shortcut_agrees(catalog: Catalog, db: State, number: Int) {
   }
 }
 
-export mutation drop_bridge(_: Staff, edit db: State, edit tx: Tx, seen: Seen<Version>) {
+export mutation drop_bridge(
+  _: Staff,
+  edit db: State,
+  edit tx: Tx,
+  seen: Seen<Version>,
+  shown: Seen<DirectRoot>,
+) {
   claim if succeeds and is_valid(old db) { is_valid(db) }
   claim if is_valid(old db) {
     succeeds
       == (is_current(old db, seen.value)
         and (old db).orders.row(seen.value.number) is some(was)
-        and has_needless_bridge(old db, was))
+        and could_go_straight_onto(old db, was, shown.value.id))
   }
 
+  // The grower gets the root that they were shown.
   claim if succeeds and is_valid(old db) {
     db.orders.row(seen.value.number) is some(now)
       and now.stage is :waiting
-      and now.plan?.bridge is none
+      and now.plan == Plan { root: shown.value.id }
   }
 
   spec before = db

@@ -100,7 +100,8 @@ test "a bridged tree can be switched to a direct root once one is free" {
     (grower, ann, bo) = (open_nursery(), joined("ann"), joined("bo"))
     for gardener in [copy ann, copy bo] { _ = order_tree(gardener, "Williams", :loam) }
     expect grower.send(Server.bench.jobs()).all(job => job.direct_root is none)
-    expect grower.send(Server.bench.drop_bridge(Seen.of(newest_order(bo).version))) fails e
+    taken = Seen.of(DirectRoot { id: stocked(grower, "Pyrodwarf").id, name: "Pyrodwarf" })
+    expect grower.send(Server.bench.drop_bridge(Seen.of(newest_order(bo).version), taken)) fails e
       and e.message == "There's no free root that this tree could go straight onto."
 
     ann.send(canceling(newest_order(ann)))

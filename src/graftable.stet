@@ -119,6 +119,15 @@ pub spec fn has_needless_bridge(db: State, order: Order) -> Bool {
     and not needs_bridge(db, order.request, plan.root)
 }
 
+// The order is waiting with a bridge, and could have this root and no bridge.
+pub spec fn could_go_straight_onto(db: State, order: Order, root: Text) -> Bool {
+  order.stage is :waiting
+    and order.plan is some(plan)
+    and plan.bridge is not none
+    and is_sound(db, order.request, Plan { root })
+    and (root == plan.root or surplus(db, root) >= 1)
+}
+
 // ## Lemmas
 
 // The planner's copy of the stock agrees with what's saved.
@@ -177,7 +186,9 @@ pub proof fn one_order_changed(before: State, db: State, number: Int, id: Text) 
 
   was = holders(before, id).keys()
   pigeonhole(holders(db, id).keys(), other => other, if is_taken { was + [number] } else { was })
-  if is_taken { pigeonhole(was + [number], other => other, holders(db, id).keys()) }
+  if is_taken {
+    pigeonhole(was + [number], other => other, holders(db, id).keys())
+  }
 }
 
 // A wood that's short has been promised to some order, and that one wouldn't be in order.

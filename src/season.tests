@@ -6,7 +6,7 @@ import server/scenarios { TestClient }
 import ../share/garden { Soil }
 import ../share/stages { Stage, Step }
 import ./account { joined, signed_in }
-import ./bench
+import ./bench { DirectRoot }
 import ./helpers { canceling }
 import ./main { play }
 import ./orders { Summary }
@@ -38,7 +38,7 @@ type Action =
   | cancel(by: Person, order: Pick)
   | mark(order: Pick, Step)
   | advance(order: Pick, step: Pick)
-  | drop_bridge(order: Pick)
+  | drop_bridge(order: Pick, root: Pick)
   | recount(Pear, Few)
   | change_root(root: Pick, Tolerance, Few)
   | toggle(upper: Pear, lower: Pear)
@@ -209,7 +209,7 @@ fn Season.step(edit self, action: Action) {
       steps = Step.all.filter(it => outcome(@books.orders[order % count].stage, it) is not none)
       if not steps.is_empty() { @mark(order % count, steps[step % steps.size]) }
     }
-    :drop_bridge(order) => @drop_bridge(order % count)
+    :drop_bridge(order, root) => @drop_bridge(order % count, roots[root % 2])
     :recount(pear, on_hand) => @update(pear, on_hand, none)
     :change_root(root, tolerance, on_hand) => @update(roots[root % 2], on_hand, tolerance)
     :toggle(upper, lower) => @toggle(upper, lower)
@@ -270,16 +270,21 @@ fn Season.mark(edit self, at: Int, step: Step) {
   @books.move(at, stage, if stage is :on_hold { [] } else { order.pieces })
 }
 
-fn Season.drop_bridge(edit self, at: Int) {
-  (call, trees) = (Server.bench.drop_bridge(Seen.of(@shown[at].version)), @books.shortcuts(at))
-  if trees.is_empty() {
+fn Season.drop_bridge(edit self, at: Int, root: Pear) {
+  direct_root = DirectRoot { id: @ids[Int(root)], name: root.name }
+  call = Server.bench.drop_bridge(Seen.of(@shown[at].version), Seen.of(direct_root))
+  order = copy @books.orders[at]
+  is_possible = order.stage is :waiting
+    and order.pieces.size == 3
+    and @books.is_sound([order.variety, root], order.soil)
+    and (order.pieces.has(root) or @books.free(root) > 0)
+  if not is_possible {
     expect @grower().send(call) fails e and e.kind is :invalid
     return
   }
 
   @grower().send(call)
-  @look()
-  @books.move(at, :waiting, choice(trees, @shown[at].tree))
+  @books.move(at, :waiting, [order.variety, root])
 }
 
 // A grower is never stopped from recording a loss.
@@ -344,7 +349,7 @@ fn Season.check(self) {
     direct_roots = @books.shortcuts(job.number - 1).map(tree => Text(tree[1].name))
     expect job.summary == @shown[job.number - 1]
     expect if job.direct_root is some(root) {
-      direct_roots.has(root)
+      direct_roots.has(root.name)
     } else {
       direct_roots.is_empty()
     }

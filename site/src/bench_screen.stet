@@ -3,7 +3,7 @@ import calls
 import icons { Icon }
 import widgets/tabs
 import ../../share/stages { Stage }
-import ../../src/bench { Job }
+import ../../src/bench { DirectRoot, Job }
 import ../../src/orders { Summary }
 import ./cutting_list { CuttingList }
 import ./job_table { JobTable }
@@ -58,17 +58,18 @@ view BenchScreen(edit tab: Tab = :to_graft) at "/bench" in Shell {
   </tabs.Panel>
 }
 
-view DirectGraftNotice(order: Summary, root: Str) {
+view DirectGraftNotice(order: Summary, root: DirectRoot) {
   live decision = calls.deciding_on(order.version)
+  live choice = calls.deciding_on(root)
 
   <div class="alert success row">
     <span>
-      "Order {order.number} no longer needs its bridge. {order.tree.variety} can go straight onto {root}."
+      "Order {order.number} no longer needs its bridge. {order.tree.variety} can go straight onto {root.name}."
     </span>
     <button
       class="small end screen-only"
       aria-label="Graft order {order.number} directly"
-      on.click={await Server.bench.drop_bridge(@decision.seen)}
+      on.click={await Server.bench.drop_bridge(@decision.seen, @choice.seen)}
     >
       "Graft it directly"
     </button>
