@@ -44,6 +44,7 @@
 - Orders are numbered from 1, across all gardeners.
 - A gardener gets the tree that they were shown. If that can no longer be made, or no longer needs
   its bridge, nothing is reserved and they're shown what can be made now.
+- A grower who drops a bridge gets the root that they were shown, or nothing changes.
 - A variety that's kept for bridging only can't be ordered. Orders that it already has still stand.
 - No two woods have the same name, whatever the capitals or spaces.
 - A grower is never stopped from recording a loss. If a recount, a change to a root or a withdrawn pair

@@ -113,12 +113,15 @@ export mutation drop_bridge(
   }
 
   spec before = db
-  (order, catalog) = (unchanged_order(db, seen), db.catalog())
-  proof shortcut_agrees(catalog, db, seen.value.number)
-  plan = shortcut(catalog, order)
-    else fail calls.invalid("There's no free root that this tree could go straight onto.")
-  spec root = plan.root
-  db.orders.put(seen.value.number, order.moved_to(:waiting, plan))
+  (order, root) = (unchanged_order(db, seen), shown.value.id)
+  direct = order.moved_to(:waiting, Plan { root })
+  has_bridge = order.stage is :waiting and order.plan?.bridge is not none
+  has_root = order.plan?.root == root or db.reserved(root) < db.on_hand(root)
+  if not (has_bridge and has_root and db.is_sound(direct)) {
+    fail calls.invalid("This tree can no longer go straight onto that root.")
+  }
+
+  db.orders.put(seen.value.number, direct)
   prove if is_valid(before) { graftable.is_in_order(db, seen.value.number) } by {
     graftable.one_order_changed(before, db, seen.value.number, order.request.variety)
     graftable.one_order_changed(before, db, seen.value.number, root)

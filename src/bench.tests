@@ -102,7 +102,7 @@ test "a bridged tree can be switched to a direct root once one is free" {
     expect grower.send(Server.bench.jobs()).all(job => job.direct_root is none)
     taken = Seen.of(DirectRoot { id: stocked(grower, "Pyrodwarf").id, name: "Pyrodwarf" })
     expect grower.send(Server.bench.drop_bridge(Seen.of(newest_order(bo).version), taken)) fails e
-      and e.message == "There's no free root that this tree could go straight onto."
+      and e.message == "This tree can no longer go straight onto that root."
 
     ann.send(canceling(newest_order(ann)))
     tab = grower.open_tab("/bench")
