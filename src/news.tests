@@ -61,3 +61,15 @@ test "a gardener hears of a hold, a message and a cancellation" {
     expect mail_to_ann(since)[0] == "Your Stella tree has been canceled by the nursery."
   })
 }
+
+test "a gardener still hears that their tree is ready if it was marked collected by mistake" {
+  play(() => {
+    grower = open_nursery()
+    number = order_tree(joined("ann"), "Stella", :loam)
+    since = checkpoint()
+    for step in [Step.graft, :take_well, :collect] { mark_off(grower, number, step) }
+    expect mail_to_ann(since).is_empty()
+    mark_off(grower, number, :undo_collect)
+    expect mail_to_ann(since).first() == "Your Stella tree is ready to collect."
+  })
+}
