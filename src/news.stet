@@ -6,7 +6,7 @@ import smtp
 import server/backend { Tx }
 import server/jobs
 import server/mail
-import ../share/stages { Stage }
+import ../share/stages { Stage, Step }
 import ./diary { Event }
 import ./mail_settings { Mailer }
 import ./state { database }
@@ -35,6 +35,15 @@ table is_still_true(topic: Topic, stage: Stage) -> Bool {
   :on_hold              | :on_hold => true
   :canceled or :message | _        => true
   _                     | _        => false
+}
+
+// An email is dropped if the order has left its stage, so every way into that stage has to queue
+// one.
+claim every step: Step {
+  every is_by_gardener: Bool {
+    topic = topic_of(:marked(step), is_by_gardener)
+    (topic == :ready) == (step.to is :ready) and (topic == :on_hold) == (step.to is :on_hold)
+  }
 }
 
 data News { number: Int, topic: Topic }
