@@ -61,4 +61,5 @@
 - Each order has a diary of what has happened, in which its gardener and the growers can write.
   Nothing in it can be edited or removed.
 - A gardener is emailed when their tree is ready or goes on hold, and when the nursery cancels it or
-  writes to them. The email waits two minutes, and isn't sent if it's no longer true.
+  writes to them. The email waits two minutes, and isn't sent if it's no longer true. Taking back
+  "collected" makes the tree ready again, so they may be told that twice.
