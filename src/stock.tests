@@ -53,6 +53,10 @@ test "no two woods have the same name, whatever the capitals or spaces" {
     _ = grower.send(Server.stock.add(comice))
     expect grower.send(Server.stock.add(Wood { ..comice, name: " COMICE" })) fails e
       and e.message == "Comice is already in the stock list."
+
+    _ = grower.send(Server.stock.add(Wood { ..comice, name: "Old Home" }))
+    expect grower.send(Server.stock.add(Wood { ..comice, name: "Old  Home" })) fails e
+      and e.message == "Old Home is already in the stock list."
   })
 }
 
