@@ -60,6 +60,41 @@ test "no two woods have the same name, whatever the capitals or spaces" {
   })
 }
 
+table Gap    | text: Str {
+  nothing    | ""
+  space      | " "
+  doubled    | "  "
+  tab        | "\t"
+  no_break   | "\u{a0}"
+  zero_width | "\u{200b}"
+}
+
+// What someone types before each character of a name, and whether they use a capital.
+type Typing = [(Gap, Bool); 5]
+
+fn typed(name: Str, typing: Typing) -> Wood {
+  var text = ""
+  for i, (gap, is_capital) in typing {
+    letter = name[i..i + 1]
+    text.add(gap.text)
+    text.add(if is_capital { letter.upper_ascii() } else { letter.lower_ascii() })
+  }
+
+  Wood { ..comice, name: text }
+}
+
+test "two names clash just when they have the same letters, however each was typed" (
+  first: Typing,
+  second: Typing,
+) {
+  var db = State {}
+  db.woods.insert("listed", checked(db, "listed", typed("MM106", first)))
+  db.woods.insert("other", checked(db, "other", typed("MM111", second)))
+  expect checked(db, each("new", "other"), typed("MM106", second)) fails e
+    and e.message.ends_with("is already in the stock list.")
+  _ = checked(db, "listed", typed("MM106", second))
+}
+
 test "a grower recounts a wood, and then removes it" {
   play(() => {
     grower = signed_in("admin")
