@@ -99,10 +99,26 @@ pub fn find(db: State, id: Str) -> Wood {
 fn checked(db: State, id: Str, wood: Wood) -> Wood {
   name =
     WoodName.of(unicode.trim(wood.name)) else fail calls.invalid("Enter a name.", field: "name")
-  if db.woods.find(it => it.name, unicode.name_key(name)) is some((other_id, other))
-      and other_id != id {
-    fail calls.invalid("{other.name} is already in the stock list.", field: "name")
+
+  // A wood may always keep its name, so a clash that an older release saved can't stop a recount.
+  if db.woods.get(id)?.name != name {
+    letters = letters_of(name)
+    for (other_id, other) in db.woods.all().to_list() {
+      if other_id != id and letters_of(other.name) == letters {
+        fail calls.invalid("{other.name} is already in the stock list.", field: "name")
+      }
+    }
   }
 
   Wood { ..wood, name }
+}
+
+// A name without its capitals, its spaces, or anything else that's invisible.
+fn letters_of(name: Str) -> Text {
+  var letters = ""
+  for letter in name.chars {
+    if not (letter.is_space() or unicode.is_default_ignorable(letter)) { letters.push_char(letter) }
+  }
+
+  unicode.name_key(letters)
 }

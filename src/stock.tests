@@ -95,6 +95,13 @@ test "two names clash just when they have the same letters, however each was typ
   _ = checked(db, "listed", typed("MM106", second))
 }
 
+test "a wood can still be recounted if an older release let its name clash" {
+  var db = State {}
+  db.woods.insert("a", comice)
+  db.woods.insert("b", Wood { ..comice, name: "Co mice" })
+  expect checked(db, "a", Wood { ..comice, on_hand: 0 }) == Wood { ..comice, on_hand: 0 }
+}
+
 test "a grower recounts a wood, and then removes it" {
   play(() => {
     grower = signed_in("admin")
