@@ -25,6 +25,7 @@
 6. An order reserves all of its pieces, or none of them.
 7. No piece is promised twice: the orders never reserve more of a wood than the nursery has.
 8. Canceling an order frees its pieces, and changes no count. Grafting uses up exactly one of each.
+   A waiting order only loses its wood to a change in the stock or the pairs.
 9. A wood that an order names is never removed, and a root never turns into a variety.
 
 ### People

@@ -4,7 +4,8 @@ import server/backend { Staff, Tx, User }
 import ../share/stages { Stage, Step }
 import ./access
 import ./diary
-import ./graftable { could_go_straight_onto, has_needless_bridge, mirrors }
+import ./fairness { spares_the_others }
+import ./graftable { is_in_order, surplus, could_go_straight_onto, has_needless_bridge, mirrors }
 import ./order { Order }
 import ./orders { is_current, Summary, Version }
 import ./planner { Catalog, Plan }
@@ -98,6 +99,7 @@ export mutation drop_bridge(
   shown: Seen<DirectRoot>,
 ) {
   claim if succeeds and is_valid(old db) { is_valid(db) }
+  claim if succeeds and is_valid(old db) { spares_the_others(old db, db, seen.value.number) }
   claim if is_valid(old db) {
     succeeds
       == (is_current(old db, seen.value)
@@ -122,11 +124,13 @@ export mutation drop_bridge(
   }
 
   db.orders.put(seen.value.number, direct)
-  prove if is_valid(before) { graftable.is_in_order(db, seen.value.number) } by {
-    graftable.one_order_changed(before, db, seen.value.number, order.request.variety)
-    graftable.one_order_changed(before, db, seen.value.number, root)
+  prove every id: Text {
+    if is_valid(before) { surplus(db, id) >= min(0, surplus(before, id)) }
+  } by {
+    graftable.one_order_changed(before, db, seen.value.number, id)
   }
 
+  prove if is_valid(before) { graftable.is_settled(db) }
   diary.record(edit db, edit tx, seen.value.number, :replanned)
   reserving.settle(edit db, edit tx)
 }
@@ -163,6 +167,7 @@ export mutation mark(
   step: Step,
 ) -> Version {
   claim if succeeds and is_valid(old db) { is_valid(db) }
+  claim if succeeds and is_valid(old db) { spares_the_others(old db, db, seen.value.number) }
 
   // Grafting takes one of each of the tree's pieces, and taking the mark back returns them. No
   // other count moves.
@@ -187,6 +192,7 @@ export mutation mark(
       }
   }
 
+  spec before = db
   number = seen.value.number
   order = unchanged_order(db, seen)
   if order.stage != step.from {
@@ -197,6 +203,19 @@ export mutation mark(
   if step is :undo_graft { add_to_counts(edit db, order, 1) }
   moved = order.moved_to(step.to, if step.to is :on_hold { none } else { order.plan })
   db.orders.put(number, moved)
+
+  // A piece leaves the stock and its reservation together, so no mark changes what's free.
+  prove every id: Text {
+    if is_valid(before) { surplus(db, id) == surplus(before, id) }
+  } by {
+    graftable.one_order_changed(before, db, number, id)
+    graftable.one_order_changed(db, before, number, id)
+  }
+
+  prove every other: Int {
+    if is_valid(before) and other != number { is_in_order(db, other) }
+  }
+
   diary.record(edit db, edit tx, number, :marked(step))
   reserving.settle(edit db, edit tx)
   Version { number, revision: moved.revision }

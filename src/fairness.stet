@@ -53,6 +53,15 @@ pub spec fn only_moves_wood(before: State, after: State) -> Bool {
 
 // ## Keeping a tree
 
+// No order but this one has lost its tree, though one that was on hold may have been given wood.
+pub spec fn spares_the_others(before: State, after: State, number: Int) -> Bool {
+  every other: Int {
+    other == number
+      or is_untouched(before, after, other)
+      or moved(before, after, other, :on_hold, :waiting)
+  }
+}
+
 // The sound orders that have a piece of this wood, as far as the one with this number.
 pub spec fn queue(db: State, id: Text, number: Int) -> [Int] {
   holders(db, id).keys().filter(other => other <= number and is_sound_job(db, other))

@@ -6,7 +6,7 @@ import ./access
 import ./account
 import ./allowance
 import ./diary { Entry, Event, Remark }
-import ./fairness { is_untouched, moved }
+import ./fairness { spares_the_others }
 import ./graftable { is_good, is_offered, is_settled, promised }
 import ./order { Order }
 import ./planner { Plan, Request }
@@ -149,15 +149,7 @@ export mutation cancel(
       and may_cancel(user, was))
   claim if succeeds { db.orders.row(seen.value.number)?.stage == :canceled }
   claim identical(db.woods, old db.woods)
-
-  // Nobody else loses their tree, though an order that's on hold may get the wood.
-  claim if succeeds and is_valid(old db) {
-    every other: Int {
-      other == seen.value.number
-        or is_untouched(old db, db, other)
-        or moved(old db, db, other, :on_hold, :waiting)
-    }
-  }
+  claim if succeeds and is_valid(old db) { spares_the_others(old db, db, seen.value.number) }
 
   spec before = db
   number = seen.value.number

@@ -2,7 +2,7 @@
 // broken, nothing is saved. They don't call the planner, so they'd catch a mistake in it too.
 //
 // Each is checked on every change. For those that say `keeps_rule`, it's also proved that no
-// mutation breaks them. The two that say `guard_rule` are proved of any mutation that starts from
+// mutation breaks them. The three that say `guard_rule` are proved of any mutation that starts from
 // valid rows (valid.stet), at the end of `rules`.
 part of state
 
@@ -58,6 +58,9 @@ pub State is saved_state.Stored {
     is_counted = counts_follow_orders(before, after)
     tx.guard_rule("grafting uses up exactly an order's pieces", is_counted)
 
+    is_kept = not (same_stock and same_pairs) or keeps_reservations(before, after)
+    tx.guard_rule("an order keeps its wood while the stock and the pairs stay the same", is_kept)
+
     kept_diaries = tx.keeps_rule(
       "a diary belongs to its order's gardener, and only grows",
       only_adds_entries(before, after),
@@ -77,6 +80,7 @@ pub State is saved_state.Stored {
       proved require if valid.is_valid(before) { valid.is_valid(after) }
       proved require if valid.is_valid(before) { is_fair }
       proved require if valid.is_valid(before) { is_counted }
+      proved require if valid.is_valid(before) { is_kept }
     }
   }
 
@@ -158,6 +162,15 @@ table gardener_may_move(from: Stage, to: Stage?, is_own: Bool) -> Bool {
   :waiting or :on_hold | some(:canceled) | true => true
   :on_hold             | some(:waiting)  | _    => true
   _                    | _               | _    => false
+}
+
+// No waiting order goes on hold, or gets other wood except to do without its bridge.
+fn keeps_reservations(before: State, after: State) -> Bool {
+  after.orders.all_changes(before.orders, (_, was, now) => match (was?.stage, now?.stage) {
+    (some(:waiting), some(:on_hold)) => false
+    (some(:waiting), some(:waiting)) => was?.plan?.bridge is not none and now?.plan?.bridge is none
+    else => true
+  })
 }
 
 fn prefers_direct(before: State, after: State) -> Bool {

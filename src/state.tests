@@ -151,6 +151,25 @@ test "a gardener only cancels their own order, before it's grafted" {
   expect not gardener_may_move(each(:grafted, :ready, :collected), :canceled, is_own: true)
 }
 
+test "an order keeps its wood while the stock and the pairs stay the same" {
+  rule = "an order keeps its wood while the stock and the pairs stay the same"
+
+  // Gus takes the only Pyrodwarf from Ann's order, for one of his own.
+  expect broken_rule("gus", db => {
+    if each(true, false) { move(edit db, :on_hold, none) } else { move(edit db, :waiting, bridged) }
+    place(edit db, williams_for("gus", direct))
+  }) == rule
+
+  expect broken_rule("gus", db => {
+    recount(edit db, "pyrodwarf", 0)
+    move(edit db, :waiting, bridged)
+  }) == ""
+
+  var before = sample_state()
+  move(edit before, :waiting, bridged)
+  expect broken_rule("gus", before: before, db => move(edit db, :waiting, direct)) == ""
+}
+
 test "a direct graft is preferred to a bridge" {
   rule = "a direct graft is preferred to a bridge"
   expect broken_rule("gus", db => move(edit db, :waiting, bridged)) == rule
