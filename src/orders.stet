@@ -35,6 +35,7 @@ pub data Summary {
 pub spec fn Summary.shows(self, db: State, number: Int, order: Order) -> Bool {
   @number == number
     and @version == Version { number, revision: order.revision }
+    and @gardener == (db.names.row(order.gardener_id) else "")
     and @stage == order.stage
     and @tree.shows(db, order.request, order.plan)
 }

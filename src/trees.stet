@@ -18,6 +18,7 @@ pub data Tree {
 pub spec fn Tree.shows(self, db: State, request: Request, plan: Plan?) -> Bool {
   db.woods.row(request.variety) is some(top)
     and @variety == top.name
+    and @fruit == top.fruit
     and @height == request.height
     and @soil == request.soil
     and is_name_of(db, plan?.root, @root)
