@@ -1,8 +1,9 @@
 import server/access_test { Customer }
 import server/scenarios { anonymous }
 import server/two_worlds
+import ../share/stages { Step }
 import ./account { joined, signed_in }
-import ./helpers { order_tree, ordering }
+import ./helpers { mark_off, order_tree, ordering, recount }
 import ./main { play }
 import ./people { invited }
 import ./sample { open_nursery }
@@ -64,7 +65,21 @@ fn set_up_users(name: Str) -> Customer {
   expect signed_out.post("/_calls/sign_out", "").status() == 204
   ((clerk, _), (leaver, leaver_id)) =
     (invited("clerk-{name}", :grower), invited("left-{name}", :grower))
-  _ = order_tree(user, "Bramley", :loam)
+  number = order_tree(user, "Bramley", :loam)
+  for step in [
+    Step.graft,
+    :take_well,
+    :collect,
+    :undo_collect,
+    :undo_ready,
+    :undo_graft,
+    :graft,
+    :fail_to_take,
+  ] {
+    expect mark_off(user, number, step) fails e and e.kind is :forbidden
+    mark_off(clerk, number, step)
+  }
+
   Customer {
     people: [user],
     staff: [copy admin, copy clerk],  // They may see every user's data.
@@ -78,7 +93,9 @@ fn set_up_users(name: Str) -> Customer {
 
 fn play_with_stock(scene: fn()) {
   play(() => {
-    _ = open_nursery()
+    // These tests place orders of their own, which would use up the sample's wood.
+    grower = open_nursery()
+    for name in ["Bramley", "M26"] { recount(grower, name, 1_000) }
     scene()
   })
 }
