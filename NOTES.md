@@ -5,12 +5,23 @@
   weighs trees that can be made today, so it offers the bridge when every direct root is taken.
 - **What if a direct graft becomes possible after a bridged tree was ordered?** The bench list says
   so, and the grower switches it with one press. It doesn't switch by itself, since the grower may
-  be working from a printed list.
+  be working from a printed list. So a grower can still graft the bridge, and the order's own screen
+  doesn't warn them. If "always preferred" forbids that, the mark should be refused.
 - **Does a pair join both ways up?** We say no. "Williams on Comice" doesn't approve "Comice on
   Williams".
 - **Is there a limit on orders, or a price?** The brief has neither. Rule 15 only protects the
   server, so anyone who joins can still reserve all of a small nursery's wood. A grower can disable
   them, but then has to cancel their orders one at a time. The alternative is a cap on open orders.
+- **May a grower rename a wood that's been ordered?** They can, to mend a spelling. But if they turn
+  "Bramley" into "Morello", its orders and approved pairs all become Morello's, and no gardener is
+  told. The alternative is to fix a wood's name and fruit once it's in an order.
+- **Must people's names differ?** They needn't. So two gardeners can look alike on the bench list, and
+  one who joins as "Head grower" looks like the nursery in their own diary. The alternative is to
+  show growers the email address, and to label the nursery's lines.
+- **May a gardener tell how many orders there are?** They can, from their own order's number. The
+  alternative is a random code, which is harder to write on a label.
+- **Should anyone be able to join?** They can, so someone with many email addresses gets rule 15's
+  allowance for each, which is up to about 4 MB a day. The alternative is to invite everyone.
 
 ## Rules that must always hold
 ### Trees
@@ -57,6 +68,8 @@
   those marks, and taking back "grafted" returns the pieces to the stock. The order then waits with
   the same tree, bridge and all, unless that has been spoiled meanwhile. No step can be skipped, and
   a canceled order stays canceled.
+- A count is at most 1,000,000, and "grafted" can't be taken back if that would pass it.
+- The bench list shows and prints 100 orders to a page. Its totals of wood are for all the pages.
 - A graft that fails loses all its pieces. The order gets fresh wood, or goes on hold.
 - A grower can cancel an order until it's collected. Wood that was already grafted doesn't come back.
 - Each order has a diary of what has happened, in which its gardener and the growers can write.

@@ -21,27 +21,30 @@ To check a change, run `stet prove --thorough` and then `stet test --thorough --
 These are in src/rules.stet, so they cover any mutation that's added later. Each is also checked on every save.
 - The waiting orders never reserve more of a wood than there is, and each has all of its pieces.
 - Every joint of a waiting order is approved, and its root suits its garden.
-- A bridge is a variety other than the one on top. No order is given one while the variety could go straight onto a free root, or onto the root that it took.
+- A bridge is a variety other than the one on top. No order is given one while the variety could go straight onto a free root, or onto the root that it took. An order that has a bridge may keep it, even after a graft is taken back.
 - An order moves only by the steps in NOTES.md. It's grafted with the wood that it had reserved.
 - Only a grower changes the stock or the pairs. A wood that an order names isn't removed, and a root never turns into a variety.
-- An order is placed in its own gardener's name. It's never removed, and who it's for and what they asked for never change.
-- A diary belongs to its order's gardener, and only grows.
+- An order is placed in its own gardener's name. It's never removed, and who it's for and what they asked for never change, though a grower can rename that wood.
+- A diary belongs to its order's gardener, and only grows. A gardener's message never takes it past 200 lines.
+- Each change in which a gardener adds an order or a message is counted, and their count for the day never passes 500.
 
 ### Proved of every change to valid rows
 Rows are *valid* (src/valid.stet) when each waiting order is sound and has its pieces, every order and pair names listed woods, and **no order is on hold while a tree could be made for it**. It's proved that a new nursery is valid, and that every change keeps it so. From there:
 - A gardener can only cancel their own order, and only before it's grafted. All that they can do to another's is to free wood that it then gets.
 - Grafting lowers the count of each of the tree's pieces by exactly one. A graft that goes back returns all of them or none. A new order, a cancel and the other marks leave the counts alone.
+- While the stock and the pairs stay the same, no waiting order goes on hold, or gets other wood except to drop its bridge.
 
-Those two are also checked on every save.
+Those three are also checked on every save.
 
 ### Proved of particular calls
 A † marks what also needs valid rows.
-- **The planner** finds a tree whenever one can be made, and uses a bridge only if no direct graft can be. It takes the root that has the most to spare, and then the bridge.
+- **The planner** finds a tree whenever one can be made, and uses a bridge only if no direct graft can be. It takes the root that has the most to spare, and then the bridge. Its copy of the stock has the true counts.†
 - **The shop** answers for exactly the varieties that are on offer. Each tree that it offers has approved joints, free pieces, a root that suits the garden and no needless bridge, and is shown under the names of its woods. It says no only when there's no such tree, and then lists exactly the heights at which there is one.
-- **Ordering** succeeds exactly when the variety is on offer and the tree that was shown is still such a tree. The order gets that tree.
+- **Ordering** succeeds exactly when the variety is on offer, the tree that was shown is still such a tree, and the user is a grower or has some of the day's allowance left. The order gets that tree.
 - **Canceling** succeeds exactly when the user may cancel, from a screen that's up to date. Nobody else loses their tree.†
-- **A mark** is taken only when it fits the order and the screen is up to date. It's then always taken†, though for "Not grafted yet" that's only tested. That mark returns exactly the tree's pieces, and a failed graft returns none.†
-- **The bench list** has exactly the open orders, each with its saved stage and tree. It flags a bridge, and lets the grower drop it, exactly when a direct graft has become possible.†
+- **A mark** is taken only when it fits the order and the screen is up to date. It's then always taken†, though for "Not grafted yet" that's only tested. That mark returns exactly the tree's pieces, and a failed graft returns none.† Nobody else loses their tree.†
+- **The bench list** has all the open orders and no others, each with its saved stage, tree and gardener's name. It flags a bridge exactly when a direct graft has become possible, and names a root that would do.†
+- **Dropping a bridge** succeeds exactly when the screen is up to date and the root that was shown would still do. The order gets that root, and nobody else loses their tree.†
 - **Approving a pair** succeeds exactly when it has a variety on top and another listed wood below. Approving or withdrawing one changes no other pair.
 - **Settling,** which shares out the wood after a loss or a gain (src/fairness.stet), leaves an order alone if its tree is sound and there's enough of each wood for it and the older sound orders. So a shortage falls on the newest. An order stays on hold only if no tree can be made for it, even from the wood that newer orders have just been given.
 - **Privacy** (src/privacy.stet): a gardener's list has exactly their own orders. Trying to open, cancel or write on another's order is refused just as if it didn't exist. Adding, changing or removing another's order makes no difference to the screen of their own. Only one function can open a diary, and it does so for its owner and for growers, and nobody else.
@@ -50,16 +53,21 @@ A † marks what also needs valid rows.
 - They take the store's word for its tables and indexes, and for who is signed in. They say nothing of a call that panics.
 - A start doesn't test all of "valid". Rows that an older release saved, or that were edited by hand, might not be, and what rests on it then says nothing.
 - The rule on steps sees only the start and end of a change, so it can't tell a failed graft from a mark that's taken back. Only the claims on `bench.mark` can.
-- Who bears a shortage and who gets wood first are proved of settling. A later mutation that moved wood between orders by itself wouldn't be held to them.
+- Who bears a shortage and who gets wood first are proved of settling. A mutation that changed the stock or the pairs, and also moved wood between orders by itself, wouldn't be held to them.
+- They say nothing of time or memory, except that settling copies the stock only once.
 - The privacy proof covers those four calls. It leaves out another's diary changing while a gardener looks at their own order. A gardener can also tell how many orders there are from their own order's number, and from the shop that wood has been taken.
 
 ### Only tested
 - Everything on the page, signing in, roles and the emails.
-- The reason that the shop gives for a no, and its warning of a last piece. Which direct root the bench list names, the counts on the stock list, and the list of all orders.
+- The reason that the shop gives for a no, and its warning of a last piece. That the bench list has no order twice and names the most plentiful direct root, its notes, the counts on the stock list, and the list of all orders.
 - That a fair change to the stock is accepted and saved as it was given, and that a pair can be withdrawn.
+- That the limits are 200 and 500 and that a new day starts the count again, since the rules share those with the code. That a message within them is accepted.
 - What each diary line says, that each query opens it as the real caller, and that no other route shows a gardener what's another's.
 
 The tests include gardeners racing for the last root, stale screens, lost replies and crashes. src/state.tests breaks each rule on purpose. In src/season.tests, three gardeners and a grower act at random, and after each action the offers, orders, counts and bench list have to agree with the test's own books.
+
+## How large a nursery it suits
+These were timed by hand, with 12 roots that nearly every variety joins. With 300 varieties, the shop answers in 10 to 60 ms, and a recount that moves 15,000 orders takes 1.3 s. The shop's time grows with the square of the varieties, and is up to 0.6 s with 1,000 of them. Each open screen asks again after every save, so a nursery of that size would need the planner to index its roots and bridges.
 
 ## The code
 - src/ is the server. Start with planner.stet, rules.stet and reserving.stet. graftable.stet, fairness.stet, valid.stet and privacy.stet are only for the proofs.
