@@ -115,9 +115,7 @@ export mutation drop_bridge(
   }
 
   // The rules are proved from these, whether or not the rows were valid.
-  claim if succeeds {
-    graftable.is_settled(db) and diary.only_grows(old db, db)
-  }
+  claim if succeeds { graftable.is_settled(db) and diary.only_grows(old db, db) }
 
   claim if succeeds {
     every number: Int {
