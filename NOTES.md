@@ -1,27 +1,12 @@
 # Notes
 
 ## Open questions about the spec
-- **Does a direct graft that's out of stock beat a bridge that's in stock?** We say no. The app only
-  weighs trees that can be made today, so it offers the bridge when every direct root is taken.
-- **What if a direct graft becomes possible after a bridged tree was ordered?** The bench list says
-  so, and the grower switches it with one press. It doesn't switch by itself, since the grower may
-  be working from a printed list. So a grower can still graft the bridge, and the order's own screen
-  doesn't warn them. If "always preferred" forbids that, the mark should be refused.
-- **Does a pair join both ways up?** We say no. "Williams on Comice" doesn't approve "Comice on
-  Williams".
-- **Is there a limit on orders, or a price?** The brief has neither. Rule 15 only protects the
-  server, so anyone who joins can still reserve all of a small nursery's wood. A grower can disable
-  them, but then has to cancel their orders one at a time. The alternative is a cap on open orders.
 - **May a grower rename a wood that's been ordered?** They can, to mend a spelling. But if they turn
   "Bramley" into "Morello", its orders and approved pairs all become Morello's, and no gardener is
   told. The alternative is to fix a wood's name and fruit once it's in an order.
 - **Must people's names differ?** They needn't. So two gardeners can look alike on the bench list, and
   one who joins as "Head grower" looks like the nursery in their own diary. The alternative is to
   show growers the email address, and to label the nursery's lines.
-- **May a gardener tell how many orders there are?** They can, from their own order's number. The
-  alternative is a random code, which is harder to write on a label.
-- **Should anyone be able to join?** They can, so someone with many email addresses gets rule 15's
-  allowance for each, which is up to about 4 MB a day. The alternative is to invite everyone.
 
 ## Rules that must always hold
 ### Trees
@@ -49,13 +34,22 @@
 14. An order is never removed, and who it's for and what they asked for never change.
 15. A gardener sends at most 500 orders and messages in a day (UTC), and can't write in a diary that
     has 200 lines. Neither limit stops a cancel, or applies to a grower.
+16. Canceling one gardener's orders together cancels all that were shown or none, and never costs
+    anyone else a tree. Only a grower can do it.
 
 ## Other rules that a user would notice
 - An order is for one tree. Heights come in four bands, and a root gives exactly one of them.
+- Anyone may join. There are no prices, and no cap on a gardener's open orders.
+- A pair counts one way up. "Williams on Comice" doesn't approve "Comice on Williams".
+- Only trees that can be made today are weighed, so a bridge is offered when every direct root is
+  taken.
 - Among equally good trees, the app takes the root that has the most to spare, and then the bridge.
 - Orders are numbered from 1, across all gardeners.
 - A gardener gets the tree that they were shown. If that can no longer be made, or no longer needs
   its bridge, nothing is reserved and they're shown what can be made now.
+- If a bridge becomes needless after it was ordered, the bench list and the order's screen tell
+  growers, and offer "Graft it directly". The gardener isn't told. A grower may still graft the
+  bridge, since the wood may already be cut.
 - A grower who drops a bridge gets the root that they were shown, or nothing changes.
 - A variety that's kept for bridging only can't be ordered. Orders that it already has still stand.
 - No two woods have the same name, whatever the capitals or spaces.
@@ -72,6 +66,13 @@
 - The bench list shows and prints 100 orders to a page. Its totals of wood are for all the pages.
 - A graft that fails loses all its pieces. The order gets fresh wood, or goes on hold.
 - A grower can cancel an order until it's collected. Wood that was already grafted doesn't come back.
+- From any order's screen, a grower can cancel all of that gardener's waiting and on-hold orders,
+  with one optional reason, even if the gardener is disabled. It isn't offered if there are none.
+  - The grower first sees the name, the address and how many will go. If that set of orders has
+    changed when they confirm, nothing is canceled, and they're shown the new count. An order that
+    has only gone on hold, or got other wood, is still in the set.
+  - Each order gets the diary line and the email of an ordinary cancel. The freed wood goes to other
+    people's held orders, oldest first.
 - Each order has a diary of what has happened, in which its gardener and the growers can write.
   Nothing in it can be edited or removed.
 - A gardener is emailed when their tree is ready or goes on hold, and when the nursery cancels it or
