@@ -14,9 +14,13 @@ pub fn stocked(grower: TestClient, name: Str) -> Stocked {
   copy (woods.first_where(it => it.wood.name == name) else panic("{name} isn't in stock"))
 }
 
-pub fn recount(grower: TestClient, name: Str, on_hand: Int) {
+pub fn resave(grower: TestClient, name: Str, changed: fn(Wood) -> Wood) {
   Stocked { id, wood, .. } = stocked(grower, name)
-  _ = grower.send(Server.stock.update(id, Edit.of(wood, Wood { ..wood, on_hand })))
+  _ = grower.send(Server.stock.update(id, Edit.of(wood, changed(wood))))
+}
+
+pub fn recount(grower: TestClient, name: Str, on_hand: Int) {
+  resave(grower, name, wood => Wood { ..wood, on_hand })
 }
 
 // Returns how many pieces there are on hand, and how many of those are reserved.

@@ -1,0 +1,58 @@
+// What happens to the orders when a grower changes a wood's name or fruit.
+import test_tabs { css }
+import server/scenarios { TestClient, checkpoint, last_as_reply, wait }
+import ../share/stages { Step }
+import ./account { joined }
+import ./helpers { counts, mark_off, newest_order, order_tree, resave }
+import ./main { play }
+import ./sample { open_nursery }
+import ./wood { Wood }
+
+with scenarios, test_tabs
+
+fn renamings(reader: TestClient, number: Int) -> List<Text> {
+  reader.open_tab("/trees/{number}").texts(css(".diary .renaming"))
+}
+
+test "when Bramley becomes Morello, each diary says so, and whoever is still waiting is emailed" {
+  play(() => {
+    (grower, ann, bo) = (open_nursery(), joined("ann"), joined("bo"))
+    (_, _) = (order_tree(ann, "Bramley", :loam), order_tree(bo, "Bramley", :loam))
+    for step in [Step.graft, :take_well, :collect] { mark_off(grower, 2, step) }
+    since = checkpoint()
+    tab = grower.open_tab("/stock")
+    tab.click("Edit Bramley")
+    tab.type("Name", "Morello")
+    tab.type("Fruit", "cherry")
+    tab.click("Save")
+
+    line = "Bramley (apple) is now Morello (cherry)."
+    expect renamings(ann, 1) == [line] and renamings(bo, 2) == [line]
+    expect newest_order(ann).stage is :waiting and counts(grower, "M26") == (17, 1)
+
+    wait(1m)
+    expect since.outgoing_calls("MAIL ann@example.com").is_empty()
+    wait(5m)
+    sent = since.outgoing_calls("MAIL ann@example.com")
+    expect sent.size == 1 and since.outgoing_calls("MAIL bo@example.com").is_empty()
+    expect last_as_reply(sent).body.lines()[0]
+      == "Your Morello tree has a message from the nursery about a change to its variety."
+  })
+}
+
+test "a renamed root is in the diary with no email, and other edits add no line" {
+  play(() => {
+    (grower, ann) = (open_nursery(), joined("ann"))
+    number = order_tree(ann, "Bramley", :loam)
+    since = checkpoint()
+    resave(grower, "M26", wood => Wood { ..wood, name: "M26 EMLA" })
+    expect renamings(ann, number) == ["M26 (apple) is now M26 EMLA (apple)."]
+
+    resave(grower, "Bramley", wood => Wood { ..wood, on_hand: 19, about: "A cooker." })
+    resave(grower, "Bramley", wood => Wood { ..wood, name: " Bramley " })
+    resave(grower, "Discovery", wood => Wood { ..wood, name: "Thurston August" })
+    expect ann.open_tab("/trees/{number}").count(css(".diary li")) == 2
+    wait(5m)
+    expect since.outgoing_calls("MAIL ann@example.com").is_empty()
+  })
+}
