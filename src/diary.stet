@@ -6,13 +6,17 @@ import ../share/stages { Step }
 import ./fairness { is_untouched }
 import ./news
 import ./state { State }
+import ./wood { Label }
 
 pub type Remark = Text where it.char_count() <= 1_000, "Keep this to 1,000 characters."
 
 // An order's screen shows all of its diary, so a gardener can't write in one that's this long.
 pub const max_lines = 200
 
-pub type Event = ordered | replanned | held | marked(Step) | canceled | message
+pub type Event = ordered | replanned | held | marked(Step) | canceled | message | renamed(Renaming)
+
+// One of the order's woods was given another name or fruit.
+pub data Renaming { wood_id: Text, was: Label, now: Label }
 
 // `author_id` made the change, which for `replanned` and `held` may have been to something else.
 pub data Entry { at: Moment, author_id: Text, event: Event, remark: Remark }
@@ -30,6 +34,14 @@ pub spec fn only_grows(before: State, after: State) -> Bool {
 pub spec fn only_tells_of_moves(before: State, after: State) -> Bool {
   every key: (Int, Text) {
     after.diaries.row(key) == before.diaries.row(key) or not is_untouched(before, after, key.0)
+  }
+}
+
+// The order's diary has gained this entry.
+pub spec fn has_gained(before: State, after: State, number: Int, entry: Entry) -> Bool {
+  before.orders.row(number) is some(order) and any id: Text {
+    before.diaries.row((number, id)) is none
+      and after.diaries.row((number, id)) == Private(order.gardener_id, entry)
   }
 }
 

@@ -67,6 +67,12 @@ pub State is saved_state.Stored {
     )
     proved require kept_diaries
 
+    kept_labels = tx.keeps_rule(
+      "a wood's new name or fruit is written in the diary of each order that names it",
+      records_renamings(before, after, tx.user_id, tx.now),
+    )
+    proved require kept_labels
+
     has_room = is_grower or diaries_have_room(before, after)
     kept_room = tx.keeps_rule("a gardener doesn't write in a diary that's full", has_room)
     proved require kept_room
@@ -223,6 +229,47 @@ fn only_adds_entries(before: State, after: State) -> Bool {
   after.diaries.all_changes(before.diaries, ((number, _), was, now) => {
     was is none and now?.owner == after.orders.get(number)?.gardener_id
   })
+}
+
+// This goes by the orders as they were, since the same change may take the wood from some of them.
+fn records_renamings(before: State, after: State, author_id: Text, at: Moment) -> Bool {
+  after.woods.all_changes(before.woods, (id, was, now) => {
+    earlier = was else return true
+    wood = now else return true
+    if earlier.name == wood.name and earlier.fruit == wood.fruit { return true }
+    event = Event.renamed(Renaming {
+      wood_id: id,
+      was: Label { name: earlier.name, fruit: earlier.fruit },
+      now: Label { name: wood.name, fruit: wood.fruit },
+    })
+
+    is_in_each_diary(before, after, id, Entry { at, author_id, event, remark: "" })
+  })
+}
+
+fn is_in_each_diary(before: State, after: State, id: Text, entry: Entry) -> Bool {
+  claim result == every number: Int {
+    if before.orders.row(number) is some(order) and order.names(id) {
+      diary.has_gained(before, after, number, entry)
+    }
+  }
+
+  before.orders.all().to_list().all(((number, order)) => {
+    not order.names(id) or has_new_line(before, after, number, Private(order.gardener_id, entry))
+  })
+}
+
+fn has_new_line(before: State, after: State, number: Int, line: Private<Entry>) -> Bool {
+  claim result == any id: Text {
+    before.diaries.row((number, id)) is none and after.diaries.row((number, id)) == line
+  }
+
+  // This reads from the end, where the new lines are.
+  for row in after.diaries.all().under(number).reversed() {
+    if row.value() == line and not before.diaries.has(row.key()) { return true }
+  }
+
+  false
 }
 
 // A line that records a move is always taken, so that a full diary can't stop a cancel.

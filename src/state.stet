@@ -9,13 +9,13 @@ import server/saved_state
 import server/store
 import ../share/stages { Stage }
 import ./allowance { Tally }
-import ./diary { Entry }
+import ./diary { Entry, Event, Renaming }
 import ./graftable
 import ./order { Order, OrderIndexes }
 import ./planner { Catalog, Pair, Plan, Request }
 import ./roles { Role }
 import ./valid
-import ./wood { Wood }
+import ./wood { Label, Wood }
 
 // A form shows the message that follows each `where`.
 pub type UserName = Text

@@ -292,6 +292,40 @@ test "a diary belongs to its order's gardener, and only grows" {
   expect broken_rule("gus", db => db.diaries.remove((1, "a"))) == rule
 }
 
+// Gus saves one of the woods with a new label, and may add an event to the diary of Ann's order.
+fn rule_for_renaming(before: State, id: Text, label: Label, event: Event?) -> Text {
+  broken_rule("gus", before: before, db => {
+    _ = db.woods.update(id, wood => { (wood.name, wood.fruit) = (label.name, label.fruit) })
+    if event is some(told) { db.diaries.insert((1, "c"), line_by_gus(told)) }
+  })
+}
+
+fn line_by_gus(event: Event) -> Private<Entry> {
+  Private("ann", Entry { at: Moment.epoch(), author_id: "gus", event, remark: "" })
+}
+
+test "a wood's new name or fruit is written in the diary of each order that names it" {
+  rule = "a wood's new name or fruit is written in the diary of each order that names it"
+  (id, name) = each(("williams", "Williams"), ("hardy", "Hardy"), ("quince", "Quince"))
+  was = Label { name, fruit: :pear }
+  now = each(Label { name: "Morello", fruit: :pear }, Label { name, fruit: :cherry })
+  var before = sample_state()
+  move(edit before, each(:waiting, :collected), bridged)
+
+  // It doesn't count that the diary has such a line from an earlier change.
+  right = Renaming { wood_id: id, was, now }
+  before.diaries.insert((1, "b"), line_by_gus(:renamed(right)))
+  expect rule_for_renaming(before, id, now, :renamed(right)) == ""
+  wrong: Event? = each(
+    none,
+    some(:message),
+    some(:renamed(Renaming { ..right, was: now })),
+    some(:renamed(Renaming { ..right, now: was })),
+  )
+  expect rule_for_renaming(before, id, now, wrong) == rule
+  expect rule_for_renaming(before, "pyrodwarf", Label { name: "Pyro", fruit: :pear }, none) == ""
+}
+
 test "a gardener doesn't write in a diary that's full" {
   var before = sample_state()
   for line in 2..=199 {

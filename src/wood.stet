@@ -23,6 +23,9 @@ pub data Root { height: Height, soils: Soils }
 // A variety that isn't offered is kept for bridging only.
 pub data Variety { is_offered: Bool = true }
 
+// What people know a wood by.
+pub data Label { name: WoodName, fruit: Fruit }
+
 pub fn Wood.is_root(self) -> Bool { @kind is :root(_) }
 
 // Whether this is a root that gives that height in that soil.

@@ -16,6 +16,7 @@ table headline(event: Event) -> Str {
   :marked(:undo_collect) => "Correction: not collected yet"
   :canceled              => "Canceled"
   :message               => "Message"
+  :renamed(_)            => "Wood renamed"
 }
 
 pub view Diary(number: Int, lines: List<Line>) {
