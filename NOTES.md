@@ -1,9 +1,6 @@
 # Notes
 
 ## Open questions about the spec
-- **May a grower rename a wood that's been ordered?** They can, to mend a spelling. But if they turn
-  "Bramley" into "Morello", its orders and approved pairs all become Morello's, and no gardener is
-  told. The alternative is to fix a wood's name and fruit once it's in an order.
 - **Must people's names differ?** They needn't. So two gardeners can look alike on the bench list, and
   one who joins as "Head grower" looks like the nursery in their own diary. The alternative is to
   show growers the email address, and to label the nursery's lines.
@@ -22,7 +19,8 @@
 7. No piece is promised twice: the orders never reserve more of a wood than the nursery has.
 8. Canceling an order frees its pieces, and changes no count. Grafting uses up exactly one of each.
    A waiting order only loses its wood to a change in the stock or the pairs.
-9. A wood that an order names is never removed, and a root never turns into a variety.
+9. A wood that an order names is never removed, and a root never turns into a variety. An ordered
+   wood's name or fruit never changes without that order's diary saying so.
 
 ### People
 10. A **gardener** is anyone who joins. They see what can be made, order trees in their own name, and
@@ -53,6 +51,9 @@
 - A grower who drops a bridge gets the root that they were shown, or nothing changes.
 - A variety that's kept for bridging only can't be ordered. Orders that it already has still stand.
 - No two woods have the same name, whatever the capitals or spaces.
+- A grower may change a wood's name or fruit. Each order that named it just before that save, at any
+  stage, gets one diary line with the old and the new, even if its diary is full. An order that's on
+  hold or canceled names only its variety. Other edits add no such line.
 - A grower is never stopped from recording a loss. If a recount, a change to a root or a withdrawn pair
   spoils a waiting order, it gets other wood, or goes **on hold** with nothing reserved. A shortage
   falls on the newest orders. It's counted after the orders that have lost a joint or a suitable
@@ -78,3 +79,5 @@
 - A gardener is emailed when their tree is ready or goes on hold, and when the nursery cancels it or
   writes to them. The email waits two minutes, and isn't sent if it's no longer true. Taking back
   "collected" makes the tree ready again, so they may be told that twice.
+- A gardener is also emailed when the variety that they ordered gets another name or fruit, unless
+  the order is collected or canceled. As for a message, a grower isn't emailed about their own save.

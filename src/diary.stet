@@ -52,8 +52,40 @@ pub fn record(edit db: State, edit tx: Tx, number: Int, event: Event, remark: Re
     key.0 == number or db.diaries.row(key) == (old db).diaries.row(key)
   }
 
+  claim has_gained(old db, db, number, Entry {
+    at: old tx.now,
+    author_id: old tx.user_id,
+    event,
+    remark,
+  })
+
   order = db.order(number)
   entry = Entry { at: tx.now, author_id: tx.user_id, event, remark }
   db.diaries.insert((number, tx.new_id()), Private(order.gardener_id, entry))
-  news.queue(edit tx, number, event, is_by_gardener: tx.user_id == order.gardener_id)
+  news.queue(edit tx, number, order, event)
+}
+
+// Tells each order that names the wood, however full its diary is.
+pub fn record_renaming(edit db: State, edit tx: Tx, renaming: Renaming) {
+  spec entry = Entry {
+    at: old tx.now,
+    author_id: old tx.user_id,
+    event: :renamed(renaming),
+    remark: "",
+  }
+
+  claim only_grows(old db, db)
+  claim every number: Int {
+    if db.orders.row(number) is some(order) and order.names(renaming.wood_id) {
+      has_gained(old db, db, number, entry)
+    }
+  }
+
+  numbers = db.numbers_naming(renaming.wood_id)
+  for done, number in numbers {
+    invariant only_grows(old db, db)
+    invariant every told in numbers[..done] { has_gained(old db, db, told, entry) }
+
+    record(edit db, edit tx, number, :renamed(renaming))
+  }
 }

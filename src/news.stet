@@ -9,6 +9,7 @@ import server/mail
 import ../share/stages { Stage, Step }
 import ./diary { Event }
 import ./mail_settings { Mailer }
+import ./order { Order }
 import ./state { database }
 import ./trees
 
@@ -20,6 +21,7 @@ table Topic | words: Str {
   on_hold   | "is on hold until we have more wood"
   canceled  | "has been canceled by the nursery"
   message   | "has a message from the nursery"
+  renamed   | "has a message from the nursery about a change to its variety"
 }
 
 table topic_of(event: Event, is_by_gardener: Bool) -> Topic? {
@@ -27,14 +29,15 @@ table topic_of(event: Event, is_by_gardener: Bool) -> Topic? {
   :held or :marked(:fail_to_take) | _               => :on_hold
   :canceled                       | false           => :canceled
   :message                        | false           => :message
+  :renamed(_)                     | false           => :renamed
   _                               | _               => none
 }
 
 table is_still_true(topic: Topic, stage: Stage) -> Bool {
-  :ready                | :ready   => true
-  :on_hold              | :on_hold => true
-  :canceled or :message | _        => true
-  _                     | _        => false
+  :ready                            | :ready   => true
+  :on_hold                          | :on_hold => true
+  :canceled or :message or :renamed | _        => true
+  _                                 | _        => false
 }
 
 // An email is dropped if the order has left its stage, so every way into that stage has to queue
@@ -58,11 +61,16 @@ Outbox is jobs.Queue {
 }
 
 // Call this in the change that records the event. It replaces any unsent email that says the same.
-pub fn queue(edit tx: Tx, number: Int, event: Event, is_by_gardener: Bool) {
-  topic = topic_of(event, is_by_gardener) else return
+pub fn queue(edit tx: Tx, number: Int, order: Order, event: Event) {
+  topic = topic_of(event, is_by_gardener: tx.user_id == order.gardener_id) else return
+  if event is :renamed(renaming) and not is_open_for(order, renaming.wood_id) { return }
   owner = "{number} {topic.name}"
   Outbox {}.remove_for(edit tx, owner)
   Outbox {}.add(edit tx, owner, News { number, topic })
+}
+
+fn is_open_for(order: Order, variety: Str) -> Bool {
+  order.request.variety == variety and order.stage is not :collected | :canceled
 }
 
 // Runs until the server stops. `account_mail.send_links` logs what's wrong with the settings.

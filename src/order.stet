@@ -29,6 +29,7 @@ pub fn Order.moved_to(self, stage: Stage, plan: Plan?) -> Order {
 pub data OrderIndexes {
   gardener: store.Index<Text>,
   stage: store.Index<Text>,  // by the stage's name
+  wood: store.Index<Text>,   // by each wood that it names, at any stage
 
   // The pieces and the joints of the orders that are waiting. This is the only record of what's
   // reserved, so an order's pieces can only come and go together.
@@ -42,10 +43,15 @@ pub OrderIndexes is store.Indexes<Int, Order> {
       @piece.has(id) == ((old @piece).has(id) or (order.stage is :waiting and order.names(id)))
     }
 
+    claim every id: Text { @wood.has(id) == ((old @wood).has(id) or order.names(id)) }
+
     @gardener.add(order.gardener_id)
     @stage.add(order.stage.name)
-    if order.stage is not :waiting { return }
+    @wood.add(order.request.variety)
     plan = order.plan else return
+    @wood.add(plan.root)
+    if plan.bridge is some(bridge) { @wood.add(bridge) }
+    if order.stage is not :waiting { return }
     @piece.add(order.request.variety)
     @piece.add(plan.root)
     match plan.bridge {

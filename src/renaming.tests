@@ -1,11 +1,12 @@
 // What happens to the orders when a grower changes a wood's name or fruit.
 import test_tabs { css }
 import server/scenarios { TestClient, checkpoint, last_as_reply, wait }
-import ../share/stages { Step }
+import ../share/stages { Stage, Step }
 import ./account { joined }
-import ./helpers { counts, mark_off, newest_order, order_tree, resave }
+import ./helpers { canceling, counts, mark_off, newest_order, order_tree, recount, resave }
 import ./main { play }
 import ./sample { open_nursery }
+import ./orders
 import ./wood { Wood }
 
 with scenarios, test_tabs
@@ -54,5 +55,58 @@ test "a renamed root is in the diary with no email, and other edits add no line"
     expect ann.open_tab("/trees/{number}").count(css(".diary li")) == 2
     wait(5m)
     expect since.outgoing_calls("MAIL ann@example.com").is_empty()
+  })
+}
+
+test "an order is told of its bridge's new name, even if the same save takes that bridge away" {
+  play(() => {
+    (grower, ann) = (open_nursery(), joined("ann"))
+    number = order_tree(ann, "Williams", :clay)
+    resave(grower, "Beurré Hardy", wood => Wood { ..wood, name: "Old Home", on_hand: 0 })
+    expect renamings(ann, number) == ["Beurré Hardy (pear) is now Old Home (pear)."]
+    expect newest_order(ann).tree.bridge == "Comice"
+  })
+}
+
+test "a new fruit alone is written down at every stage, and emailed while the order is open" {
+  set_time_limit(2m)
+  play(() => {
+    (grower, ann) = (open_nursery(), joined("ann"))
+    (stage, is_emailed) = each(
+      (Stage.on_hold, true),
+      (Stage.waiting, true),
+      (Stage.grafted, true),
+      (Stage.ready, true),
+      (Stage.collected, false),
+      (Stage.canceled, false),
+    )
+    number = order_tree(ann, "Stella", :loam)
+    match stage {
+      :on_hold => recount(grower, "Gisela 5", 0)
+      :canceled => ann.send(canceling(newest_order(ann)))
+      else => for step in [Step.graft, :take_well, :collect] {
+        if newest_order(ann).stage != stage { mark_off(grower, number, step) }
+      }
+    }
+
+    wait(5m)
+    since = checkpoint()
+    resave(grower, "Stella", wood => Wood { ..wood, fruit: :plum })
+    expect renamings(ann, number) == ["Stella (cherry) is now Stella (plum)."]
+    wait(5m)
+    expect since.outgoing_calls("MAIL ann@example.com").size == (if is_emailed { 1 } else { 0 })
+    expect newest_order(ann).stage == stage
+  })
+}
+
+test "a diary that's full is still told" {
+  set_time_limit(2m)
+  play(() => {
+    (grower, ann) = (open_nursery(), joined("ann"))
+    number = order_tree(ann, "Bramley", :loam)
+    for line in 2..=200 { ann.send(Server.orders.write(number, "Line {line}")) }
+    resave(grower, "Bramley", wood => Wood { ..wood, name: "Bramley's Seedling" })
+    diary = ann.send(Server.orders.one(number)).diary
+    expect diary.size == 201 and diary[200].event is :renamed(_)
   })
 }

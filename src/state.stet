@@ -106,6 +106,14 @@ pub fn State.root_suits(self, order: Order) -> Bool {
 
 pub fn State.is_sound(self, order: Order) -> Bool { @approves(order) and @root_suits(order) }
 
+pub fn State.numbers_naming(self, id: Text) -> List<Int> {
+  claim every number: Int {
+    result.has(number) == (@orders.row(number) is some(order) and order.names(id))
+  }
+
+  @orders.all_with_key(it => it.wood, id).keys()
+}
+
 pub fn State.is_named_by_an_order(self, id: Text) -> Bool {
   claim result == any number: Int { @orders.row(number) is some(order) and order.names(id) }
 

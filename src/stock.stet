@@ -2,6 +2,7 @@
 import calls { Edit, Seen }
 import unicode
 import server/backend { Staff, Tx }
+import ./diary { Renaming }
 import ./graftable { is_unused }
 import ./planner { Pair }
 import ./reserving
@@ -42,6 +43,13 @@ export mutation update(
   }
 
   db.woods.put(id, wood)
+
+  // This comes before settling, so that an order is told even if the same save takes its wood.
+  (was, now) = (saved.label(), wood.label())
+  if now != was {
+    diary.record_renaming(edit db, edit tx, Renaming { wood_id: id, was, now })
+  }
+
   reserving.settle(edit db, edit tx)
   wood
 }

@@ -26,6 +26,8 @@ pub data Variety { is_offered: Bool = true }
 // What people know a wood by.
 pub data Label { name: WoodName, fruit: Fruit }
 
+pub fn Wood.label(self) -> Label { Label { name: @name, fruit: @fruit } }
+
 pub fn Wood.is_root(self) -> Bool { @kind is :root(_) }
 
 // Whether this is a root that gives that height in that soil.

@@ -22,6 +22,7 @@ h2 { margin: 0.5rem 0 0 }
 }
 
 .diary small { display: block }
+.renaming { overflow-wrap: anywhere }
 
 .diary p {
   width: fit-content;

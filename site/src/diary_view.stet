@@ -2,6 +2,7 @@
 import locale
 import ../../src/diary { Event }
 import ../../src/orders { Line }
+import ../../src/wood { Label }
 
 table headline(event: Event) -> Str {
   :ordered               => "Ordered, and the wood reserved"
@@ -19,6 +20,8 @@ table headline(event: Event) -> Str {
   :renamed(_)            => "Wood renamed"
 }
 
+fn in_words(label: Label) -> Text { "{label.name} ({label.fruit.label.lower_ascii()})" }
+
 pub view Diary(number: Int, lines: List<Line>) {
   <h2>"Diary"</h2>
   <ol class="diary">
@@ -29,6 +32,9 @@ pub view Diary(number: Int, lines: List<Line>) {
           {locale.date_time(line.at)}
           if line.author is some(author) { " · {author}" }
         </small>
+        if line.event is :renamed(renaming) {
+          <div class="renaming">"{in_words(renaming.was)} is now {in_words(renaming.now)}."</div>
+        }
         if not line.remark.is_blank() { <p>{line.remark}</p> }
       </li>
     }
