@@ -53,7 +53,8 @@
 - No two woods have the same name, whatever the capitals or spaces.
 - A grower may change a wood's name or fruit. Each order that named it just before that save, at any
   stage, gets one diary line with the old and the new, even if its diary is full. An order that's on
-  hold or canceled names only its variety. Other edits add no such line.
+  hold or canceled names only its variety. Other edits add no such line. Before saving, the grower
+  is told how many orders name the wood, and that a different variety should be added as a new wood.
 - A grower is never stopped from recording a loss. If a recount, a change to a root or a withdrawn pair
   spoils a waiting order, it gets other wood, or goes **on hold** with nothing reserved. A shortage
   falls on the newest orders. It's counted after the orders that have lost a joint or a suitable

@@ -25,6 +25,9 @@ test "when Bramley becomes Morello, each diary says so, and whoever is still wai
     tab.click("Edit Bramley")
     tab.type("Name", "Morello")
     tab.type("Fruit", "cherry")
+    expect tab.texts(css("dialog .alert.warning")) == [
+      "2 orders name Bramley. This change will be written in each one's diary. If it's a different variety, add it as a new wood instead.",
+    ]
     tab.click("Save")
 
     line = "Bramley (apple) is now Morello (cherry)."
@@ -108,5 +111,26 @@ test "a diary that's full is still told" {
     resave(grower, "Bramley", wood => Wood { ..wood, name: "Bramley's Seedling" })
     diary = ann.send(Server.orders.one(number)).diary
     expect diary.size == 201 and diary[200].event is :renamed(_)
+  })
+}
+
+test "the grower is told how many orders name a wood, once its name or its fruit is changed" {
+  play(() => {
+    (grower, ann) = (open_nursery(), joined("ann"))
+    _ = order_tree(ann, "Williams", :clay)
+    ann.send(canceling(newest_order(ann)))
+    mark_off(grower, order_tree(ann, "Williams", :clay), :graft)
+    (name, count) = each(
+      ("Williams", "2 orders name"),
+      ("Beurré Hardy", "1 order names"),
+      ("Quince A", "1 order names"),
+      ("Comice", "0 orders name"),
+    )
+    tab = grower.open_tab("/stock")
+    tab.click("Edit {name}")
+    tab.type("Pieces on hand", "3")
+    expect tab.count(css("dialog .alert")) == 0
+    if each(true, false) { tab.type("Name", "Seckel") } else { tab.type("Fruit", "medlar") }
+    expect tab.has_text(css("dialog .alert"), "{count} {name}.")
   })
 }

@@ -10,11 +10,15 @@ import ./state { State }
 import ./valid { is_valid }
 import ./wood { Wood, WoodName }
 
-pub data Stocked { key id: Text, wood: Wood, reserved: Int }
+// `named_by` is how many orders name the wood, at any stage.
+pub data Stocked { key id: Text, wood: Wood, reserved: Int, named_by: Int }
+
+fn shown(db: State, id: Text, wood: Wood) -> Stocked {
+  Stocked { id, wood, reserved: db.reserved(id), named_by: db.orders.count_by(it => it.wood, id) }
+}
 
 export query list(_: Staff, db: State) -> List<Stocked> {
-  db.woods.all()
-    .map(row => Stocked { id: row.key(), wood: row.value(), reserved: db.reserved(row.key()) })
+  db.woods.all().map(row => shown(db, row.key(), row.value()))
 }
 
 // allow(mass-assignment): A grower sets every field of a wood.
@@ -66,7 +70,7 @@ export mutation remove(_: Staff, edit db: State, seen: Seen<Stocked>) {
     )
   }
 
-  seen.check_unchanged(Stocked { id, wood, reserved: db.reserved(id) })
+  seen.check_unchanged(shown(db, id, wood))
   db.woods.remove(id)
   remove_pairs(edit db, id)
 }

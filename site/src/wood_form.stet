@@ -37,6 +37,8 @@ pub view NewWoodDialog(kind: Kind, on.close) {
 pub view EditWoodDialog(stocked: Stocked, on.close) {
   var draft = Draft.of(stocked.wood)
   live decision = calls.deciding_on(stocked)
+  live is_renamed = @draft.name.value()?.trim() != stocked.wood.name.trim()
+    or @draft.fruit.value() != stocked.wood.fruit
 
   action remove() {
     skip if running
@@ -58,6 +60,7 @@ pub view EditWoodDialog(stocked: Stocked, on.close) {
       }
     >
       <WoodFields wood={edit @draft}/>
+      if @is_renamed { <RenamingNotice stocked={stocked}/> }
       if stocked.reserved > 0 {
         <ReservedNotice
           reserved={stocked.reserved}
@@ -72,6 +75,14 @@ pub view EditWoodDialog(stocked: Stocked, on.close) {
       </footer>
     </form>
   </dialog.Dialog>
+}
+
+view RenamingNotice(stocked: Stocked) {
+  <p class="alert" class.warning={stocked.named_by > 0} role="status">
+    "{stocked.named_by.with_noun("order names", "orders name")} {stocked.wood.name}. "
+    if stocked.named_by > 0 { "This change will be written in each one's diary. " }
+    "If it's a different variety, add it as a new wood instead."
+  </p>
 }
 
 view ReservedNotice(reserved: Int, on_hand: Int?, is_root: Bool) {
