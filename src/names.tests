@@ -1,0 +1,50 @@
+// People choose their own names, so a name can't be what tells them apart.
+import test_tabs { css }
+import server/scenarios { TestClient }
+import ./account { joined_as }
+import ./helpers { order_tree }
+import ./main { play }
+import ./people { id_of }
+import ./sample { open_nursery }
+import ./orders
+
+with scenarios, test_tabs
+
+const by_gardener = "From the gardener"
+const by_nursery = "From the nursery"
+
+// Whom each line of the first order's diary is from.
+fn senders(reader: TestClient) -> List<Text> {
+  reader.open_tab("/trees/1").texts(css(".diary .badge"))
+}
+
+test "a gardener called Head grower can't pass for the nursery, even once they're a grower" {
+  play(() => {
+    (grower, mal) = (open_nursery(), joined_as("Head grower", "mal"))
+    number = order_tree(mal, "Bramley", :loam)
+    mal.send(Server.orders.write(number, "Paid in full."))
+    grower.send(Server.orders.write(number, "Not yet."))
+    expected: List<Text> = [by_gardener, by_gardener, by_nursery]
+    expect senders(mal) == expected and senders(grower) == expected
+
+    grower.send(Server.people.set_role(id_of(grower, "mal"), :grower))
+    expect senders(mal) == expected and senders(grower) == expected
+  })
+}
+
+test "a grower tells two Anns apart by their addresses, which neither Ann is shown" {
+  play(() => {
+    (grower, anns) = (open_nursery(), [joined_as("Ann", "ann"), joined_as("Ann", "ann2")])
+    for ann in anns { _ = order_tree(ann, "Bramley", :loam) }
+    addresses: List<Text> = ["ann@example.com", "ann2@example.com"]
+    expect grower.open_tab("/bench").texts(css("td .address")) == addresses
+    expect grower.open_tab("/orders").texts(css("td .address")) == addresses.reversed()
+    for i, ann in anns {
+      grower.send(Server.orders.write(i + 1, "Thank you."))
+      expect grower.open_tab("/trees/{i + 1}").texts(css("hgroup .address")) == [addresses[i]]
+      for path in ["/", "/trees", "/trees/1", "/trees/2", "/bench", "/orders"] {
+        expect not ann.open_tab(path).screen().contains("@example.com")
+      }
+    }
+  })
+}
