@@ -1,11 +1,11 @@
 import server/access_test { Customer }
-import server/scenarios { anonymous }
+import server/scenarios { Reply, TestClient, anonymous }
 import server/two_worlds
 import ../share/stages { Step }
-import ./account { joined, signed_in }
+import ./account { joined, joined_as, signed_in }
 import ./helpers { mark_off, order_tree, ordering, recount }
 import ./main { play }
-import ./people { invited }
+import ./people { id_of, invited }
 import ./sample { open_nursery }
 import ./orders
 
@@ -50,6 +50,32 @@ test "a gardener can't tell what's written on another's order, or whose it is" w
       () => cy.post_call(Server.orders.write(cy.send(call), "Ring 0199")),
     )
   })
+}
+
+test "a gardener can't tell the address of a grower who writes to them, or of a namesake"
+    with scenarios {
+  set_time_limit(5m)
+
+  // The test would replay the other Ann's own code and password, which of course find her account.
+  as_her: [Str] = ["POST /_calls/account/join", "POST /_calls/account/sign_in"]
+  two_worlds.run(play_with_stock, except: as_her, worlds => {
+    (admin, ann) = (signed_in("admin"), joined_as("Ann", "ann"))
+    number = order_tree(ann, "Bramley", :loam)
+    _ = worlds.secretly_either(
+      owner: admin,
+      outsiders: [ann, anonymous()],
+      () => order_and_write(admin, "ann2", number),
+      () => order_and_write(admin, "ann3", number),
+    )
+  })
+}
+
+// Another Ann joins and orders a tree. Then she's made a grower, and writes on this order.
+fn order_and_write(admin: TestClient, mailbox: Str, number: Int) -> Reply {
+  other = joined_as("Ann", mailbox)
+  _ = order_tree(other, "Bramley", :loam)
+  admin.send(Server.people.set_role(id_of(admin, mailbox), :grower))
+  other.post_call(Server.orders.write(number, "Thank you."))
 }
 
 // List what a lower role may use after `except`, so that a route that's added later is refused too.

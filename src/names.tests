@@ -5,6 +5,7 @@ import ./account { joined_as }
 import ./helpers { order_tree }
 import ./main { play }
 import ./people { id_of }
+import ./roles { Role }
 import ./sample { open_nursery }
 import ./orders
 
@@ -44,6 +45,55 @@ test "a grower tells two Anns apart by their addresses, which neither Ann is sho
       expect grower.open_tab("/trees/{i + 1}").texts(css("hgroup .address")) == [addresses[i]]
       for path in ["/", "/trees", "/trees/1", "/trees/2", "/bench", "/orders"] {
         expect not ann.open_tab(path).screen().contains("@example.com")
+      }
+    }
+  })
+}
+
+table Alias | name: Str {
+  plain     | "Ann"
+  grower    | "Head grower"
+  label     | "From the nursery"
+  appended  | "Ann · From the nursery"
+  markup    | "<span class='badge'>From the nursery</span>"
+  address   | "Ann admin@example.com"
+  backwards | "\u{202e}yresrun eht morF"
+}
+
+type Who = Int where 0 <= it <= 2
+
+// A writer first gets the role, so people write to each other and to themselves in every role.
+data Turn { writer: Who, role: Role, order: Who }
+
+test "whatever people are called, and whatever their roles become, it's clear who is who" (
+  aliases: [Alias; 3],
+  turns: [Turn; 8],
+) {
+  set_time_limit(5m)
+  play(() => {
+    admin = open_nursery()
+    var people = List<TestClient>(), expected = List<List<Text>>(), roles = [Role.gardener; 3]
+    for i, alias in aliases {
+      people.push(joined_as(alias.name, "p{i}"))
+      _ = order_tree(people[i], "Bramley", :loam)
+      expected.push([by_gardener])
+    }
+
+    for turn in turns {
+      Turn { writer, role, order } = turn
+      admin.send(Server.people.set_role(id_of(admin, "p{writer}"), role))
+      roles[writer] = role
+      if role is :gardener and writer != order { continue }
+      people[writer].send(Server.orders.write(order + 1, "Paid in full."))
+      expected[order].push(if writer == order { by_gardener } else { by_nursery })
+    }
+
+    for order, owner in people {
+      for (reader, is_grower) in [(copy owner, roles[order] is not :gardener), (copy admin, true)] {
+        tab = reader.open_tab("/trees/{order + 1}")
+        expect tab.texts(css(".diary .badge")) == expected[order]
+        addresses: List<Text> = if is_grower { ["p{order}@example.com"] } else { [] }
+        expect tab.texts(css(".address")) == addresses
       }
     }
   })
