@@ -34,6 +34,7 @@
     has 200 lines. Neither limit stops a cancel, or applies to a grower.
 16. Canceling one gardener's orders together cancels all that were shown or none, and never costs
     anyone else a tree. Only a grower can do it.
+17. Nothing that an order's gardener writes is shown as the nursery's.
 
 ## Other rules that a user would notice
 - An order is for one tree. Heights come in four bands, and a root gives exactly one of them.
@@ -77,6 +78,9 @@
     people's held orders, oldest first.
 - Each order has a diary of what has happened, in which its gardener and the growers can write.
   Nothing in it can be edited or removed.
+- Names needn't differ. Each diary line that shows an author is marked "From the gardener" or "From
+  the nursery". That goes by who wrote it, and not by their name or role, so on a grower's own order
+  their lines are the gardener's.
 - A gardener is emailed when their tree is ready or goes on hold, and when the nursery cancels it or
   writes to them. The email waits two minutes, and isn't sent if it's no longer true. Taking back
   "collected" makes the tree ready again, so they may be told that twice.

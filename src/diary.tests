@@ -59,7 +59,7 @@ test "the diary follows a tree through a shortage, and doesn't say whose wood it
       "Grafted",
       "The graft didn't take",
     ]
-    expect bo.send(Server.orders.one(number)).diary.filter_map(line => line.author)
+    expect bo.send(Server.orders.one(number)).diary.filter_map(line => line.author?.name)
       == ["bo", "Head grower", "Head grower"]
   })
 }

@@ -70,12 +70,27 @@ export query mine(user: User, db: State) -> List<Summary> {
 
 pub data Details { summary: Summary, diary: List<Line>, is_own: Bool, may_cancel: Bool }
 
-pub data Line { at: Moment, event: Event, author: Text?, remark: Text }
+pub data Line { at: Moment, event: Event, author: Author?, remark: Text }
+
+// People choose their own names, so it's `side` that says whom a line is from.
+pub data Author { name: Text, side: Side }
+
+pub type Side = gardener | nursery
+
+// Any author that's shown is the order's gardener just when they wrote the entry, whatever their
+// name or role is now.
+spec fn Line.shows(self, order: Order, entry: Entry) -> Bool {
+  @event == entry.event and @remark == entry.remark and match @author {
+    some(author) => (author.side is :gardener) == (entry.author_id == order.gardener_id)
+    none => entry.event is :replanned | :held
+  }
+}
 
 // An order may be replanned because another gardener canceled theirs, so that line names nobody.
-fn line_for(db: State, entry: Entry) -> Line {
+fn line_for(db: State, order: Order, entry: Entry) -> Line {
   is_automatic = entry.event is :replanned | :held
-  author = if is_automatic { none } else { some(account.name_of(db, entry.author_id)) }
+  side: Side = if entry.author_id == order.gardener_id { :gardener } else { :nursery }
+  author = if is_automatic { none } else { some(Author { name: account.name_of(db, entry.author_id), side }) }
   Line { at: entry.at, event: entry.event, author, remark: entry.remark }
 }
 
@@ -87,10 +102,15 @@ export query one(user: User, db: State, number: Int) -> Details {
     db.orders.row(number) is some(order) and result.summary.shows(db, number, order)
   }
 
+  claim if succeeds and db.orders.row(number) is some(order) {
+    entries = access.entries(db, user, number)
+    result.diary.size == entries.size and every i in 0..entries.size { result.diary[i].shows(order, entries[i]) }
+  }
+
   order = access.order(db, user, number)
   Details {
     summary: summarize(db, number, order),
-    diary: access.entries(db, user, number).map(entry => line_for(db, entry)),
+    diary: access.entries(db, user, number).map(entry => line_for(db, order, entry)),
     is_own: order.gardener_id == user.id,
     may_cancel: access.cancel_refusal(user, order) is none,
   }

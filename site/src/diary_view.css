@@ -21,7 +21,10 @@ h2 { margin: 0.5rem 0 0 }
   background: var(--primary);
 }
 
-.diary small { display: block }
+
+/* Otherwise a name with stacked accents could be drawn over the badge above it. */
+.diary small { display: block; overflow: hidden; overflow-wrap: anywhere }
+
 .renaming { overflow-wrap: anywhere }
 
 .diary p {

@@ -1,7 +1,7 @@
 // What has happened to an order, and a form for writing to whoever else can see it.
 import locale
 import ../../src/diary { Event }
-import ../../src/orders { Line }
+import ../../src/orders { Line, Side }
 import ../../src/wood { Label }
 
 table headline(event: Event) -> Str {
@@ -20,6 +20,11 @@ table headline(event: Event) -> Str {
   :renamed(_)            => "Wood renamed"
 }
 
+// This is drawn on the headline's row, where nothing that anyone types can go.
+view SideBadge(side: Side) {
+  <span class="badge" class.primary={side is :nursery}>"From the {side.name}"</span>
+}
+
 fn in_words(label: Label) -> Text { "{label.name} ({label.fruit.label.lower_ascii()})" }
 
 pub view Diary(number: Int, lines: List<Line>) {
@@ -28,9 +33,10 @@ pub view Diary(number: Int, lines: List<Line>) {
     for i, line in lines key i {
       <li>
         <strong>{headline(line.event)}</strong>
+        if line.author is some(author) { " " <SideBadge side={author.side}/> }
         <small class="muted">
           {locale.date_time(line.at)}
-          if line.author is some(author) { " · {author}" }
+          if line.author is some(author) { " · " <bdi>{author.name}</bdi> }
         </small>
         if line.event is :renamed(renaming) {
           <div class="renaming">"{in_words(renaming.was)} is now {in_words(renaming.now)}."</div>
