@@ -1,9 +1,7 @@
 # Notes
 
 ## Open questions about the spec
-- **Must people's names differ?** They needn't. So two gardeners can look alike on the bench list, and
-  one who joins as "Head grower" looks like the nursery in their own diary. The alternative is to
-  show growers the email address, and to label the nursery's lines.
+None.
 
 ## Rules that must always hold
 ### Trees
@@ -35,6 +33,7 @@
 16. Canceling one gardener's orders together cancels all that were shown or none, and never costs
     anyone else a tree. Only a grower can do it.
 17. Nothing that an order's gardener writes is shown as the nursery's.
+18. No gardener is shown anyone else's email address.
 
 ## Other rules that a user would notice
 - An order is for one tree. Heights come in four bands, and a root gives exactly one of them.
@@ -81,6 +80,8 @@
 - Names needn't differ. Each diary line that shows an author is marked "From the gardener" or "From
   the nursery". That goes by who wrote it, and not by their name or role, so on a grower's own order
   their lines are the gardener's.
+- Growers see the gardener's email address beside the name on an order's screen, the bench list and
+  the list of all orders. That list isn't searched by address.
 - A gardener is emailed when their tree is ready or goes on hold, and when the nursery cancels it or
   writes to them. The email waits two minutes, and isn't sent if it's no longer true. Taking back
   "collected" makes the tree ready again, so they may be told that twice.

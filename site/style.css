@@ -34,6 +34,9 @@ dialog h2:focus { outline: none }
 /* A drawing, with words next to it where there's room. */
 .beside { display: grid; grid-template-columns: repeat(auto-fit, minmax(min(18rem, 100%), 1fr)); gap: 1.5rem; align-items: start }
 
+td .address { display: block; color: var(--muted-foreground); font-size: 0.85em }
+.address { overflow-wrap: anywhere }
+
 .steps { justify-content: end }
 
 @media print { .screen-only { display: none } }

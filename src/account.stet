@@ -1,6 +1,7 @@
 // Joining, signing in, and a user's own account.
 import calls
 import server/backend { Password, Session, User }
+import server/members { Members }
 import ../share/joining { anyone_may_join }
 import ./access
 import ./account_mail
@@ -10,6 +11,10 @@ import ./state { database, State }
 pub type UserName = state.UserName
 
 pub fn name_of(db: State, user_id: Str) -> Text { db.names.get(user_id) else "" }
+
+// Only growers are shown an address. A query that takes `db` can't see the members, so one that
+// needs both gets them from `database.members` and `database.read`.
+pub fn address_of(everyone: Members, user_id: Str) -> Text { everyone.get(user_id)?.name else "" }
 
 export query my_name(user: User, db: State) -> Text { name_of(db, user.id) }
 

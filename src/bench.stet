@@ -1,8 +1,10 @@
 // The grower's bench list, and marking it off.
 import calls { Seen }
-import server/backend { Staff, Tx, User }
+import server/backend { Request, Staff, Tx, User }
+import server/members { Members }
 import ../share/stages { Stage, Step }
 import ./access
+import ./account
 import ./diary
 import ./fairness { spares_the_others }
 import ./graftable { is_in_order, surplus, could_go_straight_onto, has_needless_bridge, mirrors }
@@ -10,21 +12,28 @@ import ./order { Order }
 import ./orders { is_current, Summary, Version }
 import ./planner { Catalog, Plan }
 import ./reserving
-import ./state { State }
+import ./state { database, State }
 import ./trees
 import ./valid { is_valid }
 import ./wood { Count, Wood }
 
 // `direct_root` names a root that would now let a bridged tree do without its bridge. `note` is
-// the last thing that the gardener wrote.
-pub data Job { key number: Int, summary: Summary, direct_root: DirectRoot?, note: Text }
+// the last thing that the gardener wrote, and `address` is their email address.
+pub data Job {
+  key number: Int,
+  summary: Summary,
+  address: Text,
+  direct_root: DirectRoot?,
+  note: Text,
+}
 
 pub data DirectRoot { id: Text, name: Text }
 
 // The job shows the saved order, and names a direct root just when the bridge could be dropped.
-spec fn Job.is_true(self, db: State) -> Bool {
+spec fn Job.is_true(self, db: State, everyone: Members) -> Bool {
   db.orders.row(@number) is some(order)
     and @summary.shows(db, @number, order)
+    and @address == (everyone.get(order.gardener_id)?.name else "")
     and (if is_valid(db) { (@direct_root is not none) == has_needless_bridge(db, order) })
     and (if is_valid(db) and @direct_root is some(root) {
       could_go_straight_onto(db, order, root.id) and root.name == db.woods.row(root.id)?.name
@@ -33,29 +42,35 @@ spec fn Job.is_true(self, db: State) -> Bool {
 
 const open_stages: [Stage] = [:on_hold, :waiting, :grafted, :ready]
 
+export query jobs(staff: Staff, request: Request) -> List<Job> {
+  everyone = database.members()
+  database.read(request, db => open_jobs(db, everyone, User.of_staff(staff)))
+}
+
 // Every order that's still in the nursery's hands.
-export query jobs(staff: Staff, db: State) -> List<Job> {
+fn open_jobs(db: State, everyone: Members, grower: User) -> List<Job> {
   claim succeeds and every number: Int {
     result.any(job => job.number == number)
       == (db.orders.row(number)?.stage is some(:on_hold | :waiting | :grafted | :ready))
   }
 
-  claim succeeds and every job in result { job.is_true(db) }
+  claim succeeds and every job in result { job.is_true(db, everyone) }
 
   catalog = db.catalog()
   numbers = open_stages.flat_map(stage => db.numbers_at(stage))
-  numbers.map(number => job(db, User.of_staff(staff), catalog, number))
+  numbers.map(number => job(db, everyone, grower, catalog, number))
 }
 
-fn job(db: State, grower: User, catalog: Catalog, number: Int) -> Job {
+fn job(db: State, everyone: Members, grower: User, catalog: Catalog, number: Int) -> Job {
   proved require mirrors(catalog, db)
-  claim result.number == number and result.is_true(db)
+  claim result.number == number and result.is_true(db, everyone)
 
   order = db.order(number)
   proof shortcut_agrees(catalog, db, number)
   Job {
     number,
     summary: orders.summarize(db, number, order),
+    address: account.address_of(everyone, order.gardener_id),
     direct_root: shortcut(catalog, order)
       .map(plan => DirectRoot { id: plan.root, name: trees.wood_of(db, plan.root).name }),
     note: last_note(db, grower, number, order.gardener_id),

@@ -32,9 +32,9 @@ test "the bench list has each waiting tree, and adds up the wood to fetch" {
     expect pile(tab, "Bridges to cut") == ["1 × Beurré Hardy"]
     expect pile(tab, "Varieties to cut") == ["1 × Comice", "2 × Williams"]
     expect tab.texts(css("td")).chunks(6).map(row => row[..5].join(", ")) == [
-      "No. 1, Williams, Beurré Hardy, Quince A, ann",
-      "No. 2, Comice, Direct, Quince A, bo",
-      "No. 3, Williams, Direct, Pyrodwarf, bo",
+      "No. 1, Williams, Beurré Hardy, Quince A, ann ann@example.com",
+      "No. 2, Comice, Direct, Quince A, bo bo@example.com",
+      "No. 3, Williams, Direct, Pyrodwarf, bo bo@example.com",
     ]
   })
 }
@@ -91,7 +91,8 @@ test "a graft that fails gets fresh wood, or goes on hold if there's none" {
 
     expect tab_counts(tab) == ["1", "0", "0", "1"] and counts(grower, "M26") == (17, 1)
     tab.click("On hold 1")
-    expect tab.texts(css("td"))[..4] == ["No. 2", "Williams", "Bush, for chalk soil", "ann"]
+    expect tab.texts(css("td"))[..4]
+      == ["No. 2", "Williams", "Bush, for chalk soil", "ann ann@example.com"]
   })
 }
 

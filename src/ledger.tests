@@ -19,9 +19,9 @@ test "a grower can search, filter, sort and page through every order" {
 
     tab = grower.open_tab("/orders")
     expect tab.texts(css("td")).chunks(5).map(row => row.join(" | ")) == [
-      "No. 3 | Bramley on M26 | ann | Mar 1, 2027 | Wood reserved",
-      "No. 2 | Stella | ann | Mar 1, 2027 | Canceled",
-      "No. 1 | Williams on Quince A, bridged with Beurré Hardy | bo | Mar 1, 2027 | Wood reserved",
+      "No. 3 | Bramley on M26 | ann ann@example.com | Mar 1, 2027 | Wood reserved",
+      "No. 2 | Stella | ann ann@example.com | Mar 1, 2027 | Canceled",
+      "No. 1 | Williams on Quince A, bridged with Beurré Hardy | bo bo@example.com | Mar 1, 2027 | Wood reserved",
     ]
 
     tab.visit("/orders?search=beurre")

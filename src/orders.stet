@@ -68,7 +68,7 @@ export query mine(user: User, db: State) -> List<Summary> {
   access.own_orders(db, user).reversed().map(((number, order)) => summarize(db, number, order))
 }
 
-pub data Details { summary: Summary, diary: List<Line>, is_own: Bool, may_cancel: Bool }
+pub data Details { summary: Summary, diary: List<Line>, may_cancel: Bool }
 
 pub data Line { at: Moment, event: Event, author: Author?, remark: Text }
 
@@ -90,7 +90,12 @@ spec fn Line.shows(self, order: Order, entry: Entry) -> Bool {
 fn line_for(db: State, order: Order, entry: Entry) -> Line {
   is_automatic = entry.event is :replanned | :held
   side: Side = if entry.author_id == order.gardener_id { :gardener } else { :nursery }
-  author = if is_automatic { none } else { some(Author { name: account.name_of(db, entry.author_id), side }) }
+  author = if is_automatic {
+    none
+  } else {
+    some(Author { name: account.name_of(db, entry.author_id), side })
+  }
+
   Line { at: entry.at, event: entry.event, author, remark: entry.remark }
 }
 
@@ -104,14 +109,14 @@ export query one(user: User, db: State, number: Int) -> Details {
 
   claim if succeeds and db.orders.row(number) is some(order) {
     entries = access.entries(db, user, number)
-    result.diary.size == entries.size and every i in 0..entries.size { result.diary[i].shows(order, entries[i]) }
+    result.diary.size == entries.size
+      and every i in 0..entries.size { result.diary[i].shows(order, entries[i]) }
   }
 
   order = access.order(db, user, number)
   Details {
     summary: summarize(db, number, order),
     diary: access.entries(db, user, number).map(entry => line_for(db, order, entry)),
-    is_own: order.gardener_id == user.id,
     may_cancel: access.cancel_refusal(user, order) is none,
   }
 }

@@ -5,6 +5,7 @@ import ./account
 import ./account_mail
 import ./stock
 import ./bench
+import ./desk
 import ./ledger
 import ./news
 import ./orders
@@ -27,6 +28,7 @@ pub fn add(edit router: backend.Router) {
   account.add_routes(edit router)
   stock.add_routes(edit router)
   bench.add_routes(edit router)
+  desk.add_routes(edit router)
   ledger.add_routes(edit router)
   orders.add_routes(edit router)
   pairs.add_routes(edit router)

@@ -30,7 +30,7 @@ pub WoodIndexes is store.Indexes<Text, Wood> {
 pub data Approval { grower_id: Text, at: Moment }
 
 pub type State {
-  // By user id. Show these to others, and not email addresses.
+  // By user id. Show these to gardeners, and not email addresses.
   pub names: store.Table<Text, UserName> = store.Table(),
   pub woods: store.Table<Text, Wood, store.InMemory, WoodIndexes> = store.Table(),  // by id
   pub pairs: store.Table<Pair, Approval> = store.Table(),

@@ -4,7 +4,7 @@ import extra/data_table { Column, Query }
 import ../../share/stages { Stage }
 import ../../src/bench { Job }
 import ./marking { StepButtons }
-import ./order_parts { garden_of }
+import ./order_parts { garden_of, Gardener }
 
 data JobLine { number: Int, variety: Text, bridge: Text, root: Text, garden: Text, gardener: Text }
 
@@ -69,7 +69,7 @@ pub view JobTable(title: Str, stage: Stage, jobs: List<Job>) {
           <span class="badge warning">{line.bridge}</span>
         }
         "gardener" => {
-          {line.gardener}
+          <Gardener name={line.gardener} address={job.address}/>
           if not job.note.is_empty() { <q class="note">{job.note}</q> }
         }
         "actions" => <div class="mark"><StepButtons order={job.summary}/></div>

@@ -3,21 +3,29 @@ import fields
 import locale
 import extra/data_table { Column, FilterOption, Query }
 import ../../share/stages { Stage }
-import ../../src/ledger
-import ../../src/orders { Summary }
+import ../../src/ledger { Listed }
 import ./layout { Shell }
-import ./order_parts { StageBadge }
+import ./order_parts { Gardener, StageBadge }
 import ./tree_drawing
 
-data LedgerLine { number: Int, tree: Text, gardener: Text, placed: Text, stage: Stage }
+data LedgerLine {
+  number: Int,
+  tree: Text,
+  gardener: Text,
+  address: Text,
+  placed: Text,
+  stage: Stage,
+}
 
 LedgerLine is fields.Fields
 
-fn LedgerLine.new(order: Summary) -> LedgerLine {
+fn LedgerLine.new(listed: Listed) -> LedgerLine {
+  order = listed.summary
   LedgerLine {
     number: order.number,
     tree: tree_drawing.summary(order.tree),
     gardener: order.gardener,
+    address: listed.address,
     placed: locale.moment_date(order.placed),
     stage: order.stage,
   }
@@ -28,7 +36,7 @@ fn columns() -> List<Column> {
   [
     data_table.column("number", "Order", width: 88),
     data_table.column("tree", "Tree", cell_class: "wrap"),
-    data_table.column("gardener", "For"),
+    data_table.column("gardener", "For", cell_class: "wrap"),
     data_table.column("placed", "Placed"),
     data_table.column("stage", "Stage", options: stages),
   ]
@@ -58,7 +66,7 @@ view LedgerScreen(
   })
 
   live table = data_table.table(
-    @found.rows.map(order => LedgerLine(order)),
+    @found.rows.map(listed => LedgerLine(listed)),
     line => "{line.number}",
     columns(),
     @query,
@@ -76,6 +84,7 @@ view LedgerScreen(
     view cell(line, field) {
       match field {
         "number" => <a class="row-link" href="/trees/{line.number}">"No. {line.number}"</a>
+        "gardener" => <Gardener name={line.gardener} address={line.address}/>
         "stage" => <StageBadge stage={line.stage}/>
         else => "{@table.cell_text(line, field)}"
       }

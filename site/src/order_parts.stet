@@ -4,6 +4,12 @@ import ../../src/trees { Tree }
 
 pub view StageBadge(stage: Stage) { <span class="badge {stage.tone}">{stage.label}</span> }
 
+// Two gardeners can have the same name, so growers see the address too. The <bdi> keeps a name that
+// runs right to left from reordering it.
+pub view Gardener(name: Str, address: Str) {
+  <bdi>{name}</bdi> " " <span class="address">{address}</span>
+}
+
 pub fn garden_of(tree: Tree) -> Text {
   "{tree.height.label}, for {tree.soil.label.lower_ascii()} soil"
 }

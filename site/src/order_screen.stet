@@ -3,17 +3,17 @@ import calls
 import icons { Icon }
 import widgets/dialog
 import ../../share/stages { Stage }
-import ../../src/account
+import ../../src/desk
 import ../../src/orders { Summary }
 import ./diary_view { Diary }
 import ./layout { Shell }
 import ./marking { StepButtons }
-import ./order_parts { Explanation, garden_of }
+import ./order_parts { Explanation, garden_of, Gardener }
 import ./tree_drawing { TreeDrawing }
 
 view OrderScreen(number: Int) at "/trees/{number}" in Shell {
   live details = await Server.orders.one(number)
-  live is_grower = await Server.account.is_grower()
+  live at_desk = await Server.desk.for_order(number)
   live order = @details.summary
 
   <title>"Order {number}"</title>
@@ -22,10 +22,12 @@ view OrderScreen(number: Int) at "/trees/{number}" in Shell {
       <h1>"{@order.tree.variety}"</h1>
       <p>
         "Order {number} · {garden_of(@order.tree)}"
-        if not @details.is_own { " · {@order.gardener}" }
+        if @at_desk is some(found) {
+          " · " <Gardener name={@order.gardener} address={found.address}/>
+        }
       </p>
     </hgroup>
-    if @is_grower { <StepButtons order={@order} is_alone={true}/> }
+    if @at_desk is not none { <StepButtons order={@order} is_alone={true}/> }
   </header>
   if @order.stage is not :on_hold | :canceled { <Progress stage={@order.stage}/> }
   <div class="beside">

@@ -1,0 +1,34 @@
+// What a grower has on an order's screen, and a gardener doesn't.
+import server/backend { Request, User }
+import server/members { Members }
+import ./access
+import ./account
+import ./roles { Role }
+import ./state { database, State }
+
+// `address` is the email address of the order's gardener.
+pub data Desk { address: Text }
+
+// A gardener gets none, and not a refusal, since they open the same screen.
+export query for_order(user: User, request: Request, number: Int) -> Desk? {
+  everyone = database.members()
+  database.read(request, db => desk(db, everyone, user, number))
+}
+
+fn desk(db: State, everyone: Members, user: User, number: Int) -> Desk? {
+  claim if user.role < Role.grower.rank() {
+    succeeds and result is none
+  } else {
+    succeeds == (db.orders.row(number) is not none)
+  }
+
+  claim if succeeds and user.role >= Role.grower.rank() {
+    result is some(found)
+      and db.orders.row(number) is some(order)
+      and found.address == (everyone.get(order.gardener_id)?.name else "")
+  }
+
+  if not access.is_grower(user) { return none }
+  order = access.order(db, user, number)
+  Desk { address: account.address_of(everyone, order.gardener_id) }
+}
