@@ -29,13 +29,17 @@ pub data Job {
 
 pub data DirectRoot { id: Text, name: Text }
 
-// The job shows the saved order, and names a direct root just when the bridge could be dropped.
 spec fn Job.is_true(self, db: State, everyone: Members) -> Bool {
   db.orders.row(@number) is some(order)
     and @summary.shows(db, @number, order)
     and @address == (everyone.get(order.gardener_id)?.name else "")
-    and (if is_valid(db) { (@direct_root is not none) == has_needless_bridge(db, order) })
-    and (if is_valid(db) and @direct_root is some(root) {
+    and is_right_root(db, order, @direct_root)
+}
+
+// A direct root is named just when the bridge could be dropped, and it's one that would do.
+pub spec fn is_right_root(db: State, order: Order, named: DirectRoot?) -> Bool {
+  (if is_valid(db) { (named is not none) == has_needless_bridge(db, order) })
+    and (if is_valid(db) and named is some(root) {
       could_go_straight_onto(db, order, root.id) and root.name == db.woods.row(root.id)?.name
     })
 }
@@ -66,15 +70,22 @@ fn job(db: State, everyone: Members, grower: User, catalog: Catalog, number: Int
   claim result.number == number and result.is_true(db, everyone)
 
   order = db.order(number)
-  proof shortcut_agrees(catalog, db, number)
   Job {
     number,
     summary: orders.summarize(db, number, order),
     address: account.address_of(everyone, order.gardener_id),
-    direct_root: shortcut(catalog, order)
-      .map(plan => DirectRoot { id: plan.root, name: trees.wood_of(db, plan.root).name }),
+    direct_root: direct_root(db, catalog, number),
     note: last_note(db, grower, number, order.gardener_id),
   }
+}
+
+pub fn direct_root(db: State, catalog: Catalog, number: Int) -> DirectRoot? {
+  proved require mirrors(catalog, db)
+  claim db.orders.row(number) is some(order) and is_right_root(db, order, result)
+
+  proof shortcut_agrees(catalog, db, number)
+  plan = try shortcut(catalog, db.order(number))
+  DirectRoot { id: plan.root, name: trees.wood_of(db, plan.root).name }
 }
 
 // This reads from the end, so that the bench list doesn't copy every diary.

@@ -2,6 +2,7 @@ import tasks
 import test_tabs { BrowserTab, css }
 import server/scenarios { wait }
 import ./account { joined }
+import ./desk
 import ./helpers { canceling, counts, mark_off, newest_order, order_tree, recount, stocked }
 import ./main { play }
 import ./pairs
@@ -114,6 +115,32 @@ test "a bridged tree can be switched to a direct root once one is free" {
     expect pile(tab, "Roots to lift") == ["1 × Pyrodwarf"]
       and pile(tab, "Bridges to cut").is_empty()
     expect counts(grower, "Beurré Hardy") == (15, 0) and counts(grower, "Quince A") == (10, 0)
+  })
+}
+
+test "an order's own screen tells a grower of a needless bridge, which they may drop or graft" {
+  play(() => {
+    (grower, ann) = (open_nursery(), joined("ann"))
+    recount(grower, "Pyrodwarf", 0)
+    _ = order_tree(ann, "Williams", :loam)
+    tab = grower.open_tab("/trees/1")
+    expect not tab.is_visible("Graft order 1 directly")
+    recount(grower, "Pyrodwarf", 1)
+    tab.reload()
+    notice = "Order 1 no longer needs its bridge. Williams can go straight onto Pyrodwarf."
+    expect tab.is_visible(notice)
+    expect not ann.open_tab("/trees/1").screen().contains("Pyrodwarf")
+    expect ann.send(Server.desk.for_order(each(1, 99))) is none
+
+    is_dropped = each(true, false)
+    tab.click(if is_dropped { "Graft order 1 directly" } else { "Mark grafted: order 1" })
+    expect not tab.is_visible(notice)
+    woods = ["Pyrodwarf", "Beurré Hardy", "Quince A"].map(name => counts(grower, name))
+    if is_dropped {
+      expect woods == [(1, 1), (15, 0), (10, 0)] and newest_order(ann).stage is :waiting
+    } else {
+      expect woods == [(1, 0), (14, 0), (9, 0)] and newest_order(ann).tree.bridge == "Beurré Hardy"
+    }
   })
 }
 

@@ -3,11 +3,13 @@ import server/backend { Request, User }
 import server/members { Members }
 import ./access
 import ./account
+import ./bench { DirectRoot }
 import ./roles { Role }
 import ./state { database, State }
 
-// `address` is the email address of the order's gardener.
-pub data Desk { address: Text }
+// `address` is the email address of the order's gardener, and `direct_root` is as on the bench
+// list.
+pub data Desk { address: Text, direct_root: DirectRoot? }
 
 // A gardener gets none, and not a refusal, since they open the same screen.
 export query for_order(user: User, request: Request, number: Int) -> Desk? {
@@ -26,9 +28,16 @@ fn desk(db: State, everyone: Members, user: User, number: Int) -> Desk? {
     result is some(found)
       and db.orders.row(number) is some(order)
       and found.address == (everyone.get(order.gardener_id)?.name else "")
+      and bench.is_right_root(db, order, found.direct_root)
   }
 
   if not access.is_grower(user) { return none }
   order = access.order(db, user, number)
-  Desk { address: account.address_of(everyone, order.gardener_id) }
+
+  // Most orders have no bridge to drop, so their screens needn't copy the stock.
+  has_bridge = order.stage is :waiting and order.plan?.bridge is not none
+  Desk {
+    address: account.address_of(everyone, order.gardener_id),
+    direct_root: if has_bridge { bench.direct_root(db, db.catalog(), number) } else { none },
+  }
 }

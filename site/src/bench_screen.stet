@@ -1,13 +1,12 @@
 // The grower's work, one stage at a time.
-import calls
 import icons { Icon }
 import widgets/tabs
 import ../../share/stages { Stage }
-import ../../src/bench { DirectRoot, Job }
-import ../../src/orders { Summary }
+import ../../src/bench { Job }
 import ./cutting_list { CuttingList }
 import ./job_table { JobTable }
 import ./layout { Shell }
+import ./marking { DirectGraftNotice }
 
 table Tab    | stage: Stage | title: Str | empty: Str {
   to_graft   | :waiting     | "To graft" | "The bench is clear."
@@ -56,24 +55,6 @@ view BenchScreen(edit tab: Tab = :to_graft) at "/bench" in Shell {
       <JobTable key={@tab} title={@tab.title} stage={@tab.stage} jobs={@shown}/>
     }
   </tabs.Panel>
-}
-
-view DirectGraftNotice(order: Summary, root: DirectRoot) {
-  live decision = calls.deciding_on(order.version)
-  live choice = calls.deciding_on(root)
-
-  <div class="alert success row">
-    <span>
-      "Order {order.number} no longer needs its bridge. {order.tree.variety} can go straight onto {root.name}."
-    </span>
-    <button
-      class="small end screen-only"
-      aria-label="Graft order {order.number} directly"
-      on.click={await Server.bench.drop_bridge(@decision.seen, @choice.seen)}
-    >
-      "Graft it directly"
-    </button>
-  </div>
 }
 
 fn at_stage(jobs: [Job], stage: Stage) -> List<Job> {

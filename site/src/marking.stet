@@ -1,10 +1,10 @@
-// The buttons with which a grower marks an order off.
+// The buttons with which a grower marks an order off, or drops its bridge.
 import calls
 import icons { Icon }
 import widgets/dialog
 import widgets/toasts
 import ../../share/stages { Stage, Step }
-import ../../src/bench
+import ../../src/bench { DirectRoot }
 import ../../src/orders { Summary, Version }
 
 table steps_forward(stage: Stage) -> List<Step> {
@@ -38,6 +38,24 @@ pub view StepButtons(order: Summary, is_alone: Bool = false) {
         {step.label}
       </button>
     }
+  </div>
+}
+
+pub view DirectGraftNotice(order: Summary, root: DirectRoot) {
+  live decision = calls.deciding_on(order.version)
+  live choice = calls.deciding_on(root)
+
+  <div class="alert success row">
+    <span>
+      "Order {order.number} no longer needs its bridge. {order.tree.variety} can go straight onto {root.name}."
+    </span>
+    <button
+      class="small end screen-only"
+      aria-label="Graft order {order.number} directly"
+      on.click={await Server.bench.drop_bridge(@decision.seen, @choice.seen)}
+    >
+      "Graft it directly"
+    </button>
   </div>
 }
 

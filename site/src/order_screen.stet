@@ -7,7 +7,7 @@ import ../../src/desk
 import ../../src/orders { Summary }
 import ./diary_view { Diary }
 import ./layout { Shell }
-import ./marking { StepButtons }
+import ./marking { DirectGraftNotice, StepButtons }
 import ./order_parts { Explanation, garden_of, Gardener }
 import ./tree_drawing { TreeDrawing }
 
@@ -29,6 +29,7 @@ view OrderScreen(number: Int) at "/trees/{number}" in Shell {
     </hgroup>
     if @at_desk is not none { <StepButtons order={@order} is_alone={true}/> }
   </header>
+  if @at_desk?.direct_root is some(root) { <DirectGraftNotice order={@order} root={root}/> }
   if @order.stage is not :on_hold | :canceled { <Progress stage={@order.stage}/> }
   <div class="beside">
     <TreeDrawing tree={@order.tree}/>
