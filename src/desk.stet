@@ -4,12 +4,13 @@ import server/members { Members }
 import ./access
 import ./account
 import ./bench { DirectRoot }
+import ./clearing { Batch }
 import ./roles { Role }
 import ./state { database, State }
 
 // `address` is the email address of the order's gardener, and `direct_root` is as on the bench
 // list.
-pub data Desk { address: Text, direct_root: DirectRoot? }
+pub data Desk { address: Text, direct_root: DirectRoot?, batch: Batch }
 
 // A gardener gets none, and not a refusal, since they open the same screen.
 export query for_order(user: User, request: Request, number: Int) -> Desk? {
@@ -29,6 +30,8 @@ fn desk(db: State, everyone: Members, user: User, number: Int) -> Desk? {
       and db.orders.row(number) is some(order)
       and found.address == (everyone.get(order.gardener_id)?.name else "")
       and bench.is_right_root(db, order, found.direct_root)
+      and found.batch.gardener_id == order.gardener_id
+      and found.batch.is_exact(db)
   }
 
   if not access.is_grower(user) { return none }
@@ -39,5 +42,6 @@ fn desk(db: State, everyone: Members, user: User, number: Int) -> Desk? {
   Desk {
     address: account.address_of(everyone, order.gardener_id),
     direct_root: if has_bridge { bench.direct_root(db, db.catalog(), number) } else { none },
+    batch: clearing.batch_of(db, order.gardener_id),
   }
 }

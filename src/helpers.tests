@@ -4,6 +4,8 @@ import server/scenarios { TestClient }
 import ../share/garden { Height, Soil }
 import ../share/stages { Step }
 import ./bench
+import ./clearing { Batch }
+import ./desk
 import ./orders { Summary }
 import ./shop
 import ./stock { Stocked }
@@ -53,4 +55,9 @@ pub fn canceling(order: Summary) -> ExportCall<()> { Server.orders.cancel(Seen.o
 pub fn mark_off(grower: TestClient, number: Int, step: Step) {
   version = grower.send(Server.orders.one(number)).summary.version
   _ = grower.send(Server.bench.mark(Seen.of(version), step))
+}
+
+// The orders that a grower could cancel together, from this order's screen.
+pub fn batch_for(grower: TestClient, number: Int) -> Batch {
+  grower.send(Server.desk.for_order(number))?.batch else panic("they aren't a grower")
 }

@@ -5,6 +5,7 @@ import ./account
 import ./account_mail
 import ./stock
 import ./bench
+import ./clearing
 import ./desk
 import ./ledger
 import ./news
@@ -28,6 +29,7 @@ pub fn add(edit router: backend.Router) {
   account.add_routes(edit router)
   stock.add_routes(edit router)
   bench.add_routes(edit router)
+  clearing.add_routes(edit router)
   desk.add_routes(edit router)
   ledger.add_routes(edit router)
   orders.add_routes(edit router)

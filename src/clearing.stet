@@ -1,0 +1,120 @@
+// Canceling all of one gardener's orders together, as after a prank.
+import calls { Seen }
+import server/backend { Staff, Tx }
+import ./diary { Remark }
+import ./fairness { had_its_turn, is_untouched, moved }
+import ./graftable { is_settled, promised }
+import ./reserving
+import ./state { State }
+import ./valid { is_valid }
+
+// A gardener's waiting and on-hold orders, oldest first. It has no revisions, since an order that
+// has only gone on hold, or got other wood, is still one that the grower meant to cancel.
+pub data Batch { gardener_id: Text, numbers: List<Int> }
+
+pub spec fn Batch.is_exact(self, db: State) -> Bool {
+  is_ascending(@numbers) and every number: Int {
+    @numbers.has(number)
+      == (db.orders.row(number) is some(order)
+        and order.gardener_id == @gardener_id
+        and order.stage is :waiting | :on_hold)
+  }
+}
+
+spec fn is_ascending(numbers: [Int]) -> Bool {
+  every i in 0..numbers.size {
+    every j in i + 1..numbers.size { numbers[i] < numbers[j] }
+  }
+}
+
+pub fn batch_of(db: State, gardener_id: Text) -> Batch {
+  claim result.gardener_id == gardener_id and result.is_exact(db)
+
+  theirs = db.orders.all_with_key(it => it.gardener, gardener_id).keys()
+  var numbers = List<Int>()
+  for at, number in theirs {
+    invariant is_ascending(numbers)
+    invariant every other in numbers { at == theirs.size or other < theirs[at] }
+    invariant every other: Int {
+      numbers.has(other)
+        == (theirs[..at].has(other) and db.orders.row(other)?.stage is some(:waiting | :on_hold))
+    }
+
+    if db.order(number).stage is :waiting | :on_hold { numbers.push(number) }
+  }
+
+  Batch { gardener_id, numbers }
+}
+
+export mutation cancel_all(
+  _: Staff,
+  edit db: State,
+  edit tx: Tx,
+  seen: Seen<Batch>,
+  remark: Remark = "",
+) {
+  spec shown = seen.value.numbers
+  claim if succeeds and is_valid(old db) { is_valid(db) }
+  claim succeeds == (shown.size > 0 and seen.value == batch_of(old db, seen.value.gardener_id))
+  claim if succeeds { seen.value.is_exact(old db) }
+  claim if succeeds {
+    every number in shown { db.orders.row(number)?.stage == :canceled }
+  }
+
+  claim identical(db.woods, old db.woods)
+
+  // Nobody else loses their tree, and the wood that's freed goes to the oldest on hold.
+  claim if succeeds and is_valid(old db) {
+    every number: Int {
+      shown.has(number)
+        or is_untouched(old db, db, number)
+        or moved(old db, db, number, :on_hold, :waiting)
+    }
+  }
+
+  claim if succeeds {
+    every number: Int { had_its_turn(old db, db, number) }
+  }
+
+  batch = batch_of(db, seen.value.gardener_id)
+  count = batch.numbers.size
+  seen.check_unchanged(
+    batch,
+    message: "Their orders have changed, so nothing was canceled. They now have {count} waiting or on hold.",
+  )
+  if count == 0 {
+    fail calls.invalid("They have no orders that are waiting or on hold.")
+  }
+
+  // Settling waits until the end, or one of these could be given the wood of another.
+  cancel_each(edit db, edit tx, batch, remark)
+  reserving.settle(edit db, edit tx)
+}
+
+// These orders have been canceled, and no other has changed.
+spec fn only_cancels(before: State, after: State, numbers: [Int]) -> Bool {
+  every number: Int {
+    if numbers.has(number) {
+      moved(before, after, number, :waiting, :canceled)
+        or moved(before, after, number, :on_hold, :canceled)
+    } else {
+      is_untouched(before, after, number)
+    }
+  }
+}
+
+fn cancel_each(edit db: State, edit tx: Tx, batch: Batch, remark: Remark) {
+  proved require batch.is_exact(db)
+  claim only_cancels(old db, db, batch.numbers) and diary.only_grows(old db, db)
+  claim if is_settled(old db) { is_settled(db) }
+
+  for at, number in batch.numbers {
+    invariant only_cancels(old db, db, batch.numbers[..at]) and diary.only_grows(old db, db)
+    invariant every id: Text { promised(db, id) <= promised(old db, id) }
+
+    spec before = db
+    db.orders.put(number, db.order(number).moved_to(:canceled, none))
+    prove every id: Text { promised(db, id) <= promised(before, id) }
+    diary.record(edit db, edit tx, number, :canceled, remark: remark)
+  }
+}

@@ -1,0 +1,112 @@
+import tasks
+import server/scenarios { TestClient, checkpoint, last_as_reply, wait }
+import ../share/stages { Stage }
+import ./account { joined }
+import ./helpers {
+  batch_for, canceling, counts, mark_off, newest_order, order_tree, ordering, recount,
+}
+import ./main { play }
+import ./people { id_of }
+import ./sample { open_nursery }
+import ./bench
+import ./clearing
+import ./orders
+
+with scenarios
+
+// Bo orders three Victorias, and Ann one. The first is grafted, and then there's only one Pixy
+// left, so orders 3 and 4 are on hold. Returns the grower, Ann and Bo.
+fn short_of_pixy() -> (TestClient, TestClient, TestClient) {
+  (grower, ann, bo) = (open_nursery(), joined("ann"), joined("bo"))
+  for _ in 0..3 { _ = order_tree(bo, "Victoria", :loam) }
+  _ = order_tree(ann, "Victoria", :loam)
+  mark_off(grower, 1, :graft)
+  recount(grower, "Pixy", 1)
+  expect stages(grower) == [:grafted, :waiting, :on_hold, :on_hold]
+  (grower, ann, bo)
+}
+
+// The stages of the first four orders.
+fn stages(grower: TestClient) -> List<Stage> {
+  [1, 2, 3, 4].map(number => grower.send(Server.orders.one(number)).summary.stage)
+}
+
+test "each order is told and emailed as for an ordinary cancel, even if its gardener is disabled" {
+  play(() => {
+    (grower, _, _) = short_of_pixy()
+    wait(5m)
+    grower.send(Server.people.set_disabled(id_of(grower, "bo"), each(false, true)))
+    since = checkpoint()
+    grower.send(Server.clearing.cancel_all(Seen.of(batch_for(grower, 1)), remark: "A prank."))
+    expect stages(grower) == [:grafted, :canceled, :canceled, :waiting]
+
+    diaries = [2, 3].map(number => grower.send(Server.orders.one(number)).diary)
+    expect diaries[0].map(line => line.event) == [:ordered, :canceled]
+    expect diaries[1].map(line => line.event) == [:ordered, :held, :canceled]
+    expect diaries.all(diary => diary.last()?.remark == "A prank.")
+    wait(5m)
+    sent = since.outgoing_calls("MAIL bo@example.com")
+    expect sent.size == 2 and since.outgoing_calls("MAIL ann@example.com").is_empty()
+    expect last_as_reply(sent).body.lines()[0]
+      == "Your Victoria tree has been canceled by the nursery."
+  })
+}
+
+test "nothing is canceled if one order has taken another's place, though the count is the same" {
+  play(() => {
+    (grower, _, bo) = short_of_pixy()
+    shown = batch_for(grower, 1)
+    mark_off(grower, 2, :graft)
+    _ = order_tree(bo, "Bramley", :loam)
+    expect grower.send(Server.clearing.cancel_all(Seen.of(shown))) fails e
+      and e.message
+        == "Their orders have changed, so nothing was canceled. They now have 2 waiting or on hold."
+    expect stages(grower) == [:grafted, :grafted, :on_hold, :on_hold]
+    expect newest_order(bo).stage is :waiting
+  })
+}
+
+test "an order that has only gone on hold, or got wood, is still canceled with the rest" {
+  play(() => {
+    (grower, _, _) = short_of_pixy()
+    shown = batch_for(grower, 1)
+    recount(grower, "Pixy", each(0, 2))
+    grower.send(Server.clearing.cancel_all(Seen.of(shown)))
+    expect stages(grower)[..3] == [:grafted, :canceled, :canceled]
+  })
+}
+
+test "a gardener can't cancel orders together, whether they're another's or their own" {
+  play(() => {
+    (grower, _, bo) = short_of_pixy()
+    for number in [4, 1] {
+      expect bo.send(Server.clearing.cancel_all(Seen.of(batch_for(grower, number)))) fails e
+        and e.kind is :forbidden
+    }
+
+    expect stages(grower) == [:grafted, :waiting, :on_hold, :on_hold]
+  })
+}
+
+test "a cancel of all races a new order and a graft, and takes all that were shown or none" {
+  play(() => {
+    simulate(only: [], () => {
+      (grower, _, bo) = short_of_pixy()
+      version = grower.send(Server.orders.one(2)).summary.version
+      (clearing_all, ordering_more) =
+        (Server.clearing.cancel_all(Seen.of(batch_for(grower, 1))), ordering(bo, "Bramley", :loam))
+      replies = tasks.map_index(3, i => match i {
+        0 => grower.post_call(clearing_all)
+        1 => grower.post_call(Server.bench.mark(Seen.of(version), :graft))
+        else => bo.post_call(ordering_more)
+      })
+
+      expect newest_order(bo).number == 5 and newest_order(bo).stage is :waiting
+      if replies[0].contains("nothing was canceled") {
+        expect stages(grower) == [:grafted, :grafted, :on_hold, :on_hold]
+      } else {
+        expect stages(grower) == [:grafted, :canceled, :canceled, :waiting]
+      }
+    })
+  })
+}
