@@ -1,4 +1,5 @@
 import tasks
+import test_tabs { css }
 import server/scenarios { TestClient, checkpoint, last_as_reply, wait }
 import ../share/stages { Stage }
 import ./account { joined }
@@ -12,7 +13,7 @@ import ./bench
 import ./clearing
 import ./orders
 
-with scenarios
+with scenarios, test_tabs
 
 // Bo orders three Victorias, and Ann one. The first is grafted, and then there's only one Pixy
 // left, so orders 3 and 4 are on hold. Returns the grower, Ann and Bo.
@@ -29,6 +30,76 @@ fn short_of_pixy() -> (TestClient, TestClient, TestClient) {
 // The stages of the first four orders.
 fn stages(grower: TestClient) -> List<Stage> {
   [1, 2, 3, 4].map(number => grower.send(Server.orders.one(number)).summary.stage)
+}
+
+const offer = "Cancel this gardener's orders"
+
+test "a grower cancels Bo's two open orders from a grafted one's screen, and Ann gets the root" {
+  play(() => {
+    (grower, ann, bo) = short_of_pixy()
+    expect not bo.open_tab("/trees/2").is_visible(offer)
+    tab = grower.open_tab("/trees/1")
+    tab.click(offer)
+    expect tab.texts(css("dialog p"))[..2] == ["bo bo@example.com", "2 orders will be canceled."]
+    tab.type("Reason (optional)", "A prank.")
+    tab.click("Yes, cancel them")
+    expect tab.count(css("dialog")) == 0 and not tab.is_visible(offer)
+
+    expect stages(grower) == [:grafted, :canceled, :canceled, :waiting]
+    expect newest_order(ann).tree.root == "Pixy" and counts(grower, "Pixy") == (1, 1)
+    third = bo.open_tab("/trees/3")
+    expect third.texts(css(".diary strong"))
+      == ["Ordered, and the wood reserved", "Put on hold, for want of wood", "Canceled"]
+    expect third.texts(css(".diary p")) == ["A prank."]
+  })
+}
+
+test "if Bo orders while the grower is deciding, nothing is canceled, and the new count is shown" {
+  play(() => {
+    (grower, _, bo) = short_of_pixy()
+    tab = grower.open_tab("/trees/1")
+    tab.click(offer)
+
+    // The new order comes before the press, or while that's on its way.
+    is_seen = each(true, false)
+    if not is_seen {
+      tab.set_network(:late_request(5s))
+      tab.click("Yes, cancel them")
+    }
+
+    _ = order_tree(bo, "Bramley", :loam)
+    tab.set_network(:ok)
+    wait(20s)
+    if is_seen { tab.click("Yes, cancel them") }
+    expect stages(grower) == [:grafted, :waiting, :on_hold, :on_hold]
+    expect newest_order(bo).stage is :waiting and tab.is_visible("3 orders will be canceled.")
+    expect tab.has_text(css("dialog"), "changed")
+
+    tab.click("Yes, cancel them")
+    expect stages(grower) == [:grafted, :canceled, :canceled, :waiting]
+    expect newest_order(bo).stage is :canceled
+  })
+}
+
+test "the count is as of when the dialog opens, and falls to 0 if the last order goes meanwhile" {
+  play(() => {
+    (grower, ann) = (open_nursery(), joined("ann"))
+    tab = grower.open_tab("/trees/{order_tree(ann, "Bramley", :loam)}")
+    mark_off(grower, 1, :graft)
+    _ = order_tree(ann, "Bramley", :loam)
+    wait(20s)
+    tab.click(offer)
+    expect tab.is_visible("1 order will be canceled.")
+    if each(true, false) {
+      tab.click("Yes, cancel them")
+    } else {
+      ann.send(canceling(newest_order(ann)))
+      wait(20s)
+      expect tab.is_visible("0 orders will be canceled.") and tab.is_disabled("Yes, cancel them")
+    }
+
+    expect newest_order(ann).stage is :canceled
+  })
 }
 
 test "each order is told and emailed as for an ordinary cancel, even if its gardener is disabled" {

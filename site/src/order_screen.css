@@ -11,6 +11,8 @@
   text-align: center;
 }
 
+.cancels:not(:has(*)) { display: none }
+
 /* The line from the step before. */
 .progress li + li::before {
   content: "";

@@ -5,6 +5,7 @@ import widgets/dialog
 import ../../share/stages { Stage }
 import ../../src/desk
 import ../../src/orders { Summary }
+import ./cancel_all { CancelAllButton }
 import ./diary_view { Diary }
 import ./layout { Shell }
 import ./marking { DirectGraftNotice, StepButtons }
@@ -36,7 +37,12 @@ view OrderScreen(number: Int) at "/trees/{number}" in Shell {
     <div class="stack">
       <p class="alert {news_tone(@order.stage)}" role="status">{news(@order.stage)}</p>
       <Explanation tree={@order.tree}/>
-      if @details.may_cancel { <div><CancelButton order={@order}/></div> }
+      <div class="row cancels">
+        if @details.may_cancel { <CancelButton order={@order}/> }
+        if @at_desk is some(found) {
+          <CancelAllButton name={@order.gardener} address={found.address} batch={found.batch}/>
+        }
+      </div>
       <Diary number={number} lines={@details.diary}/>
     </div>
   </div>
