@@ -3,18 +3,19 @@
 // it.
 import calls { Edit, Seen }
 import server/scenarios { TestClient }
-import ../share/garden { Soil }
+import ../share/garden { Fruit, Soil }
 import ../share/stages { Stage, Step }
 import ./account { joined, signed_in }
 import ./bench { DirectRoot }
-import ./helpers { canceling }
+import ./clearing
+import ./helpers { batch_for, canceling }
 import ./main { play }
 import ./orders { Summary }
 import ./pairs { ApprovedPair }
 import ./shop
 import ./stock
 import ./trees { Tree }
-import ./wood { Kind, Root, Variety, Wood }
+import ./wood { Kind, Label, Root, Variety, Wood }
 
 type Pear = williams | comice | hardy | quince | pyrodwarf
 type Person = ann | bo | cy | grower
@@ -36,11 +37,13 @@ table Tolerance | soils: List<Soil> {
 type Action =
   | order(by: Person, variety: Pick, soil: Pick)
   | cancel(by: Person, order: Pick)
+  | cancel_all(by: Person, order: Pick)
   | mark(order: Pick, Step)
   | advance(order: Pick, step: Pick)
   | drop_bridge(order: Pick, root: Pick)
   | recount(Pear, Few)
   | change_root(root: Pick, Tolerance, Few)
+  | rename(Pear, is_in_capitals: Bool, is_quince: Bool, Few)
   | toggle(upper: Pear, lower: Pear)
 
 test "whatever happens in a season, the nursery agrees with the test's own books" (
@@ -51,6 +54,7 @@ test "whatever happens in a season, the nursery agrees with the test's own books
     var season = open_season()
     for i in 0..5 { season.step(:order(Person.all[i % 3], i / 3, i)) }
     for action in actions { season.step(action) }
+    season.check_diaries()
   })
 }
 
@@ -59,16 +63,35 @@ test "whatever happens in a season, the nursery agrees with the test's own books
 // From the top of the tree down, or empty for an order that has no wood.
 type Pieces = List<Pear>
 
-data Booked { by: Person, variety: Pear, soil: Soil, stage: Stage, pieces: Pieces }
+data Booked {
+  by: Person,
+  variety: Pear,
+  soil: Soil,
+  stage: Stage,
+  pieces: Pieces,
+  renamings: List<(Label, Label)> = [],
+}
+
+fn Booked.is_made_with(self, pear: Pear) -> Bool { @variety == pear or @pieces.has(pear) }
 
 data Books {
   on_hand: Map<Pear, Int> = Map(),
+  labels: Map<Pear, Label> = Map(),
   tolerates: Map<Pear, List<Soil>> = Map(),
   pairs: Set<(Pear, Pear)> = Set(),
   orders: List<Booked> = [],
 }
 
 fn Books.count(self, pear: Pear) -> Int { @on_hand.get(pear) else 0 }
+
+fn Books.label(self, pear: Pear) -> Label {
+  copy (@labels.get(pear) else Label { name: pear.name, fruit: :pear })
+}
+
+// A season only changes a name's capitals.
+fn pear_named(name: Str) -> Pear {
+  Pear.from_name(name.lower_ascii()) else panic("it isn't a pear")
+}
 
 fn Books.free(self, pear: Pear) -> Int {
   @count(pear) - @orders.count(order => order.stage is :waiting and order.pieces.has(pear))
@@ -146,7 +169,7 @@ fn choice(best: [Pieces], tree: Tree) -> Pieces {
 
 fn pieces_of(tree: Tree) -> Pieces {
   if tree.root is none { return [] }
-  [some(tree.variety), tree.bridge, tree.root].filter_map(name => Pear.from_name(try name))
+  [some(tree.variety), tree.bridge, tree.root].filter_map(name => some(pear_named(try name)))
 }
 
 // Where a step leads, and what it adds to the count of each piece.
@@ -194,7 +217,8 @@ fn Books.wood(self, pear: Pear) -> Wood {
     none => :variety(Variety {})
   }
 
-  Wood { name: pear.name, fruit: :pear, on_hand: @count(pear), kind }
+  Label { name, fruit } = @label(pear)
+  Wood { name, fruit, on_hand: @count(pear), kind }
 }
 
 fn Season.grower(self) -> read TestClient { @clients[Int(Person.grower)] }
@@ -204,6 +228,7 @@ fn Season.step(edit self, action: Action) {
   match action {
     :order(by, variety, soil) => @order(by, varieties[variety % 3], soils[soil % 2])
     :cancel(by, order) => @cancel(by, order % count)
+    :cancel_all(by, order) => @cancel_all(by, order % count)
     :mark(order, step) => @mark(order % count, step)
     :advance(order, step) => {
       steps = Step.all.filter(it => outcome(@books.orders[order % count].stage, it) is not none)
@@ -212,6 +237,13 @@ fn Season.step(edit self, action: Action) {
     :drop_bridge(order, root) => @drop_bridge(order % count, roots[root % 2])
     :recount(pear, on_hand) => @update(pear, on_hand, none)
     :change_root(root, tolerance, on_hand) => @update(roots[root % 2], on_hand, tolerance)
+    :rename(pear, is_in_capitals, is_quince, on_hand) => {
+      name = if is_in_capitals { pear.name.upper_ascii() } else { Text(pear.name) }
+      @update(pear, on_hand, none, label: Label {
+        name,
+        fruit: if is_quince { Fruit.quince } else { :pear },
+      })
+    }
     :toggle(upper, lower) => @toggle(upper, lower)
   }
 
@@ -223,7 +255,7 @@ fn Season.step(edit self, action: Action) {
 fn Season.order(edit self, by: Person, variety: Pear, soil: Soil) {
   offers = @clients[Int(by)].send(Server.shop.offers(:bush, soil))
   for offer in offers {
-    trees = @books.best_trees(Pear.from_name(offer.name) else panic("it isn't a pear"), soil)
+    trees = @books.best_trees(pear_named(offer.name), soil)
     expect if offer.answer is :yes(proposal) {
       trees.has(pieces_of(proposal.tree))
     } else {
@@ -232,7 +264,8 @@ fn Season.order(edit self, by: Person, variety: Pear, soil: Soil) {
   }
 
   expect offers.size == varieties.size
-  some(:yes(proposal)) = offers.first_where(it => it.name == variety.name)?.answer else return
+  some(:yes(proposal)) =
+    offers.first_where(it => pear_named(it.name) == variety)?.answer else return
   number = @clients[Int(by)].send(Server.orders.place(proposal.request, Seen.of(proposal.plan)))
   @books.orders.push(Booked {
     by,
@@ -255,6 +288,26 @@ fn Season.cancel(edit self, by: Person, at: Int) {
     @books.move(at, :canceled, [])
   } else {
     expect client.send(call) fails e and e.kind is :forbidden
+  }
+}
+
+fn Season.cancel_all(edit self, by: Person, at: Int) {
+  (client, owner) = (@clients[Int(by)], @books.orders[at].by)
+  var numbers = List<Int>()
+  for i, order in @books.orders {
+    if order.by == owner and order.stage is :on_hold | :waiting { numbers.push(i + 1) }
+  }
+
+  batch = batch_for(@grower(), at + 1)
+  expect batch.numbers == numbers
+  call = Server.clearing.cancel_all(Seen.of(batch))
+  if by is not :grower {
+    expect client.send(call) fails e and e.kind is :forbidden
+  } else if numbers.is_empty() {
+    expect client.send(call) fails e and e.kind is :invalid
+  } else {
+    client.send(call)
+    for number in numbers { @books.move(number - 1, :canceled, []) }
   }
 }
 
@@ -288,8 +341,15 @@ fn Season.drop_bridge(edit self, at: Int, root: Pear) {
 }
 
 // A grower is never stopped from recording a loss.
-fn Season.update(edit self, pear: Pear, on_hand: Int, tolerance: Tolerance?) {
-  was = @books.wood(pear)
+fn Season.update(edit self, pear: Pear, on_hand: Int, tolerance: Tolerance?, label: Label? = none) {
+  (was, old_label) = (@books.wood(pear), @books.label(pear))
+  if label is some(new_label) and new_label != old_label {
+    @books.labels[pear] = new_label
+    for edit order in @books.orders {
+      if order.is_made_with(pear) { order.renamings.push((old_label, new_label)) }
+    }
+  }
+
   @books.on_hand[pear] = on_hand
   if tolerance is some(given) { @books.tolerates[pear] = given.soils }
   _ = @grower().send(Server.stock.update(@ids[Int(pear)], Edit.of(was, @books.wood(pear))))
@@ -338,20 +398,32 @@ fn Season.check(self) {
     == @books.orders.map(order => (order.stage, copy order.pieces))
 
   for line in @grower().send(Server.stock.list()) {
-    pear = Pear.from_name(line.wood.name) else panic("it isn't a pear")
+    pear = pear_named(line.wood.name)
     expect line.wood == @books.wood(pear) and line.reserved <= line.wood.on_hand
     expect line.wood.on_hand - line.reserved == @books.free(pear)
+    expect line.named_by == @books.orders.count(order => order.is_made_with(pear))
   }
 
   jobs = @grower().send(Server.bench.jobs())
   expect jobs.size == @books.orders.count(order => order.stage is not :collected | :canceled)
   for job in jobs {
-    direct_roots = @books.shortcuts(job.number - 1).map(tree => Text(tree[1].name))
+    direct_roots = @books.shortcuts(job.number - 1).map(tree => tree[1])
     expect job.summary == @shown[job.number - 1]
     expect if job.direct_root is some(root) {
-      direct_roots.has(root.name)
+      direct_roots.has(pear_named(root.name))
     } else {
       direct_roots.is_empty()
     }
+  }
+}
+
+fn Season.check_diaries(self) {
+  for at, order in @books.orders {
+    var renamings = List<(Label, Label)>()
+    for line in @clients[Int(order.by)].send(Server.orders.one(at + 1)).diary {
+      if line.event is :renamed(renaming) { renamings.push((renaming.was, renaming.now)) }
+    }
+
+    expect renamings == order.renamings
   }
 }
