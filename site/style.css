@@ -34,8 +34,9 @@ dialog h2:focus { outline: none }
 /* A drawing, with words next to it where there's room. */
 .beside { display: grid; grid-template-columns: repeat(auto-fit, minmax(min(18rem, 100%), 1fr)); gap: 1.5rem; align-items: start }
 
-td .address { display: block; color: var(--muted-foreground); font-size: 0.85em }
-.address { overflow-wrap: anywhere }
+/* An address has a look of its own, so that a name can't pass for one. */
+.address { color: var(--muted-foreground); font-size: 0.9em; font-style: italic; overflow-wrap: anywhere }
+td .address { display: block }
 
 .steps { justify-content: end }
 

@@ -29,13 +29,15 @@ view CancelAllDialog(name: Str, address: Str, batch: Batch, on.close) {
         on.close()
       }
     >
-      <p><Gardener name={name} address={address}/></p>
-      <p class="alert warning" role="status">
-        "{@count.with_noun("order", "orders")} will be canceled."
-      </p>
-      <p>
-        "That's all of theirs that are waiting to be grafted or on hold. Their wood goes to whoever is next. This can't be undone."
-      </p>
+      <div class="stack">
+        <p><Gardener name={name} address={address}/></p>
+        <p class="alert warning" role="status">
+          "{@count.with_noun("order", "orders")} will be canceled."
+        </p>
+        <p>
+          "That's all of theirs that are waiting to be grafted or on hold. Their wood goes to whoever is next. This can't be undone."
+        </p>
+      </div>
       <div><label>"Reason (optional)" <textarea name="remark"></textarea></label></div>
       <footer>
         <button type="button" on.click={on.close()}>"Keep them"</button>
