@@ -1,7 +1,9 @@
 # Notes
 
 ## Open questions about the spec
-None.
+- **Should an order be refused if its wood was renamed just before it was placed?** It isn't. An open
+  shop shows the new name within moments, but a gardener who presses "Order" just then gets the
+  renamed tree. The order came after the change, so its diary has no line for it.
 
 ## Rules that must always hold
 ### Trees

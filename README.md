@@ -3,9 +3,9 @@
 A web app for a nursery that grafts fruit trees to order.
 
 - **Gardeners** pick a soil, a height and a variety. They see a drawing of the tree that can be made, with its root and any bridge, and order it. Then they follow it until it's ready, and can write to the nursery about it.
-- **Growers** list their wood, tick the pairs that join, and work from a bench list that they can print and mark off. If wood is lost or a graft fails, the order gets other wood, or waits on hold for some.
+- **Growers** list their wood, tick the pairs that join, and work from a bench list that they can print and mark off. If wood is lost or a graft fails, the order gets other wood, or waits on hold for some. After a prank, they can cancel all of one gardener's waiting and on-hold orders together.
 
-[NOTES.md](NOTES.md) has the rules, and the questions that the brief left open.
+[NOTES.md](NOTES.md) has the rules, and any question that's still open.
 
 ## Starting it
 It needs Stet, and Node 22.15 or later.
@@ -24,7 +24,8 @@ These are in src/rules.stet, so they cover any mutation that's added later. Each
 - A bridge is a variety other than the one on top. No order is given one while the variety could go straight onto a free root, or onto the root that it took. An order that has a bridge may keep it, even after a graft is taken back.
 - An order moves only by the steps in NOTES.md. It's grafted with the wood that it had reserved.
 - Only a grower changes the stock or the pairs. A wood that an order names isn't removed, and a root never turns into a variety.
-- An order is placed in its own gardener's name. It's never removed, and who it's for and what they asked for never change, though a grower can rename that wood.
+- An order is placed in its own gardener's name. It's never removed, and who it's for and what they asked for never change.
+- When a wood's name or fruit changes, each order that named it gets a diary line with the old and the new.
 - A diary belongs to its order's gardener, and only grows. A gardener's message never takes it past 200 lines.
 - Each change in which a gardener adds an order or a message is counted, and their count for the day never passes 500.
 
@@ -42,8 +43,11 @@ A † marks what also needs valid rows.
 - **The shop** answers for exactly the varieties that are on offer. Each tree that it offers has approved joints, free pieces, a root that suits the garden and no needless bridge, and is shown under the names of its woods. It says no only when there's no such tree, and then lists exactly the heights at which there is one.
 - **Ordering** succeeds exactly when the variety is on offer, the tree that was shown is still such a tree, and the user is a grower or has some of the day's allowance left. The order gets that tree.
 - **Canceling** succeeds exactly when the user may cancel, from a screen that's up to date. Nobody else loses their tree.†
+- **Canceling a gardener's orders together** succeeds exactly when the grower was shown all of that gardener's waiting and on-hold orders and no others, and there are some. It cancels them all, and changes no count. Nobody else loses their tree†, and an order stays on hold only if no tree can be made for it, even from the wood that newer orders have just been given.
 - **A mark** is taken only when it fits the order and the screen is up to date. It's then always taken†, though for "Not grafted yet" that's only tested. That mark returns exactly the tree's pieces, and a failed graft returns none.† Nobody else loses their tree.†
-- **The bench list** has all the open orders and no others, each with its saved stage, tree and gardener's name. It flags a bridge exactly when a direct graft has become possible, and names a root that would do.†
+- **The bench list** has all the open orders and no others, each with its saved stage, tree, and gardener's name and address. It flags a bridge exactly when a direct graft has become possible, and names a root that would do.†
+- **An order's screen** gives a grower the gardener's address and exactly the orders that could be canceled together, and flags a bridge just as the bench list does.† A gardener gets none of those.
+- **A diary line** that has an author is sent as the gardener's exactly when the order's gardener wrote it. Only the lines that say that wood was reserved or lost can have none.
 - **Dropping a bridge** succeeds exactly when the screen is up to date and the root that was shown would still do. The order gets that root, and nobody else loses their tree.†
 - **Approving a pair** succeeds exactly when it has a variety on top and another listed wood below. Approving or withdrawing one changes no other pair.
 - **Settling,** which shares out the wood after a loss or a gain (src/fairness.stet), leaves an order alone if its tree is sound and there's enough of each wood for it and the older sound orders. So a shortage falls on the newest. An order stays on hold only if no tree can be made for it, even from the wood that newer orders have just been given.
@@ -59,15 +63,18 @@ A † marks what also needs valid rows.
 
 ### Only tested
 - Everything on the page, signing in, roles and the emails.
-- The reason that the shop gives for a no, and its warning of a last piece. That the bench list has no order twice and names the most plentiful direct root, its notes, the counts on the stock list, and the list of all orders.
+- The reason that the shop gives for a no, and its warning of a last piece. That the bench list has no order twice and names the most plentiful direct root, its notes, the counts on the stock list, the count of orders that name a wood, and the list of all orders.
 - That a fair change to the stock is accepted and saved as it was given, and that a pair can be withdrawn.
 - That the limits are 200 and 500 and that a new day starts the count again, since the rules share those with the code. That a message within them is accepted.
-- What each diary line says, that each query opens it as the real caller, and that no other route shows a gardener what's another's.
+- That a renamed wood adds just one line to a diary, and that other edits add none. That each order that's canceled with others gets its line, and that only a grower can do that.
+- What the other diary lines say, that each query opens a diary as the real caller, and that no other route shows a gardener what's another's, such as an email address.
 
-The tests include gardeners racing for the last root, stale screens, lost replies and crashes. src/state.tests breaks each rule on purpose. In src/season.tests, three gardeners and a grower act at random, and after each action the offers, orders, counts and bench list have to agree with the test's own books.
+The tests include gardeners racing for the last root, stale screens, lost replies and crashes. src/state.tests breaks each rule on purpose. In src/season.tests, three gardeners and a grower act at random, and after each action the offers, orders, counts and bench list have to agree with the test's own books, as do the diaries' renamings at the end. In src/names.tests, people with misleading names write to each other while their roles change.
 
 ## How large a nursery it suits
 These were timed by hand, with 12 roots that nearly every variety joins. With 300 varieties, the shop answers in 10 to 60 ms, and a recount that moves 15,000 orders takes 1.3 s. The shop's time grows with the square of the varieties, and is up to 0.6 s with 1,000 of them. Each open screen asks again after every save, so a nursery of that size would need the planner to index its roots and bridges.
+
+Renaming a wood that 15,000 orders name takes about a second, and so does canceling that many together. The store saves at most 64 MiB in one change, and a reason is copied to each order. So 50,000 orders can be canceled with a short reason, but a long one may be refused for 15,000, and then nothing is canceled.
 
 ## The code
 - src/ is the server. Start with planner.stet, rules.stet and reserving.stet. graftable.stet, fairness.stet, valid.stet and privacy.stet are only for the proofs.
