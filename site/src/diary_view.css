@@ -21,7 +21,6 @@ h2 { margin: 0.5rem 0 0 }
   background: var(--primary);
 }
 
-
 /* Otherwise a name with stacked accents could be drawn over the badge above it. */
 .diary small { display: block; overflow: hidden; overflow-wrap: anywhere }
 

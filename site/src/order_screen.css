@@ -11,8 +11,6 @@
   text-align: center;
 }
 
-.cancels:not(:has(*)) { display: none }
-
 /* The line from the step before. */
 .progress li + li::before {
   content: "";
@@ -35,3 +33,6 @@
 .progress li + li.done::before { border-color: var(--primary) }
 .done .dot { border-color: var(--primary); background: var(--primary); color: var(--primary-foreground) }
 .progress [aria-current] { color: var(--foreground); font-weight: 600 }
+
+/* With no button in it, this would still leave a gap. */
+.cancels:not(:has(*)) { display: none }
