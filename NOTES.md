@@ -1,16 +1,16 @@
 # Notes
 
 ## Open questions about the spec
-- **Should an order be refused if its wood was renamed just before it was placed?** It isn't. An open
-  shop shows the new name within moments, but a gardener who presses "Order" just then gets the
-  renamed tree. The order came after the change, so its diary has no line for it.
+- **Should a renamed root or bridge stop an order too?** It does. The ticket names only a variety, but
+  it also says that a gardener gets exactly the trees that were shown, and those show every wood's name.
 
 ## Rules that must always hold
 ### Trees
 1. Every joint in a tree that's offered, or is waiting to be grafted, is a pair that a grower has
    approved.
 2. Its root gives the height that the gardener asked for, and tolerates their soil.
-3. A tree is never given a bridge when a direct graft could be made from the free wood.
+3. A tree is never given a bridge when a direct graft could be made from the free wood. For a tree in
+   a basket, that's the wood that the basket's other trees leave free.
 4. A bridge is one piece of a variety other than the one that was ordered.
 5. Nobody is told that a tree can't be made when it can, and no order stays on hold when it can.
 
@@ -37,6 +37,14 @@
 17. Nothing that an order's gardener writes is shown as the nursery's.
 18. No gardener is shown anyone else's email address.
 
+### Baskets and lots
+19. A basket reserves every piece of every tree that was shown, or nothing.
+20. Nobody is told that a basket can't be made when it can, or is shown more bridges than it needs.
+21. A basket holds at most 20 lines and 100 trees, even a grower's. Only its owner sees or changes it.
+22. A lot's members never change. Only its gardener and the growers can see it, or cancel its trees.
+23. Marking or canceling several trees changes all that were chosen or none, and never costs anyone
+    else a tree.
+
 ## Other rules that a user would notice
 - An order is for one tree. Heights come in four bands, and a root gives exactly one of them.
 - Anyone may join. There are no prices, and no cap on a gardener's open orders.
@@ -46,7 +54,29 @@
 - Among equally good trees, the app takes the root that has the most to spare, and then the bridge.
 - Orders are numbered from 1, across all gardeners.
 - A gardener gets the tree that they were shown. If that can no longer be made, or no longer needs
-  its bridge, nothing is reserved and they're shown what can be made now.
+  its bridge, nothing is reserved and they're shown what can be made now. The same goes if its variety
+  has another name or fruit, or its root or bridge another name.
+- A basket is saved with the account, and reserves nothing. A line is a variety, height, soil and
+  quantity, and lines for the same tree merge in the first one's place. Filling a basket doesn't
+  count toward the day's 500.
+  - Its trees are planned together from the free wood, and nobody's reservation moves. They get what
+    the shop would give them one at a time, unless that leaves one out or takes more bridges.
+  - If there's no way, it names the first line that doesn't fit with those above it, and the most of
+    that line that would, which may be 0.
+  - If that can't be worked out in about a second, it suggests splitting the basket, which can't be
+    ordered as it is. That never happens to one that needs no bridge, or with the sample's woods.
+  - A line whose variety is off offer, or gone from the stock list, says so, and the basket isn't
+    planned until it's removed. One whose variety was renamed since it was last added shows both names.
+  - Ordering takes one optional note, and empties the basket. It's refused as a single order is, and
+    also if the lines have changed or fewer bridges would do.
+  - Each tree becomes an ordinary order with the note in its diary, numbered in the order of the lines.
+    Each counts toward the day's 500, and a basket that would pass that is refused whole.
+- Two or more trees from one basket are a **lot**, which has the number of its first order. Each is
+  still held, replanned, marked or canceled by itself.
+  - Its screen has each tree, and how many are at each stage. "My trees" groups it, and an order's
+    screen, the bench list and the list of all orders link to it.
+  - There, its gardener or a grower can cancel all of its waiting and on-hold trees, with the same
+    count, reason and check for changes as for one gardener's orders, below.
 - If a bridge becomes needless after it was ordered, the bench list and the order's screen tell
   growers, and offer "Graft it directly". The gardener isn't told. A grower may still graft the
   bridge, since the wood may already be cut.
@@ -66,6 +96,11 @@
   those marks, and taking back "grafted" returns the pieces to the stock. The order then waits with
   the same tree, bridge and all, unless that has been spoiled meanwhile. No step can be skipped, and
   a canceled order stays canceled.
+- On the bench list, a grower can tick several orders at one stage, or all of a lot's, and give them
+  one mark. The result is that of marking them singly, oldest first.
+  - If any has changed since it was ticked, none is marked. The grower is told which, and those lose
+    their ticks.
+  - "Undo" takes back all of those marks or none, and each order's screen takes back its own.
 - A count is at most 1,000,000, and "grafted" can't be taken back if that would pass it.
 - The bench list shows and prints 100 orders to a page. Its totals of wood are for all the pages.
 - A graft that fails loses all its pieces. The order gets fresh wood, or goes on hold.
@@ -89,3 +124,6 @@
   "collected" makes the tree ready again, so they may be told that twice.
 - A gardener is also emailed when the variety that they ordered gets another name or fruit, unless
   the order is collected or canceled. As for a message, a grower isn't emailed about their own save.
+- Trees of one lot that get the same news from one change share one email, which lists the orders
+  for which it's still true. An order that gets that news again meanwhile is listed only in the later
+  email. If just one order is left, the email is that of a single tree.
