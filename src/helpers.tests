@@ -7,8 +7,9 @@ import ./bench
 import ./clearing { Batch }
 import ./desk
 import ./orders { Summary }
-import ./shop
+import ./shop { Proposal }
 import ./stock { Stocked }
+import ./trees { Choice }
 import ./wood { Wood }
 
 pub fn stocked(grower: TestClient, name: Str) -> Stocked {
@@ -41,7 +42,12 @@ pub fn ordering(
   offers = gardener.send(Server.shop.offers(height, soil))
   some(:yes(proposal)) =
     offers.first_where(it => it.name == variety)?.answer else panic("{variety} isn't on offer")
-  Server.orders.place(proposal.request, Seen.of(proposal.plan))
+  placing(proposal)
+}
+
+pub fn placing(proposal: Proposal) -> ExportCall<Int> {
+  choice = Choice { plan: proposal.plan, tree: proposal.tree }
+  Server.orders.place(proposal.request, Seen.of(choice))
 }
 
 pub fn order_tree(gardener: TestClient, variety: Str, soil: Soil, height: Height = :bush) -> Int {

@@ -9,11 +9,11 @@ import ./diary { Entry, Event, Remark }
 import ./fairness { spares_the_others }
 import ./graftable { is_good, is_offered, is_settled, promised }
 import ./order { Order }
-import ./planner { Plan, Request }
+import ./planner { Request }
 import ./reserving
 import ./roles { Role }
 import ./state { State }
-import ./trees { Tree }
+import ./trees { Choice, Tree }
 import ./valid { is_valid }
 
 // An order as someone saw it. A decision passes this back, and is refused if it's out of date.
@@ -128,18 +128,23 @@ export mutation place(
   edit db: State,
   edit tx: Tx,
   request: Request,
-  shown: Seen<Plan>,
+  shown: Seen<Choice>,
   remark: Remark = "",
 ) -> Int {
   claim if succeeds and is_valid(old db) { is_valid(db) }
   spec may_order = user.role >= Role.grower.rank()
     or allowance.spent(old db, user.id, old tx.now) < allowance.per_day
   claim succeeds
-    == (may_order and is_offered(old db, request.variety) and is_good(old db, request, shown.value))
+    == (may_order
+      and is_offered(old db, request.variety)
+      and is_good(old db, request, shown.value.plan)
+      and shown.value.tree.shows(old db, request, shown.value.plan))
 
   // The gardener gets the tree that they were shown.
   claim if succeeds {
-    db.orders.row(result) is some(order) and order.request == request and order.plan == shown.value
+    db.orders.row(result) is some(order)
+      and order.request == request
+      and order.plan == shown.value.plan
   }
 
   if not (db.woods.get(request.variety) is some(wood) and wood.is_offered()) {
@@ -147,7 +152,8 @@ export mutation place(
   }
 
   access.spend_allowance(edit db, user, tx.now)
-  number = reserving.place(edit db, tx, request, shown.value)
+  number = reserving.place(edit db, tx, request, shown.value.plan)
+  trees.check_names(db, request, shown.value)
   diary.record(edit db, edit tx, number, :ordered, remark: remark)
   number
 }

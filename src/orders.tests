@@ -3,10 +3,12 @@ import tasks
 import test_tabs { css }
 import server/scenarios { becomes_true, kill, start, wait }
 import ./account { joined }
-import ./helpers { canceling, counts, newest_order, order_tree, ordering, recount, stocked }
+import ./helpers { canceling, counts, newest_order, order_tree, ordering, recount, resave, stocked }
 import ./main { play }
 import ./sample { open_nursery }
+import ./planner { Plan }
 import ./stock
+import ./wood { Wood }
 
 with scenarios, test_tabs
 
@@ -103,6 +105,37 @@ test "a gardener whose direct root is taken isn't given a bridge that they haven
   })
 }
 
+test "an order is refused if its wood is renamed just before, and the new name is then shown" {
+  play(() => {
+    (grower, bo) = (open_nursery(), joined("bo"))
+    tab = bo.open_tab("/?soil=clay")
+    tab.click("Choose Williams")
+    tab.set_network(:late_request(2s))
+    tab.click("Order this tree")
+    resave(grower, each("Williams", "Beurré Hardy", "Quince A"), wood => Wood {
+      ..wood,
+      name: "Morello",
+    })
+
+    expect becomes_true(20s, () => tab.has_text(css("dialog"), "another name or fruit"))
+    expect bo.send(Server.orders.mine()).is_empty() and counts(grower, "Morello").1 == 0
+
+    tab.set_network(:ok)
+    expect becomes_true(20s, () => tab.texts(css("figure dd")).has("Morello"))
+  })
+}
+
+test "a new fruit stops an order too, but a new description doesn't" {
+  play(() => {
+    (grower, bo) = (open_nursery(), joined("bo"))
+    call = ordering(bo, "Bramley", :loam)
+    resave(grower, "Bramley", wood => Wood { ..wood, about: "Sharp." })
+    expect bo.send(call) == 1
+    resave(grower, "Bramley", wood => Wood { ..wood, fruit: :cherry })
+    expect bo.send(call) fails e and e.message.contains("another name or fruit")
+  })
+}
+
 test "an open offer says so when someone else takes its last piece" {
   play(() => {
     _ = open_nursery()
@@ -127,12 +160,16 @@ test "a plan that a caller makes up is refused" {
       Plan { root: "unknown" },
     ]
 
+    tree = Tree { fruit: :pear, variety: "Williams", root: "Quince A", height: :bush, soil: :loam }
     for plan in plans {
-      expect mal.send(Server.orders.place(request, Seen.of(plan))) fails e and e.kind is :invalid
+      expect mal.send(Server.orders.place(request, Seen.of(Choice { plan, tree }))) fails e
+        and e.kind is :invalid
+        and e.message.starts_with("Our stock has just changed")
     }
 
     hardy = Request { ..request, variety: stocked(grower, "Beurré Hardy").id }
-    expect mal.send(Server.orders.place(hardy, Seen.of(Plan { root: quince }))) fails e
+    choice = Choice { plan: Plan { root: quince }, tree }
+    expect mal.send(Server.orders.place(hardy, Seen.of(choice))) fails e
       and e.message == "The nursery no longer offers that variety."
   })
 }

@@ -8,7 +8,7 @@ import ../share/stages { Stage, Step }
 import ./account { joined, signed_in }
 import ./bench { DirectRoot }
 import ./clearing
-import ./helpers { batch_for, canceling }
+import ./helpers { batch_for, canceling, placing }
 import ./main { play }
 import ./orders { Summary }
 import ./pairs { ApprovedPair }
@@ -266,7 +266,7 @@ fn Season.order(edit self, by: Person, variety: Pear, soil: Soil) {
   expect offers.size == varieties.size
   some(:yes(proposal)) =
     offers.first_where(it => pear_named(it.name) == variety)?.answer else return
-  number = @clients[Int(by)].send(Server.orders.place(proposal.request, Seen.of(proposal.plan)))
+  number = @clients[Int(by)].send(placing(proposal))
   @books.orders.push(Booked {
     by,
     variety,

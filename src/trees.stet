@@ -1,4 +1,5 @@
 // A tree as the page shows it, with names in place of ids.
+import calls
 import ../share/garden { Fruit, Height, Soil }
 import ./planner { Plan, Request }
 import ./state { State }
@@ -30,6 +31,9 @@ spec fn is_name_of(db: State, part: Text?, name: Text?) -> Bool {
   db.woods.row(id) is some(wood) and name == wood.name
 }
 
+// A tree that's on offer, as someone saw it. Ordering passes this back.
+pub data Choice { plan: Plan, tree: Tree }
+
 pub fn describe(db: State, request: Request, plan: Plan?) -> Tree {
   claim result.shows(db, request, plan)
 
@@ -41,6 +45,18 @@ pub fn describe(db: State, request: Request, plan: Plan?) -> Tree {
     root: plan.map(found => wood_of(db, found.root).name),
     height: request.height,
     soil: request.soil,
+  }
+}
+
+// Refuses an order if any of the tree's woods no longer goes by what was shown.
+pub fn check_names(db: State, request: Request, shown: Choice) {
+  claim succeeds == shown.tree.shows(db, request, shown.plan)
+
+  tree = describe(db, request, shown.plan)
+  if tree != shown.tree {
+    fail calls.invalid(
+      "A wood of your {shown.tree.variety} tree has just been given another name or fruit, so nothing was reserved. Check the tree that we can make now."
+    )
   }
 }
 

@@ -6,6 +6,7 @@ import widgets/toasts
 import ../../share/garden { Height }
 import ../../src/orders
 import ../../src/shop { Offer, Proposal, Reason, Refusal }
+import ../../src/trees { Choice }
 import ./order_parts { Explanation }
 import ./tree_drawing { TreeDrawing }
 
@@ -29,7 +30,7 @@ pub view OrderDialog(offer: Offer, on.height: Height, on.close) {
 
 view OrderForm(proposal: Proposal, on.close) {
   live tree = proposal.tree
-  live decision = calls.deciding_on(proposal.plan)
+  live decision = calls.deciding_on(Choice { plan: proposal.plan, tree: proposal.tree })
 
   <form
     on.submit={
