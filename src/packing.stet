@@ -74,7 +74,7 @@ fn try_with(
     }
   }
 
-  _ = effort.spend(steps_per_branch + 4 * tableau.bulk())
+  _ = effort.spend(steps_per_branch + 10 * tableau.bulk())
   var branch = copy tableau, narrowed: List<Limit> = limits
   narrowed.push(added)
   search(edit branch, size, narrowed, edit effort)

@@ -121,11 +121,54 @@ pub fn Catalog.plan(self, request: Request) -> Plan? {
 pub fn Catalog.allows(self, request: Request, plan: Plan) -> Bool {
   claim result == @is_good(request, plan)
 
+  @can_make(request, plan)
+    and (plan.bridge is none
+      or not @woods.any((id, _) => @has_root(id, request) and @joins(request.variety, id)))
+}
+
+pub fn Catalog.can_make(self, request: Request, plan: Plan) -> Bool {
+  claim result == @is_possible(request, plan)
+
   if not @has_variety(request.variety) or not @has_root(plan.root, request) { return false }
   bridge = plan.bridge else return @joins(request.variety, plan.root)
-  @can_bridge(bridge, request.variety)
-    and @joins(bridge, plan.root)
-    and not @woods.any((id, _) => @has_root(id, request) and @joins(request.variety, id))
+  @can_bridge(bridge, request.variety) and @joins(bridge, plan.root)
+}
+
+pub fn Catalog.direct_plans(self, request: Request) -> List<Plan> {
+  claim every root: Text {
+    if @is_possible(request, Plan { root }) { result.has(Plan { root }) }
+  }
+
+  @roots_for(request).filter(root => @joins(request.variety, root)).map(root => Plan { root })
+}
+
+// The direct ones come first.
+pub fn Catalog.all_plans(self, request: Request) -> List<Plan> {
+  claim every plan: Plan {
+    if @is_possible(request, plan) { result.has(plan) }
+  }
+
+  var plans = @direct_plans(request)
+  (roots, bridges) = (@roots_for(request), @bridges_for(request.variety))
+  for done, root in roots {
+    invariant every plan: Plan {
+      if @is_possible(request, plan) and (plan.bridge is none or roots[..done].has(plan.root)) {
+        plans.has(plan)
+      }
+    }
+
+    plans.append(@bridged_onto(root, bridges))
+  }
+
+  plans
+}
+
+fn Catalog.bridged_onto(self, root: Text, bridges: [Text]) -> List<Plan> {
+  claim every bridge in bridges {
+    if @joins(bridge, root) { result.has(Plan { root, bridge }) }
+  }
+
+  bridges.filter(bridge => @joins(bridge, root)).map(bridge => Plan { root, bridge })
 }
 
 // Returns a direct graft that could replace a bridged plan, whose own pieces are reserved.

@@ -3,12 +3,28 @@ import server/scenarios { TestClient }
 import ./account { joined, signed_in }
 import ./main { play }
 import ./pairs
+import ./planner { Catalog }
 
 // Loads the sample, and returns the grower who did. Most scenes start with this.
 pub fn open_nursery() -> TestClient {
   grower = signed_in("admin")
   grower.send(Server.sample.load())
   grower
+}
+
+// The sample as the planner sees it, with each wood's name for its id.
+pub fn sample_catalog() -> Catalog {
+  var catalog = Catalog { woods: Map(), free: Map(), pairs: Set() }
+  for wood in roots + varieties {
+    catalog.woods[wood.name] = wood
+    catalog.free[wood.name] = wood.on_hand
+  }
+
+  for (upper, lowers) in joints {
+    for lower in lowers { catalog.pairs.add((upper, lower)) }
+  }
+
+  catalog
 }
 
 test "a grower can load the sample, but only into an empty stock list" with scenarios, test_tabs {
