@@ -66,7 +66,7 @@
   - If that can't be worked out in about a second, it suggests splitting the basket, which can't be
     ordered as it is. That never happens to one that needs no bridge, or with the sample's woods.
   - A line whose variety is off offer, or gone from the stock list, says so, and the basket isn't
-    planned until it's removed. One whose variety was renamed since it was last added shows both names.
+    planned until it's removed. One whose variety was renamed since the line was added shows both names.
   - Ordering takes one optional note, and empties the basket. It's refused as a single order is, and
     also if the lines have changed or fewer bridges would do.
   - Each tree becomes an ordinary order with the note in its diary, numbered in the order of the lines.

@@ -5,6 +5,7 @@ import server/backend { User }
 import server/private_rows { Private }
 import ../share/stages { Stage }
 import ./allowance
+import ./basket { Basket }
 import ./diary { Entry }
 import ./order { Order }
 import ./roles { Role }
@@ -16,6 +17,9 @@ pub fn is_grower(user: User) -> Bool { user.role >= Role.grower.rank() }
 pub fn own_orders(db: State, user: User) -> List<(Int, Order)> {
   db.orders.all_with_key(it => it.gardener, user.id).to_list()
 }
+
+// Not even a grower sees anyone else's.
+pub fn own_basket(db: State, user: User) -> Basket { db.baskets.get(user.id) else Basket {} }
 
 // A gardener gets the same answer for someone else's order as for one that doesn't exist.
 pub fn order(db: State, user: User, number: Int) -> Order {

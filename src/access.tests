@@ -3,10 +3,11 @@ import server/scenarios { Reply, TestClient, anonymous }
 import server/two_worlds
 import ../share/stages { Step }
 import ./account { joined, joined_as, signed_in }
-import ./helpers { mark_off, order_tree, ordering, recount }
+import ./helpers { mark_off, order_tree, ordering, put_in_basket, recount, request_for }
 import ./main { play }
 import ./people { id_of, invited }
 import ./sample { open_nursery }
+import ./baskets
 import ./orders
 
 // This fails if a user can see or change what's another's, or use what's only for staff. It finds
@@ -48,6 +49,21 @@ test "a gardener can't tell what's written on another's order, or whose it is" w
       outsiders: [bo, anonymous()],
       () => ann.post_call(Server.orders.write(ann.send(call), "Ring 0100")),
       () => cy.post_call(Server.orders.write(cy.send(call), "Ring 0199")),
+    )
+  })
+}
+
+test "nobody else can tell what's in a basket, not even a grower" with scenarios {
+  set_time_limit(5m)
+  two_worlds.run(play_with_stock, worlds => {
+    (ann, bo) = (joined("ann"), joined("bo"))
+    put_in_basket(bo, 2, "Victoria")
+    victoria = request_for(ann, "Victoria")
+    _ = worlds.secretly_either(
+      owner: ann,
+      outsiders: [bo, signed_in("admin"), anonymous()],
+      () => ann.post_call(Server.baskets.add(victoria, 1)),
+      () => ann.post_call(Server.baskets.add(victoria, 7)),
     )
   })
 }
@@ -106,6 +122,7 @@ fn set_up_users(name: Str) -> Customer {
     mark_off(clerk, number, step)
   }
 
+  put_in_basket(user, 2, "Bramley")
   Customer {
     people: [user],
     staff: [copy admin, copy clerk],  // They may see every user's data.

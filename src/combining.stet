@@ -17,7 +17,9 @@ spec fn Group.has(self, graft: Graft) -> Bool {
 
 // `columns` are just the positions of the grafts that are in the group.
 spec fn are_members(columns: Set<Int>, group: Group, grafts: [Graft]) -> Bool {
-  every column: Int { columns.has(column) == (0 <= column < grafts.size and group.has(grafts[column])) }
+  every column: Int {
+    columns.has(column) == (0 <= column < grafts.size and group.has(grafts[column]))
+  }
 }
 
 // Each search goes on from the tableau of the last, and they all share one `effort`.
@@ -77,7 +79,12 @@ pub fn Combiner.with_bridges(catalog: Catalog, wanted: [Request], steps: Int) ->
   Combiner(catalog, wanted, grafts, effort)
 }
 
-fn Combiner.new(catalog: Catalog, wanted: [Request], take grafts: List<Graft>, effort: Effort) -> Combiner {
+fn Combiner.new(
+  catalog: Catalog,
+  wanted: [Request],
+  take grafts: List<Graft>,
+  effort: Effort,
+) -> Combiner {
   claim result.grafts == grafts
 
   tableau = Tableau(grafts.map(graft => cost_of(catalog, graft)))
@@ -121,7 +128,9 @@ pub fn Combiner.find(edit self, catalog: Catalog, wanted: [Request], bridges: In
   claim identical(@grafts, old @grafts)
   claim if result is :found(way) { is_way(catalog, wanted, way) and bridges_in(way) <= bridges }
   claim if result is :impossible and @covers(catalog, wanted) {
-    every way: [Graft] { not (is_way(catalog, wanted, way) and bridges_in(way) <= bridges) }
+    every way: [Graft] {
+      not (is_way(catalog, wanted, way) and bridges_in(way) <= bridges)
+    }
   }
 
   if bridges < 0 { return :impossible }
@@ -129,14 +138,19 @@ pub fn Combiner.find(edit self, catalog: Catalog, wanted: [Request], bridges: In
   match packing.search(edit @tableau, wanted.size, limits, edit @effort) {
     :found(picks) => {
       way = dealt(picks.sorted().map(column => @grafts[column]), wanted)
-      is_right = orchard.can_make_all(catalog, wanted, way) and orchard.count_bridges(way) <= bridges
+      is_right =
+        orchard.can_make_all(catalog, wanted, way) and orchard.count_bridges(way) <= bridges
       if is_right { :found(way) } else { :gave_up }
     }
     :impossible => {
       prove every way: [Graft] {
-        not (@covers(catalog, wanted) and is_way(catalog, wanted, way) and bridges_in(way) <= bridges)
+        not (@covers(catalog, wanted)
+          and is_way(catalog, wanted, way)
+          and bridges_in(way) <= bridges)
       } by {
-        if @covers(catalog, wanted) and is_way(catalog, wanted, way) and bridges_in(way) <= bridges {
+        if @covers(catalog, wanted)
+            and is_way(catalog, wanted, way)
+            and bridges_in(way) <= bridges {
           spec picks = columns_of(way, @grafts)
           prove every i in 0..limits.size { limits[i].allows(picks) } by {
             keeps_limit(@groups[i].0, @groups[i].1, @grafts, catalog, wanted, bridges, way)
@@ -152,7 +166,13 @@ pub fn Combiner.find(edit self, catalog: Catalog, wanted: [Request], bridges: In
   }
 }
 
-fn limit_for(group: Group, columns: Frozen<Set<Int>>, catalog: Catalog, wanted: [Request], bridges: Int) -> Limit {
+fn limit_for(
+  group: Group,
+  columns: Frozen<Set<Int>>,
+  catalog: Catalog,
+  wanted: [Request],
+  bridges: Int,
+) -> Limit {
   match group {
     :asked(request) => packing.at_least(wanted.count(other => other == request), columns)
 
@@ -201,14 +221,18 @@ proof fn keeps_limit(
 
 proof fn counts_agree(group: Group, columns: Frozen<Set<Int>>, grafts: [Graft], way: [Graft]) {
   require are_members(columns.value, group, grafts) and every graft in way { grafts.has(graft) }
-  claim columns_of(way, grafts).count(column => columns.has(column)) == way.count(graft => group.has(graft))
+  claim columns_of(way, grafts).count(column => columns.has(column))
+    == way.count(graft => group.has(graft))
 
   if way.size > 0 { counts_agree(group, columns, grafts, way[..way.size - 1]) }
 }
 
 proof fn asks_agree(wanted: [Request], way: [Graft], request: Request) {
   require way.size == wanted.size and every i in 0..way.size { way[i].request == wanted[i] }
-  claim way.count(graft => Group.asked(request).has(graft)) == wanted.count(other => other == request)
+  claim way.count(graft => Group.asked(request).has(graft))
+    == wanted.count(other => other == request)
 
-  if way.size > 0 { asks_agree(wanted[..way.size - 1], way[..way.size - 1], request) }
+  if way.size > 0 {
+    asks_agree(wanted[..way.size - 1], way[..way.size - 1], request)
+  }
 }

@@ -3,10 +3,12 @@ import calls { Edit, ExportCall, Seen }
 import server/scenarios { TestClient }
 import ../share/garden { Height, Soil }
 import ../share/stages { Step }
+import ./baskets
 import ./bench
 import ./clearing { Batch }
 import ./desk
 import ./orders { Summary }
+import ./planner { Request }
 import ./shop { Proposal }
 import ./stock { Stocked }
 import ./trees { Choice }
@@ -52,6 +54,16 @@ pub fn placing(proposal: Proposal) -> ExportCall<Int> {
 
 pub fn order_tree(gardener: TestClient, variety: Str, soil: Soil, height: Height = :bush) -> Int {
   gardener.send(ordering(gardener, variety, soil, height: height))
+}
+
+pub fn request_for(gardener: TestClient, variety: Str, soil: Soil = :loam) -> Request {
+  offers = gardener.send(Server.shop.offers(:bush, soil))
+  id = offers.first_where(it => it.name == variety)?.id else panic("{variety} isn't on offer")
+  Request { variety: id, height: :bush, soil }
+}
+
+pub fn put_in_basket(gardener: TestClient, quantity: Int, variety: Str, soil: Soil = :loam) {
+  gardener.send(Server.baskets.add(request_for(gardener, variety, soil: soil), quantity))
 }
 
 pub fn newest_order(gardener: TestClient) -> Summary { copy gardener.send(Server.orders.mine())[0] }

@@ -147,7 +147,7 @@ export mutation place(
       and order.plan == shown.value.plan
   }
 
-  if not (db.woods.get(request.variety) is some(wood) and wood.is_offered()) {
+  if not db.offers(request.variety) {
     fail calls.not_found("The nursery no longer offers that variety.")
   }
 

@@ -42,6 +42,7 @@ pub type Outcome = found(List<Int>) | impossible | gave_up
 // A branch costs this many steps besides its tableau, which also keeps the search shallow.
 const steps_per_branch = 20_000
 
+// allow(may-not-terminate): Each branch spends some effort, and `solve` stops when there's none.
 pub fn search(edit tableau: Tableau, size: Size, limits: [Limit], edit effort: Effort) -> Outcome {
   claim tableau.width == old tableau.width
   claim if result is :impossible {

@@ -4,6 +4,7 @@ import server/http
 import ./account
 import ./account_mail
 import ./stock
+import ./baskets
 import ./bench
 import ./clearing
 import ./desk
@@ -28,6 +29,7 @@ pub fn config() -> http.Config {
 pub fn add(edit router: backend.Router) {
   account.add_routes(edit router)
   stock.add_routes(edit router)
+  baskets.add_routes(edit router)
   bench.add_routes(edit router)
   clearing.add_routes(edit router)
   desk.add_routes(edit router)

@@ -13,7 +13,7 @@ pub State is saved_state.Stored {
 
   fn rules(before: State, after: State, edit tx: saved_state.Tx) {
     // A new table won't compile until it's listed here.
-    State { names, woods: _, pairs, orders: _, diaries: _, tallies: _ } = after
+    State { names, woods: _, pairs, orders: _, diaries: _, tallies: _, baskets } = after
     is_grower = tx.role >= Role.grower.rank()
 
     only_own_name = names.all_changes(before.names, (member_id, _, _) => member_id == tx.user_id)
@@ -80,6 +80,10 @@ pub State is saved_state.Stored {
     is_allowed = is_grower or keeps_allowance(before, after, tx.user_id, tx.now)
     kept_allowance = tx.keeps_rule("a gardener keeps to their day's allowance", is_allowed)
     proved require kept_allowance
+
+    only_own_basket = baskets.all_changes(before.baskets, (id, _, _) => id == tx.user_id)
+    kept_baskets = tx.keeps_rule("only its owner changes a basket", only_own_basket)
+    proved require kept_baskets
 
     // Only the tests that break a rule on purpose skip the proof.
     if not tx.skips_proof {

@@ -83,7 +83,13 @@ fn Tableau.worst_row(self, values: [F64]) -> Int? {
 }
 
 // How fast the row's value falls as each variable rises.
-fn Tableau.find_slopes(self, limits: [Limit], row: Int, edit slopes: List<F64>, edit effort: Effort) {
+fn Tableau.find_slopes(
+  self,
+  limits: [Limit],
+  row: Int,
+  edit slopes: List<F64>,
+  edit effort: Effort,
+) {
   slopes.fill(0.0)
   for i, share in @inverse[row] {
     if share == 0.0 { continue }

@@ -9,6 +9,7 @@ import server/saved_state
 import server/store
 import ../share/stages { Stage }
 import ./allowance { Tally }
+import ./basket { Basket }
 import ./diary { Entry, Event, Renaming }
 import ./graftable
 import ./order { Order, OrderIndexes }
@@ -38,7 +39,8 @@ pub type State {
 
   // By the order's number, and then in the order that they were written.
   pub diaries: store.Table<(Int, Text), Private<Entry>> = store.Table(),
-  pub tallies: store.Table<Text, Tally> = store.Table(),  // by user id
+  pub tallies: store.Table<Text, Tally> = store.Table(),   // by user id
+  pub baskets: store.Table<Text, Basket> = store.Table(),  // by user id
 }
 
 pub State is store.Tables
@@ -71,6 +73,8 @@ pub fn State.order(self, number: Int) -> Order {
 }
 
 pub fn State.on_hand(self, id: Text) -> Int { @woods.get(id)?.on_hand else 0 }
+
+pub fn State.offers(self, id: Text) -> Bool { @woods.get(id) is some(wood) and wood.is_offered() }
 
 pub fn State.reserved(self, id: Text) -> Int {
   claim result == min(graftable.promised(self, id), 1 << 50)

@@ -363,3 +363,9 @@ test "a gardener keeps to their day's allowance" {
   expect broken_rule("ann", before: before, db => db.tallies.remove("ann")) == rule
   expect broken_rule("bo", before: before, db => set_tally(edit db, "ann", 500)) == rule
 }
+
+test "only its owner changes a basket" {
+  expect broken_rule("ann", db => db.baskets.put("ann", Basket {})) == ""
+  expect broken_rule(each("bo", "gus"), db => db.baskets.put("ann", Basket {}))
+    == "only its owner changes a basket"
+}
