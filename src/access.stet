@@ -46,9 +46,9 @@ pub fn entry(user: User, stored: Private<Entry>) -> Entry? {
   copy try stored.read(reader)
 }
 
-// Call this for each new order or message. Growers have no limit.
-pub fn spend_allowance(edit db: State, user: User, now: Moment) {
-  if not is_grower(user) { allowance.spend(edit db, user.id, now) }
+// Call this for each change that adds orders or a message. Growers have no limit.
+pub fn spend_allowance(edit db: State, user: User, now: Moment, count: Size = 1) {
+  if not is_grower(user) { allowance.spend(edit db, user.id, now, count) }
 }
 
 pub fn check_diary_has_room(db: State, user: User, number: Int) {

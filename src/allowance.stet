@@ -18,11 +18,17 @@ pub fn spent(db: State, user_id: Text, now: Moment) -> Int {
   }
 }
 
-pub fn spend(edit db: State, user_id: Text, now: Moment) {
+pub fn spend(edit db: State, user_id: Text, now: Moment, added: Size) {
   count = spent(db, user_id, now)
   if count >= per_day {
     fail calls.invalid("You've sent {per_day} orders and messages today. Please go on tomorrow.")
   }
 
-  db.tallies.put(user_id, Tally { day: time.date(now), count: count + 1 })
+  if count + added > per_day {
+    fail calls.invalid(
+      "Each tree counts toward the {per_day} orders and messages that you may send in a day, and you have {per_day - count} left. Nothing was ordered."
+    )
+  }
+
+  db.tallies.put(user_id, Tally { day: time.date(now), count: count + added })
 }

@@ -1,10 +1,12 @@
-// Filling a basket, and seeing how its trees would be made.
+// Filling a basket, seeing how its trees would be made, and ordering them.
 import calls { Seen }
 import server/backend { Tx, User }
 import ./access
 import ./basket { Basket, Line }
+import ./diary { Remark }
 import ./orchard { Graft }
 import ./planner { Request }
+import ./reserving
 import ./state { State }
 import ./trees { Choice }
 import ./wood { Label }
@@ -96,4 +98,59 @@ fn unchanged_line(saved: Basket, seen: Seen<Wish>) -> Line {
     else fail calls.not_found("That line is no longer in your basket.")
   seen.check_unchanged(Wish { request: line.request, quantity: line.quantity })
   line
+}
+
+// Returns the number of the first order. As for a single tree, `shown` is judged against the stock
+// as it is now, and needn't still be the planner's first choice.
+export mutation order(
+  user: User,
+  edit db: State,
+  edit tx: Tx,
+  shown: Seen<List<Planned>>,
+  remark: Remark = "",
+) -> Int {
+  wanted = access.own_basket(db, user).trees()
+  if wanted.is_empty() { fail calls.invalid("Your basket is empty.") }
+  if shown.value.map(one => one.request) != wanted {
+    fail calls.invalid("Your basket has just changed, so nothing was reserved. Check it again.")
+  }
+
+  if not wanted.all(request => db.offers(request.variety)) {
+    fail calls.invalid("A variety in your basket is no longer on offer, so nothing was reserved.")
+  }
+
+  access.spend_allowance(edit db, user, tx.now, count: wanted.size)
+  way = shown.value.map(one => Graft { request: one.request, plan: one.choice.plan })
+  check_way(db, wanted, way)
+  for one in shown.value { trees.check_names(db, one.request, one.choice) }
+
+  first = reserving.place_all(edit db, tx, way)
+  for at in 0..way.size {
+    diary.record(edit db, edit tx, first + at, :ordered, remark: remark)
+  }
+
+  db.baskets.remove(user.id)
+  first
+}
+
+fn check_way(db: State, wanted: [Request], way: [Graft]) {
+  catalog = db.catalog()
+  if not orchard.can_make_all(catalog, wanted, way) {
+    fail calls.invalid(
+      "Our stock has just changed, so nothing was reserved. Check what we can make now."
+    )
+  }
+
+  // This is the search that the basket's screen ran, so it gets as far unless the stock has
+  // changed.
+  bridges = orchard.count_bridges(way)
+  if bridges == 0 { return }
+  :way(best) = orchard.plan(catalog, wanted) else fail calls.invalid(
+    "Your basket has become too tangled to plan, so nothing was reserved. Try splitting it."
+  )
+  if orchard.count_bridges(best) < bridges {
+    fail calls.invalid(
+      "Fewer bridges will now do, so nothing was reserved. Check what we can make now."
+    )
+  }
 }

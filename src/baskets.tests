@@ -2,8 +2,12 @@ import tasks
 import server/scenarios { TestClient, kill, start }
 import ../share/garden { Height, Soil }
 import ./account { joined }
-import ./helpers { counts, order_tree, put_in_basket, recount, request_for, resave, stocked }
+import ./helpers {
+  checking_out, counts, newest_order, order_lot, order_tree, ordering, put_in_basket, recount,
+  request_for, resave, stocked,
+}
 import ./main { play }
+import ./orders
 import ./sample { open_nursery }
 import ./stock
 import ./wood { Variety, Wood }
@@ -41,7 +45,7 @@ test "lines for the same tree merge, outlast a restart, and reserve nothing" {
     kill()
     start([])
     expect lines(ann) == ["4 Bramley", "2 Victoria", "5 Bramley"] and lines(joined("bo")).is_empty()
-    expect grower.send(Server.stock.list()).all(stocked => stocked.reserved == 0)
+    expect reserves_nothing(grower)
 
     (first, second) = (wish(ann, 0), wish(ann, 1))
     ann.send(Server.baskets.set_quantity(first, 7))
@@ -155,5 +159,136 @@ test "a variety that's off offer can't be added, and a line that has it says so"
     expect lines(ann) == ["1 Bramley", "1 Stella"]
     ann.send(Server.baskets.remove(wish(ann, 1)))
     expect woods(ann) == ["Bramley/M26"]
+  })
+}
+
+// ## Ordering
+
+fn reserves_nothing(grower: TestClient) -> Bool {
+  grower.send(Server.stock.list()).all(stocked => stocked.reserved == 0)
+}
+
+test "each Williams takes a Comice for its bridge, so only 7 more Comice fit" {
+  play(() => {
+    (grower, ann) = (open_nursery(), joined("ann"))
+    recount(grower, "Beurré Hardy", 0)
+    recount(grower, "Quince A", 20)
+    put_in_basket(ann, 4, "Williams", soil: :clay)
+    put_in_basket(ann, 8, "Comice", soil: :clay)
+    expect answer(ann) == :short(1, 7)
+    ann.send(Server.baskets.set_quantity(wish(ann, 1), 7))
+    expect ann.send(checking_out(ann)) == 1
+    expect ["Williams", "Comice", "Quince A"].map(name => counts(grower, name).1) == [4, 11, 11]
+  })
+}
+
+test "one tree is no lot, and each basket of more is a lot of its own" {
+  play(() => {
+    (_, ann) = (open_nursery(), joined("ann"))
+    expect [1, 2, 3].map(quantity => order_lot(ann, quantity, "Bramley")) == [1, 2, 4]
+    expect ann.send(Server.orders.mine()).reversed().map(order => order.lot else 0)
+      == [0, 2, 2, 4, 4, 4]
+  })
+}
+
+test "a basket is refused whole if anything that was shown has changed" {
+  play(() => {
+    (grower, ann) = (open_nursery(), joined("ann"))
+    recount(grower, "Pyrodwarf", 0)
+    for name in ["Bramley", "Williams"] { put_in_basket(ann, 2, name) }
+    call = checking_out(ann)
+    change = each(0..7)
+    match change {
+      0 => recount(grower, "Beurré Hardy", 1)  // Comice would do instead, but wasn't shown.
+      1 => recount(grower, "Pyrodwarf", 1)
+      2 => resave(grower, "Williams", wood => Wood {
+        ..wood,
+        kind: :variety(Variety { is_offered: false }),
+      })
+      3 => resave(grower, "Williams", wood => Wood { ..wood, name: "Bartlett" })
+      4 => resave(grower, "Williams", wood => Wood { ..wood, fruit: :quince })
+      5 => put_in_basket(ann, 1, "Bramley")
+      else => ann.send(Server.baskets.remove(wish(ann, 0)))
+    }
+
+    reasons = [
+      "stock has", "Fewer bridges", "on offer", "name or", "or fruit", "basket has", "basket has",
+    ]
+    expect ann.send(call) fails e and e.message.contains(reasons[change])
+    expect reserves_nothing(grower) and not lines(ann).is_empty()
+  })
+}
+
+test "a basket gets the trees that were shown, though the planner would now pick others" {
+  play(() => {
+    (grower, ann) = (open_nursery(), joined("ann"))
+    put_in_basket(ann, 2, "Williams", soil: :clay)
+    call = checking_out(ann)
+    recount(grower, "Comice", 99)
+    expect ann.send(call) == 1 and counts(grower, "Beurré Hardy") == (15, 2)
+    expect ann.send(call) fails e and e.message == "Your basket is empty."
+  })
+}
+
+test "trees that a caller makes up are refused" {
+  play(() => {
+    (grower, mal) = (open_nursery(), joined("mal"))
+    put_in_basket(mal, 2, "Williams")
+    :yes(shown) = answer(mal) else panic("two Williams can be made")
+    expect woods(mal) == ["Williams/Pyrodwarf", "Williams/Beurré Hardy/Quince A"]
+    var unknown = copy shown[1]
+    unknown.choice.plan.root = "unknown"
+    for made_up in [[shown[0], shown[0]], [shown[1], shown[1]], [shown[0], unknown]] {
+      expect mal.send(Server.baskets.order(Seen.of(made_up))) fails e and e.kind is :invalid
+    }
+
+    expect reserves_nothing(grower)
+  })
+}
+
+test "each tree counts toward the day's 500, and a basket that would pass that is refused whole" {
+  set_time_limit(2m)
+  play(() => {
+    (grower, ann) = (open_nursery(), joined("ann"))
+    for name in ["Bramley", "M26"] { recount(grower, name, 1_000) }
+    for quantity in [100, 100, 100, 100, 96] { _ = order_lot(ann, quantity, "Bramley") }
+    ann.send(Server.orders.write(1, "For the top field."))
+    expect order_lot(ann, 4, "Bramley") fails e and e.message.contains("you have 3 left")
+    expect counts(grower, "M26").1 == 496
+    ann.send(Server.baskets.set_quantity(wish(ann, 0), 3))
+    expect ann.send(checking_out(ann)) == 497
+    expect ann.send(Server.orders.write(1, "One more")) fails e and e.message.contains("sent 500")
+  })
+}
+
+test "three baskets and a single order race for seven roots, and each gets all or nothing" {
+  play(() => {
+    simulate(only: [], () => {
+      grower = open_nursery()
+      gardeners = ["ann", "bo", "cy", "di"].map(name => joined(name))
+      for gardener in gardeners[..3] {
+        put_in_basket(gardener, 1, "Bramley")
+        put_in_basket(gardener, 3, "Victoria")
+      }
+
+      (call, single) = (checking_out(gardeners[0]), ordering(gardeners[3], "Victoria", :loam))
+      _ = tasks.map_index(4, i => gardeners[i].post_call(if i < 3 { call } else { single }))
+      expect gardeners.map(one => one.send(Server.orders.mine()).size).sorted() == [0, 1, 4, 4]
+      expect counts(grower, "Pixy") == (7, 7) and counts(grower, "M26") == (18, 2)
+    })
+  })
+}
+
+test "a basket has all of its pieces once, even if the server crashes or its disk fails" {
+  play(() => {
+    (grower, ann) = (open_nursery(), joined("ann"))
+    put_in_basket(ann, 3, "Williams", soil: :clay)
+    (call, same_call) = (checking_out(ann), ann.with_header("idempotency-key", "first-basket"))
+    _ = simulate(() => same_call.post_call(call))
+    expect same_call.send(call) == 1
+    kill()
+    start([])
+    for name in ["Williams", "Beurré Hardy", "Quince A"] { expect counts(grower, name).1 == 3 }
+    expect lines(ann).is_empty() and newest_order(ann).lot == 1
   })
 }

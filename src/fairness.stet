@@ -23,6 +23,7 @@ pub spec fn moved(before: State, after: State, number: Int, from: Stage, to: Sta
     and now.revision > was.revision
     and now.gardener_id == was.gardener_id
     and now.request == was.request
+    and now.lot == was.lot
 }
 
 pub spec fn is_untouched(before: State, after: State, number: Int) -> Bool {

@@ -66,6 +66,17 @@ pub fn put_in_basket(gardener: TestClient, quantity: Int, variety: Str, soil: So
   gardener.send(Server.baskets.add(request_for(gardener, variety, soil: soil), quantity))
 }
 
+// The call that would order the gardener's basket as it's shown now.
+pub fn checking_out(gardener: TestClient, remark: Str = "") -> ExportCall<Int> {
+  :yes(shown) = gardener.send(Server.baskets.contents()).answer else panic("it can't be ordered")
+  Server.baskets.order(Seen.of(shown), remark: remark)
+}
+
+pub fn order_lot(gardener: TestClient, quantity: Int, variety: Str) -> Int {
+  put_in_basket(gardener, quantity, variety)
+  gardener.send(checking_out(gardener))
+}
+
 pub fn newest_order(gardener: TestClient) -> Summary { copy gardener.send(Server.orders.mine())[0] }
 
 pub fn canceling(order: Summary) -> ExportCall<()> { Server.orders.cancel(Seen.of(order.version)) }

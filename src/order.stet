@@ -4,6 +4,7 @@ import ../share/stages { Stage }
 import ./planner { Pair, Plan, Request }
 
 // `revision` goes up with each change, so that a decision on an older screen can be refused.
+// Trees that were ordered together have a `lot`, which is the number of the first of them.
 pub data Order {
   gardener_id: Text,
   request: Request,
@@ -11,6 +12,7 @@ pub data Order {
   stage: Stage,
   plan: Plan?,
   revision: Int = 1,
+  lot: Int? = none,
 } where (plan is none) == (stage is :on_hold | :canceled)
 
 pub fn Order.pieces(self) -> List<Text> {

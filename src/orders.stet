@@ -30,6 +30,7 @@ pub data Summary {
   tree: Tree,
   stage: Stage,
   placed: Moment,
+  lot: Int?,
 }
 
 pub spec fn Summary.shows(self, db: State, number: Int, order: Order) -> Bool {
@@ -37,6 +38,7 @@ pub spec fn Summary.shows(self, db: State, number: Int, order: Order) -> Bool {
     and @version == Version { number, revision: order.revision }
     and @gardener == (db.names.row(order.gardener_id) else "")
     and @stage == order.stage
+    and @lot == order.lot
     and @tree.shows(db, order.request, order.plan)
 }
 
@@ -50,6 +52,7 @@ pub fn summarize(db: State, number: Int, order: Order) -> Summary {
     tree: trees.describe(db, order.request, order.plan),
     stage: order.stage,
     placed: order.placed,
+    lot: order.lot,
   }
 }
 

@@ -9,6 +9,7 @@ import ./fairness {
 import ./graftable {
   all_are_sound, is_good, is_in_order, is_settled, is_sound_job, is_well_chosen, promised, surplus,
 }
+import ./orchard { Graft }
 import ./order { Order }
 import ./planner { Plan, Request }
 import ./state { State }
@@ -53,6 +54,23 @@ pub fn place(edit db: State, tx: Tx, request: Request, plan: Plan) -> Int {
   order = Order { gardener_id: tx.user_id, request, placed: tx.now, stage: :waiting, plan }
   reserve(edit db, number, order)
   number
+}
+
+// Saves a new order for each tree, and returns the first one's number. Several of them are a lot.
+pub fn place_all(edit db: State, tx: Tx, way: [Graft]) -> Int {
+  first = db.orders.size() + 1
+  lot = if way.size > 1 { some(first) } else { none }
+  for at, graft in way {
+    if db.orders.has(first + at) {
+      panic("no order is ever removed, so the next number is free")
+    }
+
+    Graft { request, plan } = graft
+    order = Order { gardener_id: tx.user_id, request, placed: tx.now, stage: :waiting, plan, lot }
+    reserve(edit db, first + at, order)
+  }
+
+  first
 }
 
 // Call this after anything that changes the stock or frees some of it. It takes the wood from each

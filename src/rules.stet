@@ -39,6 +39,9 @@ pub State is saved_state.Stored {
     )
     proved require kept_terms
 
+    kept_lots = tx.keeps_rule("a lot's members never change", keeps_lots(before, after))
+    proved require kept_lots
+
     kept_steps = tx.keeps_rule("an order moves one step at a time", keeps_steps(before, after))
     proved require kept_steps
 
@@ -130,6 +133,15 @@ fn keeps_terms(before: State, after: State, user_id: Str) -> Bool {
   after.orders.all_changes(before.orders, (_, was, now) => match was {
     some(earlier) => now?.gardener_id == earlier.gardener_id and now?.request == earlier.request
     none => now?.gardener_id == user_id and now?.stage == :waiting
+  })
+}
+
+// A lot has the number of one of its own orders, so an order can't join one that's already there.
+fn keeps_lots(before: State, after: State) -> Bool {
+  after.orders.all_changes(before.orders, (_, was, now) => {
+    if was is some(earlier) { return now?.lot == earlier.lot }
+    lot = now?.lot else return true
+    not before.orders.has(lot) and after.orders.get(lot)?.lot == lot
   })
 }
 
@@ -283,16 +295,16 @@ fn diaries_have_room(before: State, after: State) -> Bool {
   })
 }
 
-// A change that adds an order or a message has to be counted, and no change gives any back.
+// Each new order has to be counted, and so does a change that adds a message. None gives any back.
 fn keeps_allowance(before: State, after: State, user_id: Text, now: Moment) -> Bool {
   only_moves_orders = after.orders.all_changes(before.orders, (_, was, _) => was is not none)
     and after.diaries.all_changes(
       before.diaries,
       ((number, _), _, _) => has_moved(before, after, number),
     )
-  is_counted = allowance.spent(before, user_id, now)
-    < allowance.spent(after, user_id, now)
-    <= allowance.per_day
+  added = max(1, after.orders.size() - before.orders.size())
+  is_counted = allowance.spent(before, user_id, now) <= allowance.spent(after, user_id, now) - added
+    and allowance.spent(after, user_id, now) <= allowance.per_day
 
   (only_moves_orders or is_counted)
     and after.tallies.all_changes(before.tallies, (id, _, _) => id == user_id and is_counted)

@@ -104,6 +104,24 @@ test "an order stays as its gardener placed it" {
   expect broken_rule("gus", db => db.orders.remove(1)) == rule
 }
 
+test "a lot's members never change" {
+  rule = "a lot's members never change"
+  var before = sample_state()
+  before.orders.put(1, Order { ..williams_for("gus", direct), lot: 1 })
+  added = williams_for("gus", bridged)
+  expect broken_rule("gus", before: before, db => {
+    for number in [2, 3] { db.orders.put(number, Order { ..added, lot: 2 }) }
+  }) == ""
+
+  expect broken_rule("gus", before: before, db => db.orders.put(2, Order {
+    ..added,
+    lot: each(1, 3),
+  })) == rule
+
+  left = Order { ..before.order(1).moved_to(:canceled, none), lot: each(none, some(2)) }
+  expect broken_rule("gus", before: before, db => db.orders.put(1, left)) == rule
+}
+
 // Saves Ann's order at one stage, and returns the rule that Gus breaks by moving it to another.
 fn rule_for_move(from: Stage, to: Stage) -> Text {
   var before = sample_state()
@@ -353,6 +371,12 @@ fn greet(edit db: State, count: Int = 1) {
 test "a gardener keeps to their day's allowance" {
   rule = "a gardener keeps to their day's allowance"
   expect broken_rule("bo", db => db.orders.put(2, williams_for("bo", bridged))) == rule
+
+  // Two orders are counted as one.
+  expect broken_rule("bo", db => {
+    place(edit db, williams_for("bo", bridged))
+    db.orders.put(3, williams_for("bo", bridged))
+  }) == rule
 
   var before = sample_state()
   set_tally(edit before, "ann", 499)
