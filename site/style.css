@@ -38,6 +38,9 @@ dialog h2:focus { outline: none }
 .address { color: var(--muted-foreground); font-size: 0.9em; font-style: italic; overflow-wrap: anywhere }
 td .address { display: block }
 
+/* This is raised above a link that covers its row. */
+td .lot-link { position: relative; z-index: 1; display: block; width: fit-content; font-size: 0.85em }
+
 .steps { justify-content: end }
 
 @media print { .screen-only { display: none } }

@@ -34,6 +34,18 @@ pub fn order(db: State, user: User, number: Int) -> Order {
   fail calls.not_found("You have no order with that number.")
 }
 
+// Returns the id of the lot's gardener. As for an order, another gardener can't tell that it
+// exists.
+pub fn lot_owner(db: State, user: User, number: Int) -> Text {
+  if db.orders.get(number) is some(first)
+      and first.lot == number
+      and (first.gardener_id == user.id or is_grower(user)) {
+    return first.gardener_id
+  }
+
+  fail calls.not_found("You have no lot with that number.")
+}
+
 // The entries of an order's diary that the user may read, oldest first.
 pub fn entries(db: State, user: User, number: Int) -> List<Entry> {
   db.diaries.all().under(number).values().filter_map(stored => entry(user, stored))

@@ -3,7 +3,7 @@ import server/scenarios { Reply, TestClient, anonymous }
 import server/two_worlds
 import ../share/stages { Step }
 import ./account { joined, joined_as, signed_in }
-import ./helpers { mark_off, order_tree, ordering, put_in_basket, recount, request_for }
+import ./helpers { mark_off, order_lot, order_tree, ordering, put_in_basket, recount, request_for }
 import ./main { play }
 import ./people { id_of, invited }
 import ./sample { open_nursery }
@@ -122,6 +122,7 @@ fn set_up_users(name: Str) -> Customer {
     mark_off(clerk, number, step)
   }
 
+  _ = order_lot(user, 2, "Bramley")
   put_in_basket(user, 2, "Bramley")
   Customer {
     people: [user],

@@ -1,4 +1,4 @@
-// Canceling all of one gardener's orders together, as after a prank.
+// Canceling all of one gardener's orders together, as after a prank, or all of one lot's.
 import calls { Seen }
 import server/backend { Staff, Tx }
 import ./diary { Remark }
@@ -8,15 +8,17 @@ import ./reserving
 import ./state { State }
 import ./valid { is_valid }
 
-// A gardener's waiting and on-hold orders, oldest first. It has no revisions, since an order that
-// has only gone on hold, or got other wood, is still one that the grower meant to cancel.
-pub data Batch { gardener_id: Text, numbers: List<Int> }
+// A gardener's waiting and on-hold orders, oldest first, or just those of one lot. It has no
+// revisions, since an order that has only gone on hold, or got other wood, is still one that was
+// meant to be canceled.
+pub data Batch { gardener_id: Text, lot: Int?, numbers: List<Int> }
 
 pub spec fn Batch.is_exact(self, db: State) -> Bool {
   is_ascending(@numbers) and every number: Int {
     @numbers.has(number)
       == (db.orders.row(number) is some(order)
         and order.gardener_id == @gardener_id
+        and (@lot is none or order.lot == @lot)
         and order.stage is :waiting | :on_hold)
   }
 }
@@ -27,8 +29,8 @@ spec fn is_ascending(numbers: [Int]) -> Bool {
   }
 }
 
-pub fn batch_of(db: State, gardener_id: Text) -> Batch {
-  claim result.gardener_id == gardener_id and result.is_exact(db)
+pub fn batch_of(db: State, gardener_id: Text, lot: Int? = none) -> Batch {
+  claim result.gardener_id == gardener_id and result.lot == lot and result.is_exact(db)
 
   theirs = db.orders.all_with_key(it => it.gardener, gardener_id).keys()
   var numbers = List<Int>()
@@ -37,13 +39,18 @@ pub fn batch_of(db: State, gardener_id: Text) -> Batch {
     invariant every other in numbers { at == theirs.size or other < theirs[at] }
     invariant every other: Int {
       numbers.has(other)
-        == (theirs[..at].has(other) and db.orders.row(other)?.stage is some(:waiting | :on_hold))
+        == (theirs[..at].has(other)
+          and (lot is none or db.orders.row(other)?.lot == lot)
+          and db.orders.row(other)?.stage is some(:waiting | :on_hold))
     }
 
-    if db.order(number).stage is :waiting | :on_hold { numbers.push(number) }
+    order = db.order(number)
+    if order.stage is :waiting | :on_hold and (lot is none or order.lot == lot) {
+      numbers.push(number)
+    }
   }
 
-  Batch { gardener_id, numbers }
+  Batch { gardener_id, lot, numbers }
 }
 
 export mutation cancel_all(
@@ -86,7 +93,13 @@ export mutation cancel_all(
     fail calls.invalid("They have no orders that are waiting or on hold.")
   }
 
-  // Settling waits until the end, or one of these could be given the wood of another.
+  cancel_together(edit db, edit tx, batch, remark)
+}
+
+// Settling waits until the end, or one of these could be given the wood of another.
+pub fn cancel_together(edit db: State, edit tx: Tx, batch: Batch, remark: Remark) {
+  proved require batch.is_exact(db)
+
   cancel_each(edit db, edit tx, batch, remark)
   reserving.settle(edit db, edit tx)
 }

@@ -31,6 +31,7 @@ fn desk(db: State, everyone: Members, user: User, number: Int) -> Desk? {
       and found.address == (everyone.get(order.gardener_id)?.name else "")
       and bench.is_right_root(db, order, found.direct_root)
       and found.batch.gardener_id == order.gardener_id
+      and found.batch.lot is none
       and found.batch.is_exact(db)
   }
 

@@ -9,6 +9,7 @@ import ./bench
 import ./clearing
 import ./desk
 import ./ledger
+import ./lots
 import ./news
 import ./orders
 import ./pairs
@@ -34,6 +35,7 @@ pub fn add(edit router: backend.Router) {
   clearing.add_routes(edit router)
   desk.add_routes(edit router)
   ledger.add_routes(edit router)
+  lots.add_routes(edit router)
   orders.add_routes(edit router)
   pairs.add_routes(edit router)
   people.add_routes(edit router)

@@ -5,6 +5,7 @@ import ./layout { Layout }
 import ./account_screen
 import ./bench_screen
 import ./ledger_screen
+import ./lot_screen
 import ./my_trees_screen
 import ./order_screen
 import ./pairs_screen

@@ -4,7 +4,7 @@ import extra/data_table { Column, Query }
 import ../../share/stages { Stage }
 import ../../src/bench { Job }
 import ./marking { StepButtons }
-import ./order_parts { garden_of, Gardener }
+import ./order_parts { garden_of, Gardener, LotLink }
 
 data JobLine { number: Int, variety: Text, bridge: Text, root: Text, garden: Text, gardener: Text }
 
@@ -59,9 +59,12 @@ pub view JobTable(title: Str, stage: Stage, jobs: List<Job>) {
     view cell(line, field) {
       job = jobs.first_where(it => it.number == line.number) else return
       match field {
-        "number" => <a href="/trees/{line.number}" aria-label="Open order {line.number}">
-          "No. {line.number}"
-        </a>
+        "number" => {
+          <a href="/trees/{line.number}" aria-label="Open order {line.number}">
+            "No. {line.number}"
+          </a>
+          if job.summary.lot is some(lot) { " " <LotLink lot={lot}/> }
+        }
         "variety" => <strong>{line.variety}</strong>
         "bridge" => if line.bridge.is_empty() {
           <span class="muted">"Direct"</span>

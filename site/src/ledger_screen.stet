@@ -5,11 +5,12 @@ import extra/data_table { Column, FilterOption, Query }
 import ../../share/stages { Stage }
 import ../../src/ledger { Listed }
 import ./layout { Shell }
-import ./order_parts { Gardener, StageBadge }
+import ./order_parts { Gardener, LotLink, StageBadge }
 import ./tree_drawing
 
 data LedgerLine {
   number: Int,
+  lot: Int?,
   tree: Text,
   gardener: Text,
   address: Text,
@@ -23,6 +24,7 @@ fn LedgerLine.new(listed: Listed) -> LedgerLine {
   order = listed.summary
   LedgerLine {
     number: order.number,
+    lot: order.lot,
     tree: tree_drawing.summary(order.tree),
     gardener: order.gardener,
     address: listed.address,
@@ -83,7 +85,10 @@ view LedgerScreen(
   <data_table.DataTable table={@table} label="Orders" empty="Nobody has ordered a tree yet.">
     view cell(line, field) {
       match field {
-        "number" => <a class="row-link" href="/trees/{line.number}">"No. {line.number}"</a>
+        "number" => {
+          <a class="row-link" href="/trees/{line.number}">"No. {line.number}"</a>
+          if line.lot is some(lot) { " " <LotLink lot={lot}/> }
+        }
         "gardener" => <Gardener name={line.gardener} address={line.address}/>
         "stage" => <StageBadge stage={line.stage}/>
         else => "{@table.cell_text(line, field)}"

@@ -1,10 +1,7 @@
 // The orders that someone has placed.
-import locale
 import ../../src/orders { Summary }
-import ./fruit_art { FruitIcon }
 import ./layout { Shell }
-import ./order_parts { garden_of, StageBadge }
-import ./tree_drawing
+import ./order_parts { LotLink, TreeRow }
 
 view MyTreesScreen() at "/trees" in Shell {
   live mine = await Server.orders.mine()
@@ -16,19 +13,22 @@ view MyTreesScreen() at "/trees" in Shell {
   </header>
   if @mine.is_empty() { <p class="empty">"You haven't ordered a tree yet."</p> }
   <ul class="list">
-    for order in @mine { <TreeRow order={order}/> }
+    for order in @mine {
+      if order.lot is none {
+        <TreeRow order={order}/>
+      } else if order.lot == order.number {
+        <LotRow number={order.number} trees={@mine.filter(it => it.lot == order.lot).reversed()}/>
+      }
+    }
   </ul>
 }
 
-view TreeRow(order: Summary) {
-  <li>
-    <FruitIcon fruit={order.tree.fruit}/>
-    <div>
-      <a href="/trees/{order.number}"><strong>{tree_drawing.summary(order.tree)}</strong></a>
-      <small>
-        "Order {order.number} · {garden_of(order.tree)} · {locale.moment_date(order.placed)}"
-      </small>
-    </div>
-    <StageBadge stage={order.stage}/>
+// A lot's trees are all listed with its first, whose number it has.
+view LotRow(number: Int, trees: List<Summary>) {
+  <li class="lot">
+    <strong><LotLink lot={number}/></strong> <span class="muted">" · {trees.size} trees"</span>
+    <ul class="list" aria-label="Trees of lot {number}">
+      for order in trees { <TreeRow order={order}/> }
+    </ul>
   </li>
 }

@@ -1,6 +1,10 @@
 // Small parts of an order that several screens show.
+import locale
 import ../../share/stages { Stage }
+import ../../src/orders { Summary }
 import ../../src/trees { Tree }
+import ./fruit_art { FruitIcon }
+import ./tree_drawing
 
 pub view StageBadge(stage: Stage) { <span class="badge {stage.tone}">{stage.label}</span> }
 
@@ -12,6 +16,21 @@ pub view Gardener(name: Str, address: Str) {
 
 pub fn garden_of(tree: Tree) -> Text {
   "{tree.height.label}, for {tree.soil.label.lower_ascii()} soil"
+}
+
+pub view LotLink(lot: Int) { <a class="lot-link" href="/lots/{lot}">"Lot {lot}"</a> }
+
+pub view TreeRow(order: Summary) {
+  <li>
+    <FruitIcon fruit={order.tree.fruit}/>
+    <div>
+      <a href="/trees/{order.number}"><strong>{tree_drawing.summary(order.tree)}</strong></a>
+      <small>
+        "Order {order.number} · {garden_of(order.tree)} · {locale.moment_date(order.placed)}"
+      </small>
+    </div>
+    <StageBadge stage={order.stage}/>
+  </li>
 }
 
 pub view Explanation(tree: Tree) {

@@ -9,7 +9,7 @@ import ./cancel_all { CancelAllButton }
 import ./diary_view { Diary }
 import ./layout { Shell }
 import ./marking { DirectGraftNotice, StepButtons }
-import ./order_parts { Explanation, garden_of, Gardener }
+import ./order_parts { Explanation, garden_of, Gardener, LotLink }
 import ./tree_drawing { TreeDrawing }
 
 view OrderScreen(number: Int) at "/trees/{number}" in Shell {
@@ -23,6 +23,7 @@ view OrderScreen(number: Int) at "/trees/{number}" in Shell {
       <h1>"{@order.tree.variety}"</h1>
       <p>
         "Order {number} · {garden_of(@order.tree)}"
+        if @order.lot is some(lot) { " · " <LotLink lot={lot}/> }
         if @at_desk is some(found) {
           " · " <Gardener name={@order.gardener} address={found.address}/>
         }
