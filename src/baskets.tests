@@ -1,5 +1,6 @@
 import tasks
-import server/scenarios { TestClient, kill, start }
+import test_tabs { BrowserTab, css }
+import server/scenarios { TestClient, becomes_true, kill, start, wait }
 import ../share/garden { Height, Soil }
 import ./account { joined }
 import ./helpers {
@@ -12,7 +13,7 @@ import ./sample { open_nursery }
 import ./stock
 import ./wood { Variety, Wood }
 
-with scenarios
+with scenarios, test_tabs
 
 fn lines(gardener: TestClient) -> List<Text> {
   gardener.send(Server.baskets.contents()).items
@@ -290,5 +291,122 @@ test "a basket has all of its pieces once, even if the server crashes or its dis
     start([])
     for name in ["Williams", "Beurré Hardy", "Quince A"] { expect counts(grower, name).1 == 3 }
     expect lines(ann).is_empty() and newest_order(ann).lot == 1
+  })
+}
+
+// ## On the page
+
+fn add_from_shop(tab: BrowserTab, quantity: Int, variety: Str) {
+  tab.click("Choose {variety}")
+  tab.type("Quantity", "{quantity}")
+  tab.click("Add to basket")
+}
+
+fn quantity_of(variety: Str) -> Text { "Quantity of {variety} (Bush, for loam soil)" }
+
+fn set_on_page(tab: BrowserTab, variety: Str, quantity: Int) {
+  tab.type(quantity_of(variety), "{quantity}")
+  tab.press_in(quantity_of(variety), "tab")
+}
+
+test "Ann fills a basket from the shop, and orders it as a lot with one note" {
+  play(() => {
+    (grower, ann) = (open_nursery(), joined("ann"))
+    tab = ann.open_tab("/basket")
+    expect tab.is_visible("Your basket is empty.")
+    tab.click("Add a tree")
+    for (quantity, name) in [(3, "Bramley"), (2, "Victoria"), (1, "Bramley")] {
+      add_from_shop(tab, quantity, name)
+    }
+
+    tab.click("Basket (6)")
+    tab.reload()
+    expect [tab.value(quantity_of("Bramley")), tab.value(quantity_of("Victoria"))] == ["4", "2"]
+    expect tab.texts(css(".portion")) == ["4 × Bramley on M26", "2 × Victoria on Pixy"]
+    expect tab.is_visible("We can make everything in this basket, with no bridge.")
+    expect reserves_nothing(grower)
+
+    tab.type("A note for the grower (optional)", "For the paddock")
+    tab.click("Order 6 trees")
+    expect tab.address() == "/lots/1" and tab.is_visible("Basket") and lines(ann).is_empty()
+    for number in 1..=6 {
+      found = ann.send(Server.orders.one(number))
+      expect found.summary.lot == 1
+        and found.summary.tree.root == (if number <= 4 { "M26" } else { "Pixy" })
+      expect found.diary.map(line => (line.event, line.remark)) == [(:ordered, "For the paddock")]
+    }
+  })
+}
+
+test "a line shows how many go on each root and bridge, and can be changed or removed" {
+  play(() => {
+    (grower, ann) = (open_nursery(), joined("ann"))
+    recount(grower, "Beurré Hardy", 2)
+    recount(grower, "Comice", 2)
+    put_in_basket(ann, 5, "Williams")
+    put_in_basket(ann, 1, "Stella")
+    tab = ann.open_tab("/basket")
+    expect tab.texts(css(".portion")).sorted() == [
+      "1 × Stella on Gisela 5",
+      "1 × Williams on Pyrodwarf",
+      "2 × Williams on Quince A, bridged with Beurré Hardy",
+      "2 × Williams on Quince A, bridged with Comice",
+    ]
+    expect tab.is_visible("We can make everything in this basket, with 4 bridges.")
+
+    set_on_page(tab, "Stella", 0)
+    expect tab.screen().contains("Enter a quantity of 1 or more.")
+    expect lines(ann) == ["5 Williams", "1 Stella"] and tab.value(quantity_of("Stella")) == "1"
+    tab.click("Remove Williams (Bush, for loam soil)")
+    tab.click("Order 1 tree")
+    expect tab.address() == "/trees/1" and newest_order(ann).tree.variety == "Stella"
+  })
+}
+
+test "Ann is shown what has changed when a Victoria goes, and then when Bramley is renamed" {
+  play(() => {
+    (grower, ann, bo) = (open_nursery(), joined("ann"), joined("bo"))
+    put_in_basket(ann, 1, "Bramley")
+    put_in_basket(ann, 7, "Victoria")
+    tab = ann.open_tab("/basket")
+    tab.set_network(:late_request(2s))
+    tab.click("Order 8 trees")
+    _ = order_tree(bo, "Victoria", :loam)
+    tab.set_network(:ok)
+    wait(20s)
+    expect counts(grower, "Bramley").1 == 0 and lines(ann) == ["1 Bramley", "7 Victoria"]
+    expect tab.is_visible(
+      "We can't make all of these. On line 2, at most 6 Victoria would fit with the lines above it."
+    )
+    expect tab.screen().contains("nothing was reserved") and not tab.is_visible("Order 8 trees")
+
+    set_on_page(tab, "Victoria", 6)
+    single = ordering(bo, "Bramley", :loam)
+    tab.set_network(:late_request(2s))
+    tab.click("Order 7 trees")
+    resave(grower, "Bramley", wood => Wood { ..wood, name: "Morello" })
+    expect bo.send(single) fails e and e.message.contains("another name or fruit")
+    tab.set_network(:ok)
+    wait(20s)
+    expect tab.screen().contains("another name or fruit") and counts(grower, "Morello").1 == 0
+    expect tab.is_visible("Since you added it, Bramley (apple) has become Morello (apple).")
+    expect tab.texts(css(".portion")) == ["1 × Morello on M26", "6 × Victoria on Pixy"]
+
+    // The trees changed while they were shown, so the page stops one press to point that out.
+    tab.click("Order 7 trees")
+    expect tab.screen().contains("has changed since")
+    tab.click("Order 7 trees")
+    expect ann.send(Server.orders.mine()).size == 7
+  })
+}
+
+test "an open basket says so when a variety is taken off offer" {
+  play(() => {
+    (grower, ann) = (open_nursery(), joined("ann"))
+    put_in_basket(ann, 2, "Stella")
+    tab = ann.open_tab("/basket")
+    resave(grower, "Stella", wood => Wood { ..wood, kind: :variety(Variety { is_offered: false }) })
+    expect becomes_true(15s, () => tab.is_visible("This is no longer on offer."))
+    expect not tab.is_visible("Order 2 trees")
   })
 }

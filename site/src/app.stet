@@ -3,6 +3,7 @@ import calls { CallError }
 import site
 import ./layout { Layout }
 import ./account_screen
+import ./basket_screen
 import ./bench_screen
 import ./ledger_screen
 import ./lot_screen

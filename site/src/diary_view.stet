@@ -2,7 +2,7 @@
 import locale
 import ../../src/diary { Event }
 import ../../src/orders { Line, Side }
-import ../../src/wood { Label }
+import ./order_parts { in_words }
 
 table headline(event: Event) -> Str {
   :ordered               => "Ordered, and the wood reserved"
@@ -24,8 +24,6 @@ table headline(event: Event) -> Str {
 view SideBadge(side: Side) {
   <span class="badge" class.primary={side is :nursery}>"From the {side.name}"</span>
 }
-
-fn in_words(label: Label) -> Text { "{label.name} ({label.fruit.label.lower_ascii()})" }
 
 pub view Diary(number: Int, lines: List<Line>) {
   <h2>"Diary"</h2>

@@ -6,6 +6,7 @@ import widgets/dialog
 import widgets/menus
 import widgets/toasts
 import ../../src/account
+import ../../src/baskets
 import ./sign_in { SignInAgain }
 
 pub const app_name = "The Grafting Bench"
@@ -35,6 +36,7 @@ pub view Porch(children: view()) in Layout {
 pub view Shell(children: view()) in Layout {
   live name = await Server.account.my_name()
   live is_grower = await Server.account.is_grower()
+  live in_basket = await Server.baskets.size()
 
   // Shows what other people have reserved or marked off meanwhile.
   task live { await Server.follow_changes() }
@@ -42,28 +44,41 @@ pub view Shell(children: view()) in Layout {
   <div class="shell">
     <header>
       <a class="brand" href="/"><Icon name={icons.sprout}/>{app_name}</a>
-      if @is_grower { <GrowerNav/> } else { <GardenerNav/> }
+      if @is_grower {
+        <GrowerNav in_basket={@in_basket}/>
+      } else {
+        <GardenerNav in_basket={@in_basket}/>
+      }
       <AccountMenu name={@name} is_grower={@is_grower}/>
     </header>
     <main class="flow">children()</main>
   </div>
 }
 
-view GardenerNav() {
+view GardenerNav(in_basket: Int) {
   <nav>
     <NavLink section=""><Icon name={icons.apple}/>"Shop"</NavLink>
+    <BasketLink size={in_basket}/>
     <NavLink section="trees"><Icon name={icons.tree_deciduous}/>"My trees"</NavLink>
   </nav>
 }
 
-view GrowerNav() {
+view GrowerNav(in_basket: Int) {
   <nav>
     <NavLink section="bench"><Icon name={icons.clipboard_check}/>"Bench"</NavLink>
     <NavLink section="orders"><Icon name={icons.book_open}/>"Orders"</NavLink>
     <NavLink section="stock"><Icon name={icons.warehouse}/>"Stock"</NavLink>
     <NavLink section="pairs"><Icon name={icons.link}/>"Pairs"</NavLink>
     <NavLink section=""><Icon name={icons.apple}/>"Shop"</NavLink>
+    if in_basket > 0 { <BasketLink size={in_basket}/> }
   </nav>
+}
+
+view BasketLink(size: Int) {
+  <NavLink section="basket">
+    <Icon name={icons.shopping_basket}/>
+    if size > 0 { "Basket ({size})" } else { "Basket" }
+  </NavLink>
 }
 
 view NavLink(section: Str, children: view()) {

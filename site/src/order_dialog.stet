@@ -1,9 +1,11 @@
-// Shows a gardener the tree that would be made for them, and takes their order.
+// Shows a gardener the tree that would be made for them, and takes their order or fills their
+// basket.
 import calls
 import router
 import widgets/dialog
 import widgets/toasts
 import ../../share/garden { Height }
+import ../../src/baskets
 import ../../src/orders
 import ../../src/shop { Offer, Proposal, Reason, Refusal }
 import ../../src/trees { Choice }
@@ -16,7 +18,10 @@ pub view OrderDialog(offer: Offer, on.height: Height, on.close) {
     // Otherwise the note would get the focus, and a phone's keyboard would hide the tree.
     <h2 tabindex="-1" autofocus>"Your {offer.name} tree"</h2>
     match offer.answer {
-      :yes(proposal) => <OrderForm proposal={proposal} on.close={on.close()}/>
+      :yes(proposal) => {
+        <OrderForm proposal={proposal} on.close={on.close()}/>
+        <BasketForm proposal={proposal} on.close={on.close()}/>
+      }
       :no(refusal) => {
         <p class="alert warning" role="alert">"This tree can no longer be made."</p>
         <div class="row">
@@ -58,6 +63,21 @@ view OrderForm(proposal: Proposal, on.close) {
       <button type="button" on.click={on.close()}>"Not now"</button>
       <button class="primary">"Order this tree"</button>
     </footer>
+  </form>
+}
+
+view BasketForm(proposal: Proposal, on.close) {
+  <form
+    class="to-basket"
+    on.submit={
+      await Server.baskets.add(proposal.request, form)
+      toasts.show("{proposal.tree.variety} is in your basket.", kind: :success)
+      await on.close()
+    }
+  >
+    <p class="muted">"Planting several? A basket's trees are planned and ordered together."</p>
+    <div><label>"Quantity" <input name="quantity" inputmode="numeric" value="1"/></label></div>
+    <button>"Add to basket"</button>
   </form>
 }
 

@@ -1,8 +1,10 @@
 // Small parts of an order that several screens show.
 import locale
+import ../../share/garden { Height, Soil }
 import ../../share/stages { Stage }
 import ../../src/orders { Summary }
 import ../../src/trees { Tree }
+import ../../src/wood { Label }
 import ./fruit_art { FruitIcon }
 import ./tree_drawing
 
@@ -14,9 +16,13 @@ pub view Gardener(name: Str, address: Str) {
   <bdi>{name}</bdi> " " <span class="address">{address}</span>
 }
 
-pub fn garden_of(tree: Tree) -> Text {
-  "{tree.height.label}, for {tree.soil.label.lower_ascii()} soil"
+pub fn garden_of(tree: Tree) -> Text { garden_for(tree.height, tree.soil) }
+
+pub fn garden_for(height: Height, soil: Soil) -> Text {
+  "{height.label}, for {soil.label.lower_ascii()} soil"
 }
+
+pub fn in_words(label: Label) -> Text { "{label.name} ({label.fruit.label.lower_ascii()})" }
 
 pub view LotLink(lot: Int) { <a class="lot-link" href="/lots/{lot}">"Lot {lot}"</a> }
 
