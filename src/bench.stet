@@ -240,9 +240,42 @@ export mutation mark(
       }
   }
 
+  _ = unchanged_order(db, seen)
+  version = take_step(edit db, edit tx, seen.value.number, step)
+  reserving.settle(edit db, edit tx)
+  version
+}
+
+// Gives several orders one mark. Returns their new versions, with which it can be undone.
+export mutation mark_all(
+  _: Staff,
+  edit db: State,
+  edit tx: Tx,
+  seen: Seen<List<Version>>,
+  step: Step,
+) -> List<Version> {
+  ticked = seen.value
+  if ticked.is_empty() { fail calls.invalid("Tick at least one order.") }
+  changed = ticked.filter(version => db.orders.get(version.number)?.revision != version.revision)
+  if not changed.is_empty() {
+    named = orders.in_words(changed.map(version => version.number).sorted())
+    verb = if changed.size == 1 { "has" } else { "have" }
+    fail calls.invalid("{named} {verb} changed meanwhile, so nothing was marked.")
+  }
+
+  var marked = List<Version>()
+  for version in ticked {
+    marked.push(take_step(edit db, edit tx, version.number, step))
+  }
+
+  // No mark changes what's free, so trees that have failed still get their wood oldest first.
+  reserving.settle(edit db, edit tx)
+  marked
+}
+
+fn take_step(edit db: State, edit tx: Tx, number: Int, step: Step) -> Version {
   spec before = db
-  number = seen.value.number
-  order = unchanged_order(db, seen)
+  order = db.order(number)
   if order.stage != step.from {
     fail calls.invalid("That step doesn't fit order {number}, which is at “{order.stage.label}”.")
   }
@@ -265,7 +298,6 @@ export mutation mark(
   }
 
   diary.record(edit db, edit tx, number, :marked(step))
-  reserving.settle(edit db, edit tx)
   Version { number, revision: moved.revision }
 }
 

@@ -1,9 +1,11 @@
 import tasks
 import test_tabs { BrowserTab, css }
-import server/scenarios { wait }
+import server/scenarios { TestClient, wait }
 import ./account { joined }
 import ./desk
-import ./helpers { canceling, counts, mark_off, newest_order, order_tree, recount, stocked }
+import ./helpers {
+  canceling, counts, mark_off, newest_order, order_lot, order_tree, recount, stocked,
+}
 import ./main { play }
 import ./pairs
 import ./people { invited }
@@ -211,5 +213,67 @@ test "no step can be skipped, and a gardener can't mark their own tree off" {
     expect not ann.open_tab("/trees/1").is_visible("Mark grafted: order 1")
     expect mark_off(ann, number, :graft) fails e and e.kind is :forbidden
     expect ann.send(Server.bench.jobs()) fails e and e.kind is :forbidden
+  })
+}
+
+// ## Several at once
+
+fn ticked(grower: TestClient, numbers: [Int]) -> Seen<List<Version>> {
+  Seen.of(numbers.map(number => grower.send(Server.orders.one(number)).summary.version))
+}
+
+fn stages(gardener: TestClient) -> List<Stage> {
+  gardener.send(Server.orders.mine()).reversed().map(order => order.stage)
+}
+
+test "trees that fail together get what wood there is oldest first, however they were ticked" {
+  play(() => {
+    (grower, ann) = (open_nursery(), joined("ann"))
+    _ = order_lot(ann, 4, "Victoria")
+    _ = grower.send(Server.bench.mark_all(ticked(grower, [1, 2, 3]), :graft))
+    expect counts(grower, "Pixy") == (4, 1) and counts(grower, "Victoria") == (9, 1)
+    recount(grower, "Pixy", 3)
+    _ = grower.send(Server.bench.mark_all(ticked(grower, [3, 1, 2]), :fail_to_take))
+    expect stages(ann) == [:waiting, :waiting, :on_hold, :waiting]
+      and counts(grower, "Pixy") == (3, 3)
+    expect ann.send(Server.orders.one(2)).diary.map(line => line.event)
+      == [:ordered, :marked(:graft), :marked(:fail_to_take), :replanned]
+  })
+}
+
+test "none is marked if any has changed, is at another stage, or is there twice" {
+  play(() => {
+    (grower, ann) = (open_nursery(), joined("ann"))
+    _ = order_lot(ann, 5, "Victoria")
+    stale = ticked(grower, [5, 1, 2, 3, 4])
+    for step in [Step.graft, :undo_graft] { mark_off(grower, 1, step) }
+    for number in [3, 5] { mark_off(grower, number, :graft) }
+    expect grower.send(Server.bench.mark_all(stale, :graft)) fails e
+      and e.message == "Orders 1, 3 and 5 have changed meanwhile, so nothing was marked."
+
+    wrong: List<List<Int>> = [[2, 3], [2, 2], []]
+    for numbers in wrong {
+      expect grower.send(Server.bench.mark_all(ticked(grower, numbers), :graft)) fails e
+        and e.kind is :invalid
+    }
+
+    expect ann.send(Server.bench.mark_all(ticked(ann, [2]), :graft)) fails e
+      and e.kind is :forbidden
+    expect stages(ann) == [:waiting, :waiting, :grafted, :waiting, :grafted]
+    expect counts(grower, "Pixy") == (5, 3)
+  })
+}
+
+test "two growers mark trees that overlap at once, and only one's are marked" {
+  play(() => {
+    simulate(only: [], () => {
+      (growers, ann) = ([open_nursery(), invited("gus", :grower).0], joined("ann"))
+      _ = order_lot(ann, 3, "Bramley")
+      marks =
+        [1, 2].map(first => Server.bench.mark_all(ticked(growers[0], [first, first + 1]), :graft))
+      replies = tasks.map_index(2, i => growers[i].post_call(marks[i]))
+      expect replies.count(reply => reply.contains("Order 2 has changed")) == 1
+      expect counts(growers[0], "M26") == (16, 1)
+    })
   })
 }

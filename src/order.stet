@@ -24,6 +24,11 @@ pub fn Order.names(self, id: Text) -> Bool {
   @request.variety == id or @plan?.root == id or @plan?.bridge == id
 }
 
+// How many pieces of this wood are in a graft of this order's that's still healing.
+pub fn Order.grafted_pieces(self, id: Text) -> Int {
+  if @stage is :grafted and @names(id) { 1 } else { 0 }
+}
+
 pub fn Order.moved_to(self, stage: Stage, plan: Plan?) -> Order {
   Order { ..self, stage, plan, revision: @revision + 1 }
 }

@@ -23,6 +23,15 @@ pub spec fn is_current(db: State, version: Version) -> Bool {
   db.orders.row(version.number)?.revision == version.revision
 }
 
+// As in "Orders 1, 2 and 5".
+pub fn in_words(numbers: [Int]) -> Text {
+  require numbers.size > 0
+
+  (others, last) = (numbers[..numbers.size - 1], numbers[numbers.size - 1])
+  if others.is_empty() { return "Order {last}" }
+  "Orders {others.map(number => "{number}").join(", ")} and {last}"
+}
+
 pub data Summary {
   key number: Int,
   version: Version,

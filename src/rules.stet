@@ -220,12 +220,13 @@ fn State.missed_direct_graft(self, request: Request, taken_root: Text) -> Bool {
 // A grafted tree that goes back either returns all of its pieces, since the mark was a slip, or
 // none, since it failed. A change to the stock may give a waiting order other wood, or hold it.
 fn counts_follow_orders(before: State, after: State) -> Bool {
+  adds_up = counts_add_up(before, after)
   after.orders.all_changes(before.orders, (_, was, now) => {
     order = was else return has_same_stock(before, after)
     match (order.stage, now?.stage) {
-      (:waiting, some(:grafted)) => counts_move_by(before, after, order, -1)
+      (:waiting, some(:grafted)) => adds_up and counts_move(before, after, order, -1)
       (:grafted, some(:waiting | :on_hold)) =>
-        counts_move_by(before, after, order, 1) or has_same_stock(before, after)
+        (adds_up and counts_move(before, after, order, 1)) or has_same_stock(before, after)
       (:waiting | :on_hold, some(:waiting | :on_hold)) => true
       else => has_same_stock(before, after)
     }
@@ -236,9 +237,16 @@ fn has_same_stock(before: State, after: State) -> Bool {
   after.woods.all_changes(before.woods, (_, _, _) => false)
 }
 
-fn counts_move_by(before: State, after: State, order: Order, change: Int) -> Bool {
-  order.pieces().all(id => after.on_hand(id) - before.on_hand(id) == change)
-    and after.woods.all_changes(before.woods, (id, _, _) => order.names(id))
+// Each wood that has changed has lost as many pieces as the grafted trees have gained.
+fn counts_add_up(before: State, after: State) -> Bool {
+  after.woods.all_changes(before.woods, (id, _, _) => {
+    gained = after.orders.total_change(before.orders, order => order.grafted_pieces(id))
+    gained != 0 and before.on_hand(id) - after.on_hand(id) == gained
+  })
+}
+
+fn counts_move(before: State, after: State, order: Order, direction: Int) -> Bool {
+  order.pieces().all(id => (after.on_hand(id) - before.on_hand(id)) * direction > 0)
 }
 
 fn only_adds_entries(before: State, after: State) -> Bool {

@@ -222,6 +222,23 @@ test "grafting takes one of each of the order's pieces, and nothing else" {
   expect rule_for_counts(:waiting, :grafted, wrong) == exact_counts
 }
 
+// Two orders that are just alike are moved together, and both of their woods are recounted.
+fn rule_for_two(from: Stage, to: Stage, change: Int) -> Text {
+  var before = sample_state()
+  recount(edit before, "pyrodwarf", 2)
+  for number in [1, 2] { before.orders.put(number, williams_for("ann", direct, from)) }
+  broken_rule("gus", before: before, db => {
+    for number in [1, 2] { db.orders.put(number, db.order(number).moved_to(to, direct)) }
+    for id in ["williams", "pyrodwarf"] { recount(edit db, id, before.on_hand(id) + change) }
+  })
+}
+
+test "trees that are marked together each use up, or return, pieces of their own" {
+  expect rule_for_two(:waiting, :grafted, -2) == "" and rule_for_two(:grafted, :waiting, 2) == ""
+  expect rule_for_two(:waiting, :grafted, each(-1, 0, 2)) == exact_counts
+  expect rule_for_two(:grafted, :waiting, each(1, 3)) == exact_counts
+}
+
 test "a graft that's taken back returns all of its pieces, and one that fails returns none" {
   to = each(Stage.waiting, Stage.on_hold)
   expect rule_for_counts(:grafted, to, each([1, 1, 0], [0, 0, 0])) == ""
