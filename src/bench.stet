@@ -261,6 +261,7 @@ export mutation mark_all(
     named = orders.in_words(changed.map(version => version.number).sorted())
     verb = if changed.size == 1 { "has" } else { "have" }
     fail calls.invalid("{named} {verb} changed meanwhile, so nothing was marked.")
+      .with_code("changed")
   }
 
   var marked = List<Version>()

@@ -277,3 +277,60 @@ test "two growers mark trees that overlap at once, and only one's are marked" {
     })
   })
 }
+
+test "a grower ticks a lot, is told which order has changed, and marks the rest" {
+  play(() => {
+    (grower, ann) = (open_nursery(), joined("ann"))
+    _ = order_lot(ann, 4, "Victoria")
+    _ = order_lot(ann, 2, "Bramley")
+    tab = grower.open_tab("/bench")
+    tab.click("Tick all of order 2's lot")
+    expect tab.is_visible("4 orders ticked") and not tab.is_checked("Tick order 5")
+
+    // The canceled order has left the list by the time of the press, or not quite.
+    ann.send(canceling(ann.send(Server.orders.one(4)).summary))
+    wait(each(0s, 20s))
+    tab.click("Mark grafted: the ticked orders")
+    expect tab.is_visible("Order 4 has changed meanwhile, so nothing was marked.")
+    expect not stages(ann).has(:grafted) and tab.is_visible("3 orders ticked")
+
+    tab.click("Mark grafted: the ticked orders")
+    expect tab_counts(tab) == ["2", "3", "0", "0"] and tab.count(css(".tick-bar")) == 0
+    expect counts(grower, "Pixy") == (4, 0) and counts(grower, "Victoria") == (9, 0)
+    tab.click("Undo")
+    expect tab_counts(tab) == ["5", "0", "0", "0"] and counts(grower, "Pixy") == (7, 3)
+  })
+}
+
+test "ticked orders can be given each mark, and the ticks don't follow to another stage" {
+  play(() => {
+    (grower, ann) = (open_nursery(), joined("ann"))
+    for _ in 0..5 { _ = order_tree(ann, "Bramley", :loam) }
+    _ = grower.send(Server.bench.mark_all(ticked(grower, [1, 2, 3, 4, 5]), :graft))
+    tab = grower.open_tab("/bench?tab=healing")
+    for number in [1, 2, 3, 3] { tab.click("Tick order {number}") }
+    tab.click("It took: the ticked orders")
+    for number in [3, 4] { tab.click("Tick order {number}") }
+    tab.click("It failed: the ticked orders")
+    tab.click("Yes, mark as failed")
+    tab.click("Tick order 5")
+    tab.click("Ready 2")
+    for number in [1, 2] { tab.click("Tick order {number}") }
+    tab.click("Mark collected: the ticked orders")
+    expect stages(ann) == [:collected, :collected, :waiting, :waiting, :grafted]
+  })
+}
+
+test "a grower is told of a ticked order that has got other wood, or has left an empty list" {
+  play(() => {
+    (grower, ann) = (open_nursery(), joined("ann"))
+    _ = order_tree(ann, "Williams", :loam)
+    tab = grower.open_tab("/bench")
+    tab.click("Tick order 1")
+    recount(grower, each("Pyrodwarf", "Williams"), 0)
+    wait(20s)
+    tab.click("Mark grafted: the ticked orders")
+    expect tab.is_visible("Order 1 has changed meanwhile, so nothing was marked.")
+    expect tab.is_visible("0 orders ticked") and not stages(ann).has(:grafted)
+  })
+}

@@ -7,6 +7,7 @@ import ./cutting_list { CuttingList }
 import ./job_table { JobTable }
 import ./layout { Shell }
 import ./marking { DirectGraftNotice }
+import ./ticking { TickBar, Ticks }
 
 table Tab    | stage: Stage | title: Str | empty: Str {
   to_graft   | :waiting     | "To graft" | "The bench is clear."
@@ -40,21 +41,29 @@ view BenchScreen(edit tab: Tab = :to_graft) at "/bench" in Shell {
     }
   </tabs.Tabs>
   <tabs.Panel id="stages" class="stack">
-    if @shown.is_empty() {
-      <p class="empty">{@tab.empty}</p>
-    } else {
-      if @tab is :to_graft { <CuttingList trees={@shown.map(job => job.summary.tree)}/> }
-      for job in @shown {
-        if job.direct_root is some(root) { <DirectGraftNotice order={job.summary} root={root}/> }
-      }
-      if @tab is :on_hold {
-        <p class="alert warning">
-          "These get wood by themselves, oldest first, as soon as you add stock or approve a pair that will do."
-        </p>
-      }
-      <JobTable key={@tab} title={@tab.title} stage={@tab.stage} jobs={@shown}/>
-    }
+    <StageList key={@tab} tab={@tab} jobs={@shown}/>
   </tabs.Panel>
+}
+
+// The ticks outlast the table, which goes if every order leaves this stage.
+view StageList(tab: Tab, jobs: List<Job>) {
+  var ticks: Ticks = Map()
+
+  if jobs.is_empty() {
+    <p class="empty">{tab.empty}</p>
+  } else {
+    if tab is :to_graft { <CuttingList trees={jobs.map(job => job.summary.tree)}/> }
+    for job in jobs {
+      if job.direct_root is some(root) { <DirectGraftNotice order={job.summary} root={root}/> }
+    }
+    if tab is :on_hold {
+      <p class="alert warning">
+        "These get wood by themselves, oldest first, as soon as you add stock or approve a pair that will do."
+      </p>
+    }
+    <JobTable title={tab.title} stage={tab.stage} jobs={jobs} ticks={edit @ticks}/>
+  }
+  <TickBar stage={tab.stage} ticks={edit @ticks}/>
 }
 
 fn at_stage(jobs: [Job], stage: Stage) -> List<Job> {

@@ -5,6 +5,7 @@ import ../../share/stages { Stage }
 import ../../src/bench { Job }
 import ./marking { StepButtons }
 import ./order_parts { garden_of, Gardener, LotLink }
+import ./ticking { Ticks }
 
 data JobLine { number: Int, variety: Text, bridge: Text, root: Text, garden: Text, gardener: Text }
 
@@ -25,7 +26,7 @@ fn JobLine.new(job: Job) -> JobLine {
 // An order that's on hold has no root to show, so its garden says what it needs.
 fn columns(stage: Stage) -> List<Column> {
   var all: List<Column> = [
-    data_table.column("number", "Order", width: 88),
+    data_table.column("number", "Order", width: 150),
     data_table.column("variety", "Variety"),
   ]
 
@@ -44,7 +45,7 @@ fn columns(stage: Stage) -> List<Column> {
 // A printout has only the page that's shown, so that holds a long day's work.
 const page_size = 100
 
-pub view JobTable(title: Str, stage: Stage, jobs: List<Job>) {
+pub view JobTable(title: Str, stage: Stage, jobs: List<Job>, edit ticks: Ticks) {
   var query = Query { page_size }
   live table = data_table.table(
     jobs.map(job => JobLine(job)),
@@ -55,16 +56,18 @@ pub view JobTable(title: Str, stage: Stage, jobs: List<Job>) {
     on.query: @query = value,
   )
 
+  // This takes in the table's other pages too.
+  fn tick_lot(lot: Int) {
+    for job in jobs {
+      if job.summary.lot == lot { @ticks[job.number] = job.summary.version }
+    }
+  }
+
   <data_table.Table table={@table} label={title}>
     view cell(line, field) {
       job = jobs.first_where(it => it.number == line.number) else return
       match field {
-        "number" => {
-          <a href="/trees/{line.number}" aria-label="Open order {line.number}">
-            "No. {line.number}"
-          </a>
-          if job.summary.lot is some(lot) { " " <LotLink lot={lot}/> }
-        }
+        "number" => <OrderCell job={job} ticks={edit @ticks} on.tick_lot={tick_lot(value)}/>
         "variety" => <strong>{line.variety}</strong>
         "bridge" => if line.bridge.is_empty() {
           <span class="muted">"Direct"</span>
@@ -81,4 +84,42 @@ pub view JobTable(title: Str, stage: Stage, jobs: List<Job>) {
     }
   </data_table.Table>
   if jobs.size > page_size { <data_table.Footer table={@table} label="Pages"/> }
+}
+
+// An order that's on hold can't be marked, so it can't be ticked.
+view OrderCell(job: Job, edit ticks: Ticks, on.tick_lot: Int) {
+  live may_tick = job.summary.stage is not :on_hold
+
+  <div class="row order">
+    if @may_tick {
+      <input
+        type="checkbox"
+        class="screen-only"
+        aria-label="Tick order {job.number}"
+        checked={@ticks.has(job.number)}
+        on.change={
+          if checked {
+            @ticks[job.number] = job.summary.version
+          } else {
+            @ticks.swap_remove(job.number)
+          }
+        }
+      />
+    }
+    <a href="/trees/{job.number}" aria-label="Open order {job.number}">"No. {job.number}"</a>
+  </div>
+  if job.summary.lot is some(lot) {
+    <div class="row order">
+      <LotLink lot={lot}/>
+      if @may_tick {
+        <button
+          class="link screen-only"
+          aria-label="Tick all of order {job.number}'s lot"
+          on.click={on.tick_lot(lot)}
+        >
+          "Tick all"
+        </button>
+      }
+    </div>
+  }
 }

@@ -7,7 +7,7 @@ import ../../share/stages { Stage, Step }
 import ../../src/bench { DirectRoot }
 import ../../src/orders { Summary, Version }
 
-table steps_forward(stage: Stage) -> List<Step> {
+pub table steps_forward(stage: Stage) -> List<Step> {
   :waiting => [:graft]
   :grafted => [:fail_to_take, :take_well]
   :ready   => [:collect]
