@@ -4,7 +4,7 @@ import server/scenarios { TestClient, wait }
 import ./account { joined }
 import ./desk
 import ./helpers {
-  canceling, counts, mark_off, newest_order, order_lot, order_tree, recount, stocked,
+  canceling, counts, mark_off, newest_order, order_lot, order_tree, recount, stocked, ticked,
 }
 import ./main { play }
 import ./pairs
@@ -217,10 +217,6 @@ test "no step can be skipped, and a gardener can't mark their own tree off" {
 }
 
 // ## Several at once
-
-fn ticked(grower: TestClient, numbers: [Int]) -> Seen<List<Version>> {
-  Seen.of(numbers.map(number => grower.send(Server.orders.one(number)).summary.version))
-}
 
 fn stages(gardener: TestClient) -> List<Stage> {
   gardener.send(Server.orders.mine()).reversed().map(order => order.stage)

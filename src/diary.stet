@@ -62,7 +62,7 @@ pub fn record(edit db: State, edit tx: Tx, number: Int, event: Event, remark: Re
   order = db.order(number)
   entry = Entry { at: tx.now, author_id: tx.user_id, event, remark }
   db.diaries.insert((number, tx.new_id()), Private(order.gardener_id, entry))
-  news.queue(edit tx, number, order, event)
+  news.queue(edit db.lot_news, edit tx, number, order, event)
 }
 
 // Tells each order that names the wood, however full its diary is.

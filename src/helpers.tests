@@ -7,7 +7,7 @@ import ./baskets
 import ./bench
 import ./clearing { Batch }
 import ./desk
-import ./orders { Summary }
+import ./orders { Summary, Version }
 import ./planner { Request }
 import ./shop { Proposal }
 import ./stock { Stocked }
@@ -84,6 +84,11 @@ pub fn canceling(order: Summary) -> ExportCall<()> { Server.orders.cancel(Seen.o
 pub fn mark_off(grower: TestClient, number: Int, step: Step) {
   version = grower.send(Server.orders.one(number)).summary.version
   _ = grower.send(Server.bench.mark(Seen.of(version), step))
+}
+
+// These orders as a grower would tick them now.
+pub fn ticked(grower: TestClient, numbers: [Int]) -> Seen<List<Version>> {
+  Seen.of(numbers.map(number => grower.send(Server.orders.one(number)).summary.version))
 }
 
 // The orders that a grower could cancel together, from this order's screen.

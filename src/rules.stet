@@ -13,7 +13,7 @@ pub State is saved_state.Stored {
 
   fn rules(before: State, after: State, edit tx: saved_state.Tx) {
     // A new table won't compile until it's listed here.
-    State { names, woods: _, pairs, orders: _, diaries: _, tallies: _, baskets } = after
+    State { names, woods: _, pairs, orders: _, diaries: _, tallies: _, baskets, lot_news: _ } = after
     is_grower = tx.role >= Role.grower.rank()
 
     only_own_name = names.all_changes(before.names, (member_id, _, _) => member_id == tx.user_id)

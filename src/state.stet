@@ -12,6 +12,7 @@ import ./allowance { Tally }
 import ./basket { Basket }
 import ./diary { Entry, Event, Renaming }
 import ./graftable
+import ./news { LotNews }
 import ./order { Order, OrderIndexes }
 import ./planner { Catalog, Pair, Plan, Request }
 import ./roles { Role }
@@ -41,6 +42,7 @@ pub type State {
   pub diaries: store.Table<(Int, Text), Private<Entry>> = store.Table(),
   pub tallies: store.Table<Text, Tally> = store.Table(),   // by user id
   pub baskets: store.Table<Text, Basket> = store.Table(),  // by user id
+  pub lot_news: LotNews = store.Table(),
 }
 
 pub State is store.Tables
