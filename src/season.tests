@@ -6,12 +6,15 @@ import server/scenarios { TestClient }
 import ../share/garden { Fruit, Soil }
 import ../share/stages { Stage, Step }
 import ./account { joined, signed_in }
+import ./baskets
 import ./bench { DirectRoot }
 import ./clearing
 import ./helpers { batch_for, canceling, placing }
+import ./lots
 import ./main { play }
 import ./orders { Summary }
 import ./pairs { ApprovedPair }
+import ./planner { Request }
 import ./shop
 import ./stock
 import ./trees { Tree }
@@ -36,7 +39,10 @@ table Tolerance | soils: List<Soil> {
 // random `mark` seldom does.
 type Action =
   | order(by: Person, variety: Pick, soil: Pick)
+  | order_basket(by: Person, lines: [Pick; 2], size: Pick)
   | cancel(by: Person, order: Pick)
+  | cancel_lot(by: Person, order: Pick)
+  | mark_all(order: Pick, step: Pick)
   | cancel_all(by: Person, order: Pick)
   | mark(order: Pick, Step)
   | advance(order: Pick, step: Pick)
@@ -53,6 +59,7 @@ test "whatever happens in a season, the nursery agrees with the test's own books
   play(() => {
     var season = open_season()
     for i in 0..5 { season.step(:order(Person.all[i % 3], i / 3, i)) }
+    season.step(:order_basket(:bo, [1, 2], 0))
     for action in actions { season.step(action) }
     season.check_diaries()
   })
@@ -69,6 +76,7 @@ data Booked {
   soil: Soil,
   stage: Stage,
   pieces: Pieces,
+  lot: Int? = none,
   renamings: List<(Label, Label)> = [],
 }
 
@@ -105,17 +113,34 @@ fn Books.is_sound(self, pieces: [Pear], soil: Soil) -> Bool {
   @tolerates.get(pieces[pieces.size - 1]) is some(tolerated) and tolerated.has(soil)
 }
 
-// Tries every tree. Of those that can be made, it keeps the direct ones if there are any, then
-// those whose root has the most to spare, and then those whose bridge has the most for that root.
-fn Books.best_trees(self, variety: Pear, soil: Soil) -> List<Pieces> {
+// Tries every tree, and keeps those that can be made.
+fn Books.trees(self, variety: Pear, soil: Soil) -> List<Pieces> {
   var trees = List<Pieces>()
   for root in roots {
     trees.push([variety, root])
     for bridge in varieties.filter(it => it != variety) { trees.push([variety, bridge, root]) }
   }
 
-  trees.retain(tree => @is_sound(tree, soil) and tree.all(pear => @free(pear) > 0))
+  trees.filter(tree => @is_sound(tree, soil) and tree.all(pear => @free(pear) > 0))
+}
+
+// Keeps the direct trees if there are any, then those whose root has the most to spare, and then
+// those whose bridge has the most for that root.
+fn Books.best_trees(self, variety: Pear, soil: Soil) -> List<Pieces> {
+  trees = @trees(variety, soil)
   trees.filter(tree => not trees.any(other => @beats(other, tree)))
+}
+
+// Tries every way to make all of these, and returns none if there's no way.
+fn Books.fewest_bridges(self, wanted: [(Pear, Soil)]) -> Int? {
+  (variety, soil) = wanted.first() else return 0
+  counts = @trees(variety, soil).filter_map(tree => {
+    var rest = copy self
+    rest.orders.push(Booked { by: :ann, variety, soil, stage: :waiting, pieces: tree })
+    some(tree.size - 2 + try rest.fewest_bridges(wanted[1..]))
+  })
+
+  counts.min()
 }
 
 fn Books.beats(self, tree: [Pear], other: [Pear]) -> Bool {
@@ -184,6 +209,13 @@ table outcome(stage: Stage, step: Step) -> (Stage, Int)? {
   _          | _             => none
 }
 
+fn Books.mark(edit self, at: Int, step: Step) {
+  order = copy @orders[at]
+  (stage, change) = outcome(order.stage, step) else panic("that step doesn't fit")
+  for pear in order.pieces { @on_hand.get_or_insert(pear, 0) += change }
+  @move(at, stage, if stage is :on_hold { [] } else { order.pieces })
+}
+
 // ## Driving the server
 
 // `clients` is by Person, `ids` by Pear, and `shown` has each order as its gardener last saw it.
@@ -227,6 +259,9 @@ fn Season.step(edit self, action: Action) {
   count = @shown.size
   match action {
     :order(by, variety, soil) => @order(by, varieties[variety % 3], soils[soil % 2])
+    :order_basket(by, lines, size) => @order_basket(by, lines, [1 + size % 2, 1 + size / 2 % 2])
+    :cancel_lot(by, order) => @cancel_lot(by, order % count)
+    :mark_all(order, step) => @mark_all(@books.orders[order % count].stage, step)
     :cancel(by, order) => @cancel(by, order % count)
     :cancel_all(by, order) => @cancel_all(by, order % count)
     :mark(order, step) => @mark(order % count, step)
@@ -278,6 +313,58 @@ fn Season.order(edit self, by: Person, variety: Pear, soil: Soil) {
   expect number == @books.orders.size
 }
 
+// Each pick stands for a variety and a soil. The basket is left empty.
+fn Season.order_basket(edit self, by: Person, picks: [Pick], quantities: [Int]) {
+  client = copy @clients[Int(by)]
+  var wanted = List<(Pear, Soil)>()
+  for i, pick in picks {
+    (variety, soil) = (varieties[pick % 3], soils[pick % 2])
+    request = Request { variety: @ids[Int(variety)], height: :bush, soil }
+    client.send(Server.baskets.add(request, quantities[i]))
+    wanted.extend(List.filled(quantities[i], (variety, soil)))
+  }
+
+  contents = client.send(Server.baskets.contents())
+  :yes(shown) = contents.answer else {
+    :short(line, most) = contents.answer else panic("so few pears can't be tangled")
+    fit = contents.items[..line].sum(item => item.wish.quantity) + most
+    expect most < contents.items[line].wish.quantity
+    expect @books.fewest_bridges(wanted[..fit]) is not none
+    expect @books.fewest_bridges(wanted[..fit + 1]) is none
+    for item in contents.items { client.send(Server.baskets.remove(Seen.of(item.wish))) }
+    return
+  }
+
+  expect @books.fewest_bridges(wanted) == shown.count(one => one.choice.tree.bridge is not none)
+  lot = client.send(Server.baskets.order(Seen.of(shown)))
+  expect lot == @books.orders.size + 1
+  for i, (variety, soil) in wanted {
+    pieces = choice(@books.trees(variety, soil), shown[i].choice.tree)
+    @books.orders.push(Booked { by, variety, soil, stage: :waiting, pieces, lot })
+  }
+}
+
+fn Season.cancel_lot(edit self, by: Person, at: Int) {
+  (client, order) = (@clients[Int(by)], copy @books.orders[at])
+  lot = order.lot else return
+  var numbers = List<Int>()
+  for i, other in @books.orders {
+    if other.lot == lot and other.stage is :on_hold | :waiting { numbers.push(i + 1) }
+  }
+
+  batch = @grower().send(Server.lots.one(lot)).batch
+  expect batch.numbers == numbers
+  call = Server.lots.cancel(Seen.of(batch))
+  if by is not :grower and by != order.by {
+    expect client.send(call) fails e and e.kind is :not_found
+  } else if numbers.is_empty() {
+    expect client.send(call) fails e and e.kind is :invalid
+  } else {
+    client.send(call)
+    for number in numbers { @books.move(number - 1, :canceled, []) }
+  }
+}
+
 fn Season.cancel(edit self, by: Person, at: Int) {
   (client, call, order) = (@clients[Int(by)], canceling(@shown[at]), copy @books.orders[at])
   if by is not :grower and by != order.by {
@@ -313,14 +400,29 @@ fn Season.cancel_all(edit self, by: Person, at: Int) {
 
 fn Season.mark(edit self, at: Int, step: Step) {
   (call, order) = (Server.bench.mark(Seen.of(@shown[at].version), step), copy @books.orders[at])
-  (stage, change) = outcome(order.stage, step) else {
+  if outcome(order.stage, step) is none {
     expect @grower().send(call) fails e and e.kind is :invalid
     return
   }
 
   _ = @grower().send(call)
-  for pear in order.pieces { @books.on_hand.get_or_insert(pear, 0) += change }
-  @books.move(at, stage, if stage is :on_hold { [] } else { order.pieces })
+  @books.mark(at, step)
+}
+
+// Ticks every order at this stage, newest first. The books mark them singly, oldest first.
+fn Season.mark_all(edit self, stage: Stage, pick: Int) {
+  steps = Step.all.filter(it => outcome(stage, it) is not none)
+  if steps.is_empty() { return }
+  step = steps[pick % steps.size]
+  versions = @shown.filter(order => order.stage == stage).map(order => order.version)
+  _ = @grower().send(Server.bench.mark_all(Seen.of(versions.reversed()), step))
+  @look()
+  for version in versions {
+    @books.mark(version.number - 1, step)
+
+    // Grafts that are taken back together all return their pieces before any is dealt out.
+    if step is not :undo_graft { @books.settle(@shown) }
+  }
 }
 
 fn Season.drop_bridge(edit self, at: Int, root: Pear) {
@@ -394,8 +496,8 @@ fn Season.look(edit self) {
 }
 
 fn Season.check(self) {
-  expect @shown.map(order => (order.stage, pieces_of(order.tree)))
-    == @books.orders.map(order => (order.stage, copy order.pieces))
+  expect @shown.map(order => (order.stage, order.lot, pieces_of(order.tree)))
+    == @books.orders.map(order => (order.stage, order.lot, copy order.pieces))
 
   for line in @grower().send(Server.stock.list()) {
     pear = pear_named(line.wood.name)
