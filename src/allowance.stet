@@ -19,6 +19,11 @@ pub fn spent(db: State, user_id: Text, now: Moment) -> Int {
 }
 
 pub fn spend(edit db: State, user_id: Text, now: Moment, added: Size) {
+  claim if added > 0 { succeeds == (spent(old db, user_id, now) + added <= per_day) }
+  claim if succeeds {
+    spent(db, user_id, now) == spent(old db, user_id, now) + added
+  }
+
   count = spent(db, user_id, now)
   if count >= per_day {
     fail calls.invalid("You've sent {per_day} orders and messages today. Please go on tomorrow.")

@@ -15,8 +15,24 @@ pub data Basket { lines: List<Line> = [] }
 pub fn Basket.size(self) -> Int { @lines.sum(line => line.quantity) }
 
 // One request for each tree, in the order of the lines.
+pub spec fn Basket.wanted(self) -> [Request] {
+  @lines.flat_map(line => range_list(0, line.quantity).map(_ => line.request))
+}
+
 pub fn Basket.trees(self) -> List<Request> {
-  @lines.flat_map(line => List.filled(line.quantity, line.request))
+  claim result == @wanted()
+
+  var found = List<Request>()
+  for at, line in @lines {
+    invariant found
+      == @lines[..at].flat_map(above => range_list(0, above.quantity).map(_ => above.request))
+
+    copies = List.filled(line.quantity, line.request)
+    prove copies == range_list(0, line.quantity).map(_ => line.request)
+    found.append(copies)
+  }
+
+  found
 }
 
 pub fn Basket.line_for(self, request: Request) -> Line? {

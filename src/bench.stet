@@ -6,15 +6,17 @@ import ../share/stages { Stage, Step }
 import ./access
 import ./account
 import ./diary
-import ./fairness { spares_the_others }
-import ./graftable { is_in_order, surplus, could_go_straight_onto, has_needless_bridge, mirrors }
+import ./fairness { is_untouched, spares_all_but, spares_the_others }
+import ./graftable {
+  grafted_more, is_in_order, surplus, could_go_straight_onto, has_needless_bridge, mirrors,
+}
 import ./order { Order }
 import ./orders { is_current, Summary, Version }
 import ./planner { Catalog, Plan }
 import ./reserving
 import ./state { database, State }
 import ./trees
-import ./valid { is_valid }
+import ./valid { is_valid, orders_are_well_formed }
 import ./wood { Count, Wood }
 
 // `direct_root` names a root that would now let a bridged tree do without its bridge. `note` is
@@ -194,8 +196,7 @@ spec fn pieces_returned(step: Step) -> Int {
 // The count of each of the order's pieces has moved by `change`, and nothing else in the stock has.
 spec fn is_recounted(before: State, after: State, order: Order, change: Int) -> Bool {
   every id: Text {
-    is_piece = id == order.request.variety or id == order.plan?.root or id == order.plan?.bridge
-    has_moved(before, after, id, if is_piece { change } else { 0 })
+    has_moved(before, after, id, if is_piece(order, id) { change } else { 0 })
   }
 }
 
@@ -204,6 +205,54 @@ spec fn has_moved(before: State, after: State, id: Text, change: Int) -> Bool {
   after.woods.row(id) is some(now)
     and now.on_hand == was.on_hand + change
     and now == Wood { ..was, on_hand: now.on_hand }
+}
+
+// An order that goes back to the bench is then settled like any other.
+spec fn has_taken(db: State, number: Int, step: Step) -> Bool {
+  db.orders.row(number) is some(now)
+    and if step is :undo_graft | :fail_to_take {
+      now.stage is :waiting | :on_hold
+    } else {
+      now.stage == step.to
+    }
+}
+
+// How many of these orders have a piece of this wood.
+spec fn pieces_of(db: State, numbers: [Int], id: Text) -> Int {
+  numbers.count(number => db.orders.row(number) is some(order) and is_piece(order, id))
+}
+
+spec fn is_piece(order: Order, id: Text) -> Bool {
+  id == order.request.variety or id == order.plan?.root or id == order.plan?.bridge
+}
+
+// The rules are proved from this.
+spec fn suits_the_rules(before: State, after: State, step: Step) -> Bool {
+  graftable.is_settled(after)
+    and fairness.gave_good_wood(before, after)
+    and only_recounts(before, after, step)
+    and (if is_valid(before) { counts_follow_marks(before, after, step) })
+}
+
+spec fn counts_follow_marks(before: State, after: State, step: Step) -> Bool {
+  (if step is :graft | :undo_graft {
+    every id: Text {
+      grafted_more(before, after, id) == before.on_hand(id) - after.on_hand(id)
+    }
+  })
+    and every number: Int {
+      is_untouched(before, after, number)
+        or fairness.moved(before, after, number, :on_hold, :waiting)
+        or (before.orders.row(number) is some(order)
+          and order.stage == step.from
+          and has_taken(after, number, step)
+          and every id: Text {
+            if is_piece(order, id) {
+              (if step is :graft { after.on_hand(id) < before.on_hand(id) })
+                and (if step is :undo_graft { after.on_hand(id) > before.on_hand(id) })
+            }
+          })
+    }
 }
 
 // Returns the order's new version, with which the step can be undone.
@@ -230,15 +279,8 @@ export mutation mark(
   claim if succeeds { fits }
   claim if fits and is_valid(old db) and step is not :undo_graft { succeeds }
 
-  // An order that goes back to the bench is then settled like any other.
-  claim if succeeds {
-    db.orders.row(seen.value.number) is some(now)
-      and if step is :undo_graft | :fail_to_take {
-        now.stage is :waiting | :on_hold
-      } else {
-        now.stage == step.to
-      }
-  }
+  claim if succeeds { has_taken(db, seen.value.number, step) }
+  claim if succeeds { suits_the_rules(old db, db, step) }
 
   _ = unchanged_order(db, seen)
   version = take_step(edit db, edit tx, seen.value.number, step)
@@ -254,6 +296,32 @@ export mutation mark_all(
   seen: Seen<List<Version>>,
   step: Step,
 ) -> List<Version> {
+  spec numbers = seen.value.map(version => version.number)
+  claim if succeeds and is_valid(old db) { is_valid(db) }
+  claim if succeeds and is_valid(old db) { spares_all_but(old db, db, numbers) }
+
+  // The counts move as they would for each tree by itself.
+  claim if succeeds and is_valid(old db) {
+    every id: Text {
+      has_moved(old db, db, id, pieces_returned(step) * pieces_of(old db, numbers, id))
+    }
+  }
+
+  // All are marked just when each could be marked singly, unless a count would overflow.
+  spec fit = numbers.size > 0
+    and numbers.all_distinct(number => number)
+    and every version in seen.value {
+      is_current(old db, version) and (old db).orders.row(version.number)?.stage == step.from
+    }
+
+  claim if succeeds { fit }
+  claim if fit and is_valid(old db) and step is not :undo_graft { succeeds }
+  claim if succeeds {
+    every number in numbers { has_taken(db, number, step) }
+  }
+
+  claim if succeeds { suits_the_rules(old db, db, step) }
+
   ticked = seen.value
   if ticked.is_empty() { fail calls.invalid("Tick at least one order.") }
   changed = ticked.filter(version => db.orders.get(version.number)?.revision != version.revision)
@@ -264,17 +332,95 @@ export mutation mark_all(
       .with_code("changed")
   }
 
-  var marked = List<Version>()
-  for version in ticked {
-    marked.push(take_step(edit db, edit tx, version.number, step))
-  }
+  marked = take_steps(edit db, edit tx, ticked.map(version => version.number), step)
 
   // No mark changes what's free, so trees that have failed still get their wood oldest first.
   reserving.settle(edit db, edit tx)
   marked
 }
 
+// The order has moved by this step, with the tree that it had, and hasn't been settled yet.
+spec fn is_marked(before: State, after: State, number: Int, step: Step) -> Bool {
+  fairness.moved(before, after, number, step.from, step.to)
+    and after.orders.row(number)?.plan
+      == (if step.to is :on_hold { none } else { before.orders.row(number)?.plan })
+}
+
+// These orders have been marked, and no other has changed.
+spec fn only_marks(before: State, after: State, numbers: [Int], step: Step) -> Bool {
+  every number: Int {
+    if numbers.has(number) {
+      is_marked(before, after, number, step)
+    } else {
+      is_untouched(before, after, number)
+    }
+  }
+}
+
+// Nothing in the stock has changed but its counts, and none of those unless the step moves pieces.
+spec fn only_recounts(before: State, after: State, step: Step) -> Bool {
+  (step is :graft | :undo_graft or identical(after.woods, before.woods)) and every id: Text {
+    has_moved(
+      before,
+      after,
+      id,
+      (after.woods.row(id)?.on_hand else 0) - (before.woods.row(id)?.on_hand else 0),
+    )
+  }
+}
+
+// Each count has moved by these orders' pieces, and so nothing more or less is free.
+spec fn keeps_count(before: State, after: State, numbers: [Int], step: Step) -> Bool {
+  every id: Text {
+    change = pieces_returned(step) * pieces_of(before, numbers, id)
+    has_moved(before, after, id, change)
+      and surplus(after, id) == surplus(before, id)
+      and (if step is :graft | :undo_graft { grafted_more(before, after, id) == -change })
+  }
+}
+
+fn take_steps(edit db: State, edit tx: Tx, numbers: [Int], step: Step) -> List<Version> {
+  spec fit = numbers.all_distinct(number => number)
+    and every number in numbers { (old db).orders.row(number)?.stage == step.from }
+
+  claim if succeeds {
+    fit and only_marks(old db, db, numbers, step) and only_recounts(old db, db, step)
+  }
+
+  claim if succeeds { diary.only_grows(old db, db) }
+  claim if succeeds and is_valid(old db) { keeps_count(old db, db, numbers, step) }
+  claim if fit and is_valid(old db) and step is not :undo_graft { succeeds }
+
+  var marked = List<Version>()
+  for at, number in numbers {
+    invariant numbers[..at].all_distinct(other => other)
+    invariant only_marks(old db, db, numbers[..at], step) and only_recounts(old db, db, step)
+    invariant diary.only_grows(old db, db)
+    invariant if is_valid(old db) { keeps_count(old db, db, numbers[..at], step) }
+
+    marked.push(take_step(edit db, edit tx, number, step))
+  }
+
+  marked
+}
+
 fn take_step(edit db: State, edit tx: Tx, number: Int, step: Step) -> Version {
+  claim if succeeds {
+    is_marked(old db, db, number, step) and db.orders.differs_only_at(old db.orders, number)
+  }
+
+  claim if succeeds {
+    only_recounts(old db, db, step) and diary.only_grows(old db, db)
+  }
+
+  claim if succeeds and orders_are_well_formed(old db) { keeps_count(old db, db, [number], step) }
+  claim if (old db).orders.row(number)?.stage == step.from
+      and step is not :undo_graft
+      and orders_are_well_formed(old db)
+      and is_in_order(old db, number) {
+    succeeds
+  }
+
   spec before = db
   order = db.order(number)
   if order.stage != step.from {
@@ -288,14 +434,10 @@ fn take_step(edit db: State, edit tx: Tx, number: Int, step: Step) -> Version {
 
   // A piece leaves the stock and its reservation together, so no mark changes what's free.
   prove every id: Text {
-    if is_valid(before) { surplus(db, id) == surplus(before, id) }
+    if orders_are_well_formed(before) { surplus(db, id) == surplus(before, id) }
   } by {
     graftable.one_order_changed(before, db, number, id)
     graftable.one_order_changed(db, before, number, id)
-  }
-
-  prove every other: Int {
-    if is_valid(before) and other != number { is_in_order(db, other) }
   }
 
   diary.record(edit db, edit tx, number, :marked(step))

@@ -2,7 +2,7 @@
 import calls { Seen }
 import server/backend { Staff, Tx }
 import ./diary { Remark }
-import ./fairness { had_its_turn, is_untouched, moved }
+import ./fairness { had_its_turn, is_untouched, moved, spares_all_but }
 import ./graftable { is_settled, promised }
 import ./reserving
 import ./state { State }
@@ -71,13 +71,7 @@ export mutation cancel_all(
   claim identical(db.woods, old db.woods)
 
   // Nobody else loses their tree, and the wood that's freed goes to the oldest on hold.
-  claim if succeeds and is_valid(old db) {
-    every number: Int {
-      shown.has(number)
-        or is_untouched(old db, db, number)
-        or moved(old db, db, number, :on_hold, :waiting)
-    }
-  }
+  claim if succeeds and is_valid(old db) { spares_all_but(old db, db, shown) }
 
   claim if succeeds {
     every number: Int { had_its_turn(old db, db, number) }
@@ -99,9 +93,27 @@ export mutation cancel_all(
 // Settling waits until the end, or one of these could be given the wood of another.
 pub fn cancel_together(edit db: State, edit tx: Tx, batch: Batch, remark: Remark) {
   proved require batch.is_exact(db)
+  claim if is_valid(old db) { is_valid(db) and spares_all_but(old db, db, batch.numbers) }
+  claim every number in batch.numbers { db.orders.row(number)?.stage == :canceled }
+  claim every number: Int { had_its_turn(old db, db, number) }
+  claim suits_the_rules(old db, db)
 
   cancel_each(edit db, edit tx, batch, remark)
   reserving.settle(edit db, edit tx)
+}
+
+// The rules are proved from this, whether or not the rows were valid.
+pub spec fn suits_the_rules(before: State, after: State) -> Bool {
+  is_settled(after)
+    and fairness.gave_good_wood(before, after)
+    and diary.only_grows(before, after)
+    and diary.only_tells_of_moves(before, after)
+    and every number: Int {
+      is_untouched(before, after, number)
+        or (before.orders.row(number) is some(was)
+          and after.orders.row(number) is some(now)
+          and now.revision > was.revision)
+    }
 }
 
 // These orders have been canceled, and no other has changed.
@@ -119,10 +131,12 @@ spec fn only_cancels(before: State, after: State, numbers: [Int]) -> Bool {
 fn cancel_each(edit db: State, edit tx: Tx, batch: Batch, remark: Remark) {
   proved require batch.is_exact(db)
   claim only_cancels(old db, db, batch.numbers) and diary.only_grows(old db, db)
+  claim diary.only_tells_of_moves(old db, db)
   claim if is_settled(old db) { is_settled(db) }
 
   for at, number in batch.numbers {
     invariant only_cancels(old db, db, batch.numbers[..at]) and diary.only_grows(old db, db)
+    invariant diary.only_tells_of_moves(old db, db)
     invariant every id: Text { promised(db, id) <= promised(old db, id) }
 
     spec before = db

@@ -63,6 +63,15 @@ pub spec fn spares_the_others(before: State, after: State, number: Int) -> Bool 
   }
 }
 
+// The same for several orders.
+pub spec fn spares_all_but(before: State, after: State, numbers: [Int]) -> Bool {
+  every other: Int {
+    numbers.has(other)
+      or is_untouched(before, after, other)
+      or moved(before, after, other, :on_hold, :waiting)
+  }
+}
+
 // The sound orders that have a piece of this wood, as far as the one with this number.
 pub spec fn queue(db: State, id: Text, number: Int) -> [Int] {
   holders(db, id).keys().filter(other => other <= number and is_sound_job(db, other))
@@ -136,6 +145,16 @@ pub spec fn chose_well(before: State, after: State) -> Bool {
       after.orders.row(number) is some(order)
         and order.plan is some(plan)
         and is_well_chosen(after, order.request, plan)
+    }
+  }
+}
+
+// The same, but an order may also come back to the bench with the tree that it had.
+pub spec fn gave_good_wood(before: State, after: State) -> Bool {
+  every number: Int {
+    if after.orders.row(number) is some(order) and order.plan is some(plan) {
+      (before.orders.row(number) is some(was) and was.request == order.request and was.plan == plan)
+        or is_well_chosen(after, order.request, plan)
     }
   }
 }

@@ -1,5 +1,6 @@
 // What it means for the bench list to be in order. These definitions are only for proofs, and share
 // no code with the functions that they judge.
+import ./orchard { bridges_in, Graft, pieces_in }
 import ./order { Order }
 import ./planner { Catalog, Pair, Plan, Request }
 import ./state { State }
@@ -16,6 +17,12 @@ pub spec fn holds(order: Order, id: Text) -> Bool {
 }
 
 pub spec fn promised(db: State, id: Text) -> Int { holders(db, id).size() }
+
+// How many more pieces of this wood are in grafts that are healing. The rule on counts adds this
+// up.
+pub spec fn grafted_more(before: State, after: State, id: Text) -> Int? {
+  after.orders.sum_change(before.orders, order => order.grafted_pieces(id))
+}
 
 // No waiting order has this joint.
 pub spec fn is_unused(db: State, pair: Pair) -> Bool {
@@ -128,6 +135,30 @@ pub spec fn could_go_straight_onto(db: State, order: Order, root: Text) -> Bool 
     and (root == plan.root or surplus(db, root) >= 1)
 }
 
+// ## What can be made together
+
+// There's a sound tree for each that's wanted, and enough free wood for all of them.
+pub spec fn is_way(db: State, wanted: [Request], way: [Graft]) -> Bool {
+  way.size == wanted.size
+    and (every i in 0..way.size {
+      way[i].request == wanted[i] and can_make(db, wanted[i], way[i].plan)
+    })
+    and (every id: Text { pieces_in(way, id) <= max(0, surplus(db, id)) })
+}
+
+pub spec fn is_best_way(db: State, wanted: [Request], way: [Graft]) -> Bool {
+  is_way(db, wanted, way) and every other: [Graft] {
+    if is_way(db, wanted, other) { bridges_in(way) <= bridges_in(other) }
+  }
+}
+
+// The first `fit` of the trees can be made together, and no more of them.
+pub spec fn fits_only(db: State, wanted: [Request], fit: Int) -> Bool {
+  0 <= fit < wanted.size and every count in 0..=wanted.size {
+    (any way: [Graft] { is_way(db, wanted[..count], way) }) == (count <= fit)
+  }
+}
+
 // ## Lemmas
 
 // The planner's copy of the stock agrees with what's saved.
@@ -158,6 +189,43 @@ pub proof fn planner_agrees(catalog: Catalog, db: State) {
 
   claim every request: Request {
     every plan: Plan { catalog.is_good(request, plan) == is_good(db, request, plan) }
+  }
+}
+
+// And so is what's proved of planning several trees.
+pub proof fn orchard_agrees(catalog: Catalog, db: State) {
+  require mirrors(catalog, db)
+  claim every wanted: [Request] {
+    every way: [Graft] {
+      orchard.is_way(catalog, wanted, way) == is_way(db, wanted, way)
+    }
+  }
+
+  planner_agrees(catalog, db)
+  prove every id: Text {
+    max(0, catalog.free.get(id) else 0) == max(0, surplus(db, id))
+  }
+}
+
+// A bridged tree of the best way can't go straight onto its own root, or onto one that's left
+// over, since that would be a way with one bridge fewer.
+pub proof fn has_no_shortcut(db: State, wanted: [Request], way: [Graft], at: Int, root: Text) {
+  require is_best_way(db, wanted, way) and 0 <= at < way.size
+  claim if way[at].plan.bridge is not none and is_sound(db, way[at].request, Plan { root }) {
+    root != way[at].plan.root and surplus(db, root) <= pieces_in(way, root)
+  }
+
+  direct = Graft { request: way[at].request, plan: Plan { root } }
+  other = way.with_item_at(at, direct)
+  count_with(way, at, direct, graft => graft.plan.bridge is not none)
+  if way[at].plan.bridge is not none
+      and is_sound(db, direct.request, direct.plan)
+      and (root == way[at].plan.root or surplus(db, root) > pieces_in(way, root)) {
+    prove every id: Text { pieces_in(other, id) <= max(0, surplus(db, id)) } by {
+      count_with(way, at, direct, graft => graft.takes(id))
+    }
+
+    prove is_way(db, wanted, other)
   }
 }
 

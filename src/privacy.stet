@@ -2,7 +2,9 @@
 // this code. Each function asks twice, and changes the other person's rows in between.
 import calls { Seen }
 import server/backend { Tx, User }
+import ./clearing { Batch }
 import ./diary { Remark }
+import ./lots
 import ./order { Order }
 import ./orders { Version }
 import ./roles { Role }
@@ -72,4 +74,27 @@ pub fn hidden_order_changes_no_refusal(
       and identical(canceled, canceled_if_none)
       and identical(written, written_if_none)
   )
+}
+
+// The same goes for opening another's lot, or canceling its trees.
+pub fn hidden_lot_changes_no_refusal(
+  edit db: State,
+  edit empty: State,
+  edit tx: Tx,
+  user: User,
+  seen: Seen<Batch>,
+  remark: Remark,
+) -> ProofOnly<Bool> fails nothing {
+  claim result
+
+  number = seen.value.lot else return proof_only(true)
+  if not is_hidden(user, db.orders.get(number)) or empty.orders.has(number) {
+    return proof_only(true)
+  }
+
+  shown = outcome(() => lots.one(user, db, number))
+  canceled = outcome(() => lots.cancel(user, edit db, edit tx, seen, remark: remark))
+  shown_if_none = outcome(() => lots.one(user, empty, number))
+  canceled_if_none = outcome(() => lots.cancel(user, edit empty, edit tx, seen, remark: remark))
+  proof_only(identical(shown, shown_if_none) and identical(canceled, canceled_if_none))
 }

@@ -7,9 +7,10 @@ import ./fairness {
   only_moves_wood, only_plans,
 }
 import ./graftable {
-  all_are_sound, is_good, is_in_order, is_settled, is_sound_job, is_well_chosen, promised, surplus,
+  all_are_sound, can_make, is_best_way, is_good, is_in_order, is_settled, is_sound_job,
+  is_well_chosen, promised, surplus,
 }
-import ./orchard { Graft }
+import ./orchard { Graft, pieces_in }
 import ./order { Order }
 import ./planner { Plan, Request }
 import ./state { State }
@@ -57,20 +58,77 @@ pub fn place(edit db: State, tx: Tx, request: Request, plan: Plan) -> Int {
 }
 
 // Saves a new order for each tree, and returns the first one's number. Several of them are a lot.
-pub fn place_all(edit db: State, tx: Tx, way: [Graft]) -> Int {
+pub fn place_all(edit db: State, tx: Tx, wanted: [Request], way: [Graft]) -> Int {
+  proved require is_best_way(db, wanted, way)
+  claim are_placed(old db, db, tx, way, result, way.size)
+  claim db.orders.size() == (old db).orders.size() + way.size
+  claim every id: Text { surplus(db, id) == surplus(old db, id) - pieces_in(way, id) }
+  claim every number in result..result + way.size {
+    is_in_order(db, number)
+      and is_well_chosen(db, way[number - result].request, way[number - result].plan)
+  }
+
+  claim if is_valid(old db) { is_valid(db) }
+
   first = db.orders.size() + 1
   lot = if way.size > 1 { some(first) } else { none }
   for at, graft in way {
+    invariant are_placed(old db, db, tx, way, first, at)
+    invariant db.orders.size() == (old db).orders.size() + at
+    invariant every id: Text {
+      surplus(db, id) == surplus(old db, id) - pieces_in(way[..at], id)
+    }
+
+    invariant every number: Int {
+      if is_in_order(old db, number) { is_in_order(db, number) }
+    }
+
     if db.orders.has(first + at) {
       panic("no order is ever removed, so the next number is free")
     }
 
     Graft { request, plan } = graft
     order = Order { gardener_id: tx.user_id, request, placed: tx.now, stage: :waiting, plan, lot }
+    prove every id: Text { pieces_in(way[..at + 1], id) <= pieces_in(way, id) }
     reserve(edit db, first + at, order)
   }
 
+  prove every at in 0..way.size {
+    every root: Text {
+      if way[at].plan.bridge is not none
+          and graftable.is_sound(db, way[at].request, Plan { root }) {
+        root != way[at].plan.root and surplus(db, root) <= 0
+      }
+    }
+  } by {
+    graftable.has_no_shortcut(old db, wanted, way, at, root)
+  }
+
   first
+}
+
+// The first `count` of the trees are new orders, numbered from `first`, and no other has changed.
+pub spec fn are_placed(
+  before: State,
+  after: State,
+  tx: Tx,
+  way: [Graft],
+  first: Int,
+  count: Int,
+) -> Bool {
+  every number: Int {
+    if first <= number < first + count {
+      before.orders.row(number) is none
+        and after.orders.row(number) is some(order)
+        and order.gardener_id == tx.user_id
+        and order.request == way[number - first].request
+        and order.plan == way[number - first].plan
+        and order.stage is :waiting
+        and order.lot == (if way.size > 1 { some(first) } else { none })
+    } else {
+      is_untouched(before, after, number)
+    }
+  }
 }
 
 // Call this after anything that changes the stock or frees some of it. It takes the wood from each
@@ -93,6 +151,9 @@ pub fn settle(edit db: State, edit tx: Tx) {
   claim if orders_are_well_formed(old db) { orders_are_well_formed(db) }
   claim diary.only_grows(old db, db) and diary.only_tells_of_moves(old db, db)
 
+  // The rule on counts adds up the grafted trees, and none of those moves.
+  claim keeps_grafts(old db, db)
+
   // However many orders move, the stock and its pairs are copied only once.
   claim State.catalog.calls.size <= 1
 
@@ -113,9 +174,13 @@ pub fn settle(edit db: State, edit tx: Tx) {
   prove every id: Text { surplus(db, id) >= 0 } by { graftable.nothing_is_short(db, id) }
 }
 
+spec fn keeps_grafts(before: State, after: State) -> Bool {
+  every id: Text { graftable.grafted_more(before, after, id) == 0 }
+}
+
 // The unsound orders go first, since the pieces that they give up may be enough to end a shortage.
 fn hold_broken_orders(edit db: State) -> List<Int> {
-  claim is_settled(db) and only_holds(old db, db)
+  claim is_settled(db) and only_holds(old db, db) and keeps_grafts(old db, db)
   claim every number in result { not is_untouched(old db, db, number) }
   claim every number: Int {
     if is_covered(old db, number) or is_in_order(old db, number) {
@@ -129,7 +194,7 @@ fn hold_broken_orders(edit db: State) -> List<Int> {
   // This goes from the newest, so that a shortage falls on those who ordered last.
   waiting = db.numbers_at(:waiting).reversed()
   for at, number in waiting {
-    invariant all_are_sound(db) and only_holds(before, db)
+    invariant all_are_sound(db) and only_holds(before, db) and keeps_grafts(before, db)
     invariant every other in held { not is_untouched(before, db, other) }
     invariant every other: Int { is_in_order(db, other) or waiting[at..].has(other) }
     invariant every other in waiting[at..] { db.orders.row(other)?.stage == :waiting }
@@ -162,7 +227,7 @@ fn hold_broken_orders(edit db: State) -> List<Int> {
 
 // Holds each order that has lost a joint, or whose root no longer suits its garden.
 fn hold_unsound_orders(edit db: State) -> List<Int> {
-  claim all_are_sound(db) and only_holds(old db, db)
+  claim all_are_sound(db) and only_holds(old db, db) and keeps_grafts(old db, db)
   claim every number in result { not is_untouched(old db, db, number) }
   claim every number: Int {
     if is_sound_job(old db, number) { is_untouched(old db, db, number) }
@@ -175,7 +240,7 @@ fn hold_unsound_orders(edit db: State) -> List<Int> {
   var held = List<Int>()
   waiting = db.numbers_at(:waiting)
   for at, number in waiting {
-    invariant only_holds(old db, db)
+    invariant only_holds(old db, db) and keeps_grafts(old db, db)
     invariant every other in held { not is_untouched(old db, db, other) }
     invariant every other: Int { is_sound_job(db, other) or waiting[at..].has(other) }
     invariant every other: Int {
@@ -206,7 +271,7 @@ fn hold(edit db: State, number: Int) {
 // This goes from the oldest.
 fn plan_held_orders(edit db: State) -> List<Int> {
   proved require is_settled(db)
-  claim is_settled(db) and only_plans(old db, db)
+  claim is_settled(db) and only_plans(old db, db) and keeps_grafts(old db, db)
   claim every number in result { not is_untouched(old db, db, number) }
   claim chose_well(old db, db)
   claim every number: Int { had_its_turn(old db, db, number) }
@@ -220,7 +285,7 @@ fn plan_held_orders(edit db: State) -> List<Int> {
     }
 
     invariant every other in planned { not is_untouched(old db, db, other) }
-    invariant chose_well(old db, db)
+    invariant chose_well(old db, db) and keeps_grafts(old db, db)
     invariant every other: Int { had_its_turn(old db, db, other) or held[at..].has(other) }
 
     order = db.order(number)
@@ -257,10 +322,15 @@ fn plan_held_orders(edit db: State) -> List<Int> {
 
 // Saves an order that takes free pieces. It never takes one that another order is counting on.
 fn reserve(edit db: State, number: Int, order: Order) {
-  proved require order.plan is some(plan) and is_good(db, order.request, plan)
+  proved require order.plan is some(plan) and can_make(db, order.request, plan)
   proved require db.orders.row(number)?.stage != :waiting
   claim db.orders.row(number) == order and db.orders.differs_only_at(old db.orders, number)
-  claim order.plan is some(plan) and is_well_chosen(db, order.request, plan)
+  claim if order.plan is some(plan) and is_good(old db, order.request, plan) {
+    is_well_chosen(db, order.request, plan)
+  }
+
+  claim db.orders.size()
+    == (old db).orders.size() + (if (old db).orders.row(number) is none { 1 } else { 0 })
   claim every id: Text {
     surplus(db, id) == surplus(old db, id) - (if graftable.holds(order, id) { 1 } else { 0 })
   }

@@ -13,7 +13,8 @@ pub State is saved_state.Stored {
 
   fn rules(before: State, after: State, edit tx: saved_state.Tx) {
     // A new table won't compile until it's listed here.
-    State { names, woods: _, pairs, orders: _, diaries: _, tallies: _, baskets, lot_news: _ } = after
+    State { names, woods: _, pairs, orders: _, diaries: _, tallies: _, baskets, lot_news: _ } =
+      after
     is_grower = tx.role >= Role.grower.rank()
 
     only_own_name = names.all_changes(before.names, (member_id, _, _) => member_id == tx.user_id)
@@ -240,9 +241,15 @@ fn has_same_stock(before: State, after: State) -> Bool {
 // Each wood that has changed has lost as many pieces as the grafted trees have gained.
 fn counts_add_up(before: State, after: State) -> Bool {
   after.woods.all_changes(before.woods, (id, _, _) => {
-    gained = after.orders.total_change(before.orders, order => order.grafted_pieces(id))
+    gained = newly_grafted(before, after, id)
     gained != 0 and before.on_hand(id) - after.on_hand(id) == gained
   })
+}
+
+fn newly_grafted(before: State, after: State, id: Text) -> i128 {
+  claim if graftable.grafted_more(before, after, id) is some(gained) { result == gained }
+
+  after.orders.total_change(before.orders, order => order.grafted_pieces(id))
 }
 
 fn counts_move(before: State, after: State, order: Order, direction: Int) -> Bool {
