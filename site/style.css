@@ -39,7 +39,7 @@ dialog h2:focus { outline: none }
 td .address { display: block }
 
 /* This is raised above a link that covers its row. */
-td .lot-link { position: relative; z-index: 1; display: block; width: fit-content; font-size: 0.85em }
+td .lot-link { position: relative; z-index: 1; font-size: 0.85em }
 
 .steps { justify-content: end }
 

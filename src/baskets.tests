@@ -410,3 +410,16 @@ test "an open basket says so when a variety is taken off offer" {
     expect not tab.is_visible("Order 2 trees")
   })
 }
+
+test "a quantity that's typed just before the press never orders the old one" {
+  play(() => {
+    (_, ann) = (open_nursery(), joined("ann"))
+    put_in_basket(ann, 4, "Stella")
+    tab = ann.open_tab("/basket")
+    tab.set_network(each(:late_request(3s), :lost_request(1), :lost_reply(1)))
+    tab.type(quantity_of("Stella"), "2")
+    tab.click("Order 4 trees")
+    wait(1m)
+    expect ann.send(Server.orders.mine()).is_empty() and lines(ann) == ["2 Stella"]
+  })
+}

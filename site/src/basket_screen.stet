@@ -129,3 +129,5 @@ fn verdict(contents: Contents) -> Text {
     :tangled => "These trees compete for wood in too many ways for us to plan them at once. Try splitting them into smaller baskets."
   }
 }
+
+expect verdict(Contents { items: [], answer: :tangled }).contains("Try splitting them")

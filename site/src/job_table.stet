@@ -26,7 +26,7 @@ fn JobLine.new(job: Job) -> JobLine {
 // An order that's on hold has no root to show, so its garden says what it needs.
 fn columns(stage: Stage) -> List<Column> {
   var all: List<Column> = [
-    data_table.column("number", "Order", width: 150),
+    data_table.column("number", "Order", width: 124),
     data_table.column("variety", "Variety"),
   ]
 

@@ -87,7 +87,7 @@ view LedgerScreen(
       match field {
         "number" => {
           <a class="row-link" href="/trees/{line.number}">"No. {line.number}"</a>
-          if line.lot is some(lot) { " " <LotLink lot={lot}/> }
+          if line.lot is some(lot) { <div><LotLink lot={lot}/></div> }
         }
         "gardener" => <Gardener name={line.gardener} address={line.address}/>
         "stage" => <StageBadge stage={line.stage}/>

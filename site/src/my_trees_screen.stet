@@ -5,6 +5,7 @@ import ./order_parts { LotLink, TreeRow }
 
 view MyTreesScreen() at "/trees" in Shell {
   live mine = await Server.orders.mine()
+  live lots = by_lot(@mine)
 
   <title>"My trees"</title>
   <header>
@@ -16,11 +17,21 @@ view MyTreesScreen() at "/trees" in Shell {
     for order in @mine {
       if order.lot is none {
         <TreeRow order={order}/>
-      } else if order.lot == order.number {
-        <LotRow number={order.number} trees={@mine.filter(it => it.lot == order.lot).reversed()}/>
+      } else if @lots.get(order.number) is some(trees) {
+        <LotRow number={order.number} trees={trees}/>
       }
     }
   </ul>
+}
+
+// Each lot's trees, oldest first.
+fn by_lot(newest_first: [Summary]) -> Map<Int, List<Summary>> {
+  var lots = Map<Int, List<Summary>>()
+  for order in newest_first.reversed() {
+    if order.lot is some(lot) { lots.get_or_insert(lot, []).push(order) }
+  }
+
+  lots
 }
 
 // A lot's trees are all listed with its first, whose number it has.

@@ -10,3 +10,4 @@
 
 .to-basket > p { flex: 1 1 16rem; margin: 0 }
 .to-basket input { width: 6rem }
+.to-basket > button { align-self: end }
