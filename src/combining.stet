@@ -59,8 +59,8 @@ pub fn without_bridges(catalog: Catalog, wanted: [Request]) -> List<Graft>? {
   if combiner.find(catalog, wanted, 0) is :found(way) { way } else { none }
 }
 
-// Listing a tree, and sorting it into its groups, takes about as long as this many steps.
-const steps_per_graft = 800
+// What it costs to list a tree. This is set high, since it also limits the memory that they take.
+const steps_per_graft = 2_000
 
 // Returns none if there are too many trees even to list.
 pub fn Combiner.with_bridges(catalog: Catalog, wanted: [Request], steps: Int) -> Combiner? {

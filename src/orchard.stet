@@ -48,8 +48,8 @@ pub spec fn fits_only(catalog: Catalog, wanted: [Request], fit: Int) -> Bool {
 
 pub type Verdict = way(List<Graft>) | short(fit: Int) | tangled
 
-// About half a second's work.
-const usual_steps = 400_000_000
+// The tangles that were timed used this up in 0.4 s, which leaves room for a slower machine.
+const usual_steps = 1_000_000_000
 
 pub fn plan(catalog: Catalog, wanted: [Request], steps: Int = usual_steps) -> Verdict {
   claim if result is :way(way) { is_best_way(catalog, wanted, way) }

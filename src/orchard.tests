@@ -149,7 +149,7 @@ test "a search that's cut short says that the trees are tangled, and nothing els
   var dice = random.new(seed)
   (catalog, wanted) = crossed()
   expect plan(catalog, wanted, steps: 10_000) is :tangled
-  expect plan(catalog, wanted, steps: dice.below(100_000)) is :tangled | :short(3)
+  expect plan(catalog, wanted, steps: dice.below(200_000)) is :tangled | :short(3)
 }
 
 test "trees that need no bridge are planned however little effort is allowed" (seed: u32) {

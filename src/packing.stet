@@ -39,8 +39,10 @@ pub fn Effort.spend(edit self, steps: Int) -> Bool {
 // What's `found` comes from floats, so the caller has to check it.
 pub type Outcome = found(List<Int>) | impossible | gave_up
 
-// A branch costs this many steps besides its tableau, which also keeps the search shallow.
-const steps_per_branch = 20_000
+// What a branch costs, by itself and for each number in its copy of the tableau. These are set
+// high, since they also limit the search's depth and its memory.
+const steps_per_branch = 50_000
+const steps_per_number = 25
 
 // allow(may-not-terminate): Each branch spends some effort, and `solve` stops when there's none.
 pub fn search(edit tableau: Tableau, size: Size, limits: [Limit], edit effort: Effort) -> Outcome {
@@ -75,7 +77,7 @@ fn try_with(
     }
   }
 
-  _ = effort.spend(steps_per_branch + 10 * tableau.bulk())
+  _ = effort.spend(steps_per_branch + steps_per_number * tableau.bulk())
   var branch = copy tableau, narrowed: List<Limit> = limits
   narrowed.push(added)
   search(edit branch, size, narrowed, edit effort)
