@@ -3,11 +3,14 @@ import server/scenarios { Reply, TestClient, anonymous }
 import server/two_worlds
 import ../share/stages { Step }
 import ./account { joined, joined_as, signed_in }
-import ./helpers { mark_off, order_lot, order_tree, ordering, put_in_basket, recount, request_for }
+import ./helpers {
+  mark_off, order_lot, order_tree, ordering, put_in_basket, recount, request_for, ticked,
+}
 import ./main { play }
 import ./people { id_of, invited }
 import ./sample { open_nursery }
 import ./baskets
+import ./bench
 import ./orders
 
 // This fails if a user can see or change what's another's, or use what's only for staff. It finds
@@ -107,6 +110,13 @@ fn set_up_users(name: Str) -> Customer {
   expect signed_out.post("/_calls/sign_out", "").status() == 204
   ((clerk, _), (leaver, leaver_id)) =
     (invited("clerk-{name}", :grower), invited("left-{name}", :grower))
+
+  // The test tries only some ids, so it may not find an invitation to withdraw by itself.
+  _ = admin.send(Server.people.invite("Asked", "asked-{name}@example.com", :gardener))
+  admin.send(Server.people.withdraw(id_of(admin, "asked-{name}")))
+
+  lot = order_lot(user, 2, "Bramley")
+  put_in_basket(user, 2, "Bramley")
   number = order_tree(user, "Bramley", :loam)
   for step in [
     Step.graft,
@@ -120,10 +130,9 @@ fn set_up_users(name: Str) -> Customer {
   ] {
     expect mark_off(user, number, step) fails e and e.kind is :forbidden
     mark_off(clerk, number, step)
+    _ = clerk.send(Server.bench.mark_all(ticked(clerk, [lot, lot + 1]), step))
   }
 
-  _ = order_lot(user, 2, "Bramley")
-  put_in_basket(user, 2, "Bramley")
   Customer {
     people: [user],
     staff: [copy admin, copy clerk],  // They may see every user's data.

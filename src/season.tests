@@ -54,12 +54,13 @@ type Action =
 
 test "whatever happens in a season, the nursery agrees with the test's own books" (
   actions: [Action; 50],
+  has_lot: Bool,
 ) with scenarios {
   set_time_limit(5m)
   play(() => {
     var season = open_season()
+    if has_lot { season.step(:order_basket(:bo, [0, 2], 1)) }
     for i in 0..5 { season.step(:order(Person.all[i % 3], i / 3, i)) }
-    season.step(:order_basket(:bo, [1, 2], 0))
     for action in actions { season.step(action) }
     season.check_diaries()
   })
