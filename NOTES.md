@@ -63,8 +63,9 @@
     the shop would give them one at a time, unless that leaves one out or takes more bridges.
   - If there's no way, it names the first line that doesn't fit with those above it, and the most of
     that line that would, which may be 0.
-  - If that can't be worked out in about a second, it suggests splitting the basket, which can't be
-    ordered as it is. That never happens to one that needs no bridge, or with the sample's woods.
+  - If that can't be worked out in a set number of steps, which take under a second, it suggests
+    splitting the basket, which can't be ordered as it is.
+    That never happens to one that needs no bridge, or with the sample's woods.
   - A line whose variety is off offer, or gone from the stock list, says so, and the basket isn't
     planned until it's removed. One whose variety was renamed since the line was added shows both names.
   - Ordering takes one optional note, and empties the basket. It's refused as a single order is, and
