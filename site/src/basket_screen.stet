@@ -105,11 +105,9 @@ view Checkout(contents: Contents) {
     <div>
       <label>"A note for the grower (optional)" <textarea name="remark" rows="3"></textarea></label>
     </div>
-    <footer>
-      if contents.answer is :yes(_) {
-        <button class="primary">"Order {@size.with_noun("tree", "trees")}"</button>
-      }
-    </footer>
+    if contents.answer is :yes(_) {
+      <footer><button class="primary">"Order {@size.with_noun("tree", "trees")}"</button></footer>
+    }
   </form>
 }
 
