@@ -195,6 +195,13 @@ pub fn Catalog.shortcut(self, request: Request, reserved: Plan) -> Plan? {
 }
 
 pub fn Catalog.set_aside(edit self, request: Request, plan: Plan) {
+  claim if (old self).is_sound(request, plan) {
+    every id: Text {
+      is_piece = id == request.variety or id == plan.root or id == plan.bridge
+      @spare(id) == (old self).spare(id) - (if is_piece { 1 } else { 0 })
+    }
+  }
+
   @free[request.variety] = @spare(request.variety) - 1
   @free[plan.root] = @spare(plan.root) - 1
   if plan.bridge is some(bridge) { @free[bridge] = @spare(bridge) - 1 }

@@ -315,6 +315,7 @@ fn plan_held_orders(edit db: State) -> List<Int> {
     planned.push(number)
     prove every id: Text { surplus(before, id) >= 0 } by { graftable.nothing_is_short(before, id) }
     prove every id: Text { catalog.spare(id) == surplus(before, id) }
+    prove catalog.is_sound(order.request, plan)
     catalog.set_aside(order.request, plan)
     prove every id: Text { surplus(db, id) >= 0 } by { graftable.nothing_is_short(db, id) }
     prove every id: Text { catalog.spare(id) == surplus(db, id) }
