@@ -1,8 +1,9 @@
 # Notes
 
 ## Open questions about the spec
-- **Should a renamed root or bridge stop an order too?** It does. The ticket names only a variety, but
-  it also says that a gardener gets exactly the trees that were shown, and those show every wood's name.
+- **Should an order keep its saved root if that needs a bridge, while another root needs none?** It
+  doesn't. The ticket gives it first claim on that root, but rule 3 and the spec always prefer a direct
+  graft. So it goes straight onto the other root, and the saved one is free like any other.
 
 ## Rules that must always hold
 ### Trees
@@ -45,6 +46,10 @@
 23. Marking or canceling several trees changes all that were chosen or none, and never costs anyone
     else a tree.
 
+### Saved roots
+24. Saving a root adds exactly one to its count, once for each failed graft, and changes no other count.
+25. Only a grower can save a root, and doing so never takes away wood that another order has reserved.
+
 ## Other rules that a user would notice
 - An order is for one tree. Heights come in four bands, and a root gives exactly one of them.
 - Anyone may join. There are no prices, and no cap on a gardener's open orders.
@@ -52,6 +57,7 @@
 - Only trees that can be made today are weighed, so a bridge is offered when every direct root is
   taken.
 - Among equally good trees, the app takes the root that has the most to spare, and then the bridge.
+  An order's own saved root comes before that.
 - Orders are numbered from 1, across all gardeners.
 - A gardener gets the tree that they were shown. If that can no longer be made, or no longer needs
   its bridge, nothing is reserved and they're shown what can be made now. The same goes if its variety
@@ -93,6 +99,7 @@
   falls on the newest orders. It's counted after the orders that have lost a joint or a suitable
   root have given up their wood, so nobody loses a tree to one of those.
 - Orders that are on hold get wood as soon as there is some, oldest first, ahead of any new order.
+  Only an order whose root has just been saved chooses before them.
 - An order goes from wood reserved to grafted, ready and collected. A grower can take back each of
   those marks, and taking back "grafted" returns the pieces to the stock. The order then waits with
   the same tree, bridge and all, unless that has been spoiled meanwhile. No step can be skipped, and
@@ -102,9 +109,19 @@
   - If any has changed since it was ticked, none is marked. The grower is told which, and those lose
     their ticks.
   - "Undo" takes back all of those marks or none, and each order's screen takes back its own.
-- A count is at most 1,000,000, and "grafted" can't be taken back if that would pass it.
+- A count is at most 1,000,000. "Grafted" can't be taken back, or a root saved, if that would pass it.
 - The bench list shows and prints 100 orders to a page. Its totals of wood are for all the pages.
-- A graft that fails loses all its pieces. The order gets fresh wood, or goes on hold.
+- A graft that fails loses all its pieces, unless its root is saved. The order gets fresh wood, or goes
+  on hold. No failure can be taken back.
+- A grower who marks one graft as failed, on the bench list or the order's screen, can say that its
+  root is alive, which **saves** it. Grafts that are marked together lose their roots.
+  - The root goes back into the stock, and the variety's piece and any bridge are lost.
+  - The order gets fresh wood at once, ahead of older orders on hold, and on that root however little
+    of it there is to spare. It takes another only if no tree can be made on its own, or by rule 3.
+  - If no tree can be made, it goes on hold with nothing reserved. A root that it doesn't take is
+    free like any other.
+  - The diary says that the graft failed and the root was saved. The gardener is emailed only if the
+    order ends up on hold.
 - A grower can cancel an order until it's collected. Wood that was already grafted doesn't come back.
 - From any order's screen, a grower can cancel all of that gardener's waiting and on-hold orders,
   with one optional reason, even if the gardener is disabled. It isn't offered if there are none.
