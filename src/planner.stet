@@ -117,6 +117,32 @@ pub fn Catalog.plan(self, request: Request) -> Plan? {
   none
 }
 
+// The same for an order that has first claim on a root. It still gets no needless bridge.
+pub fn Catalog.plan_favoring(self, request: Request, root: Text) -> Plan? {
+  claim if result is some(plan) { @is_good(request, plan) }
+  claim if result is none {
+    every plan: Plan { not @is_possible(request, plan) }
+  }
+
+  // If any good tree has that root, it's taken. Otherwise the choice goes as usual.
+  claim if result is some(plan) {
+    every other: Plan {
+      if @is_good(request, other) {
+        (other.root != root or plan.root == root)
+          and (not @has_more_to_spare(other, plan) or (plan.root == root and other.root != root))
+      }
+    }
+  }
+
+  usual = try @plan(request)
+  var favored = Plan { root }
+  if usual.bridge is not none {
+    favored.bridge = @bridges_for(request.variety).first_where(id => @joins(id, root))
+  }
+
+  if @can_make(request, favored) { favored } else { usual }
+}
+
 // Says whether a plan that a gardener was shown a while ago is still a good one.
 pub fn Catalog.allows(self, request: Request, plan: Plan) -> Bool {
   claim result == @is_good(request, plan)

@@ -72,3 +72,24 @@ test "a bridged tree's own pieces count toward a shortcut, even if they're the l
   expect catalog.shortcut(on_clay, bridged) == Plan { root: "quince" }
   expect catalog.shortcut(on_loam, Plan { root: "quince" }) is none
 }
+
+test "a favored root beats a more plentiful one, with or without a bridge" {
+  var catalog = pears()
+  catalog.pairs.add(("williams", "quince"))
+  expect catalog.plan_favoring(on_loam, "pyrodwarf") == Plan { root: "pyrodwarf" }
+
+  // Now both roots need a bridge, and only the scarcer bridge joins Pyrodwarf.
+  catalog.pairs.retain(((_, lower)) => lower != "pyrodwarf")
+  catalog.pairs.swap_remove(("williams", "quince"))
+  catalog.pairs.add(("hardy", "pyrodwarf"))
+  expect catalog.plan_favoring(on_loam, "pyrodwarf") == Plan { root: "pyrodwarf", bridge: "hardy" }
+  expect catalog.plan_favoring(on_loam, "quince") == Plan { root: "quince", bridge: "comice" }
+}
+
+test "a favored root is passed over if it won't do, or if it alone needs a bridge" {
+  var catalog = pears()
+  expect catalog.plan_favoring(on_clay, "pyrodwarf") == Plan { root: "quince", bridge: "comice" }
+  expect catalog.plan_favoring(on_loam, "quince") == Plan { root: "pyrodwarf" }
+  catalog.free["williams"] = 0
+  expect catalog.plan_favoring(on_loam, "pyrodwarf") is none
+}
