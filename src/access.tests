@@ -4,7 +4,8 @@ import server/two_worlds
 import ../share/stages { Step }
 import ./account { joined, joined_as, signed_in }
 import ./helpers {
-  mark_off, order_lot, order_tree, ordering, put_in_basket, recount, request_for, ticked,
+  mark_off, order_lot, order_tree, ordering, put_in_basket, recount, request_for, saving_root,
+  ticked,
 }
 import ./main { play }
 import ./people { id_of, invited }
@@ -132,6 +133,10 @@ fn set_up_users(name: Str) -> Customer {
     mark_off(clerk, number, step)
     _ = clerk.send(Server.bench.mark_all(ticked(clerk, [lot, lot + 1]), step))
   }
+
+  mark_off(clerk, number, :graft)
+  expect user.send(saving_root(user, number)) fails e and e.kind is :forbidden
+  clerk.send(saving_root(clerk, number))
 
   Customer {
     people: [user],

@@ -288,6 +288,24 @@ export mutation mark(
   version
 }
 
+// Marks a graft as failed, with its root alive. This isn't a Step, so it can't be given to several
+// orders together.
+export mutation save_root(_: Staff, edit db: State, edit tx: Tx, seen: Seen<Version>) {
+  claim if succeeds and is_valid(old db) { is_valid(db) }
+
+  (number, order) = (seen.value.number, unchanged_order(db, seen))
+  if order.stage is not :grafted {
+    fail calls.invalid("Order {number} is at “{order.stage.label}”, so it has no graft to fail.")
+  }
+
+  root = order.plan?.root else panic("a grafted order has a tree")
+  add_to_count(edit db, root, 1)
+  db.orders.put(number, order.moved_to(:on_hold, none))
+  diary.record(edit db, edit tx, number, :root_saved)
+  reserving.serve_first(edit db, edit tx, number, root)
+  reserving.settle(edit db, edit tx)
+}
+
 // Gives several orders one mark. Returns their new versions, with which it can be undone.
 export mutation mark_all(
   _: Staff,
@@ -477,9 +495,13 @@ fn add_to_counts(edit db: State, order: Order, change: Int) {
       has_moved(old db, db, other, change * pieces[..at].count(piece => piece == other))
     }
 
-    var wood = trees.wood_of(db, id)
-    wood.on_hand = Count.of(wood.on_hand + change)
-      else fail calls.invalid("The count of {wood.name} can't go any higher.")
-    db.woods.put(id, wood)
+    add_to_count(edit db, id, change)
   }
+}
+
+fn add_to_count(edit db: State, id: Text, change: Int) {
+  var wood = trees.wood_of(db, id)
+  wood.on_hand = Count.of(wood.on_hand + change)
+    else fail calls.invalid("The count of {wood.name} can't go any higher.")
+  db.woods.put(id, wood)
 }

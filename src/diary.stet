@@ -13,7 +13,16 @@ pub type Remark = Text where it.char_count() <= 1_000, "Keep this to 1,000 chara
 // An order's screen shows all of its diary, so a gardener can't write in one that's this long.
 pub const max_lines = 200
 
-pub type Event = ordered | replanned | held | marked(Step) | canceled | message | renamed(Renaming)
+// `root_saved` is a graft that failed with its root alive.
+pub type Event =
+  | ordered
+  | replanned
+  | held
+  | marked(Step)
+  | canceled
+  | message
+  | renamed(Renaming)
+  | root_saved
 
 // One of the order's woods was given another name or fruit.
 pub data Renaming { wood_id: Text, was: Label, now: Label }

@@ -86,6 +86,11 @@ pub fn mark_off(grower: TestClient, number: Int, step: Step) {
   _ = grower.send(Server.bench.mark(Seen.of(version), step))
 }
 
+// The call that would fail this order's graft with its root alive, as the order is now.
+pub fn saving_root(client: TestClient, number: Int) -> ExportCall<()> {
+  Server.bench.save_root(Seen.of(client.send(Server.orders.one(number)).summary.version))
+}
+
 // These orders as a grower would tick them now.
 pub fn ticked(grower: TestClient, numbers: [Int]) -> Seen<List<Version>> {
   Seen.of(numbers.map(number => grower.send(Server.orders.one(number)).summary.version))

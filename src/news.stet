@@ -26,12 +26,12 @@ table Topic | words: Str                           | plural: Str {
 }
 
 table topic_of(event: Event, is_by_gardener: Bool) -> Topic? {
-  :marked(:take_well) or :marked(:undo_collect) | _ => :ready
-  :held or :marked(:fail_to_take) | _               => :on_hold
-  :canceled                       | false           => :canceled
-  :message                        | false           => :message
-  :renamed(_)                     | false           => :renamed
-  _                               | _               => none
+  :marked(:take_well) or :marked(:undo_collect) | _  => :ready
+  :held or :marked(:fail_to_take) or :root_saved | _ => :on_hold
+  :canceled   | false                                => :canceled
+  :message    | false                                => :message
+  :renamed(_) | false                                => :renamed
+  _           | _                                    => none
 }
 
 table is_still_true(topic: Topic, stage: Stage) -> Bool {

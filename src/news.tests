@@ -17,7 +17,7 @@ import ./wood { Wood }
 with scenarios, test_tabs
 
 // Waits for any mail to Ann, and returns the lines of the only one, if there is one.
-fn mail_to_ann(since: Checkpoint) -> List<Text> {
+pub fn mail_to_ann(since: Checkpoint) -> List<Text> {
   wait(5m)
   sent = since.outgoing_calls("MAIL ann@example.com")
   expect sent.size <= 1

@@ -131,6 +131,18 @@ pub spec fn are_placed(
   }
 }
 
+// Finds wood for an order that's on hold, and has first claim on this root. Call it before settling,
+// which would serve the older orders first.
+pub fn serve_first(edit db: State, edit tx: Tx, number: Int, root: Text) {
+  proved require db.orders.row(number)?.stage == :on_hold
+
+  (catalog, order) = (db.catalog(), db.order(number))
+  proof graftable.planner_agrees(catalog, db)
+  plan = catalog.plan_favoring(order.request, root) else return
+  reserve(edit db, number, order.moved_to(:waiting, plan))
+  diary.record(edit db, edit tx, number, :replanned)
+}
+
 // Call this after anything that changes the stock or frees some of it. It takes the wood from each
 // order that can no longer be grafted as planned, and then finds wood for the orders that have
 // none.

@@ -218,16 +218,18 @@ fn State.missed_direct_graft(self, request: Request, taken_root: Text) -> Bool {
   })
 }
 
-// A grafted tree that goes back either returns all of its pieces, since the mark was a slip, or
-// none, since it failed. A change to the stock may give a waiting order other wood, or hold it.
+// A grafted tree that goes back returns all of its pieces if the mark was a slip. If it failed, it
+// returns none, or just its root. A change to the stock may give a waiting order other wood, or
+// hold it.
 fn counts_follow_orders(before: State, after: State) -> Bool {
   adds_up = counts_add_up(before, after)
   after.orders.all_changes(before.orders, (_, was, now) => {
     order = was else return has_same_stock(before, after)
     match (order.stage, now?.stage) {
       (:waiting, some(:grafted)) => adds_up and counts_move(before, after, order, -1)
-      (:grafted, some(:waiting | :on_hold)) =>
-        (adds_up and counts_move(before, after, order, 1)) or has_same_stock(before, after)
+      (:grafted, some(:waiting | :on_hold)) => (adds_up and counts_move(before, after, order, 1))
+        or has_same_stock(before, after)
+        or only_returns_root(before, after, order)
       (:waiting | :on_hold, some(:waiting | :on_hold)) => true
       else => has_same_stock(before, after)
     }
@@ -236,6 +238,12 @@ fn counts_follow_orders(before: State, after: State) -> Bool {
 
 fn has_same_stock(before: State, after: State) -> Bool {
   after.woods.all_changes(before.woods, (_, _, _) => false)
+}
+
+fn only_returns_root(before: State, after: State, order: Order) -> Bool {
+  after.woods.all_changes(before.woods, (id, _, _) => {
+    id == order.plan?.root and after.on_hand(id) == before.on_hand(id) + 1
+  })
 }
 
 // Each wood that has changed has lost as many pieces as the grafted trees have gained.

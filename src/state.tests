@@ -239,11 +239,17 @@ test "trees that are marked together each use up, or return, pieces of their own
   expect rule_for_two(:grafted, :waiting, each(1, 3)) == exact_counts
 }
 
-test "a graft that's taken back returns all of its pieces, and one that fails returns none" {
+test "a graft that's taken back returns all of its pieces, and one that fails at most its root" {
   to = each(Stage.waiting, Stage.on_hold)
-  expect rule_for_counts(:grafted, to, each([1, 1, 0], [0, 0, 0])) == ""
+  expect rule_for_counts(:grafted, to, each([1, 1, 0], [0, 0, 0], [0, 1, 0])) == ""
   expect rule_for_counts(:grafted, to, each([1, 0, 0], [2, 1, 0], [1, 1, 1], [-1, 0, 0]))
     == exact_counts
+}
+
+test "a saved root adds one to its own count, and changes no other" {
+  wrong = each([0, 2, 0], [0, -1, 0], [0, 0, 1], [0, 1, 1], [-1, 1, 0])
+  expect rule_for_counts(:grafted, each(Stage.waiting, Stage.on_hold), wrong) == exact_counts
+  expect rule_for_counts(:grafted, each(Stage.ready, Stage.canceled), [0, 1, 0]) == exact_counts
 }
 
 test "the other marks, a cancel and a new order leave the counts alone" {

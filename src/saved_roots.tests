@@ -1,0 +1,188 @@
+// Grafts that fail with their roots alive.
+import calls { Seen }
+import tasks
+import test_tabs { css }
+import server/scenarios { TestClient, checkpoint, wait }
+import ../share/garden { Soil }
+import ../share/stages { Stage, Step }
+import ./account { joined }
+import ./bench
+import ./helpers {
+  counts, mark_off, newest_order, order_lot, order_tree, recount, resave, saving_root, stocked,
+}
+import ./main { play }
+import ./news { mail_to_ann }
+import ./orders
+import ./pairs
+import ./people { invited }
+import ./sample { open_nursery }
+import ./wood { Root, Wood }
+
+with scenarios, test_tabs
+
+fn graft_new(grower: TestClient, gardener: TestClient, variety: Str, soil: Soil = :loam) {
+  mark_off(grower, order_tree(gardener, variety, soil), :graft)
+}
+
+fn save(grower: TestClient, number: Int) { grower.send(saving_root(grower, number)) }
+
+// An order's stage, and then its root and any bridge.
+fn standing(grower: TestClient, number: Int) -> Text {
+  order = grower.send(Server.orders.one(number)).summary
+  [some(Text(order.stage.name)), order.tree.root, order.tree.bridge].filter_map(it => it).join(", ")
+}
+
+test "an order is grafted again on its saved root, and its gardener isn't emailed" {
+  play(() => {
+    (grower, ann) = (open_nursery(), joined("ann"))
+    recount(grower, "Pixy", 1)
+    graft_new(grower, ann, "Victoria")
+    expect counts(grower, "Pixy") == (0, 0) and counts(grower, "Victoria") == (11, 0)
+    since = checkpoint()
+    save(grower, 1)
+    expect standing(grower, 1) == "waiting, Pixy"
+    expect counts(grower, "Pixy") == (1, 1) and counts(grower, "Victoria") == (11, 1)
+    expect ann.open_tab("/trees/1").texts(css(".diary strong"))[1..]
+      == ["Grafted", "The graft didn't take, but the root was saved", "Other wood reserved"]
+    expect mail_to_ann(since).is_empty()
+    mark_off(grower, 1, :graft)
+    expect counts(grower, "Pixy") == (0, 0) and counts(grower, "Victoria") == (10, 0)
+  })
+}
+
+test "a saved root isn't given to an older order on hold" {
+  play(() => {
+    grower = open_nursery()
+    recount(grower, "Pixy", 2)
+    for name in ["ann", "bo"] { graft_new(grower, joined(name), "Victoria") }
+    mark_off(grower, 1, :fail_to_take)
+    expect standing(grower, 1) == "on_hold"
+    save(grower, 2)
+    expect standing(grower, 1) == "on_hold" and standing(grower, 2) == "waiting, Pixy"
+  })
+}
+
+test "a saved root isn't passed over for one with more to spare" {
+  play(() => {
+    grower = open_nursery()
+    recount(grower, "Quince A", 0)
+    graft_new(grower, joined("ann"), "Conference")
+    recount(grower, "Quince A", 10)
+    save(grower, 1)
+    expect standing(grower, 1) == "waiting, Pyrodwarf" and counts(grower, "Quince A") == (10, 0)
+  })
+}
+
+test "the bridge is lost, and another is found for the saved root" {
+  play(() => {
+    grower = open_nursery()
+    graft_new(grower, joined("ann"), "Williams", soil: :clay)
+    expect standing(grower, 1) == "grafted, Quince A, Beurré Hardy"
+    recount(grower, "Beurré Hardy", 0)
+    save(grower, 1)
+    expect standing(grower, 1) == "waiting, Quince A, Comice"
+    expect ["Quince A", "Comice", "Williams", "Beurré Hardy"].map(name => counts(grower, name))
+      == [(10, 1), (11, 1), (5, 1), (0, 0)]
+  })
+}
+
+test "if no tree can be made, the order goes on hold, and its root is free like any other" {
+  play(() => {
+    (grower, ann) = (open_nursery(), joined("ann"))
+    recount(grower, "Victoria", 1)
+    _ = order_tree(joined("bo"), "Cambridge Gage", :loam)
+    graft_new(grower, ann, "Victoria")
+    recount(grower, "Pixy", 0)
+    expect standing(grower, 1) == "on_hold"
+    since = checkpoint()
+    save(grower, 2)
+    expect standing(grower, 1) == "waiting, Pixy" and standing(grower, 2) == "on_hold"
+    expect counts(grower, "Pixy") == (1, 1) and counts(grower, "Victoria") == (0, 0)
+    expect mail_to_ann(since).first() == "Your Victoria tree is on hold until we have more wood."
+  })
+}
+
+test "only a grower saves a root, only once, and only while the graft is healing" {
+  play(() => {
+    simulate(only: [], () => {
+      (growers, ann) = ([open_nursery(), invited("gus", :grower).0], joined("ann"))
+      graft_new(growers[0], ann, "Bramley")
+      call = saving_root(ann, 1)
+      expect ann.send(call) fails e and e.kind is :forbidden
+      expect counts(growers[0], "M26") == (17, 0)
+      replies = tasks.map_index(2, i => growers[i].post_call(call))
+      expect replies.count(reply => reply.contains("Nothing was marked.")) == 1
+      expect counts(growers[0], "M26") == (18, 1)
+
+      expect save(growers[0], 1) fails e
+        and e.message == "Order 1 is at “Wood reserved”, so it has no graft to fail."
+      expect mark_off(growers[0], 1, :undo_graft) fails e and e.kind is :invalid
+      mark_off(growers[0], 1, :graft)
+
+      // It's grafted again, but that isn't the graft that they saw.
+      expect growers[0].send(call) fails e and e.message.contains("Nothing was marked.")
+      mark_off(growers[0], 1, :take_well)
+      expect save(growers[0], 1) fails e and e.message.contains("has no graft to fail")
+      expect counts(growers[0], "M26") == (17, 0)
+    })
+  })
+}
+
+test "a root isn't saved if its count can't go higher" {
+  play(() => {
+    grower = open_nursery()
+    graft_new(grower, joined("ann"), "Bramley")
+    recount(grower, "M26", 1_000_000)
+    expect save(grower, 1) fails e and e.message == "The count of M26 can't go any higher."
+    expect standing(grower, 1) == "grafted, M26"
+    recount(grower, "M26", 999_999)
+    save(grower, 1)
+    expect counts(grower, "M26") == (1_000_000, 1)
+  })
+}
+
+test "a direct graft on another root beats a bridge to the saved one, which the next order gets" {
+  play(() => {
+    (grower, ann) = (open_nursery(), joined("ann"))
+    recount(grower, "Pyrodwarf", 0)
+    _ = order_tree(ann, "Comice", :loam)
+    graft_new(grower, ann, "Williams")
+    recount(grower, "Quince A", 0)
+    recount(grower, "Pyrodwarf", 1)
+    expect standing(grower, 1) == "on_hold"
+    save(grower, 2)
+    expect standing(grower, 1) == "waiting, Quince A"
+      and standing(grower, 2) == "waiting, Pyrodwarf"
+  })
+}
+
+test "an order whose saved root no longer suits it gets another, and the last piece of its variety" {
+  play(() => {
+    (grower, ann) = (open_nursery(), joined("ann"))
+    recount(grower, "Conference", 3)
+    for soil in [Soil.clay, :loam] { graft_new(grower, ann, "Conference", soil: soil) }
+    resave(grower, "Quince A", wood => Wood {
+      ..wood,
+      on_hand: 0,
+      kind: :root(Root { height: :bush, soils: [:clay] }),
+    })
+
+    mark_off(grower, 1, :fail_to_take)
+    save(grower, 2)
+    expect standing(grower, 1) == "on_hold" and standing(grower, 2) == "waiting, Pyrodwarf"
+    expect counts(grower, "Quince A") == (1, 0) and counts(grower, "Conference") == (1, 1)
+  })
+}
+
+test "saving a root takes nothing from a newer order, even of the same lot" {
+  play(() => {
+    (grower, ann) = (open_nursery(), joined("ann"))
+    recount(grower, "Victoria", 2)
+    mark_off(grower, order_lot(ann, 2, "Victoria"), :graft)
+    since = checkpoint()
+    save(grower, 1)
+    expect standing(grower, 1) == "on_hold" and standing(grower, 2) == "waiting, Pixy"
+    expect counts(grower, "Pixy") == (7, 1) and counts(grower, "Victoria") == (1, 1)
+    expect mail_to_ann(since).first() == "Your Victoria tree is on hold until we have more wood."
+  })
+}
