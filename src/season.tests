@@ -46,6 +46,7 @@ type Action =
   | cancel_all(by: Person, order: Pick)
   | mark(order: Pick, Step)
   | advance(order: Pick, step: Pick)
+  | save_root(order: Pick)
   | drop_bridge(order: Pick, root: Pick)
   | recount(Pear, Few)
   | change_root(root: Pick, Tolerance, Few)
@@ -65,6 +66,29 @@ test "whatever happens in a season, the nursery agrees with the test's own books
     season.check_diaries()
   })
 }
+
+// A season seldom saves a root just when there's a choice of roots, or a queue for one.
+test "whatever changes while grafts heal, their saved roots go as the books say" (
+  changes: [Change; 8],
+  first: Pick,
+) with scenarios {
+  set_time_limit(5m)
+  play(() => {
+    var season = open_season()
+    for i in 0..5 { season.step(:order(Person.all[i % 3], i / 4, i / 3)) }
+    for at in 1..4 { season.step(:mark(at, :graft)) }
+    for change in changes {
+      season.step(match change {
+        :recount(pear, on_hand) => :recount(pear, on_hand / 2)
+        :join(variety, root) => :toggle(varieties[variety % 3], roots[root % 2])
+      })
+    }
+
+    for _ in 0..3 { season.step(:save_root(first)) }
+  })
+}
+
+type Change = recount(Pear, Few) | join(variety: Pick, root: Pick)
 
 // ## The books
 
@@ -217,6 +241,20 @@ fn Books.mark(edit self, at: Int, step: Step) {
   @move(at, stage, if stage is :on_hold { [] } else { order.pieces })
 }
 
+// The root goes back into the stock, and its order chooses before any other. Among the trees that
+// have no needless bridge, it takes one on that root if it can.
+fn Books.save_root(edit self, at: Int, shown: Tree) {
+  order = copy @orders[at]
+  root = order.pieces[order.pieces.size - 1]
+  @on_hand.get_or_insert(root, 0) += 1
+  @move(at, :on_hold, [])
+  var trees = @trees(order.variety, order.soil)
+  if trees.any(tree => tree.size == 2) { trees.retain(tree => tree.size == 2) }
+  if trees.any(tree => tree.has(root)) { trees.retain(tree => tree.has(root)) }
+  best = trees.filter(tree => not trees.any(other => @beats(other, tree)))
+  if not best.is_empty() { @move(at, :waiting, choice(best, shown)) }
+}
+
 // ## Driving the server
 
 // `clients` is by Person, `ids` by Pear, and `shown` has each order as its gardener last saw it.
@@ -269,6 +307,12 @@ fn Season.step(edit self, action: Action) {
     :advance(order, step) => {
       steps = Step.all.filter(it => outcome(@books.orders[order % count].stage, it) is not none)
       if not steps.is_empty() { @mark(order % count, steps[step % steps.size]) }
+    }
+    :save_root(order) => {
+      grafted = @shown.filter(it => it.stage is :grafted)
+      @save_root(
+        if grafted.is_empty() { order % count } else { grafted[order % grafted.size].number - 1 }
+      )
     }
     :drop_bridge(order, root) => @drop_bridge(order % count, roots[root % 2])
     :recount(pear, on_hand) => @update(pear, on_hand, none)
@@ -424,6 +468,18 @@ fn Season.mark_all(edit self, stage: Stage, pick: Int) {
     // Grafts that are taken back together all return their pieces before any is dealt out.
     if step is not :undo_graft { @books.settle(@shown) }
   }
+}
+
+fn Season.save_root(edit self, at: Int) {
+  call = Server.bench.save_root(Seen.of(@shown[at].version))
+  if @books.orders[at].stage is not :grafted {
+    expect @grower().send(call) fails e and e.kind is :invalid
+    return
+  }
+
+  @grower().send(call)
+  @look()
+  @books.save_root(at, @shown[at].tree)
 }
 
 fn Season.drop_bridge(edit self, at: Int, root: Pear) {
