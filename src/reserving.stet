@@ -131,8 +131,8 @@ pub spec fn are_placed(
   }
 }
 
-// Finds wood for an order that's on hold, and has first claim on this root. Call it before settling,
-// which would serve the older orders first.
+// Finds wood for an order that's on hold, and has first claim on this root. Call it before
+// settling, which would serve the older orders first.
 pub fn serve_first(edit db: State, edit tx: Tx, number: Int, root: Text) {
   proved require db.orders.row(number)?.stage == :on_hold
 

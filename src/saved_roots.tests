@@ -1,19 +1,13 @@
 // Grafts that fail with their roots alive.
-import calls { Seen }
 import tasks
 import test_tabs { css }
 import server/scenarios { TestClient, checkpoint, wait }
 import ../share/garden { Soil }
-import ../share/stages { Stage, Step }
 import ./account { joined }
-import ./bench
-import ./helpers {
-  counts, mark_off, newest_order, order_lot, order_tree, recount, resave, saving_root, stocked,
-}
+import ./helpers { counts, mark_off, order_lot, order_tree, recount, resave, saving_root }
 import ./main { play }
 import ./news { mail_to_ann }
 import ./orders
-import ./pairs
 import ./people { invited }
 import ./sample { open_nursery }
 import ./wood { Root, Wood }
@@ -184,5 +178,74 @@ test "saving a root takes nothing from a newer order, even of the same lot" {
     expect standing(grower, 1) == "on_hold" and standing(grower, 2) == "waiting, Pixy"
     expect counts(grower, "Pixy") == (7, 1) and counts(grower, "Victoria") == (1, 1)
     expect mail_to_ann(since).first() == "Your Victoria tree is on hold until we have more wood."
+  })
+}
+
+// ## On the page
+
+const screens: [Str] = ["/bench?tab=healing", "/trees/1"]
+
+test "a grower says whether the root is alive, and it's lost unless they do" {
+  play(() => {
+    grower = open_nursery()
+    graft_new(grower, joined("ann"), "Bramley")
+    tab = grower.open_tab(screens[each(0, 1)])
+    tab.click("It failed: order 1")
+    tab.click("The root is alive")
+    expect tab.is_visible(
+      "The M26 root goes back into stock, and this order has first claim on it."
+    )
+    tab.click("Cancel")
+    expect standing(grower, 1) == "grafted, M26"
+
+    tab.click("It failed: order 1")
+    expect tab.is_visible("The M26 root is written off.")
+    is_alive = each(true, false)
+    if is_alive { tab.click("The root is alive") }
+    tab.set_network(each(:ok, :lost_reply(1)))
+    tab.click("Yes, it failed")
+    wait(20s)
+    expect counts(grower, "M26") == (if is_alive { 18 } else { 17 }, 1)
+    expect tab.count(css("dialog")) == 0 and not tab.is_visible("Undo")
+    expect not tab.is_visible("Not grafted yet: order 1")
+  })
+}
+
+test "two growers both say that the root is alive, and the second is told that they're too late" {
+  play(() => {
+    growers = [open_nursery(), invited("gus", :grower).0]
+    graft_new(growers[0], joined("ann"), "Bramley")
+    screen = screens[each(0, 1)]
+    (first, second) = (growers[0].open_tab(screen), growers[1].open_tab(screen))
+    for label in ["It failed: order 1", "The root is alive"] {
+      first.click(label)
+      second.click(label)
+    }
+
+    first.click("Yes, it failed")
+    is_regrafted = each(false, true)
+    if is_regrafted { mark_off(growers[0], 1, :graft) }
+    wait(each(0s, 20s))
+    for _ in 0..2 {
+      second.click("Yes, it failed")
+      expect second.has_text(css("dialog"), "changed")
+    }
+
+    expect counts(growers[0], "M26") == if is_regrafted { (17, 0) } else { (18, 1) }
+  })
+}
+
+test "a grower is stopped once if the graft on their screen has been made again" {
+  play(() => {
+    grower = open_nursery()
+    graft_new(grower, joined("ann"), "Bramley")
+    tab = grower.open_tab("/trees/1")
+    save(grower, 1)
+    mark_off(grower, 1, :graft)
+    wait(20s)
+    for label in ["It failed: order 1", "The root is alive", "Yes, it failed"] { tab.click(label) }
+    expect tab.has_text(css("dialog"), "changed") and counts(grower, "M26") == (17, 0)
+    tab.click("Yes, it failed")
+    expect counts(grower, "M26") == (18, 1)
   })
 }

@@ -6,7 +6,7 @@ import ../../src/bench { Job }
 import ./cutting_list { CuttingList }
 import ./job_table { JobTable }
 import ./layout { Shell }
-import ./marking { DirectGraftNotice }
+import ./marking { DirectGraftNotice, Failure, FailureDialog }
 import ./ticking { TickBar, Ticks }
 
 table Tab    | stage: Stage | title: Str | empty: Str {
@@ -45,9 +45,10 @@ view BenchScreen(edit tab: Tab = :to_graft) at "/bench" in Shell {
   </tabs.Panel>
 }
 
-// The ticks outlast the table, which goes if every order leaves this stage.
+// The ticks and the dialog outlast the table, which goes if every order leaves this stage.
 view StageList(tab: Tab, jobs: List<Job>) {
   var ticks: Ticks = Map()
+  var failure: Failure? = none
 
   if jobs.is_empty() {
     <p class="empty">{tab.empty}</p>
@@ -61,9 +62,18 @@ view StageList(tab: Tab, jobs: List<Job>) {
         "These get wood by themselves, oldest first, as soon as you add stock or approve a pair that will do."
       </p>
     }
-    <JobTable title={tab.title} stage={tab.stage} jobs={jobs} ticks={edit @ticks}/>
+    <JobTable
+      title={tab.title}
+      stage={tab.stage}
+      jobs={jobs}
+      ticks={edit @ticks}
+      on.failure={@failure = value}
+    />
   }
   <TickBar stage={tab.stage} ticks={edit @ticks}/>
+  if @failure is some(failure) {
+    <FailureDialog failure={failure} on.close={@failure = none}/>
+  }
 }
 
 fn at_stage(jobs: [Job], stage: Stage) -> List<Job> {

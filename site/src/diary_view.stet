@@ -11,7 +11,7 @@ table headline(event: Event) -> Str {
   :marked(:graft)        => "Grafted"
   :marked(:take_well)    => "The graft took"
   :marked(:fail_to_take) => "The graft didn't take"
-  :root_saved => "The graft didn't take, but the root was saved"
+  :root_saved            => "The graft didn't take, but the root was saved"
   :marked(:collect)      => "Collected"
   :marked(:undo_graft)   => "Correction: not grafted yet"
   :marked(:undo_ready)   => "Correction: not ready yet"

@@ -3,7 +3,7 @@ import fields
 import extra/data_table { Column, Query }
 import ../../share/stages { Stage }
 import ../../src/bench { Job }
-import ./marking { StepButtons }
+import ./marking { Failure, StepButtons }
 import ./order_parts { garden_of, Gardener, LotLink }
 import ./ticking { Ticks }
 
@@ -45,7 +45,13 @@ fn columns(stage: Stage) -> List<Column> {
 // A printout has only the page that's shown, so that holds a long day's work.
 const page_size = 100
 
-pub view JobTable(title: Str, stage: Stage, jobs: List<Job>, edit ticks: Ticks) {
+pub view JobTable(
+  title: Str,
+  stage: Stage,
+  jobs: List<Job>,
+  edit ticks: Ticks,
+  on.failure: Failure,
+) {
   var query = Query { page_size }
   live table = data_table.table(
     jobs.map(job => JobLine(job)),
@@ -78,7 +84,9 @@ pub view JobTable(title: Str, stage: Stage, jobs: List<Job>, edit ticks: Ticks) 
           <Gardener name={line.gardener} address={job.address}/>
           if not job.note.is_empty() { <q class="note">{job.note}</q> }
         }
-        "actions" => <div class="mark"><StepButtons order={job.summary}/></div>
+        "actions" => <div class="mark">
+          <StepButtons order={job.summary} on.failure={on.failure(value)}/>
+        </div>
         else => "{@table.cell_text(line, field)}"
       }
     }

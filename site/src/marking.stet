@@ -1,5 +1,5 @@
 // The buttons with which a grower marks an order off, or drops its bridge.
-import calls
+import calls { Seen }
 import icons { Icon }
 import widgets/dialog
 import widgets/toasts
@@ -18,8 +18,11 @@ fn steps_back(stage: Stage) -> List<Step> {
   Step.all.filter_map(step => step.undo()).filter(step => step.from == stage)
 }
 
+// A graft as it was when the grower pressed "It failed".
+pub data Failure { seen: Seen<Version>, root: Text }
+
 // `is_alone` is for an order's own screen, which has room for the steps back too.
-pub view StepButtons(order: Summary, is_alone: Bool = false) {
+pub view StepButtons(order: Summary, is_alone: Bool = false, on.failure: Failure) {
   live decision = calls.deciding_on(order.version)
   live back = if is_alone { steps_back(order.stage) } else { [] }
 
@@ -29,7 +32,10 @@ pub view StepButtons(order: Summary, is_alone: Bool = false) {
         class.primary={is_alone and step.undo() is not none}
         aria-label="{step.label}: order {order.number}"
         on.click={
-          if step is not :fail_to_take or await confirm_failure(order.number) {
+          if step is :fail_to_take {
+            root = order.tree.root else panic("a grafted order has a root")
+            on.failure(Failure { seen: @decision.seen, root })
+          } else {
             offer_undo(await Server.bench.mark(@decision.seen, step), step)
           }
         }
@@ -59,13 +65,45 @@ pub view DirectGraftNotice(order: Summary, root: DirectRoot) {
   </div>
 }
 
-fn confirm_failure(number: Int) -> Bool {
-  await dialog.confirm(
-    "Did the graft for order {number} fail?",
-    detail: "It goes back on the bench list with fresh wood, or on hold if there's none. This can't be undone.",
-    accept: "Yes, it failed",
-    is_destructive: true,
-  )
+// The screen draws this, so that it outlasts the order's row. The grower is then told if someone
+// else has marked the order meanwhile.
+pub view FailureDialog(failure: Failure, on.close) {
+  var is_alive = false
+  live title = "Did the graft for order {failure.seen.value.number} fail?"
+
+  <dialog.AlertDialog aria-label={@title} on.close={on.close()}>
+    <h2>{@title}</h2>
+    <form
+      data-never-store=""
+      on.submit={
+        if @is_alive {
+          await Server.bench.save_root(failure.seen)
+        } else {
+          _ = await Server.bench.mark(failure.seen, :fail_to_take)
+        }
+        offer_undo.stop()
+        on.close()
+      }
+    >
+      <p>
+        "It goes back on the bench list with fresh wood, or on hold if there's none. This can't be undone."
+      </p>
+      <div>
+        <label><input type="checkbox" checked={edit @is_alive}/>"The root is alive"</label>
+        <small class="muted" role="status">
+          if @is_alive {
+            "The {failure.root} root goes back into stock, and this order has first claim on it."
+          } else {
+            "The {failure.root} root is written off."
+          }
+        </small>
+      </div>
+      <footer>
+        <button type="button" on.click={on.close()}>"Cancel"</button>
+        <button class="danger">"Yes, it failed"</button>
+      </footer>
+    </form>
+  </dialog.AlertDialog>
 }
 
 // This is at the top of the file so that it outlasts the row, which leaves the list once it's

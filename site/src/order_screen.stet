@@ -8,7 +8,7 @@ import ../../src/orders { Summary }
 import ./cancel_all { CancelAllButton }
 import ./diary_view { Diary }
 import ./layout { Shell }
-import ./marking { DirectGraftNotice, StepButtons }
+import ./marking { DirectGraftNotice, Failure, FailureDialog, StepButtons }
 import ./order_parts { Explanation, garden_of, Gardener, LotLink }
 import ./tree_drawing { TreeDrawing }
 
@@ -16,6 +16,7 @@ view OrderScreen(number: Int) at "/trees/{number}" in Shell {
   live details = await Server.orders.one(number)
   live at_desk = await Server.desk.for_order(number)
   live order = @details.summary
+  var failure: Failure? = none
 
   <title>"Order {number}"</title>
   <header>
@@ -29,8 +30,13 @@ view OrderScreen(number: Int) at "/trees/{number}" in Shell {
         }
       </p>
     </hgroup>
-    if @at_desk is not none { <StepButtons order={@order} is_alone={true}/> }
+    if @at_desk is not none {
+      <StepButtons order={@order} is_alone={true} on.failure={@failure = value}/>
+    }
   </header>
+  if @failure is some(failure) {
+    <FailureDialog failure={failure} on.close={@failure = none}/>
+  }
   if @at_desk?.direct_root is some(root) { <DirectGraftNotice order={@order} root={root}/> }
   if @order.stage is not :on_hold | :canceled { <Progress stage={@order.stage}/> }
   <div class="beside">
