@@ -423,3 +423,17 @@ test "a quantity that's typed just before the press never orders the old one" {
     expect ann.send(Server.orders.mine()).is_empty() and lines(ann) == ["2 Stella"]
   })
 }
+
+test "the basket's lines, its notice and its note's box are as wide as each other" {
+  play(() => {
+    (_, ann) = (open_nursery(), joined("ann"))
+    put_in_basket(ann, 2, "Bramley")
+    tab = ann.open_tab("/basket")
+    tab.resize(each(1280, 390), 800)
+    lines = tab.bounding_box(css(".list"))
+    for part in [css(".alert"), css("textarea")] {
+      box = tab.bounding_box(part)
+      expect (box.x, box.width) == (lines.x, lines.width)
+    }
+  })
+}

@@ -3,4 +3,5 @@
 .quantity { width: 4rem; text-align: end }
 .about small { white-space: normal }
 .basket { max-width: 44rem }
+.basket > * { max-width: none }
 .basket .row { flex: none; flex-wrap: nowrap }

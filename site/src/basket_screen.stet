@@ -20,12 +20,14 @@ view BasketScreen() at "/basket" in Shell {
   if @contents.items.is_empty() {
     <p class="empty">"Your basket is empty."</p>
   } else {
-    <ul class="list basket">
-      for at, item in @contents.items key item.wish.request {
-        <ItemRow item={item} at={at} answer={@contents.answer}/>
-      }
-    </ul>
-    <Checkout contents={@contents}/>
+    <div class="stack basket">
+      <ul class="list">
+        for at, item in @contents.items key item.wish.request {
+          <ItemRow item={item} at={at} answer={@contents.answer}/>
+        }
+      </ul>
+      <Checkout contents={@contents}/>
+    </div>
   }
 }
 
@@ -94,7 +96,6 @@ view Checkout(contents: Contents) {
     {verdict(contents)}
   </p>
   <form
-    class="short-form"
     on.submit={
       is_lot = @size > 1
       number = await Server.baskets.order(@decision.seen, form)
