@@ -42,6 +42,19 @@ test "the bench list has each waiting tree, and adds up the wood to fetch" {
   })
 }
 
+test "the orders' numbers end where their heading does" {
+  play(() => {
+    (grower, ann) = (open_nursery(), joined("ann"))
+    _ = order_lot(ann, 10, "Bramley")
+    tab = grower.open_tab("/bench")
+    heading = tab.bounding_box(css("th:first-child button > span:first-child"))
+    for number in [1, 10] {
+      link = tab.bounding_box("Open order {number}")
+      expect (link.x + link.width - heading.x - heading.width).abs() < 1.0
+    }
+  })
+}
+
 test "a tree goes from the bench to its gardener, and its pieces leave the stock once" {
   play(() => {
     (grower, ann) = (open_nursery(), joined("ann"))

@@ -1,7 +1,9 @@
 .note { display: block; max-width: 22rem; color: var(--muted-foreground); font-size: 0.85em; overflow-wrap: anywhere }
-.order { --gap: 0.5rem; flex-wrap: nowrap }
-.order .link { font-size: 0.85em }
 .mark { padding-block: 0.25rem }
+
+/* The number is plain text in its cell, so it lines up as its heading does. */
+.order input { float: inline-start; margin-block: 0.125rem 0; margin-inline-end: 0.5rem }
+.order .link { margin-inline-start: 0.5rem; font-size: 0.85em }
 
 /* On paper there's a box to tick with a pencil. */
 @media print {

@@ -98,7 +98,7 @@ pub view JobTable(
 view OrderCell(job: Job, edit ticks: Ticks, on.tick_lot: Int) {
   live may_tick = job.summary.stage is not :on_hold
 
-  <div class="row order">
+  <div class="order">
     if @may_tick {
       <input
         type="checkbox"
@@ -117,7 +117,7 @@ view OrderCell(job: Job, edit ticks: Ticks, on.tick_lot: Int) {
     <a href="/trees/{job.number}" aria-label="Open order {job.number}">"No. {job.number}"</a>
   </div>
   if job.summary.lot is some(lot) {
-    <div class="row order">
+    <div class="order">
       <LotLink lot={lot}/>
       if @may_tick {
         <button
