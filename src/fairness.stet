@@ -2,8 +2,8 @@
 // definitions are only for proofs, and share no code with the functions that they judge.
 import ../share/stages { Stage }
 import ./graftable {
-  all_are_sound, cannot_be_made, holders, is_in_order, is_sound, is_sound_job, is_well_chosen,
-  is_well_formed, surplus,
+  all_are_sound, can_remake, cannot_be_made, holders, is_good_remake, is_in_order, is_sound,
+  is_sound_job, is_well_chosen, is_well_formed, surplus,
 }
 import ./planner { Plan }
 import ./state { State }
@@ -40,6 +40,13 @@ pub spec fn only_plans(before: State, after: State) -> Bool {
   has_same_stock(before, after) and every number: Int {
     is_untouched(before, after, number) or moved(before, after, number, :on_hold, :waiting)
   }
+}
+
+pub proof fn planning_frees_nothing(before: State, after: State, id: Text) {
+  require only_plans(before, after)
+  claim holders(before, id).size() <= holders(after, id).size()
+
+  pigeonhole(holders(before, id).keys(), number => number, holders(after, id).keys())
 }
 
 // An order that was in order is left alone, and so is any that's been grafted or canceled.
@@ -184,6 +191,21 @@ pub spec fn had_its_turn(before: State, after: State, number: Int) -> Bool {
           or is_out_of_reach(before, after, plan.root, number)
           or (plan.bridge is some(bridge) and is_out_of_reach(before, after, bridge, number))
       }
+    }
+  }
+}
+
+// If any tree could be made for the order from what was free and its saved root, it's waiting with
+// a good one, whoever else was on hold. That's on the saved root if any good one is.
+pub spec fn had_first_claim(before: State, after: State, number: Int, saved: Text) -> Bool {
+  after.orders.row(number) is some(order) and every plan: Plan {
+    if can_remake(before, order.request, plan, saved) {
+      order.stage is :waiting
+        and order.plan is some(given)
+        and is_good_remake(before, order.request, given, saved)
+        and (if plan.root == saved and is_good_remake(before, order.request, plan, saved) {
+          given.root == saved
+        })
     }
   }
 }

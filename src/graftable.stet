@@ -105,7 +105,22 @@ pub spec fn is_good(db: State, request: Request, plan: Plan) -> Bool {
     and (plan.bridge is none or every root: Text { not can_make(db, request, Plan { root }) })
 }
 
-// The same for a tree that has its pieces already.
+// The tree could be made from the free wood and this root, which has just been saved.
+pub spec fn can_remake(db: State, request: Request, plan: Plan, saved: Text) -> Bool {
+  is_well_formed(db, request, plan)
+    and is_sound(db, request, plan)
+    and surplus(db, request.variety) >= 1
+    and (plan.root == saved or surplus(db, plan.root) >= 1)
+    and (if plan.bridge is some(bridge) { surplus(db, bridge) >= 1 })
+}
+
+pub spec fn is_good_remake(db: State, request: Request, plan: Plan, saved: Text) -> Bool {
+  can_remake(db, request, plan, saved)
+    and (plan.bridge is none
+      or every root: Text { not can_remake(db, request, Plan { root }, saved) })
+}
+
+// The same as `is_good`, for a tree that has its pieces already.
 pub spec fn is_well_chosen(db: State, request: Request, plan: Plan) -> Bool {
   is_well_formed(db, request, plan)
     and (plan.bridge is none or needs_bridge(db, request, plan.root))

@@ -131,18 +131,6 @@ pub spec fn are_placed(
   }
 }
 
-// Finds wood for an order that's on hold, and has first claim on this root. Call it before
-// settling, which would serve the older orders first.
-pub fn serve_first(edit db: State, edit tx: Tx, number: Int, root: Text) {
-  proved require db.orders.row(number)?.stage == :on_hold
-
-  (catalog, order) = (db.catalog(), db.order(number))
-  proof graftable.planner_agrees(catalog, db)
-  plan = catalog.plan_favoring(order.request, root) else return
-  reserve(edit db, number, order.moved_to(:waiting, plan))
-  diary.record(edit db, edit tx, number, :replanned)
-}
-
 // Call this after anything that changes the stock or frees some of it. It takes the wood from each
 // order that can no longer be grafted as planned, and then finds wood for the orders that have
 // none.
@@ -171,19 +159,90 @@ pub fn settle(edit db: State, edit tx: Tx) {
 
   held = hold_broken_orders(edit db)
   planned = plan_held_orders(edit db)
+  record_moves(edit db, edit tx, held, planned)
+  prove every id: Text { surplus(db, id) >= 0 } by { graftable.nothing_is_short(db, id) }
+}
+
+// The same, but this order chooses before the others that are on hold, and favors this root.
+pub fn settle_favoring(edit db: State, edit tx: Tx, number: Int, root: Text) {
+  proved require db.orders.row(number)?.stage == :on_hold
+  claim is_settled(db) and only_moves_wood(old db, db) and is_served(db)
+  claim every id: Text { surplus(db, id) >= 0 }
+  claim chose_well(old db, db) and diary.only_grows(old db, db)
+  claim if orders_are_well_formed(old db) { orders_are_well_formed(db) }
+  claim if is_settled(old db) { is_favored(old db, db, number, root) }
+
+  spec before = db
+  held = hold_broken_orders(edit db)
+  prove every id: Text {
+    if is_settled(before) { surplus(db, id) == surplus(before, id) }
+  } by {
+    if is_settled(before) {
+      graftable.one_order_changed(before, db, number, id)
+      graftable.one_order_changed(db, before, number, id)
+    }
+  }
+
+  var planned = List<Int>()
+  if plan_favored_order(edit db, number, root) { planned.push(number) }
+  prove if is_settled(before) { is_favored(before, db, number, root) }
+  spec favored = db
+  planned.append(plan_held_orders(edit db))
+
+  // The others only take wood, so they can't make its bridge needless.
+  prove every id: Text { promised(favored, id) <= promised(db, id) } by {
+    fairness.planning_frees_nothing(favored, db, id)
+  }
+
+  record_moves(edit db, edit tx, held, planned)
+  prove every id: Text { surplus(db, id) >= 0 } by { graftable.nothing_is_short(db, id) }
+}
+
+// If any tree could be made for the order, it has a good one, and on this root if any is.
+spec fn is_favored(before: State, after: State, number: Int, root: Text) -> Bool {
+  after.orders.row(number) is some(order) and every plan: Plan {
+    if can_make(before, order.request, plan) {
+      order.stage is :waiting
+        and order.plan is some(given)
+        and is_good(before, order.request, given)
+        and (if plan.root == root and is_good(before, order.request, plan) { given.root == root })
+    }
+  }
+}
+
+// Returns false if no tree can be made for it.
+fn plan_favored_order(edit db: State, number: Int, root: Text) -> Bool {
+  proved require is_settled(db) and db.orders.row(number)?.stage == :on_hold
+  claim is_settled(db) and only_plans(old db, db) and chose_well(old db, db)
+  claim is_favored(old db, db, number, root)
+
+  (catalog, order) = (db.catalog(), db.order(number))
+  proof graftable.planner_agrees(catalog, db)
+  plan = catalog.plan_favoring(order.request, root) else return false
+  reserve(edit db, number, order.moved_to(:waiting, plan))
+  true
+}
+
+fn record_moves(edit db: State, edit tx: Tx, held: [Int], planned: [Int]) {
+  claim diary.only_grows(old db, db) and only_tells_of(old db, db, held, planned)
+
   for number in planned {
-    invariant diary.only_grows(old db, db) and diary.only_tells_of_moves(old db, db)
+    invariant diary.only_grows(old db, db) and only_tells_of(old db, db, held, planned)
 
     diary.record(edit db, edit tx, number, :replanned)
   }
 
   for number in held {
-    invariant diary.only_grows(old db, db) and diary.only_tells_of_moves(old db, db)
+    invariant diary.only_grows(old db, db) and only_tells_of(old db, db, held, planned)
 
     if not planned.has(number) { diary.record(edit db, edit tx, number, :held) }
   }
+}
 
-  prove every id: Text { surplus(db, id) >= 0 } by { graftable.nothing_is_short(db, id) }
+spec fn only_tells_of(before: State, after: State, held: [Int], planned: [Int]) -> Bool {
+  every key: (Int, Text) {
+    after.diaries.row(key) == before.diaries.row(key) or held.has(key.0) or planned.has(key.0)
+  }
 }
 
 spec fn keeps_grafts(before: State, after: State) -> Bool {
