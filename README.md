@@ -3,7 +3,7 @@
 A web app for a nursery that grafts fruit trees to order.
 
 - **Gardeners** pick a soil, a height and a variety. They see a drawing of the tree that can be made, with its root and any bridge, and order it. Then they follow it until it's ready, and can write to the nursery about it. For an orchard, they fill a basket, whose trees are planned together, ordered with one press, and followed as a *lot*.
-- **Growers** list their wood, tick the pairs that join, and work from a bench list that they can print and mark off, a tree at a time or several at once. If wood is lost or a graft fails, the order gets other wood, or waits on hold for some. After a prank, they can cancel all of one gardener's waiting and on-hold orders together.
+- **Growers** list their wood, tick the pairs that join, and work from a bench list that they can print and mark off, a tree at a time or several at once. If wood is lost or a graft fails, the order gets other wood, or waits on hold for some. If a failed graft's root is alive, they can save it, and its order has first claim on it. After a prank, they can cancel all of one gardener's waiting and on-hold orders together.
 
 [NOTES.md](NOTES.md) has the rules, and any question that's still open.
 
@@ -14,7 +14,7 @@ It needs Stet, and Node 22.15 or later.
 
 Open http://127.0.0.1:8081 and sign in with those. Under Stock, add your wood or load the sample nursery. Anyone can join as a gardener, with a code that's mailed to them, and `stet run` prints that mail. Admins make growers on the People screen, and can demote or disable each other.
 
-To check a change, run `stet prove --thorough` and then `stet test --thorough --scripts`. After changing a saved type, run `stet accept`.
+To check a change, run `stet prove --thorough` and then `stet test --thorough --scripts`. Two tests of the layout need Chromium, and `--skip-without-chromium` leaves them out. After changing a saved type, run `stet accept`.
 
 ## What's proved, and what's only tested
 ### Proved of every change
@@ -33,14 +33,14 @@ These are in src/rules.stet, so they cover any mutation that's added later. Each
 ### Proved of every change to valid rows
 Rows are *valid* (src/valid.stet) when each waiting order is sound and has its pieces, every order and pair names listed woods, and **no order is on hold while a tree could be made for it**. It's proved that a new nursery is valid, and that every change keeps it so. From there:
 - A gardener can only cancel their own order, and only before it's grafted. All that they can do to another's is to free wood that it then gets.
-- Grafting lowers each wood's count by exactly one for each grafted tree that has a piece of it. The grafts that go back in one change return all of their pieces or none. A new order, a cancel and the other marks leave the counts alone.
+- Grafting lowers each wood's count by exactly one for each grafted tree that has a piece of it. The grafts that go back in one change return all of their pieces or none, or else the only change to the stock is one more of their root. A new order, a cancel and the other marks leave the counts alone.
 - While the stock and the pairs stay the same, no waiting order goes on hold, or gets other wood except to drop its bridge.
 
 Those three are also checked on every save.
 
 ### Proved of particular calls
 A † marks what also needs valid rows.
-- **The planner** finds a tree whenever one can be made, and uses a bridge only if no direct graft can be. It takes the root that has the most to spare, and then the bridge. Its copy of the stock has the true counts.†
+- **The planner** finds a tree whenever one can be made, and uses a bridge only if no direct graft can be. It takes the root that has the most to spare, and then the bridge, except that a saved root comes first for its own order. Its copy of the stock has the true counts.†
 - **The shop** answers for exactly the varieties that are on offer. Each tree that it offers has approved joints, free pieces, a root that suits the garden and no needless bridge, and is shown under the names of its woods. It says no only when there's no such tree, and then lists exactly the heights at which there is one.
 - **Ordering** succeeds exactly when the variety is on offer, the tree that was shown is still such a tree under the same names and fruit, and the user is a grower or has some of the day's allowance left. The order gets that tree.
 - **A basket's answer** is true, unless it's "too tangled", which says nothing. A yes has a sound tree for each that's in the basket, in the order of the lines and under the right names. There's free wood for them all, and no way to make them has fewer bridges. A no means that there's no way, and has the first line that doesn't fit with those above it, and the most of it that would. The search works in floats and isn't proved: each way that it finds, and each dead end, goes through a proved check on every call, and one that failed would count as too tangled.
@@ -49,8 +49,9 @@ A † marks what also needs valid rows.
 - **Canceling** succeeds exactly when the user may cancel, from a screen that's up to date. Nobody else loses their tree.†
 - **Canceling a gardener's orders together** succeeds exactly when the grower was shown all of that gardener's waiting and on-hold orders and no others, and there are some. It cancels them all, and changes no count. Nobody else loses their tree†, and an order stays on hold only if no tree can be made for it, even from the wood that newer orders have just been given.
 - **Canceling a lot's trees** is the same for the waiting and on-hold orders of that lot, and its gardener may do it too.
-- **A mark** is taken only when it fits the order and the screen is up to date. It's then always taken†, though for "Not grafted yet" that's only tested. That mark returns exactly the tree's pieces, and a failed graft returns none.† Nobody else loses their tree.†
+- **A mark** is taken only when it fits the order and the screen is up to date. It's then always taken†, though for "Not grafted yet" that's only tested. That mark returns exactly the tree's pieces, and a graft that fails with its root lost returns none.† Nobody else loses their tree.†
 - **Marking several orders** succeeds only if the mark fits each and none has changed, and then as surely as for one.† All of them take the step, and the counts move by the sum of their pieces.† Nobody else loses their tree.†
+- **Saving a root** succeeds exactly when the order is grafted, the screen is up to date, and the root's count is under 1,000,000. That count goes up by one, nothing else in the stock changes, and the order is no longer grafted, so it happens once for each graft. It changes the stock, so only a grower can do it. Nobody else loses their tree.† If any tree can be made from the free wood and that root, the order gets one, whoever else is on hold.† It has no needless bridge, and is on the saved root if any such tree can be.†
 - **The bench list** has all the open orders and no others, each with its saved stage, tree, and gardener's name and address. It flags a bridge exactly when a direct graft has become possible, and names a root that would do.†
 - **An order's screen** gives a grower the gardener's address and exactly the orders that could be canceled together, and flags a bridge just as the bench list does.† A gardener gets none of those.
 - **A diary line** that has an author is sent as the gardener's exactly when the order's gardener wrote it. Only the lines that say that wood was reserved or lost can have none.
@@ -62,9 +63,9 @@ A † marks what also needs valid rows.
 ### Where the proofs stop
 - They take the store's word for its tables and indexes, that a call that's refused saves nothing, and for who is signed in. They say nothing of a call that panics.
 - A start doesn't test all of "valid". Rows that an older release saved, or that were edited by hand, might not be, and what rests on it then says nothing.
-- The rule on steps sees only the start and end of a change, so it can't tell a failed graft from a mark that's taken back. Only the claims on `bench.mark` and `bench.mark_all` can.
-- Who bears a shortage and who gets wood first are proved of settling. A mutation that changed the stock or the pairs, and also moved wood between orders by itself, wouldn't be held to them.
-- They say nothing of time or memory, except that settling copies the stock only once.
+- The rule on steps sees only the start and end of a change, so it can't tell a failed graft from a mark that's taken back. Only the claims on `bench.mark`, `bench.mark_all` and `bench.save_root` can.
+- Who bears a shortage and who gets wood first are proved of settling. A mutation that changed the stock or the pairs, and also moved wood between orders by itself, wouldn't be held to them. After a root is saved, it's proved that no order stays on hold that could be made, but only tested that the others are served oldest first.
+- They say nothing of time or memory, except that settling copies the stock only once. Saving a root copies it twice.
 - The privacy proof covers those six calls. It leaves out another's diary changing while a gardener looks at their own order. A gardener can also tell how many orders there are from their own order's number, from the shop that wood has been taken, and from a basket how many of a tree could be made, up to 100.
 
 ### Only tested
@@ -73,6 +74,7 @@ A † marks what also needs valid rows.
 - That a basket is answered at all, and isn't called too tangled: when it needs no bridge, with the sample's woods at any counts, and in small nurseries, where it's compared with trying every way. That a basket of one gets the shop's tree.
 - Adding, changing and removing a basket's lines, its limits, its notes of what was renamed, and that nobody else can see it. That each of its orders gets the note.
 - That marking several orders comes to the same as marking them singly, oldest first, and which orders a refusal names.
+- That a saved root gets its line in the diary.
 - That a fair change to the stock is accepted and saved as it was given, and that a pair can be withdrawn.
 - That the limits are 200 and 500 and that a new day starts the count again, since the rules share those with the code. That a message within them is accepted.
 - That a renamed wood adds just one line to a diary, and that other edits add none. That each order that's canceled with others gets its line, and that only a grower can do that.
@@ -83,7 +85,7 @@ The tests include gardeners racing for the last root, stale screens, lost replie
 ## How large a nursery it suits
 These were timed by hand, with 12 roots that nearly every variety joins. With 300 varieties, the shop answers in 10 to 60 ms, and a recount that moves 15,000 orders takes 1.3 s. The shop's time grows with the square of the varieties, and is up to 0.6 s with 1,000 of them. Each open screen asks again after every save, so a nursery of that size would need the planner to index its roots and bridges.
 
-Among 300 varieties and 12 roots, a full basket in which every tree needs a scarce bridge is planned in 50 ms, and ordered in as long again. The search stops after a set number of steps. It took 100 roots of one height to reach that, after 0.4 s and up to 500 MB. An open basket is planned again after every save, and ordering one that has bridges plans it while other saves wait. Marking 15,000 orders together takes 0.3 s.
+Among 300 varieties and 12 roots, a full basket in which every tree needs a scarce bridge is planned in 50 ms, and ordered in as long again. The search stops after a set number of steps. It took 100 roots of one height to reach that, after 0.4 s and up to 500 MB. An open basket is planned again after every save, and ordering one that has bridges plans it while other saves wait. Marking 15,000 orders together takes 0.3 s. With 30,000 orders waiting, failing one graft takes 0.1 s, whether or not its root is saved.
 
 Renaming a wood that 15,000 orders name takes about a second, and so does canceling that many together. The store saves at most 64 MiB in one change, and a reason is copied to each order. So 50,000 orders can be canceled with a short reason, but a long one may be refused for 15,000, and then nothing is canceled.
 
