@@ -17,56 +17,59 @@ Open http://127.0.0.1:8081 and sign in with those. Under Stock, add your wood or
 To check a change, run `stet prove --thorough` and then `stet test --thorough --scripts`. Two tests of the layout need Chromium, and `--skip-without-chromium` leaves them out. After changing a saved type, run `stet accept`.
 
 ## What's proved, and what's only tested
+The proofs are about what the server saves and sends. Nothing is proved of what the page then shows, even where a rule below names a screen. [REVIEWS.md](REVIEWS.md) has the bugs that were found there.
+
 ### Proved of every change
 These are in src/rules.stet, so they cover any mutation that's added later. Each is also checked on every save.
 - The waiting orders never reserve more of a wood than there is, and each has all of its pieces.
 - Every joint of a waiting order is approved, and its root suits its garden.
-- A bridge is a variety other than the one on top. No order is given one while the variety could go straight onto a free root, or onto the root that it took. An order that has a bridge may keep it, even after a graft is taken back.
+- A bridge is a variety other than the one on top. No order is given one if the variety could go straight onto the root that it took, or onto one that's still free after the change. An order that has a bridge may keep it, even after a graft is taken back.
 - An order moves only by the steps in NOTES.md. It's grafted with the wood that it had reserved.
 - Only a grower changes the stock or the pairs. A wood that an order names isn't removed, and a root never turns into a variety.
 - An order is placed in its own gardener's name. It's never removed, and who it's for and what they asked for never change.
 - An order never joins or leaves a lot once that has been placed. Only its owner changes a basket.
 - When a wood's name or fruit changes, each order that named it gets a diary line with the old and the new.
 - A diary belongs to its order's gardener, and only grows. A gardener's message never takes it past 200 lines.
-- Each order that a gardener adds is counted, and so is each change in which they add a message, and their count for the day never passes 500.
+- A gardener's orders and messages are counted, and their count for the day never passes 500.
 
 ### Proved of every change to valid rows
 Rows are *valid* (src/valid.stet) when each waiting order is sound and has its pieces, every order and pair names listed woods, and **no order is on hold while a tree could be made for it**. It's proved that a new nursery is valid, and that every change keeps it so. From there:
-- A gardener can only cancel their own order, and only before it's grafted. All that they can do to another's is to free wood that it then gets.
-- Grafting lowers each wood's count by exactly one for each grafted tree that has a piece of it. The grafts that go back in one change return all of their pieces or none, or else the only change to the stock is one more of their root. A new order, a cancel and the other marks leave the counts alone.
+- The only change that a gardener can make to their own order is to cancel it, before it's grafted. All that they can do to another's is to free wood that it then gets.
+- Grafting a tree takes exactly one of each of its woods from the counts. If the graft fails or its mark is taken back, the stock gets back all of those pieces, just the root, or nothing. A new order, a cancel and the other marks leave the counts alone.
 - While the stock and the pairs stay the same, no waiting order goes on hold, or gets other wood except to drop its bridge.
 
-Those three are also checked on every save.
+These three rules are also checked on every save.
 
 ### Proved of particular calls
 A † marks what also needs valid rows.
-- **The planner** finds a tree whenever one can be made, and uses a bridge only if no direct graft can be. It takes the root that has the most to spare, and then the bridge, except that a saved root comes first for its own order. Its copy of the stock has the true counts.†
+- **The planner** finds a tree whenever one can be made, and uses a bridge only if no direct graft can be. It takes the root that has the most to spare, and then the bridge, except that a saved root comes first for its own order. It works from the true counts.† That the shop and the orders then get its first choice, and not another tree that would do, is only tested.
 - **The shop** answers for exactly the varieties that are on offer. Each tree that it offers has approved joints, free pieces, a root that suits the garden and no needless bridge, and is shown under the names of its woods. It says no only when there's no such tree, and then lists exactly the heights at which there is one.
-- **Ordering** succeeds exactly when the variety is on offer, the tree that was shown is still such a tree under the same names and fruit, and the user is a grower or has some of the day's allowance left. The order gets that tree.
-- **A basket's answer** is true, unless it's "too tangled", which says nothing. A yes has a sound tree for each that's in the basket, in the order of the lines and under the right names. There's free wood for them all, and no way to make them has fewer bridges. A no means that there's no way, and has the first line that doesn't fit with those above it, and the most of it that would. The search works in floats and isn't proved: each way that it finds, and each dead end, goes through a proved check on every call, and one that failed would count as too tangled.
-- **Ordering a basket** succeeds only if the trees that were shown are still such a yes, their varieties are on offer, and a gardener's allowance covers them all. It then always succeeds, though with bridges that's only tested. Each tree becomes a waiting order with the wood that was shown, numbered in turn, and two or more are a lot. No other order changes, the basket is emptied, and each tree is counted toward the day's 500.
+- **Ordering** succeeds exactly when the variety is on offer, the tree that was shown still meets the shop's rule under the same names and fruit, and the user is a grower or has some of the day's allowance left. The order gets that tree.
+- **A basket's answer** is true, unless it's "too tangled", which says nothing. A yes shows each tree under the right names, with approved joints and a root that suits its garden. There's free wood for them all, and no way to make them has fewer bridges. A no means that there's no way. It names the first line that doesn't fit with those above it, and the most of that line that would. The search itself isn't proved: its answer goes through a proved check on every call, and counts as too tangled if that fails.
+- **Ordering a basket** succeeds only if the trees that were shown can still all be made, with no more bridges than they need, their varieties are on offer, and a gardener's allowance covers them all. If none has a bridge, it then always succeeds. With bridges that's only tested, and it may still be refused as too tangled. Each tree becomes a waiting order with the wood that was shown, numbered in turn, and two or more are a lot. No other order changes, the basket is emptied, and each tree is counted toward the day's 500.
 - **A lot's screen** opens for exactly its gardener and the growers, and has just that gardener's orders of that lot.
 - **Canceling** succeeds exactly when the user may cancel, from a screen that's up to date. Nobody else loses their tree.†
-- **Canceling a gardener's orders together** succeeds exactly when the grower was shown all of that gardener's waiting and on-hold orders and no others, and there are some. It cancels them all, and changes no count. Nobody else loses their tree†, and an order stays on hold only if no tree can be made for it, even from the wood that newer orders have just been given.
+- **Canceling a gardener's orders together** succeeds exactly when the grower was shown all of that gardener's waiting and on-hold orders and no others, and there are some. It cancels them all, and changes no count. Nobody else loses their tree†, and no order is left on hold for wood that a newer one has just been given.
 - **Canceling a lot's trees** is the same for the waiting and on-hold orders of that lot, and its gardener may do it too.
-- **A mark** is taken only when it fits the order and the screen is up to date. It's then always taken†, though for "Not grafted yet" that's only tested. That mark returns exactly the tree's pieces, and a graft that fails with its root lost returns none.† Nobody else loses their tree.†
-- **Marking several orders** succeeds only if the mark fits each and none has changed, and then as surely as for one.† All of them take the step, and the counts move by the sum of their pieces.† Nobody else loses their tree.†
-- **Saving a root** succeeds exactly when the order is grafted, the screen is up to date, and the root's count is under 1,000,000. That count goes up by one, nothing else in the stock changes, and the order is no longer grafted, so it happens once for each graft. It changes the stock, so only a grower can do it. Nobody else loses their tree.† If any tree can be made from the free wood and that root, the order gets one, whoever else is on hold.† It has no needless bridge, and is on the saved root if any such tree can be.†
-- **The bench list** has all the open orders and no others, each with its saved stage, tree, and gardener's name and address. It flags a bridge exactly when a direct graft has become possible, and names a root that would do.†
+- **A mark** is taken only when it fits the order and the screen is up to date. It's then always taken†, except that "Not grafted yet" is refused if a count would pass 1,000,000, and is only tested to work otherwise. "Not grafted yet" returns exactly the tree's pieces, and a graft that fails with its root lost returns none.† Nobody else loses their tree.†
+- **Marking several orders** succeeds only if the mark fits each and none has changed. It then always succeeds†, with the same exception. All of them take the step, and the counts move by the sum of their pieces.† Nobody else loses their tree.†
+- **Saving a root** succeeds exactly when the order is grafted, the screen is up to date, and the root's count is under 1,000,000. That count goes up by one, nothing else in the stock changes, and the order is no longer grafted, so it happens once for each graft. It changes the stock, so only a grower can do it. Nobody else loses their tree.† If any tree can be made from the free wood and that root, the order gets one, whoever else is on hold.† That tree is on the saved root, unless none can be made on it, or it would need a bridge and another free root wouldn't.†
+- **The bench list** that the server sends has all the open orders and no others, each with its saved stage, tree, and gardener's name and address. It flags a bridge exactly when a direct graft has become possible, and names a root that would do.†
 - **An order's screen** gives a grower the gardener's address and exactly the orders that could be canceled together, and flags a bridge just as the bench list does.† A gardener gets none of those.
 - **A diary line** that has an author is sent as the gardener's exactly when the order's gardener wrote it. Only the lines that say that wood was reserved or lost can have none.
 - **Dropping a bridge** succeeds exactly when the screen is up to date and the root that was shown would still do. The order gets that root, and nobody else loses their tree.†
 - **Approving a pair** succeeds exactly when it has a variety on top and another listed wood below. Approving or withdrawing one changes no other pair.
-- **Settling,** which shares out the wood after a loss or a gain (src/fairness.stet), leaves an order alone if its tree is sound and there's enough of each wood for it and the older sound orders. So a shortage falls on the newest. An order stays on hold only if no tree can be made for it, even from the wood that newer orders have just been given.
+- **Settling,** which shares out the wood after a loss or a gain (src/fairness.stet), leaves an order alone if its joints and root will still do, and there's enough of each wood for it and the older such orders. So a shortage falls on the newest. An order stays on hold only if no tree can be made for it, even from the wood that newer orders have just been given.
 - **Privacy** (src/privacy.stet): a gardener's list has exactly their own orders. Trying to open, cancel or write on another's order, or to open or cancel their lot, is refused just as if it didn't exist. Adding, changing or removing another's order makes no difference to the screen of their own. Only one function can open a diary, and it does so for its owner and for growers, and nobody else.
 
 ### Where the proofs stop
 - They take the store's word for its tables and indexes, that a call that's refused saves nothing, and for who is signed in. They say nothing of a call that panics.
-- A start doesn't test all of "valid". Rows that an older release saved, or that were edited by hand, might not be, and what rests on it then says nothing.
+- The server doesn't fully check that the rows are valid when it starts. Rows that an older release saved, or that were edited by hand, might not be, and the rules that need valid rows then say nothing.
 - The rule on steps sees only the start and end of a change, so it can't tell a failed graft from a mark that's taken back. Only the claims on `bench.mark`, `bench.mark_all` and `bench.save_root` can.
-- Who bears a shortage and who gets wood first are proved of settling. A mutation that changed the stock or the pairs, and also moved wood between orders by itself, wouldn't be held to them. After a root is saved, it's proved that no order stays on hold that could be made, but only tested that the others are served oldest first.
+- That a shortage falls on the newest orders is proved only of settling. That the oldest on hold get wood first is proved only of settling, and of canceling orders together. For a change to the stock or the pairs, a single cancel, a mark, a dropped bridge or a saved root, both are only tested. It's still proved there that no order stays on hold that could be made.
+- When several held orders get wood at once, it's only tested that the oldest has the first pick. The proofs would let it have a bridge while a newer one took the last root that needs none.
 - They say nothing of time or memory, except that settling copies the stock only once. Saving a root copies it twice.
-- The privacy proof covers those six calls. It leaves out another's diary changing while a gardener looks at their own order. A gardener can also tell how many orders there are from their own order's number, from the shop that wood has been taken, and from a basket how many of a tree could be made, up to 100.
+- The privacy proof covers only the six calls under "Privacy". It leaves out another's diary changing while a gardener looks at their own order. A gardener can also tell how many orders there are from their own order's number, from the shop that wood has been taken, and from a basket how many of a tree could be made, up to 100.
 
 ### Only tested
 - Everything on the page, signing in, roles and the emails.
