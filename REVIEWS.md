@@ -64,3 +64,81 @@ I saw each of these. They follow NOTES.md, or aren't ruled out by it, but could 
 - **Size:** 300 varieties and 15,000 bridged orders. The server sent the bench list in 1.1 s, and a
   recount, and canceling them all with the longest reason, each took under a second.
 - **Not tried:** a real mail relay, or one that's slow or failing.
+
+## 2027-01-09, a second review, of commit 0766400
+The program is the same as above, so those bugs and questions still stand. I looked where that review
+didn't, and found four more bugs, all on the page. I found none in the server, its emails or its upgrades.
+
+### Bugs, worst first
+Each was seen in Chromium against the built server, starting from the sample nursery unless it says not.
+
+**5. A stranger can appear under someone else's email address on the People screen, and be made a grower.**
+- *Input:* Em joins as "Em Smith", at em.smith@example.com. A stranger joins at their own address,
+  moc.elpmaxe@htims.me, with the name "Em Smith " followed by U+202E, the invisible character that turns
+  text right to left. An admin opens People to make Em a grower. (The stranger needs an address that's
+  Em's spelled backward, so this doesn't work for every address.)
+- *Right answer:* the stranger's row shows moc.elpmaxe@htims.me, as the bench list does. Names needn't
+  differ, so the address is all that an admin has to go by.
+- *What it did:* it drew two rows that look the same, both "Em Smith (em.smith@example.com)". One press of
+  "Make grower" on the wrong one let the stranger read the bench list, with another gardener's address.
+  With U+2069 and then U+202E at the end of the name, an order's screen also shows its gardener's address
+  backward, where NOTES.md says that growers see it.
+
+**6. On a poor connection, the shop takes an order for the soil or height that was chosen before.**
+- *Input:* open the shop, which starts at a bush for loam, and lose the connection for a few seconds.
+  Meanwhile pick "Wet", choose Victoria and press "Order this tree". A connection that takes 4 s to answer
+  does the same.
+- *Right answer:* no tree is offered or ordered for a garden other than the one that's picked (rule 2).
+  No bush Victoria can be made for wet soil.
+- *What it did:* with "Wet" picked, it kept loam's cards, and said "10 of 11 varieties can be made for this
+  garden", where 3 can. It ordered a Victoria on Pixy, which tolerates only loam, and saved the order as
+  for loam. The dialog does say "happy in loam soil", but nothing says that this isn't what was picked.
+  Likewise, picking "Dwarf" and pressing "Add to basket" added a bush.
+
+**7. One spare root can bury the bench list under a notice for every bridged order.**
+- *Input:* set Williams, Quince A and Beurré Hardy to 500, and Pyrodwarf to 0. Order three baskets of 100
+  Williams, as bushes for loam. Set Pyrodwarf to 1, and open or print the bench list.
+- *Right answer:* NOTES.md says that the bench list shows and prints 100 orders to a page. Before that
+  recount, it printed on 6 sheets.
+- *What it did:* it put 300 "no longer needs its bridge" notices above the table, for the orders of every
+  page. The first row was 21,000 pixels down, and the printout took 26 sheets. In a nursery of 300
+  varieties, 1,000 such orders took 73 sheets. With 15,000, which README.md has timed on the server, one
+  "Mark grafted" took 33 s to show, against 3 s without the notices.
+
+**8. On a phone, one long name hides all of its fruit's ticks on the Pairs screen.**
+- *Input:* add an apple called "Reinette Grise de Saintonge (Haute Bonté), virus-free clone", which is
+  within the 60 characters. Open Pairs on a screen that's 390 pixels wide.
+- *Right answer:* the ticks can be seen and pressed, as they can with a name of 50 characters.
+- *What it did:* the names covered the chart, however it was scrolled. None of the 24 ticks under "On a
+  root" could be pressed, for that apple or any other.
+
+### For the owner to decide
+I saw each of these too. NOTES.md doesn't rule them out, but they could hurt someone.
+- **Should anyone be told when a grafted tree's root turns out not to suit its garden?** A Stella was
+  grafted on Gisela 5, as a bush for loam. The grower then corrected Gisela 5 to a standard, for sand
+  only. The order still said "Gisela 5 makes a bush tree, 2.5 to 3.5 m tall, and is happy in loam soil",
+  and its diary said nothing.
+- **Should a gardener be emailed when a held order gets wood again?** They aren't, so the last that they
+  hear until the tree is ready is that it's on hold.
+- **Should failing ticked grafts say that their roots are written off?** The dialog for one order says so,
+  and offers to save the root. The one for ticked orders never mentions roots, even if just one is
+  ticked, and it can't be undone.
+- **Should the list of all orders find what it shows?** Searching for "No. 3" or "Victoria on Pixy", just
+  as a row has them, finds nothing. "3" and "victoria pixy" work.
+
+### What I tried
+- **Mail, through a relay of my own on the same machine:** one that's down until after a restart, one that
+  takes 75 s to accept a mail, full and unknown mailboxes among good ones, 400 emails at once, an address
+  with accents, and a wood's name with line breaks. Every email that was still true, and whose mailbox
+  took it, came once, and one gardener's refusals didn't hold up another's.
+- **Accounts:** joining, a wrong code, and changing and resetting a password; inviting a member, and
+  joining when invited; a grower acting on an admin; two admins demoting each other at once, 15 times; and
+  a grower demoted with the bench list open.
+- **Saved data:** folders from the builds of 7a9d59e and b616f31, with emails still unsent, kept their stock,
+  pairs, orders, diaries and emails. A second server on one folder, and a damaged byte, were refused. With
+  its log cut short, the server started without the later orders, and logged why, which is the store's way.
+- **The page:** the stock's forms, with odd counts and another's edit; the three dialogs for canceling or
+  ordering while things change under them; double clicks on People, Pairs, the basket and ordering; a
+  held Enter key; odd addresses; printing long names; and the stock, pairs and shop with 300 varieties.
+- **Not tried:** a relay with TLS or a login, and out/backup and the Dockerfile, since `stet deploy docker`
+  needs a tool that this copy of Stet lacks.
