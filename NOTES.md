@@ -1,9 +1,7 @@
 # Notes
 
 ## Open questions about the spec
-- **Should an order keep its saved root if that needs a bridge, while another root needs none?** It
-  doesn't. The ticket gives it first claim on that root, but rule 3 and the spec always prefer a direct
-  graft. So it goes straight onto the other root, and the saved one is free like any other.
+There are none.
 
 ## Rules that must always hold
 ### Trees
@@ -117,7 +115,8 @@
   root is alive, which **saves** it. Grafts that are marked together lose their roots.
   - The root goes back into the stock, and the variety's piece and any bridge are lost.
   - The order gets fresh wood at once, ahead of older orders on hold, and on that root however little
-    of it there is to spare. It takes another only if no tree can be made on its own, or by rule 3.
+    of it there is to spare. It takes another only if no tree can be made on its own, or if its own
+    would need a bridge and the other wouldn't (rule 3). Even then it chooses before those older orders.
   - If no tree can be made, it goes on hold with nothing reserved. A root that it doesn't take is
     free like any other.
   - The diary says that the graft failed and the root was saved. The gardener is emailed only if the
