@@ -52,16 +52,17 @@ table destination(words: Str) -> (Str, Str) {
   else                                    => panic("say where “{words}” leads")
 }
 
-// Presses each link that's shown in `part`, and comes back. Of several with the same words, it
-// checks only the address.
-fn follow_links(tab: BrowserTab, part: Str, reveal_them: fn()) {
+// Checks the address of each link that's shown in `part`, and presses those that haven't been
+// pressed on another screen.
+fn follow_links(tab: BrowserTab, edit pressed: Set<Text>, part: Str, reveal_them: fn()) {
   start = tab.address()
   reveal_them()
   for words in tab.texts(css("{part} a")) {
     (address, heading) = destination(words)
     link = css("{part} a", text: words)
     expect tab.count(css("{part} a[href='{address}']", text: words)) == tab.count(link)
-    if tab.count(link) > 1 { continue }
+    if tab.count(link) > 1 or pressed.has(words) { continue }
+    pressed.add(words)
     tab.click(link)
     expect tab.address() == address and tab.texts(css("h1")) == [heading]
     tab.visit(start)
@@ -80,13 +81,14 @@ test "every link on every screen, and in the account menu, opens the screen that
 
     tab = (if each(true, false) { ann } else { grower }).open_tab("/")
     tab.resize(each(1280, 390), 800)
-    follow_links(tab, "[role=menu]", () => tab.click("Account menu"))
+    var pressed = Set<Text>()
+    follow_links(tab, edit pressed, "[role=menu]", () => tab.click("Account menu"))
     for path in [
       "/", "/basket", "/trees", "/trees/2", "/lots/2", "/account", "/bench", "/orders", "/stock",
       "/pairs", "/people",
     ] {
       tab.visit(path)
-      follow_links(tab, "body", () => {})
+      follow_links(tab, edit pressed, "body", () => {})
     }
   })
 }

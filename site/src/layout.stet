@@ -57,34 +57,34 @@ pub view Shell(children: view()) in Layout {
 
 view GardenerNav(in_basket: Int) {
   <nav>
-    <NavLink section=""><Icon name={icons.apple}/>"Shop"</NavLink>
+    <NavLink href="/"><Icon name={icons.apple}/>"Shop"</NavLink>
     <BasketLink size={in_basket}/>
-    <NavLink section="trees"><Icon name={icons.tree_deciduous}/>"My trees"</NavLink>
+    <NavLink href="/trees"><Icon name={icons.tree_deciduous}/>"My trees"</NavLink>
   </nav>
 }
 
 view GrowerNav(in_basket: Int) {
   <nav>
-    <NavLink section="bench"><Icon name={icons.clipboard_check}/>"Bench"</NavLink>
-    <NavLink section="orders"><Icon name={icons.book_open}/>"Orders"</NavLink>
-    <NavLink section="stock"><Icon name={icons.warehouse}/>"Stock"</NavLink>
-    <NavLink section="pairs"><Icon name={icons.link}/>"Pairs"</NavLink>
-    <NavLink section=""><Icon name={icons.apple}/>"Shop"</NavLink>
+    <NavLink href="/bench"><Icon name={icons.clipboard_check}/>"Bench"</NavLink>
+    <NavLink href="/orders"><Icon name={icons.book_open}/>"Orders"</NavLink>
+    <NavLink href="/stock"><Icon name={icons.warehouse}/>"Stock"</NavLink>
+    <NavLink href="/pairs"><Icon name={icons.link}/>"Pairs"</NavLink>
+    <NavLink href="/"><Icon name={icons.apple}/>"Shop"</NavLink>
     if in_basket > 0 { <BasketLink size={in_basket}/> }
   </nav>
 }
 
 view BasketLink(size: Int) {
-  <NavLink section="basket">
+  <NavLink href="/basket">
     <Icon name={icons.shopping_basket}/>
     if size > 0 { "Basket ({size})" } else { "Basket" }
   </NavLink>
 }
 
-view NavLink(section: Str, children: view()) {
-  live is_current = (router.segments().first() else "") == section
+view NavLink(href: Href, children: view()) {
+  live section = "/{router.segments().first() else ""}"
 
-  <a href="/{section}" aria-current={if @is_current { "page" }}>
+  <a href={href} aria-current={if @section == "{href}" { "page" }}>
     children()
   </a>
 }
