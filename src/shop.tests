@@ -1,8 +1,10 @@
 import test_tabs { BrowserTab, css }
-import server/scenarios { anonymous }
+import server/scenarios { anonymous, becomes_true, wait }
 import ./account { joined }
-import ./helpers { recount }
+import ./baskets
+import ./helpers { newest_order, recount }
 import ./main { play }
+import ./orders
 import ./sample { open_nursery }
 
 with scenarios, test_tabs
@@ -48,5 +50,59 @@ test "a new nursery has nothing to offer, and a visitor has to sign in to look" 
   play(() => {
     expect joined("ann").open_tab("/").is_visible("The nursery hasn't listed any varieties yet.")
     expect anonymous().send(Server.shop.offers(:bush, :loam)) fails e and e.kind is :signed_out
+  })
+}
+
+// ## On a poor connection
+
+const waiting = "Waiting to hear what can be made for this garden…"
+
+// The shop has no count, no tree, and no way to order one or put it in the basket.
+fn is_waiting(tab: BrowserTab) -> Bool {
+  shown = tab.screen()
+  shown.contains(waiting)
+    and not ["varieties can be made", "Choose", "On ", "Order this tree", "Add to basket"].any(
+      words => shown.contains(words)
+    )
+}
+
+test "the shop offers nothing for wet soil until the connection is back" {
+  play(() => {
+    (_, ann) = (open_nursery(), joined("ann"))
+    tab = ann.open_tab("/")
+    tab.set_network(:offline)
+    tab.click("Wet")
+    wait(each(0s, 10s, 2m))
+    expect is_waiting(tab) and tab.is_checked("Wet")
+
+    tab.set_network(:ok)
+    expect becomes_true(15s, () => tab.is_visible("3 of 11 varieties can be made for this garden."))
+    expect ["Comice", "Conference", "Williams"].map(name => answer(tab, name))
+      == ["On Quince A", "On Quince A", "On Quince A Bridged"]
+    expect ann.send(Server.orders.mine()).is_empty() and ann.send(Server.baskets.size()) == 0
+    tab.click("Choose Comice")
+    tab.click("Order this tree")
+    expect newest_order(ann).tree.variety == "Comice" and newest_order(ann).tree.soil is :wet
+  })
+}
+
+test "no bush can go in the basket while the answer for dwarfs is on its way" {
+  play(() => {
+    (_, ann) = (open_nursery(), joined("ann"))
+    tab = ann.open_tab("/")
+    tab.set_network(:late_reply(4s), only: "shop/offers")
+    tab.click("Dwarf")
+    expect is_waiting(tab)
+    wait(1s)
+    expect is_waiting(tab)
+
+    wait(3s)
+    expect tab.is_visible("5 of 11 varieties can be made for this garden.")
+    expect not tab.is_visible("Choose Bramley")
+    tab.click("Choose Discovery")
+    tab.click("Add to basket")
+    tab.click("Basket (1)")
+    expect tab.texts(css(".about small")) == ["Apple · Dwarf, for loam soil"]
+    expect tab.texts(css(".portion")) == ["1 × Discovery on M9"]
   })
 }
