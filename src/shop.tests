@@ -1,5 +1,5 @@
 import test_tabs { BrowserTab, css }
-import server/scenarios { anonymous, becomes_true, wait }
+import server/scenarios { TestClient, anonymous, becomes_true, wait }
 import ./account { joined }
 import ./baskets
 import ./helpers { newest_order, recount }
@@ -104,5 +104,66 @@ test "no bush can go in the basket while the answer for dwarfs is on its way" {
     tab.click("Basket (1)")
     expect tab.texts(css(".about small")) == ["Apple · Dwarf, for loam soil"]
     expect tab.texts(css(".portion")) == ["1 × Discovery on M9"]
+  })
+}
+
+type Move = soil(Soil) | height(Height) | disconnect | delay | reconnect | pause | add | order
+
+// What the server says of this garden, as the shop's buttons and its count.
+fn true_shop(gardener: TestClient, height: Height, soil: Soil) -> (List<Text>, Text) {
+  names = gardener.send(Server.shop.offers(height, soil))
+    .filter(offer => offer.answer is :yes(_))
+    .map(offer => offer.name)
+  (names.sorted(), "{names.size} of 11 varieties can be made for this garden.")
+}
+
+test "whatever the connection does, what's shown, ordered and added is for the garden that's picked" (
+  moves: [Move; 10],
+) {
+  set_time_limit(5m)
+  play(() => {
+    (_, ann) = (open_nursery(), joined("ann"))
+    tab = ann.open_tab("/")
+    var soil = Soil.loam, height = Height.bush
+    var ordered = List<(Height, Soil)>(), added = Set<(Height, Soil)>()
+    for move in moves {
+      match move {
+        :soil(picked) => soil = picked
+        :height(picked) => height = picked
+        :disconnect => tab.set_network(:offline, optional: true)
+        :delay => tab.set_network(:late_reply(4s), only: "shop/offers", optional: true)
+        :reconnect => tab.set_network(:ok)
+        :pause => wait(5s)
+        :add | :order => {}
+      }
+
+      for label in [soil.label, height.label] { tab.click(label) }
+      if is_waiting(tab) { continue }
+      (names, count) = true_shop(ann, height, soil)
+      expect tab.texts(css(".offer:not(.unavailable) h3")).sorted() == names
+      expect tab.is_visible(count)
+      if move is not :add | :order or names.is_empty() { continue }
+
+      tab.set_network(:ok)
+      wait(10s)
+      tab.click("Choose {names[0]}")
+      if move is :add {
+        tab.click("Add to basket")
+        added.add((height, soil))
+      } else {
+        tab.click("Order this tree")
+        ordered.push((height, soil))
+        tab.back()
+      }
+
+      wait(10s)
+    }
+
+    tab.set_network(:ok)
+    expect becomes_true(15s, () => tab.is_visible(true_shop(ann, height, soil).1))
+    orders = ann.send(Server.orders.mine()).reversed()
+    expect orders.map(order => (order.tree.height, order.tree.soil)) == ordered
+    lines = ann.send(Server.baskets.contents()).items.map(item => item.wish.request)
+    expect Set.of(lines.map(request => (request.height, request.soil))) == added
   })
 }
