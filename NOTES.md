@@ -48,6 +48,9 @@ There are none.
 24. Saving a root adds exactly one to its count, once for each failed graft, and changes no other count.
 25. Only a grower can save a root, and doing so never takes away wood that another order has reserved.
 
+### Screens
+26. What's ordered or added to a basket is for the soil and height that are picked.
+
 ## Other rules that a user would notice
 - An order is for one tree. Heights come in four bands, and a root gives exactly one of them.
 - Anyone may join. There are no prices, and no cap on a gardener's open orders.
@@ -57,6 +60,8 @@ There are none.
 - Among equally good trees, the app takes the root that has the most to spare, and then the bridge.
   An order's own saved root comes before that.
 - Orders are numbered from 1, across all gardeners.
+- Until the shop has the answer for the picked soil and height, it says that it's waiting, and shows
+  no trees and no count. It carries on by itself when the answer comes.
 - A gardener gets the tree that they were shown. If that can no longer be made, or no longer needs
   its bridge, nothing is reserved and they're shown what can be made now. The same goes if its variety
   has another name or fruit, or its root or bridge another name.

@@ -2,7 +2,7 @@ import test_tabs { BrowserTab, css }
 import server/scenarios { TestClient, anonymous, becomes_true, wait }
 import ./account { joined }
 import ./baskets
-import ./helpers { newest_order, recount }
+import ./helpers { newest_order, order_tree, recount }
 import ./main { play }
 import ./orders
 import ./sample { open_nursery }
@@ -104,6 +104,24 @@ test "no bush can go in the basket while the answer for dwarfs is on its way" {
     tab.click("Basket (1)")
     expect tab.texts(css(".about small")) == ["Apple · Dwarf, for loam soil"]
     expect tab.texts(css(".portion")) == ["1 × Discovery on M9"]
+  })
+}
+
+test "an open offer waits too, when another height is tried from it" {
+  play(() => {
+    (_, ann) = (open_nursery(), joined("ann"))
+    tab = ann.open_tab("/?soil=chalk")
+    tab.click("Choose Williams")
+    _ = order_tree(joined("bo"), "Conference", :sand)
+    wait(15s)
+    tab.set_network(:offline)
+    tab.click(css("dialog button", text: "Try Standard"))
+    expect is_waiting(tab) and tab.has_text(css("dialog"), waiting)
+
+    tab.set_network(:ok)
+    wait(15s)
+    tab.click("Order this tree")
+    expect newest_order(ann).tree.root == "Wild pear" and newest_order(ann).tree.height is :standard
   })
 }
 

@@ -7,25 +7,32 @@ import widgets/toasts
 import ../../share/garden { Height }
 import ../../src/baskets
 import ../../src/orders
-import ../../src/shop { Offer, Proposal, Reason, Refusal }
+import ../../src/shop { Answer, Proposal, Reason, Refusal }
 import ../../src/trees { Choice }
 import ./order_parts { Explanation }
 import ./tree_drawing { TreeDrawing }
 
-// The offer follows the stock, so it can turn into a refusal while this is open.
-pub view OrderDialog(offer: Offer, on.height: Height, on.close) {
-  <dialog.Dialog class="roomy" aria-label="Order {offer.name}" on.close={on.close()}>
+pub const waiting = "Waiting to hear what can be made for this garden…"
+
+// The answer follows the stock, so it can turn into a refusal while this is open. It's none while
+// the answer for another height is on its way.
+pub view OrderDialog(name: Str, answer: Answer?, on.height: Height, on.close) {
+  <dialog.Dialog class="roomy" aria-label="Order {name}" on.close={on.close()}>
     // Otherwise the note would get the focus, and a phone's keyboard would hide the tree.
-    <h2 tabindex="-1" autofocus>"Your {offer.name} tree"</h2>
-    match offer.answer {
-      :yes(proposal) => {
+    <h2 tabindex="-1" autofocus>"Your {name} tree"</h2>
+    match answer {
+      none => {
+        <p role="status">{waiting}</p>
+        <footer><button on.click={on.close()}>"Close"</button></footer>
+      }
+      some(:yes(proposal)) => {
         <OrderForm proposal={proposal} on.close={on.close()}/>
         <BasketForm proposal={proposal} on.close={on.close()}/>
       }
-      :no(refusal) => {
+      some(:no(refusal)) => {
         <p class="alert warning" role="alert">"This tree can no longer be made."</p>
         <div class="row">
-          <WhyNot name={offer.name} refusal={refusal} on.height={on.height(value)}/>
+          <WhyNot name={name} refusal={refusal} on.height={on.height(value)}/>
         </div>
         <footer><button on.click={on.close()}>"Close"</button></footer>
       }

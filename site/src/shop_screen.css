@@ -6,6 +6,9 @@
   list-style: none;
 }
 
+/* Without this the page would shrink at each pick, and scroll the choices from under the pointer. */
+.room-for-offers { height: 100vh }
+
 .offer { display: flex; flex-direction: column; gap: 0.625rem; margin: 0; padding: 1rem }
 .heading { display: flex; align-items: center; gap: 0.75rem }
 h3 { font-family: var(--font-heading); font-size: 1.2rem; overflow-wrap: anywhere }

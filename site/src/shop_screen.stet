@@ -1,4 +1,5 @@
 // A gardener describes their garden, and sees which varieties can be made for it.
+import calls
 import locale
 import ../../share/garden { Fruit, Height, Soil }
 import ../../src/account
@@ -6,12 +7,13 @@ import ../../src/shop { Offer }
 import ./fruit_art { FruitIcon }
 import ./garden_picker { HeightPicker, SoilPicker }
 import ./layout { Shell }
-import ./order_dialog { OrderDialog, WhyNot }
+import ./order_dialog { OrderDialog, waiting, WhyNot }
 
 view ShopScreen(edit soil: Soil = :loam, edit height: Height = :bush) at "/" in Shell {
-  live offers = await Server.shop.offers(@height, @soil)
+  // This is none from each pick until its answer. If it were awaited, the last garden's would stay.
+  live offers = Server.shop.offers(@height, @soil)
+  live last_offers = calls.keep_previous(@offers)
   live is_grower = await Server.account.is_grower()
-  live possible = @offers.count(offer => offer.answer is :yes(_))
   var chosen_id: Text? = none
 
   <title>"Order a tree"</title>
@@ -26,29 +28,46 @@ view ShopScreen(edit soil: Soil = :loam, edit height: Height = :bush) at "/" in 
   <section aria-label="Varieties">
     <hgroup>
       <h2>"Which fruit?"</h2>
-      if not @offers.is_empty() {
-        <p role="status">
-          "{@possible} of {@offers.size.with_noun("variety", "varieties")} can be made for this garden."
-        </p>
-      }
-    </hgroup>
-    if @offers.is_empty() {
-      <div class="empty">
-        <p>"The nursery hasn't listed any varieties yet."</p>
-        if @is_grower {
-          <a class="button primary" href="/stock">"Set up the stock"</a>
+      <p role="status">
+        match @offers {
+          none => "{waiting}"
+          some(offers) => if not offers.is_empty() { "{how_many(offers)}" }
         }
-      </div>
-    }
-    <ul class="offers">
-      for offer in in_order(@offers) {
-        <OfferCard offer={offer} on.height={@height = value} on.choose={@chosen_id = offer.id}/>
+      </p>
+    </hgroup>
+    if @offers is some(offers) {
+      if offers.is_empty() {
+        <div class="empty">
+          <p>"The nursery hasn't listed any varieties yet."</p>
+          if @is_grower {
+            <a class="button primary" href="/stock">"Set up the stock"</a>
+          }
+        </div>
       }
-    </ul>
+      <ul class="offers">
+        for offer in in_order(offers) {
+          <OfferCard offer={offer} on.height={@height = value} on.choose={@chosen_id = offer.id}/>
+        }
+      </ul>
+    } else {
+      <div class="room-for-offers"></div>
+    }
   </section>
-  if @offers.first_where(offer => offer.id == @chosen_id) is some(offer) {
-    <OrderDialog offer={offer} on.height={@height = value} on.close={@chosen_id = none}/>
+
+  // The dialog stays open while another height is tried from it.
+  if @last_offers.value?.first_where(offer => offer.id == @chosen_id) is some(offer) {
+    <OrderDialog
+      name={offer.name}
+      answer={if @last_offers.is_stale { none } else { offer.answer }}
+      on.height={@height = value}
+      on.close={@chosen_id = none}
+    />
   }
+}
+
+fn how_many(offers: [Offer]) -> Text {
+  possible = offers.count(offer => offer.answer is :yes(_))
+  "{possible} of {offers.size.with_noun("variety", "varieties")} can be made for this garden."
 }
 
 // Those that can be made come first. Otherwise they go by fruit, and then by name.
