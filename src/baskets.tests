@@ -424,6 +424,43 @@ test "a quantity that's typed just before the press never orders the old one" {
   })
 }
 
+fn press_order(tab: BrowserTab) { tab.click(css("footer .primary")) }
+
+// The varieties that the order's refusal names.
+fn to_correct(tab: BrowserTab) -> List<Text> {
+  refusal = tab.texts(css("form:has(textarea) [role=alert]")).join(" ")
+  varieties.filter(name => refusal.contains(name))
+}
+
+const varieties: List<Text> = ["Discovery", "Bramley"]
+
+test "nothing is ordered while a line shows a quantity that was refused" {
+  play(() => {
+    (grower, ann) = (open_nursery(), joined("ann"))
+    put_in_basket(ann, 5, "Discovery")
+    put_in_basket(ann, 2, "Bramley")
+    tab = ann.open_tab("/basket")
+    typed = each("0", "101", "abc", "")
+    tab.type(quantity_of("Discovery"), typed)
+    if each(false, true) { tab.press("tab") }
+    for _ in 0..2 {
+      press_order(tab)
+      wait(1s)
+      expect reserves_nothing(grower) and lines(ann) == ["5 Discovery", "2 Bramley"]
+      expect tab.address() == "/basket" and tab.value(quantity_of("Discovery")) == typed
+      expect to_correct(tab) == ["Discovery"]
+    }
+
+    tab.type(quantity_of("Discovery"), "2")
+    press_order(tab)
+    wait(1s)
+    if tab.address() == "/basket" { press_order(tab) }
+    expect ann.send(Server.orders.mine()).reversed().map(order => order.tree.variety)
+      == ["Discovery", "Discovery", "Bramley", "Bramley"]
+    expect counts(grower, "M26") == (18, 4)
+  })
+}
+
 test "the basket's lines, its notice and its note's box are as wide as each other" {
   play(() => {
     (_, ann) = (open_nursery(), joined("ann"))
