@@ -461,6 +461,73 @@ test "nothing is ordered while a line shows a quantity that was refused" {
   })
 }
 
+table Entry | typed: Str {
+  one       | "1"
+  two       | "2"
+  five      | "5"
+  zero      | "0"
+  negative  | "-1"
+  too_many  | "100"
+  huge      | "99999999999999999999"
+  fraction  | "1.5"
+  word      | "abc"
+  blank     | ""
+}
+
+type Row = Int where 0 <= it <= 1
+
+type Move =
+  | enter(Row, Entry)
+  | leave_field
+  | press_enter
+  | add_elsewhere(Row)
+  | delay
+  | disconnect
+  | pause
+  | order
+
+test "whatever is typed, and whatever the connection does, just the quantities shown are ordered" (
+  moves: [Move; 8],
+) {
+  set_time_limit(5m)
+  play(() => {
+    (_, ann) = (open_nursery(), joined("ann"))
+    put_in_basket(ann, 5, "Discovery")
+    put_in_basket(ann, 2, "Bramley")
+    tab = ann.open_tab("/basket")
+    for move in moves {
+      match move {
+        :enter(row, entry) => tab.type(quantity_of(varieties[row]), entry.typed)
+        :leave_field => tab.click(css("textarea"))
+        :press_enter => tab.press_in(quantity_of("Discovery"), "enter")
+        :add_elsewhere(row) => put_in_basket(ann, 1, varieties[row])
+        :delay => tab.set_network(:late_request(3s), optional: true)
+        :disconnect => tab.set_network(:offline, optional: true)
+        :pause => wait(40s)
+        :order => if orders_as_shown(tab, ann) { return }
+      }
+    }
+
+    if orders_as_shown(tab, ann) { return }
+
+    // Whatever went before, it can be put right. One press may be stopped to point out a change.
+    for name in varieties { set_on_page(tab, name, 3) }
+    expect orders_as_shown(tab, ann) or orders_as_shown(tab, ann)
+  })
+}
+
+// Presses the order button, and returns whether that ordered anything.
+fn orders_as_shown(tab: BrowserTab, gardener: TestClient) -> Bool {
+  shown = varieties.map(name => tab.value(quantity_of(name)))
+  press_order(tab)
+  tab.set_network(:ok)
+  wait(40s)
+  mine = gardener.send(Server.orders.mine())
+  if mine.is_empty() { return false }
+  expect varieties.map(name => "{mine.count(order => order.tree.variety == name)}") == shown
+  true
+}
+
 test "the basket's lines, its notice and its note's box are as wide as each other" {
   play(() => {
     (_, ann) = (open_nursery(), joined("ann"))
