@@ -50,6 +50,7 @@ There are none.
 
 ### Screens
 26. What's ordered or added to a basket is for the soil and height that are picked.
+27. A basket is ordered only in the quantities on its screen.
 
 ## Other rules that a user would notice
 - An order is for one tree. Heights come in four bands, and a root gives exactly one of them.
@@ -77,6 +78,9 @@ There are none.
     That never happens to one that needs no bridge, or with the sample's woods.
   - A line whose variety is off offer, or gone from the stock list, says so, and the basket isn't
     planned until it's removed. One whose variety was renamed since the line was added shows both names.
+  - A quantity is saved when its field is left, or at Enter. One that's refused, as 0 is, stays in its
+    field with the reason. While any line shows one that hasn't been accepted, even if it's only on
+    its way, the order button orders nothing, and names those lines.
   - Ordering takes one optional note, and empties the basket. It's refused as a single order is, and
     also if the lines have changed or fewer bridges would do.
   - Each tree becomes an ordinary order with the note in its diary, numbered in the order of the lines.

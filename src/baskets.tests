@@ -356,7 +356,9 @@ test "a line shows how many go on each root and bridge, and can be changed or re
 
     set_on_page(tab, "Stella", 0)
     expect tab.screen().contains("Enter a quantity of 1 or more.")
-    expect lines(ann) == ["5 Williams", "1 Stella"] and tab.value(quantity_of("Stella")) == "1"
+    expect lines(ann) == ["5 Williams", "1 Stella"] and tab.value(quantity_of("Stella")) == "0"
+    set_on_page(tab, "Stella", 1)
+    expect not tab.screen().contains("Enter a quantity of 1 or more.")
     tab.click("Remove Williams (Bush, for loam soil)")
     tab.click("Order 1 tree")
     expect tab.address() == "/trees/1" and newest_order(ann).tree.variety == "Stella"
@@ -461,6 +463,73 @@ test "nothing is ordered while a line shows a quantity that was refused" {
   })
 }
 
+test "a line whose quantity was refused can be removed, and the rest ordered" {
+  play(() => {
+    (_, ann) = (open_nursery(), joined("ann"))
+    put_in_basket(ann, 5, "Discovery")
+    put_in_basket(ann, 2, "Bramley")
+    tab = ann.open_tab("/basket")
+    tab.type(quantity_of("Discovery"), "0")
+    if each(false, true) { tab.press("tab") }
+    tab.click("Remove Discovery (Bush, for loam soil)")
+    expect lines(ann) == ["2 Bramley"] and not tab.is_visible("Dismiss")
+    tab.click("Order 2 trees")
+    expect tab.address() == "/lots/1"
+  })
+}
+
+test "a quantity that couldn't be sent stops the order until it's entered again" {
+  play(() => {
+    (grower, ann) = (open_nursery(), joined("ann"))
+    put_in_basket(ann, 5, "Discovery")
+    put_in_basket(ann, 2, "Bramley")
+    tab = ann.open_tab("/basket")
+    tab.set_network(:offline)
+    set_on_page(tab, "Bramley", 1)
+    wait(1m)
+    tab.set_network(:ok)
+    wait(20s)
+    tab.click("Order 7 trees")
+    expect reserves_nothing(grower) and to_correct(tab) == ["Bramley"]
+
+    tab.press_in(quantity_of("Bramley"), each("tab", "enter"))
+    tab.click("Order 6 trees")
+    expect counts(grower, "Discovery").1 == 5 and counts(grower, "Bramley").1 == 1
+  })
+}
+
+test "a quantity that's typed while another is on its way isn't lost" {
+  play(() => {
+    (_, ann) = (open_nursery(), joined("ann"))
+    put_in_basket(ann, 5, "Discovery")
+    tab = ann.open_tab("/basket")
+    tab.set_network(:late_request(1s))
+    set_on_page(tab, "Discovery", 3)
+    last = each(4, 5)
+    set_on_page(tab, "Discovery", last)
+    wait(5s)
+    tab.click("Order 3 trees")
+    expect to_correct(tab) == ["Discovery"] and tab.value(quantity_of("Discovery")) == "{last}"
+    tab.press_in(quantity_of("Discovery"), "enter")
+    tab.click("Order {last} trees")
+    expect ann.send(Server.orders.mine()).size == last
+  })
+}
+
+test "a slow press still lands, though the line's refusal comes while the button is down" {
+  play(() => {
+    (_, ann) = (open_nursery(), joined("ann"))
+    put_in_basket(ann, 5, "Discovery")
+    tab = ann.open_tab("/basket")
+    tab.type(quantity_of("Discovery"), each("0", "abc"))
+    tab.point_at("Order 5 trees", 20.0, 5.0)
+    tab.pointer_down()
+    wait(200ms)
+    tab.pointer_up()
+    expect to_correct(tab) == ["Discovery"]
+  })
+}
+
 table Entry | typed: Str {
   one       | "1"
   two       | "2"
@@ -510,8 +579,9 @@ test "whatever is typed, and whatever the connection does, just the quantities s
 
     if orders_as_shown(tab, ann) { return }
 
-    // Whatever went before, it can be put right. One press may be stopped to point out a change.
-    for name in varieties { set_on_page(tab, name, 3) }
+    // Whatever went before, it can be put right. Each line's save, and the order, may be stopped
+    // once to point out a change that was made elsewhere.
+    for name in varieties + varieties { set_on_page(tab, name, 3) }
     expect orders_as_shown(tab, ann) or orders_as_shown(tab, ann)
   })
 }
