@@ -13,20 +13,24 @@ pub fn joined(name: Str) -> TestClient {
 }
 
 // `mailbox` is the part of their address before the @.
-pub fn joined_as(name: Str, mailbox: Str) -> TestClient {
+pub fn joined_as(name: Str, mailbox: Str) -> TestClient { joined_at(name, "{mailbox}@example.com") }
+
+pub fn joined_at(name: Str, address: Str) -> TestClient {
   since = checkpoint()
-  _ = post_join(name, mailbox, none)
-  as_user(mailbox).with_login(post_join(name, mailbox, mailed_code(mailbox, since)))
+  _ = post_join(name, address, none)
+  as_user(address.cut('@').0).with_login(post_join(name, address, code_for(address, since)))
 }
 
-fn post_join(name: Str, mailbox: Str, code: Text?) -> Reply {
-  anonymous().post_call(Server.account.join(name, "{mailbox}@example.com", "a-password", code))
+fn post_join(name: Str, address: Str, code: Text?) -> Reply {
+  anonymous().post_call(Server.account.join(name, address, "a-password", code))
 }
+
+pub fn mailed_code(name: Str, since: Checkpoint) -> Text { code_for("{name}@example.com", since) }
 
 // Returns the code in the newest mail to them, which starts with that or with a link that ends in
 // it.
-pub fn mailed_code(name: Str, since: Checkpoint) -> Text {
-  to_them: Text = "MAIL {name.lower_ascii()}@example.com"
+fn code_for(address: Str, since: Checkpoint) -> Text {
+  to_them: Text = "MAIL {address.lower_ascii()}"
   expect becomes_true(20s, () => not since.outgoing_calls(to_them).is_empty())
   line = copy last_as_reply(since.outgoing_calls(to_them)).body.lines()[0]
   Text(line.cut('#').1 else line)
@@ -77,10 +81,10 @@ test "signing in takes the right password, which its owner can change" with scen
 test "nobody joins without the code that was mailed to their address" with scenarios {
   play(() => {
     since = checkpoint()
-    _ = post_join("ann", "ann", none)
+    _ = post_join("ann", "ann@example.com", none)
     code = if anyone_may_join { mailed_code("ann", since) } else { "" }
     refusal = if anyone_may_join { "That code is wrong" } else { "You need an invitation" }
-    expect post_join("bo", "bo", code).contains(refusal)
+    expect post_join("bo", "bo@example.com", code).contains(refusal)
     expect anonymous().send(Server.account.sign_in("bo@example.com", "a-password")) fails _
   })
 }

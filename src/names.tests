@@ -1,8 +1,8 @@
 // People choose their own names, so a name can't be what tells them apart.
-import test_tabs { css }
+import test_tabs { BrowserTab, css }
 import server/scenarios { TestClient }
-import ./account { joined_as }
-import ./helpers { order_tree }
+import ./account { joined_as, joined_at }
+import ./helpers { order_lot, order_tree }
 import ./main { play }
 import ./people { id_of }
 import ./roles { Role }
@@ -96,5 +96,75 @@ test "whatever people are called, and whatever their roles become, it's clear wh
         expect tab.texts(css(".address")) == addresses
       }
     }
+  })
+}
+
+// ## How an address is drawn
+
+// The word that's drawn at an element's left edge. A double click selects it, and it's read by
+// pasting it on another screen.
+fn leftmost_word(tab: BrowserTab, target: Str) -> Text {
+  tab.point_at(target, 6.0, 8.0)
+  tab.double_click(target)
+  tab.press("ctrl+c")
+  tab.visit("/orders")
+  tab.press_in(css("input[type=search]"), "ctrl+v")
+  tab.value(css("input[type=search]"))
+}
+
+// Each screen that shows who placed lot 1, and whether it's in the dialog for canceling.
+const places: List<(Text, Bool)> = [
+  ("/people", false), ("/bench", false), ("/orders", false), ("/trees/1", false),
+  ("/lots/1", false), ("/trees/1", true), ("/lots/1", true),
+]
+
+// The address is whole, on a line of its own under the name, and runs from left to right.
+fn expect_plain_address(tab: BrowserTab, address: Str) {
+  for (path, is_in_dialog) in places {
+    tab.visit(path)
+    if is_in_dialog {
+      tab.click(css("main button", showing: if path == "/lots/1" { "lot's" } else { "gardener's" }))
+    }
+
+    part = match path {
+      _ if is_in_dialog => "dialog"
+      "/people" => "main li:last-child"
+      "/bench" | "/orders" => "tbody tr:first-child"
+      else => "hgroup"
+    }
+
+    shown = css("{part} .address")
+    expect tab.texts(shown) == [address]
+    (name, box) = (tab.bounding_box(css("{part} bdi")), tab.bounding_box(shown))
+    expect box.y >= name.y + name.height - 1.0 and not tab.overflows_horizontally(css("html"))
+
+    // A link covers each row of all orders, so nothing can be selected there.
+    if path == "/orders" { continue }
+    word = leftmost_word(tab, shown)
+    expect not word.is_empty() and address.starts_with(word)
+  }
+}
+
+test "a stranger whose name turns text around can't appear under Em's address" {
+  set_time_limit(3m)
+  play(() => {
+    (grower, _) = (open_nursery(), joined_as("Em Smith", "em.smith"))
+    name = "Em Smith {each("\u{202e}", "\u{2069}\u{202e}")}"
+    _ = order_lot(joined_at(name, "moc.elpmaxe@htims.me"), 2, "Bramley")
+    expect_plain_address(grower.open_tab("/"), "moc.elpmaxe@htims.me")
+  })
+}
+
+test "People sets each address apart from its name, and a Hebrew name runs from right to left" {
+  play(() => {
+    grower = open_nursery()
+    _ = joined_as("Em Smith (em.smith@example.com)", "other")
+    _ = joined_as("נועה כהן", "noa")
+    tab = grower.open_tab("/people")
+    expect tab.texts(css("main bdi"))
+      == ["Head grower", "Em Smith (em.smith@example.com)", "נועה כהן"]
+    expect tab.texts(css(".address"))
+      == ["admin@example.com", "other@example.com", "noa@example.com"]
+    expect leftmost_word(tab, css("main li:last-child bdi")) == "כהן"
   })
 }
