@@ -168,3 +168,38 @@ test "People sets each address apart from its name, and a Hebrew name runs from 
     expect leftmost_word(tab, css("main li:last-child bdi")) == "כהן"
   })
 }
+
+// What a name can do to the text around it: each of Unicode's controls of direction, the ends of
+// lines, scripts that run right to left, and a long word.
+table Piece     | typed: Str {
+  embed_ltr     | "\u{202a}"
+  embed_rtl     | "\u{202b}"
+  end_embedding | "\u{202c}"
+  override_ltr  | "\u{202d}"
+  override_rtl  | "\u{202e}"
+  isolate_ltr   | "\u{2066}"
+  isolate_rtl   | "\u{2067}"
+  isolate_auto  | "\u{2068}"
+  end_isolate   | "\u{2069}"
+  marks         | "\u{200e}\u{200f}\u{61c}"
+  line_end      | "\n\u{85}\u{2028}"
+  paragraph_end | "\u{2029}"
+  hebrew        | "נועה"
+  arabic        | "نور"
+  brackets      | " (em@example.com) "
+  long_word     | "WWWWWWWWWWWWWWWWWWWWWWWW"
+}
+
+test "whatever a name holds, its address is drawn as it was typed, and apart from it" (
+  pieces: [Piece; 4],
+  is_phone: Bool,
+) {
+  set_time_limit(5m)
+  play(() => {
+    tab = open_nursery().open_tab("/")
+    if is_phone { tab.resize(390, 800) }
+    name = "Em" + pieces.map(piece => piece.typed).join("")
+    _ = order_lot(joined_at(name, "1st.name@2nd.example"), 2, "Bramley")
+    expect_plain_address(tab, "1st.name@2nd.example")
+  })
+}
