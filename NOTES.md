@@ -51,6 +51,7 @@ There are none.
 ### Screens
 26. What's ordered or added to a basket is for the soil and height that are picked.
 27. A basket is ordered only in the quantities on its screen.
+28. No name can change how an email address reads.
 
 ## Other rules that a user would notice
 - An order is for one tree. Heights come in four bands, and a root gives exactly one of them.
@@ -143,8 +144,9 @@ There are none.
 - Names needn't differ. Each diary line that shows an author is marked "From the gardener" or "From
   the nursery". That goes by who wrote it, and not by their name or role, so on a grower's own order
   their lines are the gardener's.
-- Growers see the gardener's email address beside the name on an order's screen, the bench list and
-  the list of all orders. That list isn't searched by address.
+- Growers see an email address on a line of its own under the name: on People, the bench list, the
+  list of all orders, an order's or a lot's screen, and the dialog for canceling orders together. The
+  list of all orders isn't searched by address. A name may be in any script, and is kept as typed.
 - A gardener is emailed when their tree is ready or goes on hold, and when the nursery cancels it or
   writes to them. The email waits two minutes, and isn't sent if it's no longer true. Taking back
   "collected" makes the tree ready again, so they may be told that twice.

@@ -34,9 +34,13 @@ dialog h2:focus { outline: none }
 /* A drawing, with words next to it where there's room. */
 .beside { display: grid; grid-template-columns: repeat(auto-fit, minmax(min(18rem, 100%), 1fr)); gap: 1.5rem; align-items: start }
 
-/* An address has a look of its own, so that a name can't pass for one. */
-.address { color: var(--muted-foreground); font-size: 0.9em; font-style: italic; overflow-wrap: anywhere }
-td .address { display: block }
+/* A name can close its <bdi>, and turn the text that follows around, but only as far as the end of
+   its box. The box also cuts off accents that are piled up to cover an address. */
+bdi { display: inline-block; max-width: 100%; overflow: clip; overflow-wrap: anywhere; vertical-align: top }
+bdi:has(+ .address) { color: var(--foreground) }
+
+/* An address has a line and a look of its own, so that a name can't pass for one. */
+.address { display: block; color: var(--muted-foreground); font-size: 0.9em; font-style: italic; overflow-wrap: anywhere }
 
 /* This is raised above a link that covers its row. */
 td .lot-link { position: relative; z-index: 1; font-size: 0.85em }

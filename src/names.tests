@@ -187,18 +187,18 @@ table Piece     | typed: Str {
   hebrew        | "נועה"
   arabic        | "نور"
   brackets      | " (em@example.com) "
-  long_word     | "WWWWWWWWWWWWWWWWWWWWWWWW"
+  long_word     | "WWWWWWWWWWWWWWWWWWWWWWWWWWWWWWWWWWWWWWWWWWWWWWWW"
 }
 
-test "whatever a name holds, its address is drawn as it was typed, and apart from it" (
-  pieces: [Piece; 4],
-  is_phone: Bool,
-) {
+test "whatever a name holds, its address is drawn as it was typed, and apart from it" {
   set_time_limit(5m)
   play(() => {
     tab = open_nursery().open_tab("/")
-    if is_phone { tab.resize(390, 800) }
-    name = "Em" + pieces.map(piece => piece.typed).join("")
+    piece = each(Piece.all)
+    if piece is :long_word | :brackets { tab.resize(390, 800) }
+
+    // Each comes both inside the name's isolate, and after the name has ended that.
+    name = "Em{piece.typed}\u{2069}\u{2069}{piece.typed}"
     _ = order_lot(joined_at(name, "1st.name@2nd.example"), 2, "Bramley")
     expect_plain_address(tab, "1st.name@2nd.example")
   })

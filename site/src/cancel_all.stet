@@ -3,7 +3,7 @@ import calls
 import widgets/dialog
 import ../../src/clearing { Batch }
 import ../../src/lots
-import ./order_parts { Gardener }
+import ./order_parts { NameAndAddress }
 
 fn title_for(batch: Batch) -> Str {
   if batch.lot is none { "Cancel this gardener's orders" } else { "Cancel this lot's trees" }
@@ -39,7 +39,7 @@ view CancelAllDialog(name: Str, address: Str, batch: Batch, on.close) {
       }
     >
       <div class="stack">
-        <p><Gardener name={name} address={address}/></p>
+        <p><NameAndAddress name={name} address={address}/></p>
         <p class="alert warning" role="status">
           "{@count.with_noun("order", "orders")} will be canceled."
         </p>

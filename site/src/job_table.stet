@@ -4,7 +4,7 @@ import extra/data_table { Column, Query }
 import ../../share/stages { Stage }
 import ../../src/bench { Job }
 import ./marking { Failure, StepButtons }
-import ./order_parts { garden_of, Gardener, LotLink }
+import ./order_parts { garden_of, LotLink, NameAndAddress }
 import ./ticking { Ticks }
 
 data JobLine { number: Int, variety: Text, bridge: Text, root: Text, garden: Text, gardener: Text }
@@ -81,7 +81,7 @@ pub view JobTable(
           <span class="badge warning">{line.bridge}</span>
         }
         "gardener" => {
-          <Gardener name={line.gardener} address={job.address}/>
+          <NameAndAddress name={line.gardener} address={job.address}/>
           if not job.note.is_empty() { <q class="note">{job.note}</q> }
         }
         "actions" => <div class="mark">

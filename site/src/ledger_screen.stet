@@ -5,7 +5,7 @@ import extra/data_table { Column, FilterOption, Query }
 import ../../share/stages { Stage }
 import ../../src/ledger { Listed }
 import ./layout { Shell }
-import ./order_parts { Gardener, LotLink, StageBadge }
+import ./order_parts { LotLink, NameAndAddress, StageBadge }
 import ./tree_drawing
 
 data LedgerLine {
@@ -89,7 +89,7 @@ view LedgerScreen(
           <a class="row-link" href="/trees/{line.number}">"No. {line.number}"</a>
           if line.lot is some(lot) { <div><LotLink lot={lot}/></div> }
         }
-        "gardener" => <Gardener name={line.gardener} address={line.address}/>
+        "gardener" => <NameAndAddress name={line.gardener} address={line.address}/>
         "stage" => <StageBadge stage={line.stage}/>
         else => "{@table.cell_text(line, field)}"
       }

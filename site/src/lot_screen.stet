@@ -4,7 +4,7 @@ import ../../src/desk
 import ../../src/lots
 import ./cancel_all { CancelAllButton }
 import ./layout { Shell }
-import ./order_parts { Gardener, TreeRow }
+import ./order_parts { NameAndAddress, TreeRow }
 
 view LotScreen(number: Int) at "/lots/{number}" in Shell {
   live lot = await Server.lots.one(number)
@@ -19,7 +19,7 @@ view LotScreen(number: Int) at "/lots/{number}" in Shell {
       <h1>"Lot {number}"</h1>
       <p>
         "{@lot.trees.size} trees, ordered together"
-        if @at_desk is some(found) { " · " <Gardener name={@name} address={found.address}/> }
+        if @at_desk is some(found) { " · " <NameAndAddress name={@name} address={found.address}/> }
       </p>
     </hgroup>
     <div>

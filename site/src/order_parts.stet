@@ -10,9 +10,9 @@ import ./tree_drawing
 
 pub view StageBadge(stage: Stage) { <span class="badge {stage.tone}">{stage.label}</span> }
 
-// Two gardeners can have the same name, so growers see the address too. The <bdi> keeps a name that
-// runs right to left from reordering it.
-pub view Gardener(name: Str, address: Str) {
+// Two people can have the same name, so growers see the address too. Draw every address with this,
+// whose styles keep the name from changing how it reads.
+pub view NameAndAddress(name: Str, address: Str) {
   <bdi>{name}</bdi> " " <span class="address">{address}</span>
 }
 

@@ -9,7 +9,7 @@ import ./cancel_all { CancelAllButton }
 import ./diary_view { Diary }
 import ./layout { Shell }
 import ./marking { DirectGraftNotice, Failure, FailureDialog, StepButtons }
-import ./order_parts { Explanation, garden_of, Gardener, LotLink }
+import ./order_parts { Explanation, garden_of, LotLink, NameAndAddress }
 import ./tree_drawing { TreeDrawing }
 
 view OrderScreen(number: Int) at "/trees/{number}" in Shell {
@@ -26,7 +26,7 @@ view OrderScreen(number: Int) at "/trees/{number}" in Shell {
         "Order {number} · {garden_of(@order.tree)}"
         if @order.lot is some(lot) { " · " <LotLink lot={lot}/> }
         if @at_desk is some(found) {
-          " · " <Gardener name={@order.gardener} address={found.address}/>
+          " · " <NameAndAddress name={@order.gardener} address={found.address}/>
         }
       </p>
     </hgroup>

@@ -3,6 +3,7 @@ import ../../src/account
 import ../../src/people { Person }
 import ../../src/roles { Role }
 import ./layout { Field, Shell }
+import ./order_parts { NameAndAddress }
 
 view PeopleScreen() at "/people" in Shell {
   live everyone = await Server.people.list()
@@ -41,7 +42,7 @@ view PeopleScreen() at "/people" in Shell {
 view PersonRow(person: Person, is_admin: Bool) {
   <li tabindex="-1">
     <div>
-      "{person.name} ({person.email})"
+      <NameAndAddress name={person.name} address={person.email}/>
       <small>
         {person.role.name}
         if person.is_invited { ", invited" }
