@@ -343,3 +343,60 @@ test "a grower is told of a ticked order that has got other wood, or has left an
     expect tab.is_visible("0 orders ticked") and not stages(ann).has(:grafted)
   })
 }
+
+// ## Pages
+
+// Opens the bench list with this many Bramleys to graft, at 25 to a page.
+fn long_bench(grower: TestClient, gardener: TestClient, size: Int) -> BrowserTab {
+  for name in ["Bramley", "M26"] { recount(grower, name, 500) }
+  for quantity in [100, size - 100] { _ = order_lot(gardener, quantity, "Bramley") }
+  tab = grower.open_tab("/bench")
+  tab.type("Rows per page", "25")
+  tab
+}
+
+fn showing(tab: BrowserTab) -> List<Int> {
+  tab.texts(css("a[aria-label^='Open order']"))
+    .filter_map(text => text.replace("No. ", "").to_int())
+}
+
+fn can_press(tab: BrowserTab, label: Str) -> Bool {
+  tab.is_visible(label) and tab.is_enabled(label)
+}
+
+// Every order that the grower can page to, from the first page to the last.
+fn reachable(tab: BrowserTab) -> List<Int> {
+  while can_press(tab, "Previous page") { tab.click("Previous page") }
+  var found = showing(tab)
+  while can_press(tab, "Next page") {
+    tab.click("Next page")
+    found.append(showing(tab))
+  }
+
+  found
+}
+
+fn from_to(first: Int, last: Int) -> List<Int> { List.filled_by(last - first + 1, i => first + i) }
+
+test "the pages stay when a mark leaves 100 orders at 25 to a page" {
+  play(() => {
+    tab = long_bench(open_nursery(), joined("ann"), 101)
+    tab.click("Page 2")
+    tab.click("Mark grafted: order 26")
+    expect showing(tab) == from_to(27, 51) and tab.is_visible("26–50 of 100")
+    expect reachable(tab) == from_to(1, 25) + from_to(27, 101)
+  })
+}
+
+test "the list shows orders again when the only one on its last page is canceled" {
+  play(() => {
+    (grower, ann) = (open_nursery(), joined("ann"))
+    tab = long_bench(grower, ann, 101)
+    tab.click("Page 5")
+    expect showing(tab) == [101]
+    ann.send(canceling(newest_order(ann)))
+    wait(15s)
+    expect showing(tab) == from_to(76, 100) and tab.is_visible("76–100 of 100")
+    expect reachable(tab) == from_to(1, 100)
+  })
+}
