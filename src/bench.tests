@@ -400,3 +400,61 @@ test "the list shows orders again when the only one on its last page is canceled
     expect reachable(tab) == from_to(1, 100)
   })
 }
+
+table PageSize | rows: Int {
+  ten          | 10
+  twenty_five  | 25
+  fifty        | 50
+  hundred      | 100
+}
+
+// A few orders or many, so that the list ends up on each side of each size of page.
+table Amount | orders: Int {
+  one        | 1
+  few        | 15
+  half       | 50
+  most       | 90
+}
+
+type Move = resize(PageSize) | next_page | order(Amount) | graft(Amount) | recount(Amount)
+
+test "however a stage's length changes, its list says how long it is and can be paged through" (
+  moves: [Move; 4],
+) {
+  set_time_limit(5m)
+  play(() => {
+    (grower, ann) = (open_nursery(), joined("ann"))
+    tab = long_bench(grower, ann, 101)
+    for move in moves {
+      match move {
+        :resize(size) => if tab.is_visible("Rows per page") {
+          tab.type("Rows per page", "{size.rows}")
+        }
+        :next_page => if can_press(tab, "Next page") { tab.click("Next page") }
+        :order(amount) => {
+          recount(grower, "M26", 500)
+          _ = order_lot(ann, amount.orders, "Bramley")
+        }
+        :graft(amount) => {
+          numbers = waiting(ann)
+          if numbers.size < amount.orders { continue }
+          _ = grower.send(Server.bench.mark_all(ticked(grower, numbers[..amount.orders]), :graft))
+        }
+        :recount(amount) => recount(grower, "M26", amount.orders)
+      }
+
+      wait(5s)
+      (shown, size) = (showing(tab).size, waiting(ann).size)
+      expect shown == size or (shown > 0 and tab.screen().contains(" of {size}\n"))
+    }
+
+    expect reachable(tab) == waiting(ann)
+  })
+}
+
+fn waiting(gardener: TestClient) -> List<Int> {
+  gardener.send(Server.orders.mine())
+    .reversed()
+    .filter(order => order.stage is :waiting)
+    .map(order => order.number)
+}
