@@ -52,6 +52,7 @@ There are none.
 26. What's ordered or added to a basket is for the soil and height that are picked.
 27. A basket is ordered only in the quantities on its screen.
 28. No name can change how an email address reads.
+29. Every open order can be reached on the bench list without a reload.
 
 ## Other rules that a user would notice
 - An order is for one tree. Heights come in four bands, and a root gives exactly one of them.
@@ -118,7 +119,9 @@ There are none.
     their ticks.
   - "Undo" takes back all of those marks or none, and each order's screen takes back its own.
 - A count is at most 1,000,000. "Grafted" can't be taken back, or a root saved, if that would pass it.
-- The bench list shows and prints 100 orders to a page. Its totals of wood are for all the pages.
+- The bench list shows and prints 100 orders to a page, unless the grower picks fewer. Whenever a
+  stage has more than are showing, it says how many, and has page buttons. Its totals of wood are for
+  all the pages.
 - A graft that fails loses all its pieces, unless its root is saved. The order gets fresh wood, or goes
   on hold. No failure can be taken back.
 - A grower who marks one graft as failed, on the bench list or the order's screen, can say that its

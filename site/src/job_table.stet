@@ -91,7 +91,7 @@ pub view JobTable(
       }
     }
   </data_table.Table>
-  if jobs.size > page_size { <data_table.Footer table={@table} label="Pages"/> }
+  if @table.page_count > 1 { <data_table.Footer table={@table} label="Pages"/> }
 }
 
 // An order that's on hold can't be marked, so it can't be ticked.
