@@ -14,10 +14,10 @@ It needs Stet, and Node 22.15 or later.
 
 Open http://127.0.0.1:8081 and sign in with those. Under Stock, add your wood or load the sample nursery. Anyone can join as a gardener, with a code that's mailed to them, and `stet run` prints that mail. Admins make growers on the People screen, and can demote or disable each other.
 
-To check a change, run `stet prove --thorough` and then `stet test --thorough --scripts`. Two tests of the layout need Chromium, and `--skip-without-chromium` leaves them out. After changing a saved type, run `stet accept`.
+To check a change, run `stet prove --thorough` and then `stet test --thorough --scripts`. The tests of the layout and of how addresses are drawn need Chromium, and `--skip-without-chromium` leaves them out. After changing a saved type, run `stet accept`.
 
 ## What's proved, and what's only tested
-The proofs are about what the server saves and sends. Nothing is proved of what the page then shows, even where a rule below names a screen. [REVIEWS.md](REVIEWS.md) has the bugs that were found there.
+The proofs are about what the server saves and sends. Nothing is proved of what the page then shows, even where a rule below names a screen. [REVIEWS.md](REVIEWS.md) has the bugs that were found there, and says which are still open.
 
 ### Proved of every change
 These are in src/rules.stet, so they cover any mutation that's added later. Each is also checked on every save.
@@ -72,7 +72,7 @@ A † marks what also needs valid rows.
 - The privacy proof covers only the six calls under "Privacy". It leaves out another's diary changing while a gardener looks at their own order. A gardener can also tell how many orders there are from their own order's number, from the shop that wood has been taken, and from a basket how many of a tree could be made, up to 100.
 
 ### Only tested
-- Everything on the page, signing in, roles and the emails.
+- Everything on the page, including the rules for screens in NOTES.md, and signing in, roles and the emails.
 - The reason that the shop gives for a no, and its warning of a last piece. That the bench list has no order twice and names the most plentiful direct root, its notes, the counts on the stock list, the count of orders that name a wood, and the list of all orders.
 - That a basket is answered at all, and isn't called too tangled: when it needs no bridge, with the sample's woods at any counts, and in small nurseries, where it's compared with trying every way. That a basket of one gets the shop's tree.
 - Adding, changing and removing a basket's lines, its limits, its notes of what was renamed, and that nobody else can see it. That each of its orders gets the note.
@@ -83,7 +83,7 @@ A † marks what also needs valid rows.
 - That a renamed wood adds just one line to a diary, and that other edits add none. That each order that's canceled with others gets its line, and that only a grower can do that.
 - What the other diary lines say, that each query opens a diary as the real caller, and that no other route shows a gardener what's another's, such as an email address.
 
-The tests include gardeners racing for the last root, stale screens, lost replies and crashes. src/state.tests breaks each rule on purpose. In src/season.tests, three gardeners and a grower act at random, and after each action the offers, baskets, lots, orders, counts and bench list have to agree with the test's own books, as do the diaries' renamings at the end. In src/names.tests, people with misleading names write to each other while their roles change.
+The tests include gardeners racing for the last root, stale screens, lost replies and crashes. src/state.tests breaks each rule on purpose. In src/season.tests, three gardeners and a grower act at random, and after each action the offers, baskets, lots, orders, counts and bench list have to agree with the test's own books, as do the diaries' renamings at the end. In src/names.tests, people with misleading names write to each other while their roles change, and each address is read as Chromium draws it. On the list of all orders, only its place under the name is checked, and not its direction. src/links.tests follows the links on each signed-in screen. The shop and the basket are used at random on a failing connection, and the bench list is paged while its length changes.
 
 ## How large a nursery it suits
 These were timed by hand, with 12 roots that nearly every variety joins. With 300 varieties, the shop answers in 10 to 60 ms, and a recount that moves 15,000 orders takes 1.3 s. The shop's time grows with the square of the varieties, and is up to 0.6 s with 1,000 of them. Each open screen asks again after every save, so a nursery of that size would need the planner to index its roots and bridges.

@@ -1,5 +1,8 @@
 # Reviews
 
+Bugs 4, 7 and 8 are still open, and the others are mended. The owner has answered the questions: today's
+behavior stands for each.
+
 ## 2027-01-09, of commit 4d40cfa
 Four bugs, all on the page. I found none in the server's answers or in what it saves.
 
