@@ -19,7 +19,9 @@ view LotScreen(number: Int) at "/lots/{number}" in Shell {
       <h1>"Lot {number}"</h1>
       <p>
         "{@lot.trees.size} trees, ordered together"
-        if @at_desk is some(found) { " · " <NameAndAddress name={@name} address={found.address}/> }
+        if @at_desk is some(found) {
+          " · " <NameAndAddress name={@name} address={found.address}/>
+        }
       </p>
     </hgroup>
     <div>
