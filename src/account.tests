@@ -1,10 +1,11 @@
 // Scenes get their users from `joined`, `signed_in` and `join_by_form`, and from people.tests.
-import test_tabs { BrowserTab, open_tab }
+import test_tabs { BrowserTab, css, open_tab }
 import server/scenarios {
   Checkpoint, Reply, TestClient, anonymous, as_user, becomes_true, checkpoint, last_as_reply,
 }
 import ./main { play }
 import ./people { invited }
+import ./sample { open_nursery }
 
 // `Server.FILE.NAME(…)` makes the call that the page would. A client's `send` sends it and returns
 // the result, or fails as it would on the page. `post_call` returns the whole reply.
@@ -75,6 +76,24 @@ test "signing in takes the right password, which its owner can change" with scen
     tab.type("New password", "another-password")
     tab.click("Change password")
     expect tab.is_visible("Your password has been changed.")
+  })
+}
+
+test "a visitor joins by the form, and is then at the address that they opened"
+    with scenarios, test_tabs {
+  play(() => {
+    (_, tab) = (open_nursery(), open_tab("/?soil=clay"))
+    tab.click("Create an account")
+    tab.type("Email", "ann@example.com")
+    tab.type("Name", "Ann")
+    tab.type("Password", "a-password")
+    since = checkpoint()
+    tab.click("Join")
+    tab.type("Code", mailed_code("ann", since))
+    tab.click("Join")
+    expect tab.is_checked("Clay")
+      and tab.is_visible("6 of 11 varieties can be made for this garden.")
+    expect tab.texts(css("nav a")) == ["Shop", "Basket", "My trees"]
   })
 }
 

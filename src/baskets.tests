@@ -463,6 +463,43 @@ test "nothing is ordered while a line shows a quantity that was refused" {
   })
 }
 
+test "each line has its own reason, which goes when that line is corrected in any digits" {
+  play(() => {
+    (_, ann) = (open_nursery(), joined("ann"))
+    put_in_basket(ann, 5, "Discovery")
+    put_in_basket(ann, 2, "Bramley")
+    tab = ann.open_tab("/basket")
+    tab.type(quantity_of("Discovery"), "0")
+    tab.type(quantity_of("Bramley"), "1.5")
+    press_order(tab)
+    expect tab.texts(css(".refusal")) == ["Enter a quantity of 1 or more.", "Enter a whole number."]
+    expect to_correct(tab) == ["Discovery", "Bramley"]
+
+    tab.type(quantity_of("Discovery"), "٣")
+    tab.press_in(quantity_of("Discovery"), "enter")
+    expect tab.value(quantity_of("Discovery")) == "3"
+    expect tab.texts(css(".refusal")) == ["Enter a whole number."]
+    expect ann.send(Server.baskets.size()) == 5
+  })
+}
+
+test "a line that's removed elsewhere and added again keeps what was typed, but not the reason" {
+  play(() => {
+    (_, ann) = (open_nursery(), joined("ann"))
+    put_in_basket(ann, 5, "Discovery")
+    tab = ann.open_tab("/basket")
+    set_on_page(tab, "Discovery", 0)
+    expect tab.count(css(".refusal")) == 1
+    ann.send(Server.baskets.remove(wish(ann, 0)))
+    expect becomes_true(15s, () => tab.is_visible("Your basket is empty."))
+    put_in_basket(ann, 2, "Discovery")
+    wait(15s)
+    expect tab.value(quantity_of("Discovery")) == "0" and tab.count(css(".refusal")) == 0
+    press_order(tab)
+    expect to_correct(tab) == ["Discovery"]
+  })
+}
+
 test "a line whose quantity was refused can be removed, and the rest ordered" {
   play(() => {
     (_, ann) = (open_nursery(), joined("ann"))

@@ -159,6 +159,26 @@ test "an order's own screen tells a grower of a needless bridge, which they may 
   })
 }
 
+test "a tree can go straight onto the root that it has, though that's the last one" {
+  play(() => {
+    (grower, ann) = (open_nursery(), joined("ann"))
+    recount(grower, "Pyrodwarf", 0)
+    _ = order_tree(ann, "Williams", :loam)
+    expect counts(grower, "Beurré Hardy") == (15, 1)
+    grower.send(
+      Server.pairs.approve(stocked(grower, "Williams").id, stocked(grower, "Quince A").id)
+    )
+    recount(grower, "Quince A", 1)
+    tab = grower.open_tab("/bench")
+    expect tab.is_visible(
+      "Order 1 no longer needs its bridge. Williams can go straight onto Quince A."
+    )
+    tab.click("Graft order 1 directly")
+    expect counts(grower, "Quince A") == (1, 1) and counts(grower, "Beurré Hardy") == (15, 0)
+    expect ann.open_tab("/trees/1").texts(css(".diary strong"))[1] == "Other wood reserved"
+  })
+}
+
 test "a tree that loses its bridge goes onto the root that the grower was shown, or stays as it is" {
   play(() => {
     (grower, ann) = (open_nursery(), joined("ann"))
@@ -341,6 +361,95 @@ test "a grower is told of a ticked order that has got other wood, or has left an
     tab.click("Mark grafted: the ticked orders")
     expect tab.is_visible("Order 1 has changed meanwhile, so nothing was marked.")
     expect tab.is_visible("0 orders ticked") and not stages(ann).has(:grafted)
+  })
+}
+
+test "marks aren't taken back together if a count would pass its limit, though one alone can be" {
+  play(() => {
+    (grower, ann) = (open_nursery(), joined("ann"))
+    _ = order_lot(ann, 2, "Bramley")
+    _ = grower.send(Server.bench.mark_all(ticked(grower, [1, 2]), :graft))
+    recount(grower, "M26", 999_999)
+    expect grower.send(Server.bench.mark_all(ticked(grower, [1, 2]), :undo_graft)) fails e
+      and e.message == "The count of M26 can't go any higher."
+    expect stages(ann) == [:grafted, :grafted]
+    expect counts(grower, "M26") == (999_999, 0) and counts(grower, "Bramley") == (18, 0)
+
+    mark_off(grower, 1, :undo_graft)
+    expect counts(grower, "M26") == (1_000_000, 1) and counts(grower, "Bramley") == (19, 1)
+  })
+}
+
+// ## Offers to undo
+
+const undo_button = css("button", text: "Undo")
+
+test "an order's own mark and a mark of ticked orders each have an Undo" {
+  play(() => {
+    (grower, ann) = (open_nursery(), joined("ann"))
+    _ = order_tree(ann, "Bramley", :loam)
+    _ = order_lot(ann, 2, "Victoria")
+    tab = grower.open_tab("/bench")
+    tab.click("Mark grafted: order 1")
+    tab.click("Tick all of order 2's lot")
+    tab.click("Mark grafted: the ticked orders")
+    expect tab.is_visible("Order 1: Grafted") and tab.is_visible("2 orders: Grafted")
+    expect tab.count(undo_button) == 2
+  })
+}
+
+test "only the last order that was marked by its own button has an Undo" {
+  play(() => {
+    (grower, ann) = (open_nursery(), joined("ann"))
+    _ = order_lot(ann, 2, "Bramley")
+    tab = grower.open_tab("/bench")
+    for number in [1, 2] { tab.click("Mark grafted: order {number}") }
+    expect tab.is_visible("Order 2: Grafted") and not tab.is_visible("Order 1: Grafted")
+    expect tab.count(undo_button) == 1
+    tab.click("Undo")
+    expect stages(ann) == [:grafted, :waiting] and counts(grower, "M26") == (17, 1)
+  })
+}
+
+test "a failure takes away the Undo of the last mark that was made in the same way" {
+  play(() => {
+    (grower, ann) = (open_nursery(), joined("ann"))
+    _ = order_lot(ann, 2, "Bramley")
+    tab = grower.open_tab("/bench")
+    for label in [
+      "Mark grafted: order 1",
+      "Tick order 2",
+      "Mark grafted: the ticked orders",
+      "Healing 2",
+    ] {
+      tab.click(label)
+    }
+
+    is_ticked = each(false, true)
+    presses: List<Text> = if is_ticked {
+      ["Tick order 2", "It failed: the ticked orders", "Yes, mark as failed"]
+    } else {
+      ["It failed: order 1", "Yes, it failed"]
+    }
+
+    for label in presses { tab.click(label) }
+    expect tab.is_visible("Order 1: Grafted") == is_ticked
+    expect tab.is_visible("1 order: Grafted") != is_ticked
+  })
+}
+
+test "an Undo that comes too late is refused in the words for one order, or for several" {
+  play(() => {
+    (grower, ann) = (open_nursery(), joined("ann"))
+    _ = order_tree(ann, "Bramley", :loam)
+    tab = grower.open_tab("/bench")
+    is_ticked = each(false, true)
+    if is_ticked { tab.click("Tick order 1") }
+    tab.click(if is_ticked { "Mark grafted: the ticked orders" } else { "Mark grafted: order 1" })
+    mark_off(grower, 1, :take_well)
+    tab.click("Undo")
+    refusal = if is_ticked { "has changed meanwhile" } else { "has changed since you saw it" }
+    expect tab.screen().contains("Order 1 {refusal}") and stages(ann) == [:ready]
   })
 }
 

@@ -1,7 +1,7 @@
 import test_tabs { BrowserTab, css }
 import server/scenarios
 import ./account { joined }
-import ./helpers { canceling, newest_order, order_tree }
+import ./helpers { canceling, mark_off, newest_order, order_tree, recount }
 import ./main { play }
 import ./sample { open_nursery }
 
@@ -33,5 +33,19 @@ test "a grower can search, filter, sort and page through every order" {
     tab.visit("/orders?page=2&page_size=2")
     expect numbers(tab) == ["No. 1"]
     expect ann.send(Server.ledger.page(Query {})) fails e and e.kind is :forbidden
+  })
+}
+
+test "orders sort by tree and by stage, and are found by their number or by several woods" {
+  play(() => {
+    (grower, ann) = (open_nursery(), joined("ann"))
+    _ = order_tree(ann, "Williams", :clay)
+    for variety in ["Bramley", "Stella"] { _ = order_tree(ann, variety, :loam) }
+    mark_off(grower, 1, :graft)
+    recount(grower, "Gisela 5", 0)
+    expect numbers(grower.open_tab("/orders?sort=tree")) == ["No. 2", "No. 3", "No. 1"]
+    expect numbers(grower.open_tab("/orders?sort=stage")) == ["No. 3", "No. 2", "No. 1"]
+    expect numbers(grower.open_tab("/orders?search=3")) == ["No. 3"]
+    expect numbers(grower.open_tab("/orders?search=hardy+quince")) == ["No. 1"]
   })
 }

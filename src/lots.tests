@@ -106,6 +106,18 @@ test "a gardener can't use a lot to cancel other orders, or only some of its own
   })
 }
 
+test "with every tree grafted, there's nothing of the gardener's or the lot's to cancel together" {
+  play(() => {
+    (grower, ann) = (open_nursery(), joined("ann"))
+    _ = order_lot(ann, 2, "Bramley")
+    for number in [1, 2] { mark_off(grower, number, :graft) }
+    expect grower.send(Server.clearing.cancel_all(Seen.of(batch_for(grower, 1)))) fails e
+      and e.message == "They have no orders that are waiting or on hold."
+    expect ann.send(Server.lots.cancel(Seen.of(ann.send(Server.lots.one(1)).batch))) fails e
+      and e.message == "This lot has no trees that are waiting or on hold."
+  })
+}
+
 test "a lot's cancel races a graft, and takes both of its trees or neither" {
   play(() => {
     simulate(only: [], () => {
