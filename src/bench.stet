@@ -5,6 +5,10 @@ import server/members { Members }
 import ../share/stages { Stage, Step }
 import ./access
 import ./account
+import ./bookkeeping {
+  count_has_moved, has_taken, is_marked, is_recounted, keeps_count, only_gains_one, only_marks,
+  only_recounts, pieces_of, pieces_returned, suits_the_rules,
+}
 import ./diary
 import ./fairness { had_first_claim, is_untouched, spares_all_but, spares_the_others }
 import ./graftable {
@@ -185,76 +189,6 @@ export mutation drop_bridge(
   reserving.settle(edit db, edit tx)
 }
 
-spec fn pieces_returned(step: Step) -> Int {
-  match step {
-    :graft => -1
-    :undo_graft => 1
-    else => 0
-  }
-}
-
-// The count of each of the order's pieces has moved by `change`, and nothing else in the stock has.
-spec fn is_recounted(before: State, after: State, order: Order, change: Int) -> Bool {
-  every id: Text {
-    has_moved(before, after, id, if is_piece(order, id) { change } else { 0 })
-  }
-}
-
-spec fn has_moved(before: State, after: State, id: Text, change: Int) -> Bool {
-  was = before.woods.row(id) else return after.woods.row(id) is none and change == 0
-  after.woods.row(id) is some(now)
-    and now.on_hand == was.on_hand + change
-    and now == Wood { ..was, on_hand: now.on_hand }
-}
-
-// An order that goes back to the bench is then settled like any other.
-spec fn has_taken(db: State, number: Int, step: Step) -> Bool {
-  db.orders.row(number) is some(now)
-    and if step is :undo_graft | :fail_to_take {
-      now.stage is :waiting | :on_hold
-    } else {
-      now.stage == step.to
-    }
-}
-
-// How many of these orders have a piece of this wood.
-spec fn pieces_of(db: State, numbers: [Int], id: Text) -> Int {
-  numbers.count(number => db.orders.row(number) is some(order) and is_piece(order, id))
-}
-
-spec fn is_piece(order: Order, id: Text) -> Bool {
-  id == order.request.variety or id == order.plan?.root or id == order.plan?.bridge
-}
-
-// The rules are proved from this.
-spec fn suits_the_rules(before: State, after: State, step: Step) -> Bool {
-  graftable.is_settled(after)
-    and fairness.gave_good_wood(before, after)
-    and only_recounts(before, after, step)
-    and (if is_valid(before) { counts_follow_marks(before, after, step) })
-}
-
-spec fn counts_follow_marks(before: State, after: State, step: Step) -> Bool {
-  (if step is :graft | :undo_graft {
-    every id: Text {
-      grafted_more(before, after, id) == before.on_hand(id) - after.on_hand(id)
-    }
-  })
-    and every number: Int {
-      is_untouched(before, after, number)
-        or fairness.moved(before, after, number, :on_hold, :waiting)
-        or (before.orders.row(number) is some(order)
-          and order.stage == step.from
-          and has_taken(after, number, step)
-          and every id: Text {
-            if is_piece(order, id) {
-              (if step is :graft { after.on_hand(id) < before.on_hand(id) })
-                and (if step is :undo_graft { after.on_hand(id) > before.on_hand(id) })
-            }
-          })
-    }
-}
-
 // Returns the order's new version, with which the step can be undone.
 export mutation mark(
   _: Staff,
@@ -330,13 +264,6 @@ export mutation save_root(_: Staff, edit db: State, edit tx: Tx, seen: Seen<Vers
   reserving.settle_favoring(edit db, edit tx, number, root)
 }
 
-// This wood's count has gone up by one, and nothing else in the stock has changed.
-spec fn only_gains_one(before: State, after: State, gainer: Text) -> Bool {
-  every id: Text {
-    has_moved(before, after, id, if id == gainer { 1 } else { 0 })
-  }
-}
-
 fn hold_and_return_root(edit db: State, number: Int, root: Text) {
   proved require db.orders.row(number)?.stage == :grafted
   claim succeeds == ((old db).on_hand(root) < 1_000_000)
@@ -379,7 +306,7 @@ export mutation mark_all(
   // The counts move as they would for each tree by itself.
   claim if succeeds and is_valid(old db) {
     every id: Text {
-      has_moved(old db, db, id, pieces_returned(step) * pieces_of(old db, numbers, id))
+      count_has_moved(old db, db, id, pieces_returned(step) * pieces_of(old db, numbers, id))
     }
   }
 
@@ -413,46 +340,6 @@ export mutation mark_all(
   // No mark changes what's free, so trees that have failed still get their wood oldest first.
   reserving.settle(edit db, edit tx)
   marked
-}
-
-// The order has moved by this step, with the tree that it had, and hasn't been settled yet.
-spec fn is_marked(before: State, after: State, number: Int, step: Step) -> Bool {
-  fairness.moved(before, after, number, step.from, step.to)
-    and after.orders.row(number)?.plan
-      == (if step.to is :on_hold { none } else { before.orders.row(number)?.plan })
-}
-
-// These orders have been marked, and no other has changed.
-spec fn only_marks(before: State, after: State, numbers: [Int], step: Step) -> Bool {
-  every number: Int {
-    if numbers.has(number) {
-      is_marked(before, after, number, step)
-    } else {
-      is_untouched(before, after, number)
-    }
-  }
-}
-
-// Nothing in the stock has changed but its counts, and none of those unless the step moves pieces.
-spec fn only_recounts(before: State, after: State, step: Step) -> Bool {
-  (step is :graft | :undo_graft or identical(after.woods, before.woods)) and every id: Text {
-    has_moved(
-      before,
-      after,
-      id,
-      (after.woods.row(id)?.on_hand else 0) - (before.woods.row(id)?.on_hand else 0),
-    )
-  }
-}
-
-// Each count has moved by these orders' pieces, and so nothing more or less is free.
-spec fn keeps_count(before: State, after: State, numbers: [Int], step: Step) -> Bool {
-  every id: Text {
-    change = pieces_returned(step) * pieces_of(before, numbers, id)
-    has_moved(before, after, id, change)
-      and surplus(after, id) == surplus(before, id)
-      and (if step is :graft | :undo_graft { grafted_more(before, after, id) == -change })
-  }
 }
 
 fn take_steps(edit db: State, edit tx: Tx, numbers: [Int], step: Step) -> List<Version> {
@@ -543,14 +430,14 @@ fn add_to_counts(edit db: State, order: Order, change: Int) {
 
   claim if succeeds {
     every id: Text {
-      has_moved(old db, db, id, change * order.pieces().count(piece => piece == id))
+      count_has_moved(old db, db, id, change * order.pieces().count(piece => piece == id))
     }
   }
 
   pieces = order.pieces()
   for at, id in pieces {
     invariant every other: Text {
-      has_moved(old db, db, other, change * pieces[..at].count(piece => piece == other))
+      count_has_moved(old db, db, other, change * pieces[..at].count(piece => piece == other))
     }
 
     add_to_count(edit db, id, change)
