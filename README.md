@@ -93,7 +93,7 @@ Among 300 varieties and 12 roots, a full basket in which every tree needs a scar
 Renaming a wood that 15,000 orders name takes about a second, and so does canceling that many together. The store saves at most 64 MiB in one change, and a reason is copied to each order. So 50,000 orders can be canceled with a short reason, but a long one may be refused for 15,000, and then nothing is canceled.
 
 ## The code
-- src/ is the server. Start with planner.stet, rules.stet and reserving.stet. graftable.stet, fairness.stet, bookkeeping.stet, valid.stet and privacy.stet are only for the proofs.
+- src/ is the server. Start with planner.stet, rules.stet and reserving.stet. graftable.stet, fairness.stet, bookkeeping.stet, duties.stet, valid.stet and privacy.stet are only for the proofs.
 - A basket is planned by orchard.stet. combining.stet turns its trees into a puzzle for packing.stet, which checks what simplex.stet proposes.
 - site/src/ is the page, with a file for each screen, and share/ has what both sides use.
 - The page uses Stet's look, data tables, dialogs, tabs, menus, toasts and icons. It doesn't use the combobox or MultiSelect, since a root has only five soils to tick, and gardeners choose a variety from cards that show which can be made. The bench list keeps its own ticks, since the data table's selection silently drops a row that leaves the list, and the grower has to be told of that order.

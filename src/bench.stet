@@ -10,9 +10,10 @@ import ./access
 import ./account
 import ./bookkeeping {
   count_has_moved, has_taken, is_marked, is_recounted, keeps_count, only_gains_one, only_marks,
-  only_recounts, pieces_of, pieces_returned, suits_the_rules,
+  only_recounts, pieces_of, pieces_returned,
 }
 import ./diary
+import ./duties { suits_the_rules }
 import ./fairness { had_first_claim, is_untouched, spares_all_but, spares_the_others }
 import ./graftable {
   grafted_more, is_in_order, surplus, could_go_straight_onto, has_needless_bridge, mirrors,

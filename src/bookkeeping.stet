@@ -2,10 +2,9 @@
 // share no code with the functions that they judge.
 import ../share/stages { Step }
 import ./fairness { is_untouched, moved }
-import ./graftable { grafted_more, is_settled, surplus }
+import ./graftable { grafted_more, surplus }
 import ./order { Order }
 import ./state { State }
-import ./valid { is_valid }
 import ./wood { Wood }
 
 // ## The orders
@@ -102,7 +101,7 @@ pub spec fn keeps_count(before: State, after: State, numbers: [Int], step: Step)
 }
 
 // The trees that were grafted, or taken back, account for all that the counts have moved by.
-spec fn counts_follow_marks(before: State, after: State, step: Step) -> Bool {
+pub spec fn counts_follow_marks(before: State, after: State, step: Step) -> Bool {
   (if step is :graft | :undo_graft {
     every id: Text {
       grafted_more(before, after, id) == before.on_hand(id) - after.on_hand(id)
@@ -121,12 +120,4 @@ spec fn counts_follow_marks(before: State, after: State, step: Step) -> Bool {
             }
           })
     }
-}
-
-// The rules are proved from this.
-pub spec fn suits_the_rules(before: State, after: State, step: Step) -> Bool {
-  is_settled(after)
-    and fairness.gave_good_wood(before, after)
-    and only_recounts(before, after, step)
-    and (if is_valid(before) { counts_follow_marks(before, after, step) })
 }

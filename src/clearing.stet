@@ -2,6 +2,7 @@
 import calls { Seen }
 import server/backend { Staff, Tx }
 import ./diary { Remark }
+import ./duties { suits_the_rules }
 import ./fairness { had_its_turn, is_untouched, moved, spares_all_but }
 import ./graftable { is_settled, promised }
 import ./reserving
@@ -96,24 +97,10 @@ pub fn cancel_together(edit db: State, edit tx: Tx, batch: Batch, remark: Remark
   claim if is_valid(old db) { is_valid(db) and spares_all_but(old db, db, batch.numbers) }
   claim every number in batch.numbers { db.orders.row(number)?.stage == :canceled }
   claim every number: Int { had_its_turn(old db, db, number) }
-  claim suits_the_rules(old db, db)
+  claim suits_the_rules(old db, db, :cancel_together)
 
   cancel_each(edit db, edit tx, batch, remark)
   reserving.settle(edit db, edit tx)
-}
-
-// The rules are proved from this, whether or not the rows were valid.
-pub spec fn suits_the_rules(before: State, after: State) -> Bool {
-  is_settled(after)
-    and fairness.gave_good_wood(before, after)
-    and diary.only_grows(before, after)
-    and diary.only_tells_of_moves(before, after)
-    and every number: Int {
-      is_untouched(before, after, number)
-        or (before.orders.row(number) is some(was)
-          and after.orders.row(number) is some(now)
-          and now.revision > was.revision)
-    }
 }
 
 // These orders have been canceled, and no other has changed.

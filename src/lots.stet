@@ -4,6 +4,7 @@ import server/backend { Tx, User }
 import ./access
 import ./clearing { Batch }
 import ./diary { Remark }
+import ./duties { suits_the_rules }
 import ./fairness { had_its_turn, spares_all_but }
 import ./orders { Summary }
 import ./roles { Role }
@@ -87,7 +88,7 @@ export mutation cancel(
   }
 
   claim identical(db.woods, old db.woods)
-  claim if succeeds { clearing.suits_the_rules(old db, db) }
+  claim if succeeds { suits_the_rules(old db, db, :cancel_together) }
 
   // Nobody else loses their tree, and the wood that's freed goes to the oldest on hold.
   claim if succeeds and is_valid(old db) { spares_all_but(old db, db, shown) }

@@ -62,27 +62,7 @@ export mutation drop_bridge(
       and now.plan == Plan { root: shown.value.id }
   }
 
-  // The rules are proved from these, whether or not the rows were valid.
-  claim if succeeds { graftable.is_settled(db) and diary.only_grows(old db, db) }
-
-  claim if succeeds {
-    every number: Int {
-      if fairness.was_given_wood(old db, db, number)
-          and db.orders.row(number) is some(given)
-          and given.plan is some(plan) {
-        plan.bridge is none or graftable.is_well_chosen(db, given.request, plan)
-      }
-    }
-  }
-
-  claim if succeeds {
-    every number: Int {
-      fairness.is_untouched(old db, db, number)
-        or fairness.moved(old db, db, number, :on_hold, :waiting)
-        or fairness.moved(old db, db, number, :waiting, :on_hold)
-        or fairness.moved(old db, db, number, :waiting, :waiting)
-    }
-  }
+  claim if succeeds { suits_the_rules(old db, db, :drop_bridge) }
 
   spec before = db
   (order, root) = (unchanged_order(db, seen), shown.value.id)

@@ -26,7 +26,7 @@ export mutation mark(
   claim if fits and is_valid(old db) and step is not :undo_graft { succeeds }
 
   claim if succeeds { has_taken(db, seen.value.number, step) }
-  claim if succeeds { suits_the_rules(old db, db, step) }
+  claim if succeeds { suits_the_rules(old db, db, :mark(step)) }
 
   _ = unchanged_order(db, seen)
   version = take_step(edit db, edit tx, seen.value.number, step)
@@ -66,7 +66,7 @@ export mutation mark_all(
     every number in numbers { has_taken(db, number, step) }
   }
 
-  claim if succeeds { suits_the_rules(old db, db, step) }
+  claim if succeeds { suits_the_rules(old db, db, :mark(step)) }
 
   ticked = seen.value
   if ticked.is_empty() { fail calls.invalid("Tick at least one order.") }

@@ -16,11 +16,7 @@ export mutation save_root(_: Staff, edit db: State, edit tx: Tx, seen: Seen<Vers
       and (old db).orders.row(seen.value.number)?.stage == :grafted
       and (old db).on_hand(saved) < 1_000_000)
   claim if succeeds { has_taken(db, seen.value.number, :fail_to_take) }
-
-  // The rules are proved from these.
-  claim if succeeds {
-    graftable.is_settled(db) and fairness.gave_good_wood(old db, db)
-  }
+  claim if succeeds { suits_the_rules(old db, db, :save_root) }
 
   spec before = db
   (number, order) = (seen.value.number, unchanged_order(db, seen))
