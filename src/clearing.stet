@@ -54,6 +54,15 @@ pub fn batch_of(db: State, gardener_id: Text, lot: Int? = none) -> Batch {
   Batch { gardener_id, lot, numbers }
 }
 
+// All that were shown are canceled, and none was left out. Nobody else loses their tree, and the
+// wood that's freed goes to the oldest on hold.
+pub spec fn is_cleared(before: State, after: State, shown: Batch) -> Bool {
+  shown.is_exact(before)
+    and (every number in shown.numbers { after.orders.row(number)?.stage == :canceled })
+    and (if is_valid(before) { spares_all_but(before, after, shown.numbers) })
+    and (every number: Int { had_its_turn(before, after, number) })
+}
+
 export mutation cancel_all(
   _: Staff,
   edit db: State,
@@ -61,46 +70,57 @@ export mutation cancel_all(
   seen: Seen<Batch>,
   remark: Remark = "",
 ) {
-  spec shown = seen.value.numbers
   claim if succeeds and is_valid(old db) { is_valid(db) }
-  claim succeeds == (shown.size > 0 and seen.value == batch_of(old db, seen.value.gardener_id))
-  claim if succeeds { seen.value.is_exact(old db) }
+  claim succeeds
+    == (seen.value.numbers.size > 0 and seen.value == batch_of(old db, seen.value.gardener_id))
   claim if succeeds {
-    every number in shown { db.orders.row(number)?.stage == :canceled }
+    is_cleared(old db, db, seen.value) and suits_the_rules(old db, db, :cancel_together)
   }
 
   claim identical(db.woods, old db.woods)
 
-  // Nobody else loses their tree, and the wood that's freed goes to the oldest on hold.
-  claim if succeeds and is_valid(old db) { spares_all_but(old db, db, shown) }
-
-  claim if succeeds {
-    every number: Int { had_its_turn(old db, db, number) }
-  }
-
   batch = batch_of(db, seen.value.gardener_id)
-  count = batch.numbers.size
-  seen.check_unchanged(
-    batch,
-    message: "Their orders have changed, so nothing was canceled. They now have {count} waiting or on hold.",
-  )
-  if count == 0 {
-    fail calls.invalid("They have no orders that are waiting or on hold.")
-  }
-
-  cancel_together(edit db, edit tx, batch, remark)
+  cancel_together(edit db, edit tx, seen, batch, remark)
 }
 
-// Settling waits until the end, or one of these could be given the wood of another.
-pub fn cancel_together(edit db: State, edit tx: Tx, batch: Batch, remark: Remark) {
+// Cancels the batch, unless it's empty or isn't the one that was seen.
+pub fn cancel_together(
+  edit db: State,
+  edit tx: Tx,
+  seen: Seen<Batch>,
+  batch: Batch,
+  remark: Remark,
+) {
   proved require batch.is_exact(db)
-  claim if is_valid(old db) { is_valid(db) and spares_all_but(old db, db, batch.numbers) }
-  claim every number in batch.numbers { db.orders.row(number)?.stage == :canceled }
-  claim every number: Int { had_its_turn(old db, db, number) }
-  claim suits_the_rules(old db, db, :cancel_together)
+  claim if succeeds and is_valid(old db) { is_valid(db) }
+  claim succeeds == (batch.numbers.size > 0 and seen.value == batch)
+  claim if succeeds {
+    is_cleared(old db, db, batch) and suits_the_rules(old db, db, :cancel_together)
+  }
 
+  seen.check_unchanged(batch, message: batch.refusal_if_changed())
+  if batch.numbers.is_empty() { fail calls.invalid(batch.refusal_if_empty()) }
+
+  // Settling waits until the end, or one of these could be given the wood of another.
   cancel_each(edit db, edit tx, batch, remark)
   reserving.settle(edit db, edit tx)
+}
+
+fn Batch.refusal_if_changed(self) -> Text {
+  count = @numbers.size
+  if @lot is none {
+    "Their orders have changed, so nothing was canceled. They now have {count} waiting or on hold."
+  } else {
+    "This lot has changed, so nothing was canceled. It now has {count} waiting or on hold."
+  }
+}
+
+fn Batch.refusal_if_empty(self) -> Text {
+  if @lot is none {
+    "They have no orders that are waiting or on hold."
+  } else {
+    "This lot has no trees that are waiting or on hold."
+  }
 }
 
 // These orders have been canceled, and no other has changed.

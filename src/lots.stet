@@ -2,10 +2,9 @@
 import calls { Seen }
 import server/backend { Tx, User }
 import ./access
-import ./clearing { Batch }
+import ./clearing { Batch, is_cleared }
 import ./diary { Remark }
 import ./duties { suits_the_rules }
-import ./fairness { had_its_turn, spares_all_but }
 import ./orders { Summary }
 import ./roles { Role }
 import ./state { State }
@@ -74,38 +73,20 @@ export mutation cancel(
   seen: Seen<Batch>,
   remark: Remark = "",
 ) {
-  spec shown = seen.value.numbers
   claim if succeeds and is_valid(old db) { is_valid(db) }
   claim succeeds
-    == (shown.size > 0
+    == (seen.value.numbers.size > 0
       and seen.value.lot is some(number)
       and may_open(user, old db, number)
       and seen.value.gardener_id == (old db).orders.row(number)?.gardener_id
       and seen.value == clearing.batch_of(old db, seen.value.gardener_id, lot: number))
-  claim if succeeds { seen.value.is_exact(old db) }
   claim if succeeds {
-    every number in shown { db.orders.row(number)?.stage == :canceled }
+    is_cleared(old db, db, seen.value) and suits_the_rules(old db, db, :cancel_together)
   }
 
   claim identical(db.woods, old db.woods)
-  claim if succeeds { suits_the_rules(old db, db, :cancel_together) }
-
-  // Nobody else loses their tree, and the wood that's freed goes to the oldest on hold.
-  claim if succeeds and is_valid(old db) { spares_all_but(old db, db, shown) }
-  claim if succeeds {
-    every number: Int { had_its_turn(old db, db, number) }
-  }
 
   lot = seen.value.lot else fail calls.invalid("Those orders aren't a lot.")
   batch = clearing.batch_of(db, access.lot_owner(db, user, lot), lot: lot)
-  count = batch.numbers.size
-  seen.check_unchanged(
-    batch,
-    message: "This lot has changed, so nothing was canceled. It now has {count} waiting or on hold.",
-  )
-  if count == 0 {
-    fail calls.invalid("This lot has no trees that are waiting or on hold.")
-  }
-
-  clearing.cancel_together(edit db, edit tx, batch, remark)
+  clearing.cancel_together(edit db, edit tx, seen, batch, remark)
 }
