@@ -47,14 +47,7 @@ pub fn place(edit db: State, tx: Tx, request: Request, plan: Plan) -> Int {
     )
   }
 
-  number = db.orders.size() + 1
-  if db.orders.has(number) {
-    panic("no order is ever removed, so the next number is free")
-  }
-
-  order = Order { gardener_id: tx.user_id, request, placed: tx.now, stage: :waiting, plan }
-  reserve(edit db, number, order)
-  number
+  add_order(edit db, tx, request, plan)
 }
 
 // Saves a new order for each tree, and returns the first one's number. Several of them are a lot.
@@ -70,7 +63,7 @@ pub fn place_all(edit db: State, tx: Tx, wanted: [Request], way: [Graft]) -> Int
 
   claim if is_valid(old db) { is_valid(db) }
 
-  first = db.orders.size() + 1
+  first = next_number(db)
   lot = if way.size > 1 { some(first) } else { none }
   for at, graft in way {
     invariant are_placed(old db, db, tx, way, first, at)
@@ -83,14 +76,8 @@ pub fn place_all(edit db: State, tx: Tx, wanted: [Request], way: [Graft]) -> Int
       if is_in_order(old db, number) { is_in_order(db, number) }
     }
 
-    if db.orders.has(first + at) {
-      panic("no order is ever removed, so the next number is free")
-    }
-
-    Graft { request, plan } = graft
-    order = Order { gardener_id: tx.user_id, request, placed: tx.now, stage: :waiting, plan, lot }
     prove every id: Text { pieces_in(way[..at + 1], id) <= pieces_in(way, id) }
-    reserve(edit db, first + at, order)
+    _ = add_order(edit db, tx, graft.request, graft.plan, lot: lot)
   }
 
   prove every at in 0..way.size {
@@ -105,6 +92,22 @@ pub fn place_all(edit db: State, tx: Tx, wanted: [Request], way: [Graft]) -> Int
   }
 
   first
+}
+
+fn next_number(db: State) -> Int { db.orders.size() + 1 }
+
+// Saves a new order in the caller's name, with its wood reserved, and returns its number.
+fn add_order(edit db: State, tx: Tx, request: Request, plan: Plan, lot: Int? = none) -> Int {
+  proved require can_make(db, request, plan)
+
+  number = next_number(db)
+  if db.orders.has(number) {
+    panic("no order is ever removed, so the next number is free")
+  }
+
+  order = Order { gardener_id: tx.user_id, request, placed: tx.now, stage: :waiting, plan, lot }
+  reserve(edit db, number, order)
+  number
 }
 
 // The first `count` of the trees are new orders, numbered from `first`, and no other has changed.
