@@ -14,7 +14,7 @@ import ./bookkeeping {
 }
 import ./diary
 import ./duties { suits_the_rules }
-import ./fairness { had_first_claim, is_untouched, spares_all_but, spares_the_others }
+import ./fairness { had_first_claim, is_untouched, spares_all_but }
 import ./graftable {
   grafted_more, is_in_order, surplus, could_go_straight_onto, has_needless_bridge, mirrors,
 }

@@ -61,16 +61,7 @@ pub spec fn only_moves_wood(before: State, after: State) -> Bool {
 
 // ## Keeping a tree
 
-// No order but this one has lost its tree, though one that was on hold may have been given wood.
-pub spec fn spares_the_others(before: State, after: State, number: Int) -> Bool {
-  every other: Int {
-    other == number
-      or is_untouched(before, after, other)
-      or moved(before, after, other, :on_hold, :waiting)
-  }
-}
-
-// The same for several orders.
+// No order but these has lost its tree, though one that was on hold may have been given wood.
 pub spec fn spares_all_but(before: State, after: State, numbers: [Int]) -> Bool {
   every other: Int {
     numbers.has(other)

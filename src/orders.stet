@@ -6,7 +6,7 @@ import ./access
 import ./account
 import ./allowance
 import ./diary { Entry, Event, Remark }
-import ./fairness { spares_the_others }
+import ./fairness { spares_all_but }
 import ./graftable { is_good, is_offered, is_settled, promised }
 import ./order { Order }
 import ./planner { Request }
@@ -193,7 +193,7 @@ export mutation cancel(
       and may_cancel(user, was))
   claim if succeeds { db.orders.row(seen.value.number)?.stage == :canceled }
   claim identical(db.woods, old db.woods)
-  claim if succeeds and is_valid(old db) { spares_the_others(old db, db, seen.value.number) }
+  claim if succeeds and is_valid(old db) { spares_all_but(old db, db, [seen.value.number]) }
 
   spec before = db
   number = seen.value.number

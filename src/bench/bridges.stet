@@ -47,7 +47,7 @@ export mutation drop_bridge(
   shown: Seen<DirectRoot>,
 ) {
   claim if succeeds and is_valid(old db) { is_valid(db) }
-  claim if succeeds and is_valid(old db) { spares_the_others(old db, db, seen.value.number) }
+  claim if succeeds and is_valid(old db) { spares_all_but(old db, db, [seen.value.number]) }
   claim if is_valid(old db) {
     succeeds
       == (is_current(old db, seen.value)

@@ -10,7 +10,7 @@ export mutation mark(
   step: Step,
 ) -> Version {
   claim if succeeds and is_valid(old db) { is_valid(db) }
-  claim if succeeds and is_valid(old db) { spares_the_others(old db, db, seen.value.number) }
+  claim if succeeds and is_valid(old db) { spares_all_but(old db, db, [seen.value.number]) }
 
   // Grafting takes one of each of the tree's pieces, and taking the mark back returns them. No
   // other count moves.

@@ -6,7 +6,7 @@ part of bench
 export mutation save_root(_: Staff, edit db: State, edit tx: Tx, seen: Seen<Version>) {
   spec saved = (old db).orders.row(seen.value.number)?.plan?.root else ""
   claim if succeeds and is_valid(old db) { is_valid(db) }
-  claim if succeeds and is_valid(old db) { spares_the_others(old db, db, seen.value.number) }
+  claim if succeeds and is_valid(old db) { spares_all_but(old db, db, [seen.value.number]) }
   claim if succeeds and is_valid(old db) { had_first_claim(old db, db, seen.value.number, saved) }
   claim if succeeds { only_gains_one(old db, db, saved) }
 
