@@ -257,8 +257,23 @@ pub proof fn index_agrees(db: State, id: Text) {
   pigeonhole(holders(db, id).keys(), number => number, indexed.keys())
 }
 
-// Saving one order takes at most one piece of a wood, and only if it didn't hold one already.
+// When one order changes, what's promised of a wood moves by just the piece that it takes or frees.
 pub proof fn one_order_changed(before: State, db: State, number: Int, id: Text) {
+  require every other: Int {
+    other == number or db.orders.row(other) == before.orders.row(other)
+  }
+
+  spec held = if holders(before, id).has(number) { 1 } else { 0 }
+  spec holds_now = if holders(db, id).has(number) { 1 } else { 0 }
+  claim promised(db, id) == promised(before, id) - held + holds_now
+
+  // That lemma says how far the count can rise. With the states swapped, it says how far it can fall.
+  takes_at_most_one(before, db, number, id)
+  takes_at_most_one(db, before, number, id)
+}
+
+// Saving one order takes at most one piece of a wood, and only if it didn't hold one already.
+proof fn takes_at_most_one(before: State, db: State, number: Int, id: Text) {
   require every other: Int {
     other == number or db.orders.row(other) == before.orders.row(other)
   }

@@ -180,10 +180,7 @@ pub fn settle_favoring(edit db: State, edit tx: Tx, number: Int, root: Text) {
   prove every id: Text {
     if is_settled(before) { surplus(db, id) == surplus(before, id) }
   } by {
-    if is_settled(before) {
-      graftable.one_order_changed(before, db, number, id)
-      graftable.one_order_changed(db, before, number, id)
-    }
+    if is_settled(before) { graftable.one_order_changed(before, db, number, id) }
   }
 
   var planned = List<Int>()
@@ -428,7 +425,6 @@ fn reserve(edit db: State, number: Int, order: Order) {
     promised(db, id) == promised(before, id) + (if graftable.holds(order, id) { 1 } else { 0 })
   } by {
     graftable.one_order_changed(before, db, number, id)
-    graftable.one_order_changed(db, before, number, id)
   }
 
   prove every id: Text {

@@ -143,7 +143,6 @@ fn take_step(edit db: State, edit tx: Tx, number: Int, step: Step) -> Version {
     if orders_are_well_formed(before) { surplus(db, id) == surplus(before, id) }
   } by {
     graftable.one_order_changed(before, db, number, id)
-    graftable.one_order_changed(db, before, number, id)
   }
 
   diary.record(edit db, edit tx, number, :marked(step))

@@ -62,6 +62,5 @@ fn hold_and_return_root(edit db: State, number: Int, root: Text) {
   db.orders.put(number, db.order(number).moved_to(:on_hold, none))
   prove every id: Text { graftable.promised(db, id) == graftable.promised(before, id) } by {
     graftable.one_order_changed(before, db, number, id)
-    graftable.one_order_changed(db, before, number, id)
   }
 }
