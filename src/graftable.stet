@@ -267,7 +267,7 @@ pub proof fn one_order_changed(before: State, db: State, number: Int, id: Text) 
   spec holds_now = if holders(db, id).has(number) { 1 } else { 0 }
   claim promised(db, id) == promised(before, id) - held + holds_now
 
-  // That lemma says how far the count can rise. With the states swapped, it says how far it can fall.
+  // This says how far the count can rise. With the states swapped, it says how far it can fall.
   takes_at_most_one(before, db, number, id)
   takes_at_most_one(db, before, number, id)
 }

@@ -2,10 +2,10 @@
 import calls { Seen }
 import icons { Icon }
 import widgets/dialog
-import widgets/toasts
 import ../../share/stages { Stage, Step }
 import ../../src/bench { DirectRoot }
 import ../../src/orders { Summary, Version }
+import ./undoing
 
 pub table steps_forward(stage: Stage) -> List<Step> {
   :waiting => [:graft]
@@ -18,6 +18,17 @@ fn steps_back(stage: Stage) -> List<Step> {
   Step.all.filter_map(step => step.undo()).filter(step => step.from == stage)
 }
 
+// `subject` says what it marks. A step that moves a tree on has a tick, and is the main button
+// wherever these are prominent.
+pub view StepButton(step: Step, subject: Str, is_prominent: Bool, ...button) {
+  live is_progress = step.undo() is not none
+
+  <button class.primary={is_prominent and @is_progress} aria-label="{step.label}: {subject}" ...>
+    if @is_progress { <Icon name={icons.check}/> }
+    {step.label}
+  </button>
+}
+
 // A graft as it was when the grower pressed "It failed".
 pub data Failure { seen: Seen<Version>, root: Text }
 
@@ -28,21 +39,19 @@ pub view StepButtons(order: Summary, is_alone: Bool = false, on.failure: Failure
 
   <div class="row steps screen-only">
     for step in @back + steps_forward(order.stage) {
-      <button
-        class.primary={is_alone and step.undo() is not none}
-        aria-label="{step.label}: order {order.number}"
+      <StepButton
+        step={step}
+        subject="order {order.number}"
+        is_prominent={is_alone}
         on.click={
           if step is :fail_to_take {
             root = order.tree.root else panic("a grafted order has a root")
             on.failure(Failure { seen: @decision.seen, root })
           } else {
-            offer_undo(await Server.bench.mark(@decision.seen, step), step)
+            undoing.offer(:own_button, [await Server.bench.mark(@decision.seen, step)], step)
           }
         }
-      >
-        if step.undo() is not none { <Icon name={icons.check}/> }
-        {step.label}
-      </button>
+      />
     }
   </div>
 }
@@ -81,7 +90,9 @@ pub view FailureDialog(failure: Failure, on.close) {
         } else {
           _ = await Server.bench.mark(failure.seen, :fail_to_take)
         }
-        offer_undo.stop()
+
+        // Like any mark, this ends the offer for the one before it. It has none of its own.
+        undoing.offer.stop_for(:own_button)
         on.close()
       }
     >
@@ -104,20 +115,4 @@ pub view FailureDialog(failure: Failure, on.close) {
       </footer>
     </form>
   </dialog.AlertDialog>
-}
-
-// This is at the top of the file so that it outlasts the row, which leaves the list once it's
-// marked.
-action offer_undo(version: Version, step: Step) {
-  restart if running
-
-  undo = step.undo() else return
-  if await toasts.show_with_button(
-    "Order {version.number}: {step.to.label}",
-    "Undo",
-    kind: :success,
-  ) {
-    // allow(unchecked-edit): This is the version that their own mark made.
-    _ = await Server.bench.mark(calls.Seen.of(version), undo)
-  }
 }

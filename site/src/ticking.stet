@@ -1,13 +1,12 @@
 // Ticking several orders on the bench list, and giving them one mark. The table's own selection
 // won't do, since it forgets a row that leaves the list, and the grower has to be told of those.
 import calls { Seen }
-import icons { Icon }
 import widgets/dialog
-import widgets/toasts
 import ../../share/stages { Stage, Step }
 import ../../src/bench
 import ../../src/orders { Version }
-import ./marking { steps_forward }
+import ./marking { StepButton, steps_forward }
+import ./undoing
 
 // Each order as it was when it was ticked, by its number.
 pub type Ticks = Map<Int, Version>
@@ -28,7 +27,7 @@ pub view TickBar(stage: Stage, edit ticks: Ticks) {
     }
 
     for version in marked { @ticks.swap_remove(version.number) }
-    offer_undo(marked, step)
+    undoing.offer(:ticked, marked, step)
   }
 
   if not (@ticks.is_empty() and @refusal.is_empty()) {
@@ -38,19 +37,17 @@ pub view TickBar(stage: Stage, edit ticks: Ticks) {
         <strong role="status">"{@ticks.size.with_noun("order", "orders")} ticked"</strong>
         <button class="ghost apart" on.click={(@ticks, @refusal) = (Map(), "")}>"Clear"</button>
         for step in steps_forward(stage) {
-          <button
-            class.primary={step.undo() is not none}
+          <StepButton
+            step={step}
+            subject="the ticked orders"
+            is_prominent={true}
             disabled={@ticks.is_empty()}
-            aria-label="{step.label}: the ticked orders"
             on.click={
               if step is not :fail_to_take or await confirm_failures(@ticks.size) {
                 await mark(step)
               }
             }
-          >
-            if step.undo() is not none { <Icon name={icons.check}/> }
-            {step.label}
-          </button>
+          />
         }
       </div>
     </div>
@@ -64,16 +61,4 @@ fn confirm_failures(count: Int) -> Bool {
     accept: "Yes, mark as failed",
     is_destructive: true,
   )
-}
-
-// This is at the top of the file so that it outlasts a move to another stage's tab.
-action offer_undo(marked: List<Version>, step: Step) {
-  restart if running
-
-  undo = step.undo() else return
-  words = "{marked.size.with_noun("order", "orders")}: {step.to.label}"
-  if await toasts.show_with_button(words, "Undo", kind: :success) {
-    // allow(unchecked-edit): These are the versions that their own mark made.
-    _ = await Server.bench.mark_all(Seen.of(marked), undo)
-  }
 }
