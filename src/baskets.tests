@@ -515,6 +515,19 @@ test "a line whose quantity was refused can be removed, and the rest ordered" {
   })
 }
 
+test "a line that's removed by its own button and added again shows its new quantity" {
+  play(() => {
+    (_, ann) = (open_nursery(), joined("ann"))
+    put_in_basket(ann, 5, "Discovery")
+    tab = ann.open_tab("/basket")
+    set_on_page(tab, "Discovery", 0)
+    tab.click("Remove Discovery (Bush, for loam soil)")
+    put_in_basket(ann, 2, "Discovery")
+    wait(15s)
+    expect tab.value(quantity_of("Discovery")) == "2" and tab.count(css(".refusal")) == 0
+  })
+}
+
 test "a quantity that couldn't be sent stops the order until it's entered again" {
   play(() => {
     (grower, ann) = (open_nursery(), joined("ann"))

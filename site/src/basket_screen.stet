@@ -1,18 +1,13 @@
 // Someone's basket: its lines, how their trees would be made, and the form that orders them all.
 import calls
-import icons { Icon }
 import router
-import unicode
 import widgets/toasts
 import ../../src/baskets { Answer, Contents, Item, Planned }
-import ../../src/planner { Request }
 import ./fruit_art { FruitIcon }
 import ./layout { Shell }
 import ./order_parts { garden_for, in_words }
+import ./quantity_form { QuantityForm, Unaccepted }
 import ./tree_drawing
-
-// What's been typed as each line's quantity, until that's accepted.
-type Unaccepted = Map<Request, Text>
 
 view BasketScreen() at "/basket" in Shell {
   live contents = await Server.baskets.contents()
@@ -42,36 +37,7 @@ fn name_of(item: Item) -> Text {
 }
 
 view ItemRow(item: Item, at: Int, answer: Answer, edit unaccepted: Unaccepted) {
-  live decision = calls.deciding_on(item.wish)
   live garden = garden_for(item.wish.request.height, item.wish.request.soil)
-  live request = item.wish.request
-  var refusal = ""
-
-  action save_quantity() {
-    overlap if running
-
-    typed = @unaccepted.get(@request) else return
-    quantity = whole_number(typed) else {
-      @refusal = "Enter a whole number."
-      return
-    }
-
-    is_saved = quantity == item.wish.quantity and Server.baskets.set_quantity.pending.is_empty()
-    if not is_saved {
-      await Server.baskets.set_quantity(@decision.seen, quantity) catch e {
-        if @unaccepted.get(@request) == typed { @refusal = e.message }
-        return
-      }
-    }
-
-    // They may have typed something else meanwhile.
-    if @unaccepted.get(@request) == typed { forget_typing() }
-  }
-
-  fn forget_typing() {
-    @unaccepted.swap_remove(@request)
-    @refusal = ""
-  }
 
   <li>
     <FruitIcon fruit={item.label.fruit}/>
@@ -92,50 +58,9 @@ view ItemRow(item: Item, at: Int, answer: Answer, edit unaccepted: Unaccepted) {
         else => {}
       }
     </div>
-    <form class="row" on.submit={save_quantity()}>
-      <input
-        class="quantity"
-        inputmode="numeric"
-        aria-label="Quantity of {name_of(item)}"
-        aria-invalid={not @refusal.is_empty()}
-        value={@unaccepted.get(@request) else "{item.wish.quantity}"}
-        on.input={
-          @unaccepted[@request] = value
-          @refusal = ""
-        }
-        on.blur={save_quantity()}
-      />
-
-      // A press leaves the focus in the field, so that a line on its way out isn't saved first.
-      <button
-        type="button"
-        class="ghost icon"
-        aria-label="Remove {name_of(item)}"
-        on.mousedown.prevent={}
-        on.click={
-          await Server.baskets.remove(@decision.seen)
-          forget_typing()
-        }
-      >
-        <Icon name={icons.trash_2}/>
-      </button>
-    </form>
-    if not @refusal.is_empty() { <p class="danger refusal" role="alert">{@refusal}</p> }
+    <QuantityForm wish={item.wish} name={name_of(item)} unaccepted={edit @unaccepted}/>
   </li>
 }
-
-// A phone's keypad may give the digits of its owner's language.
-fn whole_number(typed: Str) -> Int? {
-  var plain = ""
-  for c in unicode.trim(typed).chars {
-    if unicode.digit_value(c) is some(digit) { plain.add("{digit}") } else { plain.push_char(c) }
-  }
-
-  plain.to_int()
-}
-
-expect [" 12 ", "١٢", "-1"].map(typed => whole_number(typed)) == [some(12), some(12), some(-1)]
-expect ["", "1 2", "1.5", "abc"].all(typed => whole_number(typed) is none)
 
 // How many of the line's trees go on each root and bridge.
 fn portions(trees: [Planned], item: Item) -> List<(Text, Int)> {
