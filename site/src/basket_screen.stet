@@ -3,6 +3,7 @@ import calls
 import router
 import widgets/toasts
 import ../../src/baskets { Answer, Contents, Item, Planned }
+import ./counting { tally }
 import ./fruit_art { FruitIcon }
 import ./layout { Shell }
 import ./order_parts { garden_for, in_words }
@@ -64,14 +65,8 @@ view ItemRow(item: Item, at: Int, answer: Answer, edit unaccepted: Unaccepted) {
 
 // How many of the line's trees go on each root and bridge.
 fn portions(trees: [Planned], item: Item) -> List<(Text, Int)> {
-  var counts = Map<Text, Int>()
-  for one in trees {
-    if one.request == item.wish.request {
-      counts.get_or_insert(tree_drawing.summary(one.choice.tree), 0) += 1
-    }
-  }
-
-  counts.map((tree, count) => (tree, count))
+  on_line = trees.filter(one => one.request == item.wish.request)
+  tally(on_line.map(one => tree_drawing.summary(one.choice.tree)))
 }
 
 // The form stays while the basket can't be ordered, and so do its note and its last refusal.

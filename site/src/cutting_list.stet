@@ -1,6 +1,7 @@
 // How much of each wood to bring to the bench.
 import locale
 import ../../src/trees { Tree }
+import ./counting { tally }
 
 pub view CuttingList(trees: List<Tree>) {
   <div class="cutting-list">
@@ -16,15 +17,15 @@ view Pile(title: Str, part: Literal, names: List<Text>) {
     <h2>{title}</h2>
     if names.is_empty() { <p class="muted">"None"</p> }
     <ul aria-label={title}>
-      for (name, count) in tally(names) key name { <li><strong>"{count}"</strong> " × {name}"</li> }
+      for (name, count) in by_name(tally(names)) key name {
+        <li><strong>"{count}"</strong> " × {name}"</li>
+      }
     </ul>
   </div>
 }
 
-fn tally(names: [Text]) -> List<(Text, Int)> {
-  var counts = Map<Text, Int>()
-  for name in names { counts.get_or_insert(name, 0) += 1 }
-  var lines = counts.map((name, count) => (name, count))
-  locale.sort_by(edit lines, line => line.0)
-  lines
+fn by_name(take lines: List<(Text, Int)>) -> List<(Text, Int)> {
+  var sorted = lines
+  locale.sort_by(edit sorted, line => line.0)
+  sorted
 }
