@@ -4,7 +4,7 @@ import calls
 import time
 import ./state { State }
 
-// This is enough to order an orchard, a tree at a time.
+// Each tree in a basket counts as an order, so this is enough for five full baskets.
 pub const per_day = 500
 
 // How many a gardener sent on the last day that they sent any. Days are in UTC.

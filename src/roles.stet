@@ -4,7 +4,7 @@ import calls
 
 pub type Role = gardener | grower | admin
 
-// The gap is for roles that you add later, since a saved rank can't change its meaning.
+// The gap is for roles that may be added later, since a saved rank can't change its meaning.
 pub table Role.rank(self) -> Int {
   :gardener => 0
   :grower   => 1

@@ -59,6 +59,8 @@ view LedgerScreen(
     page_size: @page_size,
   }
 
+  // This repeats `query`, since it's sent before the screen is drawn. So it can use the screen's
+  // parameters, but not its live values.
   live found = await Server.ledger.page(Query {
     search: @search,
     filter: @filter,
