@@ -4,14 +4,13 @@ import server/two_worlds
 import ../share/stages { Step }
 import ./account { joined, joined_as, signed_in }
 import ./helpers {
-  mark_off, order_lot, order_tree, ordering, put_in_basket, recount, request_for, saving_root,
-  ticked,
+  mark_all, mark_off, order_lot, order_tree, ordering, put_in_basket, recount, request_for,
+  saving_root,
 }
 import ./main { play }
 import ./people { id_of, invited }
 import ./sample { open_nursery }
 import ./baskets
-import ./bench
 import ./orders
 
 // This fails if a user can see or change what's another's, or use what's only for staff. It finds
@@ -129,7 +128,7 @@ fn set_up_users(name: Str) -> Customer {
   ] {
     expect mark_off(user, number, step) fails e and e.kind is :forbidden
     mark_off(clerk, number, step)
-    _ = clerk.send(Server.bench.mark_all(ticked(clerk, [lot, lot + 1]), step))
+    mark_all(clerk, [lot, lot + 1], step)
   }
 
   mark_off(clerk, number, :graft)

@@ -4,7 +4,8 @@ import server/scenarios { TestClient, wait }
 import ./account { joined }
 import ./desk
 import ./helpers {
-  canceling, counts, mark_off, newest_order, order_lot, order_tree, recount, stocked, ticked,
+  canceling, counts, mark_all, mark_off, newest_order, order_lot, order_stages, order_tree, recount,
+  stocked, ticked,
 }
 import ./main { play }
 import ./pairs
@@ -251,19 +252,15 @@ test "no step can be skipped, and a gardener can't mark their own tree off" {
 
 // ## Several at once
 
-fn stages(gardener: TestClient) -> List<Stage> {
-  gardener.send(Server.orders.mine()).reversed().map(order => order.stage)
-}
-
 test "trees that fail together get what wood there is oldest first, however they were ticked" {
   play(() => {
     (grower, ann) = (open_nursery(), joined("ann"))
     _ = order_lot(ann, 4, "Victoria")
-    _ = grower.send(Server.bench.mark_all(ticked(grower, [1, 2, 3]), :graft))
+    mark_all(grower, [1, 2, 3], :graft)
     expect counts(grower, "Pixy") == (4, 1) and counts(grower, "Victoria") == (9, 1)
     recount(grower, "Pixy", 3)
-    _ = grower.send(Server.bench.mark_all(ticked(grower, [3, 1, 2]), :fail_to_take))
-    expect stages(ann) == [:waiting, :waiting, :on_hold, :waiting]
+    mark_all(grower, [3, 1, 2], :fail_to_take)
+    expect order_stages(grower) == [:waiting, :waiting, :on_hold, :waiting]
       and counts(grower, "Pixy") == (3, 3)
     expect ann.send(Server.orders.one(2)).diary.map(line => line.event)
       == [:ordered, :marked(:graft), :marked(:fail_to_take), :replanned]
@@ -282,13 +279,11 @@ test "none is marked if any has changed, is at another stage, or is there twice"
 
     wrong: List<List<Int>> = [[2, 3], [2, 2], []]
     for numbers in wrong {
-      expect grower.send(Server.bench.mark_all(ticked(grower, numbers), :graft)) fails e
-        and e.kind is :invalid
+      expect mark_all(grower, numbers, :graft) fails e and e.kind is :invalid
     }
 
-    expect ann.send(Server.bench.mark_all(ticked(ann, [2]), :graft)) fails e
-      and e.kind is :forbidden
-    expect stages(ann) == [:waiting, :waiting, :grafted, :waiting, :grafted]
+    expect mark_all(ann, [2], :graft) fails e and e.kind is :forbidden
+    expect order_stages(grower) == [:waiting, :waiting, :grafted, :waiting, :grafted]
     expect counts(grower, "Pixy") == (5, 3)
   })
 }
@@ -321,7 +316,7 @@ test "a grower ticks a lot, is told which order has changed, and marks the rest"
     wait(each(0s, 20s))
     tab.click("Mark grafted: the ticked orders")
     expect tab.is_visible("Order 4 has changed meanwhile, so nothing was marked.")
-    expect not stages(ann).has(:grafted) and tab.is_visible("3 orders ticked")
+    expect not order_stages(grower).has(:grafted) and tab.is_visible("3 orders ticked")
 
     tab.click("Mark grafted: the ticked orders")
     expect tab_counts(tab) == ["2", "3", "0", "0"] and tab.count(css(".tick-bar")) == 0
@@ -335,7 +330,7 @@ test "ticked orders can be given each mark, and the ticks don't follow to anothe
   play(() => {
     (grower, ann) = (open_nursery(), joined("ann"))
     for _ in 0..5 { _ = order_tree(ann, "Bramley", :loam) }
-    _ = grower.send(Server.bench.mark_all(ticked(grower, [1, 2, 3, 4, 5]), :graft))
+    mark_all(grower, [1, 2, 3, 4, 5], :graft)
     tab = grower.open_tab("/bench?tab=healing")
     for number in [1, 2, 3, 3] { tab.click("Tick order {number}") }
     tab.click("It took: the ticked orders")
@@ -346,7 +341,7 @@ test "ticked orders can be given each mark, and the ticks don't follow to anothe
     tab.click("Ready 2")
     for number in [1, 2] { tab.click("Tick order {number}") }
     tab.click("Mark collected: the ticked orders")
-    expect stages(ann) == [:collected, :collected, :waiting, :waiting, :grafted]
+    expect order_stages(grower) == [:collected, :collected, :waiting, :waiting, :grafted]
   })
 }
 
@@ -360,7 +355,7 @@ test "a grower is told of a ticked order that has got other wood, or has left an
     wait(20s)
     tab.click("Mark grafted: the ticked orders")
     expect tab.is_visible("Order 1 has changed meanwhile, so nothing was marked.")
-    expect tab.is_visible("0 orders ticked") and not stages(ann).has(:grafted)
+    expect tab.is_visible("0 orders ticked") and not order_stages(grower).has(:grafted)
   })
 }
 
@@ -368,11 +363,11 @@ test "marks aren't taken back together if a count would pass its limit, though o
   play(() => {
     (grower, ann) = (open_nursery(), joined("ann"))
     _ = order_lot(ann, 2, "Bramley")
-    _ = grower.send(Server.bench.mark_all(ticked(grower, [1, 2]), :graft))
+    mark_all(grower, [1, 2], :graft)
     recount(grower, "M26", 999_999)
-    expect grower.send(Server.bench.mark_all(ticked(grower, [1, 2]), :undo_graft)) fails e
+    expect mark_all(grower, [1, 2], :undo_graft) fails e
       and e.message == "The count of M26 can't go any higher."
-    expect stages(ann) == [:grafted, :grafted]
+    expect order_stages(grower) == [:grafted, :grafted]
     expect counts(grower, "M26") == (999_999, 0) and counts(grower, "Bramley") == (18, 0)
 
     mark_off(grower, 1, :undo_graft)
@@ -407,7 +402,7 @@ test "only the last order that was marked by its own button has an Undo" {
     expect tab.is_visible("Order 2: Grafted") and not tab.is_visible("Order 1: Grafted")
     expect tab.count(undo_button) == 1
     tab.click("Undo")
-    expect stages(ann) == [:grafted, :waiting] and counts(grower, "M26") == (17, 1)
+    expect order_stages(grower) == [:grafted, :waiting] and counts(grower, "M26") == (17, 1)
   })
 }
 
@@ -449,7 +444,7 @@ test "an Undo that comes too late is refused in the words for one order, or for 
     mark_off(grower, 1, :take_well)
     tab.click("Undo")
     refusal = if is_ticked { "has changed meanwhile" } else { "has changed since you saw it" }
-    expect tab.screen().contains("Order 1 {refusal}") and stages(ann) == [:ready]
+    expect tab.screen().contains("Order 1 {refusal}") and order_stages(grower) == [:ready]
   })
 }
 
@@ -547,7 +542,7 @@ test "however a stage's length changes, its list says how long it is and can be 
         :graft(amount) => {
           numbers = waiting(ann)
           if numbers.size < amount.orders { continue }
-          _ = grower.send(Server.bench.mark_all(ticked(grower, numbers[..amount.orders]), :graft))
+          mark_all(grower, numbers[..amount.orders], :graft)
         }
         :recount(amount) => recount(grower, "M26", amount.orders)
       }

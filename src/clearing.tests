@@ -1,10 +1,9 @@
 import tasks
 import test_tabs { css }
 import server/scenarios { TestClient, checkpoint, last_as_reply, wait }
-import ../share/stages { Stage }
 import ./account { joined }
 import ./helpers {
-  batch_for, canceling, counts, mark_off, newest_order, order_tree, ordering, recount,
+  batch_for, canceling, counts, mark_off, newest_order, order_stages, order_tree, ordering, recount,
 }
 import ./main { play }
 import ./people { id_of }
@@ -17,26 +16,21 @@ with scenarios, test_tabs
 
 // Bo orders three Victorias, and Ann one. The first is grafted, and then there's only one Pixy
 // left, so orders 3 and 4 are on hold. Returns the grower, Ann and Bo.
-fn short_of_pixy() -> (TestClient, TestClient, TestClient) {
+fn singles_short_of_pixy() -> (TestClient, TestClient, TestClient) {
   (grower, ann, bo) = (open_nursery(), joined("ann"), joined("bo"))
   for _ in 0..3 { _ = order_tree(bo, "Victoria", :loam) }
   _ = order_tree(ann, "Victoria", :loam)
   mark_off(grower, 1, :graft)
   recount(grower, "Pixy", 1)
-  expect stages(grower) == [:grafted, :waiting, :on_hold, :on_hold]
+  expect order_stages(grower) == [:grafted, :waiting, :on_hold, :on_hold]
   (grower, ann, bo)
-}
-
-// The stages of the first four orders.
-fn stages(grower: TestClient) -> List<Stage> {
-  [1, 2, 3, 4].map(number => grower.send(Server.orders.one(number)).summary.stage)
 }
 
 const offer = "Cancel this gardener's orders"
 
 test "a grower cancels Bo's two open orders from a grafted one's screen, and Ann gets the root" {
   play(() => {
-    (grower, ann, bo) = short_of_pixy()
+    (grower, ann, bo) = singles_short_of_pixy()
     expect not bo.open_tab("/trees/2").is_visible(offer)
     tab = grower.open_tab("/trees/1")
     tab.click(offer)
@@ -45,7 +39,7 @@ test "a grower cancels Bo's two open orders from a grafted one's screen, and Ann
     tab.click("Yes, cancel them")
     expect tab.count(css("dialog")) == 0 and not tab.is_visible(offer)
 
-    expect stages(grower) == [:grafted, :canceled, :canceled, :waiting]
+    expect order_stages(grower) == [:grafted, :canceled, :canceled, :waiting]
     expect newest_order(ann).tree.root == "Pixy" and counts(grower, "Pixy") == (1, 1)
     third = bo.open_tab("/trees/3")
     expect third.texts(css(".diary strong"))
@@ -56,7 +50,7 @@ test "a grower cancels Bo's two open orders from a grafted one's screen, and Ann
 
 test "if Bo orders while the grower is deciding, nothing is canceled, and the new count is shown" {
   play(() => {
-    (grower, _, bo) = short_of_pixy()
+    (grower, _, bo) = singles_short_of_pixy()
     tab = grower.open_tab("/trees/1")
     tab.click(offer)
 
@@ -71,12 +65,12 @@ test "if Bo orders while the grower is deciding, nothing is canceled, and the ne
     tab.set_network(:ok)
     wait(20s)
     if is_seen { tab.click("Yes, cancel them") }
-    expect stages(grower) == [:grafted, :waiting, :on_hold, :on_hold]
+    expect order_stages(grower) == [:grafted, :waiting, :on_hold, :on_hold, :waiting]
     expect newest_order(bo).stage is :waiting and tab.is_visible("3 orders will be canceled.")
     expect tab.has_text(css("dialog"), "changed")
 
     tab.click("Yes, cancel them")
-    expect stages(grower) == [:grafted, :canceled, :canceled, :waiting]
+    expect order_stages(grower) == [:grafted, :canceled, :canceled, :waiting, :canceled]
     expect newest_order(bo).stage is :canceled
   })
 }
@@ -104,12 +98,12 @@ test "the count is as of when the dialog opens, and falls to 0 if the last order
 
 test "each order is told and emailed as for an ordinary cancel, even if its gardener is disabled" {
   play(() => {
-    (grower, _, _) = short_of_pixy()
+    (grower, _, _) = singles_short_of_pixy()
     wait(5m)
     grower.send(Server.people.set_disabled(id_of(grower, "bo"), each(false, true)))
     since = checkpoint()
     grower.send(Server.clearing.cancel_all(Seen.of(batch_for(grower, 1)), remark: "A prank."))
-    expect stages(grower) == [:grafted, :canceled, :canceled, :waiting]
+    expect order_stages(grower) == [:grafted, :canceled, :canceled, :waiting]
 
     diaries = [2, 3].map(number => grower.send(Server.orders.one(number)).diary)
     expect diaries[0].map(line => line.event) == [:ordered, :canceled]
@@ -125,44 +119,44 @@ test "each order is told and emailed as for an ordinary cancel, even if its gard
 
 test "nothing is canceled if one order has taken another's place, though the count is the same" {
   play(() => {
-    (grower, _, bo) = short_of_pixy()
+    (grower, _, bo) = singles_short_of_pixy()
     shown = batch_for(grower, 1)
     mark_off(grower, 2, :graft)
     _ = order_tree(bo, "Bramley", :loam)
     expect grower.send(Server.clearing.cancel_all(Seen.of(shown))) fails e
       and e.message
         == "Their orders have changed, so nothing was canceled. They now have 2 waiting or on hold."
-    expect stages(grower) == [:grafted, :grafted, :on_hold, :on_hold]
+    expect order_stages(grower) == [:grafted, :grafted, :on_hold, :on_hold, :waiting]
     expect newest_order(bo).stage is :waiting
   })
 }
 
 test "an order that has only gone on hold, or got wood, is still canceled with the rest" {
   play(() => {
-    (grower, _, _) = short_of_pixy()
+    (grower, _, _) = singles_short_of_pixy()
     shown = batch_for(grower, 1)
     recount(grower, "Pixy", each(0, 2))
     grower.send(Server.clearing.cancel_all(Seen.of(shown)))
-    expect stages(grower)[..3] == [:grafted, :canceled, :canceled]
+    expect order_stages(grower)[..3] == [:grafted, :canceled, :canceled]
   })
 }
 
 test "a gardener can't cancel orders together, whether they're another's or their own" {
   play(() => {
-    (grower, _, bo) = short_of_pixy()
+    (grower, _, bo) = singles_short_of_pixy()
     for number in [4, 1] {
       expect bo.send(Server.clearing.cancel_all(Seen.of(batch_for(grower, number)))) fails e
         and e.kind is :forbidden
     }
 
-    expect stages(grower) == [:grafted, :waiting, :on_hold, :on_hold]
+    expect order_stages(grower) == [:grafted, :waiting, :on_hold, :on_hold]
   })
 }
 
 test "a cancel of all races a new order and a graft, and takes all that were shown or none" {
   play(() => {
     simulate(only: [], () => {
-      (grower, _, bo) = short_of_pixy()
+      (grower, _, bo) = singles_short_of_pixy()
       version = grower.send(Server.orders.one(2)).summary.version
       (clearing_all, ordering_more) =
         (Server.clearing.cancel_all(Seen.of(batch_for(grower, 1))), ordering(bo, "Bramley", :loam))
@@ -174,9 +168,9 @@ test "a cancel of all races a new order and a graft, and takes all that were sho
 
       expect newest_order(bo).number == 5 and newest_order(bo).stage is :waiting
       if replies[0].contains("nothing was canceled") {
-        expect stages(grower) == [:grafted, :grafted, :on_hold, :on_hold]
+        expect order_stages(grower) == [:grafted, :grafted, :on_hold, :on_hold, :waiting]
       } else {
-        expect stages(grower) == [:grafted, :canceled, :canceled, :waiting]
+        expect order_stages(grower) == [:grafted, :canceled, :canceled, :waiting, :waiting]
       }
     })
   })

@@ -1,18 +1,21 @@
 // What the scenes share. They go by the names of the woods in the sample nursery.
 import calls { Edit, ExportCall, Seen }
+import test_tabs { BrowserTab, css }
+import extra/data_table { Query }
 import server/scenarios { TestClient }
 import ../share/garden { Height, Soil }
-import ../share/stages { Step }
+import ../share/stages { Stage, Step }
 import ./baskets
 import ./bench
 import ./clearing { Batch }
 import ./desk
+import ./ledger
 import ./orders { Summary, Version }
-import ./planner { Request }
+import ./planner { Catalog, Request }
 import ./shop { Proposal }
 import ./stock { Stocked }
 import ./trees { Choice }
-import ./wood { Wood }
+import ./wood { Kind, Wood }
 
 pub fn stocked(grower: TestClient, name: Str) -> Stocked {
   woods = grower.send(Server.stock.list())
@@ -79,11 +82,21 @@ pub fn order_lot(gardener: TestClient, quantity: Int, variety: Str) -> Int {
 
 pub fn newest_order(gardener: TestClient) -> Summary { copy gardener.send(Server.orders.mine())[0] }
 
+// The stage of every order in the nursery, oldest first.
+pub fn order_stages(grower: TestClient) -> List<Stage> {
+  total = grower.send(Server.ledger.page(Query {})).total
+  List.filled_by(total, at => grower.send(Server.orders.one(at + 1)).summary.stage)
+}
+
 pub fn canceling(order: Summary) -> ExportCall<()> { Server.orders.cancel(Seen.of(order.version)) }
 
 pub fn mark_off(grower: TestClient, number: Int, step: Step) {
   version = grower.send(Server.orders.one(number)).summary.version
   _ = grower.send(Server.bench.mark(Seen.of(version), step))
+}
+
+pub fn mark_all(grower: TestClient, numbers: [Int], step: Step) {
+  _ = grower.send(Server.bench.mark_all(ticked(grower, numbers), step))
 }
 
 // The call that would fail this order's graft with its root alive, as the order is now.
@@ -99,4 +112,16 @@ pub fn ticked(grower: TestClient, numbers: [Int]) -> Seen<List<Version>> {
 // The orders that a grower could cancel together, from this order's screen.
 pub fn batch_for(grower: TestClient, number: Int) -> Batch {
   grower.send(Server.desk.for_order(number))?.batch else panic("they aren't a grower")
+}
+
+// What a lot's screen says of each stage.
+pub fn stage_counts(tab: BrowserTab) -> List<Text> {
+  tab.texts(css(".stats dt, .stats dd")).chunks(2).map(pair => pair.join(": "))
+}
+
+// For a test of planning, which needs no server. Every wood has the same name and count, so that
+// only its id and what's free can matter.
+pub fn add_wood(edit catalog: Catalog, id: Text, free: Int, kind: Kind) {
+  catalog.woods[id] = Wood { name: "Any", fruit: :pear, on_hand: 9, kind }
+  catalog.free[id] = free
 }

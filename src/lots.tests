@@ -1,10 +1,13 @@
 import tasks
-import test_tabs { BrowserTab, css }
+import test_tabs { css }
 import server/scenarios { TestClient, wait }
 import ../share/stages { Stage }
 import ./account { joined }
 import ./bench
-import ./helpers { batch_for, counts, mark_off, newest_order, order_lot, order_tree, recount }
+import ./helpers {
+  batch_for, counts, mark_off, newest_order, order_lot, order_stages, order_tree, recount,
+  stage_counts,
+}
 import ./main { play }
 import ./sample { open_nursery }
 
@@ -12,34 +15,25 @@ with scenarios, test_tabs
 
 // Ann orders three Victorias as a lot, and a Bramley. Bo orders a Victoria. The first is grafted,
 // and then there's only one Pixy left. Returns the grower, Ann and Bo.
-fn short_of_pixy() -> (TestClient, TestClient, TestClient) {
+fn lot_short_of_pixy() -> (TestClient, TestClient, TestClient) {
   (grower, ann, bo) = (open_nursery(), joined("ann"), joined("bo"))
   _ = order_lot(ann, 3, "Victoria")
   _ = order_tree(ann, "Bramley", :loam)
   _ = order_tree(bo, "Victoria", :loam)
   mark_off(grower, 1, :graft)
   recount(grower, "Pixy", 1)
-  expect stages(grower) == at_first
+  expect order_stages(grower) == at_first
   (grower, ann, bo)
 }
 
 const at_first: List<Stage> = [:grafted, :waiting, :on_hold, :waiting, :on_hold]
 const once_canceled: List<Stage> = [:grafted, :canceled, :canceled, :waiting, :waiting]
 
-fn stages(grower: TestClient) -> List<Stage> {
-  [1, 2, 3, 4, 5].map(number => grower.send(Server.orders.one(number)).summary.stage)
-}
-
-// What the lot's screen says of each stage.
-pub fn stage_counts(tab: BrowserTab) -> List<Text> {
-  tab.texts(css(".stats dt, .stats dd")).chunks(2).map(pair => pair.join(": "))
-}
-
 const offer = "Cancel this lot's trees"
 
 test "a lot's two open trees are canceled from its screen, and Bo gets the root" {
   play(() => {
-    (grower, ann, bo) = short_of_pixy()
+    (grower, ann, bo) = lot_short_of_pixy()
     is_grower = each(false, true)
     tab = (if is_grower { copy grower } else { copy ann }).open_tab("/lots/1")
     expect stage_counts(tab) == ["On hold: 1", "Wood reserved: 1", "Grafted: 1"]
@@ -51,7 +45,7 @@ test "a lot's two open trees are canceled from its screen, and Bo gets the root"
     tab.click("Yes, cancel them")
     expect stage_counts(tab) == ["Grafted: 1", "Canceled: 2"] and not tab.is_visible(offer)
 
-    expect stages(grower) == once_canceled
+    expect order_stages(grower) == once_canceled
     expect newest_order(bo).tree.root == "Pixy" and counts(grower, "Pixy") == (1, 1)
     diary = ann.send(Server.orders.one(3)).diary
     expect diary.map(line => line.event) == [:ordered, :held, :canceled]
@@ -61,7 +55,7 @@ test "a lot's two open trees are canceled from its screen, and Bo gets the root"
 
 test "if one of a lot's trees is grafted meanwhile, none is canceled, and the new count is shown" {
   play(() => {
-    (grower, ann, _) = short_of_pixy()
+    (grower, ann, _) = lot_short_of_pixy()
     tab = ann.open_tab("/lots/1")
     tab.click(offer)
     tab.set_network(:late_request(5s))
@@ -69,7 +63,7 @@ test "if one of a lot's trees is grafted meanwhile, none is canceled, and the ne
     mark_off(grower, 2, :graft)
     tab.set_network(:ok)
     wait(20s)
-    expect stages(grower) == [:grafted, :grafted, :on_hold, :waiting, :on_hold]
+    expect order_stages(grower) == [:grafted, :grafted, :on_hold, :waiting, :on_hold]
     expect tab.is_visible("1 order will be canceled.")
     expect tab.has_text(css("dialog"), "This lot has changed, so nothing was canceled.")
   })
@@ -77,7 +71,7 @@ test "if one of a lot's trees is grafted meanwhile, none is canceled, and the ne
 
 test "another gardener is refused a lot just as if it didn't exist" {
   play(() => {
-    (grower, ann, bo) = short_of_pixy()
+    (grower, ann, bo) = lot_short_of_pixy()
     (batch, refusal) = (ann.send(Server.lots.one(1)).batch, "You have no lot with that number.")
     for lot in [1, 2, 5, 99] {
       expect bo.open_tab("/lots/{lot}").is_visible(refusal)
@@ -85,13 +79,13 @@ test "another gardener is refused a lot just as if it didn't exist" {
         and (e.kind, e.message) == (:not_found, refusal)
     }
 
-    expect stages(grower) == at_first
+    expect order_stages(grower) == at_first
   })
 }
 
 test "a gardener can't use a lot to cancel other orders, or only some of its own" {
   play(() => {
-    (grower, ann, _) = short_of_pixy()
+    (grower, ann, _) = lot_short_of_pixy()
     batch = ann.send(Server.lots.one(1)).batch
     for wrong in [
       Batch { ..batch, numbers: [2] },
@@ -102,7 +96,7 @@ test "a gardener can't use a lot to cancel other orders, or only some of its own
       expect ann.send(Server.lots.cancel(Seen.of(wrong))) fails e and e.kind is :invalid
     }
 
-    expect stages(grower) == at_first
+    expect order_stages(grower) == at_first
   })
 }
 
@@ -121,7 +115,7 @@ test "with every tree grafted, there's nothing of the gardener's or the lot's to
 test "a lot's cancel races a graft, and takes both of its trees or neither" {
   play(() => {
     simulate(only: [], () => {
-      (grower, ann, _) = short_of_pixy()
+      (grower, ann, _) = lot_short_of_pixy()
       lot = ann.send(Server.lots.one(1))
       replies = tasks.map_index(2, i => if i == 0 {
         ann.post_call(Server.lots.cancel(Seen.of(lot.batch)))
@@ -130,9 +124,9 @@ test "a lot's cancel races a graft, and takes both of its trees or neither" {
       })
 
       if replies[0].contains("nothing was canceled") {
-        expect stages(grower) == [:grafted, :grafted, :on_hold, :waiting, :on_hold]
+        expect order_stages(grower) == [:grafted, :grafted, :on_hold, :waiting, :on_hold]
       } else {
-        expect stages(grower) == once_canceled
+        expect order_stages(grower) == once_canceled
       }
     })
   })
@@ -140,7 +134,7 @@ test "a lot's cancel races a graft, and takes both of its trees or neither" {
 
 test "My trees groups a lot, and every list that has its orders links to it" {
   play(() => {
-    (grower, ann, _) = short_of_pixy()
+    (grower, ann, _) = lot_short_of_pixy()
     _ = order_lot(ann, 2, "Stella")
     tab = ann.open_tab("/trees")
     expect tab.texts(css("main li small")).map(line => Text(line.first_bytes(7)))

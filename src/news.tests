@@ -4,13 +4,12 @@ import server/scenarios { Checkpoint, TestClient, checkpoint, kill, last_as_repl
 import ../share/stages { Step }
 import ./account { joined }
 import ./helpers {
-  canceling, mark_off, checking_out, newest_order, order_lot, order_tree, put_in_basket, recount,
-  resave, ticked,
+  canceling, mark_all, mark_off, newest_order, order_lot, order_tree, put_in_basket, recount,
+  resave, stage_counts,
 }
-import ./lots { stage_counts }
+import ./lots
 import ./main { play }
 import ./sample { open_nursery }
-import ./bench
 import ./orders
 import ./wood { Wood }
 
@@ -83,10 +82,6 @@ test "a gardener still hears that their tree is ready if it was marked collected
 }
 
 // ## Lots
-
-fn mark_all(grower: TestClient, numbers: [Int], step: Step) {
-  _ = grower.send(Server.bench.mark_all(ticked(grower, numbers), step))
-}
 
 // The lines of each email that Ann has been sent, without their blank ones.
 fn sent_to_ann(since: Checkpoint) -> List<Text> {

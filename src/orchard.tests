@@ -1,12 +1,8 @@
 import random
 import ../share/garden { Height, Soil }
+import ./helpers { add_wood }
 import ./sample { sample_catalog }
-import ./wood { Kind, Root, Variety, Wood }
-
-fn stock(edit catalog: Catalog, id: Text, free: Int, kind: Kind) {
-  catalog.woods[id] = Wood { name: "Any", fruit: :pear, on_hand: free, kind }
-  catalog.free[id] = free
-}
+import ./wood { Root, Variety }
 
 // ## Against a slow model
 
@@ -16,11 +12,11 @@ fn small_nursery(edit dice: random.Rng) -> Catalog {
   var catalog = Catalog { woods: Map(), free: Map(), pairs: Set() }
   for i in 0..4 {
     soils: List<Soil> = [Soil.all[dice.below(3)], Soil.all[dice.below(3)]]
-    stock(edit catalog, "root {i}", dice.below(4), :root(Root { height: :bush, soils }))
+    add_wood(edit catalog, "root {i}", dice.below(4), :root(Root { height: :bush, soils }))
   }
 
   for i in 0..6 {
-    stock(
+    add_wood(
       edit catalog,
       "top {i}",
       dice.below(3) + (if i < 3 { 2 } else { 0 }),
@@ -123,13 +119,13 @@ fn crossed() -> (Catalog, List<Request>) {
   var catalog = Catalog { woods: Map(), free: Map(), pairs: Set() }
   for (soil, roots) in [(Soil.loam, "1 2"), (:clay, "3 4")] {
     for id in roots.words() {
-      stock(edit catalog, id, 1, :root(Root { height: :bush, soils: [soil] }))
+      add_wood(edit catalog, id, 1, :root(Root { height: :bush, soils: [soil] }))
     }
   }
 
   for joints in ["a 1 3", "b 2 4", "c 1 4", "d 2 3", "w a b", "x a b", "y c d", "z c d"] {
     ids = joints.words().list()
-    stock(edit catalog, ids[0], 1, :variety(Variety {}))
+    add_wood(edit catalog, ids[0], 1, :variety(Variety {}))
     for lower in ids[1..] { catalog.pairs.add((Text(ids[0]), Text(lower))) }
   }
 
@@ -196,11 +192,11 @@ test "a full basket among 300 varieties gets an answer, though every tree needs 
   var dice = random.new(7), catalog = Catalog { woods: Map(), free: Map(), pairs: Set() }
   for i in 0..12 {
     soils: List<Soil> = [Soil.all[i % 5], Soil.all[(i + 1) % 5]]
-    stock(edit catalog, "root {i}", 9, :root(Root { height: :bush, soils }))
+    add_wood(edit catalog, "root {i}", 9, :root(Root { height: :bush, soils }))
   }
 
   for i in 0..300 {
-    stock(edit catalog, "top {i}", if i < 20 { 5 } else { 1 }, :variety(Variety {}))
+    add_wood(edit catalog, "top {i}", if i < 20 { 5 } else { 1 }, :variety(Variety {}))
     for j in 0..(if i < 20 { 60 } else { 3 }) {
       lower = if i < 20 { "top {20 + dice.below(280)}" } else { "root {dice.below(12)}" }
       catalog.pairs.add(("top {i}", lower))

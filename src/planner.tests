@@ -1,19 +1,15 @@
-import ./wood { Kind, Root, Variety }
-
-fn Catalog.stock(edit self, id: Text, free: Int, kind: Kind) {
-  @woods[id] = Wood { name: "Any", fruit: :pear, on_hand: 9, kind }
-  @free[id] = free
-}
+import ./helpers { add_wood }
+import ./wood { Root, Variety }
 
 // Williams won't join quince, but Comice and Hardy join both. It does join Pyrodwarf, of which
 // there's one, and which doesn't like clay.
 fn pears() -> Catalog {
   var catalog = Catalog { woods: Map(), free: Map(), pairs: Set() }
-  catalog.stock("williams", 3, :variety(Variety {}))
-  catalog.stock("comice", 2, :variety(Variety {}))
-  catalog.stock("hardy", 1, :variety(Variety {}))
-  catalog.stock("quince", 5, :root(Root { height: :bush, soils: [:loam, :clay] }))
-  catalog.stock("pyrodwarf", 1, :root(Root { height: :bush, soils: [:loam] }))
+  add_wood(edit catalog, "williams", 3, :variety(Variety {}))
+  add_wood(edit catalog, "comice", 2, :variety(Variety {}))
+  add_wood(edit catalog, "hardy", 1, :variety(Variety {}))
+  add_wood(edit catalog, "quince", 5, :root(Root { height: :bush, soils: [:loam, :clay] }))
+  add_wood(edit catalog, "pyrodwarf", 1, :root(Root { height: :bush, soils: [:loam] }))
   catalog.pairs.add(("williams", "pyrodwarf"))
   for bridge in ["comice", "hardy"] {
     catalog.pairs.add(("williams", Text(bridge)))
