@@ -1,8 +1,9 @@
 // Scenes get their users from `joined` and `signed_in`, and from people.tests.
 import test_tabs { BrowserTab, css, open_tab }
 import server/scenarios {
-  Checkpoint, Reply, TestClient, anonymous, as_user, becomes_true, checkpoint, last_as_reply,
+  Checkpoint, Reply, TestClient, anonymous, as_user, becomes_true, checkpoint,
 }
+import ./helpers { mail_to }
 import ./main { play }
 import ./sample { open_nursery }
 
@@ -28,9 +29,8 @@ pub fn mailed_code(name: Str, since: Checkpoint) -> Text { code_for("{name}@exam
 // Returns the code in the newest mail to them, which starts with that or with a link that ends in
 // it.
 fn code_for(address: Str, since: Checkpoint) -> Text {
-  to_them: Text = "MAIL {address.lower_ascii()}"
-  expect becomes_true(20s, () => not since.outgoing_calls(to_them).is_empty())
-  line = copy last_as_reply(since.outgoing_calls(to_them)).body.lines()[0]
+  expect becomes_true(20s, () => not mail_to(address, since).is_empty())
+  line = copy mail_to(address, since).reversed()[0][0]
   Text(line.cut('#').1 else line)
 }
 

@@ -1,9 +1,10 @@
 import tasks
 import test_tabs { css }
-import server/scenarios { TestClient, checkpoint, last_as_reply, wait }
+import server/scenarios { TestClient, checkpoint, wait }
 import ./account { joined }
 import ./helpers {
-  batch_for, canceling, counts, mark_off, newest_order, order_stages, order_tree, ordering, recount,
+  batch_for, canceling, counts, mail_to, mark_off, newest_order, news_for, order_stages, order_tree,
+  ordering, recount,
 }
 import ./main { play }
 import ./people { id_of }
@@ -109,11 +110,9 @@ test "each order is told and emailed as for an ordinary cancel, even if its gard
     expect diaries[0].map(line => line.event) == [:ordered, :canceled]
     expect diaries[1].map(line => line.event) == [:ordered, :held, :canceled]
     expect diaries.all(diary => diary.last()?.remark == "A prank.")
-    wait(5m)
-    sent = since.outgoing_calls("MAIL bo@example.com")
-    expect sent.size == 2 and since.outgoing_calls("MAIL ann@example.com").is_empty()
-    expect last_as_reply(sent).body.lines()[0]
-      == "Your Victoria tree has been canceled by the nursery."
+    canceled = "Your Victoria tree has been canceled by the nursery."
+    expect news_for("bo@example.com", since) == [canceled, canceled]
+    expect mail_to("ann@example.com", since).is_empty()
   })
 }
 

@@ -2,7 +2,7 @@
 import calls { Edit, ExportCall, Seen }
 import test_tabs { BrowserTab, css }
 import extra/data_table { Query }
-import server/scenarios { TestClient }
+import server/scenarios { Checkpoint, TestClient, last_as_reply, wait }
 import ../share/garden { Height, Soil }
 import ../share/stages { Stage, Step }
 import ./baskets
@@ -117,6 +117,18 @@ pub fn batch_for(grower: TestClient, number: Int) -> Batch {
 // What a lot's screen says of each stage.
 pub fn stage_counts(tab: BrowserTab) -> List<Text> {
   tab.texts(css(".stats dt, .stats dd")).chunks(2).map(pair => pair.join(": "))
+}
+
+// The lines of each email that has gone to this address since then, oldest first.
+pub fn mail_to(address: Str, since: Checkpoint) -> List<List<Text>> {
+  sent = since.outgoing_calls("MAIL {address.lower_ascii()}")
+  List.filled_by(sent.size, at => last_as_reply(sent[..at + 1]).body.lines().map(it => Text(it)))
+}
+
+// Waits until any news has been sent, and returns the first line of each of those emails.
+pub fn news_for(address: Str, since: Checkpoint) -> List<Text> {
+  wait(5m)
+  mail_to(address, since).map(lines => copy lines[0])
 }
 
 // For a test of planning, which needs no server. Every wood has the same name and count, so that

@@ -1,9 +1,11 @@
 // What happens to the orders when a grower changes a wood's name or fruit.
 import test_tabs { css }
-import server/scenarios { TestClient, checkpoint, last_as_reply, wait }
+import server/scenarios { TestClient, checkpoint, wait }
 import ../share/stages { Stage, Step }
 import ./account { joined }
-import ./helpers { canceling, counts, mark_off, newest_order, order_tree, recount, resave }
+import ./helpers {
+  canceling, counts, mail_to, mark_off, newest_order, news_for, order_tree, recount, resave,
+}
 import ./main { play }
 import ./sample { open_nursery }
 import ./orders
@@ -35,12 +37,10 @@ test "when Bramley becomes Morello, each diary says so, and whoever is still wai
     expect newest_order(ann).stage is :waiting and counts(grower, "M26") == (17, 1)
 
     wait(1m)
-    expect since.outgoing_calls("MAIL ann@example.com").is_empty()
-    wait(5m)
-    sent = since.outgoing_calls("MAIL ann@example.com")
-    expect sent.size == 1 and since.outgoing_calls("MAIL bo@example.com").is_empty()
-    expect last_as_reply(sent).body.lines()[0]
-      == "Your Morello tree has a message from the nursery about a change to its variety."
+    expect mail_to("ann@example.com", since).is_empty()
+    expect news_for("ann@example.com", since)
+      == ["Your Morello tree has a message from the nursery about a change to its variety."]
+    expect mail_to("bo@example.com", since).is_empty()
   })
 }
 
@@ -56,8 +56,7 @@ test "a renamed root is in the diary with no email, and other edits add no line"
     resave(grower, "Bramley", wood => Wood { ..wood, name: " Bramley " })
     resave(grower, "Discovery", wood => Wood { ..wood, name: "Thurston August" })
     expect ann.open_tab("/trees/{number}").count(css(".diary li")) == 2
-    wait(5m)
-    expect since.outgoing_calls("MAIL ann@example.com").is_empty()
+    expect news_for("ann@example.com", since).is_empty()
   })
 }
 
@@ -96,8 +95,7 @@ test "a new fruit alone is written down at every stage, and emailed while the or
     since = checkpoint()
     resave(grower, "Stella", wood => Wood { ..wood, fruit: :plum })
     expect renamings(ann, number) == ["Stella (cherry) is now Stella (plum)."]
-    wait(5m)
-    expect since.outgoing_calls("MAIL ann@example.com").size == (if is_emailed { 1 } else { 0 })
+    expect news_for("ann@example.com", since).size == (if is_emailed { 1 } else { 0 })
     expect newest_order(ann).stage == stage
   })
 }

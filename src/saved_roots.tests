@@ -4,9 +4,8 @@ import test_tabs { css }
 import server/scenarios { TestClient, checkpoint, wait }
 import ../share/garden { Soil }
 import ./account { joined }
-import ./helpers { counts, mark_off, order_lot, order_tree, recount, resave, saving_root }
+import ./helpers { counts, mark_off, news_for, order_lot, order_tree, recount, resave, saving_root }
 import ./main { play }
-import ./news { mail_to_ann }
 import ./orders
 import ./people { invited }
 import ./sample { open_nursery }
@@ -38,7 +37,7 @@ test "an order is grafted again on its saved root, and its gardener isn't emaile
     expect counts(grower, "Pixy") == (1, 1) and counts(grower, "Victoria") == (11, 1)
     expect ann.open_tab("/trees/1").texts(css(".diary strong"))[1..]
       == ["Grafted", "The graft didn't take, but the root was saved", "Other wood reserved"]
-    expect mail_to_ann(since).is_empty()
+    expect news_for("ann@example.com", since).is_empty()
     mark_off(grower, 1, :graft)
     expect counts(grower, "Pixy") == (0, 0) and counts(grower, "Victoria") == (10, 0)
   })
@@ -92,7 +91,8 @@ test "if no tree can be made, the order goes on hold, and its root is free like 
     save(grower, 2)
     expect standing(grower, 1) == "waiting, Pixy" and standing(grower, 2) == "on_hold"
     expect counts(grower, "Pixy") == (1, 1) and counts(grower, "Victoria") == (0, 0)
-    expect mail_to_ann(since).first() == "Your Victoria tree is on hold until we have more wood."
+    expect news_for("ann@example.com", since)
+      == ["Your Victoria tree is on hold until we have more wood."]
   })
 }
 
@@ -177,7 +177,8 @@ test "saving a root takes nothing from a newer order, even of the same lot" {
     save(grower, 1)
     expect standing(grower, 1) == "on_hold" and standing(grower, 2) == "waiting, Pixy"
     expect counts(grower, "Pixy") == (7, 1) and counts(grower, "Victoria") == (1, 1)
-    expect mail_to_ann(since).first() == "Your Victoria tree is on hold until we have more wood."
+    expect news_for("ann@example.com", since)
+      == ["Your Victoria tree is on hold until we have more wood."]
   })
 }
 
