@@ -9,7 +9,7 @@ import ./graftable { is_settled, is_well_chosen }
 import ./state { State }
 import ./valid { is_valid }
 
-pub type Work = mark(Step) | save_root | drop_bridge | cancel_together
+pub spec type Work = mark(Step) | save_root | drop_bridge | cancel_together
 
 // Each leaves the bench list in order and the diaries whole. The rest depends on what it changes.
 pub spec fn suits_the_rules(before: State, after: State, work: Work) -> Bool {
