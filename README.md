@@ -1,102 +1,84 @@
 # The Grafting Bench
 
-A web app for a nursery that grafts fruit trees to order.
+This is a web app for a nursery that grafts fruit trees to order. A tree is a fruit variety grafted onto a root, which sets its height and the soils that it tolerates. When the two won't join, a short piece of a third variety goes between them as a *bridge*.
 
-- **Gardeners** pick a soil, a height and a variety. They see a drawing of the tree that can be made, with its root and any bridge, and order it. Then they follow it until it's ready, and can write to the nursery about it. For an orchard, they fill a basket, whose trees are planned together, ordered with one press, and followed as a *lot*.
-- **Growers** list their wood, tick the pairs that join, and work from a bench list that they can print and mark off, a tree at a time or several at once. If wood is lost or a graft fails, the order gets other wood, or waits on hold for some. If a failed graft's root is alive, they can save it, and its order has first claim on it. After a prank, they can cancel all of one gardener's waiting and on-hold orders together.
+**Gardeners** pick a soil, a height and a variety. The app finds a root, and a bridge if one is needed, and reserves every piece when they order. They follow the tree in its diary until it's ready. For an orchard they fill a basket, whose trees are planned together, and two or more of those become a *lot*.
 
-[NOTES.md](NOTES.md) has the rules, and any question that's still open.
+**Growers** list their wood, tick the pairs that join, and work from a bench list that they can print and mark off. If wood is lost or a graft fails, the order gets other wood, or waits *on hold* for some.
 
-## Starting it
-It needs Stet, and Node 22.15 or later.
+[NOTES.md](NOTES.md) has the rules in full.
+
+## Order a tree and graft it
+You need Stet, and Node 22.15 or later. Start the server from this folder:
 
     ADMIN_EMAIL=you@example.com ADMIN_PASSWORD=a-long-password stet run --watch
 
-Open http://127.0.0.1:8081 and sign in with those. Under Stock, add your wood or load the sample nursery. Anyone can join as a gardener, with a code that's mailed to them, and `stet run` prints that mail. Admins make growers on the People screen, and can demote or disable each other.
+1. Open http://127.0.0.1:8081, and sign in with that address and password. You're the nursery's first grower.
+2. Go to **Stock**, and press **Load a sample nursery**.
+3. Go to **Shop**, and pick **Clay**. Leave the height at **Bush**.
+4. Press **Choose** on the Williams pear. It won't join Quince A, the only pear root for that garden, so the drawing has a piece of Beurré Hardy in between.
+5. Press **Order this tree**. Order 1 opens, and its diary says "Ordered, and the wood reserved".
+6. Go to **Bench**. It tells you to lift 1 × Quince A, and to cut 1 × Beurré Hardy and 1 × Williams.
+7. Press **Mark grafted**. The order moves to **Healing**, and under **Stock** there are now 9 Quince A, 14 Beurré Hardy and 5 Williams, one fewer of each.
 
-To check a change, run `stet prove --thorough` and then `stet test --thorough --scripts`. The tests of the layout and of how addresses are drawn need Chromium, and `--skip-without-chromium` leaves them out. After changing a saved type, run `stet accept`.
+To order as a gardener, open the same address in a private window, and press **Create an account**. Anyone can join with a code that's mailed to them, and `stet run` prints that mail. An admin, as you are, makes growers on the People screen, and admins can demote or disable each other. Everything is saved in data/, so delete that folder to start again.
 
 ## What's proved, and what's only tested
-The proofs are about what the server saves and sends. Nothing is proved of what the page then shows, even where a rule below names a screen. [REVIEWS.md](REVIEWS.md) has the bugs that were found there, and says which are still open.
+The proofs are about what the server saves and sends. Nothing is proved of what the page then shows.
 
-### Proved of every change
-These are in src/rules.stet, so they cover any mutation that's added later. Each is also checked on every save.
-- The waiting orders never reserve more of a wood than there is, and each has all of its pieces.
-- Every joint of a waiting order is approved, and its root suits its garden.
-- A bridge is a variety other than the one on top. No order is given one if the variety could go straight onto the root that it took, or onto one that's still free after the change. An order that has a bridge may keep it, even after a graft is taken back.
-- An order moves only by the steps in NOTES.md. It's grafted with the wood that it had reserved.
-- Only a grower changes the stock or the pairs. A wood that an order names isn't removed, and a root never turns into a variety.
-- An order is placed in its own gardener's name. It's never removed, and who it's for and what they asked for never change.
-- An order never joins or leaves a lot once that has been placed. Only its owner changes a basket.
-- When a wood's name or fruit changes, each order that named it gets a diary line with the old and the new.
-- A diary belongs to its order's gardener, and only grows. A gardener's message never takes it past 200 lines.
-- A gardener's orders and messages are counted, and their count for the day never passes 500.
+### Proved
+A † marks what needs the saved rows to be *valid*, which means that each waiting order is sound and has its pieces, every wood that's named is listed, and no order is on hold while a tree could be made for it. It's proved that a new nursery is valid, and that every change keeps it so.
 
-### Proved of every change to valid rows
-Rows are *valid* (src/valid.stet) when each waiting order is sound and has its pieces, every order and pair names listed woods, and **no order is on hold while a tree could be made for it**. It's proved that a new nursery is valid, and that every change keeps it so. From there:
-- The only change that a gardener can make to their own order is to cancel it, before it's grafted. All that they can do to another's is to free wood that it then gets.
-- Grafting a tree takes exactly one of each of its woods from the counts. If the graft fails or its mark is taken back, the stock gets back all of those pieces, just the root, or nothing. A new order, a cancel and the other marks leave the counts alone.
-- While the stock and the pairs stay the same, no waiting order goes on hold, or gets other wood except to drop its bridge.
+These hold for every change, including any that's added later, and are also checked on every save (src/rules.stet):
+- Every waiting tree has approved joints, a root that suits its garden and all of its pieces. No piece is promised twice.
+- No order is given a bridge if its variety could go straight onto the root that it took, or onto one that's left free.
+- Grafting uses up one of each piece, and canceling changes no count.† No waiting order loses its tree while the stock and the pairs stay the same.†
+- An order moves one step at a time, and its gardener, request and lot never change. Its diary only grows, and records any new name or fruit of its woods.
+- Only a grower changes the stock or the pairs, and only its owner changes a basket. A gardener keeps to the limits on orders and messages. They can change an order only by canceling their own before it's grafted, or by freeing wood that one on hold then gets.†
 
-These three rules are also checked on every save.
+These are proved of particular calls:
+- **The shop** offers a tree whenever one can be made, and a bridge only when no direct graft can be. An order gets the tree that was shown. It's accepted exactly when that tree would still do, its variety is on offer, none of its woods has been renamed, and the day's limit on orders allows it.
+- **A basket's** yes has the fewest bridges, and its no means that there's no way. Ordering it reserves every tree that was shown, and changes no other order. The search itself isn't proved. Its answer is checked on every call, and the basket is called "too tangled" if that check fails.
+- **The bench list** has just the open orders, and flags a bridge exactly when it's become needless.†
+- **Marking, canceling, dropping a bridge and saving a root** are refused if the order, or the set of orders, has changed since it was shown. One that fits is otherwise accepted, except as "Only tested" says below, and costs nobody else their tree.† Done to several orders, a mark or a cancel reaches all of them. A saved root adds one to its count, and its order has first claim on it.†
+- **A gardener's list** has exactly their own orders. Opening, canceling or writing on another's order, or opening or canceling their lot, is refused just as if it didn't exist. A diary line that shows its author is sent as the gardener's exactly when they wrote it.
 
-### Proved of particular calls
-A † marks what also needs valid rows.
-- **The planner** finds a tree whenever one can be made, and uses a bridge only if no direct graft can be. It takes the root that has the most to spare, and then the bridge, except that a saved root comes first for its own order. It works from the true counts.† That the shop and the orders then get its first choice, and not another tree that would do, is only tested.
-- **The shop** answers for exactly the varieties that are on offer. Each tree that it offers has approved joints, free pieces, a root that suits the garden and no needless bridge, and is shown under the names of its woods. It says no only when there's no such tree, and then lists exactly the heights at which there is one.
-- **Ordering** succeeds exactly when the variety is on offer, the tree that was shown still meets the shop's rule under the same names and fruit, and the user is a grower or has some of the day's allowance left. The order gets that tree.
-- **A basket's answer** is true, unless it's "too tangled", which says nothing. A yes shows each tree under the right names, with approved joints and a root that suits its garden. There's free wood for them all, and no way to make them has fewer bridges. A no means that there's no way. It names the first line that doesn't fit with those above it, and the most of that line that would. The search itself isn't proved: its answer goes through a proved check on every call, and counts as too tangled if that fails.
-- **Ordering a basket** succeeds only if the trees that were shown can still all be made, with no more bridges than they need, their varieties are on offer, and a gardener's allowance covers them all. If none has a bridge, it then always succeeds. With bridges that's only tested, and it may still be refused as too tangled. Each tree becomes a waiting order with the wood that was shown, numbered in turn, and two or more are a lot. No other order changes, the basket is emptied, and each tree is counted toward the day's 500.
-- **A lot's screen** opens for exactly its gardener and the growers, and has just that gardener's orders of that lot.
-- **Canceling** succeeds exactly when the user may cancel, from a screen that's up to date. Nobody else loses their tree.†
-- **Canceling a gardener's orders together** succeeds exactly when the grower was shown all of that gardener's waiting and on-hold orders and no others, and there are some. It cancels them all, and changes no count. Nobody else loses their tree†, and no order is left on hold for wood that a newer one has just been given.
-- **Canceling a lot's trees** is the same for the waiting and on-hold orders of that lot, and its gardener may do it too.
-- **A mark** is taken only when it fits the order and the screen is up to date. It's then always taken†, except that "Not grafted yet" is refused if a count would pass 1,000,000, and is only tested to work otherwise. "Not grafted yet" returns exactly the tree's pieces, and a graft that fails with its root lost returns none.† Nobody else loses their tree.†
-- **Marking several orders** succeeds only if the mark fits each and none has changed. It then always succeeds†, with the same exception. All of them take the step, and the counts move by the sum of their pieces.† Nobody else loses their tree.†
-- **Saving a root** succeeds exactly when the order is grafted, the screen is up to date, and the root's count is under 1,000,000. That count goes up by one, nothing else in the stock changes, and the order is no longer grafted, so it happens once for each graft. It changes the stock, so only a grower can do it. Nobody else loses their tree.† If any tree can be made from the free wood and that root, the order gets one, whoever else is on hold.† That tree is on the saved root, unless none can be made on it, or it would need a bridge and another free root wouldn't.†
-- **The bench list** that the server sends has all the open orders and no others, each with its saved stage, tree, and gardener's name and address. It flags a bridge exactly when a direct graft has become possible, and names a root that would do.†
-- **An order's screen** gives a grower the gardener's address and exactly the orders that could be canceled together, and flags a bridge just as the bench list does.† A gardener gets none of those.
-- **A diary line** that has an author is sent as the gardener's exactly when the order's gardener wrote it. Only the lines that say that wood was reserved or lost can have none.
-- **Dropping a bridge** succeeds exactly when the screen is up to date and the root that was shown would still do. The order gets that root, and nobody else loses their tree.†
-- **Approving a pair** succeeds exactly when it has a variety on top and another listed wood below. Approving or withdrawing one changes no other pair.
-- **Settling,** which shares out the wood after a loss or a gain (src/fairness.stet), leaves an order alone if its joints and root will still do, and there's enough of each wood for it and the older such orders. So a shortage falls on the newest. An order stays on hold only if no tree can be made for it, even from the wood that newer orders have just been given.
-- **Privacy** (src/privacy.stet): a gardener's list has exactly their own orders. Trying to open, cancel or write on another's order, or to open or cancel their lot, is refused just as if it didn't exist. Adding, changing or removing another's order makes no difference to the screen of their own. Only one function can open a diary, and it does so for its owner and for growers, and nobody else.
+`stet prove --list-claims` prints every claim in full.
 
 ### Where the proofs stop
-- They take the store's word for its tables and indexes, that a call that's refused saves nothing, and for who is signed in. They say nothing of a call that panics.
-- The server doesn't fully check that the rows are valid when it starts. Rows that an older release saved, or that were edited by hand, might not be, and the rules that need valid rows then say nothing.
-- The rule on steps sees only the start and end of a change, so it can't tell a failed graft from a mark that's taken back. Only the claims on `bench.mark`, `bench.mark_all` and `bench.save_root` can.
-- That a shortage falls on the newest orders is proved only of settling. That the oldest on hold get wood first is proved only of settling, and of canceling orders together. For a change to the stock or the pairs, a single cancel, a mark, a dropped bridge or a saved root, both are only tested. It's still proved there that no order stays on hold that could be made.
-- When several held orders get wood at once, it's only tested that the oldest has the first pick. The proofs would let it have a bridge while a newer one took the last root that needs none.
-- They say nothing of time or memory, except that settling copies the stock only once. Saving a root copies it twice.
-- The privacy proof covers only the six calls under "Privacy". It leaves out another's diary changing while a gardener looks at their own order. A gardener can also tell how many orders there are from their own order's number, from the shop that wood has been taken, and from a basket how many of a tree could be made, up to 100.
+- They take the store's word for its tables and indexes, for who is signed in, and that a refused call saves nothing. They say nothing of a call that panics, or of time and memory, apart from how often the stock is copied to share out wood.
+- The server doesn't fully check that the rows are valid when it starts. Rows that an older release saved, or that were edited by hand, might not be.
+- The rules for every change see only its start and its end, so they can't tell a failed graft from a mark that's taken back. Only the claims on the marks themselves can.
+- That a shortage falls on the newest orders, and that the oldest on hold get wood first, is proved of the function that shares out wood. The second is also proved of canceling orders together. For every other call, both are only tested. So is which held order has the first pick of roots, when several get wood at once.
+- Privacy is proved only of the six calls in the last point above, and leaves out another's diary changing while a gardener looks at their own order. A gardener can tell from their order's number how many there are, from the shop that wood has been taken, and from a basket how many of a tree could be made, up to 100.
 
 ### Only tested
-- Everything on the page, including the rules for screens in NOTES.md, and signing in, roles and the emails.
-- The reason that the shop gives for a no, and its warning of a last piece. That the bench list has no order twice and names the most plentiful direct root, its notes, the counts on the stock list, the count of orders that name a wood, and the list of all orders.
-- That a basket is answered at all, and isn't called too tangled: when it needs no bridge, with the sample's woods at any counts, and in small nurseries, where it's compared with trying every way. That a basket of one gets the shop's tree.
-- Adding, changing and removing a basket's lines, its limits, its notes of what was renamed, and that nobody else can see it. That each of its orders gets the note.
-- That marking several orders comes to the same as marking them singly, oldest first, and which orders a refusal names.
-- That a saved root gets its line in the diary.
-- That a fair change to the stock is accepted and saved as it was given, and that a pair can be withdrawn.
-- That the limits are 200 and 500 and that a new day starts the count again, since the rules share those with the code. That a message within them is accepted.
-- That a renamed wood adds just one line to a diary, and that other edits add none. That each order that's canceled with others gets its line, and that only a grower can do that.
-- What the other diary lines say, that each query opens a diary as the real caller, and that no other route shows a gardener what's another's, such as an email address.
+Whatever isn't listed as proved should be taken as only tested. That includes:
+- Everything on the page, signing in, roles, the emails, and what most diary lines say.
+- That no other call shows a gardener what's another's, such as a basket or an email address, and that only a grower can cancel all of a gardener's orders.
+- That an order gets the most plentiful root that would do, and the shop's reason for a no.
+- Filling a basket, its limits, and that it isn't called too tangled when it needs no bridge or has the sample's woods.
+- That fair changes are accepted: to the stock, withdrawing a pair, a message, "Not grafted yet", and ordering a basket that has bridges.
+- That marking several orders is the same as marking them singly, and that the limits on a gardener are 500 a day and 200 lines.
 
-The tests include gardeners racing for the last root, stale screens, lost replies and crashes. src/state.tests breaks each rule on purpose. In src/season.tests, three gardeners and a grower act at random, and after each action the offers, baskets, lots, orders, counts and bench list have to agree with the test's own books, as do the diaries' renamings at the end. In src/names.tests, people with misleading names write to each other while their roles change, and each address is read as Chromium draws it. On the list of all orders, only its place under the name is checked, and not its direction. src/links.tests follows the links on each signed-in screen. The shop and the basket are used at random on a failing connection, and the bench list is paged while its length changes.
+The tests include gardeners racing for the last root, stale screens, lost replies and crashes. src/state.tests breaks each rule on purpose. In src/season.tests, three gardeners and a grower act at random, and the server has to agree with the test's own books after each action.
 
-## How large a nursery it suits
-These were timed by hand, with 12 roots that nearly every variety joins. With 300 varieties, the shop answers in 10 to 60 ms, and a recount that moves 15,000 orders takes 1.3 s. The shop's time grows with the square of the varieties, and is up to 0.6 s with 1,000 of them. Each open screen asks again after every save, so a nursery of that size would need the planner to index its roots and bridges.
+## Known limits
+- A grower who loads another address while "Undo" is showing is warned that their last change may not have been saved, though it was.
+- The bench list puts a "no longer needs its bridge" notice above the table for every such order on any page, so hundreds of them bury the list and thousands make it slow.
+- On a phone, a variety whose name is near the limit of 60 characters covers all of its fruit's ticks on the Pairs screen.
 
-Among 300 varieties and 12 roots, a full basket in which every tree needs a scarce bridge is planned in 50 ms, and ordered in as long again. The search stops after a set number of steps. It took 100 roots of one height to reach that, after 0.4 s and up to 500 MB. An open basket is planned again after every save, and ordering one that has bridges plans it while other saves wait. Marking 15,000 orders together takes 0.3 s. With 30,000 orders waiting, failing one graft takes 0.1 s, whether or not its root is saved.
+The app suits a nursery of a few hundred varieties. These times were taken by hand, with 300 varieties and 12 roots. The shop answers in 10 to 60 ms, and a full basket is planned in 50 ms. Marking, canceling or replanning 15,000 orders in one change takes from 0.3 to 1.3 s. With 1,000 varieties the shop takes up to 0.6 s, and each open screen asks again after every save. A basket that's too tangled can take 0.4 s and 500 MB to give up on. One change saves at most 64 MiB, so canceling 15,000 orders with a long reason may be refused.
 
-Renaming a wood that 15,000 orders name takes about a second, and so does canceling that many together. The store saves at most 64 MiB in one change, and a reason is copied to each order. So 50,000 orders can be canceled with a short reason, but a long one may be refused for 15,000, and then nothing is canceled.
+## Working on it
+To check a change, run `stet prove --thorough` and then `stet test --thorough --scripts`. Some tests need Chromium, and `--skip-without-chromium` leaves those out. After changing a saved type, run `stet accept`. [AGENTS.md](AGENTS.md) says what a change has to keep to.
 
-## The code
-- src/ is the server. Start with planner.stet, rules.stet and reserving.stet. graftable.stet, fairness.stet, bookkeeping.stet, duties.stet, valid.stet and privacy.stet are only for the proofs.
-- A basket is planned by orchard.stet. combining.stet turns its trees into a puzzle for packing.stet, which checks what simplex.stet proposes.
+- src/ is the server. Start with planner.stet, which finds a tree, reserving.stet, which shares out the wood, and rules.stet. The grower's work is in bench.stet and bench/.
+- orchard.stet plans a basket. combining.stet turns its trees into a puzzle for packing.stet, which checks what simplex.stet proposes.
+- graftable.stet, fairness.stet, bookkeeping.stet, duties.stet, valid.stet and privacy.stet are only for the proofs.
 - site/src/ is the page, with a file for each screen, and share/ has what both sides use.
-- The page uses Stet's look, data tables, dialogs, tabs, menus, toasts and icons. It doesn't use the combobox or MultiSelect, since a root has only five soils to tick, and gardeners choose a variety from cards that show which can be made. The bench list keeps its own ticks, since the data table's selection silently drops a row that leaves the list, and the grower has to be told of that order.
+
+The page uses Stet's look, data tables, dialogs, tabs, menus, toasts and icons. It doesn't use the combobox or MultiSelect, since a root has only five soils to tick, and gardeners choose a variety from cards that show which can be made. The bench list keeps its own ticks, since the data table's selection silently drops a row that leaves the list, and the grower has to be told of that order.
 
 ## Putting it online
 Stet's pages are experimental, and `stet doc KNOWN.pages` lists their known bugs.

@@ -1,6 +1,7 @@
 import test_tabs { css }
 import server/scenarios { TestClient }
 import ./account { joined, signed_in }
+import ./helpers { counts }
 import ./main { play }
 import ./pairs
 import ./planner { Catalog }
@@ -37,5 +38,31 @@ test "a grower can load the sample, but only into an empty stock list" with scen
     expect grower.send(Server.pairs.list()).size == 34
     expect grower.send(Server.sample.load()) fails e
       and e.message == "The sample only goes into an empty stock list."
+  })
+}
+
+test "README.md's example runs as shown" with scenarios, test_tabs {
+  play(() => {
+    grower = signed_in("admin")
+    tab = grower.open_tab("/")
+    for label in [
+      "Stock",
+      "Load a sample nursery",
+      "Shop",
+      "Clay",
+      "Choose Williams",
+      "Order this tree",
+    ] {
+      tab.click(label)
+    }
+
+    expect tab.address() == "/trees/1"
+    expect tab.texts(css(".diary strong")) == ["Ordered, and the wood reserved"]
+    tab.click("Bench")
+    expect tab.texts(css(".pile li")) == ["1 × Quince A", "1 × Beurré Hardy", "1 × Williams"]
+    tab.click("Mark grafted: order 1")
+    expect tab.is_visible("Healing 1")
+    expect ["Quince A", "Beurré Hardy", "Williams"].map(name => counts(grower, name))
+      == [(9, 0), (14, 0), (5, 0)]
   })
 }
