@@ -68,7 +68,7 @@ The tests include gardeners racing for the last root, stale screens, lost replie
 - The bench list puts a "no longer needs its bridge" notice above the table for every such order on any page, so hundreds of them bury the list and thousands make it slow.
 - On a phone, a variety whose name is near the limit of 60 characters covers all of its fruit's ticks on the Pairs screen.
 
-The app suits a nursery of a few hundred varieties. These times were taken by hand, with 300 varieties and 12 roots. The shop answers in 10 to 60 ms, and a full basket is planned in 50 ms. Marking, canceling or replanning 15,000 orders in one change takes from 0.3 to 1.3 s. With 1,000 varieties the shop takes up to 0.6 s, and each open screen asks again after every save. A basket that's too tangled can take 0.4 s and 500 MB to give up on. One change saves at most 64 MiB, so canceling 15,000 orders with a long reason may be refused.
+The app suits a nursery of a few hundred varieties. These times were taken by hand. With 300 varieties and 12 roots, the shop answers in 10 to 60 ms, and a full basket is planned in 50 ms. Marking, canceling or replanning 15,000 orders in one change takes from 0.3 to 1.3 s. With 1,000 varieties the shop takes up to 0.6 s, and each open screen asks again after every save. A basket that's too tangled can take 0.4 s and 500 MB to give up on. One change saves at most 64 MiB, so canceling 15,000 orders with a long reason may be refused.
 
 ## Working on it
 To check a change, run `stet prove --thorough` and then `stet test --thorough --scripts`. Some tests need Chromium, and `--skip-without-chromium` leaves those out. After changing a saved type, run `stet accept`. [AGENTS.md](AGENTS.md) says what a change has to keep to.
